@@ -1,0 +1,89 @@
+// What the watchers saw. Nothing here says whose calf is whose.
+import json { Json }
+import ./names { CalfNumber, CowTag, Name }
+
+// What a calf was doing with a cow, and how much that says about her being its mother.
+pub table Sign | weight: Int {
+  suckling     | 3
+  following    | 2
+  near         | 1
+}
+
+const minutes_a_day = 24 * 60
+
+// A time of day, in minutes since midnight.
+pub type Minute = Int where 0 <= it < minutes_a_day
+
+pub fn clock_text(minute: Minute) -> Text {
+  "{(minute / 60).zero_pad(2)}:{(minute % 60).zero_pad(2)}"
+}
+
+// Calves are marked through the cool of the night, so times are ordered from noon to noon.
+pub fn since_noon(minute: Minute) -> Int { (minute + minutes_a_day / 2) % minutes_a_day }
+
+// Notes with the same id are copies of one sighting.
+pub data SightingId { watcher_key: Text, minute: Minute, calf: CalfNumber, cow: CowTag }
+
+pub data Sighting {
+  watcher: Name,
+  minute: Minute,
+  calf: CalfNumber,
+  cow: CowTag,
+  sign: Sign,
+  is_struck_out: Bool = false,
+}
+
+pub fn Sighting.id(self) -> SightingId {
+  SightingId { watcher_key: @watcher.key, minute: @minute, calf: @calf, cow: @cow }
+}
+
+// A sighting that's struck out stays in the logbook, so that a copy of it can't count again.
+pub type Logbook { pub readonly entries: Map<SightingId, Sighting> = Map() }
+  // A sighting can only be filed under its own id, so there's no room for a copy beside it.
+  claim every id, sighting in @entries { sighting.id() == id }
+
+pub Logbook is Json
+
+pub fn Logbook.new() -> Logbook { Logbook {} }
+
+// Returns false for a copy of a sighting that's already here.
+pub fn Logbook.add(edit self, sighting: Sighting) -> Bool {
+  spec is_copy = any _, other in old @entries {
+    other.watcher.key == sighting.watcher.key
+      and other.minute == sighting.minute
+      and other.calf == sighting.calf
+      and other.cow == sighting.cow
+  }
+
+  claim result == not is_copy
+  claim if is_copy { identical(self, old self) }
+  claim if result {
+    @entries.get(sighting.id()) == sighting and @entries.size == old @entries.size + 1
+  }
+
+  claim every id, other in old @entries { @entries.get(id) == other }
+
+  id = sighting.id()
+  if @entries.has(id) { return false }
+  @entries[id] = sighting
+  true
+}
+
+pub fn Logbook.set_struck_out(edit self, id: SightingId, is_struck_out: Bool) {
+  if edit @entries.get(id) is some(sighting) { sighting.is_struck_out = is_struck_out }
+}
+
+pub fn Logbook.remove(edit self, id: SightingId) { _ = @entries.swap_remove(id) }
+
+// Every sighting of a calf, the earliest first, including those that are struck out.
+pub fn Logbook.of_calf(self, calf: CalfNumber) -> List<Sighting> {
+  claim is_permutation(result, @entries.values().filter(sighting => sighting.calf == calf))
+
+  var found = List<Sighting>()
+  for _, sighting in @entries {
+    if sighting.calf == calf { found.push(sighting) }
+  }
+
+  found.sort_by(sighting => since_noon(sighting.minute))
+  found
+}
