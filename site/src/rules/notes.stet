@@ -1,0 +1,114 @@
+// Watchers' notes as text. A name and a colon say whose notes follow, and each note is a line:
+//
+//     Máret:
+//     22:14 17 S4 suckling
+import unicode
+import ./names { Name }
+import ./sightings { Logbook, Minute, Sighting, Sign }
+
+pub table Problem | advice: Str {
+  no_watcher      | "Whose note is this? Put a name and a colon above it, as in “Máret:”."
+  no_time         | "Begin a note with its time, as in 22:14. A watcher’s name ends with a colon."
+  no_calf         | "After the time comes the calf’s number, from 1 to 9999."
+  no_cow          | "After the calf comes the cow’s tag, in letters and digits, such as S4."
+  unknown_sign    | "After the cow, write suckling, following or near, or nothing."
+}
+
+pub type Reading = sighting(Sighting) | problem(Problem)
+
+// A line that isn't blank, or just a name. `text` leaves out the name of its `watcher`.
+pub data Line { key number: Int, text: Text, watcher: Name?, reading: Reading }
+
+table read_sign(word: Str) -> Sign? {
+  "suckling" or "suckles" or "suckled"   => :suckling
+  "following" or "follows" or "followed" => :following
+  "near" or "nearby"                     => :near
+  else                                   => none
+}
+
+// Reads 22:14, or 22.14 as it's written in the Nordic countries.
+pub fn read_time(word: Str) -> Minute? {
+  spelled = word.replace(".", ":")
+  (before, some(after)) = spelled.cut(':') else return none
+  (hours, minutes) = (try before.parse_digits(10), try after.parse_digits(10))
+  if before.size > 2 or after.size != 2 or minutes >= 60 { return none }
+  Minute.of(hours * 60 + minutes)
+}
+
+// A watcher's name begins with a letter and has no colon, so it can't be mistaken for a note.
+pub fn read_watcher(typed: Str) -> Name? {
+  name = Name(typed)
+  for first in name.text.chars {
+    return if unicode.is_letter(first) and not name.text.has(':') { name } else { none }
+  }
+
+  none
+}
+
+fn read_note(text: Str, watcher: Name?) -> Sighting fails Problem {
+  words = names.split_words(text)
+  minute = read_time(words.get(0) else "") else fail Problem.no_time
+  calf = names.read_calf(words.get(1) else "") else fail Problem.no_calf
+  tag = words.get(2) else ""
+  cow = names.read_cow(tag) else fail Problem.no_cow
+  if read_sign(tag.lower_ascii()) is not none { fail Problem.no_cow }
+  sign = read_sign((words.get(3) else "following").lower_ascii()) else fail Problem.unknown_sign
+  if words.size > 4 { fail Problem.unknown_sign }
+  Sighting { watcher: watcher else fail Problem.no_watcher, minute, calf, cow, sign }
+}
+
+// Splits "Máret: 22:14 17 S4" into the watcher and the rest, which may be empty.
+fn cut_watcher(line: Str) -> (Name, Text)? {
+  spaced = "{line} "
+  (before, some(after)) = spaced.cut_text(": ") else return none
+  (try read_watcher(before), "{after.trim()}")
+}
+
+pub fn read(notes: Str) -> List<Line> {
+  var lines = List<Line>(), watcher: Name? = none
+  for index, typed in notes.lines() {
+    var text = unicode.words(typed).join(" ")
+    if cut_watcher(text) is some((name, rest)) { (watcher, text) = (name, rest) }
+    if text.is_empty() { continue }
+
+    // This may be a name that lacks its colon, so what follows isn't given to the last watcher.
+    if not text[0].is_digit() { watcher = none }
+
+    reading = Reading.sighting(read_note(text, watcher)) catch problem { Reading.problem(problem) }
+    lines.push(Line { number: index + 1, text, watcher, reading })
+  }
+
+  lines
+}
+
+pub fn sightings_in(lines: [Line]) -> List<Sighting> {
+  lines.filter_map(line => if line.reading is :sighting(sighting) { sighting } else { none })
+}
+
+// The lines that couldn't be read, under their watchers' names, to be mended and added later.
+pub fn left_over(lines: [Line]) -> Text {
+  var text = "", heading: Name? = none
+  for line in lines {
+    if line.reading is :sighting(_) { continue }
+    if line.watcher is some(name) and line.watcher != heading { text.add("{name.text}:\n") }
+    heading = line.watcher
+    text.add("{line.text}\n")
+  }
+
+  text
+}
+
+// The sightings that aren't struck out, as notes that another device can read.
+pub fn write(logbook: Logbook) -> Text {
+  var counted = logbook.entries.values().filter(sighting => not sighting.is_struck_out)
+  counted.sort_by(it => (it.watcher.key[..], sightings.since_noon(it.minute)))
+
+  var text = "", heading = ""
+  for it in counted {
+    if it.watcher.key != heading { text.add("{it.watcher.text}:\n") }
+    heading = it.watcher.key
+    text.add("{sightings.clock_text(it.minute)} {it.calf} {it.cow} {it.sign.name}\n")
+  }
+
+  text
+}

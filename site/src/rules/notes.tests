@@ -1,0 +1,59 @@
+import ./names { CalfNumber }
+
+fn describe(notes: Str) -> List<Text> {
+  read(notes).map(line => match line.reading {
+    :sighting(it) => "{it.watcher.text} {it.minute} {it.calf} {it.cow} {it.sign.name}"
+    :problem(problem) => problem.name
+  })
+}
+
+test "notes are read however they're spaced, and a note with no sign means following" {
+  expect describe("Máret Sara :\r\n\n 0:05, #17;\ts4 Suckles\n01.00 3 K2\nNils: 23:59 9 g1 near")
+    == ["Máret Sara 5 17 S4 suckling", "Máret Sara 60 3 K2 following", "Nils 1439 9 G1 near"]
+}
+
+test "nothing is guessed from a line that's unclear" {
+  expect describe("22:14 17 S4") == ["no_watcher"]
+  for (line, problem) in [
+    ("17 S4", Problem.no_time),
+    ("24:00 17 S4", :no_time),
+    ("22:60 17 S4", :no_time),
+    ("22:1 17 S4", :no_time),
+    ("22:14 S4 17", :no_calf),
+    ("22:14 17", :no_cow),
+    ("22:14 17 suckling", :no_cow),
+    ("22:14 17 S4?", :no_cow),
+    ("22:14 17 S 4", :unknown_sign),
+    ("22:14 17 S4 not following", :unknown_sign),
+    ("22:14 17 S4 following S5", :unknown_sign),
+  ] {
+    expect describe("Nils:\n{line}\n1:00 1 A") == [problem.name, "Nils 60 1 A following"]
+  }
+}
+
+test "notes under a name with no colon don't go to the watcher above" {
+  expect describe("Nils:\nMáret\n22:14 17 S4") == ["no_time", "no_watcher"]
+}
+
+test "what's left over keeps its watcher" {
+  lines = read("Nils:\n1:00 1 A\n1:05 2\n1:06 3\nInga: 1:00 4 B\nÁnte: 5 C")
+  expect left_over(lines) == "Nils:\n1:05 2\n1:06 3\nÁnte:\n5 C\n"
+}
+
+test "any text can be read" (text: Text) { _ = left_over(read(text)) }
+
+test "notes that are written out come back as copies" (
+  seen: List<(Text, Minute, CalfNumber, u8, Sign)>,
+) {
+  var logbook = Logbook()
+  for (typed, minute, calf, cow, sign) in seen {
+    watcher = read_watcher(typed) else Name("Máret")
+    _ = logbook.add(Sighting { watcher, minute, calf, cow: "S{cow}", sign })
+  }
+
+  read_back = sightings_in(read(write(logbook)))
+  expect read_back.size == logbook.entries.size
+  for sighting in read_back {
+    expect logbook.entries.get(sighting.id())?.sign == sighting.sign
+  }
+}
