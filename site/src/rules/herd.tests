@@ -1,0 +1,30 @@
+test "two families can't share a name, but one can be respelled" {
+  var herd = Herd()
+  sara = herd.add_family(Name("sara"))
+  gaup = herd.add_family(Name("Gaup"))
+  expect herd.add_family(Name(" SARA")) fails :name_is_taken
+  expect herd.add_family(Name("  ")) fails :name_is_blank
+  expect herd.rename_family(gaup, Name("Sara")) fails :name_is_taken
+  herd.rename_family(sara, Name("Sara"))
+  expect herd.all_families().map(family => family.name.text) == ["Sara", "Gaup"]
+}
+
+test "a list with another family's cow in it adds none of its cows" {
+  var herd = Herd()
+  sara = herd.add_family(Name("Sara"))
+  gaup = herd.add_family(Name("Gaup"))
+  herd.add_cows(["S1"], sara)
+  expect herd.add_cows(["G1", "S1"], gaup) fails :cow_has_family("S1")
+  expect herd.owner_of("S1") == sara and herd.owner_of("G1") is none
+}
+
+test "a removed family's cows don't pass to the next family" {
+  var herd = Herd()
+  sara = herd.add_family(Name("Sara"))
+  herd.add_cows(["S1"], sara)
+  herd.set_looks("S1", "white muzzle")
+  herd.remove_family(sara)
+  _ = herd.add_family(Name("Gaup"))
+  expect herd.family_of("S1") is none and herd.looks_of("S1") == "white muzzle"
+  expect herd.set_family("S1", sara) fails :family_is_gone
+}

@@ -1,0 +1,73 @@
+// Lists with ranges in them, such as "1-40, 45" for calves or "S1-S12 S20" for cows.
+import unicode
+import ./names { CalfNumber, CowTag }
+
+pub data Unreadable { word: Text }
+
+fn split_list(text: Str) -> List<Text> {
+  names.split_words(
+    names.split_words(text.replace("–", "-")).join(" ").replace(" -", "-").replace("- ", "-")
+  )
+}
+
+// Splits "S12" into "S" and "12".
+fn split_tag(tag: Str) -> (Str, Str) { unicode.split_suffix_where(tag, it => it.is_digit()) }
+
+// A key that puts S2 before S10.
+pub fn tag_order(tag: Str) -> (Text, Int, Text) {
+  (letters, digits) = split_tag(tag)
+  (letters, digits.size, digits)
+}
+
+fn calf_range(word: Str) -> List<CalfNumber>? {
+  (from, to) = word.cut('-')
+  (first, last) = (try names.read_calf(from), try names.read_calf(to else from))
+  if first > last { return none }
+  List.filled_by(last - first + 1, step => first + step)
+}
+
+// The numbers in a range of tags have up to four digits, and keep any zeros in front.
+fn cow_range(word: Str) -> List<CowTag>? {
+  (from, to) = word.cut('-')
+  first_tag = try names.read_cow(from)
+  last_tag = try names.read_cow(to else return [first_tag])
+  (letters, first) = split_tag(first_tag)
+  (last_letters, last) = split_tag(last_tag)
+  if last_letters != letters and not last_letters.is_empty() { return none }
+  (try calf_range("{first}-{last}")).map(number => "{letters}{number.zero_pad(first.size)}")
+}
+
+pub fn read_calves(text: Str) -> Set<CalfNumber> {
+  var calves = Set<CalfNumber>()
+  for word in split_list(text) {
+    for calf in calf_range(word) else fail Unreadable { word } { calves.add(calf) }
+  }
+
+  calves
+}
+
+pub fn read_cows(text: Str) -> List<CowTag> {
+  var cows = List<CowTag>()
+  for word in split_list(text) { cows.append(cow_range(word) else fail Unreadable { word }) }
+  cows
+}
+
+pub fn write_calves(calves: Set<CalfNumber>) -> Text {
+  var runs = List<(Int, Int)>()
+  for calf in calves.keys().sorted() {
+    if runs.last()?.1 == calf - 1 { runs[runs.size - 1].1 = calf } else { runs.push((calf, calf)) }
+  }
+
+  runs.map(((first, last)) => if first == last { "{first}" } else { "{first}–{last}" }).join(", ")
+}
+
+expect write_calves(read_calves("9, 1 - 3;4 2 11–12")) == "1–4, 9, 11–12"
+expect read_calves("1 40-2") fails Unreadable { word: "40-2" }
+expect read_cows("s8-S10, k08-10 Muzet") == ["S8", "S9", "S10", "K08", "K09", "K10", "MUZET"]
+expect read_cows("S1-G4") fails Unreadable { word: "S1-G4" }
+expect read_cows("S-4") fails Unreadable { word: "S-4" }
+expect tag_order("S2") < tag_order("S10") < tag_order("T1")
+
+test "calves' numbers read back as they were written" (calves: Set<CalfNumber>) {
+  expect read_calves(write_calves(calves)) == calves
+}
