@@ -1,0 +1,100 @@
+// One calf marking, which is all that the page saves.
+import json { Json }
+import ./decisions { Decisions, Exception }
+import ./herd { Herd }
+import ./names { CalfNumber, CowTag }
+import ./ranges
+import ./sightings { Logbook, Sighting, SightingId }
+
+// The herders' request for another look at a calf, and the sightings that they had when they asked.
+pub data Request { known: List<SightingId> }
+
+pub type Marking {
+  pub title: Text,
+  pub is_example: Bool = false,
+  // The numbers that were put on calves.
+  pub handed_out: Set<CalfNumber> = Set(),
+  pub herd: Herd,
+  pub logbook: Logbook,
+  pub readonly decisions: Decisions,
+  pub readonly requests: Map<CalfNumber, Request> = Map(),
+}
+
+pub Marking is Json
+
+pub fn Marking.new(title: Str) -> Marking {
+  claim result.decisions.mothers.is_empty()
+
+  Marking { title, herd: Herd(), logbook: Logbook(), decisions: Decisions() }
+}
+
+// Returns how many of the sightings were new.
+pub fn Marking.add_sightings(edit self, seen: [Sighting]) -> Int {
+  // However well the sightings agree, they settle nothing.
+  claim identical(@decisions, old @decisions) and identical(@herd, old @herd)
+  claim every sighting in seen { @logbook.entries.has(sighting.id()) }
+  claim @logbook.entries.size == old @logbook.entries.size + result
+
+  // Notes that are sent again change nothing.
+  claim if every sighting in seen { (old @logbook.entries).has(sighting.id()) } {
+    identical(self, old self)
+  }
+
+  var added = 0
+  for sighting in seen {
+    if @logbook.add(sighting) { added += 1 }
+  }
+
+  added
+}
+
+pub fn Marking.confirm(edit self, calf: CalfNumber, cow: CowTag, exception: Exception?) {
+  claim identical(self, Marking { ..old self, decisions: @decisions })
+
+  @decisions.confirm(calf, cow, exception)
+}
+
+pub fn Marking.undo(edit self, calf: CalfNumber, cow: Str) {
+  claim identical(self, Marking { ..old self, decisions: @decisions })
+
+  @decisions.undo(calf, cow)
+}
+
+pub fn Marking.ask_for_look(edit self, calf: CalfNumber) {
+  claim identical(self, Marking { ..old self, requests: @requests })
+
+  @requests[calf] = Request { known: @logbook.of_calf(calf).map(sighting => sighting.id()) }
+}
+
+pub fn Marking.withdraw_request(edit self, calf: CalfNumber) {
+  claim identical(self, Marking { ..old self, requests: @requests })
+
+  _ = @requests.swap_remove(calf)
+}
+
+// Whether a sighting counts, and came in after the herders asked for another look at its calf.
+pub fn Marking.answers_request(self, sighting: Sighting) -> Bool {
+  request = @requests.get(sighting.calf) else return false
+  not sighting.is_struck_out and not request.known.has(sighting.id())
+}
+
+pub fn Marking.awaits_look(self, calf: CalfNumber) -> Bool {
+  @requests.has(calf) and not @logbook.of_calf(calf).any(sighting => @answers_request(sighting))
+}
+
+// Every number that was handed out, seen or decided on, in order.
+pub fn Marking.calves(self) -> List<CalfNumber> {
+  var calves = copy @handed_out
+  for _, sighting in @logbook.entries { calves.add(sighting.calf) }
+  for calf, _ in @decisions.mothers { calves.add(calf) }
+  for calf, _ in @requests { calves.add(calf) }
+  calves.keys().sorted()
+}
+
+// Every cow that's registered, or was seen or confirmed.
+pub fn Marking.cows(self) -> List<CowTag> {
+  var cows = Set.of(@herd.cows.keys())
+  for _, sighting in @logbook.entries { cows.add(sighting.cow) }
+  for _, mother in @decisions.mothers { cows.add(mother.cow) }
+  cows.keys().sorted_by(cow => ranges.tag_order(cow))
+}
