@@ -1,0 +1,129 @@
+// How each calf's case stands, and the order in which the herders meet them. This is only advice,
+// since any cow can be confirmed for any calf.
+import ./candidates { Candidate }
+import ./marking { Marking }
+import ./names { CalfNumber }
+
+// No single sighting weighs this much.
+pub const enough_weight = 4
+
+// A lead is clear if it's at least this many times what speaks against it.
+const clear_lead = 2
+
+pub table Group | label: Str           | needs_watching: Bool {
+  ready         | "Ready to decide"    | false
+  conflict      | "In conflict"        | true
+  too_little    | "Too little seen"    | true
+  asked         | "Another look asked" | true
+  settled       | "Settled"            | false
+}
+
+pub table Standing | group: Group | label: Str {
+  agreed           | :ready       | "Sightings agree"
+  one_left         | :ready       | "One cow left"
+  leaning          | :ready       | "One cow leads"
+  split            | :conflict    | "Sightings conflict"
+  shared           | :conflict    | "Another calf follows her too"
+  no_cow_left      | :conflict    | "No cow left"
+  thin             | :too_little  | "Needs another sighting"
+  unseen           | :too_little  | "Not seen yet"
+  asked            | :asked       | "Another look asked"
+  settled          | :settled     | "Settled"
+}
+
+pub data Case { key calf: CalfNumber, standing: Standing, candidates: List<Candidate> }
+
+// An unsettled calf that was seen with some cow, and the weight of those sightings.
+pub data Follower { key calf: CalfNumber, weight: Int }
+
+pub fn Case.open_candidates(self) -> List<Candidate> {
+  @candidates.filter(it => not it.is_ruled_out)
+}
+
+// The other unsettled calves that were seen with a cow. Confirming her rules her out for these.
+pub fn rivals(cases: [Case], calf: CalfNumber, cow: Str) -> List<Follower> {
+  var found = List<Follower>()
+  for case in cases {
+    if case.calf == calf or case.standing == :settled { continue }
+    candidate = case.candidates.first_where(it => it.cow == cow) else continue
+    found.push(Follower { calf: case.calf, weight: candidate.weight })
+  }
+
+  found.sorted_by(follower => (-follower.weight, follower.calf))
+}
+
+// What the sightings say of a calf that's neither settled nor waiting for another look.
+fn judge(case: Case, cases: [Case]) -> Standing {
+  claim result != :settled and result != :asked
+  claim (result == :unseen) == case.candidates.is_empty()
+
+  if case.candidates.is_empty() { return :unseen }
+  open = case.open_candidates()
+  leader = open.first() else return :no_cow_left
+  against = open[1..].sum(it => it.weight)
+  if leader.weight < clear_lead * against { return :split }
+  strongest_rival = rivals(cases, case.calf, leader.cow).first()?.weight else 0
+  if leader.weight < clear_lead * strongest_rival { return :shared }
+  if leader.weight < enough_weight { return :thin }
+  if open.size > 1 { return :leaning }
+  if case.candidates.size > 1 { :one_left } else { :agreed }
+}
+
+// A calf's case before its sightings are judged, since that takes the other calves' cases too.
+fn open_case(marking: Marking, calf: CalfNumber) -> Case {
+  standing: Standing = if marking.decisions.is_settled(calf) {
+    :settled
+  } else if marking.awaits_look(calf) {
+    :asked
+  } else {
+    :unseen
+  }
+
+  Case {
+    calf,
+    standing,
+    candidates: candidates.candidates_for(calf, marking.logbook, marking.decisions),
+  }
+}
+
+// A case for each calf, in the order of their numbers.
+pub fn cases_of(marking: Marking) -> List<Case> {
+  // Only the herders' confirmation makes a calf settled.
+  claim every case in result {
+    (case.standing == :settled) == marking.decisions.mothers.has(case.calf)
+  }
+
+  opened = marking.calves().map(calf => open_case(marking, calf))
+  opened.map(case => if case.standing == :unseen {
+    Case { ..case, standing: judge(case, opened) }
+  } else {
+    case
+  })
+}
+
+// The numbers that the watchers should keep an eye on, with the ones that were asked for first.
+pub fn still_to_watch(cases: [Case]) -> List<Case> {
+  claim is_permutation(
+    result,
+    cases.filter(case => case.standing.group != :ready and case.standing != :settled),
+  )
+
+  var wanted = cases.filter(case => case.standing.group.needs_watching)
+  wanted.sort_by(case => (case.standing != :asked, case.calf))
+  wanted
+}
+
+// The unsettled calves, with the easiest first, since each confirmation narrows the harder ones.
+pub fn waiting(cases: [Case]) -> List<Case> {
+  cases
+    .filter(case => case.standing != :settled)
+    .sorted_by(case => (Int(case.standing.group), case.calf))
+}
+
+// Where the herders go from a calf. Once they've dealt with it, that's the head of the queue.
+pub fn next_after(cases: [Case], calf: CalfNumber) -> CalfNumber? {
+  line = waiting(cases)
+  place = line.find_where(case => case.calf == calf) else return line.first()?.calf
+  if line[place].standing == :asked and line[0].standing != :asked { return line[0].calf }
+  if line.size == 1 { none } else { line[(place + 1) % line.size].calf }
+}
