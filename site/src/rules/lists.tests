@@ -1,0 +1,33 @@
+import ./helpers { marking_with }
+import ./names { Name }
+
+fn summary(marking: Marking) -> List<Text> {
+  family_lists(marking)
+    .map(list => "{list.heading()}: {list.rows.map(row => "{row.calf}").join(" ")}")
+}
+
+test "a calf is listed only once it's confirmed, under its mother's family" {
+  var marking = marking_with("1:00 1 S1 suckling\n1:05 1 S1 suckling")
+  sara = marking.herd.add_family(Name("Sara"))
+  gaup = marking.herd.add_family(Name("Gaup"))
+  marking.herd.add_cows(["S1", "S2"], sara)
+  expect summary(marking) == ["Sara: ", "Gaup: "]
+
+  marking.confirm(10, "S2", none)
+  marking.confirm(1, "S1", none)
+  marking.confirm(5, "S3", none)
+  expect summary(marking) == ["Sara: 1 10", "Gaup: ", "Family not entered: 5"]
+
+  marking.herd.set_family("S3", gaup)
+  marking.herd.remove_family(sara)
+  expect summary(marking) == ["Gaup: 5", "Family not entered: 1 10"]
+}
+
+test "a calf is listed as a twin only while its mother has another" {
+  var marking = Marking("Test")
+  marking.confirm(1, "A", none)
+  marking.confirm(2, "A", :twins)
+  expect rows_for(marking, none).map(row => row.exception) == [none, :twins]
+  marking.undo(1, "A")
+  expect rows_for(marking, none) == [Row { calf: 2, cow: "A", exception: none }]
+}
