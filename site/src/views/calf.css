@@ -1,0 +1,28 @@
+article { display: grid; grid-template-columns: minmax(0, 1fr); gap: 0.9rem }
+article > header { display: flex; align-items: center; gap: 1rem }
+article > header > div { flex: 1 }
+h1 .plate { min-width: 4.6rem; height: 4.2rem; border-radius: 10px 10px 22px 22px; font-size: 2.3rem }
+#standing { font: 600 1.45rem/1.2 var(--font-heading) }
+
+.candidate {
+  display: grid;
+  gap: 0.5rem;
+  padding: 0.8rem 0.9rem;
+  border: 1px solid color-mix(in srgb, var(--family) 35%, var(--border));
+  border-radius: var(--radius);
+  background: color-mix(in srgb, var(--family) 4%, var(--sheet));
+}
+
+.candidate.ruled-out { border: 1px dashed var(--input); background: none }
+.candidate > header { display: flex; align-items: center; gap: 0.7rem }
+.candidate h2 { font-size: 1.1rem }
+.owner { display: flex; flex: 1; flex-wrap: wrap; column-gap: 0.6rem; overflow-wrap: anywhere }
+.weight { color: var(--muted-foreground); white-space: nowrap }
+.weight strong { color: var(--foreground); font-size: 1.2rem }
+
+ul { margin: 0; padding: 0; list-style: none }
+li { display: flex; align-items: center; gap: 0.7rem; min-height: 1.9rem; margin: 0 }
+.time { color: var(--muted-foreground); font-variant-numeric: tabular-nums }
+.seen { flex: 1; overflow-wrap: anywhere }
+.pips { display: flex; gap: 3px }
+.pips i { width: 0.6rem; height: 0.6rem; border-radius: 50%; background: var(--family) }

@@ -1,0 +1,26 @@
+.queue {
+  display: grid;
+  grid-template-columns: 17.5rem minmax(0, 1fr);
+  align-items: start;
+  gap: 1.1rem;
+}
+
+.board { display: grid; order: -1; gap: 1.1rem }
+
+.board h2 {
+  display: flex;
+  justify-content: space-between;
+  margin-bottom: 0.5rem;
+  font: 600 0.9rem var(--font-sans);
+}
+
+.plates { display: grid; grid-template-columns: repeat(auto-fill, minmax(2.75rem, 1fr)); gap: 0.45rem }
+
+@media (min-width: 50.01rem) {
+  .board { position: sticky; top: 4.5rem; max-height: calc(100dvh - 5.5rem); overflow-y: auto }
+}
+
+@media (max-width: 50rem) {
+  .queue { grid-template-columns: minmax(0, 1fr) }
+  .board { order: 0 }
+}

@@ -1,0 +1,53 @@
+// The main screen, with the queue beside the calf that's being decided.
+import router
+import ../address
+import ../rules/names { CalfNumber }
+import ../rules/queue { Group }
+import ../store
+import ./calf { CalfCase }
+import ./tags { CalfPlate }
+
+pub view QueueScreen() {
+  live head = queue.waiting(store.cases).first()?.calf else store.cases.first()?.calf
+  live shown = address.calf else @head
+
+  // The calf goes in the address, so that it stays in view when the queue's order changes.
+  task keep_calf {
+    run while address.calf is none and @head is not none
+
+    if @head is some(calf) { router.replace("?calf={calf}") }
+  }
+
+  <div class="screen queue">
+    if store.cases.first_where(case => case.calf == @shown) is some(case) {
+      <CalfCase key={case.calf} case={case}/>
+    } else {
+      <NoCalf calf={@shown}/>
+    }
+    <Board shown={@shown}/>
+  </div>
+}
+
+view Board(shown: CalfNumber?) {
+  <nav class="panel board" aria-label="Queue">
+    for group in Group.all {
+      members = store.cases.filter(case => case.standing.group == group)
+      if members.is_empty() { continue }
+      <section id="queue-{group.name}">
+        <h2>{group.label} <small>"{members.size}"</small></h2>
+        <div class="plates">
+          for case in members { <CalfPlate case={case} is_current={case.calf == shown}/> }
+        </div>
+      </section>
+    }
+  </nav>
+}
+
+view NoCalf(calf: CalfNumber?) {
+  <section class="panel stack">
+    if calf is some(number) {
+      <h1>"There’s no calf {number}"</h1>
+      <p>"That number hasn’t been handed out, and it isn’t in anyone’s notes."</p>
+    }
+  </section>
+}
