@@ -26,3 +26,12 @@ li { display: flex; align-items: center; gap: 0.7rem; min-height: 1.9rem; margin
 .seen { flex: 1; overflow-wrap: anywhere }
 .pips { display: flex; gap: 3px }
 .pips i { width: 0.6rem; height: 0.6rem; border-radius: 50%; background: var(--family) }
+
+.candidate footer { display: flex; flex-wrap: wrap; align-items: center; justify-content: end; gap: 0.5rem 1rem }
+.candidate footer p { flex: 1 1 12rem; color: var(--muted-foreground) }
+
+@media (max-width: 34rem) {
+  article > header { flex-wrap: wrap }
+  article > header > div { flex-basis: 60% }
+  #next { width: 100% }
+}

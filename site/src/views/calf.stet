@@ -1,12 +1,27 @@
 // One calf's case: the cows that it was seen with, and the sightings for each.
+import icons { Icon }
 import ../rules/candidates { Candidate }
+import ../rules/names
 import ../rules/queue { Case }
 import ../rules/sightings { Sighting }
 import ../store
+import ./deciding { CowDialog, Press, Verdict }
 import ./tags { CowTag }
 import ./wording
 
 pub view CalfCase(case: Case) {
+  // The tag that the dialog opens with, while it's open.
+  var proposed: Text? = none
+
+  live mother = store.current.decisions.mothers.get(case.calf)
+
+  // Another tab may settle the calf while the dialog is open.
+  task close_dialog {
+    run while @mother is not none
+
+    @proposed = none
+  }
+
   <article class="panel">
     <header>
       <h1>
@@ -19,12 +34,32 @@ pub view CalfCase(case: Case) {
         <p id="standing">{case.standing.label}</p>
         <p id="summary" class="muted">{wording.summary(case, store.cases)}</p>
       </div>
+      <NextLink case={case}/>
     </header>
-    for candidate in case.candidates { <CandidateCard case={case} candidate={candidate}/> }
+    if @mother is some(confirmed) { <Verdict calf={case.calf} cow={confirmed.cow}/> }
+    for candidate in case.candidates {
+      <CandidateCard case={case} candidate={candidate} on.exception={@proposed = candidate.cow}/>
+    }
+    if @mother is none {
+      <footer class="row">
+        <Press class="ghost" on.press={@proposed = ""}>"Confirm another cow…"</Press>
+      </footer>
+      if @proposed is some(tag) {
+        <CowDialog calf={case.calf} tag={tag} on.close={@proposed = none}/>
+      }
+    }
   </article>
 }
 
-view CandidateCard(case: Case, candidate: Candidate) {
+view NextLink(case: Case) {
+  if queue.next_after(store.cases, case.calf) is some(next) {
+    <a id="next" class="button" class.primary={case.standing == :settled} href="?calf={next}">
+      "Next calf" <Icon name={icons.arrow_right}/>
+    </a>
+  }
+}
+
+view CandidateCard(case: Case, candidate: Candidate, on.exception) {
   live cow = candidate.cow
   live family = store.current.herd.family_of(@cow)
   live seen =
@@ -34,7 +69,7 @@ view CandidateCard(case: Case, candidate: Candidate) {
     <header>
       <h2><CowTag cow={@cow}/></h2>
       <p class="owner">
-        <strong>{tags.family_text(@family)}</strong>
+        <strong>{wording.family_text(@family)}</strong>
         <span class="muted">{store.current.herd.looks_of(@cow)}</span>
       </p>
       <p class="weight">"Weight " <strong>"{candidate.weight}"</strong></p>
@@ -42,7 +77,35 @@ view CandidateCard(case: Case, candidate: Candidate) {
     <ul>
       for sighting in @seen key sighting.id() { <SightingRow sighting={sighting}/> }
     </ul>
+    if candidate.is_ruled_out and store.current.decisions.mothers.get(case.calf)?.cow != @cow {
+      <footer>
+        <p>
+          "Ruled out, as the mother of {wording.calves(store.current.decisions.calves_of(@cow))}."
+        </p>
+        if case.standing != :settled {
+          <Press aria-label="Make an exception for {@cow}" on.press={on.exception()}>
+            "Make an exception…"
+          </Press>
+        }
+      </footer>
+    } else if case.standing != :settled {
+      <ConfirmFooter case={case} cow={@cow}/>
+    }
   </section>
+}
+
+view ConfirmFooter(case: Case, cow: names.CowTag) {
+  live rivals = queue.rivals(store.cases, case.calf, cow).map(rival => rival.calf)
+  live is_favored = case.standing.group == :ready and case.open_candidates().first()?.cow == cow
+
+  <footer>
+    <p>
+      if not @rivals.is_empty() { "Confirming rules her out for {wording.calves(@rivals)}." }
+    </p>
+    <Press class.primary={@is_favored} on.press={deciding.confirm(case.calf, cow, none)}>
+      <Icon name={icons.check}/>"Confirm {cow} as mother"
+    </Press>
+  </footer>
 }
 
 view SightingRow(sighting: Sighting) {

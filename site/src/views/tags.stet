@@ -11,10 +11,6 @@ pub fn family_class(family: Family?) -> HtmlName {
   if family is some(known) { "family-{known.id % family_colors}" } else { "family-none" }
 }
 
-pub fn family_text(family: Family?) -> Text {
-  if family is some(known) { "{known.name.text} family" } else { "Family not entered" }
-}
-
 // The family of a calf's confirmed mother.
 pub fn family_of_calf(calf: CalfNumber) -> Family? {
   store.current.herd.family_of((try store.current.decisions.mothers.get(calf)).cow)

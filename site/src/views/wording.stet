@@ -1,4 +1,7 @@
-// A calf's case, put into a sentence.
+// Calves, cows and cases, put into words.
+import ../rules/herd { Family }
+import ../rules/marking { Marking }
+import ../rules/names { CalfNumber }
 import ../rules/queue { Case }
 
 pub fn listed(items: [Text]) -> Text {
@@ -10,14 +13,23 @@ pub fn listed(items: [Text]) -> Text {
 }
 
 // Gives "calf 3", or "calves 3 and 8".
-pub fn calves(numbers: [Int]) -> Text {
+pub fn calves(numbers: [CalfNumber]) -> Text {
   "{if numbers.size == 1 { "calf" } else { "calves" }} {listed(numbers.map(calf => "{calf}"))}"
+}
+
+pub fn family_text(family: Family?) -> Text {
+  if family is some(known) { "{known.name.text} family" } else { "Family not entered" }
+}
+
+pub fn about_cow(marking: Marking, cow: Str) -> Text {
+  (family, looks) = (family_text(marking.herd.family_of(cow)), marking.herd.looks_of(cow))
+  if looks.is_empty() { family } else { "{family}, {looks}" }
 }
 
 pub fn summary(case: Case, cases: [Case]) -> Text {
   open = case.open_candidates()
   leader = open.first()?.cow else ""
-  rivals = queue.rivals(cases, case.calf, leader).map(rival => Int(rival.calf))
+  rivals = queue.rivals(cases, case.calf, leader).map(rival => rival.calf)
   match case.standing {
     :agreed => "Every sighting puts it with {leader}."
     :one_left => "Only {leader} remains, now that the other cows have their calves."

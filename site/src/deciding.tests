@@ -1,0 +1,99 @@
+import test_tabs { css, open_tab }
+
+with test_tabs
+
+test "a confirmation narrows the next case, and undoing it brings the cow back" {
+  tab = open_tab("/")
+  expect tab.is_visible("Confirming rules her out for calf 7.")
+  tab.click("Confirm S1 as mother")
+  expect tab.texts(css("#verdict h2")) == ["Sara family"]
+  expect tab.texts(css(".narrowed span")) == ["S1 is ruled out for calf 7. One cow left."]
+  expect tab.texts(css("#progress")) == ["1 of 22 calves settled"]
+  expect not tab.is_visible("Confirm G1 as mother")
+
+  tab.visit("/?calf=7")
+  expect tab.texts(css(".ruled-out footer p")) == ["Ruled out, as the mother of calf 1."]
+  expect not tab.is_visible("Confirm S1 as mother")
+
+  tab.click(css("#queue-settled a"))
+  tab.click("Undo confirmation")
+  expect tab.is_visible("Confirm G1 as mother")
+  tab.click(css("#queue-conflict a", text: "7"))
+  expect tab.count(css(".ruled-out")) == 0 and tab.is_visible("Confirm S1 as mother")
+}
+
+test "the herders can confirm the lighter cow, and it's still so after a reload" {
+  tab = open_tab("/")
+  tab.click("Confirm G1 as mother")
+  tab.reload()
+  expect tab.texts(css("#verdict h2")) == ["Gaup family"]
+  tab.click("Next calf")
+  expect tab.texts(css("h1")) == ["Calf 2"]
+}
+
+test "a second calf takes an exception, which nobody has ticked in advance" {
+  tab = open_tab("/?calf=15")
+  tab.click("Confirm G4 as mother")
+  tab.visit("/?calf=16")
+  expect tab.texts(css("#standing")) == ["No cow left"]
+  tab.click("Make an exception for G4")
+  expect tab.is_disabled("Confirm")
+  tab.press_in("Mother’s tag", "enter")
+  tab.click("Twins")
+  tab.click("Cancel")
+  expect tab.texts(css("#progress")) == ["1 of 22 calves settled"]
+
+  tab.click("Make an exception for G4")
+  expect tab.is_disabled("Confirm")
+  tab.click("Twins")
+  tab.click("Confirm")
+  expect tab.texts(css("#siblings")) == ["By an exception, she’s also the mother of calf 15."]
+  tab.click("Undo confirmation")
+  expect tab.count(css("dialog")) == 0
+}
+
+test "an exception for one cow doesn't carry over to another" {
+  tab = open_tab("/")
+  tab.click("Confirm S1 as mother")
+  tab.click("Next calf")
+  tab.click("Confirm G2 as mother")
+  tab.visit("/?calf=22")
+  tab.click("Confirm another cow…")
+  tab.type("Mother’s tag", "s1")
+  tab.click("Fostered")
+  tab.type("Mother’s tag", "g2")
+  expect tab.is_disabled("Confirm")
+  tab.type("Mother’s tag", "l5")
+  tab.click("Confirm")
+  expect tab.texts(css("#verdict h2")) == ["Labba family"]
+}
+
+test "a double click makes one decision, wherever its second click lands" {
+  tab = open_tab("/")
+  tab.double_click("Confirm S1 as mother")
+  expect tab.texts(css("#queue-settled a")) == ["1"]
+  tab.double_click("Undo confirmation")
+  expect tab.texts(css("#progress")) == ["0 of 22 calves settled"]
+}
+
+test "two tabs can't give one cow two calves, even before they hear from each other" {
+  first = open_tab("/?calf=15")
+  first.click("Confirm G4 as mother")
+  with_calf_15 = first.stored(:unsent, "marking")
+  first.click("Undo confirmation")
+
+  second = open_tab("/?calf=16")
+  second.store(:unsent, "marking", with_calf_15, is_heard: false)
+  second.click("Confirm G4 as mother")
+  expect second.is_visible("G4 has just been confirmed for another calf.")
+  expect second.texts(css("#queue-settled a")) == ["15"]
+}
+
+test "a dialog is forgotten when another tab settles its calf" {
+  (first, second) = (open_tab("/"), open_tab("/"))
+  first.click("Confirm another cow…")
+  second.click("Confirm S1 as mother")
+  expect first.texts(css("#verdict h2")) == ["Sara family"]
+  first.click("Undo confirmation")
+  expect first.count(css("dialog")) == 0
+}
