@@ -20,10 +20,10 @@ test "a calf's sightings are shown under each cow, with the heaviest cow first" 
   expect tab.texts(css(".candidate .weight")) == ["Weight 4", "Weight 3"]
   expect tab.texts(css(".candidate .time")) == ["23:02", "00:13", "23:27", "00:17"]
   expect tab.texts(css(".candidate .seen")) == [
-    "Máret saw it following",
-    "Inga saw it following",
-    "Ánte saw it following",
-    "Niillas saw it near",
+    "Máret saw it following L3",
+    "Inga saw it following L3",
+    "Ánte saw it following U2",
+    "Niillas saw it near U2",
   ]
   expect tab.count(css(".pips i")) == 7
 }

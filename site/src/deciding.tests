@@ -97,3 +97,22 @@ test "a dialog is forgotten when another tab settles its calf" {
   first.click("Undo confirmation")
   expect first.count(css("dialog")) == 0
 }
+
+test "a calf that needs another look waits at the end of the queue, until that's withdrawn" {
+  tab = open_tab("/")
+  tab.click("Ask for another look")
+  expect tab.texts(css("#queue-asked a")) == ["1"]
+  expect tab.texts(css("#progress")) == ["0 of 22 calves settled"]
+  tab.click("Withdraw the request")
+  expect tab.texts(css("#standing")) == ["One cow leads"]
+}
+
+test "a sighting that's struck out stops counting, and can be counted again" {
+  tab = open_tab("/?calf=12")
+  tab.click("Strike out Ánte’s sighting with U2 at 23:27")
+  expect tab.texts(css(".candidate .weight")) == ["Weight 4", "Weight 1"]
+  expect tab.texts(css("#standing")) == ["One cow leads"]
+  expect tab.texts(css("#struck-out .seen")) == ["Ánte saw it following U2"]
+  tab.click("Count Ánte’s sighting with U2 at 23:27")
+  expect tab.texts(css(".candidate .weight")) == ["Weight 4", "Weight 3"]
+}

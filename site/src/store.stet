@@ -5,6 +5,7 @@ import ./rules/decisions { Exception }
 import ./rules/example
 import ./rules/names { CalfNumber, CowTag }
 import ./rules/queue
+import ./rules/sightings { SightingId }
 
 // The unsent area outlasts a browser that's killed, as by a battery that runs out.
 live saved = storage.slot("marking", example.new(), area: :unsent)
@@ -17,3 +18,11 @@ pub fn confirm(calf: CalfNumber, cow: CowTag, exception: Exception?) {
 }
 
 pub fn undo(calf: CalfNumber, cow: CowTag) { @saved.change(it => it.undo(calf, cow)) }
+
+pub fn ask_for_look(calf: CalfNumber) { @saved.change(it => it.ask_for_look(calf)) }
+
+pub fn withdraw_request(calf: CalfNumber) { @saved.change(it => it.withdraw_request(calf)) }
+
+pub fn set_struck_out(id: SightingId, is_struck_out: Bool) {
+  @saved.change(it => it.logbook.set_struck_out(id, is_struck_out))
+}

@@ -20,12 +20,8 @@ h1 .plate { min-width: 4.6rem; height: 4.2rem; border-radius: 10px 10px 22px 22p
 .weight { color: var(--muted-foreground); white-space: nowrap }
 .weight strong { color: var(--foreground); font-size: 1.2rem }
 
-ul { margin: 0; padding: 0; list-style: none }
-li { display: flex; align-items: center; gap: 0.7rem; min-height: 1.9rem; margin: 0 }
-.time { color: var(--muted-foreground); font-variant-numeric: tabular-nums }
-.seen { flex: 1; overflow-wrap: anywhere }
-.pips { display: flex; gap: 3px }
-.pips i { width: 0.6rem; height: 0.6rem; border-radius: 50%; background: var(--family) }
+#struck-out { padding-inline: 0.9rem; color: var(--muted-foreground) }
+#struck-out h2 { font: 600 0.9rem var(--font-sans) }
 
 .candidate footer { display: flex; flex-wrap: wrap; align-items: center; justify-content: end; gap: 0.5rem 1rem }
 .candidate footer p { flex: 1 1 12rem; color: var(--muted-foreground) }

@@ -3,9 +3,9 @@ import icons { Icon }
 import ../rules/candidates { Candidate }
 import ../rules/names
 import ../rules/queue { Case }
-import ../rules/sightings { Sighting }
 import ../store
 import ./deciding { CowDialog, Press, Verdict }
+import ./sighting_list { SightingList }
 import ./tags { CowTag }
 import ./wording
 
@@ -14,6 +14,9 @@ pub view CalfCase(case: Case) {
   var proposed: Text? = none
 
   live mother = store.current.decisions.mothers.get(case.calf)
+  live seen = store.current.logbook.of_calf(case.calf)
+  live struck_out = @seen.filter(sighting => sighting.is_struck_out)
+  live is_answered = @seen.any(sighting => store.current.answers_request(sighting))
 
   // Another tab may settle the calf while the dialog is open.
   task close_dialog {
@@ -37,11 +40,21 @@ pub view CalfCase(case: Case) {
       <NextLink case={case}/>
     </header>
     if @mother is some(confirmed) { <Verdict calf={case.calf} cow={confirmed.cow}/> }
+    if @mother is none and @is_answered {
+      <p class="alert primary">"A new sighting has come in since you asked for another look."</p>
+    }
     for candidate in case.candidates {
       <CandidateCard case={case} candidate={candidate} on.exception={@proposed = candidate.cow}/>
     }
+    if not @struck_out.is_empty() {
+      <section id="struck-out" class="family-none">
+        <h2>"Struck out, and not counted"</h2>
+        <SightingList seen={@struck_out}/>
+      </section>
+    }
     if @mother is none {
       <footer class="row">
+        <LookButton case={case}/>
         <Press class="ghost" on.press={@proposed = ""}>"Confirm another cow…"</Press>
       </footer>
       if @proposed is some(tag) {
@@ -56,6 +69,18 @@ view NextLink(case: Case) {
     <a id="next" class="button" class.primary={case.standing == :settled} href="?calf={next}">
       "Next calf" <Icon name={icons.arrow_right}/>
     </a>
+  }
+}
+
+view LookButton(case: Case) {
+  if case.standing == :asked {
+    <Press on.press={store.withdraw_request(case.calf)}>
+      <Icon name={icons.eye_off}/>"Withdraw the request"
+    </Press>
+  } else {
+    <Press on.press={store.ask_for_look(case.calf)}>
+      <Icon name={icons.binoculars}/>"Ask for another look"
+    </Press>
   }
 }
 
@@ -74,9 +99,7 @@ view CandidateCard(case: Case, candidate: Candidate, on.exception) {
       </p>
       <p class="weight">"Weight " <strong>"{candidate.weight}"</strong></p>
     </header>
-    <ul>
-      for sighting in @seen key sighting.id() { <SightingRow sighting={sighting}/> }
-    </ul>
+    <SightingList seen={@seen}/>
     if candidate.is_ruled_out and store.current.decisions.mothers.get(case.calf)?.cow != @cow {
       <footer>
         <p>
@@ -106,14 +129,4 @@ view ConfirmFooter(case: Case, cow: names.CowTag) {
       <Icon name={icons.check}/>"Confirm {cow} as mother"
     </Press>
   </footer>
-}
-
-view SightingRow(sighting: Sighting) {
-  <li>
-    <span class="time">{sightings.clock_text(sighting.minute)}</span>
-    <span class="seen">"{sighting.watcher.text} saw it {sighting.sign.name}"</span>
-    <span class="pips" role="img" aria-label="Weight {sighting.sign.weight}">
-      for _ in 0..sighting.sign.weight { <i></i> }
-    </span>
-  </li>
 }
