@@ -14,7 +14,8 @@
 }
 
 body { background: var(--paper) }
-p { margin: 0 }
+h1, h2, p, label { margin: 0 }
+.panel h2 { font-family: var(--font-heading) }
 
 .panel {
   padding: 1.1rem;
@@ -52,9 +53,9 @@ p { margin: 0 }
 .group-settled { --fill: var(--family); --ink: #fff }
 
 /* Each family's color is dark enough to carry white text. */
-.family-0 { --family: #b23a32 }
+.family-0 { --family: #2d7a4f }
 .family-1 { --family: #2d66ab }
-.family-2 { --family: #2d7a4f }
+.family-2 { --family: #b23a32 }
 .family-3 { --family: #8549a3 }
 .family-4 { --family: #a3590d }
 .family-5 { --family: #11767f }

@@ -5,6 +5,7 @@ import ../rules/names
 import ../rules/queue { Case }
 import ../store
 import ./deciding { CowDialog, Press, Verdict }
+import ./diagram { ThreadDiagram }
 import ./sighting_list { SightingList }
 import ./tags { CowTag }
 import ./wording
@@ -29,9 +30,7 @@ pub view CalfCase(case: Case) {
     <header>
       <h1>
         <span class="sr-only">"Calf "</span>
-        <span class="plate group-{case.standing.group.name} {tags.family_class(tags.family_of_calf(case.calf))}">
-          "{case.calf}"
-        </span>
+        <span class="plate {tags.calf_colors(case)}">"{case.calf}"</span>
       </h1>
       <div>
         <p id="standing">{case.standing.label}</p>
@@ -43,6 +42,7 @@ pub view CalfCase(case: Case) {
     if @mother is none and @is_answered {
       <p class="alert primary">"A new sighting has come in since you asked for another look."</p>
     }
+    <ThreadDiagram case={case}/>
     for candidate in case.candidates {
       <CandidateCard case={case} candidate={candidate} on.exception={@proposed = candidate.cow}/>
     }

@@ -12,13 +12,18 @@ pub fn family_class(family: Family?) -> HtmlName {
 }
 
 // The family of a calf's confirmed mother.
-pub fn family_of_calf(calf: CalfNumber) -> Family? {
+fn family_of_calf(calf: CalfNumber) -> Family? {
   store.current.herd.family_of((try store.current.decisions.mothers.get(calf)).cow)
+}
+
+// A calf has the color of its place in the queue, and then its family's once it's settled.
+pub fn calf_colors(case: Case) -> HtmlName {
+  "group-{case.standing.group.name} {family_class(family_of_calf(case.calf))}"
 }
 
 pub view CalfPlate(case: Case, is_current: Bool = false) {
   <a
-    class="plate group-{case.standing.group.name} {family_class(family_of_calf(case.calf))}"
+    class="plate {calf_colors(case)}"
     href="?calf={case.calf}"
     aria-label="Calf {case.calf}"
     aria-current={if is_current { "true" }}
