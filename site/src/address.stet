@@ -4,3 +4,10 @@ import router
 import ./rules/names
 
 pub live calf = names.read_calf(router.query("calf") else "")
+
+pub table Screen | label: Str {
+  queue          | "Queue"
+  notes          | "Notes"
+}
+
+pub live screen = Screen.from_name(router.query("screen") else "") else :queue

@@ -1,8 +1,10 @@
 import site
 import widgets/toasts
+import ./address
 import ./rules/decisions
 import ./views/deciding
 import ./views/frame { Frame }
+import ./views/notes_screen { NotesScreen }
 import ./views/queue_screen { QueueScreen }
 
 const config = site.Config { base: "./" }
@@ -11,6 +13,11 @@ const config = site.Config { base: "./" }
 claim never uses decisions.Decisions.confirm except [deciding.confirm]
 
 view Page() {
-  <Frame><QueueScreen/></Frame>
+  <Frame>
+    match address.screen {
+      :queue => <QueueScreen/>
+      :notes => <NotesScreen/>
+    }
+  </Frame>
   <toasts.ToastList/>
 }

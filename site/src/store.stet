@@ -5,7 +5,7 @@ import ./rules/decisions { Exception }
 import ./rules/example
 import ./rules/names { CalfNumber, CowTag }
 import ./rules/queue
-import ./rules/sightings { SightingId }
+import ./rules/sightings { Sighting, SightingId }
 
 // The unsent area outlasts a browser that's killed, as by a battery that runs out.
 live saved = storage.slot("marking", example.new(), area: :unsent)
@@ -22,6 +22,9 @@ pub fn undo(calf: CalfNumber, cow: CowTag) { @saved.change(it => it.undo(calf, c
 pub fn ask_for_look(calf: CalfNumber) { @saved.change(it => it.ask_for_look(calf)) }
 
 pub fn withdraw_request(calf: CalfNumber) { @saved.change(it => it.withdraw_request(calf)) }
+
+// Returns how many of them were new.
+pub fn add_sightings(seen: List<Sighting>) -> Int { @saved.change(it => it.add_sightings(seen)) }
 
 pub fn set_struck_out(id: SightingId, is_struck_out: Bool) {
   @saved.change(it => it.logbook.set_struck_out(id, is_struck_out))

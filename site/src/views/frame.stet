@@ -1,12 +1,33 @@
 // What surrounds every screen.
+import icons { Icon }
+import ../address { Screen }
 import ../store
 
+table icon_of(screen: Screen) -> icons.Drawing {
+  :queue => icons.tags
+  :notes => icons.notebook_pen
+}
+
 pub view Frame(children: view()) {
+  // On a phone the queue is below the calf, so a newly chosen calf would be out of sight.
+  task start_at_top {
+    restart on address.screen, address.calf
+
+    Window.scroll("html", 0, 0)
+  }
+
   <div class="shell">
     <header>
       <a class="brand" href="?screen=queue">"Whose Calf Is This"</a>
+      <nav aria-label="Screens">
+        for screen in Screen.all {
+          <a href="?screen={screen.name}" aria-current={if screen == address.screen { "page" }}>
+            <Icon name={icon_of(screen)}/>{screen.label}
+          </a>
+        }
+      </nav>
     </header>
-    <main id="top">
+    <main>
       <Banner/>
       children()
     </main>

@@ -1,0 +1,61 @@
+import test_tabs { css, open_tab }
+
+with test_tabs
+
+test "notes are previewed, the new ones are added, and what's unreadable stays" {
+  tab = open_tab("/?screen=notes")
+  expect tab.is_disabled("Add these notes")
+  tab.click("Try some example notes")
+  expect tab.texts(css("li .badge")) == ["Copy", "New", "New", "New", "New", "Line 9"]
+  expect tab.is_visible("Inga saw 21 following U6 at 01:26")
+  tab.click("Add these notes")
+  expect tab.texts(css("#report"))
+    == ["Added 4 sightings. Left out 1 copy. What couldn’t be read is still in the box."]
+  expect tab.value("Notes to add") == "Ánte:\n01:35 22 with the grey one\n"
+
+  tab.visit("/?calf=17")
+  expect tab.texts(css(".candidate .weight")) == ["Weight 5", "Weight 2"]
+  expect tab.texts(css("#progress")) == ["0 of 22 calves settled"]
+}
+
+test "the same note pasted three times weighs as one" {
+  tab = open_tab("/?screen=notes")
+  tab.type("Notes to add", "Risten:\n1:10 22 L5 suckling\n01.10 #22 l5")
+  expect tab.texts(css("li .badge")) == ["New", "Copy"]
+  tab.click("Add these notes")
+  tab.type("Notes to add", "RISTEN: 01:10, 22, L5, suckling")
+  tab.click("Add these notes")
+  expect tab.texts(css("#report")) == ["Added 0 sightings. Left out 1 copy."]
+  tab.visit("/?calf=22")
+  expect tab.texts(css(".candidate .weight")) == ["Weight 3"]
+}
+
+test "likely slips are pointed out" {
+  tab = open_tab("/?screen=notes")
+  tab.type("Notes to add", "Maret:\n22:04 1 S1\n22:05 71 S1\n22:06 1 S11\n22:07 1 S1")
+  expect tab.texts(css("li .warning")) == [
+    "Máret noted the same at that minute. Is it the same watcher?",
+    "Number 71 wasn’t handed out.",
+    "S11 isn’t among the families’ cows.",
+  ]
+}
+
+test "half-typed notes outlast a look at the queue" {
+  tab = open_tab("/?screen=notes")
+  tab.type("Notes to add", "Inga:\n22:")
+  tab.click("Queue")
+  tab.click("Notes")
+  expect tab.value("Notes to add") == "Inga:\n22:"
+}
+
+test "a new sighting answers a request for another look, and is marked as new" {
+  tab = open_tab("/?calf=13")
+  tab.click("Ask for another look")
+  tab.click("Notes")
+  tab.type("Notes to add", "Inga: 1:30 13 U5 suckling")
+  tab.click("Add these notes")
+  tab.visit("/?calf=13")
+  expect tab.is_visible("A new sighting has come in since you asked for another look.")
+  expect tab.texts(css("li:has(.badge) .time")) == ["01:30"]
+  expect tab.texts(css("#standing")) == ["One cow leads"]
+}

@@ -1,0 +1,52 @@
+// What adding some notes would do, so that people can check them first.
+import ./marking { Marking }
+import ./notes { Line }
+import ./sightings { Sighting }
+
+// A copy comes with the sighting that it repeats. Cautions don't stop a sighting from being added.
+pub type Outcome =
+  | fresh(Sighting, cautions: List<Text>)
+  | repeat(first: Sighting)
+  | unreadable(notes.Problem)
+
+pub data Entry { line: Line, outcome: Outcome }
+
+// The signs of a slip of the pen, or of notes that came in again under another spelling of a name.
+pub fn cautions(marking: Marking, sighting: Sighting) -> List<Text> {
+  var found = List<Text>()
+  if not marking.handed_out.is_empty() and not marking.handed_out.has(sighting.calf) {
+    found.push("Number {sighting.calf} wasn’t handed out.")
+  }
+
+  if not marking.herd.cows.is_empty() and not marking.herd.cows.has(sighting.cow) {
+    found.push("{sighting.cow} isn’t among the families’ cows.")
+  }
+
+  for other in marking.logbook.of_calf(sighting.calf) {
+    if other.minute == sighting.minute
+        and other.cow == sighting.cow
+        and other.id() != sighting.id() {
+      found.push("{other.watcher.text} noted the same at that minute. Is it the same watcher?")
+    }
+  }
+
+  found
+}
+
+pub fn preview(marking: Marking, lines: [Line]) -> List<Entry> {
+  var trial = copy marking, entries = List<Entry>()
+  for line in lines {
+    outcome: Outcome = match line.reading {
+      :problem(problem) => :unreadable(problem)
+      :sighting(seen) => if trial.logbook.add(seen) {
+        :fresh(seen, cautions(trial, seen))
+      } else {
+        :repeat(trial.logbook.entries[seen.id()])
+      }
+    }
+
+    entries.push(Entry { line, outcome })
+  }
+
+  entries
+}

@@ -1,0 +1,11 @@
+// Where the watchers' notes come in.
+import ./paste_notes { PasteNotes }
+
+pub view NotesScreen() {
+  <div class="screen stack">
+    <h1 class="sr-only">"Watchers’ notes"</h1>
+    <div class="columns">
+      <PasteNotes/>
+    </div>
+  </div>
+}

@@ -1,0 +1,94 @@
+// A box for many notes at once, which shows how each line is read before anything is added.
+import ../rules/example
+import ../rules/intake { Entry }
+import ../rules/notes
+import ../rules/sightings
+import ../store
+
+// This is outside the view, so that a look at another screen doesn't lose it.
+var draft = ""
+
+pub view PasteNotes() {
+  var report = ""
+
+  live lines = notes.read(@draft)
+  live entries = intake.preview(store.current, @lines)
+  live readable = notes.sightings_in(@lines)
+
+  fn add() {
+    (offered, left_over) = (@readable.size, notes.left_over(@lines))
+    added = store.add_sightings(@readable)
+    @report = "Added {added.with_noun("sighting", "sightings")}."
+    if added < offered {
+      @report += " Left out {(offered - added).with_noun("copy", "copies")}."
+    }
+
+    if not left_over.is_empty() { @report += " What couldn’t be read is still in the box." }
+    @draft = left_over
+  }
+
+  <form class="panel stack wide" on.submit={add()}>
+    <h2>"Paste or type notes"</h2>
+    <p id="notes-help" class="muted">
+      "Write a watcher’s name and a colon. Below it, give each sighting a line with the time, the "
+      "calf, the cow, and suckling, following or near. With no word, it means following."
+    </p>
+    <textarea
+      aria-label="Notes to add"
+      aria-describedby="notes-help"
+      spellcheck="false"
+      placeholder={"Máret:\n22:14 17 S4 suckling\n22:20 8 G2"}
+      value={edit @draft}
+      on.input={@report = ""}
+    ></textarea>
+    <div class="row">
+      <button class="primary" disabled={@readable.is_empty()}>"Add these notes"</button>
+      if store.current.is_example and @draft.is_empty() {
+        <button
+          type="button"
+          class="ghost"
+          on.click={(@draft, @report) = (example.later_notes, "")}
+        >
+          "Try some example notes"
+        </button>
+      }
+      <p id="report" role="status">{@report}</p>
+    </div>
+    if not @entries.is_empty() {
+      <ul aria-label="How the notes are read">
+        for entry in @entries key entry.line.number { <PreviewRow entry={entry}/> }
+      </ul>
+    }
+  </form>
+}
+
+view PreviewRow(entry: Entry) {
+  <li>
+    match entry.outcome {
+      :fresh(seen, cautions) => {
+        <span class="badge success">"New"</span>
+        <p>
+          "{seen.watcher.text} saw {seen.calf} {seen.sign.name} {seen.cow} at {sightings.clock_text(seen.minute)}"
+          for i, caution in cautions key i { <small class="warning">{caution}</small> }
+        </p>
+      }
+      :repeat(first) => {
+        <span class="badge">"Copy"</span>
+        <p>
+          {entry.line.text}
+          <small class="muted">
+            if first.is_struck_out {
+              "It was struck out, and stays so."
+            } else {
+              "It counts once, as {first.watcher.text}’s “{first.sign.name}”."
+            }
+          </small>
+        </p>
+      }
+      :unreadable(problem) => {
+        <span class="badge danger">"Line {entry.line.number}"</span>
+        <p>{entry.line.text} <small class="danger">{problem.advice}</small></p>
+      }
+    }
+  </li>
+}
