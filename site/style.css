@@ -15,7 +15,7 @@
 
 body { background: var(--paper) }
 h1, h2, p, label { margin: 0 }
-.panel h2 { font-family: var(--font-heading) }
+.panel h2 { font: 600 1.3rem/1.25 var(--font-heading) }
 
 .panel {
   padding: 1.1rem;

@@ -1,4 +1,5 @@
 import site
+import widgets/dialog
 import widgets/toasts
 import ./address
 import ./rules/decisions
@@ -19,5 +20,6 @@ view Page() {
       :notes => <NotesScreen/>
     }
   </Frame>
+  <dialog.ConfirmDialog/>
   <toasts.ToastList/>
 }

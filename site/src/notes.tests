@@ -1,4 +1,4 @@
-import test_tabs { css, open_tab }
+import test_tabs { css, in_row, open_blank_tab, open_tab }
 
 with test_tabs
 
@@ -11,7 +11,7 @@ test "notes are previewed, the new ones are added, and what's unreadable stays" 
   tab.click("Add these notes")
   expect tab.texts(css("#report"))
     == ["Added 4 sightings. Left out 1 copy. What couldn’t be read is still in the box."]
-  expect tab.value("Notes to add") == "Ánte:\n01:35 22 with the grey one\n"
+  expect tab.value("Notes to add") == "Ánte:\n01:35 22 suckling\n"
 
   tab.visit("/?calf=17")
   expect tab.texts(css(".candidate .weight")) == ["Weight 5", "Weight 2"]
@@ -58,4 +58,54 @@ test "a new sighting answers a request for another look, and is marked as new" {
   expect tab.is_visible("A new sighting has come in since you asked for another look.")
   expect tab.texts(css("li:has(.badge) .time")) == ["01:30"]
   expect tab.texts(css("#standing")) == ["One cow leads"]
+}
+
+test "one sighting is added at the local time, and the form is ready for the next" {
+  tab = open_blank_tab()
+  tab.set_time_zone("Europe/Oslo")
+  tab.visit("/?screen=notes")
+  tab.type("Watcher’s name", "Risten")
+  tab.type("Calf’s number", "22")
+  tab.click("Suckling (weight 3)")
+  tab.click("Add sighting")
+  expect tab.texts(css("#sighting-report p")) == ["Enter the cow’s tag, in letters and digits."]
+
+  tab.type("Cow’s tag", "l5")
+  tab.double_click("Add sighting")
+  expect tab.texts(css("#sighting-report p")) == ["Added 22 suckling L5 at 10:00."]
+  expect tab.value("Watcher’s name") == "Risten" and tab.value("Calf’s number") == ""
+  expect tab.is_checked("Following (weight 2)")
+
+  tab.type("Calf’s number", "22")
+  tab.type("Cow’s tag", "L5")
+  tab.type("Time seen", "10.00")
+  tab.click("Add sighting")
+  expect tab.has_text(css("#sighting-report"), "That’s a copy")
+  expect tab.is_visible("46 sightings so far")
+}
+
+test "the table begins with the latest sighting, and selected ones can be removed" {
+  tab = open_tab("/?screen=notes")
+  expect tab.texts(css("tbody tr:first-child td"))[1..] == ["01:03", "Niillas", "19", "S7", "Near"]
+  tab.click(in_row("01:03", css("input")))
+  tab.click("Remove selected")
+  tab.click("Cancel")
+  expect tab.is_visible("45 sightings so far")
+  tab.click("Remove selected")
+  tab.click("Remove")
+  expect tab.is_visible("44 sightings so far")
+  tab.visit("/?calf=19")
+  expect tab.texts(css("#standing")) == ["Not seen yet"]
+}
+
+test "notes that are copied to another device add only what it lacks" {
+  phone = open_tab("/?screen=notes", browser: "phone")
+  phone.type("Notes to add", "Risten: 1:10 22 L5")
+  phone.click("Add these notes")
+  phone.click("Copy for another device")
+
+  laptop = open_tab("/?screen=notes")
+  laptop.type("Notes to add", phone.copied() else "")
+  laptop.click("Add these notes")
+  expect laptop.texts(css("#report")) == ["Added 1 sighting. Left out 45 copies."]
 }

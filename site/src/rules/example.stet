@@ -88,7 +88,7 @@ pub const later_notes = """
 
   Ánte:
   01:31 21 U6 suckling
-  01:35 22 with the grey one
+  01:35 22 suckling
   """
 
 fn fill(edit marking: Marking) {

@@ -3,13 +3,13 @@ import json { Json }
 import ./names { CalfNumber, CowTag, Name }
 
 // What a calf was doing with a cow, and how much that says about her being its mother.
-pub table Sign | weight: Int {
-  suckling     | 3
-  following    | 2
-  near         | 1
+pub table Sign | weight: Int | label: Str {
+  suckling | 3 | "Suckling"
+  following | 2 | "Following"
+  near | 1 | "Near"
 }
 
-const minutes_a_day = 24 * 60
+pub const minutes_a_day = 24 * 60
 
 // A time of day, in minutes since midnight.
 pub type Minute = Int where 0 <= it < minutes_a_day

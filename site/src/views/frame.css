@@ -1,4 +1,8 @@
-.shell > header { background: var(--sheet) }
+.shell > header {
+  padding-inline: calc(max(0px, (100% - var(--page-width)) / 2) + clamp(0.75rem, 2vw, 1.5rem));
+  background: var(--sheet);
+}
+
 .brand { font: 700 1.2rem var(--font-heading) }
 main { padding: 0 }
 

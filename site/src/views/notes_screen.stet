@@ -1,4 +1,6 @@
 // Where the watchers' notes come in.
+import ./logbook { LogbookTable }
+import ./one_sighting { OneSighting }
 import ./paste_notes { PasteNotes }
 
 pub view NotesScreen() {
@@ -6,6 +8,8 @@ pub view NotesScreen() {
     <h1 class="sr-only">"Watchers’ notes"</h1>
     <div class="columns">
       <PasteNotes/>
+      <OneSighting/>
     </div>
+    <LogbookTable/>
   </div>
 }
