@@ -8,6 +8,7 @@ pub live calf = names.read_calf(router.query("calf") else "")
 pub table Screen | label: Str {
   queue          | "Queue"
   notes          | "Notes"
+  lists | "Lists"
 }
 
 pub live screen = Screen.from_name(router.query("screen") else "") else :queue

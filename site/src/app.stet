@@ -5,6 +5,7 @@ import ./address
 import ./rules/decisions
 import ./views/deciding
 import ./views/frame { Frame }
+import ./views/lists_screen { ListsScreen }
 import ./views/notes_screen { NotesScreen }
 import ./views/queue_screen { QueueScreen }
 
@@ -18,6 +19,7 @@ view Page() {
     match address.screen {
       :queue => <QueueScreen/>
       :notes => <NotesScreen/>
+      :lists => <ListsScreen/>
     }
   </Frame>
   <dialog.ConfirmDialog/>

@@ -6,6 +6,7 @@ import ../store
 table icon_of(screen: Screen) -> icons.Drawing {
   :queue => icons.tags
   :notes => icons.notebook_pen
+  :lists => icons.clipboard_list
 }
 
 pub view Frame(children: view()) {

@@ -1,13 +1,12 @@
 // Every sighting so far, to search, to remove by the handful or to pass to another device.
-import browser
 import extra/data_table { DataTable }
 import fields
 import icons { Icon }
 import widgets/dialog
-import widgets/toasts
 import ../rules/notes
 import ../rules/sightings { Sighting }
 import ../store
+import ./sharing
 import ./tags { CowTag }
 
 // `night` is what the times are sorted by.
@@ -30,17 +29,8 @@ fn row_for(sighting: Sighting) -> Row {
   }
 }
 
-fn download_notes() { Files.download(File([notes.write(store.current.logbook)], "calf-notes.txt")) }
-
-action copy_notes() {
-  skip if running
-
-  if await Clipboard.write(notes.write(store.current.logbook)) {
-    toasts.show("Copied. Paste them into Notes on the other device.", kind: :success)
-  } else {
-    download_notes()
-    toasts.show("This browser wouldn’t copy them, so they’re in a file instead.", kind: :warning)
-  }
+fn copy_notes() {
+  sharing.copy_text(notes.write(store.current.logbook), notice: "Copied. Paste them into Notes on the other device.")
 }
 
 pub view LogbookTable() {

@@ -1,0 +1,57 @@
+import test_tabs { css, open_tab }
+import ./helpers { open_midway }
+
+with test_tabs
+
+test "no family has a calf until the herders confirm one" {
+  tab = open_tab("/?screen=lists")
+  expect tab.texts(css(".family h2")) == ["Sara", "Gaup", "Utsi", "Labba"]
+  expect tab.count(css(".family li")) == 0
+  expect tab.texts(css("#watch a")).join(" ") == "7 12 13 15 16 17 18 19 21 22"
+}
+
+test "each family's list has its confirmed calves, on the screen, copied and in a spreadsheet" {
+  tab = open_midway()
+  tab.click("Lists")
+  expect tab.texts(css(".family h2")) == ["Sara", "Gaup", "Utsi", "Labba", "Family not entered"]
+  expect tab.texts(css(".family .count"))
+    == ["1 calf", "3 calves", "0 calves", "0 calves", "1 calf"]
+  expect tab.texts(css(".family li a")) == ["1", "2", "15", "16", "20"]
+  expect tab.texts(css(".family .cow")) == ["S1", "G2", "G4", "G4", "R9"]
+  expect tab.texts(css(".family li:has(.badge) a")) == ["16"]
+
+  tab.click("Copy the list for Gaup")
+  expect (tab.copied() else "").lines() == [
+    "An example night at the corral",
+    "Gaup: 3 calves",
+    "Calf 2, mother G2",
+    "Calf 15, mother G4",
+    "Calf 16, mother G4 (twins)",
+  ]
+
+  tab.click("Spreadsheet")
+  expect tab.downloads()[0].text().split_text("\r\n").list() == [
+    "\u{feff}Family,Calf,Mother,Exception",
+    "Sara,1,S1,",
+    "Gaup,2,G2,",
+    "Gaup,15,G4,",
+    "Gaup,16,G4,Twins",
+    "Family not entered,20,R9,",
+    "",
+  ]
+}
+
+test "the watch list shrinks with each confirmation, and begins with what was asked for" {
+  tab = open_midway()
+  tab.visit("/?calf=14")
+  tab.click("Ask for another look")
+  tab.click("Lists")
+  expect tab.texts(css("#watch a")).join(" ") == "14 12 13 17 18 19 21 22"
+  expect tab.texts(css("#watch span"))[..2]
+    == ["Another look asked: U3", "Sightings conflict: L3 or U2"]
+
+  tab.click("Copy the watch list")
+  copied = (tab.copied() else "").lines().map(line => "{line}")
+  expect copied[1] == "Still to watch: 14, 12, 13, 17, 18, 19, 21, 22"
+  expect copied[9] == "Calf 22. Not seen yet"
+}

@@ -1,0 +1,40 @@
+// The lists as text to send, and as a spreadsheet.
+import csv
+import ./lists { FamilyList }
+import ./queue { Case }
+
+pub fn family_text(title: Str, list: FamilyList) -> Text {
+  var text = "{title}\n{list.heading()}: {list.rows.size.with_noun("calf", "calves")}\n"
+  for row in list.rows {
+    remark = if row.exception is some(exception) { " ({exception.name})" } else { "" }
+    text.add("Calf {row.calf}, mother {row.cow}{remark}\n")
+  }
+
+  text
+}
+
+// Why a calf is still watched, and the cows that it may belong to.
+pub fn watch_reason(case: Case) -> Text {
+  cows = case.open_candidates().map(candidate => candidate.cow)
+  if cows.is_empty() { case.standing.label } else { "{case.standing.label}: {cows.join(" or ")}" }
+}
+
+pub fn watch_text(title: Str, watched: [Case]) -> Text {
+  var text = "{title}\nStill to watch: {watched.map(case => "{case.calf}").join(", ")}\n"
+  for case in watched { text.add("Calf {case.calf}. {watch_reason(case)}\n") }
+  text
+}
+
+pub fn spreadsheet(all: [FamilyList]) -> Text {
+  // A tag such as 007 or 1E5 would otherwise be turned into a number.
+  var sheet = csv.Writer.for_people(',', [:words, :general, :words, :general])
+  sheet.write_row(["Family", "Calf", "Mother", "Exception"])
+  for list in all {
+    for row in list.rows {
+      sheet.write_row([list.heading(), "{row.calf}", row.cow, row.exception?.label else ""])
+    }
+  }
+
+  // Excel needs this mark to read letters such as á and č.
+  "\u{feff}{sheet.take_text()}"
+}

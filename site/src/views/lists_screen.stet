@@ -1,0 +1,58 @@
+// What comes out of the marking: the numbers still to watch, and each family's calves.
+import icons { Icon }
+import ../rules/handouts
+import ../rules/lists { FamilyList }
+import ../store
+import ./sharing
+import ./tags { CalfPlate, CowTag }
+import ./watch_list { WatchList }
+
+pub view ListsScreen() {
+  live all = lists.family_lists(store.current)
+
+  <div class="screen stack">
+    <header class="row">
+      <h1>"Lists"</h1>
+      <button class="end" on.click={Window.print()}><Icon name={icons.printer}/>"Print"</button>
+      <button on.click={sharing.download(handouts.spreadsheet(@all), "calves-by-family.csv")}>
+        <Icon name={icons.download}/>"Spreadsheet"
+      </button>
+    </header>
+    <div class="lists">
+      <WatchList/>
+      <div class="families">
+        for list in @all key list.family?.id { <FamilyCard list={list}/> }
+        if @all.is_empty() { <p class="panel muted">"Each family will have a list here, once the families are entered."</p> }
+      </div>
+    </div>
+  </div>
+}
+
+view FamilyCard(list: FamilyList) {
+  <section class="panel family {tags.family_class(list.family)}">
+    <header>
+      <h2>{list.heading()}</h2>
+      <span class="count">{list.rows.size.with_noun("calf", "calves")}</span>
+      <button
+        class="ghost icon"
+        aria-label="Copy the list for {list.heading()}"
+        disabled={list.rows.is_empty()}
+        on.click={sharing.copy_text(handouts.family_text(store.current.title, list))}
+      >
+        <Icon name={icons.copy_icon}/>
+      </button>
+    </header>
+    if list.rows.is_empty() { <p class="muted">"No calves are confirmed yet."</p> }
+    <ul>
+      for row in list.rows {
+        case = store.cases.first_where(it => it.calf == row.calf) else continue
+        <li>
+          <CalfPlate case={case}/>
+          <span>"Mother " <CowTag cow={row.cow}/></span>
+          if row.exception is some(exception) { <span class="badge">{exception.label}</span> }
+          <small class="muted">{store.current.herd.looks_of(row.cow)}</small>
+        </li>
+      }
+    </ul>
+  </section>
+}
