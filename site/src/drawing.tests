@@ -1,4 +1,5 @@
 import test_tabs { BrowserTab, css, open_tab }
+import ./helpers { open_midway }
 
 with test_tabs
 
@@ -25,4 +26,26 @@ test "a confirmation cuts the threads that it rules out" {
   tab.click("Go to calf 7")
   expect tab.texts(css(".tie-open")) == ["6", "3"]
   expect tab.texts(css(".tie-confirmed")) == ["8"]
+}
+
+fn stands_in(tab: BrowserTab, calf: Int, fence: Str) -> Bool {
+  (spot, pen) =
+    (tab.bounding_box(css("#corral .calf", text: "{calf}")), tab.bounding_box(css(fence)))
+  pen.x < spot.x
+    and spot.x + spot.width < pen.x + pen.width
+    and pen.y < spot.y
+    and spot.y + spot.height < pen.y + pen.height
+}
+
+test "the corral has each settled calf in its family's pen, and the rest in the yard" {
+  tab = open_midway()
+  tab.set_reduced_motion(true)
+  tab.reload()
+  expect tab.texts(css("#corral .pen")) == ["Sara", "Gaup", "Utsi", "Labba", "Not entered"]
+  expect tab.name_of(css("#corral svg"))
+    == "Unsettled 17, Sara 1, Gaup 3, Utsi 0, Labba 0, Family not entered 1"
+  expect stands_in(tab, 1, ".pen.family-0 .fence") and stands_in(tab, 16, ".pen.family-1 .fence")
+  expect stands_in(tab, 20, ".pen.family-none .fence") and stands_in(tab, 7, ".yard")
+  tab.click("Undo confirmation")
+  expect stands_in(tab, 16, ".yard") and not stands_in(tab, 16, ".pen.family-1 .fence")
 }

@@ -26,7 +26,7 @@ main { padding: 0 }
 
 .title { font: 600 1.55rem/1.15 var(--font-heading); overflow-wrap: anywhere }
 .progress { display: flex; align-items: center; gap: 0.75rem }
-progress { width: 9rem; height: 0.4rem; background: #ffffff38 }
+progress { width: 9rem; background: #ffffff38 }
 progress::-webkit-progress-value { background: var(--plate) }
 progress::-moz-progress-bar { background: var(--plate) }
 

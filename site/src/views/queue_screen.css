@@ -1,10 +1,11 @@
 .queue {
   display: grid;
-  grid-template-columns: 17.5rem minmax(0, 1fr);
+  grid-template-columns: 17.5rem minmax(0, 1fr) 21rem;
   align-items: start;
   gap: 1.1rem;
 }
 
+aside { display: grid; align-items: start; gap: 1.1rem }
 .board { display: grid; order: -1; gap: 1.1rem }
 
 .board h2 {
@@ -18,6 +19,12 @@
 
 @media (min-width: 50.01rem) {
   .board { position: sticky; top: 4.5rem; max-height: calc(100dvh - 5.5rem); overflow-y: auto }
+}
+
+@media (max-width: 75rem) {
+  .queue { grid-template-columns: 14.5rem minmax(0, 1fr) }
+  aside { grid-column: -2; grid-template-columns: repeat(auto-fit, minmax(15rem, 1fr)) }
+  .board { grid-row: span 2 }
 }
 
 @media (max-width: 50rem) {

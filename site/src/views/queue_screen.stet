@@ -5,7 +5,9 @@ import ../rules/names { CalfNumber }
 import ../rules/queue { Group }
 import ../store
 import ./calf { CalfCase }
+import ./corral_map { CorralMap }
 import ./tags { CalfPlate }
+import ./watch_list { WatchList }
 
 pub view QueueScreen() {
   live head = queue.waiting(store.cases).first()?.calf else store.cases.first()?.calf
@@ -25,6 +27,10 @@ pub view QueueScreen() {
       <NoCalf calf={@shown}/>
     }
     <Board shown={@shown}/>
+    <aside>
+      <CorralMap shown={@shown}/>
+      <WatchList is_brief={true}/>
+    </aside>
   </div>
 }
 
