@@ -22,6 +22,7 @@ h1, h2, p, label { margin: 0 }
   border: 1px solid var(--border);
   border-radius: 14px;
   background: var(--sheet);
+  --background: var(--sheet);
 }
 
 .screen {

@@ -9,6 +9,7 @@ pub table Screen | label: Str {
   queue          | "Queue"
   notes          | "Notes"
   lists | "Lists"
+  herd | "Herd"
 }
 
 pub live screen = Screen.from_name(router.query("screen") else "") else :queue

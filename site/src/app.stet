@@ -5,6 +5,7 @@ import ./address
 import ./rules/decisions
 import ./views/deciding
 import ./views/frame { Frame }
+import ./views/herd_screen { HerdScreen }
 import ./views/lists_screen { ListsScreen }
 import ./views/notes_screen { NotesScreen }
 import ./views/queue_screen { QueueScreen }
@@ -20,6 +21,7 @@ view Page() {
       :queue => <QueueScreen/>
       :notes => <NotesScreen/>
       :lists => <ListsScreen/>
+      :herd => <HerdScreen/>
     }
   </Frame>
   <dialog.ConfirmDialog/>

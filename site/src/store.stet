@@ -3,9 +3,12 @@
 import storage
 import ./rules/decisions { Exception }
 import ./rules/example
-import ./rules/names { CalfNumber, CowTag }
+import ./rules/herd { FamilyId }
+import ./rules/names { CalfNumber, CowTag, Name }
 import ./rules/queue
 import ./rules/sightings { Sighting, SightingId }
+
+pub const untitled = "Calf marking"
 
 // The unsent area outlasts a browser that's killed, as by a battery that runs out.
 live saved = storage.slot("marking", example.new(), area: :unsent)
@@ -35,3 +38,24 @@ pub fn remove_sightings(ids: List<SightingId>) {
 pub fn set_struck_out(id: SightingId, is_struck_out: Bool) {
   @saved.change(it => it.logbook.set_struck_out(id, is_struck_out))
 }
+
+pub fn set_details(title: Text, handed_out: Set<CalfNumber>) {
+  @saved.change(it => (it.title, it.handed_out) = (title, handed_out))
+}
+
+// With no id, it adds the family. If any of it is refused, none of it is saved.
+pub fn save_family(id: FamilyId?, name: Name, cows: List<CowTag>) {
+  @saved.change(it => {
+    family = id else it.herd.add_family(name)
+    it.herd.rename_family(family, name)
+    it.herd.add_cows(cows, family)
+  })
+}
+
+pub fn remove_family(id: FamilyId) { @saved.change(it => it.herd.remove_family(id)) }
+
+pub fn set_family(cow: CowTag, id: FamilyId?) { @saved.change(it => it.herd.set_family(cow, id)) }
+
+pub fn set_looks(cow: CowTag, looks: Text) { @saved.change(it => it.herd.set_looks(cow, looks)) }
+
+pub fn remove_cow(cow: CowTag) { @saved.change(it => it.herd.remove_cow(cow)) }

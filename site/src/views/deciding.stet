@@ -7,6 +7,7 @@ import ../rules/decisions { Exception }
 import ../rules/names { CalfNumber }
 import ../rules/queue
 import ../store
+import ./cows { FamilyChoice }
 import ./tags { CalfPlate, CowTag }
 import ./wording
 
@@ -36,6 +37,9 @@ pub fn confirm(calf: CalfNumber, cow: names.CowTag, exception: Exception?) {
 
 // A settled calf's mother and family, and the cases that this has narrowed.
 pub view Verdict(calf: CalfNumber, cow: names.CowTag) {
+  // The question stays once it's answered, so that a slip can be put right.
+  var asks_family = store.current.herd.owner_of(cow) is none
+
   live family = store.current.herd.family_of(cow)
   live siblings = store.current.decisions.calves_of(cow).filter(other => other != calf)
   live narrowed = queue.rivals(store.cases, calf, cow).map(rival => rival.calf)
@@ -48,6 +52,11 @@ pub view Verdict(calf: CalfNumber, cow: names.CowTag) {
       </div>
       <Press on.press={store.undo(calf, cow)}><Icon name={icons.undo_2}/>"Undo confirmation"</Press>
     </header>
+    if @asks_family {
+      <div class="row">
+        "Whose cow is {cow}?" <FamilyChoice cow={cow}/> <a href="?screen=herd">"Add a family"</a>
+      </div>
+    }
     if not @siblings.is_empty() {
       <p id="siblings">"By an exception, she’s also the mother of {wording.calves(@siblings)}."</p>
     }

@@ -7,6 +7,7 @@ table icon_of(screen: Screen) -> icons.Drawing {
   :queue => icons.tags
   :notes => icons.notebook_pen
   :lists => icons.clipboard_list
+  :herd => icons.fence
 }
 
 pub view Frame(children: view()) {

@@ -1,0 +1,76 @@
+import test_tabs { css, open_tab }
+import ./helpers { confirm }
+
+with test_tabs
+
+test "numbers that are handed out join the watch list, and a sighted one never leaves the queue" {
+  tab = open_tab("/?screen=herd")
+  expect tab.value("Numbers handed out") == "1–22"
+  tab.type("Numbers handed out", "21-23, 3o")
+  tab.click("Save")
+  expect tab.has_text(css("form [role=alert]"), "“3o” isn’t a number")
+  tab.type("Numbers handed out", "1-22")
+  expect tab.is_visible("Not saved yet")
+  tab.click("Save")
+  expect not tab.is_visible("Not saved yet")
+
+  tab.type("Numbers handed out", "22-23, 30")
+  tab.click("Save")
+  expect tab.texts(css("#progress")) == ["0 of 23 calves settled"]
+  tab.click("Lists")
+  expect tab.texts(css("#watch a")).join(" ") == "7 12 13 15 16 17 18 19 22 23 30"
+}
+
+test "a family is added with all of its cows, or not at all" {
+  tab = open_tab("/?screen=herd")
+  tab.click("Add a family")
+  tab.click("Save family")
+  expect tab.is_visible("Enter the family’s name.")
+  tab.type("Family’s name", "Eira")
+  tab.type("Cows to add", "E1-E3 S2")
+  tab.click("Save family")
+  expect tab.has_text(css("dialog [role=alert]"), "S2 belongs to another family.")
+  expect tab.count(css("#families li")) == 4
+
+  tab.type("Cows to add", "E1-E3 r9")
+  tab.click("Save family")
+  expect tab.texts(css("#families li strong")) == ["Sara", "Gaup", "Utsi", "Labba", "Eira"]
+  expect tab.texts(css("#families li span")) == ["7 cows", "6 cows", "6 cows", "5 cows", "4 cows"]
+}
+
+test "a cow's family can be entered as her calf is confirmed" {
+  tab = open_tab("/")
+  confirm(tab, 20, "R9")
+  expect tab.texts(css("#verdict h2")) == ["Family not entered"]
+  tab.type("Family of R9", "Utsi")
+  expect tab.texts(css("#verdict h2")) == ["Utsi family"]
+  expect tab.is_visible("R9 takes calf 20 with her.")
+}
+
+test "a calf stays with its mother when her family is renamed or removed" {
+  tab = open_tab("/")
+  confirm(tab, 1, "S1")
+  tab.click("Herd")
+  tab.click("Edit Sara")
+  tab.type("Family’s name", "Sárá")
+  tab.click("Save family")
+  tab.click("Lists")
+  expect tab.texts(css(".family:has(li) h2")) == ["Sárá"]
+
+  tab.click("Herd")
+  tab.click("Remove Sárá")
+  tab.click(css("dialog .danger"))
+  tab.click("Lists")
+  expect tab.texts(css(".family:has(li) h2")) == ["Family not entered"]
+}
+
+test "a cow can be described, and removed only while nothing refers to her" {
+  tab = open_tab("/?screen=herd")
+  expect tab.is_visible("25 cows") and not tab.is_visible("Remove G2")
+  tab.click("Remove L5")
+  expect tab.is_visible("24 cows")
+  tab.type("How to know G2", "short tail")
+  tab.press("enter")
+  tab.visit("/?calf=2")
+  expect tab.texts(css(".owner .muted")) == ["short tail"]
+}

@@ -1,0 +1,72 @@
+// Every cow that has been entered or seen, with her family and what she looks like.
+import extra/data_table { DataTable }
+import fields
+import icons { Icon }
+import widgets/toasts
+import ../rules/herd { FamilyId }
+import ../rules/names
+import ../store
+import ./deciding { Press }
+import ./tags { CowTag }
+import ./wording
+
+data Row { tag: Text, family: Text, looks: Text, calves: Text }
+Row is fields.Fields
+
+fn row_for(cow: Str) -> Row {
+  Row {
+    tag: cow,
+    family: store.current.herd.family_of(cow)?.name.text else "Not entered",
+    looks: store.current.herd.looks_of(cow),
+    calves: store.current.decisions.calves_of(cow).map(calf => "{calf}").join(", "),
+  }
+}
+
+pub view CowTable() {
+  live cows = store.current.cows()
+  live rows = @cows.map(cow => row_for(cow))
+  live seen = Set.of(store.current.logbook.entries.map((_, sighting) => sighting.cow))
+  live columns = [
+    data_table.column("tag", "Cow"),
+    data_table.column("family", "Family", filter: true),
+    data_table.column("looks", "How to know her"),
+    data_table.column("calves", "Confirmed calf", sortable: false),
+    data_table.actions_column("Remove"),
+  ]
+  live table = data_table.table(@rows, row => row.tag, @columns)
+
+  <section class="panel stack">
+    <h2>{@cows.size.with_noun("cow", "cows")}</h2>
+    <DataTable table={@table} label="Cows" empty="Cows are listed here once they’re given to a family or named in the notes.">
+      view cell(row, field) {
+        match field {
+          "tag" => <CowTag cow={row.tag}/>
+          "family" => <FamilyChoice cow={row.tag}/>
+          "looks" => <input aria-label="How to know {row.tag}" value={row.looks} on.change={store.set_looks(row.tag, value.trim())}/>
+          "calves" => "{row.calves}"
+          else => if row.calves.is_empty() and not @seen.has(row.tag) {
+            <Press class="ghost icon" aria-label="Remove {row.tag}" on.press={store.remove_cow(row.tag)}>
+              <Icon name={icons.trash_2}/>
+            </Press>
+          }
+        }
+      }
+    </DataTable>
+  </section>
+}
+
+pub view FamilyChoice(cow: names.CowTag) {
+  fn choose(family: FamilyId?) {
+    store.set_family(cow, family) catch _ {
+      return toasts.show("That family has been removed in another tab.", kind: :warning)
+    }
+
+    calves = store.current.decisions.calves_of(cow)
+    if not calves.is_empty() { toasts.show("{cow} takes {wording.calves(calves)} with her.") }
+  }
+
+  <select aria-label="Family of {cow}" value={store.current.herd.owner_of(cow)} on.change={choose(value)}>
+    <option value="">"Not entered"</option>
+    for family in store.current.herd.all_families() { <option value="{family.id}">{family.name.text}</option> }
+  </select>
+}
