@@ -8,8 +8,10 @@ pub live calf = names.read_calf(router.query("calf") else "")
 pub table Screen | label: Str {
   queue          | "Queue"
   notes          | "Notes"
-  lists | "Lists"
-  herd | "Herd"
+  lists          | "Lists"
+  herd           | "Herd"
 }
 
 pub live screen = Screen.from_name(router.query("screen") else "") else :queue
+
+pub fn go_to(next: Screen) { router.push("?screen={next.name}") }

@@ -4,17 +4,26 @@ import storage
 import ./rules/decisions { Exception }
 import ./rules/example
 import ./rules/herd { FamilyId }
+import ./rules/marking { Marking }
 import ./rules/names { CalfNumber, CowTag, Name }
 import ./rules/queue
 import ./rules/sightings { Sighting, SightingId }
 
+const storage_key = "marking"
+
 pub const untitled = "Calf marking"
 
 // The unsent area outlasts a browser that's killed, as by a battery that runs out.
-live saved = storage.slot("marking", example.new(), area: :unsent)
+live saved = storage.slot(storage_key, example.new(), area: :unsent, shows_notice: false)
 
 pub live current = @saved.value
 pub live cases = queue.cases_of(@current)
+pub live has_save_failed = @saved.has_failed
+pub live is_unreadable = @saved.is_unreadable
+
+pub fn saved_text() -> Text { Storage.get(:unsent, storage_key) else "" }
+
+pub fn replace_with(next: Marking) { @saved.set(next) }
 
 pub fn confirm(calf: CalfNumber, cow: CowTag, exception: Exception?) {
   @saved.change(it => it.confirm(calf, cow, exception))

@@ -4,9 +4,9 @@ import ./names { CalfNumber, CowTag, Name }
 
 // What a calf was doing with a cow, and how much that says about her being its mother.
 pub table Sign | weight: Int | label: Str {
-  suckling | 3 | "Suckling"
-  following | 2 | "Following"
-  near | 1 | "Near"
+  suckling     | 3           | "Suckling"
+  following    | 2           | "Following"
+  near         | 1           | "Near"
 }
 
 pub const minutes_a_day = 24 * 60

@@ -21,7 +21,9 @@ pub view CorralMap(shown: CalfNumber?) {
     <svg viewBox="-200 -200 400 400" role="img" aria-label="Unsettled {@unsettled.size}, {@counts}">
       <circle class="fence yard" r={@drawn.yard.radius}/>
       for i, list in @all key list.family?.id { <Pen list={list} circle={@drawn.pens[i]}/> }
-      for spot in @drawn.spots { <Calf spot={spot} colors={@colors[spot.calf]} is_shown={spot.calf == shown}/> }
+      for spot in @drawn.spots {
+        <Calf spot={spot} colors={@colors[spot.calf]} is_shown={spot.calf == shown}/>
+      }
     </svg>
     <p class="muted">"A calf leaves the yard for its family’s pen when you confirm its mother."</p>
   </section>
@@ -42,10 +44,16 @@ view Pen(list: FamilyList, circle: Circle) {
 view Calf(spot: Spot, colors: HtmlName, is_shown: Bool) {
   live radius = spot.circle.radius
 
-  <g class="calf {colors}" class.shown={is_shown} style.translate="{spot.circle.x}px {spot.circle.y}px">
+  <g
+    class="calf {colors}"
+    class.shown={is_shown}
+    style.translate="{spot.circle.x}px {spot.circle.y}px"
+  >
     <circle r={@radius}/>
     if @radius >= smallest_numbered {
-      <text font-size={@radius * if spot.calf < 100 { 1.15 } else { 0.8 }}>"{spot.calf}"</text>
+      <text font-size={@radius * if spot.calf < 100 { 1.15 } else { 0.8 }}>
+        "{spot.calf}"
+      </text>
     }
   </g>
 }

@@ -1,7 +1,7 @@
 // Every cow that has been entered or seen, with her family and what she looks like.
-import extra/data_table { DataTable }
 import fields
 import icons { Icon }
+import extra/data_table { DataTable }
 import widgets/toasts
 import ../rules/herd { FamilyId }
 import ../rules/names
@@ -37,15 +37,27 @@ pub view CowTable() {
 
   <section class="panel stack">
     <h2>{@cows.size.with_noun("cow", "cows")}</h2>
-    <DataTable table={@table} label="Cows" empty="Cows are listed here once they’re given to a family or named in the notes.">
+    <DataTable
+      table={@table}
+      label="Cows"
+      empty="Cows are listed here once they’re given to a family or named in the notes."
+    >
       view cell(row, field) {
         match field {
           "tag" => <CowTag cow={row.tag}/>
           "family" => <FamilyChoice cow={row.tag}/>
-          "looks" => <input aria-label="How to know {row.tag}" value={row.looks} on.change={store.set_looks(row.tag, value.trim())}/>
+          "looks" => <input
+            aria-label="How to know {row.tag}"
+            value={row.looks}
+            on.change={store.set_looks(row.tag, value.trim())}
+          />
           "calves" => "{row.calves}"
           else => if row.calves.is_empty() and not @seen.has(row.tag) {
-            <Press class="ghost icon" aria-label="Remove {row.tag}" on.press={store.remove_cow(row.tag)}>
+            <Press
+              class="ghost icon"
+              aria-label="Remove {row.tag}"
+              on.press={store.remove_cow(row.tag)}
+            >
               <Icon name={icons.trash_2}/>
             </Press>
           }
@@ -62,11 +74,19 @@ pub view FamilyChoice(cow: names.CowTag) {
     }
 
     calves = store.current.decisions.calves_of(cow)
-    if not calves.is_empty() { toasts.show("{cow} takes {wording.calves(calves)} with her.") }
+    if not calves.is_empty() {
+      toasts.show("{cow} takes {wording.calves(calves)} with her.")
+    }
   }
 
-  <select aria-label="Family of {cow}" value={store.current.herd.owner_of(cow)} on.change={choose(value)}>
+  <select
+    aria-label="Family of {cow}"
+    value={store.current.herd.owner_of(cow)}
+    on.change={choose(value)}
+  >
     <option value="">"Not entered"</option>
-    for family in store.current.herd.all_families() { <option value="{family.id}">{family.name.text}</option> }
+    for family in store.current.herd.all_families() {
+      <option value="{family.id}">{family.name.text}</option>
+    }
   </select>
 }

@@ -14,7 +14,8 @@ fn explain(refusal: herd.Refusal) -> Text {
     :name_is_blank => "Enter the family’s name."
     :name_is_taken => "There’s already a family with that name."
     :family_is_gone => "This family has been removed in another tab."
-    :cow_has_family(cow) => "{cow} belongs to another family. If that’s wrong, change it in the table of cows."
+    :cow_has_family(cow) =>
+      "{cow} belongs to another family. If that’s wrong, change it in the table of cows."
   }
 }
 
@@ -22,7 +23,12 @@ action ask_to_remove(family: Family) {
   skip if running
 
   detail = "Its cows and their confirmed calves stay, with no family until you enter one."
-  if await dialog.confirm("Remove the {family.name.text} family?", detail: detail, accept: "Remove", is_destructive: true) {
+  if await dialog.confirm(
+    "Remove the {family.name.text} family?",
+    detail: detail,
+    accept: "Remove",
+    is_destructive: true,
+  ) {
     store.remove_family(family.id)
   }
 }
@@ -35,17 +41,33 @@ pub view Families() {
   <section id="families" class="panel stack">
     <header class="row">
       <h2>"Families"</h2>
-      <button class="end" on.click={@editing = :new_family}><Icon name={icons.plus}/>"Add a family"</button>
+      <button class="end" on.click={@editing = :new_family}>
+        <Icon name={icons.plus}/>"Add a family"
+      </button>
     </header>
-    if @all.is_empty() { <p class="muted">"Add each family that has cows in the corral, with the cows’ tags."</p> }
+    if @all.is_empty() {
+      <p class="muted">"Add each family that has cows in the corral, with the cows’ tags."</p>
+    }
     <ul>
       for family in @all {
         cows = store.current.herd.cows.count((_, cow) => cow.family == family.id)
         <li class={tags.family_class(family)}>
           <strong>{family.name.text}</strong>
           <span class="muted">{cows.with_noun("cow", "cows")}</span>
-          <button class="ghost small" aria-label="Edit {family.name.text}" on.click={@editing = :existing(family)}>"Edit"</button>
-          <button class="ghost small" aria-label="Remove {family.name.text}" on.click={ask_to_remove(family)}>"Remove"</button>
+          <button
+            class="ghost small"
+            aria-label="Edit {family.name.text}"
+            on.click={@editing = :existing(family)}
+          >
+            "Edit"
+          </button>
+          <button
+            class="ghost small"
+            aria-label="Remove {family.name.text}"
+            on.click={ask_to_remove(family)}
+          >
+            "Remove"
+          </button>
         </li>
       }
     </ul>
@@ -53,7 +75,11 @@ pub view Families() {
   match @editing {
     :nobody => {}
     :new_family => <FamilyDialog key="new" family={none} on.close={@editing = :nobody}/>
-    :existing(family) => <FamilyDialog key={family.id} family={family} on.close={@editing = :nobody}/>
+    :existing(family) => <FamilyDialog
+      key={family.id}
+      family={family}
+      on.close={@editing = :nobody}
+    />
   }
 }
 
@@ -78,11 +104,19 @@ view FamilyDialog(family: Family?, on.close) {
 
   <dialog.Dialog aria-labelledby="family-dialog" on.close={on.close()}>
     <form on.submit={save()}>
-      <h2 id="family-dialog">if family is none { "A new family" } else { "Edit the family" }</h2>
+      <h2 id="family-dialog">
+        if family is none { "A new family" } else { "Edit the family" }
+      </h2>
       <label>"Family’s name" <input autocomplete="off" value={edit @name}/></label>
       <label>
         "Cows to add"
-        <textarea aria-label="Cows to add" aria-describedby="cows-hint" placeholder="S1-S12, S20" spellcheck="false" value={edit @cows}></textarea>
+        <textarea
+          aria-label="Cows to add"
+          aria-describedby="cows-hint"
+          placeholder="S1-S12, S20"
+          spellcheck="false"
+          value={edit @cows}
+        ></textarea>
         <small id="cows-hint">"The tags that the watchers will write in their notes."</small>
       </label>
       if not @problem.is_empty() { <p class="danger" role="alert">{@problem}</p> }

@@ -2,12 +2,14 @@
 import icons { Icon }
 import ../address { Screen }
 import ../store
+import ./marking_menu { MarkingMenu }
+import ./notices { Notices }
 
 table icon_of(screen: Screen) -> icons.Drawing {
   :queue => icons.tags
   :notes => icons.notebook_pen
   :lists => icons.clipboard_list
-  :herd => icons.fence
+  :herd  => icons.fence
 }
 
 pub view Frame(children: view()) {
@@ -28,9 +30,11 @@ pub view Frame(children: view()) {
           </a>
         }
       </nav>
+      <div class="row"><MarkingMenu/></div>
     </header>
     <main>
       <Banner/>
+      <Notices/>
       children()
     </main>
   </div>

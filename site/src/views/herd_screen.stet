@@ -35,7 +35,10 @@ view Details(saved_title: Str, saved_numbers: Str) {
     @title = if @title.is_blank() { store.untitled } else { Text(@title.trim()) }
     (@numbers, @problem) = (ranges.write_calves(handed_out), "")
     store.set_details(@title, handed_out)
-    toasts.show("Saved, with {handed_out.size.with_noun("number", "numbers")} handed out.", kind: :success)
+    toasts.show(
+      "Saved, with {handed_out.size.with_noun("number", "numbers")} handed out.",
+      kind: :success,
+    )
   }
 
   <form class="panel stack" on.submit={save()}>
@@ -43,7 +46,13 @@ view Details(saved_title: Str, saved_numbers: Str) {
     <label>"Name of the marking" <input value={edit @title}/></label>
     <label>
       "Numbers handed out"
-      <input aria-label="Numbers handed out" aria-describedby="numbers-hint" placeholder="1-120, 125" autocomplete="off" value={edit @numbers}/>
+      <input
+        aria-label="Numbers handed out"
+        aria-describedby="numbers-hint"
+        placeholder="1-120, 125"
+        autocomplete="off"
+        value={edit @numbers}
+      />
       <small id="numbers-hint">"A number that nobody has seen yet goes on the watch list."</small>
     </label>
     if not @problem.is_empty() { <p class="danger" role="alert">{@problem}</p> }

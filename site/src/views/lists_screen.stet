@@ -22,7 +22,11 @@ pub view ListsScreen() {
       <WatchList/>
       <div class="families">
         for list in @all key list.family?.id { <FamilyCard list={list}/> }
-        if @all.is_empty() { <p class="panel muted">"Each family will have a list here, once the families are entered."</p> }
+        if @all.is_empty() {
+          <p class="panel muted">
+            "Each family will have a list here, once the families are entered."
+          </p>
+        }
       </div>
     </div>
   </div>

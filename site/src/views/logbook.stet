@@ -1,7 +1,7 @@
 // Every sighting so far, to search, to remove by the handful or to pass to another device.
-import extra/data_table { DataTable }
 import fields
 import icons { Icon }
+import extra/data_table { DataTable }
 import widgets/dialog
 import ../rules/notes
 import ../rules/sightings { Sighting }
@@ -30,7 +30,10 @@ fn row_for(sighting: Sighting) -> Row {
 }
 
 fn copy_notes() {
-  sharing.copy_text(notes.write(store.current.logbook), notice: "Copied. Paste them into Notes on the other device.")
+  sharing.copy_text(
+    notes.write(store.current.logbook),
+    notice: "Copied. Paste them into Notes on the other device.",
+  )
 }
 
 pub view LogbookTable() {
@@ -42,7 +45,8 @@ pub view LogbookTable() {
     data_table.column("cow", "Cow"),
     data_table.column("sign", "Seen", filter: true),
   ]
-  live table = data_table.table(@rows, row => row.id, @columns, default_sort: "-night", selectable: true)
+  live table =
+    data_table.table(@rows, row => row.id, @columns, default_sort: "-night", selectable: true)
 
   action remove_selected() {
     skip if running
@@ -50,8 +54,13 @@ pub view LogbookTable() {
     chosen = Set.of(@table.selected_rows().map(row => row.id))
     question = "Remove {chosen.size.with_noun("sighting", "sightings")}?"
     detail = "Confirmed mothers stay as they are. To keep a doubtful sighting from coming back with a copy of the notes, strike it out instead."
-    if not await dialog.confirm(question, detail: detail, accept: "Remove", is_destructive: true) { return }
-    store.remove_sightings(store.current.logbook.entries.values().filter(it => chosen.has(row_id(it))).map(it => it.id()))
+    if not await dialog.confirm(question, detail: detail, accept: "Remove", is_destructive: true) {
+      return
+    }
+
+    store.remove_sightings(
+      store.current.logbook.entries.values().filter(it => chosen.has(row_id(it))).map(it => it.id())
+    )
     @table.clear_selection()
   }
 
@@ -62,7 +71,12 @@ pub view LogbookTable() {
         <Icon name={icons.copy_icon}/>"Copy for another device"
       </button>
     </header>
-    <DataTable table={@table} label="Sightings" empty="Sightings will be listed here as they come in." cards={false}>
+    <DataTable
+      table={@table}
+      label="Sightings"
+      empty="Sightings will be listed here as they come in."
+      cards={false}
+    >
       view cell(row, field) {
         match field {
           "night" => "{row.time}"

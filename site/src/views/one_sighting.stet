@@ -33,7 +33,11 @@ pub view OneSighting() {
   fn read_form() -> Sighting fails Mistake {
     Sighting {
       watcher: notes.read_watcher(@watcher) else fail Mistake.no_watcher,
-      minute: if @time.is_blank() { minute_now() } else { notes.read_time(@time.trim()) else fail Mistake.bad_time },
+      minute: if @time.is_blank() {
+        minute_now()
+      } else {
+        notes.read_time(@time.trim()) else fail Mistake.bad_time
+      },
       calf: names.read_calf(@calf) else fail Mistake.no_calf,
       cow: names.read_cow(@cow) else fail Mistake.no_cow,
       sign: @sign,
@@ -62,7 +66,10 @@ pub view OneSighting() {
     <div class="pairs">
       <label>"Watcher’s name" <input value={edit @watcher}/></label>
       <label>"Time seen" <input placeholder="Now" autocomplete="off" value={edit @time}/></label>
-      <label>"Calf’s number" <input id="sighting-calf" inputmode="numeric" autocomplete="off" value={edit @calf}/></label>
+      <label>
+        "Calf’s number"
+        <input id="sighting-calf" inputmode="numeric" autocomplete="off" value={edit @calf}/>
+      </label>
       <CowField label="Cow’s tag" text={@cow} on.change={@cow = value}/>
     </div>
     <fieldset>
@@ -76,7 +83,9 @@ pub view OneSighting() {
     </fieldset>
     <div class="row">
       // The second half of a double click would find the form cleared, and complain of that.
-      <button on.click={if event.click_count > 1 { event.prevent_default() }}>"Add sighting"</button>
+      <button on.click={if event.click_count > 1 { event.prevent_default() }}>
+        "Add sighting"
+      </button>
     </div>
     <div id="sighting-report" role="status">
       if not @report.is_empty() { <p>{@report}</p> }

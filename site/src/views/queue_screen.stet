@@ -36,6 +36,9 @@ pub view QueueScreen() {
 
 view Board(shown: CalfNumber?) {
   <nav class="panel board" aria-label="Queue">
+    if store.cases.is_empty() {
+      <p class="muted">"The calves’ numbers will line up here."</p>
+    }
     for group in Group.all {
       members = store.cases.filter(case => case.standing.group == group)
       if members.is_empty() { continue }
@@ -54,6 +57,13 @@ view NoCalf(calf: CalfNumber?) {
     if calf is some(number) {
       <h1>"There’s no calf {number}"</h1>
       <p>"That number hasn’t been handed out, and it isn’t in anyone’s notes."</p>
+    } else {
+      <h1>"No calves yet"</h1>
+      <ol>
+        <li><a href="?screen=herd">"Enter the numbers, the families and their cows."</a></li>
+        <li><a href="?screen=notes">"Add the watchers’ notes."</a></li>
+        <li>"Come back here to confirm each calf’s mother, or to ask for another look."</li>
+      </ol>
     }
   </section>
 }

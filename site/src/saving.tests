@@ -1,0 +1,80 @@
+import test_tabs { BrowserTab, css, open_tab }
+import ./helpers { confirm, open_midway }
+
+with test_tabs
+
+fn pick(tab: BrowserTab, item: Str) {
+  tab.click("Marking")
+  tab.click(item)
+}
+
+fn open_backup(tab: BrowserTab, contents: Str) {
+  pick(tab, "Open a backup…")
+  tab.add_file("backup.json", "application/json", contents.bytes)
+  tab.drop_files(css(".drop-zone"), ["backup.json"])
+}
+
+test "a marking of one's own goes from nothing to a family's list" {
+  tab = open_tab("/")
+  tab.click("Start your own marking")
+  tab.click("Start")
+  expect not tab.is_visible("Start your own marking")
+  tab.click("Queue")
+  expect tab.is_visible("No calves yet")
+
+  tab.click("Enter the numbers, the families and their cows.")
+  tab.click("Add a family")
+  tab.type("Family’s name", "Eira")
+  tab.type("Cows to add", "E1")
+  tab.click("Save family")
+  tab.click("Notes")
+  tab.type("Notes to add", "Risten:\n1:00 5 E1\n1:20 5 E1")
+  tab.click("Add these notes")
+  tab.click("Queue")
+  tab.click("Confirm E1 as mother")
+  tab.click("Lists")
+  expect tab.texts(css(".family li a")) == ["5"] and tab.is_visible("No number needs watching.")
+}
+
+test "starting again asks first, and can keep the herd" {
+  tab = open_tab("/")
+  confirm(tab, 1, "S1")
+  pick(tab, "Start again with the same herd…")
+  expect tab.has_text(css("dialog"), "with its 45 sightings and 1 confirmation.")
+  tab.click("Cancel")
+  expect tab.texts(css("#progress")) == ["1 of 22 calves settled"]
+
+  pick(tab, "Start again with the same herd…")
+  tab.click("Start")
+  expect tab.texts(css("#progress")) == ["0 of 0 calves settled"] and tab.is_visible("24 cows")
+}
+
+test "a backup opens on another device, unless it breaks the rules" {
+  tab = open_midway()
+  pick(tab, "Download a backup")
+  backup = tab.downloads()[0].text()
+
+  phone = open_tab("/", browser: "phone")
+  open_backup(phone, backup.replace(`,"exception":"twins"`, ""))
+  expect phone.is_visible("That file isn’t a backup that this page can read. Nothing was changed.")
+  open_backup(phone, backup)
+  phone.click("Open")
+  expect phone.texts(css("#queue-settled a")) == ["1", "2", "15", "16", "20"]
+}
+
+test "a saved marking that can't be read is reported, and can be rescued" {
+  tab = open_tab("/")
+  tab.store(:unsent, "marking", "half a marking")
+  tab.reload()
+  tab.click("Download what was saved")
+  expect tab.downloads()[0].text() == "half a marking"
+}
+
+test "when the browser's storage is full, the page says so and a backup has the change" {
+  tab = open_tab("/")
+  tab.set_storage_full(true)
+  tab.click("Confirm S1 as mother")
+  expect tab.has_text(css(".notices"), "This browser couldn’t save the last change.")
+  pick(tab, "Download a backup")
+  expect tab.downloads()[0].text().contains(`"mothers":[[1,{"cow":"S1"}]]`)
+}

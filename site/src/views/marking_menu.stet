@@ -1,0 +1,86 @@
+// Starting a marking, and keeping one in a file.
+import icons { Icon }
+import json
+import uploads
+import widgets/dialog
+import widgets/menus { Menu, MenuItem }
+import widgets/toasts
+import ../address { Screen }
+import ../rules/example
+import ../rules/marking { Marking }
+import ../store
+import ./sharing
+
+// A browser holds one marking, so this asks before it puts another in its place.
+action ask_to_replace(next: Marking, question: Text, accept: Text, then_show: Screen) {
+  skip if running
+
+  (seen, settled) = (store.current.logbook.entries.size, store.current.decisions.mothers.size)
+  lost = "{seen.with_noun("sighting", "sightings")} and {settled.with_noun("confirmation", "confirmations")}"
+  detail = "This replaces “{store.current.title}”, with its {lost}. To keep those, download a backup first."
+  if await dialog.confirm(question, detail: detail, accept: accept, is_destructive: true) {
+    store.replace_with(next)
+    address.go_to(then_show)
+  }
+}
+
+pub fn start_empty() {
+  ask_to_replace(Marking(store.untitled), "Start an empty marking?", "Start", :herd)
+}
+
+fn start_with_same_herd() {
+  var next = Marking(store.untitled)
+  next.herd = store.current.herd
+  ask_to_replace(next, "Start again with the same families and cows?", "Start", :herd)
+}
+
+action open_backup(file: File) {
+  skip if running
+
+  opened = json.try_decode<Marking>(await Files.read_text(file) else "") else return toasts.show(
+    "That file isn’t a backup that this page can read. Nothing was changed.",
+    kind: :error,
+  )
+
+  ask_to_replace(opened, "Open “{opened.title}”?", "Open", :queue)
+}
+
+pub view MarkingMenu() {
+  var is_choosing_file = false
+
+  <Menu class="ghost" aria-label="Marking">
+    view label() {
+      <Icon name={icons.folder_open}/> <span class="wide-only">"Marking"</span>
+    }
+    <MenuItem on.click={sharing.download(json.encode(store.current), "calf-marking.json")}>
+      "Download a backup"
+    </MenuItem>
+    <MenuItem on.click={@is_choosing_file = true}>"Open a backup…"</MenuItem>
+    <MenuItem on.click={start_with_same_herd()}>"Start again with the same herd…"</MenuItem>
+    <MenuItem on.click={start_empty()}>"Start an empty marking…"</MenuItem>
+    <MenuItem on.click={ask_to_replace(example.new(), "Open the example?", "Open", :queue)}>
+      "Open the example…"
+    </MenuItem>
+  </Menu>
+  if @is_choosing_file {
+    <BackupDialog on.close={@is_choosing_file = false}/>
+  }
+}
+
+view BackupDialog(on.close) {
+  fn choose(files: List<File>) {
+    open_backup(files.first() else return)
+    on.close()
+  }
+
+  <dialog.Dialog aria-labelledby="backup-dialog" on.close={on.close()}>
+    <h2 id="backup-dialog">"Open a backup"</h2>
+    <uploads.DropZone class="empty" on.files={choose(value)}>
+      <p>"Drop a backup from this page here."</p>
+      <uploads.FileButton accept=".json,application/json" multiple={false} on.files={choose(value)}>
+        "Choose a file"
+      </uploads.FileButton>
+    </uploads.DropZone>
+    <footer><button type="button" on.click={on.close()}>"Cancel"</button></footer>
+  </dialog.Dialog>
+}

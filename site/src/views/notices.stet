@@ -1,0 +1,32 @@
+// What someone has to know about the marking, whichever screen they're on.
+import ../store
+import ./marking_menu
+import ./sharing
+
+pub view Notices() {
+  <div class="notices">
+    if store.has_save_failed {
+      <p class="alert danger" role="alert">
+        "This browser couldn’t save the last change. Download a backup from the Marking menu before you close the page."
+      </p>
+    }
+    if store.is_unreadable {
+      <div class="alert danger" role="alert">
+        <p>
+          "The marking that was saved here can’t be read, so the example is shown in its place."
+        </p>
+        <button on.click={sharing.download(store.saved_text(), "damaged-calf-marking.json")}>
+          "Download what was saved"
+        </button>
+      </div>
+    } else if store.current.is_example {
+      <div id="example" class="intro">
+        <p>
+          <strong>"A calf follows its mother, and the mother shows whose it is. "</strong>
+          "The page weighs what the watchers saw, and you decide. This night is made up, so try anything."
+        </p>
+        <button on.click={marking_menu.start_empty()}>"Start your own marking"</button>
+      </div>
+    }
+  </div>
+}
