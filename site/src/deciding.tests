@@ -48,6 +48,7 @@ test "a second calf takes an exception, which nobody has ticked in advance" {
   tab.click("Twins")
   tab.click("Confirm")
   expect tab.texts(css("#siblings")) == ["By an exception, she’s also the mother of calf 15."]
+  expect tab.count(css(".ruled-out")) == 0
   tab.click("Undo confirmation")
   expect tab.count(css("dialog")) == 0
 }
@@ -115,4 +116,19 @@ test "a sighting that's struck out stops counting, and can be counted again" {
   expect tab.texts(css("#struck-out .seen")) == ["Ánte saw it following U2"]
   tab.click("Count Ánte’s sighting with U2 at 23:27")
   expect tab.texts(css(".candidate .weight")) == ["Weight 4", "Weight 3"]
+}
+
+test "later notes that go against a confirmation are pointed out, and don't overturn it" {
+  tab = open_tab("/?calf=2")
+  tab.click("Confirm G2 as mother")
+  expect tab.count(css("#doubt")) == 0
+  tab.click("Notes")
+  tab.type("Notes to add", "Inga:\n1:00 2 L5 suckling\n1:30 2 L5 suckling")
+  expect tab.texts(css("li .warning"))[0] == "Calf 2 is already settled, with G2 as its mother."
+  tab.click("Add these notes")
+  tab.click("Queue")
+  tab.type("Go to number", "2")
+  tab.press("enter")
+  expect tab.texts(css("#doubt")) == ["The sightings weigh 6 for L5, and 5 for G2."]
+  expect tab.texts(css("#verdict h2")) == ["Gaup family"]
 }

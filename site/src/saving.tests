@@ -32,7 +32,7 @@ test "a marking of one's own goes from nothing to a family's list" {
   tab.click("Add these notes")
   tab.click("Queue")
   tab.click("Confirm E1 as mother")
-  tab.click("Lists")
+  tab.click("All settled: see the lists")
   expect tab.texts(css(".family li a")) == ["5"] and tab.is_visible("No number needs watching.")
 }
 

@@ -11,7 +11,7 @@ pub type Outcome =
 
 pub data Entry { line: Line, outcome: Outcome }
 
-// The signs of a slip of the pen, or of notes that came in again under another spelling of a name.
+// Reasons to look twice, such as a slip of the pen, or a copy under another spelling of a name.
 pub fn cautions(marking: Marking, sighting: Sighting) -> List<Text> {
   var found = List<Text>()
   if not marking.handed_out.is_empty() and not marking.handed_out.has(sighting.calf) {
@@ -20,6 +20,10 @@ pub fn cautions(marking: Marking, sighting: Sighting) -> List<Text> {
 
   if not marking.herd.cows.is_empty() and not marking.herd.cows.has(sighting.cow) {
     found.push("{sighting.cow} isn’t among the families’ cows.")
+  }
+
+  if marking.decisions.mothers.get(sighting.calf) is some(mother) and mother.cow != sighting.cow {
+    found.push("Calf {sighting.calf} is already settled, with {mother.cow} as its mother.")
   }
 
   for other in marking.logbook.of_calf(sighting.calf) {

@@ -20,6 +20,7 @@ h1 .plate { min-width: 4.6rem; height: 4.2rem; border-radius: 10px 10px 22px 22p
 .weight { color: var(--muted-foreground); white-space: nowrap }
 .weight strong { color: var(--foreground); font-size: 1.2rem }
 
+.key { color: var(--muted-foreground); font-size: 0.85rem }
 #struck-out { padding-inline: 0.9rem; color: var(--muted-foreground) }
 #struck-out h2 { font: 600 0.9rem var(--font-sans) }
 

@@ -3,6 +3,7 @@ import icons { Icon }
 import ../rules/candidates { Candidate }
 import ../rules/names
 import ../rules/queue { Case }
+import ../rules/sightings { Sign }
 import ../store
 import ./deciding { CowDialog, Press, Verdict }
 import ./diagram { ThreadDiagram }
@@ -38,7 +39,12 @@ pub view CalfCase(case: Case) {
       </div>
       <NextLink case={case}/>
     </header>
-    if @mother is some(confirmed) { <Verdict calf={case.calf} cow={confirmed.cow}/> }
+    if @mother is some(confirmed) {
+      <Verdict key={confirmed.cow} calf={case.calf} cow={confirmed.cow}/>
+      if wording.doubt(case, confirmed.cow) is some(doubt) {
+        <p id="doubt" class="alert warning">{doubt}</p>
+      }
+    }
     if @mother is none and @is_answered {
       <p class="alert primary">"A new sighting has come in since you asked for another look."</p>
     }
@@ -61,6 +67,9 @@ pub view CalfCase(case: Case) {
         <CowDialog calf={case.calf} tag={tag} on.close={@proposed = none}/>
       }
     }
+    <p class="key">
+      "Each sighting weighs: {Sign.all.map(sign => "{sign.name} {sign.weight}").join(", ")}."
+    </p>
   </article>
 }
 
@@ -69,6 +78,8 @@ view NextLink(case: Case) {
     <a id="next" class="button" class.primary={case.standing == :settled} href="?calf={next}">
       "Next calf" <Icon name={icons.arrow_right}/>
     </a>
+  } else if case.standing == :settled {
+    <a id="next" class="button primary" href="?screen=lists">"All settled: see the lists"</a>
   }
 }
 
@@ -87,10 +98,12 @@ view LookButton(case: Case) {
 view CandidateCard(case: Case, candidate: Candidate, on.exception) {
   live cow = candidate.cow
   live family = store.current.herd.family_of(@cow)
+  live is_mother = store.current.decisions.mothers.get(case.calf)?.cow == @cow
+  live is_ruled_out = candidate.is_ruled_out and not @is_mother
   live seen =
     store.current.logbook.of_calf(case.calf).filter(it => it.cow == @cow and not it.is_struck_out)
 
-  <section class="candidate {tags.family_class(@family)}" class.ruled-out={candidate.is_ruled_out}>
+  <section class="candidate {tags.family_class(@family)}" class.ruled-out={@is_ruled_out}>
     <header>
       <h2><CowTag cow={@cow}/></h2>
       <p class="owner">
@@ -100,7 +113,7 @@ view CandidateCard(case: Case, candidate: Candidate, on.exception) {
       <p class="weight">"Weight " <strong>"{candidate.weight}"</strong></p>
     </header>
     <SightingList seen={@seen}/>
-    if candidate.is_ruled_out and store.current.decisions.mothers.get(case.calf)?.cow != @cow {
+    if @is_ruled_out {
       <footer>
         <p>
           "Ruled out, as the mother of {wording.calves(store.current.decisions.calves_of(@cow))}."

@@ -8,6 +8,9 @@
 aside { display: grid; align-items: start; gap: 1.1rem }
 .board { display: grid; order: -1; gap: 1.1rem }
 
+.board form { display: flex; gap: 0.4rem }
+.board input { flex: 1; width: 0 }
+
 .board h2 {
   display: flex;
   justify-content: space-between;

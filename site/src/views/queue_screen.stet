@@ -38,6 +38,8 @@ view Board(shown: CalfNumber?) {
   <nav class="panel board" aria-label="Queue">
     if store.cases.is_empty() {
       <p class="muted">"The calves’ numbers will line up here."</p>
+    } else {
+      <GoToCalf/>
     }
     for group in Group.all {
       members = store.cases.filter(case => case.standing.group == group)
@@ -50,6 +52,29 @@ view Board(shown: CalfNumber?) {
       </section>
     }
   </nav>
+}
+
+view GoToCalf() {
+  var typed = ""
+
+  live calf = names.read_calf(@typed)
+
+  fn go() {
+    calf_number = @calf else return
+    router.push("?calf={calf_number}")
+    @typed = ""
+  }
+
+  <form role="search" on.submit={go()}>
+    <input
+      aria-label="Go to number"
+      placeholder="Go to number"
+      inputmode="numeric"
+      autocomplete="off"
+      value={edit @typed}
+    />
+    <button disabled={@calf is none}>"Go"</button>
+  </form>
 }
 
 view NoCalf(calf: CalfNumber?) {
