@@ -6,8 +6,8 @@
   --font-heading: "Iowan Old Style", "Palatino Linotype", Palatino, Georgia, serif;
   --font-size: 15px;
   --radius: 10px;
-  --paper: light-dark(#f6f2e9, #151a21);
-  --sheet: light-dark(#fffdf8, #1d232c);
+  --paper: light-dark(#f6f2e9, #171614);
+  --sheet: light-dark(#fffdf8, #201f1c);
   --plate: #f6cd55;
   --plate-ink: #241d08;
   --page-width: 88rem;
@@ -15,6 +15,7 @@
 
 body { background: var(--paper) }
 h1, h2, p, label { margin: 0 }
+dialog > h2 { margin-bottom: 0.75rem }
 .panel h2 { font: 600 1.3rem/1.25 var(--font-heading) }
 
 .panel {
@@ -49,7 +50,7 @@ h1, h2, p, label { margin: 0 }
 
 .group-ready { --fill: var(--plate); --ink: var(--plate-ink) }
 .group-conflict { --fill: light-dark(#f5b9a5, #e59a82); --ink: #3d1205 }
-.group-too_little { --fill: light-dark(#e6e1d4, #3a424e); --ink: light-dark(#3c382e, #eceae4) }
+.group-too_little { --fill: light-dark(#e6e1d4, #46433c); --ink: light-dark(#3c382e, #eceae4) }
 .group-asked { --fill: light-dark(#bcd8f0, #8fb8dd); --ink: #0d2a44 }
 .group-settled { --fill: var(--family); --ink: #fff }
 
@@ -63,3 +64,7 @@ h1, h2, p, label { margin: 0 }
 .family-6 { --family: #b03872 }
 .family-7 { --family: #666f1a }
 .family-none { --family: #6b6a66 }
+
+@media print {
+  :root { --paper: #fff; --sheet: #fff }
+}

@@ -32,3 +32,24 @@ test "an address may name a calf that isn't there" {
   expect open_tab("/?calf=99").is_visible("There’s no calf 99")
   expect open_tab("/?calf=x").texts(css("h1")) == ["Calf 1"]
 }
+
+test "every screen fits a phone" {
+  tab = open_tab("/?calf=7")
+  tab.resize(360, 740)
+  for screen in ["Queue", "Notes", "Lists", "Herd"] {
+    tab.click(screen)
+    expect not tab.overflows_horizontally(css("html"))
+  }
+}
+
+test "on a phone, choosing a calf from the queue brings its case into view" {
+  tab = open_tab("/")
+  tab.resize(360, 740)
+  tab.click(css("#queue-too_little a", text: "22"))
+  expect 0.0 < tab.bounding_box(css("h1")).y < 600.0
+}
+
+test "clicking and typing at random breaks nothing" {
+  set_time_limit(120s)
+  open_tab("/?screen={each("queue", "notes", "herd")}").run_random_steps(40)
+}

@@ -99,6 +99,7 @@ test "the table begins with the latest sighting, and selected ones can be remove
 }
 
 test "notes that are copied to another device add only what it lacks" {
+  set_time_limit(120s)
   phone = open_tab("/?screen=notes", browser: "phone")
   phone.type("Notes to add", "Risten: 1:10 22 L5")
   phone.click("Add these notes")

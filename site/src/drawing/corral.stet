@@ -49,6 +49,16 @@ fn pack(calves: [CalfNumber], pen: Circle) -> List<Spot> {
   spots
 }
 
+// How far the fences reach from the center, across or up and down.
+pub fn Corral.reach(self) -> F64 {
+  var reach = @yard.radius
+  for pen in @pens {
+    reach = max(reach, max(pen.x.abs(), pen.y.abs()) + pen.radius)
+  }
+
+  reach
+}
+
 pub fn lay_out(unsettled: [CalfNumber], penned: [List<CalfNumber>]) -> Corral {
   radius = pen_radius(penned.size)
   yard = Circle { x: 0.0, y: 0.0, radius: outer_radius - 2.0 * radius }

@@ -31,4 +31,5 @@ h1 .plate { min-width: 4.6rem; height: 4.2rem; border-radius: 10px 10px 22px 22p
   article > header { flex-wrap: wrap }
   article > header > div { flex-basis: 60% }
   #next { width: 100% }
+  article.panel, .candidate { padding-inline: 0.65rem }
 }

@@ -61,7 +61,7 @@ pub view CalfCase(case: Case) {
     if @mother is none {
       <footer class="row">
         <LookButton case={case}/>
-        <Press class="ghost" on.press={@proposed = ""}>"Confirm another cow…"</Press>
+        <Press on.press={@proposed = ""}>"Confirm another cow…"</Press>
       </footer>
       if @proposed is some(tag) {
         <CowDialog calf={case.calf} tag={tag} on.close={@proposed = none}/>

@@ -9,16 +9,23 @@ import ./tags
 // A spot that's smaller than this has no room for a number.
 const smallest_numbered = 6.5
 
+const room_for_names = 14.0
+
 pub view CorralMap(shown: CalfNumber?) {
   live all = lists.family_lists(store.current)
   live unsettled = store.cases.filter(case => case.standing != :settled).map(case => case.calf)
   live drawn = corral.lay_out(@unsettled, @all.map(list => list.rows.map(row => row.calf)))
+  live half = @drawn.reach() + room_for_names
   live colors = Map.of(store.cases, case => (case.calf, tags.calf_colors(case)))
   live counts = @all.map(list => "{list.heading()} {list.rows.size}").join(", ")
 
   <section id="corral" class="panel">
     <h2>"The corral"</h2>
-    <svg viewBox="-200 -200 400 400" role="img" aria-label="Unsettled {@unsettled.size}, {@counts}">
+    <svg
+      viewBox="{-@half} {-@half} {2.0 * @half} {2.0 * @half}"
+      role="img"
+      aria-label="Unsettled {@unsettled.size}, {@counts}"
+    >
       <circle class="fence yard" r={@drawn.yard.radius}/>
       for i, list in @all key list.family?.id { <Pen list={list} circle={@drawn.pens[i]}/> }
       for spot in @drawn.spots {

@@ -32,12 +32,12 @@ progress::-moz-progress-bar { background: var(--plate) }
 
 @media (max-width: 50rem) {
   .banner { background-size: auto 3.5rem, 100% 2px, auto }
-  .banner > div { padding-block: 0.75rem 2.6rem }
+  .banner > div { padding-block: 0.6rem 3.2rem }
   .title { font-size: 1.25rem }
 }
 
 @media print {
   .banner { background: none; color: inherit }
-  .banner > div { min-height: 0 }
-  progress { display: none }
+  .banner > div { min-height: 0; padding-block: 0 }
+  .shell > header, progress { display: none }
 }

@@ -6,7 +6,8 @@
 .family h2 { flex: 1; overflow-wrap: anywhere }
 .count { color: var(--muted-foreground); white-space: nowrap }
 ul { display: grid; gap: 0.4rem; margin: 0; padding: 0; list-style: none }
-li { display: flex; flex-wrap: wrap; align-items: center; gap: 0.2rem 0.7rem; margin: 0; break-inside: avoid }
+li { display: flex; align-items: center; gap: 0.7rem; margin: 0; break-inside: avoid }
+li p { display: flex; flex: 1; flex-wrap: wrap; align-items: baseline; column-gap: 0.5rem }
 
 @media (max-width: 50rem), print {
   .lists { grid-template-columns: minmax(0, 1fr) }

@@ -52,9 +52,11 @@ view FamilyCard(list: FamilyList) {
         case = store.cases.first_where(it => it.calf == row.calf) else continue
         <li>
           <CalfPlate case={case}/>
-          <span>"Mother " <CowTag cow={row.cow}/></span>
-          if row.exception is some(exception) { <span class="badge">{exception.label}</span> }
-          <small class="muted">{store.current.herd.looks_of(row.cow)}</small>
+          <p>
+            <span>"Mother " <CowTag cow={row.cow}/></span>
+            if row.exception is some(exception) { <span class="badge">{exception.label}</span> }
+            <small class="muted">{store.current.herd.looks_of(row.cow)}</small>
+          </p>
         </li>
       }
     </ul>

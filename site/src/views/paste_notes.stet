@@ -44,11 +44,7 @@ pub view PasteNotes() {
     <div class="row">
       <button class="primary" disabled={@readable.is_empty()}>"Add these notes"</button>
       if store.current.is_example and @draft.is_empty() {
-        <button
-          type="button"
-          class="ghost"
-          on.click={(@draft, @report) = (example.later_notes, "")}
-        >
+        <button type="button" on.click={(@draft, @report) = (example.later_notes, "")}>
           "Try some example notes"
         </button>
       }

@@ -4,3 +4,7 @@ li { display: flex; align-items: center; gap: 0.7rem; min-height: 1.9rem; margin
 .seen { overflow-wrap: anywhere }
 .pips { display: flex; margin-inline-start: auto; gap: 3px }
 .pips i { width: 0.6rem; height: 0.6rem; border-radius: 50%; background: var(--family) }
+
+@media (max-width: 34rem) {
+  li { gap: 0.4rem; padding-block: 0.15rem; font-size: 0.9rem; line-height: 1.25 }
+}

@@ -1,4 +1,5 @@
 // Sightings of one calf, each with its weight and a button to strike it out or count it again.
+import icons { Icon }
 import ../rules/sightings { Sighting }
 import ../store
 import ./deciding { Press }
@@ -25,7 +26,11 @@ view SightingRow(sighting: Sighting) {
       aria-label="{@verb} {sighting.watcher.text}’s sighting with {sighting.cow} at {@time}"
       on.press={store.set_struck_out(sighting.id(), not sighting.is_struck_out)}
     >
-      {@verb}
+      <span class="wide-only">{@verb}</span>
+      <Icon
+        class="narrow-only"
+        name={if sighting.is_struck_out { icons.undo_2 } else { icons.strikethrough }}
+      />
     </Press>
   </li>
 }
