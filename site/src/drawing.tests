@@ -41,11 +41,11 @@ test "the corral has each settled calf in its family's pen, and the rest in the 
   tab = open_midway()
   tab.set_reduced_motion(true)
   tab.reload()
-  expect tab.texts(css("#corral .pen")) == ["Sara", "Gaup", "Utsi", "Labba", "Not entered"]
+  expect tab.texts(css("#corral .name")) == ["Sara", "Gaup", "Utsi", "Labba", "Not entered"]
   expect tab.name_of(css("#corral svg"))
     == "Unsettled 17, Sara 1, Gaup 3, Utsi 0, Labba 0, Family not entered 1"
-  expect stands_in(tab, 1, ".pen.family-0 .fence") and stands_in(tab, 16, ".pen.family-1 .fence")
-  expect stands_in(tab, 20, ".pen.family-none .fence") and stands_in(tab, 7, ".yard")
+  expect stands_in(tab, 1, ".pen.family-0") and stands_in(tab, 16, ".pen.family-1")
+  expect stands_in(tab, 20, ".pen.family-none") and stands_in(tab, 7, ".yard")
   tab.click("Undo confirmation")
-  expect stands_in(tab, 16, ".yard") and not stands_in(tab, 16, ".pen.family-1 .fence")
+  expect stands_in(tab, 16, ".yard") and not stands_in(tab, 16, ".pen.family-1")
 }

@@ -4,9 +4,9 @@ text { font-weight: 700; text-anchor: middle; dominant-baseline: central }
 
 .fence { stroke-width: 3; stroke-dasharray: 9 3 }
 .yard { fill: light-dark(#f3f0dc, #262d2a); stroke: light-dark(#8c7452, #9a8564) }
-.pen .fence { fill: color-mix(in srgb, var(--family) 12%, var(--sheet)); stroke: var(--family) }
+.pen { fill: color-mix(in srgb, var(--family) 12%, var(--sheet)); stroke: var(--family) }
 
-.pen text {
+.name {
   fill: color-mix(in srgb, var(--family) 60%, var(--foreground));
   stroke: var(--sheet);
   stroke-width: 7;

@@ -28,6 +28,7 @@ pub view CorralMap(shown: CalfNumber?) {
     >
       <circle class="fence yard" r={@drawn.yard.radius}/>
       for i, list in @all key list.family?.id { <Pen list={list} circle={@drawn.pens[i]}/> }
+      for i, list in @all key list.family?.id { <PenName list={list} circle={@drawn.pens[i]}/> }
       for spot in @drawn.spots {
         <Calf spot={spot} colors={@colors[spot.calf]} is_shown={spot.calf == shown}/>
       }
@@ -37,15 +38,16 @@ pub view CorralMap(shown: CalfNumber?) {
 }
 
 view Pen(list: FamilyList, circle: Circle) {
+  <circle class="fence pen {tags.family_class(list.family)}" cx={circle.x} cy={circle.y} r={circle.radius - 1.5}/>
+}
+
+view PenName(list: FamilyList, circle: Circle) {
   live name = unicode.truncate(list.family?.name.text else "Not entered", 11)
 
   // The name is on the side that faces away from the yard.
   live name_y = circle.y + if circle.y < 0.0 { -circle.radius - 4.0 } else { circle.radius + 4.0 }
 
-  <g class="pen {tags.family_class(list.family)}">
-    <circle class="fence" cx={circle.x} cy={circle.y} r={circle.radius - 1.5}/>
-    <text x={circle.x} y={@name_y} font-size={circle.radius * 0.37}>{@name}</text>
-  </g>
+  <text class="name {tags.family_class(list.family)}" x={circle.x} y={@name_y} font-size={circle.radius * 0.37}>{@name}</text>
 }
 
 view Calf(spot: Spot, colors: HtmlName, is_shown: Bool) {

@@ -31,7 +31,7 @@ pub view ThreadDiagram(case: Case) {
       </svg>
       <figcaption>
         <span>"This calf"</span>
-        <span>"Seen with"</span>
+        <span>"Cows"</span>
         <span>
           if @drawn.others.is_empty() { "No other calf" } else { "Other calves" }
         </span>

@@ -18,7 +18,17 @@ aside { display: grid; align-items: start; gap: 1.1rem }
   font: 600 0.9rem var(--font-sans);
 }
 
-.plates { display: grid; grid-template-columns: repeat(auto-fill, minmax(2.75rem, 1fr)); gap: 0.45rem }
+/* A long group scrolls by itself, so that the groups below it stay within reach. */
+.plates {
+  display: grid;
+  grid-template-columns: repeat(auto-fill, minmax(2.75rem, 1fr));
+  gap: 0.45rem;
+  max-height: 13.5rem;
+  margin: -4px;
+  padding: 4px;
+  overflow-y: auto;
+  scrollbar-width: thin;
+}
 
 @media (min-width: 50.01rem) {
   .board { position: sticky; top: 4.5rem; max-height: calc(100dvh - 5.5rem); overflow-y: auto }
