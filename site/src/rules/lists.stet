@@ -45,6 +45,11 @@ pub fn rows_for(marking: Marking, family: FamilyId?) -> List<Row> {
 pub fn family_lists(marking: Marking) -> List<FamilyList> {
   claim every list in result { list.rows == rows_for(marking, list.family?.id) }
 
+  // Every confirmed calf has a list to be on, even if its mother's family isn't known.
+  claim every _, mother in marking.decisions.mothers {
+    any list in result { list.family?.id == marking.herd.owner_of(mother.cow) }
+  }
+
   var lists = marking.herd.all_families()
     .map(family => FamilyList { family, rows: rows_for(marking, family.id) })
   unowned = rows_for(marking, none)

@@ -50,12 +50,14 @@ pub fn Marking.add_sightings(edit self, seen: [Sighting]) -> Int {
 
 pub fn Marking.confirm(edit self, calf: CalfNumber, cow: CowTag, exception: Exception?) {
   claim identical(self, Marking { ..old self, decisions: @decisions })
+  claim if succeeds { @decisions.mothers.get(calf)?.cow == cow }
 
   @decisions.confirm(calf, cow, exception)
 }
 
 pub fn Marking.undo(edit self, calf: CalfNumber, cow: Str) {
   claim identical(self, Marking { ..old self, decisions: @decisions })
+  claim @decisions.mothers.get(calf)?.cow != cow
 
   @decisions.undo(calf, cow)
 }

@@ -5,7 +5,7 @@ import ./marking { Marking }
 import ./names { CalfNumber }
 
 // No single sighting weighs this much.
-pub const enough_weight = 4
+const enough_weight = 4
 
 // A lead is clear if it's at least this many times what speaks against it.
 const clear_lead = 2

@@ -38,7 +38,12 @@ pub view CorralMap(shown: CalfNumber?) {
 }
 
 view Pen(list: FamilyList, circle: Circle) {
-  <circle class="fence pen {tags.family_class(list.family)}" cx={circle.x} cy={circle.y} r={circle.radius - 1.5}/>
+  <circle
+    class="fence pen {tags.family_class(list.family)}"
+    cx={circle.x}
+    cy={circle.y}
+    r={circle.radius - 1.5}
+  />
 }
 
 view PenName(list: FamilyList, circle: Circle) {
@@ -47,7 +52,14 @@ view PenName(list: FamilyList, circle: Circle) {
   // The name is on the side that faces away from the yard.
   live name_y = circle.y + if circle.y < 0.0 { -circle.radius - 4.0 } else { circle.radius + 4.0 }
 
-  <text class="name {tags.family_class(list.family)}" x={circle.x} y={@name_y} font-size={circle.radius * 0.37}>{@name}</text>
+  <text
+    class="name {tags.family_class(list.family)}"
+    x={circle.x}
+    y={@name_y}
+    font-size={circle.radius * 0.37}
+  >
+    {@name}
+  </text>
 }
 
 view Calf(spot: Spot, colors: HtmlName, is_shown: Bool) {
