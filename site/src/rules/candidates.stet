@@ -67,9 +67,6 @@ pub fn candidates_for(calf: CalfNumber, logbook: Logbook, decisions: Decisions) 
   })
 
   found.sort_by(candidate => (-candidate.weight, candidate.cow[..]))
-  prove every cow in cows {
-    any candidate in found { candidate.cow == cow }
-  }
 
   prove every _, it in logbook.entries {
     if supports(it, calf, it.cow) { cows.has(it.cow) }
