@@ -9,6 +9,7 @@ test "the example opens on its first calf, with nothing settled" {
   expect tab.texts(css("#queue-ready a")).join(" ") == "1 2 3 4 5 6 8 9 10 11 14 20"
   expect tab.texts(css("#queue-conflict a")).join(" ") == "7 12 13 15 16 17"
   expect tab.texts(css("#queue-too_little a")).join(" ") == "18 19 21 22"
+  expect tab.texts(css(".board h2 small")) == ["12", "6", "4"]
 }
 
 test "a calf's sightings are shown under each cow, with the heaviest cow first" {
@@ -26,6 +27,24 @@ test "a calf's sightings are shown under each cow, with the heaviest cow first" 
     "Niillas saw it near U2",
   ]
   expect tab.count(css(".pips i")) == 7
+}
+
+test "each case is summed up, and a cow stands out only if the sightings are clear" {
+  tab = open_tab("/")
+  cases: List<(Int, Text, List<Text>)> = [
+    (1, "S1 has at least twice the weight of the other cows left.", ["Confirm S1 as mother"]),
+    (2, "Every sighting puts it with G2.", ["Confirm G2 as mother"]),
+    (7, "It was seen with U2 and S1, and no cow clearly leads.", []),
+    (15, "G4 was also seen with calf 16.", []),
+    (18, "There’s too little to go on for L4.", []),
+    (21, "No sighting of this calf counts so far.", []),
+  ]
+
+  for (calf, summary, favored) in cases {
+    tab.click(css(".board a", text: "{calf}"))
+    expect tab.texts(css("#summary")) == [summary]
+    expect tab.texts(css(".candidate .primary")) == favored
+  }
 }
 
 test "an address may name a calf that isn't there" {

@@ -75,6 +75,10 @@ test "a double click makes one decision, wherever its second click lands" {
   expect tab.texts(css("#queue-settled a")) == ["1"]
   tab.double_click("Undo confirmation")
   expect tab.texts(css("#progress")) == ["0 of 22 calves settled"]
+
+  // The next sighting's button moves up into this one's place.
+  tab.double_click("Strike out Máret’s sighting with S1 at 22:04")
+  expect tab.texts(css("#struck-out .time")) == ["22:04"]
 }
 
 test "two tabs can't give one cow two calves, even before they hear from each other" {

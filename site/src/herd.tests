@@ -1,5 +1,5 @@
 import test_tabs { css, open_tab }
-import ./helpers { confirm }
+import ./helpers { confirm, open_midway }
 
 with test_tabs
 
@@ -73,4 +73,12 @@ test "a cow can be described, and removed only while nothing refers to her" {
   tab.press("enter")
   tab.visit("/?calf=2")
   expect tab.texts(css(".owner .muted")) == ["short tail"]
+}
+
+test "the table of cows has each one's family and confirmed calves" {
+  tab = open_midway()
+  tab.click("Herd")
+  expect tab.texts(css("tbody .cow"))[..4] == ["G1", "G2", "G3", "G4"]
+  expect tab.texts(css("tbody td:nth-child(4)"))[..4] == ["", "2", "", "15, 16"]
+  expect tab.value("Family of G4") == "1" and tab.value("Family of R9") == ""
 }

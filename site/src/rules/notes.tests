@@ -57,3 +57,11 @@ test "notes that are written out come back as copies" (
     expect logbook.entries.get(sighting.id())?.sign == sighting.sign
   }
 }
+
+test "a sighting that's struck out isn't passed on" {
+  var logbook = Logbook()
+  seen = sightings_in(read("Nils:\n1:00 1 A\n1:05 2 B near"))
+  for sighting in seen { _ = logbook.add(sighting) }
+  logbook.set_struck_out(seen[0].id(), true)
+  expect write(logbook) == "Nils:\n01:05 2 B near\n"
+}
