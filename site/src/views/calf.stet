@@ -5,7 +5,7 @@ import ../rules/names
 import ../rules/queue { Case }
 import ../rules/sightings { Sign }
 import ../store
-import ./deciding { CowDialog, Press, Verdict }
+import ./deciding { CowDialog, Verdict }
 import ./diagram { ThreadDiagram }
 import ./sighting_list { SightingList }
 import ./tags { CowTag }
@@ -61,7 +61,7 @@ pub view CalfCase(case: Case) {
     if @mother is none {
       <footer class="row">
         <LookButton case={case}/>
-        <Press on.press={@proposed = ""}>"Confirm another cow…"</Press>
+        <button on.click={@proposed = ""}>"Confirm another cow…"</button>
       </footer>
       if @proposed is some(tag) {
         <CowDialog calf={case.calf} tag={tag} on.close={@proposed = none}/>
@@ -85,13 +85,13 @@ view NextLink(case: Case) {
 
 view LookButton(case: Case) {
   if case.standing == :asked {
-    <Press on.press={store.withdraw_request(case.calf)}>
+    <button on.click={store.withdraw_request(case.calf)}>
       <Icon name={icons.eye_off}/>"Withdraw the request"
-    </Press>
+    </button>
   } else {
-    <Press on.press={store.ask_for_look(case.calf)}>
+    <button on.click={store.ask_for_look(case.calf)}>
       <Icon name={icons.binoculars}/>"Ask for another look"
-    </Press>
+    </button>
   }
 }
 
@@ -119,9 +119,9 @@ view CandidateCard(case: Case, candidate: Candidate, on.exception) {
           "Ruled out, as the mother of {wording.calves(store.current.decisions.calves_of(@cow))}."
         </p>
         if case.standing != :settled {
-          <Press aria-label="Make an exception for {@cow}" on.press={on.exception()}>
+          <button aria-label="Make an exception for {@cow}" on.click={on.exception()}>
             "Make an exception…"
-          </Press>
+          </button>
         }
       </footer>
     } else if case.standing != :settled {
@@ -138,8 +138,8 @@ view ConfirmFooter(case: Case, cow: names.CowTag) {
     <p>
       if not @rivals.is_empty() { "Confirming rules her out for {wording.calves(@rivals)}." }
     </p>
-    <Press class.primary={@is_favored} on.press={deciding.confirm(case.calf, cow, none)}>
+    <button class.primary={@is_favored} on.click={deciding.confirm(case.calf, cow, none)}>
       <Icon name={icons.check}/>"Confirm {cow} as mother"
-    </Press>
+    </button>
   </footer>
 }

@@ -6,7 +6,6 @@ import widgets/toasts
 import ../rules/herd { FamilyId }
 import ../rules/names
 import ../store
-import ./deciding { Press }
 import ./tags { CowTag }
 import ./wording
 
@@ -53,13 +52,13 @@ pub view CowTable() {
           />
           "calves" => "{row.calves}"
           else => if row.calves.is_empty() and not @seen.has(row.tag) {
-            <Press
+            <button
               class="ghost icon"
               aria-label="Remove {row.tag}"
-              on.press={store.remove_cow(row.tag)}
+              on.click={store.remove_cow(row.tag)}
             >
               <Icon name={icons.trash_2}/>
-            </Press>
+            </button>
           }
         }
       }

@@ -13,14 +13,6 @@ import ./wording
 
 const most_suggestions = 8
 
-// A button that ignores the second half of a double click. A decision rearranges the page, so that
-// click could land on a button that nobody meant to press.
-pub view Press(children: view(), on.press, ...button) {
-  <button type="button" on.click={if event.click_count <= 1 { on.press() }} ...>
-    children()
-  </button>
-}
-
 // The page only offers what's allowed, so a refusal means that another tab got there first.
 pub fn confirm(calf: CalfNumber, cow: names.CowTag, exception: Exception?) {
   store.confirm(calf, cow, exception) catch refusal {
@@ -50,7 +42,9 @@ pub view Verdict(calf: CalfNumber, cow: names.CowTag) {
         <h2>{wording.family_text(@family)}</h2>
         <p>"The mother of calf {calf} is " <CowTag cow={cow}/></p>
       </div>
-      <Press on.press={store.undo(calf, cow)}><Icon name={icons.undo_2}/>"Undo confirmation"</Press>
+      <button on.click={store.undo(calf, cow)}>
+        <Icon name={icons.undo_2}/>"Undo confirmation"
+      </button>
     </header>
     if @asks_family {
       <div class="row">

@@ -2,7 +2,6 @@
 import icons { Icon }
 import ../rules/sightings { Sighting }
 import ../store
-import ./deciding { Press }
 
 pub view SightingList(seen: [Sighting]) {
   <ul>
@@ -21,16 +20,16 @@ view SightingRow(sighting: Sighting) {
     <span class="pips" role="img" aria-label="Weight {sighting.sign.weight}">
       for _ in 0..sighting.sign.weight { <i></i> }
     </span>
-    <Press
+    <button
       class="ghost small muted"
       aria-label="{@verb} {sighting.watcher.text}’s sighting with {sighting.cow} at {@time}"
-      on.press={store.set_struck_out(sighting.id(), not sighting.is_struck_out)}
+      on.click={store.set_struck_out(sighting.id(), not sighting.is_struck_out)}
     >
       <span class="wide-only">{@verb}</span>
       <Icon
         class="narrow-only"
         name={if sighting.is_struck_out { icons.undo_2 } else { icons.strikethrough }}
       />
-    </Press>
+    </button>
   </li>
 }
