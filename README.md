@@ -57,14 +57,15 @@ These are proved of the code in site/src/rules, for every call that returns:
 | An undo restores the candidates | Confirming and then undoing gives every calf the candidates that it had. Whatever the order of undos, a cow is ruled out only while she's another calf's confirmed mother. | candidates.stet |
 
 Two claims in app.stet cover every handler and task, and rest on Stet's experimental model of a
-page. A mother is only ever confirmed through one function, `deciding.confirm`, and the marking is
-only replaced after someone has answered yes. A saved marking or a backup is checked against the
-first three rules each time that it's read.
+page. A mother is only ever confirmed through one function, `deciding.confirm`, and another marking
+is only opened after someone has answered yes. A backup brings the confirmations that were saved in
+it, and like the browser's own copy, it's checked against the first three rules whenever it's read.
 
 These are only tested:
 
 - That just the Confirm buttons call that function, with the calf and the cow that they show.
 - Reading notes, tags and ranges, and telling that two spellings are one name.
+- Picking out the sightings that add up to a weight, which is compared with a plain model.
 - Which calves are in the queue, how each case is judged, and so which numbers are still to watch.
 - All that's drawn, copied or downloaded, as well as saving, and two tabs at once. If two tabs save
   within a few milliseconds of each other, the browser may lose one of the changes.
