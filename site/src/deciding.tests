@@ -1,4 +1,5 @@
-import test_tabs { css, open_tab }
+import test_tabs { BrowserTab, css, open_tab }
+import ./helpers { open_midway }
 
 with test_tabs
 
@@ -135,4 +136,32 @@ test "later notes that go against a confirmation are pointed out, and don't over
   tab.press("enter")
   expect tab.texts(css("#doubt")) == ["The sightings weigh 6 for L5, and 5 for G2."]
   expect tab.texts(css("#verdict h2")) == ["Gaup family"]
+}
+
+// Has a tab miss another's confirmation, so that its buttons are out of date.
+fn miss(tab: BrowserTab, saved: Text?) { tab.store(:unsent, "marking", saved, is_heard: false) }
+
+test "a button that's out of date neither gives a calf a second mother nor undoes the new one" {
+  tab = open_tab("/")
+  tab.click("Confirm G1 as mother")
+  with_g1 = tab.stored(:unsent, "marking")
+  tab.click("Undo confirmation")
+  tab.click("Confirm S1 as mother")
+  miss(tab, with_g1)
+  tab.click("Undo confirmation")
+  expect tab.texts(css("#verdict .cow")) == ["G1"]
+
+  tab.click("Undo confirmation")
+  miss(tab, with_g1)
+  tab.click("Confirm S1 as mother")
+  expect tab.is_visible("Calf 1 already has a confirmed mother.")
+  expect tab.texts(css("#verdict .cow")) == ["G1"]
+}
+
+test "undoing one twin leaves every other calf with its mother" {
+  tab = open_midway()
+  tab.visit("/?calf=15")
+  tab.click("Undo confirmation")
+  expect tab.texts(css("#queue-settled a")) == ["1", "2", "16", "20"]
+  expect tab.texts(css(".ruled-out footer p")) == ["Ruled out, as the mother of calf 16."]
 }

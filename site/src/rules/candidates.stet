@@ -1,6 +1,7 @@
 // The cows that a calf may belong to. They're worked out afresh from the sightings and the
 // decisions, and never stored, so an undo has nothing to put back.
 import ./decisions { Decisions, Exception }
+import ./marking { Marking }
 import ./names { CalfNumber, CowTag }
 import ./sightings { Logbook, Sighting }
 
@@ -75,10 +76,11 @@ pub fn candidates_for(calf: CalfNumber, logbook: Logbook, decisions: Decisions) 
   found
 }
 
-// Undoing a confirmation gives every calf the candidates that it had before.
+// Undoing a confirmation gives every calf the candidates that it had before. It brings back the
+// whole marking, and so the queue and the lists too. The page never calls this, which is here to be
+// proved.
 pub fn undo_restores_candidates(
-  logbook: Logbook,
-  before: Decisions,
+  before: Marking,
   calf: CalfNumber,
   cow: CowTag,
   exception: Exception?,
@@ -91,5 +93,7 @@ pub fn undo_restores_candidates(
   after.confirm(calf, cow, exception) catch _ { return true }
   after.undo(calf, cow)
   prove identical(after, before)
-  candidates_for(any_calf, logbook, after) == candidates_for(any_calf, logbook, before)
+  after == before
+    and candidates_for(any_calf, after.logbook, after.decisions)
+      == candidates_for(any_calf, before.logbook, before.decisions)
 }

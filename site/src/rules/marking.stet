@@ -1,6 +1,6 @@
 // One calf marking, which is all that the page saves.
 import json { Json }
-import ./decisions { Decisions, Exception }
+import ./decisions { Confirmation, Decisions, Exception }
 import ./herd { Herd }
 import ./names { CalfNumber, CowTag }
 import ./ranges
@@ -19,6 +19,8 @@ pub type Marking {
   pub readonly decisions: Decisions,
   pub readonly requests: Map<CalfNumber, Request> = Map(),
 }
+  // No other method makes or unmakes a decision, including any that's added later.
+  claim every method except [confirm, undo] { identical(@decisions, old @decisions) }
 
 pub Marking is Json
 
@@ -49,15 +51,43 @@ pub fn Marking.add_sightings(edit self, seen: [Sighting]) -> Int {
 }
 
 pub fn Marking.confirm(edit self, calf: CalfNumber, cow: CowTag, exception: Exception?) {
+  spec before = old @decisions.mothers
+  spec has_calf = any _, mother in before { mother.cow == cow }
+
+  // Only a second mother is refused, or a second calf that has no exception.
+  claim succeeds == (not before.has(calf) and (not has_calf or exception is not none))
+  claim if fails { identical(self, old self) }
+
+  // The only exception that's ever recorded is the one that the herders gave, where it's needed.
+  claim if succeeds {
+    @decisions.mothers.get(calf)
+      == Confirmation { cow, exception: if has_calf { exception } else { none } }
+  }
+
+  claim every other: CalfNumber {
+    other == calf or @decisions.mothers.get(other) == before.get(other)
+  }
+
   claim identical(self, Marking { ..old self, decisions: @decisions })
-  claim if succeeds { @decisions.mothers.get(calf)?.cow == cow }
 
   @decisions.confirm(calf, cow, exception)
 }
 
 pub fn Marking.undo(edit self, calf: CalfNumber, cow: Str) {
+  spec before = old @decisions.mothers
+
+  claim if before.get(calf)?.cow == cow {
+    not @decisions.mothers.has(calf)
+  } else {
+    identical(self, old self)
+  }
+
+  // No other calf loses its mother, not even this one's twin.
+  claim every other: CalfNumber {
+    other == calf or @decisions.mothers.get(other) == before.get(other)
+  }
+
   claim identical(self, Marking { ..old self, decisions: @decisions })
-  claim @decisions.mothers.get(calf)?.cow != cow
 
   @decisions.undo(calf, cow)
 }
