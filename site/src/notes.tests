@@ -110,3 +110,22 @@ test "notes that are copied to another device add only what it lacks" {
   laptop.click("Add these notes")
   expect laptop.texts(css("#report")) == ["Added 1 sighting. Left out 45 copies."]
 }
+
+test "removing sightings takes just the selected ones, though others differ from them in one thing" {
+  tab = open_tab("/?screen=notes")
+  tab.type(
+    "Notes to add",
+    "Inga:\n2:00 22 L5\n2:01 22 L5\n2:00 21 L5\n2:00 22 L4\nNils: 2:00 22 L5",
+  )
+  tab.click("Add these notes")
+  expect tab.texts(css("tbody tr:nth-child(2) td"))[1..5] == ["02:00", "Inga", "22", "L5"]
+  tab.click(css("tbody tr:nth-child(2) input"))
+  tab.click(in_row("01:03", css("input")))
+  tab.click("Remove selected")
+  tab.click("Remove")
+  expect tab.is_visible("48 sightings so far")
+  tab.visit("/?calf=22")
+  expect tab.texts(css(".candidate .time")) == ["02:00", "02:01", "02:00"]
+  expect tab.texts(css(".candidate .seen"))
+    == ["Nils saw it following L5", "Inga saw it following L5", "Inga saw it following L4"]
+}

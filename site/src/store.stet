@@ -38,14 +38,10 @@ pub fn withdraw_request(calf: CalfNumber) { @saved.change(it => it.withdraw_requ
 // Returns how many of them were new.
 pub fn add_sightings(seen: List<Sighting>) -> Int { @saved.change(it => it.add_sightings(seen)) }
 
-pub fn remove_sightings(ids: List<SightingId>) {
-  @saved.change(it => {
-    for id in ids { it.logbook.remove(id) }
-  })
-}
+pub fn remove_sightings(ids: List<SightingId>) { @saved.change(it => it.remove_sightings(ids)) }
 
 pub fn set_struck_out(id: SightingId, is_struck_out: Bool) {
-  @saved.change(it => it.logbook.set_struck_out(id, is_struck_out))
+  @saved.change(it => it.set_struck_out(id, is_struck_out))
 }
 
 pub fn set_details(title: Text, handed_out: Set<CalfNumber>) {

@@ -42,7 +42,7 @@ pub fn preview(marking: Marking, lines: [Line]) -> List<Entry> {
   for line in lines {
     outcome: Outcome = match line.reading {
       :problem(problem) => :unreadable(problem)
-      :sighting(seen) => if trial.logbook.add(seen) {
+      :sighting(seen) => if trial.add_sightings([seen]) == 1 {
         :fresh(seen, cautions(trial, seen))
       } else {
         :repeat(trial.logbook.entries[seen.id()])

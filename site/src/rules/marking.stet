@@ -15,12 +15,16 @@ pub type Marking {
   // The numbers that were put on calves.
   pub handed_out: Set<CalfNumber> = Set(),
   pub herd: Herd,
-  pub logbook: Logbook,
+  pub readonly logbook: Logbook,
   pub readonly decisions: Decisions,
   pub readonly requests: Map<CalfNumber, Request> = Map(),
 }
   // No other method makes or unmakes a decision, including any that's added later.
   claim every method except [confirm, undo] { identical(@decisions, old @decisions) }
+  // Nor does any other method touch what the watchers saw.
+  claim every method except [add_sightings, set_struck_out, remove_sightings] {
+    identical(@logbook, old @logbook)
+  }
 
 pub Marking is Json
 
@@ -33,9 +37,15 @@ pub fn Marking.new(title: Str) -> Marking {
 // Returns how many of the sightings were new.
 pub fn Marking.add_sightings(edit self, seen: [Sighting]) -> Int {
   // However well the sightings agree, they settle nothing.
-  claim identical(@decisions, old @decisions) and identical(@herd, old @herd)
+  claim identical(self, Marking { ..old self, logbook: @logbook })
   claim every sighting in seen { @logbook.entries.has(sighting.id()) }
   claim @logbook.entries.size == old @logbook.entries.size + result
+
+  // A copy never rewords a sighting or lifts its strike, and nothing is added that wasn't seen.
+  claim every id, sighting in old @logbook.entries { @logbook.entries.get(id) == sighting }
+  claim every id, sighting in @logbook.entries {
+    (old @logbook.entries).has(id) or seen.has(sighting)
+  }
 
   // Notes that are sent again change nothing.
   claim if every sighting in seen { (old @logbook.entries).has(sighting.id()) } {
@@ -48,6 +58,34 @@ pub fn Marking.add_sightings(edit self, seen: [Sighting]) -> Int {
   }
 
   added
+}
+
+pub fn Marking.set_struck_out(edit self, id: SightingId, is_struck_out: Bool) {
+  spec before = old @logbook.entries
+
+  claim if before.get(id) is some(sighting) {
+    @logbook.entries.get(id) == Sighting { ..sighting, is_struck_out }
+  } else {
+    identical(self, old self)
+  }
+
+  claim every other: SightingId {
+    other == id or @logbook.entries.get(other) == before.get(other)
+  }
+
+  claim identical(self, Marking { ..old self, logbook: @logbook })
+
+  @logbook.set_struck_out(id, is_struck_out)
+}
+
+pub fn Marking.remove_sightings(edit self, ids: [SightingId]) {
+  claim every id: SightingId {
+    @logbook.entries.get(id) == if ids.has(id) { none } else { (old @logbook.entries).get(id) }
+  }
+
+  claim identical(self, Marking { ..old self, logbook: @logbook })
+
+  for id in ids { @logbook.remove(id) }
 }
 
 pub fn Marking.confirm(edit self, calf: CalfNumber, cow: CowTag, exception: Exception?) {

@@ -8,7 +8,7 @@ test "only a new sighting of the calf answers a request for another look" {
   _ = add_notes(edit marking, "1:10 7 B")
   expect not marking.awaits_look(7)
 
-  marking.logbook.set_struck_out(marking.logbook.of_calf(7)[1].id(), true)
+  marking.set_struck_out(marking.logbook.of_calf(7)[1].id(), true)
   expect marking.awaits_look(7)
   marking.withdraw_request(7)
   expect not marking.awaits_look(7)

@@ -58,13 +58,9 @@ type Few = Int where 1 <= it <= 3
 test "no cow is the ready answer for two calves" (seen: List<(Few, Few, Sign)>) {
   var marking = Marking("Test")
   for i, (calf, cow, sign) in seen {
-    _ = marking.logbook.add(Sighting {
-      watcher: Name("W{i}"),
-      minute: 0,
-      calf,
-      cow: "C{cow}",
-      sign,
-    })
+    _ = marking.add_sightings([
+      Sighting { watcher: Name("W{i}"), minute: 0, calf, cow: "C{cow}", sign },
+    ])
   }
 
   ready = cases_of(marking).filter(case => case.standing.group == :ready)

@@ -19,7 +19,11 @@ pub fn clock_text(minute: Minute) -> Text {
 }
 
 // Calves are marked through the cool of the night, so times are ordered from noon to noon.
-pub fn since_noon(minute: Minute) -> Int { (minute + minutes_a_day / 2) % minutes_a_day }
+pub fn since_noon(minute: Minute) -> Int {
+  claim result == if minute >= 12 * 60 { minute - 12 * 60 } else { minute + 12 * 60 }
+
+  (minute + minutes_a_day / 2) % minutes_a_day
+}
 
 // Notes with the same id are copies of one sighting.
 pub data SightingId { watcher_key: Text, minute: Minute, calf: CalfNumber, cow: CowTag }
@@ -70,14 +74,35 @@ pub fn Logbook.add(edit self, sighting: Sighting) -> Bool {
 }
 
 pub fn Logbook.set_struck_out(edit self, id: SightingId, is_struck_out: Bool) {
+  // Only the strike changes, and only on that sighting.
+  claim if (old @entries).get(id) is some(sighting) {
+    @entries.get(id) == Sighting { ..sighting, is_struck_out }
+  } else {
+    identical(self, old self)
+  }
+
+  claim every other: SightingId {
+    other == id or @entries.get(other) == (old @entries).get(other)
+  }
+
   if edit @entries.get(id) is some(sighting) { sighting.is_struck_out = is_struck_out }
 }
 
-pub fn Logbook.remove(edit self, id: SightingId) { _ = @entries.swap_remove(id) }
+pub fn Logbook.remove(edit self, id: SightingId) {
+  claim not @entries.has(id)
+  claim every other: SightingId {
+    other == id or @entries.get(other) == (old @entries).get(other)
+  }
+
+  _ = @entries.swap_remove(id)
+}
 
 // Every sighting of a calf, the earliest first, including those that are struck out.
 pub fn Logbook.of_calf(self, calf: CalfNumber) -> List<Sighting> {
   claim is_permutation(result, @entries.values().filter(sighting => sighting.calf == calf))
+  claim every i in 1..result.size {
+    since_noon(result[i - 1].minute) <= since_noon(result[i].minute)
+  }
 
   var found = List<Sighting>()
   for _, sighting in @entries {
