@@ -50,17 +50,13 @@ pub fn set_details(title: Text, handed_out: Set<CalfNumber>) {
 
 // With no id, it adds the family. If any of it is refused, none of it is saved.
 pub fn save_family(id: FamilyId?, name: Name, cows: List<CowTag>) {
-  @saved.change(it => {
-    family = id else it.herd.add_family(name)
-    it.herd.rename_family(family, name)
-    it.herd.add_cows(cows, family)
-  })
+  _ = @saved.change(it => it.save_family(id, name, cows))
 }
 
-pub fn remove_family(id: FamilyId) { @saved.change(it => it.herd.remove_family(id)) }
+pub fn remove_family(id: FamilyId) { @saved.change(it => it.remove_family(id)) }
 
-pub fn set_family(cow: CowTag, id: FamilyId?) { @saved.change(it => it.herd.set_family(cow, id)) }
+pub fn set_family(cow: CowTag, id: FamilyId?) { @saved.change(it => it.set_family(cow, id)) }
 
-pub fn set_looks(cow: CowTag, looks: Text) { @saved.change(it => it.herd.set_looks(cow, looks)) }
+pub fn set_looks(cow: CowTag, looks: Text) { @saved.change(it => it.set_looks(cow, looks)) }
 
-pub fn remove_cow(cow: CowTag) { @saved.change(it => it.herd.remove_cow(cow)) }
+pub fn remove_cow(cow: CowTag) { @saved.change(it => it.remove_cow(cow)) }

@@ -94,11 +94,10 @@ pub const later_notes = """
 fn fill(edit marking: Marking) {
   marking.handed_out = ranges.read_calves("1-22")
   for (name, cows) in families {
-    family = marking.herd.add_family(Name(name))
-    marking.herd.add_cows(ranges.read_cows(cows), family)
+    _ = marking.save_family(none, Name(name), ranges.read_cows(cows))
   }
 
-  for (cow, description) in looks { marking.herd.set_looks(cow, description) }
+  for (cow, description) in looks { marking.set_looks(cow, description) }
   _ = marking.add_sightings(notes.sightings_in(notes.read(nights_notes)))
 }
 

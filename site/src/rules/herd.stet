@@ -28,7 +28,12 @@ pub Herd is Json
 
 pub fn Herd.new() -> Herd { Herd {} }
 
-pub fn Herd.owner_of(self, cow: Str) -> FamilyId? { (try @cows.get(cow)).family }
+pub fn Herd.owner_of(self, cow: Str) -> FamilyId? {
+  // Many claims ask this who owns a cow, so it mustn't ever guess.
+  claim result == if @cows.has(cow) { @cows[cow].family } else { none }
+
+  (try @cows.get(cow)).family
+}
 
 pub fn Herd.family(self, id: FamilyId?) -> Family? {
   Family { id: try id, name: try @families.get(try id) }
@@ -49,6 +54,11 @@ fn Herd.check_name(self, name: Name, own_id: FamilyId?) {
 
 pub fn Herd.add_family(edit self, name: Name) -> FamilyId {
   claim identical(@cows, old @cows)
+  claim if succeeds {
+    not (old @families).has(result) and @families.get(result) == name
+  }
+
+  claim every id, other in old @families { @families.get(id) == other }
 
   @check_name(name, none)
   id = @next_id
@@ -59,6 +69,10 @@ pub fn Herd.add_family(edit self, name: Name) -> FamilyId {
 
 pub fn Herd.rename_family(edit self, id: FamilyId, name: Name) {
   claim identical(@cows, old @cows)
+  claim if succeeds { @families.get(id) == name }
+  claim every other: FamilyId {
+    other == id or @families.get(other) == (old @families).get(other)
+  }
 
   if not @families.has(id) { fail Refusal.family_is_gone }
   @check_name(name, id)
@@ -67,6 +81,10 @@ pub fn Herd.rename_family(edit self, id: FamilyId, name: Name) {
 
 // The family's cows stay in the herd, with no family.
 pub fn Herd.remove_family(edit self, id: FamilyId) {
+  claim every tag: CowTag {
+    @owner_of(tag) == if (old self).owner_of(tag) == id { none } else { (old self).owner_of(tag) }
+  }
+
   for _, edit cow in @cows {
     if cow.family == id { cow.family = none }
   }
@@ -75,6 +93,8 @@ pub fn Herd.remove_family(edit self, id: FamilyId) {
 }
 
 pub fn Herd.set_family(edit self, cow: CowTag, family: FamilyId?) {
+  claim fails == (family is some(id) and not (old @families).has(id))
+  claim identical(@families, old @families)
   claim if succeeds { @owner_of(cow) == family } else { identical(self, old self) }
   claim every other: CowTag {
     other == cow or @owner_of(other) == (old self).owner_of(other)
@@ -90,6 +110,14 @@ pub fn Herd.add_cows(edit self, tags: [CowTag], family: FamilyId) {
     if (old self).owner_of(tag) is some(owner) { @owner_of(tag) == owner }
   }
 
+  claim if succeeds {
+    every tag: CowTag {
+      @owner_of(tag) == if tags.has(tag) { family } else { (old self).owner_of(tag) }
+    }
+  }
+
+  claim identical(@families, old @families)
+
   for tag in tags {
     if @owner_of(tag) is some(owner) and owner != family { fail Refusal.cow_has_family(tag) }
   }
@@ -103,4 +131,9 @@ pub fn Herd.set_looks(edit self, cow: CowTag, looks: Str) {
   @cows[cow] = Cow { family: @owner_of(cow), looks }
 }
 
-pub fn Herd.remove_cow(edit self, cow: Str) { _ = @cows.swap_remove(cow) }
+pub fn Herd.remove_cow(edit self, cow: Str) {
+  claim not @cows.has(cow)
+  claim every other: CowTag { other == cow or @cows.get(other) == (old @cows).get(other) }
+
+  _ = @cows.swap_remove(cow)
+}

@@ -8,9 +8,8 @@ fn summary(marking: Marking) -> List<Text> {
 
 test "a calf is listed only once it's confirmed, under its mother's family" {
   var marking = marking_with("1:00 1 S1 suckling\n1:05 1 S1 suckling")
-  sara = marking.herd.add_family(Name("Sara"))
-  gaup = marking.herd.add_family(Name("Gaup"))
-  marking.herd.add_cows(["S1", "S2"], sara)
+  sara = marking.save_family(none, Name("Sara"), ["S1", "S2"])
+  gaup = marking.save_family(none, Name("Gaup"), [])
   expect summary(marking) == ["Sara: ", "Gaup: "]
 
   marking.confirm(10, "S2", none)
@@ -18,8 +17,8 @@ test "a calf is listed only once it's confirmed, under its mother's family" {
   marking.confirm(5, "S3", none)
   expect summary(marking) == ["Sara: 1 10", "Gaup: ", "Family not entered: 5"]
 
-  marking.herd.set_family("S3", gaup)
-  marking.herd.remove_family(sara)
+  marking.set_family("S3", gaup)
+  marking.remove_family(sara)
   expect summary(marking) == ["Gaup: 5", "Family not entered: 1 10"]
 }
 

@@ -1,8 +1,8 @@
 // One calf marking, which is all that the page saves.
 import json { Json }
 import ./decisions { Confirmation, Decisions, Exception }
-import ./herd { Herd }
-import ./names { CalfNumber, CowTag }
+import ./herd { FamilyId, Herd }
+import ./names { CalfNumber, CowTag, Name }
 import ./ranges
 import ./sightings { Logbook, Sighting, SightingId }
 
@@ -14,7 +14,7 @@ pub type Marking {
   pub is_example: Bool = false,
   // The numbers that were put on calves.
   pub handed_out: Set<CalfNumber> = Set(),
-  pub herd: Herd,
+  pub readonly herd: Herd,
   pub readonly logbook: Logbook,
   pub readonly decisions: Decisions,
   pub readonly requests: Map<CalfNumber, Request> = Map(),
@@ -25,13 +25,105 @@ pub type Marking {
   claim every method except [add_sightings, set_struck_out, remove_sightings] {
     identical(@logbook, old @logbook)
   }
+  // A cow's family settles her calf's, so no other method may give her one or take it away.
+  claim every method except [save_family, remove_family, set_family, remove_cow] {
+    identical(@herd.families, old @herd.families)
+      and every cow: CowTag { @herd.owner_of(cow) == (old @herd).owner_of(cow) }
+  }
 
 pub Marking is Json
 
 pub fn Marking.new(title: Str) -> Marking {
-  claim result.decisions.mothers.is_empty()
+  claim result.decisions.mothers.is_empty() and result.herd.cows.is_empty()
 
   Marking { title, herd: Herd(), logbook: Logbook(), decisions: Decisions() }
+}
+
+// A new marking that begins with this one's families and cows.
+pub fn Marking.with_same_herd(self, title: Str) -> Marking {
+  claim result.decisions.mothers.is_empty() and identical(result.herd, @herd)
+
+  Marking { ..Marking(title), herd: @herd }
+}
+
+// With no id, it adds the family. Returns the family's id.
+pub fn Marking.save_family(edit self, id: FamilyId?, name: Name, cows: [CowTag]) -> FamilyId {
+  spec before = old @herd
+  spec is_name_free = every other, taken in before.families { other == id or taken.key != name.key }
+  spec is_gone = id is some(known) and not before.families.has(known)
+  spec are_cows_free = every cow in cows {
+    before.owner_of(cow) is none or before.owner_of(cow) == id
+  }
+
+  claim succeeds == (not name.text.is_empty() and is_name_free and not is_gone and are_cows_free)
+  claim if fails { identical(self, old self) }
+  claim if succeeds {
+    @herd.families.get(result) == name
+      and if id is none { not before.families.has(result) } else { result == id }
+  }
+
+  // The family gets the cows that were listed, and no others.
+  claim if succeeds {
+    every cow: CowTag {
+      @herd.owner_of(cow) == if cows.has(cow) { result } else { before.owner_of(cow) }
+    }
+  }
+
+  // No other family loses its name or a cow this way.
+  claim every other, taken in before.families { other == id or @herd.families.get(other) == taken }
+  claim every cow: CowTag {
+    if before.owner_of(cow) is some(owner) { @herd.owner_of(cow) == owner }
+  }
+
+  claim identical(self, Marking { ..old self, herd: @herd })
+
+  var changed = copy @herd
+  family = id else changed.add_family(name)
+  changed.rename_family(family, name)
+  changed.add_cows(cows, family)
+  @herd = changed
+  family
+}
+
+pub fn Marking.remove_family(edit self, id: FamilyId) {
+  spec before = old @herd
+
+  claim every other: FamilyId {
+    @herd.families.get(other) == if other == id { none } else { before.families.get(other) }
+  }
+
+  // Its cows pass to nobody, and every other family keeps its own.
+  claim every cow: CowTag {
+    @herd.owner_of(cow) == if before.owner_of(cow) == id { none } else { before.owner_of(cow) }
+  }
+
+  claim identical(self, Marking { ..old self, herd: @herd })
+
+  @herd.remove_family(id)
+}
+
+pub fn Marking.set_family(edit self, cow: CowTag, family: FamilyId?) {
+  claim fails == (family is some(id) and not (old @herd.families).has(id))
+  claim if succeeds { @herd.owner_of(cow) == family } else { identical(self, old self) }
+  claim every other: CowTag {
+    other == cow or @herd.owner_of(other) == (old @herd).owner_of(other)
+  }
+
+  claim identical(self, Marking { ..old self, herd: @herd })
+
+  @herd.set_family(cow, family)
+}
+
+pub fn Marking.set_looks(edit self, cow: CowTag, looks: Str) { @herd.set_looks(cow, looks) }
+
+pub fn Marking.remove_cow(edit self, cow: Str) {
+  claim every other: CowTag {
+    other == cow or @herd.owner_of(other) == (old @herd).owner_of(other)
+  }
+
+  claim identical(self, Marking { ..old self, herd: @herd })
+
+  @herd.remove_cow(cow)
 }
 
 // Returns how many of the sightings were new.

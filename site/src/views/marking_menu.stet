@@ -29,8 +29,7 @@ pub fn start_empty() {
 }
 
 fn start_with_same_herd() {
-  var next = Marking(store.untitled)
-  next.herd = store.current.herd
+  next = store.current.with_same_herd(store.untitled)
   ask_to_replace(next, "Start again with the same families and cows?", "Start", :herd)
 }
 
