@@ -3,8 +3,14 @@ import widgets/dialog
 import widgets/toasts
 import ./address
 import ./rules/decisions
+import ./rules/example
+import ./rules/herd
+import ./rules/marking
 import ./store
+import ./views/calf
+import ./views/cows
 import ./views/deciding
+import ./views/families
 import ./views/frame { Frame }
 import ./views/herd_screen { HerdScreen }
 import ./views/lists_screen { ListsScreen }
@@ -14,11 +20,25 @@ import ./views/queue_screen { QueueScreen }
 // A corral seldom has a signal, so the page keeps a copy of itself.
 const config = site.Config { base: "./", offline: site.Offline { files: ["icon.svg"] } }
 
-// No handler or task confirms a mother except through the one function behind the Confirm buttons.
+// Only the views that have a Confirm or an Undo button change a calf's mother.
 claim never uses decisions.Decisions.confirm except [deciding.confirm]
+claim never uses deciding.confirm except [calf.ConfirmFooter, deciding.CowDialog]
+claim never uses decisions.Decisions.undo except [deciding.Verdict]
 
-// A marking is never replaced without asking.
+// A cow's family settles her calf's, so only the views where people choose it may set it. The
+// example brings its own herd.
+claim never uses marking.Marking.set_family except [cows.FamilyChoice]
+claim never uses marking.Marking.save_family except [families.FamilyDialog, example.new]
+claim never uses herd.Herd.set_family except [cows.FamilyChoice, families.FamilyDialog, example.new]
+claim never uses marking.Marking.remove_cow except [cows.CowTable]
+
+// A marking is never replaced without asking, and nor is a family or a sighting removed.
 claim before store.replace_with(_) { dialog.confirm returned true }
+claim before marking.Marking.remove_family(_, _) { dialog.confirm returned true }
+claim before marking.Marking.remove_sightings(_, _) { dialog.confirm returned true }
+
+// Nothing goes round those rules by writing to the browser's storage itself.
+claim never uses Storage.set except [store.replace_with, store.change]
 
 view Page() {
   <Frame>

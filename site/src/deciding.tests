@@ -1,5 +1,5 @@
-import test_tabs { BrowserTab, css, open_tab }
-import ./helpers { open_midway }
+import test_tabs { css, open_tab }
+import ./helpers { miss, open_midway }
 
 with test_tabs
 
@@ -137,9 +137,6 @@ test "later notes that go against a confirmation are pointed out, and don't over
   expect tab.texts(css("#doubt")) == ["The sightings weigh 6 for L5, and 5 for G2."]
   expect tab.texts(css("#verdict h2")) == ["Gaup family"]
 }
-
-// Has a tab miss another's confirmation, so that its buttons are out of date.
-fn miss(tab: BrowserTab, saved: Text?) { tab.store(:unsent, "marking", saved, is_heard: false) }
 
 test "a button that's out of date neither gives a calf a second mother nor undoes the new one" {
   tab = open_tab("/")

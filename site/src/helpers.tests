@@ -15,3 +15,6 @@ pub fn open_midway() -> BrowserTab {
   tab.click("Confirm")
   tab
 }
+
+// Has a tab miss what another has saved, so that its buttons are out of date.
+pub fn miss(tab: BrowserTab, saved: Text?) { tab.store(:unsent, "marking", saved, is_heard: false) }

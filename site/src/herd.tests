@@ -1,5 +1,5 @@
 import test_tabs { css, open_tab }
-import ./helpers { confirm, open_midway }
+import ./helpers { confirm, miss, open_midway }
 
 with test_tabs
 
@@ -81,4 +81,34 @@ test "the table of cows has each one's family and confirmed calves" {
   expect tab.texts(css("tbody .cow"))[..4] == ["G1", "G2", "G3", "G4"]
   expect tab.texts(css("tbody td:nth-child(4)"))[..4] == ["", "2", "", "15, 16"]
   expect tab.value("Family of G4") == "1" and tab.value("Family of R9") == ""
+}
+
+test "choosing a cow's family moves her calves and no others, and a tag is never taken as a hint" {
+  tab = open_midway()
+  tab.click("Notes")
+  tab.type("Notes to add", "Inga: 1:00 22 S8 suckling")
+  tab.click("Add these notes")
+  confirm(tab, 22, "S8")
+  tab.click("Herd")
+  tab.type("Family of G4", "Labba")
+  tab.type("Family of G2", "Not entered")
+  tab.click("Lists")
+  expect tab.texts(css(".family li a")) == ["1", "15", "16", "2", "20", "22"]
+  expect tab.texts(css(".family .count"))
+    == ["1 calf", "0 calves", "0 calves", "2 calves", "3 calves"]
+}
+
+test "a family that another tab has just removed gets no cows" {
+  tab = open_tab("/?screen=herd")
+  tab.type("Family of G1", "Utsi")
+  with_sara = tab.stored(:unsent, "marking")
+  tab.click("Remove Sara")
+  tab.click(css("dialog .danger"))
+  without_sara = tab.stored(:unsent, "marking")
+
+  tab.store(:unsent, "marking", with_sara)
+  miss(tab, without_sara)
+  tab.type("Family of G2", "Sara")
+  expect tab.is_visible("That family has been removed in another tab.")
+  expect tab.value("Family of G2") == "1" and tab.stored(:unsent, "marking") == without_sara
 }

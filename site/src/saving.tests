@@ -1,4 +1,4 @@
-import test_tabs { BrowserTab, css, open_tab }
+import test_tabs { BrowserTab, css, open_tab, wait }
 import ./helpers { confirm, open_midway }
 
 with test_tabs
@@ -77,4 +77,33 @@ test "when the browser's storage is full, the page says so and a backup has the 
   expect tab.has_text(css(".notices"), "This browser couldn’t save the last change.")
   pick(tab, "Download a backup")
   expect tab.downloads()[0].text().contains(`"mothers":[[1,{"cow":"S1"}]]`)
+}
+
+// The claims in app.stet let a few views decide things, and can't say that they wait for a press.
+test "opening every case and dialog, and waiting, settles nothing and gives no cow a family" {
+  set_time_limit(120s)
+  tab = open_midway()
+  saved = tab.stored(:unsent, "marking")
+  expect saved is not none
+  for calf in 1..=22 {
+    tab.visit("/?calf={calf}")
+    wait(1m)
+  }
+
+  tab.click("Confirm another cow…")
+  tab.type("Mother’s tag", "L5")
+  wait(1m)
+  tab.click("Cancel")
+  for screen in ["Notes", "Lists", "Herd"] {
+    tab.click(screen)
+    wait(1m)
+  }
+
+  tab.click("Edit Sara")
+  tab.type("Cows to add", "R9")
+  wait(1m)
+  tab.click("Cancel")
+  tab.click("Remove Sara")
+  tab.click("Cancel")
+  expect tab.stored(:unsent, "marking") == saved
 }

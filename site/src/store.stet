@@ -25,38 +25,43 @@ pub fn saved_text() -> Text { Storage.get(:unsent, storage_key) else "" }
 
 pub fn replace_with(next: Marking) { @saved.set(next) }
 
-pub fn confirm(calf: CalfNumber, cow: CowTag, exception: Exception?) {
-  @saved.change(it => it.confirm(calf, cow, exception))
+// Everything else is saved through here, so that app.stet can rule out other ways.
+fn change<R: Owned, E>(make_change: pure fn(edit Marking) -> R fails E) -> R fails E {
+  @saved.change(make_change)
 }
 
-pub fn undo(calf: CalfNumber, cow: CowTag) { @saved.change(it => it.undo(calf, cow)) }
+pub fn confirm(calf: CalfNumber, cow: CowTag, exception: Exception?) {
+  change(it => it.confirm(calf, cow, exception))
+}
 
-pub fn ask_for_look(calf: CalfNumber) { @saved.change(it => it.ask_for_look(calf)) }
+pub fn undo(calf: CalfNumber, cow: CowTag) { change(it => it.undo(calf, cow)) }
 
-pub fn withdraw_request(calf: CalfNumber) { @saved.change(it => it.withdraw_request(calf)) }
+pub fn ask_for_look(calf: CalfNumber) { change(it => it.ask_for_look(calf)) }
+
+pub fn withdraw_request(calf: CalfNumber) { change(it => it.withdraw_request(calf)) }
 
 // Returns how many of them were new.
-pub fn add_sightings(seen: List<Sighting>) -> Int { @saved.change(it => it.add_sightings(seen)) }
+pub fn add_sightings(seen: List<Sighting>) -> Int { change(it => it.add_sightings(seen)) }
 
-pub fn remove_sightings(ids: List<SightingId>) { @saved.change(it => it.remove_sightings(ids)) }
+pub fn remove_sightings(ids: List<SightingId>) { change(it => it.remove_sightings(ids)) }
 
 pub fn set_struck_out(id: SightingId, is_struck_out: Bool) {
-  @saved.change(it => it.set_struck_out(id, is_struck_out))
+  change(it => it.set_struck_out(id, is_struck_out))
 }
 
 pub fn set_details(title: Text, handed_out: Set<CalfNumber>) {
-  @saved.change(it => (it.title, it.handed_out) = (title, handed_out))
+  change(it => (it.title, it.handed_out) = (title, handed_out))
 }
 
 // With no id, it adds the family. If any of it is refused, none of it is saved.
 pub fn save_family(id: FamilyId?, name: Name, cows: List<CowTag>) {
-  _ = @saved.change(it => it.save_family(id, name, cows))
+  _ = change(it => it.save_family(id, name, cows))
 }
 
-pub fn remove_family(id: FamilyId) { @saved.change(it => it.remove_family(id)) }
+pub fn remove_family(id: FamilyId) { change(it => it.remove_family(id)) }
 
-pub fn set_family(cow: CowTag, id: FamilyId?) { @saved.change(it => it.set_family(cow, id)) }
+pub fn set_family(cow: CowTag, id: FamilyId?) { change(it => it.set_family(cow, id)) }
 
-pub fn set_looks(cow: CowTag, looks: Text) { @saved.change(it => it.set_looks(cow, looks)) }
+pub fn set_looks(cow: CowTag, looks: Text) { change(it => it.set_looks(cow, looks)) }
 
-pub fn remove_cow(cow: CowTag) { @saved.change(it => it.remove_cow(cow)) }
+pub fn remove_cow(cow: CowTag) { change(it => it.remove_cow(cow)) }
