@@ -112,3 +112,17 @@ test "a family that another tab has just removed gets no cows" {
   expect tab.is_visible("That family has been removed in another tab.")
   expect tab.value("Family of G2") == "1" and tab.stored(:unsent, "marking") == without_sara
 }
+
+test "a button that's out of date doesn't remove a cow who has just been given a calf" {
+  tab = open_tab("/?calf=22")
+  tab.click("Confirm another cow…")
+  tab.type("Mother’s tag", "L5")
+  tab.click("Confirm")
+  with_calf = tab.stored(:unsent, "marking")
+  tab.click("Undo confirmation")
+  tab.click("Herd")
+  miss(tab, with_calf)
+  tab.click("Remove L5")
+  tab.click("Lists")
+  expect tab.texts(css(".family:has(li) h2")) == ["Labba"]
+}

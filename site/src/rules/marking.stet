@@ -116,13 +116,22 @@ pub fn Marking.set_family(edit self, cow: CowTag, family: FamilyId?) {
 
 pub fn Marking.set_looks(edit self, cow: CowTag, looks: Str) { @herd.set_looks(cow, looks) }
 
+// A cow stays while a sighting or a confirmation names her, as one from another tab may by now.
 pub fn Marking.remove_cow(edit self, cow: Str) {
-  claim every other: CowTag {
-    other == cow or @herd.owner_of(other) == (old @herd).owner_of(other)
-  }
+  spec is_mother = any _, mother in old @decisions.mothers { mother.cow == cow }
+  spec was_seen = any _, sighting in old @logbook.entries { sighting.cow == cow }
 
+  claim if is_mother or was_seen { identical(self, old self) } else { not @herd.cows.has(cow) }
+  claim every other: CowTag { other == cow or @herd.owner_of(other) == (old @herd).owner_of(other) }
   claim identical(self, Marking { ..old self, herd: @herd })
 
+  // No confirmed calf loses its family this way.
+  claim every _, mother in @decisions.mothers {
+    @herd.owner_of(mother.cow) == (old @herd).owner_of(mother.cow)
+  }
+
+  if @decisions.mothers.any((_, mother) => mother.cow == cow) { return }
+  if @logbook.entries.any((_, sighting) => sighting.cow == cow) { return }
   @herd.remove_cow(cow)
 }
 
