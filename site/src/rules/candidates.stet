@@ -8,13 +8,23 @@ import ./sightings { Logbook, Sighting }
 // A cow that a calf was seen with. She's ruled out while she's the mother of another calf.
 pub data Candidate { key cow: CowTag, weight: Int, is_ruled_out: Bool }
 
+// What one sighting adds to a cow's weight, as README.md has it. The claims go by this, so it
+// mustn't share `supports` or the table of signs with the code.
+spec fn worth(sighting: Sighting, calf: CalfNumber, cow: Str) -> Int {
+  if sighting.is_struck_out or sighting.calf != calf or sighting.cow != cow { return 0 }
+  match sighting.sign {
+    :suckling => 3
+    :following => 2
+    :near => 1
+  }
+}
+
 fn supports(sighting: Sighting, calf: CalfNumber, cow: Str) -> Bool {
   sighting.calf == calf and sighting.cow == cow and not sighting.is_struck_out
 }
 
 pub fn weigh(logbook: Logbook, calf: CalfNumber, cow: Str) -> Int {
-  claim result
-    == logbook.entries.values().sum(it => if supports(it, calf, cow) { it.sign.weight } else { 0 })
+  claim result == logbook.entries.values().sum(it => worth(it, calf, cow))
 
   var weight = 0
   for _, sighting in logbook.entries {
@@ -26,8 +36,10 @@ pub fn weigh(logbook: Logbook, calf: CalfNumber, cow: Str) -> Int {
 
 fn cows_seen_with(logbook: Logbook, calf: CalfNumber) -> List<CowTag> {
   claim every cow: CowTag {
-    result.has(cow) == any _, sighting in logbook.entries { supports(sighting, calf, cow) }
+    result.has(cow) == any _, sighting in logbook.entries { worth(sighting, calf, cow) > 0 }
   }
+
+  claim result.all_distinct(cow => cow)
 
   var cows = List<CowTag>()
   for _, sighting in logbook.entries {
@@ -49,10 +61,15 @@ pub fn candidates_for(calf: CalfNumber, logbook: Logbook, decisions: Decisions) 
   }
 
   claim every candidate in result {
-    any _, sighting in logbook.entries { supports(sighting, calf, candidate.cow) }
+    any _, sighting in logbook.entries { worth(sighting, calf, candidate.cow) > 0 }
   }
 
-  claim every candidate in result { candidate.weight == weigh(logbook, calf, candidate.cow) }
+  // Each cow is here once, with each of her sightings counted once.
+  claim result.all_distinct(candidate => candidate.cow)
+  claim every candidate in result {
+    candidate.weight == logbook.entries.values().sum(it => worth(it, calf, candidate.cow))
+  }
+
   claim every candidate in result {
     candidate.is_ruled_out
       == any other, mother in decisions.mothers { other != calf and mother.cow == candidate.cow }

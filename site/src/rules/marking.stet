@@ -122,7 +122,10 @@ pub fn Marking.remove_cow(edit self, cow: Str) {
   spec was_seen = any _, sighting in old @logbook.entries { sighting.cow == cow }
 
   claim if is_mother or was_seen { identical(self, old self) } else { not @herd.cows.has(cow) }
-  claim every other: CowTag { other == cow or @herd.owner_of(other) == (old @herd).owner_of(other) }
+  claim every other: CowTag {
+    other == cow or @herd.owner_of(other) == (old @herd).owner_of(other)
+  }
+
   claim identical(self, Marking { ..old self, herd: @herd })
 
   // No confirmed calf loses its family this way.
