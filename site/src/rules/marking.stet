@@ -256,12 +256,42 @@ pub fn Marking.awaits_look(self, calf: CalfNumber) -> Bool {
   @requests.has(calf) and not @logbook.of_calf(calf).any(sighting => @answers_request(sighting))
 }
 
+// Whether a number was handed out, seen, decided on or asked about. A sighting that's struck out
+// still shows that there's such a calf.
+pub spec fn Marking.knows_of(self, calf: CalfNumber) -> Bool {
+  @handed_out.has(calf)
+    or (any _, sighting in @logbook.entries { sighting.calf == calf })
+    or @decisions.mothers.has(calf)
+    or @requests.has(calf)
+}
+
 // Every number that was handed out, seen or decided on, in order.
 pub fn Marking.calves(self) -> List<CalfNumber> {
+  claim every calf: CalfNumber { result.has(calf) == @knows_of(calf) }
+  claim every later in 0..result.size {
+    every earlier in 0..later { result[earlier] < result[later] }
+  }
+
   var calves = copy @handed_out
   for _, sighting in @logbook.entries { calves.add(sighting.calf) }
+  prove every calf: CalfNumber {
+    calves.has(calf)
+      == (@handed_out.has(calf) or any _, sighting in @logbook.entries { sighting.calf == calf })
+  }
+
+  spec seen = calves
   for calf, _ in @decisions.mothers { calves.add(calf) }
+  prove every calf: CalfNumber {
+    calves.has(calf) == (seen.has(calf) or @decisions.mothers.has(calf))
+  }
+
+  spec decided = calves
   for calf, _ in @requests { calves.add(calf) }
+  prove every calf: CalfNumber {
+    calves.has(calf) == (decided.has(calf) or @requests.has(calf))
+  }
+
+  prove every calf: CalfNumber { calves.has(calf) == @knows_of(calf) }
   calves.keys().sorted()
 }
 

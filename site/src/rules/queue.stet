@@ -88,6 +88,19 @@ fn open_case(marking: Marking, calf: CalfNumber) -> Case {
 
 // A case for each calf, in the order of their numbers.
 pub fn cases_of(marking: Marking) -> List<Case> {
+  // No number drops out of the queue, none is there twice, and none is made up.
+  claim every calf: CalfNumber {
+    (any case in result { case.calf == calf }) == marking.knows_of(calf)
+  }
+
+  claim every later in 0..result.size {
+    every earlier in 0..later { result[earlier].calf < result[later].calf }
+  }
+
+  claim every case in result {
+    case.candidates == candidates.candidates_for(case.calf, marking.logbook, marking.decisions)
+  }
+
   // Only the herders' confirmation makes a calf settled.
   claim every case in result {
     (case.standing == :settled) == marking.decisions.mothers.has(case.calf)
@@ -115,6 +128,8 @@ pub fn still_to_watch(cases: [Case]) -> List<Case> {
 
 // The unsettled calves, with the easiest first, since each confirmation narrows the harder ones.
 pub fn waiting(cases: [Case]) -> List<Case> {
+  claim is_permutation(result, cases.filter(case => case.standing != :settled))
+
   cases
     .filter(case => case.standing != :settled)
     .sorted_by(case => (Int(case.standing.group), case.calf))
@@ -126,4 +141,18 @@ pub fn next_after(cases: [Case], calf: CalfNumber) -> CalfNumber? {
   place = line.find_where(case => case.calf == calf) else return line.first()?.calf
   if line[place].standing == :asked and line[0].standing != :asked { return line[0].calf }
   if line.size == 1 { none } else { line[(place + 1) % line.size].calf }
+}
+
+// Nobody's calf is forgotten. Until a number is settled it waits in the queue, and unless it's
+// ready to decide, it's on the watch list too.
+pub proof fn no_calf_is_forgotten(marking: Marking, calf: CalfNumber) {
+  require marking.knows_of(calf), not marking.decisions.mothers.has(calf)
+
+  claim any case in waiting(cases_of(marking)) {
+    case.calf == calf
+      and (case.standing.group == :ready or still_to_watch(cases_of(marking)).has(case))
+  }
+
+  claim waiting(cases_of(marking)).all_distinct(case => case.calf)
+  claim still_to_watch(cases_of(marking)).all_distinct(case => case.calf)
 }
