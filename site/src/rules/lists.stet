@@ -25,8 +25,25 @@ pub fn rows_for(marking: Marking, family: FamilyId?) -> List<Row> {
     }
   }
 
+  // The rows are in order, so no calf is here twice.
+  claim every later in 0..result.size {
+    every earlier in 0..later { result[earlier].calf < result[later].calf }
+  }
+
+  // A row shows the exception that the herders gave, for as long as its cow has another calf.
+  claim every row in result {
+    shares_cow = any calf, mother in marking.decisions.mothers {
+      calf != row.calf and mother.cow == row.cow
+    }
+
+    row.exception == if shares_cow { marking.decisions.mothers[row.calf].exception } else { none }
+  }
+
   var rows = List<Row>()
   for calf, mother in marking.decisions.mothers {
+    invariant every row in rows { not _rest.has(row.calf) }
+    invariant rows.all_distinct(row => row.calf)
+
     if marking.herd.owner_of(mother.cow) != family { continue }
 
     // An exception says nothing once the cow's other calf has been undone.
@@ -50,9 +67,45 @@ pub fn family_lists(marking: Marking) -> List<FamilyList> {
     any list in result { list.family?.id == marking.herd.owner_of(mother.cow) }
   }
 
+  // Each family has one list, under its own name.
+  claim result.all_distinct(list => list.family?.id)
+  claim every id, _ in marking.herd.families {
+    any list in result { list.family?.id == id }
+  }
+
+  claim every list in result {
+    if list.family is some(family) { marking.herd.families.get(family.id) == family.name }
+  }
+
   var lists = marking.herd.all_families()
     .map(family => FamilyList { family, rows: rows_for(marking, family.id) })
   unowned = rows_for(marking, none)
   if not unowned.is_empty() { lists.push(FamilyList { family: none, rows: unowned }) }
   lists
+}
+
+// Two families never go home with the same calf, and no list counts one twice.
+pub proof fn no_calf_is_listed_twice(marking: Marking) {
+  spec lists = family_lists(marking)
+
+  claim every i, one in lists {
+    every j, other in lists {
+      every m, row in one.rows {
+        every n, other_row in other.rows { row.calf != other_row.calf or (i == j and m == n) }
+      }
+    }
+  }
+}
+
+// Whoever reads a list is told why, wherever it gives one cow two calves.
+pub proof fn second_calves_show_an_exception(marking: Marking, family: FamilyId?) {
+  spec rows = rows_for(marking, family)
+
+  claim every one in rows {
+    every other in rows {
+      if one.cow == other.cow and one.calf != other.calf {
+        one.exception is not none or other.exception is not none
+      }
+    }
+  }
 }
