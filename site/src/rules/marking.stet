@@ -25,6 +25,8 @@ pub type Marking {
   claim every method except [add_sightings, set_struck_out, remove_sightings] {
     identical(@logbook, old @logbook)
   }
+  // A request for another look stands until the herders withdraw it.
+  claim every method except [ask_for_look, withdraw_request] { identical(@requests, old @requests) }
   // A cow's family settles her calf's, so no other method may give her one or take it away.
   claim every method except [save_family, remove_family, set_family, remove_cow] {
     identical(@herd.families, old @herd.families)
@@ -235,12 +237,27 @@ pub fn Marking.undo(edit self, calf: CalfNumber, cow: Str) {
 }
 
 pub fn Marking.ask_for_look(edit self, calf: CalfNumber) {
+  // The sightings that the herders already have are no answer.
+  claim @awaits_look(calf)
+  claim every id: SightingId {
+    @requests[calf].known.has(id) == (id.calf == calf and @logbook.entries.has(id))
+  }
+
+  claim every other: CalfNumber {
+    other == calf or @requests.get(other) == (old @requests).get(other)
+  }
+
   claim identical(self, Marking { ..old self, requests: @requests })
 
   @requests[calf] = Request { known: @logbook.of_calf(calf).map(sighting => sighting.id()) }
 }
 
 pub fn Marking.withdraw_request(edit self, calf: CalfNumber) {
+  claim not @requests.has(calf)
+  claim every other: CalfNumber {
+    other == calf or @requests.get(other) == (old @requests).get(other)
+  }
+
   claim identical(self, Marking { ..old self, requests: @requests })
 
   _ = @requests.swap_remove(calf)
@@ -253,6 +270,11 @@ pub fn Marking.answers_request(self, sighting: Sighting) -> Bool {
 }
 
 pub fn Marking.awaits_look(self, calf: CalfNumber) -> Bool {
+  claim result
+    == (@requests.has(calf) and every id, sighting in @logbook.entries {
+      sighting.calf != calf or sighting.is_struck_out or @requests[calf].known.has(id)
+    })
+
   @requests.has(calf) and not @logbook.of_calf(calf).any(sighting => @answers_request(sighting))
 }
 

@@ -106,6 +106,11 @@ pub fn cases_of(marking: Marking) -> List<Case> {
     (case.standing == :settled) == marking.decisions.mothers.has(case.calf)
   }
 
+  // However clear its sightings are, a calf waits for the look that the herders asked for.
+  claim every case in result {
+    (case.standing == :asked) == (case.standing != :settled and marking.awaits_look(case.calf))
+  }
+
   opened = marking.calves().map(calf => open_case(marking, calf))
   opened.map(case => if case.standing == :unseen {
     Case { ..case, standing: judge(case, opened) }
@@ -120,6 +125,10 @@ pub fn still_to_watch(cases: [Case]) -> List<Case> {
     result,
     cases.filter(case => case.standing.group != :ready and case.standing != :settled),
   )
+
+  claim every case in cases {
+    if case.standing == :asked { result.has(case) }
+  }
 
   var wanted = cases.filter(case => case.standing.group.needs_watching)
   wanted.sort_by(case => (case.standing != :asked, case.calf))
