@@ -75,6 +75,7 @@ pub fn candidates_for(calf: CalfNumber, logbook: Logbook, decisions: Decisions) 
       == any other, mother in decisions.mothers { other != calf and mother.cow == candidate.cow }
   }
 
+  claim every candidate in result { candidate.weight > 0 }
   claim every i in 1..result.size { result[i - 1].weight >= result[i].weight }
 
   cows = cows_seen_with(logbook, calf)

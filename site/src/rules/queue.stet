@@ -40,8 +40,58 @@ pub fn Case.open_candidates(self) -> List<Candidate> {
   @candidates.filter(it => not it.is_ruled_out)
 }
 
+// No other unsettled calf has more than half this weight for the cow.
+spec fn outweighs_rivals(weight: Int, cow: Str, calf: CalfNumber, cases: [Case]) -> Bool {
+  every other in cases {
+    every it in other.candidates {
+      other.calf == calf or other.standing == :settled or it.cow != cow or weight >= 2 * it.weight
+    }
+  }
+}
+
+// The rule for "ready to decide", with the numbers that README.md gives.
+spec fn clearly_leads(leader: Candidate, case: Case, cases: [Case]) -> Bool {
+  free_weight = case.candidates.filter(it => not it.is_ruled_out).sum(it => it.weight)
+  not leader.is_ruled_out
+    and leader.weight >= 4
+    and leader.weight >= 2 * (free_weight - leader.weight)
+    and outweighs_rivals(leader.weight, leader.cow, case.calf, cases)
+}
+
+// A ready calf's first free cow clearly leads, and she's the one that the page suggests. No cow
+// does for a calf that isn't ready.
+spec fn is_fair_standing(standing: Standing, case: Case, cases: [Case]) -> Bool {
+  if standing.group == :ready {
+    case.candidates.filter(it => not it.is_ruled_out).first() is some(leader)
+      and clearly_leads(leader, case, cases)
+  } else {
+    every leader in case.candidates { not clearly_leads(leader, case, cases) }
+  }
+}
+
 // The other unsettled calves that were seen with a cow. Confirming her rules her out for these.
 pub fn rivals(cases: [Case], calf: CalfNumber, cow: Str) -> List<Follower> {
+  claim every rival in result {
+    any case in cases {
+      case.calf == rival.calf
+        and case.calf != calf
+        and case.standing != :settled
+        and any it in case.candidates { it.cow == cow and it.weight == rival.weight }
+    }
+  }
+
+  claim every case in cases {
+    if case.calf != calf
+        and case.standing != :settled
+        and case.candidates.all_distinct(it => it.cow) {
+      every it in case.candidates {
+        it.cow != cow or result.has(Follower { calf: case.calf, weight: it.weight })
+      }
+    }
+  }
+
+  claim every rival in result { rival.weight <= result[0].weight }
+
   var found = List<Follower>()
   for case in cases {
     if case.calf == calf or case.standing == :settled { continue }
@@ -54,6 +104,15 @@ pub fn rivals(cases: [Case], calf: CalfNumber, cow: Str) -> List<Follower> {
 
 // What the sightings say of a calf that's neither settled nor waiting for another look.
 fn judge(case: Case, cases: [Case]) -> Standing {
+  proved require every other in cases { other.candidates.all_distinct(it => it.cow) }
+  proved require every it in case.candidates { it.weight > 0 }
+  proved require every later in 0..case.candidates.size {
+    every earlier in 0..later {
+      case.candidates[earlier].weight >= case.candidates[later].weight
+    }
+  }
+
+  claim is_fair_standing(result, case, cases)
   claim result != :settled and result != :asked
   claim (result == :unseen) == case.candidates.is_empty()
 
@@ -111,12 +170,50 @@ pub fn cases_of(marking: Marking) -> List<Case> {
     (case.standing == :asked) == (case.standing != :settled and marking.awaits_look(case.calf))
   }
 
+  // A calf leaves the watch list as ready only if one cow clearly leads, and always does then.
+  claim every case in result {
+    case.standing == :settled
+      or case.standing == :asked
+      or is_fair_standing(case.standing, case, result)
+  }
+
   opened = marking.calves().map(calf => open_case(marking, calf))
-  opened.map(case => if case.standing == :unseen {
+  judged = opened.map(case => if case.standing == :unseen {
     Case { ..case, standing: judge(case, opened) }
   } else {
     case
   })
+
+  proof judging_keeps_leaders(opened, judged)
+  judged
+}
+
+// Judging a case changes nothing that another is judged by.
+proof fn judging_keeps_leaders(opened: [Case], judged: [Case]) {
+  require opened.size == judged.size
+  require every i, case in opened {
+    judged[i].calf == case.calf
+      and identical(judged[i].candidates, case.candidates)
+      and (judged[i].standing == :settled) == (case.standing == :settled)
+  }
+
+  require every i, case in opened {
+    judged[i].standing == :settled
+      or judged[i].standing == :asked
+      or is_fair_standing(judged[i].standing, case, opened)
+  }
+
+  claim every case in judged {
+    case.standing == :settled
+      or case.standing == :asked
+      or is_fair_standing(case.standing, case, judged)
+  }
+
+  prove every i, case in opened {
+    every leader in case.candidates {
+      clearly_leads(leader, case, opened) == clearly_leads(leader, judged[i], judged)
+    }
+  }
 }
 
 // The numbers that the watchers should keep an eye on, with the ones that were asked for first.
@@ -164,4 +261,12 @@ pub proof fn no_calf_is_forgotten(marking: Marking, calf: CalfNumber) {
 
   claim waiting(cases_of(marking)).all_distinct(case => case.calf)
   claim still_to_watch(cases_of(marking)).all_distinct(case => case.calf)
+}
+
+// The herders are never led to give one cow two calves, by taking both of the page's suggestions.
+pub proof fn no_cow_is_suggested_twice(marking: Marking, one: Case, other: Case) {
+  require cases_of(marking).has(one), cases_of(marking).has(other), one.calf != other.calf
+  require one.standing.group == :ready, other.standing.group == :ready
+
+  claim one.open_candidates()[0].cow != other.open_candidates()[0].cow
 }
