@@ -37,7 +37,8 @@ pub fn read_time(word: Str) -> Minute? {
 
 // A watcher's name begins with a letter and has no colon, so it can't be mistaken for a note.
 pub fn read_watcher(typed: Str) -> Name? {
-  name = Name(typed)
+  // Text that's copied from a message can have marks that nobody sees, and they spell nothing.
+  name = Name(unicode.split_where(typed, unicode.is_default_ignorable).join(""))
   for first in name.text.chars {
     return if unicode.is_letter(first) and not name.text.has(':') { name } else { none }
   }
@@ -64,6 +65,14 @@ fn cut_watcher(line: Str) -> (Name, Text)? {
   (try read_watcher(before), "{after.trim()}")
 }
 
+// Whether a line may be a name that lacks its colon, or has a number in front. What follows such a
+// line isn't given to the last watcher.
+fn may_be_heading(line: Str) -> Bool {
+  not line[0].is_digit()
+    or names.split_words(line)
+      .any(word => word.strip_suffix(":") is some(rest) and read_time(rest) is none)
+}
+
 pub fn read(notes: Str) -> List<Line> {
   var lines = List<Line>(), watcher: Name? = none
   for index, typed in notes.lines() {
@@ -71,8 +80,7 @@ pub fn read(notes: Str) -> List<Line> {
     if cut_watcher(text) is some((name, rest)) { (watcher, text) = (name, rest) }
     if text.is_empty() { continue }
 
-    // This may be a name that lacks its colon, so what follows isn't given to the last watcher.
-    if not text[0].is_digit() { watcher = none }
+    if may_be_heading(text) { watcher = none }
 
     reading = Reading.sighting(read_note(text, watcher)) catch problem { Reading.problem(problem) }
     lines.push(Line { number: index + 1, text, watcher, reading })

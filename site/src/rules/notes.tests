@@ -19,6 +19,7 @@ test "nothing is guessed from a line that's unclear" {
     ("24:00 17 S4", :no_time),
     ("22:60 17 S4", :no_time),
     ("22:1 17 S4", :no_time),
+    ("22:14: 17 S4", :no_time),
     ("22:14 S4 17", :no_calf),
     ("22:14 17", :no_cow),
     ("22:14 17 suckling", :no_cow),
@@ -33,6 +34,19 @@ test "nothing is guessed from a line that's unclear" {
 
 test "notes under a name with no colon don't go to the watcher above" {
   expect describe("Nils:\nMáret\n22:14 17 S4") == ["no_time", "no_watcher"]
+}
+
+test "notes under a heading that begins with a digit don't go to the watcher above" {
+  expect describe("Nils:\n2. Máret:\n22:14 17 S4") == ["no_time", "no_watcher"]
+  expect describe("Nils:\n22:00 Máret:\n22:14 17 S4") == ["no_calf", "no_watcher"]
+  expect describe("Nils:\n22:00 Máret: 22:10 8 G2\n22:14 17 S4") == ["no_calf", "no_watcher"]
+}
+
+test "a mark that can't be seen doesn't make another watcher, so her copies still count once" {
+  name =
+    each("Má\u{200b}ret", "Máret\u{200e}", "\u{2068}Máret\u{2069}", "Má\u{ad}ret", "Máret \u{200e}")
+  seen = sightings_in(read("Máret: 22:14 17 S4\n{name}: 22:14 17 S4"))
+  expect seen.size == 2 and seen[0].id() == seen[1].id()
 }
 
 test "what's left over keeps its watcher" {
