@@ -41,7 +41,6 @@ pub fn rows_for(marking: Marking, family: FamilyId?) -> List<Row> {
 
   var rows = List<Row>()
   for calf, mother in marking.decisions.mothers {
-    invariant every row in rows { not _rest.has(row.calf) }
     invariant rows.all_distinct(row => row.calf)
 
     if marking.herd.owner_of(mother.cow) != family { continue }

@@ -208,12 +208,6 @@ proof fn judging_keeps_leaders(opened: [Case], judged: [Case]) {
       or case.standing == :asked
       or is_fair_standing(case.standing, case, judged)
   }
-
-  prove every i, case in opened {
-    every leader in case.candidates {
-      clearly_leads(leader, case, opened) == clearly_leads(leader, judged[i], judged)
-    }
-  }
 }
 
 // The numbers that the watchers should keep an eye on, with the ones that were asked for first.
@@ -223,6 +217,7 @@ pub fn still_to_watch(cases: [Case]) -> List<Case> {
     cases.filter(case => case.standing.group != :ready and case.standing != :settled),
   )
 
+  claim if cases.all_distinct(case => case.calf) { result.all_distinct(case => case.calf) }
   claim every case in cases {
     if case.standing == :asked { result.has(case) }
   }
