@@ -30,9 +30,11 @@ carries sightings and never decisions. The **Marking** menu keeps a whole markin
 
 ## What was decided where the brief is silent
 
-- **A copy** has the same watcher, minute, calf and cow, ignoring capitals. The first one's wording
-  stands. So every note needs a time. Two watchers who note the same minute count twice, as do two
-  spellings of a name, and the preview warns of that.
+- **A copy** has the same watcher, minute, calf and cow, ignoring capitals and any marks in the name
+  that can't be seen. The first one's wording stands. So every note needs a time. Two watchers who
+  note the same minute count twice, as do two spellings of a name, and the preview warns of that.
+- **Notes under an unclear heading,** such as `2. Máret:` or a name with no colon, wait until it's
+  mended. They aren't given to the watcher above.
 - **Weights.** Suckling weighs 3, following 2 and near 1. A calf is *ready to decide* when one free
   cow weighs at least 4, at least twice its other free cows together, and at least twice what any
   other unsettled calf has for her. These numbers are guesses that herders should check. They only
@@ -41,36 +43,64 @@ carries sightings and never decisions. The **Marking** menu keeps a whole markin
 - **Another look** keeps a calf on the watch list until a new sighting of it comes in, the request
   is withdrawn, or the calf is settled.
 - **A calf's family is its mother's,** as people entered it, and changes if hers is corrected. A
-  calf whose mother has no family yet is on a list of its own.
+  calf whose mother has no family yet is on a list of its own. A cow can't be removed while a
+  sighting or a confirmation names her.
 - **Times have no date,** and are ordered from noon to noon. A browser holds one marking.
 
 ## The rules, and how they're checked
 
-These are proved of the code in site/src/rules, for every call that returns:
+### Proved of a marking
+
+These hold for every call that returns, of the functions in site/src/rules that the page calls. Only
+a `Marking`'s own methods can change its mothers, cows' families, sightings or requests. Its claims
+name the methods that may change each, so one that's added later is covered too.
 
 | Rule | What's proved | Where |
 |-|-|-|
-| A calf has at most one confirmed mother | A second is always refused, and a confirmation or an undo changes no other calf's mother. | decisions.stet |
-| A cow gets a second calf only by an exception | It's refused without one, and no two calves ever share a cow unless one has an exception. Nothing else is refused, for an unsettled calf. | decisions.stet |
-| Copies count once | The logbook can't hold two copies of a sighting, adding a copy changes nothing, and any other sighting is kept. A cow's weight is the sum over those that aren't struck out. | sightings.stet, candidates.stet |
-| The page never assigns ownership | Adding sightings changes no decision and no cow's family. A calf is on a family's list exactly when its confirmed mother is that family's cow. | marking.stet, lists.stet |
-| An undo restores the candidates | Confirming and then undoing gives every calf the candidates that it had. Whatever the order of undos, a cow is ruled out only while she's another calf's confirmed mother. | candidates.stet |
+| A calf has at most one confirmed mother | A second is always refused, and a confirmation or an undo changes no other calf's mother. | marking.stet |
+| A cow gets a second calf only by an exception | It's refused without one, and nothing else is refused for an unsettled calf. The only exception that's recorded is the one that was given. No two calves ever share a cow unless one has an exception. | marking.stet, decisions.stet |
+| Copies count once | The logbook can't hold two copies of a sighting, adding a copy changes nothing, and any other sighting is kept. Striking out or removing one changes no other. | marking.stet, sightings.stet |
+| Weights | A calf's candidates are the cows that it was seen with, once each, and each weighs 3, 2 or 1 for each such sighting. Those that are struck out don't count. | candidates.stet |
+| The page never assigns ownership | Only confirming and undoing change a mother. A cow gets a family only when it's chosen for her, or she's listed as that family is saved, which never takes her from another. Removing a family passes its cows to nobody, and removing a cow changes no confirmed calf's family. | marking.stet |
+| An undo restores the candidates | Confirming and then undoing brings back the whole marking, with every calf's candidates. Whatever the order of undos, a cow is ruled out exactly while she's another calf's confirmed mother. | candidates.stet |
+| No calf is forgotten | Every number that was handed out, seen, confirmed or asked about is in the queue once, and no other is. Until it's settled, it's either ready to decide or on the watch list, once. | queue.stet |
+| Ready, and another look | An unsettled calf waits for a look that was asked for until a new sighting of it counts, or the request is withdrawn. Otherwise it's ready exactly when the rule under Weights says so. No cow leads for two ready calves. | queue.stet, marking.stet |
+| The family lists | Each family has one list. Every confirmed calf is on just one list, once, which is that of its mother's family or the one for none. Its row has that mother, and the herders' exception for as long as she has another calf. | lists.stet |
 
-Two claims in app.stet cover every handler and task, and rest on Stet's experimental model of a
-page. A mother is only ever confirmed through one function, `deciding.confirm`, and another marking
-is only opened after someone has answered yes. A backup brings the confirmations that were saved in
-it, and like the browser's own copy, it's checked against the first three rules whenever it's read.
+### Proved of the page
 
-These are only tested:
+The claims in app.stet cover every handler and task, and rest on Stet's experimental model of a page.
 
-- That just the Confirm buttons call that function, with the calf and the cow that they show.
+- A mother is confirmed only from a cow's Confirm footer or the dialog, and undone only from the
+  calf's verdict.
+- A cow is given a family only from her family menu or the family's dialog, or in making the
+  example. She's removed only from the table of cows.
+- Another marking is opened, and a family or a sighting is removed, only after someone has answered
+  yes to a question.
+- The marking is written to the browser only by `change` and `replace_with` in store.stet.
+
+These say which views may do a thing. They don't say that a view waits for a press, or that it passes
+on the calf, cow, family or exception that it shows. Nor do they say that each short function in
+store.stet calls the right method and does nothing more.
+
+### Checked as it runs
+
+A backup brings the confirmations and the families that were saved in it. Like the browser's own
+copy, it's refused if it gives a calf two mothers or a cow two calves with no exception, holds a copy
+of a sighting, or gives a cow to a family that isn't listed.
+
+### Only tested
+
+- The way from a press to the rules, where the page's proofs stop. Two tabs are compared with a
+  plain model, buttons that are out of date are pressed, and looking around has to change nothing.
 - Reading notes, tags and ranges, and telling that two spellings are one name.
-- Picking out the sightings that add up to a weight, which is compared with a plain model.
-- Which calves are in the queue, how each case is judged, and so which numbers are still to watch.
-- All that's drawn, copied or downloaded, as well as saving, and two tabs at once. If two tabs save
-  within a few milliseconds of each other, the browser may lose one of the changes.
+- The order of the queue and the watch list, and the reason that's given for a case, such as
+  "Sightings conflict".
+- All that's drawn, copied or downloaded, including a marking of 600 calves and 2,500 sightings.
+- Saving, and two tabs at once. If two tabs save within a few milliseconds of each other, the
+  browser may lose one of the changes.
 
-Opening offline, printing and size were checked by hand. With 600 calves and 2,500 sightings, a
+Opening offline, printing and speed were checked by hand. With 600 calves and 2,500 sightings, a
 confirmation took about a tenth of a second on the machine that built this.
 
     stet prove --thorough

@@ -28,3 +28,11 @@ test "a removed family's cows don't pass to the next family" {
   expect herd.family_of("S1") is none and herd.looks_of("S1") == "white muzzle"
   expect herd.set_family("S1", sara) fails :family_is_gone
 }
+
+test "a saved herd that gives a cow to a family that isn't listed isn't loaded" {
+  var herd = Herd()
+  herd.add_cows(["S1"], herd.add_family(Name("Sara")))
+  saved = json.encode(herd)
+  expect json.try_decode<Herd>(saved) == herd
+  expect json.try_decode<Herd>(saved.replace(`"family":0`, `"family":1`)) is none
+}
