@@ -51,9 +51,10 @@ carries sightings and never decisions. The **Marking** menu keeps a whole markin
 
 ### Proved of a marking
 
-These hold for every call that returns, of the functions in site/src/rules that the page calls. Only
-a `Marking`'s own methods can change its mothers, cows' families, sightings or requests. Its claims
-name the methods that may change each, so one that's added later is covered too.
+These hold for every call that returns, of the functions in site/src/rules that the page calls.
+Other files can change a `Marking`'s mothers, herd, sightings and requests only through its methods.
+Its claims name the methods that may change each, so one that's added later is covered too. The
+proof about an undo rests on Stet's model of Maps.
 
 | Rule | What's proved | Where |
 |-|-|-|
@@ -64,7 +65,7 @@ name the methods that may change each, so one that's added later is covered too.
 | The page never assigns ownership | Only confirming and undoing change a mother. A cow gets a family only when it's chosen for her, or she's listed as that family is saved, which never takes her from another. Removing a family passes its cows to nobody, and removing a cow changes no confirmed calf's family. | marking.stet |
 | An undo restores the candidates | Confirming and then undoing brings back the whole marking, with every calf's candidates. Whatever the order of undos, a cow is ruled out exactly while she's another calf's confirmed mother. | candidates.stet |
 | No calf is forgotten | Every number that was handed out, seen, confirmed or asked about is in the queue once, and no other is. Until it's settled, it's either ready to decide or on the watch list, once. | queue.stet |
-| Ready, and another look | An unsettled calf waits for a look that was asked for until a new sighting of it counts, or the request is withdrawn. Otherwise it's ready exactly when the rule under Weights says so. No cow leads for two ready calves. | queue.stet, marking.stet |
+| Ready, and another look | An unsettled calf waits for a look that was asked for until a new sighting of it counts, or the request is withdrawn. Otherwise it's ready exactly when its weights meet the numbers above. No cow leads for two ready calves. | queue.stet, marking.stet |
 | The family lists | Each family has one list. Every confirmed calf is on just one list, once, which is that of its mother's family or the one for none. Its row has that mother, and the herders' exception for as long as she has another calf. | lists.stet |
 
 ### Proved of the page
