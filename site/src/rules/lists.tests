@@ -30,3 +30,12 @@ test "a calf is listed as a twin only while its mother has another" {
   marking.undo(1, "A")
   expect rows_for(marking, none) == [Row { calf: 2, cow: "A", exception: none }]
 }
+
+test "a calf whose twin was undone isn't called a twin again when its mother fosters another" {
+  var marking = Marking("Test")
+  marking.confirm(1, "A", none)
+  marking.confirm(2, "A", :twins)
+  marking.undo(1, "A")
+  marking.confirm(3, "A", :fostered)
+  expect rows_for(marking, none).map(row => row.exception) == [none, :fostered]
+}
