@@ -108,3 +108,20 @@ pub proof fn second_calves_show_an_exception(marking: Marking, family: FamilyId?
     }
   }
 }
+
+// Confirming one calf never changes what a list says of another. The page never calls this, which
+// is here to be proved.
+pub fn confirming_keeps_other_rows(
+  before: Marking,
+  calf: CalfNumber,
+  cow: CowTag,
+  exception: Exception?,
+  family: FamilyId?,
+) -> Bool {
+  claim result
+
+  var after = copy before
+  after.confirm(calf, cow, exception) catch _ { return true }
+  rows = rows_for(after, family)
+  rows_for(before, family).all(row => rows.has(row))
+}
