@@ -39,7 +39,8 @@ carries sightings and never decisions. The **Marking** menu keeps a whole markin
   cow weighs at least 4, at least twice its other free cows together, and at least twice what any
   other unsettled calf has for her. These numbers are guesses that herders should check. They only
   order the queue and choose the watch list, and any cow can be confirmed.
-- **An exception** is twins or a fostered calf. Each calf after a cow's first needs its own.
+- **An exception** is twins or a fostered calf. Each calf after a cow's first needs its own. It
+  lapses once her earlier calves have all been undone.
 - **Another look** keeps a calf on the watch list until a new sighting of it comes in, the request
   is withdrawn, or the calf is settled.
 - **A calf's family is its mother's,** as people entered it, and changes if hers is corrected. A
@@ -66,7 +67,7 @@ proof about an undo rests on Stet's model of Maps.
 | An undo restores the candidates | Confirming and then undoing brings back the whole marking, with every calf's candidates. Whatever the order of undos, a cow is ruled out exactly while she's another calf's confirmed mother. | candidates.stet |
 | No calf is forgotten | Every number that was handed out, seen, confirmed or asked about is in the queue once, and no other is. Until it's settled, it's either ready to decide or on the watch list, once. | queue.stet |
 | Ready, and another look | An unsettled calf waits for a look that was asked for until a new sighting of it counts, or the request is withdrawn. Otherwise it's ready exactly when its weights meet the numbers above. No cow leads for two ready calves. | queue.stet, marking.stet |
-| The family lists | Each family has one list. Every confirmed calf is on just one list, once, which is that of its mother's family or the one for none. Its row has that mother, and the herders' exception for as long as she has another calf. | lists.stet |
+| The family lists | Each family has one list. Every confirmed calf is on just one list, once, which is that of its mother's family or the one for none. Its row has that mother, and the herders' exception for as long as she has an earlier calf. Confirming a calf changes no other's row. | lists.stet |
 
 ### Proved of the page
 

@@ -64,8 +64,8 @@ fn Model.spreadsheet(self) -> List<Text> {
   @pairs.sorted_by(pair => (Int(@owners[Int(pair.cow)]), pair.calf)).map(pair => {
     owner = @owners[Int(pair.cow)]
     family = if owner == :nobody { "Family not entered" } else { owner.label }
-    is_shared = @pairs.count(other => other.cow == pair.cow) > 1
-    "{family},{pair.calf},{pair.cow.tag},{if is_shared { pair.reason?.label else "" } else { "" }}"
+    is_first = @pairs.first_where(other => other.cow == pair.cow) == pair
+    "{family},{pair.calf},{pair.cow.tag},{if is_first { "" } else { pair.reason?.label else "" }}"
   })
 }
 

@@ -76,7 +76,7 @@ test "when the browser's storage is full, the page says so and a backup has the 
   tab.click("Confirm S1 as mother")
   expect tab.has_text(css(".notices"), "This browser couldn’t save the last change.")
   pick(tab, "Download a backup")
-  expect tab.downloads()[0].text().contains(`"mothers":[[1,{"cow":"S1"}]]`)
+  expect tab.downloads()[0].text().contains(`"mothers":[[1,{"cow":"S1","turn":0}]]`)
 }
 
 // The claims in app.stet let a few views decide things, and can't say that they wait for a press.

@@ -8,20 +8,23 @@ pub table Exception | label: Str {
   fostered          | "Fostered"
 }
 
-pub data Confirmation { cow: CowTag, exception: Exception? = none }
+// Of a cow's calves, one that was confirmed later has a higher `turn`.
+pub data Confirmation { cow: CowTag, exception: Exception? = none, turn: Int = 0 }
 
 pub type Refusal = calf_is_settled | cow_needs_exception
 
 // Each calf is a key, so it has at most one confirmed mother.
 pub type Decisions { pub readonly mothers: Map<CalfNumber, Confirmation> = Map() }
-  // No two calves share a cow unless one of them is an exception.
+  // No two calves share a cow unless the later one is an exception. In a marking that was saved
+  // without turns, either may be.
   // allow(slow-guard): a marking has hundreds of calves, and its file comes from the herders.
   claim every calf, one in @mothers {
     every sibling, other in @mothers {
       calf == sibling
         or one.cow != other.cow
+        or one.turn < other.turn
         or one.exception is not none
-        or other.exception is not none
+        or (one.turn == other.turn and other.exception is not none)
     }
   }
 
@@ -46,13 +49,38 @@ pub fn Decisions.calves_of(self, cow: Str) -> List<CalfNumber> {
   calves
 }
 
+// An exception lets a calf in beside those that its cow already has. Once they've all been undone
+// it says nothing, whatever calves she's given afterward.
+pub fn Decisions.exception_of(self, calf: CalfNumber) -> Exception? {
+  own = try @mothers.get(calf)
+  has_earlier = @mothers.any((other, mother) => {
+    other != calf and mother.cow == own.cow and mother.turn <= own.turn
+  })
+
+  if has_earlier { own.exception } else { none }
+}
+
+fn Decisions.next_turn(self, cow: Str) -> Int {
+  claim every _, mother in @mothers { mother.cow != cow or mother.turn < result }
+
+  var turn = 0
+  for _, mother in @mothers {
+    if mother.cow == cow { turn = max(turn, mother.turn + 1) }
+  }
+
+  turn
+}
+
 pub fn Decisions.confirm(edit self, calf: CalfNumber, cow: CowTag, exception: Exception?) {
   spec has_calf = any _, mother in old @mothers { mother.cow == cow }
 
   claim succeeds == (not (old @mothers).has(calf) and (not has_calf or exception is not none))
   claim if fails { identical(self, old self) }
   claim if succeeds {
-    @mothers.get(calf) == Confirmation { cow, exception: if has_calf { exception } else { none } }
+    @mothers.get(calf) is some(given)
+      and given.cow == cow
+      and given.exception == (if has_calf { exception } else { none })
+      and every _, mother in old @mothers { mother.cow != cow or mother.turn < given.turn }
   }
 
   // No other calf gains, loses or changes a mother.
@@ -63,7 +91,11 @@ pub fn Decisions.confirm(edit self, calf: CalfNumber, cow: CowTag, exception: Ex
   if @is_settled(calf) { fail Refusal.calf_is_settled }
   is_second_calf = @has_other_calf(cow, calf)
   if is_second_calf and exception is none { fail Refusal.cow_needs_exception }
-  @mothers[calf] = Confirmation { cow, exception: if is_second_calf { exception } else { none } }
+  @mothers[calf] = Confirmation {
+    cow,
+    exception: if is_second_calf { exception } else { none },
+    turn: @next_turn(cow),
+  }
 }
 
 // Naming the cow keeps a button that's out of date from undoing a newer confirmation.

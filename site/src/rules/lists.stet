@@ -30,13 +30,14 @@ pub fn rows_for(marking: Marking, family: FamilyId?) -> List<Row> {
     every earlier in 0..later { result[earlier].calf < result[later].calf }
   }
 
-  // A row shows the exception that the herders gave, for as long as its cow has another calf.
+  // A row shows the exception that the herders gave, for as long as its cow has an earlier calf.
   claim every row in result {
-    shares_cow = any calf, mother in marking.decisions.mothers {
-      calf != row.calf and mother.cow == row.cow
+    own = marking.decisions.mothers[row.calf]
+    has_earlier = any calf, mother in marking.decisions.mothers {
+      calf != row.calf and mother.cow == row.cow and mother.turn <= own.turn
     }
 
-    row.exception == if shares_cow { marking.decisions.mothers[row.calf].exception } else { none }
+    row.exception == if has_earlier { own.exception } else { none }
   }
 
   var rows = List<Row>()
@@ -44,14 +45,7 @@ pub fn rows_for(marking: Marking, family: FamilyId?) -> List<Row> {
     invariant rows.all_distinct(row => row.calf)
 
     if marking.herd.owner_of(mother.cow) != family { continue }
-
-    // An exception says nothing once the cow's other calf has been undone.
-    has_sibling = marking.decisions.has_other_calf(mother.cow, calf)
-    rows.push(Row {
-      calf,
-      cow: mother.cow,
-      exception: if has_sibling { mother.exception } else { none },
-    })
+    rows.push(Row { calf, cow: mother.cow, exception: marking.decisions.exception_of(calf) })
   }
 
   rows.sort_by(row => row.calf)

@@ -1,3 +1,4 @@
+import json
 import ./helpers { marking_with }
 import ./names { Name }
 
@@ -38,4 +39,9 @@ test "a calf whose twin was undone isn't called a twin again when its mother fos
   marking.undo(1, "A")
   marking.confirm(3, "A", :fostered)
   expect rows_for(marking, none).map(row => row.exception) == [none, :fostered]
+}
+
+test "twins that were saved without turns are still listed as twins" {
+  saved = `{"title":"","herd":{},"logbook":{},"decisions":{"mothers":[[2,{"cow":"A","exception":"twins"}],[1,{"cow":"A"}]]}}`
+  expect rows_for(json.decode<Marking>(saved), none).map(row => row.exception) == [none, :twins]
 }

@@ -1,6 +1,6 @@
 // One calf marking, which is all that the page saves.
 import json { Json }
-import ./decisions { Confirmation, Decisions, Exception }
+import ./decisions { Decisions, Exception }
 import ./herd { FamilyId, Herd }
 import ./names { CalfNumber, CowTag, Name }
 import ./ranges
@@ -204,8 +204,10 @@ pub fn Marking.confirm(edit self, calf: CalfNumber, cow: CowTag, exception: Exce
 
   // The only exception that's ever recorded is the one that the herders gave, where it's needed.
   claim if succeeds {
-    @decisions.mothers.get(calf)
-      == Confirmation { cow, exception: if has_calf { exception } else { none } }
+    @decisions.mothers.get(calf) is some(given)
+      and given.cow == cow
+      and given.exception == (if has_calf { exception } else { none })
+      and every _, mother in before { mother.cow != cow or mother.turn < given.turn }
   }
 
   claim every other: CalfNumber {
