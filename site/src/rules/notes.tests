@@ -1,4 +1,5 @@
 import ./names { CalfNumber }
+import ./ranges
 
 fn describe(notes: Str) -> List<Text> {
   read(notes).map(line => match line.reading {
@@ -78,4 +79,9 @@ test "a sighting that's struck out isn't passed on" {
   for sighting in seen { _ = logbook.add(sighting) }
   logbook.set_struck_out(seen[0].id(), true)
   expect write(logbook) == "Nils:\n01:05 2 B near\n"
+}
+
+test "a cow can't be given a tag that notes can't name" {
+  expect names.read_cow("Near") is none
+  expect ranges.read_cows("ABCDEFGHIJKLMNO9-10") fails ranges.Unreadable { .. }
 }
