@@ -85,3 +85,13 @@ test "a cow can't be given a tag that notes can't name" {
   expect names.read_cow("Near") is none
   expect ranges.read_cows("ABCDEFGHIJKLMNO9-10") fails ranges.Unreadable { .. }
 }
+
+// The page's fields read a tag with read_cow, and a family's list with read_cows.
+test "every cow that can be entered can be named in a note" (typed: Text, last: u8) {
+  word = each(typed, "S4", "ABCDEFGHIJKLMNO1", "suckling", "Follows", "NEARBY")
+  var cows = ranges.read_cows(each(word, "{word}-{last}")) catch _ { [] }
+  if names.read_cow(word) is some(cow) { cows.push(cow) }
+  for cow in cows {
+    expect describe("Nils: 1:00 1 {cow} near") == ["Nils 60 1 {cow} near"]
+  }
+}
