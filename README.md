@@ -35,6 +35,7 @@ carries sightings and never decisions. The **Marking** menu keeps a whole markin
   note the same minute count twice, as do two spellings of a name, and the preview warns of that.
 - **Notes under an unclear heading,** such as `2. Máret:` or a name with no colon, wait until it's
   mended. They aren't given to the watcher above.
+- **A cow's tag** has up to 16 letters and digits, and can't be a word that notes use, such as *near*.
 - **Weights.** Suckling weighs 3, following 2 and near 1. A calf is *ready to decide* when one free
   cow weighs at least 4, at least twice its other free cows together, and at least twice what any
   other unsettled calf has for her. These numbers are guesses that herders should check. They only

@@ -1,5 +1,6 @@
 // What calves, cows and people are called, and how each is read from what someone typed.
 import unicode
+import ./sightings
 
 // The temporary number on a calf's collar, which has up to four digits.
 pub type CalfNumber = Int where 1 <= it <= 9999
@@ -7,17 +8,19 @@ pub type CalfNumber = Int where 1 <= it <= 9999
 // What a cow is known by, such as S12. It's kept in capitals, so s12 is the same cow.
 pub type CowTag = Text
 
-const longest_tag = 16
+pub const longest_tag = 16
 
 pub fn read_calf(word: Str) -> CalfNumber? {
   digits = word.trim().strip_prefix("#") else word.trim()
   CalfNumber.of(try digits.parse_digits(10))
 }
 
-// A tag is one word of letters and digits.
+// A tag is one word of letters and digits. It can't be a word such as "near", or a note that leaves
+// out its cow would seem to name one.
 pub fn read_cow(word: Str) -> CowTag? {
   tag = unicode.nfc(unicode.upper(unicode.trim(word)))
   if not (1 <= tag.char_count() <= longest_tag) { return none }
+  if sightings.read_sign(tag) is not none { return none }
   for character in tag.chars {
     if not unicode.is_letter(character) and not character.is_digit() { return none }
   }

@@ -4,7 +4,7 @@
 //     22:14 17 S4 suckling
 import unicode
 import ./names { Name }
-import ./sightings { Logbook, Minute, Sighting, Sign }
+import ./sightings { Logbook, Minute, Sighting }
 
 pub table Problem | advice: Str {
   no_watcher      | "Whose note is this? Put a name and a colon above it, as in “Máret:”."
@@ -18,13 +18,6 @@ pub type Reading = sighting(Sighting) | problem(Problem)
 
 // A line that isn't blank, or just a name. `text` leaves out the name of its `watcher`.
 pub data Line { key number: Int, text: Text, watcher: Name?, reading: Reading }
-
-table read_sign(word: Str) -> Sign? {
-  "suckling" or "suckles" or "suckled"   => :suckling
-  "following" or "follows" or "followed" => :following
-  "near" or "nearby"                     => :near
-  else                                   => none
-}
 
 // Reads 22:14, or 22.14 as it's written in the Nordic countries.
 pub fn read_time(word: Str) -> Minute? {
@@ -50,10 +43,8 @@ fn read_note(text: Str, watcher: Name?) -> Sighting fails Problem {
   words = names.split_words(text)
   minute = read_time(words.get(0) else "") else fail Problem.no_time
   calf = names.read_calf(words.get(1) else "") else fail Problem.no_calf
-  tag = words.get(2) else ""
-  cow = names.read_cow(tag) else fail Problem.no_cow
-  if read_sign(tag.lower_ascii()) is not none { fail Problem.no_cow }
-  sign = read_sign((words.get(3) else "following").lower_ascii()) else fail Problem.unknown_sign
+  cow = names.read_cow(words.get(2) else "") else fail Problem.no_cow
+  sign = sightings.read_sign(words.get(3) else "following") else fail Problem.unknown_sign
   if words.size > 4 { fail Problem.unknown_sign }
   Sighting { watcher: watcher else fail Problem.no_watcher, minute, calf, cow, sign }
 }

@@ -1,5 +1,6 @@
 import ./names { CalfNumber }
 import ./ranges
+import ./sightings { Sign }
 
 fn describe(notes: Str) -> List<Text> {
   read(notes).map(line => match line.reading {

@@ -34,7 +34,12 @@ fn cow_range(word: Str) -> List<CowTag>? {
   (letters, first) = split_tag(first_tag)
   (last_letters, last) = split_tag(last_tag)
   if last_letters != letters and not last_letters.is_empty() { return none }
-  (try calf_range("{first}-{last}")).map(number => "{letters}{number.zero_pad(first.size)}")
+  var tags = List<CowTag>()
+  for number in try calf_range("{first}-{last}") {
+    tags.push(try names.read_cow("{letters}{number.zero_pad(first.size)}"))
+  }
+
+  tags
 }
 
 pub fn read_calves(text: Str) -> Set<CalfNumber> {

@@ -9,6 +9,15 @@ pub table Sign | weight: Int | label: Str {
   near         | 1           | "Near"
 }
 
+pub fn read_sign(word: Str) -> Sign? {
+  match word.lower_ascii() {
+    "suckling" | "suckles" | "suckled" => :suckling
+    "following" | "follows" | "followed" => :following
+    "near" | "nearby" => :near
+    else => none
+  }
+}
+
 pub const minutes_a_day = 24 * 60
 
 // A time of day, in minutes since midnight.

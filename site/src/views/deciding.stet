@@ -146,8 +146,10 @@ pub view CowField(label: Str, text: Str, on.change: Text) {
         } else {
           "A cow that’s new to this marking"
         }
-      } else {
+      } else if text.is_blank() {
         "Letters and digits, such as S4"
+      } else {
+        "A tag has up to {names.longest_tag} letters and digits, and isn’t a word such as “near”."
       }
     </small>
   </div>
