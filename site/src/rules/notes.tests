@@ -40,6 +40,7 @@ test "notes under a name with no colon don't go to the watcher above" {
 
 test "notes under a heading that begins with a digit don't go to the watcher above" {
   expect describe("Nils:\n2. Máret:\n22:14 17 S4") == ["no_time", "no_watcher"]
+  expect describe("Nils:\n2. Máret\n22:14 17 S4") == ["no_time", "no_watcher"]
   expect describe("Nils:\n22:00 Máret:\n22:14 17 S4") == ["no_calf", "no_watcher"]
   expect describe("Nils:\n22:00 Máret: 22:10 8 G2\n22:14 17 S4") == ["no_calf", "no_watcher"]
 }
