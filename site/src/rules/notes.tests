@@ -45,6 +45,14 @@ test "notes under a heading that begins with a digit don't go to the watcher abo
   expect describe("Nils:\n22:00 Máret: 22:10 8 G2\n22:14 17 S4") == ["no_calf", "no_watcher"]
 }
 
+test "however a heading is written, the notes under it are its watcher's, or else they wait" {
+  lead = each("", "2. ", "2.", "2) ", "2 ", "- ", "22:00 ", "22.00-23.00 ", "12.07.2026, ")
+  name = each("Máret", "Máret Sara", "MÁRET", "M", "Máret 2")
+  end = each("", ":", " :", ".", " -", " (north fence)", ":22:10 8 G2")
+  under = describe("Nils:\n{lead}{name}{end}\n22:14 17 S4").last()
+  expect under == "{name} 1334 17 S4 following" or under == "no_watcher"
+}
+
 test "a mark that can't be seen doesn't make another watcher, so her copies still count once" {
   name =
     each("Má\u{200b}ret", "Máret\u{200e}", "\u{2068}Máret\u{2069}", "Má\u{ad}ret", "Máret \u{200e}")
