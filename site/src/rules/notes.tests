@@ -65,6 +65,11 @@ test "what's left over keeps its watcher" {
   expect left_over(lines) == "Nils:\n1:05 2\n1:06 3\nÁnte:\n5 C\n"
 }
 
+test "what's left over keeps its watcher below a remark" {
+  lines = read("Nils:\n1:05 2\nMáret:\n1:00 1 A\nfog came in\n22:14 17 S4")
+  expect left_over(lines) == "Nils:\n1:05 2\nMáret:\nfog came in\n22:14 17 S4\n"
+}
+
 test "any text can be read" (text: Text) { _ = left_over(read(text)) }
 
 test "notes that are written out come back as copies" (
