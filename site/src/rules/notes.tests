@@ -70,6 +70,37 @@ test "what's left over keeps its watcher below a remark" {
   expect left_over(lines) == "Nils:\n1:05 2\nMáret:\nfog came in\n22:14 17 S4\n"
 }
 
+// Good lines, slips, a name with no colon, and remarks.
+table Pasted | text: Str {
+  nils       | "Nils:"
+  inga       | "Inga:"
+  note       | "1:00 1 A"
+  named_note | "Ánte: 1:01 2 B"
+  slip       | "1:02 3 C?"
+  named_slip | "Inga: 1:03 4 D?"
+  no_colon   | "Máret"
+  remark     | "fog came in"
+  labeled    | "Weather: clear"
+}
+
+fn mend(text: Str) -> Text {
+  text
+    .replace("?", "")
+    .replace("Máret", "Máret:")
+    .replace("fog came in", "")
+    .replace("Weather: clear", "")
+}
+
+test "mending what's left over gives the same sightings as mending the notes first" (
+  pasted: List<Pasted>,
+) {
+  notes = pasted.map(line => line.text).join("\n")
+  lines = read(notes)
+  in_two_goes = sightings_in(lines) + sightings_in(read(mend(left_over(lines))))
+  at_once = sightings_in(read(mend(notes)))
+  expect Set.of(in_two_goes.map(it => it.id())) == Set.of(at_once.map(it => it.id()))
+}
+
 test "any text can be read" (text: Text) { _ = left_over(read(text)) }
 
 test "notes that are written out come back as copies" (
