@@ -16,8 +16,12 @@ pub table Problem | advice: Str {
 
 pub type Reading = sighting(Sighting) | problem(Problem)
 
-// A line that isn't blank, or just a name. `text` leaves out the name of its `watcher`.
-pub data Line { key number: Int, text: Text, watcher: Name?, reading: Reading }
+// A watcher's name, and the number of the line that it's on.
+pub data Heading { number: Int, name: Name }
+
+// A line that isn't blank, or just a name. `heading` is the last one on it or above it, and `text`
+// leaves that out.
+pub data Line { key number: Int, text: Text, heading: Heading?, reading: Reading }
 
 // Reads 22:14, or 22.14 as it's written in the Nordic countries.
 pub fn read_time(word: Str) -> Minute? {
@@ -49,11 +53,14 @@ fn read_note(text: Str, watcher: Name?) -> Sighting fails Problem {
   Sighting { watcher: watcher else fail Problem.no_watcher, minute, calf, cow, sign }
 }
 
-// Splits "Máret: 22:14 17 S4" into the watcher and the rest, which may be empty.
+// Splits "Máret: 22:14 17 S4" into the watcher and the rest, which may be empty. A remark such as
+// "Weather: fog" names no watcher.
 fn cut_watcher(line: Str) -> (Name, Text)? {
   spaced = "{line} "
   (before, some(after)) = spaced.cut_text(": ") else return none
-  (try read_watcher(before), "{after.trim()}")
+  rest = after.trim()
+  if not rest.is_empty() and may_be_heading(rest) { return none }
+  (try read_watcher(before), "{rest}")
 }
 
 // Whether a line may be a name that lacks its colon, or has a number in front. What follows such a
@@ -65,16 +72,19 @@ fn may_be_heading(line: Str) -> Bool {
 }
 
 pub fn read(notes: Str) -> List<Line> {
-  var lines = List<Line>(), watcher: Name? = none
+  var lines = List<Line>(), heading: Heading? = none, watcher: Name? = none
   for index, typed in notes.lines() {
     var text = unicode.words(typed).join(" ")
-    if cut_watcher(text) is some((name, rest)) { (watcher, text) = (name, rest) }
+    if cut_watcher(text) is some((name, rest)) {
+      (heading, watcher, text) = (Heading { number: index + 1, name }, name, rest)
+    }
+
     if text.is_empty() { continue }
 
     if may_be_heading(text) { watcher = none }
 
     reading = Reading.sighting(read_note(text, watcher)) catch problem { Reading.problem(problem) }
-    lines.push(Line { number: index + 1, text, watcher, reading })
+    lines.push(Line { number: index + 1, text, heading, reading })
   }
 
   lines
@@ -86,11 +96,11 @@ pub fn sightings_in(lines: [Line]) -> List<Sighting> {
 
 // The lines that couldn't be read, under their watchers' names, to be mended and added later.
 pub fn left_over(lines: [Line]) -> Text {
-  var text = "", heading: Name? = none
+  var text = "", last: Heading? = none
   for line in lines {
     if line.reading is :sighting(_) { continue }
-    if line.watcher is some(name) and line.watcher != heading { text.add("{name.text}:\n") }
-    heading = line.watcher
+    if line.heading is some(heading) and heading != last { text.add("{heading.name.text}:\n") }
+    last = line.heading
     text.add("{line.text}\n")
   }
 
