@@ -33,7 +33,7 @@ carries sightings and never decisions. The **Marking** menu keeps a whole markin
 - **A copy** has the same watcher, minute, calf and cow, ignoring capitals and any marks in the name
   that can't be seen. The first one's wording stands. So every note needs a time. Two watchers who
   note the same minute count twice, as do two spellings of a name, and the preview warns of that.
-- **Notes under an unclear heading,** such as `2. Máret:` or a name with no colon, wait until it's
+- **Notes under an unclear heading,** such as `2. Máret` or a name with no colon, wait until it's
   mended. They aren't given to the watcher above.
 - **A cow's tag** has up to 16 letters and digits, and can't be a word that notes use, such as *near*.
 - **Weights.** Suckling weighs 3, following 2 and near 1. A calf is *ready to decide* when one free

@@ -63,12 +63,22 @@ fn cut_watcher(line: Str) -> (Name, Text)? {
   (try read_watcher(before), "{rest}")
 }
 
+// Whether a word has letters, and is neither a sign nor a tag such as S4.
+fn may_be_name(word: Str) -> Bool {
+  is_numbered_tag = names.read_cow(word) is not none and word[word.size - 1].is_digit()
+  word.chars.any(unicode.is_letter) and not is_numbered_tag and sightings.read_sign(word) is none
+}
+
 // Whether a line may be a name that lacks its colon, or has a number in front. What follows such a
 // line isn't given to the last watcher.
 fn may_be_heading(line: Str) -> Bool {
+  words = names.split_words(line)
+  begins_as_note =
+    words is [time, calf, ..] and read_time(time) is not none and names.read_calf(calf) is not none
+
   not line[0].is_digit()
-    or names.split_words(line)
-      .any(word => word.strip_suffix(":") is some(rest) and read_time(rest) is none)
+    or words.any(word => word.strip_suffix(":") is some(rest) and read_time(rest) is none)
+    or (not begins_as_note and words.any(may_be_name))
 }
 
 pub fn read(notes: Str) -> List<Line> {

@@ -62,7 +62,7 @@ test "a mark that can't be seen doesn't make another watcher, so her copies stil
 
 test "what's left over keeps its watcher" {
   lines = read("Nils:\n1:00 1 A\n1:05 2\n1:06 3\nInga: 1:00 4 B\nÁnte: 5 C")
-  expect left_over(lines) == "Nils:\n1:05 2\n1:06 3\nÁnte:\n5 C\n"
+  expect left_over(lines) == "Nils:\n1:05 2\n1:06 3\nInga:\nÁnte: 5 C\n"
 }
 
 test "what's left over keeps its watcher below a remark" {
