@@ -36,3 +36,11 @@ test "a saved herd that gives a cow to a family that isn't listed isn't loaded" 
   expect json.try_decode<Herd>(saved) == herd
   expect json.try_decode<Herd>(saved.replace(`"family":0`, `"family":1`)) is none
 }
+
+test "a mark that can't be seen makes neither a second family nor a second cow" {
+  var herd = Herd()
+  _ = herd.add_family(Name("Sara"))
+  expect herd.add_family(Name("Sara\u{200e}")) fails :name_is_taken
+  expect herd.add_family(Name("\u{200b}")) fails :name_is_blank
+  expect names.read_cow("S\u{3164}4") == "S4"
+}
