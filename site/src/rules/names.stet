@@ -10,15 +10,21 @@ pub type CowTag = Text
 
 pub const longest_tag = 16
 
-pub fn read_calf(word: Str) -> CalfNumber? {
-  digits = word.trim().strip_prefix("#") else word.trim()
-  CalfNumber.of(try digits.parse_digits(10))
+// What someone would see of the text, with single spaces between its words. Text that's copied from
+// a message can have marks that nobody sees, and they spell nothing.
+pub fn tidy(typed: Str) -> Text {
+  unicode.words(unicode.split_where(typed, unicode.is_default_ignorable).join("")).join(" ")
+}
+
+pub fn read_calf(typed: Str) -> CalfNumber? {
+  word = tidy(typed)
+  CalfNumber.of(try (word.strip_prefix("#") else word).parse_digits(10))
 }
 
 // A tag is one word of letters and digits. It can't be a word such as "near", or a note that leaves
 // out its cow would seem to name one.
 pub fn read_cow(word: Str) -> CowTag? {
-  tag = unicode.nfc(unicode.upper(unicode.trim(word)))
+  tag = unicode.nfc(unicode.upper(tidy(word)))
   if not (1 <= tag.char_count() <= longest_tag) { return none }
   if sightings.read_sign(tag) is not none { return none }
   for character in tag.chars {
@@ -28,25 +34,25 @@ pub fn read_cow(word: Str) -> CowTag? {
   tag
 }
 
-// A watcher's or a family's name. Two spellings have the same key if they differ only in capitals
-// and spaces.
+// A watcher's or a family's name. Two spellings have the same key if they differ only in capitals,
+// spaces and marks that can't be seen.
 pub type Name { pub readonly text: Text, pub readonly key: Text }
 
-pub fn Name.new(typed: Str) -> Name {
-  text = unicode.words(typed).join(" ")
-  Name { key: unicode.name_key(text), text }
-}
+pub fn Name.new(typed: Str) -> Name { spelled(tidy(typed)) }
+
+fn spelled(text: Str) -> Name { Name { key: unicode.name_key(text), text } }
 
 // Only the text is saved, so a key can't disagree with it.
 pub Name is StandIn {
   fn stand_in(self) -> Text { @text }
 
-  fn from_stand_in(take text: Text) -> Name? { Name(text) }
+  // A saved name keeps any marks, since its sightings are filed under that spelling.
+  fn from_stand_in(take text: Text) -> Name? { spelled(unicode.words(text).join(" ")) }
 }
 
 // Splits a list or a note into words, wherever it has spaces, commas or semicolons.
 pub fn split_words(text: Str) -> List<Text> {
-  unicode.words(text.replace(",", " ").replace(";", " ")).map(word => "{word}")
+  unicode.words(tidy(text).replace(",", " ").replace(";", " ")).map(word => "{word}")
 }
 
 expect read_calf("#017") == 17

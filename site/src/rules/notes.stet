@@ -34,8 +34,7 @@ pub fn read_time(word: Str) -> Minute? {
 
 // A watcher's name begins with a letter and has no colon, so it can't be mistaken for a note.
 pub fn read_watcher(typed: Str) -> Name? {
-  // Text that's copied from a message can have marks that nobody sees, and they spell nothing.
-  name = Name(unicode.split_where(typed, unicode.is_default_ignorable).join(""))
+  name = Name(typed)
   for first in name.text.chars {
     return if unicode.is_letter(first) and not name.text.has(':') { name } else { none }
   }
@@ -84,7 +83,7 @@ fn may_be_heading(line: Str) -> Bool {
 pub fn read(notes: Str) -> List<Line> {
   var lines = List<Line>(), heading: Heading? = none, watcher: Name? = none
   for index, typed in notes.lines() {
-    var text = unicode.words(typed).join(" ")
+    var text = names.tidy(typed)
     if cut_watcher(text) is some((name, rest)) {
       (heading, watcher, text) = (Heading { number: index + 1, name }, name, rest)
     }

@@ -48,3 +48,10 @@ test "a saved logbook that hides a copy under another id isn't loaded" {
   expect json.try_decode<Logbook>(saved) == logbook
   expect json.try_decode<Logbook>(saved.replace("Nils", "Máret")) is none
 }
+
+test "a logbook that was saved with a mark in a watcher's name still loads" {
+  var logbook = Logbook()
+  _ = logbook.add(first)
+  saved = json.encode(logbook).replace("ret", "ret\u{200e}")
+  expect json.encode(json.decode<Logbook>(saved)) == saved
+}

@@ -36,7 +36,7 @@ pub view OneSighting() {
       minute: if @time.is_blank() {
         minute_now()
       } else {
-        notes.read_time(@time.trim()) else fail Mistake.bad_time
+        notes.read_time(names.tidy(@time)) else fail Mistake.bad_time
       },
       calf: names.read_calf(@calf) else fail Mistake.no_calf,
       cow: names.read_cow(@cow) else fail Mistake.no_cow,
