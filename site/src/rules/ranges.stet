@@ -71,6 +71,7 @@ expect read_calves("1 40-2") fails Unreadable { word: "40-2" }
 expect read_cows("s8-S10, k08-10 Muzet") == ["S8", "S9", "S10", "K08", "K09", "K10", "MUZET"]
 expect read_cows("S1-G4") fails Unreadable { word: "S1-G4" }
 expect read_cows("S-4") fails Unreadable { word: "S-4" }
+expect read_cows("S1\n- S5") fails Unreadable { word: "-S5" }
 expect tag_order("S2") < tag_order("S10") < tag_order("T1")
 
 test "calves' numbers read back as they were written" (calves: Set<CalfNumber>) {
