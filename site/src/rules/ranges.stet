@@ -77,3 +77,10 @@ expect tag_order("S2") < tag_order("S10") < tag_order("T1")
 test "calves' numbers read back as they were written" (calves: Set<CalfNumber>) {
   expect read_calves(write_calves(calves)) == calves
 }
+
+test "a list has just what its parts have, or else it's refused" {
+  first = each("1", "1-2", "1 -", "1–", "")
+  second = each("5", "5 - 6", "- 5", "-5", "–5", "")
+  calves = read_calves("{first}{each(",", "; ", "\n", "\r\n", " ,\n")}{second}") catch _ { return }
+  expect calves == Set.of(read_calves(first).keys() + read_calves(second).keys())
+}
