@@ -4,10 +4,10 @@ import ./names { CalfNumber, CowTag }
 
 pub data Unreadable { word: Text }
 
+// A range may have spaces round its dash, but doesn't reach past a comma or the end of a line.
 fn split_list(text: Str) -> List<Text> {
-  names.split_words(
-    names.split_words(text.replace("–", "-")).join(" ").replace(" -", "-").replace("- ", "-")
-  )
+  one_line = names.tidy(text.replace("\n", ",")).replace("–", "-")
+  names.split_words(one_line.replace(" -", "-").replace("- ", "-"))
 }
 
 // Splits "S12" into "S" and "12".
