@@ -111,6 +111,14 @@ test "notes that are copied to another device add only what it lacks" {
   expect laptop.texts(css("#report")) == ["Added 1 sighting. Left out 45 copies."]
 }
 
+test "a watcher who uses the page as it first opens sends none of the made-up night" {
+  phone = open_tab("/?screen=notes", browser: "phone")
+  phone.type("Notes to add", "Risten: 1:10 22 L5")
+  phone.click("Add these notes")
+  phone.click("Copy for another device")
+  expect phone.copied() == "Risten:\n01:10 22 L5 following\n"
+}
+
 test "removing sightings takes just the selected ones, though others differ from them in one thing" {
   tab = open_tab("/?screen=notes")
   tab.type(
