@@ -119,6 +119,29 @@ test "a watcher who uses the page as it first opens sends none of the made-up ni
   expect phone.copied() == "Risten:\n01:10 22 L5 following\n"
 }
 
+test "what's sent to another device is just what people entered" {
+  set_time_limit(120s)
+  (tries_example_notes, starts_own) = (each(false, true), each(false, true))
+  phone = open_tab("/?screen=notes", browser: "phone")
+  if tries_example_notes {
+    phone.click("Try some example notes")
+    phone.click("Add these notes")
+  }
+
+  if starts_own {
+    phone.click("Start your own marking")
+    phone.click("Start")
+    phone.click("Notes")
+  }
+
+  // In a real marking, a note counts even if the example has one like it.
+  entered = "Inga:\n{if starts_own { "22:14" } else { "22:15" }} 2 G2 suckling\n"
+  phone.type("Notes to add", entered)
+  phone.click("Add these notes")
+  phone.click("Copy for another device")
+  expect phone.copied() == entered
+}
+
 test "removing sightings takes just the selected ones, though others differ from them in one thing" {
   tab = open_tab("/?screen=notes")
   tab.type(
