@@ -26,7 +26,8 @@ The first visit opens a made-up night. Confirm calf 1, and see what that does to
 4. **Lists.** Copy, print or download each family's calves, and send out the numbers still to watch.
 
 Watchers can use their own phones, and send their notes with **Copy for another device**. That
-carries sightings and never decisions. The **Marking** menu keeps a whole marking in a file.
+carries sightings, apart from those that are struck out or made up, and never decisions. The
+**Marking** menu keeps a whole marking in a file.
 
 ## What was decided where the brief is silent
 

@@ -101,18 +101,22 @@ test "the table begins with the latest sighting, and selected ones can be remove
 test "notes that are copied to another device add only what it lacks" {
   set_time_limit(120s)
   phone = open_tab("/?screen=notes", browser: "phone")
-  phone.type("Notes to add", "Risten: 1:10 22 L5")
+  phone.type("Notes to add", "Risten: 1:10 22 L5\n1:20 22 L5")
   phone.click("Add these notes")
   phone.click("Copy for another device")
 
   laptop = open_tab("/?screen=notes")
+  laptop.type("Notes to add", "Risten: 1:10 22 L5")
+  laptop.click("Add these notes")
   laptop.type("Notes to add", phone.copied() else "")
   laptop.click("Add these notes")
-  expect laptop.texts(css("#report")) == ["Added 1 sighting. Left out 45 copies."]
+  expect laptop.texts(css("#report")) == ["Added 1 sighting. Left out 1 copy."]
 }
 
 test "a watcher who uses the page as it first opens sends none of the made-up night" {
   phone = open_tab("/?screen=notes", browser: "phone")
+  phone.click("Copy for another device")
+  expect phone.copied() is none and phone.has_text(css("body"), "There’s nothing to send.")
   phone.type("Notes to add", "Risten: 1:10 22 L5")
   phone.click("Add these notes")
   phone.click("Copy for another device")

@@ -6,6 +6,7 @@ import ./marking { Marking }
 import ./names { Name }
 import ./notes
 import ./ranges
+import ./sightings { Logbook }
 
 const families = [("Sara", "S1-S7"), ("Gaup", "G1-G6"), ("Utsi", "U1-U6"), ("Labba", "L1-L5")]
 
@@ -106,6 +107,18 @@ pub fn new() -> Marking {
   marking.is_example = true
   fill(edit marking) catch _ { panic("the example has a mistake in it") }
   marking
+}
+
+// The logbook without the made-up sightings, which mustn't reach a real marking.
+pub fn real_sightings(marking: Marking) -> Logbook {
+  var logbook = copy marking.logbook
+  if marking.is_example {
+    for made_up in notes.sightings_in(notes.read("{nights_notes}\n{later_notes}")) {
+      logbook.remove(made_up.id())
+    }
+  }
+
+  logbook
 }
 
 expect new().logbook.entries.size == 45 and new().decisions.mothers.is_empty()

@@ -3,6 +3,8 @@ import fields
 import icons { Icon }
 import extra/data_table { DataTable }
 import widgets/dialog
+import widgets/toasts
+import ../rules/example
 import ../rules/notes
 import ../rules/sightings { Sighting }
 import ../store
@@ -30,10 +32,12 @@ fn row_for(sighting: Sighting) -> Row {
 }
 
 fn copy_notes() {
-  sharing.copy_text(
-    notes.write(store.current.logbook),
-    notice: "Copied. Paste them into Notes on the other device.",
-  )
+  text = notes.write(example.real_sightings(store.current))
+  if text.is_empty() {
+    return toasts.show("There’s nothing to send. Made-up and struck-out sightings stay here.")
+  }
+
+  sharing.copy_text(text, notice: "Copied. Paste them into Notes on the other device.")
 }
 
 pub view LogbookTable() {
