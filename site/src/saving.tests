@@ -107,3 +107,29 @@ test "opening every case and dialog, and waiting, settles nothing and gives no c
   tab.click("Cancel")
   expect tab.stored(:unsent, "marking") == saved
 }
+
+// Puts a marking with one family, Eira, in place of the example.
+fn start_with_eira(tab: BrowserTab) {
+  tab.click("Start your own marking")
+  tab.click("Start")
+  tab.click("Add a family")
+  tab.type("Family’s name", "Eira")
+  tab.click("Save family")
+}
+
+test "a question that was left open does nothing to a marking that another tab has started" {
+  set_time_limit(120s)
+  (first, second) = (open_tab("/?screen=herd"), open_tab("/?screen=herd"))
+  first.click(each("Start your own marking", "Remove Sara"))
+  start_with_eira(second)
+  first.click(css("dialog .danger"))
+  expect second.texts(css("#families li strong")) == ["Eira"]
+}
+
+test "a family's dialog that was left open doesn't change a family in another marking" {
+  (first, second) = (open_tab("/?screen=herd"), open_tab("/?screen=herd"))
+  first.click("Edit Sara")
+  start_with_eira(second)
+  first.click("Save family")
+  expect second.texts(css("#families li strong")) == ["Eira"]
+}
