@@ -1,5 +1,7 @@
-import test_tabs { BrowserTab, css, open_tab, wait }
+import json
+import test_tabs { BrowserTab, css, in_row, open_tab, wait }
 import ./helpers { confirm, open_midway }
+import ./rules/example
 
 with test_tabs
 
@@ -124,6 +126,34 @@ test "a question that was left open does nothing to a marking that another tab h
   start_with_eira(second)
   first.click(css("dialog .danger"))
   expect second.texts(css("#families li strong")) == ["Eira"]
+}
+
+test "no yes changes a marking that's no longer the one that was asked about" {
+  set_time_limit(120s)
+  tab = open_tab("/?screen=notes")
+  tab.type("Notes to add", "Risten: 1:10 22 L5")
+  tab.click("Add these notes")
+  newer = tab.stored(:unsent, "marking")
+  tab.store(:unsent, "marking", json.encode(example.new()))
+
+  match each("same herd", "empty", "example", "backup", "family", "sightings") {
+    "same herd" => pick(tab, "Start again with the same herd…")
+    "empty" => pick(tab, "Start an empty marking…")
+    "example" => pick(tab, "Open the example…")
+    "backup" => open_backup(tab, json.encode(example.new()))
+    "family" => {
+      tab.click("Herd")
+      tab.click("Remove Sara")
+    }
+    else => {
+      tab.click(in_row("01:03", css("input")))
+      tab.click("Remove selected")
+    }
+  }
+
+  tab.store(:unsent, "marking", newer)
+  tab.click(css("dialog .danger"))
+  expect tab.stored(:unsent, "marking") == newer
 }
 
 test "a family's dialog that was left open doesn't change a family in another marking" {
