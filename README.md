@@ -48,6 +48,8 @@ carries sightings, apart from those that are struck out or made up, and never de
 - **A calf's family is its mother's,** as people entered it, and changes if hers is corrected. A
   calf whose mother has no family yet is on a list of its own. A cow can't be removed while a
   sighting or a confirmation names her.
+- **A yes** to removing or replacing something does nothing if another tab has changed the marking
+  since the question was asked.
 - **Times have no date,** and are ordered from noon to noon. A browser holds one marking.
 
 ## The rules, and how they're checked
@@ -80,7 +82,7 @@ The claims in app.stet cover every handler and task, and rest on Stet's experime
 - A cow is given a family only from her family menu or the family's dialog, or in making the
   example. She's removed only from the table of cows.
 - Another marking is opened, and a family or a sighting is removed, only after someone has answered
-  yes to a question.
+  yes to a question. Every question is asked by `is_agreed` in asking.stet.
 - The marking is written to the browser only by `change` and `replace_with` in store.stet.
 
 These say which views may do a thing. They don't say that a view waits for a press, or that it passes

@@ -7,6 +7,7 @@ import ./rules/example
 import ./rules/herd
 import ./rules/marking
 import ./store
+import ./views/asking
 import ./views/calf
 import ./views/cows
 import ./views/deciding
@@ -36,6 +37,9 @@ claim never uses marking.Marking.remove_cow except [cows.CowTable]
 claim before store.replace_with(_) { dialog.confirm returned true }
 claim before marking.Marking.remove_family(_, _) { dialog.confirm returned true }
 claim before marking.Marking.remove_sightings(_, _) { dialog.confirm returned true }
+
+// Every question goes through the one function that looks at the marking again after a yes.
+claim never uses dialog.confirm except [asking.is_agreed]
 
 // Nothing goes round those rules by writing to the browser's storage itself.
 claim never uses Storage.set except [store.replace_with, store.change]

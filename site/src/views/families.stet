@@ -5,6 +5,7 @@ import ../rules/herd { Family }
 import ../rules/names { Name }
 import ../rules/ranges
 import ../store
+import ./asking
 import ./tags
 
 type Editing = nobody | new_family | existing(Family)
@@ -13,7 +14,7 @@ fn explain(refusal: herd.Refusal) -> Text {
   match refusal {
     :name_is_blank => "Enter the family’s name."
     :name_is_taken => "There’s already a family with that name."
-    :family_is_gone => "This family has been removed in another tab."
+    :family_is_gone => "This family has been removed or renamed in another tab."
     :cow_has_family(cow) =>
       "{cow} belongs to another family. If that’s wrong, change it in the table of cows."
   }
@@ -23,12 +24,7 @@ action ask_to_remove(family: Family) {
   skip if running
 
   detail = "Its cows and their confirmed calves stay, with no family until you enter one."
-  if await dialog.confirm(
-    "Remove the {family.name.text} family?",
-    detail: detail,
-    accept: "Remove",
-    is_destructive: true,
-  ) {
+  if await asking.is_agreed("Remove the {family.name.text} family?", detail, "Remove") {
     store.remove_family(family.id)
   }
 }
@@ -91,6 +87,12 @@ view FamilyDialog(family: Family?, on.close) {
   fn save() {
     added = ranges.read_cows(@cows) catch unreadable {
       @problem = "“{unreadable.word}” isn’t a tag such as S4, or a range such as S1-S12."
+      return
+    }
+
+    // Another tab may have opened a marking in which this id is another family's.
+    if store.current.herd.family(family?.id) != family {
+      @problem = explain(:family_is_gone)
       return
     }
 

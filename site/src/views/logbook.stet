@@ -2,12 +2,12 @@
 import fields
 import icons { Icon }
 import extra/data_table { DataTable }
-import widgets/dialog
 import widgets/toasts
 import ../rules/example
 import ../rules/notes
 import ../rules/sightings { Sighting }
 import ../store
+import ./asking
 import ./sharing
 import ./tags { CowTag }
 
@@ -58,9 +58,7 @@ pub view LogbookTable() {
     chosen = Set.of(@table.selected_rows().map(row => row.id))
     question = "Remove {chosen.size.with_noun("sighting", "sightings")}?"
     detail = "Confirmed mothers stay as they are. To keep a doubtful sighting from coming back with a copy of the notes, strike it out instead."
-    if not await dialog.confirm(question, detail: detail, accept: "Remove", is_destructive: true) {
-      return
-    }
+    if not await asking.is_agreed(question, detail, "Remove") { return }
 
     store.remove_sightings(
       store.current.logbook.entries.values().filter(it => chosen.has(row_id(it))).map(it => it.id())

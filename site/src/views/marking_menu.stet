@@ -9,6 +9,7 @@ import ../address { Screen }
 import ../rules/example
 import ../rules/marking { Marking }
 import ../store
+import ./asking
 import ./sharing
 
 // A browser holds one marking, so this asks before it puts another in its place.
@@ -18,7 +19,7 @@ action ask_to_replace(next: Marking, question: Text, accept: Text, then_show: Sc
   (seen, settled) = (store.current.logbook.entries.size, store.current.decisions.mothers.size)
   lost = "{seen.with_noun("sighting", "sightings")} and {settled.with_noun("confirmation", "confirmations")}"
   detail = "This replaces “{store.current.title}”, with its {lost}. To keep those, download a backup first."
-  if await dialog.confirm(question, detail: detail, accept: accept, is_destructive: true) {
+  if await asking.is_agreed(question, detail, accept) {
     store.replace_with(next)
     address.go_to(then_show)
   }

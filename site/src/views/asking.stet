@@ -1,0 +1,16 @@
+// Asking before a change that can't be undone.
+import widgets/dialog
+import widgets/toasts
+import ../store
+
+// A question is about the marking as it stood, so a yes doesn't count if another tab has changed it.
+pub fn is_agreed(question: Text, detail: Text, accept: Text) -> Bool {
+  asked_about = copy store.current
+  if not await dialog.confirm(question, detail: detail, accept: accept, is_destructive: true) {
+    return false
+  }
+
+  if store.current == asked_about { return true }
+  toasts.show("Another tab has changed the marking, so nothing was done. Look again.", kind: :warning)
+  false
+}
