@@ -48,6 +48,16 @@ test "half-typed notes outlast a look at the queue" {
   expect tab.value("Notes to add") == "Inga:\n22:"
 }
 
+test "notes that haven't been added outlast a reload" {
+  tab = open_tab("/?screen=notes")
+  tab.type("Notes to add", "Inga:\n1:00 22 L5\n1:05 22")
+  tab.reload()
+  expect tab.value("Notes to add") == "Inga:\n1:00 22 L5\n1:05 22"
+  tab.click("Add these notes")
+  tab.reload()
+  expect tab.value("Notes to add") == "Inga:\n1:05 22\n"
+}
+
 test "a new sighting answers a request for another look, and is marked as new" {
   tab = open_tab("/?calf=13")
   tab.click("Ask for another look")
