@@ -81,6 +81,28 @@ test "when the browser's storage is full, the page says so and a backup has the 
   expect tab.downloads()[0].text().contains(`"mothers":[[1,{"cow":"S1","turn":0}]]`)
 }
 
+test "what's typed in the notes or about the herd is kept, or else the page asks before it goes" {
+  set_time_limit(120s)
+  (screen, field) = each(
+    ("Notes", "Notes to add"),
+    ("Herd", "Name of the marking"),
+    ("Herd", "Numbers handed out"),
+    ("Herd", "How to know G2"),
+  )
+
+  tab = open_tab("/?screen=lists")
+  tab.click(screen)
+  tab.type(field, "12")
+  match each("reload", "back", "link") {
+    "reload" => tab.reload()
+    "back" => tab.back()
+    else => tab.click("Lists")
+  }
+
+  tab.click(screen)
+  expect (tab.value(field) == "12") == tab.browser_messages().is_empty()
+}
+
 // The claims in app.stet let a few views decide things, and can't say that they wait for a press.
 test "opening every case and dialog, and waiting, settles nothing and gives no cow a family" {
   set_time_limit(120s)
