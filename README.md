@@ -48,6 +48,8 @@ carries sightings, apart from those that are struck out or made up, and never de
 - **A calf's family is its mother's,** as people entered it, and changes if hers is corrected. A
   calf whose mother has no family yet is on a list of its own. A cow can't be removed while a
   sighting or a confirmation names her.
+- **Notes in the box** are kept until they're added. The Herd screen asks before it's left with
+  typing that isn't saved. A half-filled dialog or single sighting isn't kept.
 - **A yes** to removing or replacing something does nothing if another tab has changed the marking
   since the question was asked.
 - **Times have no date,** and are ordered from noon to noon. A browser holds one marking.
@@ -83,7 +85,7 @@ The claims in app.stet cover every handler and task, and rest on Stet's experime
   example. She's removed only from the table of cows.
 - Another marking is opened, and a family or a sighting is removed, only after someone has answered
   yes to a question. Every question is asked by `is_agreed` in asking.stet.
-- The marking is written to the browser only by `change` and `replace_with` in store.stet.
+- Nothing is written to the browser except by `change`, `replace_with` and `set_draft` in store.stet.
 
 These say which views may do a thing. They don't say that a view waits for a press, or that it passes
 on the calf, cow, family or exception that it shows. Nor do they say that each short function in

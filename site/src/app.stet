@@ -42,7 +42,7 @@ claim before marking.Marking.remove_sightings(_, _) { dialog.confirm returned tr
 claim never uses dialog.confirm except [asking.is_agreed]
 
 // Nothing goes round those rules by writing to the browser's storage itself.
-claim never uses Storage.set except [store.replace_with, store.change]
+claim never uses Storage.set except [store.replace_with, store.change, store.set_draft]
 
 view Page() {
   <Frame>

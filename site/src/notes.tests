@@ -58,6 +58,15 @@ test "notes that haven't been added outlast a reload" {
   expect tab.value("Notes to add") == "Inga:\n1:05 22\n"
 }
 
+test "the example's notes don't wait in the box of a real marking" {
+  tab = open_tab("/?screen=notes")
+  tab.click("Try some example notes")
+  tab.click("Start your own marking")
+  tab.click("Start")
+  tab.click("Notes")
+  expect tab.value("Notes to add") == ""
+}
+
 test "a new sighting answers a request for another look, and is marked as new" {
   tab = open_tab("/?calf=13")
   tab.click("Ask for another look")

@@ -91,6 +91,7 @@ test "what's typed in the notes or about the herd is kept, or else the page asks
   )
 
   tab = open_tab("/?screen=lists")
+  tab.set_allowed(:dialogs, true)
   tab.click(screen)
   tab.type(field, "12")
   match each("reload", "back", "link") {

@@ -21,11 +21,23 @@ pub live cases = queue.cases_of(@current)
 pub live has_save_failed = @saved.has_failed
 pub live is_unreadable = @saved.is_unreadable
 
+// The notes that are in the box, and haven't been added.
+live saved_draft = storage.slot("draft", Text(""), area: :unsent)
+
+pub live draft = @saved_draft.value
+
+pub fn set_draft(text: Text) { @saved_draft.set(text) }
+
 pub fn saved_text() -> Text { Storage.get(:unsent, storage_key) else "" }
 
-pub fn replace_with(next: Marking) { @saved.set(next) }
+pub fn replace_with(next: Marking) {
+  @saved.set(next)
 
-// Everything else is saved through here, so that app.stet can rule out other ways.
+  // Made-up notes mustn't be waiting in a real marking's box.
+  if @draft == example.later_notes { set_draft("") }
+}
+
+// Every other change is saved through here, so that app.stet can rule out other ways.
 fn change<R: Owned, E>(make_change: pure fn(edit Marking) -> R fails E) -> R fails E {
   @saved.change(make_change)
 }

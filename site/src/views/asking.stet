@@ -1,4 +1,5 @@
-// Asking before a change that can't be undone.
+// Asking before something is lost.
+import router
 import widgets/dialog
 import widgets/toasts
 import ../store
@@ -13,4 +14,9 @@ pub fn is_agreed(question: Text, detail: Text, accept: Text) -> Bool {
   if store.current == asked_about { return true }
   toasts.show("Another tab has changed the marking, so nothing was done. Look again.", kind: :warning)
   false
+}
+
+// For a task that runs while there's typing to lose. It never returns.
+pub fn before_leaving() {
+  await router.ask_before_leaving("What you typed hasn’t been saved. Leave it?")
 }

@@ -6,6 +6,7 @@ import widgets/toasts
 import ../rules/herd { FamilyId }
 import ../rules/names
 import ../store
+import ./asking
 import ./tags { CowTag }
 import ./wording
 
@@ -45,11 +46,7 @@ pub view CowTable() {
         match field {
           "tag" => <CowTag cow={row.tag}/>
           "family" => <FamilyChoice cow={row.tag}/>
-          "looks" => <input
-            aria-label="How to know {row.tag}"
-            value={row.looks}
-            on.change={store.set_looks(row.tag, value.trim())}
-          />
+          "looks" => <LooksField cow={row.tag} looks={row.looks}/>
           "calves" => "{row.calves}"
           else => if row.calves.is_empty() and not @seen.has(row.tag) {
             <button
@@ -64,6 +61,29 @@ pub view CowTable() {
       }
     </DataTable>
   </section>
+}
+
+// This waits for Enter or for the focus to leave, since saving may sort or search the row away.
+view LooksField(cow: names.CowTag, looks: Text) {
+  var typed: Text? = none
+
+  task keep_typing {
+    run while @typed is not none
+
+    await asking.before_leaving()
+  }
+
+  fn save(text: Str) {
+    store.set_looks(cow, text.trim())
+    @typed = none
+  }
+
+  <input
+    aria-label="How to know {cow}"
+    value={@typed else looks}
+    on.input={@typed = if value == looks { none } else { value }}
+    on.change={save(value)}
+  />
 }
 
 pub view FamilyChoice(cow: names.CowTag) {

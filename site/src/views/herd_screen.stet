@@ -2,6 +2,7 @@
 import widgets/toasts
 import ../rules/ranges
 import ../store
+import ./asking
 import ./cows { CowTable }
 import ./families { Families }
 
@@ -25,6 +26,12 @@ view Details(saved_title: Str, saved_numbers: Str) {
   var problem = ""
 
   live is_changed = @title != saved_title or @numbers != saved_numbers
+
+  task keep_typing {
+    run while @is_changed
+
+    await asking.before_leaving()
+  }
 
   fn save() {
     handed_out = ranges.read_calves(@numbers) catch unreadable {

@@ -5,15 +5,17 @@ import ../rules/notes
 import ../rules/sightings
 import ../store
 
-// This is outside the view, so that a look at another screen doesn't lose it.
-var draft = ""
-
 pub view PasteNotes() {
   var report = ""
 
-  live lines = notes.read(@draft)
+  live lines = notes.read(store.draft)
   live entries = intake.preview(store.current, @lines)
   live readable = notes.sightings_in(@lines)
+
+  fn write(text: Text) {
+    store.set_draft(text)
+    @report = ""
+  }
 
   fn add() {
     (offered, left_over) = (@readable.size, notes.left_over(@lines))
@@ -24,7 +26,7 @@ pub view PasteNotes() {
     }
 
     if not left_over.is_empty() { @report += " What couldn’t be read is still in the box." }
-    @draft = left_over
+    store.set_draft(left_over)
   }
 
   <form class="panel stack wide" on.submit={add()}>
@@ -38,13 +40,13 @@ pub view PasteNotes() {
       aria-describedby="notes-help"
       spellcheck="false"
       placeholder={"Máret:\n22:14 17 S4 suckling\n22:20 8 G2"}
-      value={edit @draft}
-      on.input={@report = ""}
+      value={store.draft}
+      on.input={write(value)}
     ></textarea>
     <div class="row">
       <button class="primary" disabled={@readable.is_empty()}>"Add these notes"</button>
-      if store.current.is_example and @draft.is_empty() {
-        <button type="button" on.click={(@draft, @report) = (example.later_notes, "")}>
+      if store.current.is_example and store.draft.is_empty() {
+        <button type="button" on.click={write(example.later_notes)}>
           "Try some example notes"
         </button>
       }
