@@ -72,6 +72,15 @@ test "a saved marking that can't be read is reported, and can be rescued" {
   expect tab.downloads()[0].text() == "half a marking"
 }
 
+test "a marking that can't be read can still be rescued after a press in the example" {
+  tab = open_tab("/")
+  tab.store(:unsent, "marking", "half a marking")
+  tab.reload()
+  tab.click("Confirm S1 as mother")
+  pick(tab, "Download the marking that couldn’t be read")
+  expect tab.downloads()[0].text() == "half a marking"
+}
+
 test "when the browser's storage is full, the page says so and a backup has the change" {
   tab = open_tab("/")
   tab.set_storage_full(true)
