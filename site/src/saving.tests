@@ -72,11 +72,24 @@ test "a saved marking that can't be read is reported, and can be rescued" {
   expect tab.downloads()[0].text() == "half a marking"
 }
 
-test "a marking that can't be read can still be rescued after a press in the example" {
+test "a marking that can't be read can still be rescued, whatever is done next" {
+  set_time_limit(120s)
   tab = open_tab("/")
+  tab.click("Marking")
+  expect not tab.is_visible("Download the marking that couldn’t be read")
   tab.store(:unsent, "marking", "half a marking")
   tab.reload()
-  tab.click("Confirm S1 as mother")
+  match each("confirm", "start again", "another tab", "nothing") {
+    "confirm" => tab.click("Confirm S1 as mother")
+    "start again" => {
+      pick(tab, "Start an empty marking…")
+      tab.click("Start")
+    }
+    "another tab" => open_tab("/").click("Ask for another look")
+    else => {}
+  }
+
+  if each(false, true) { tab.reload() }
   pick(tab, "Download the marking that couldn’t be read")
   expect tab.downloads()[0].text() == "half a marking"
 }
