@@ -95,7 +95,8 @@ store.stet calls the right method and does nothing more.
 
 A backup brings the confirmations and the families that were saved in it. Like the browser's own
 copy, it's refused if it gives a calf two mothers or a cow two calves with no exception, holds a copy
-of a sighting, or gives a cow to a family that isn't listed.
+of a sighting, or gives a cow to a family that isn't listed. If the browser's own copy is refused, it
+can still be downloaded from the **Marking** menu.
 
 ### Only tested
 

@@ -28,7 +28,16 @@ pub live draft = @saved_draft.value
 
 pub fn set_draft(text: Text) { @saved_draft.set(text) }
 
-pub fn saved_text() -> Text { Storage.get(:unsent, storage_key) else "" }
+// A slot moves text that it can't read to this key, before it saves over that.
+live set_aside = storage.slot("marking.unread", Text(""), from_text: as_saved, area: :unsent)
+
+pub live has_damaged_text = @is_unreadable or @set_aside.found is not none
+
+fn as_saved(text: Str) -> Text? { Text(text) }
+
+pub fn damaged_text() -> Text {
+  if @is_unreadable { Storage.get(:unsent, storage_key) else "" } else { @set_aside.value }
+}
 
 pub fn replace_with(next: Marking) {
   @saved.set(next)

@@ -1,7 +1,6 @@
 // What someone has to know about the marking, whichever screen they're on.
 import ../store
 import ./marking_menu
-import ./sharing
 
 pub view Notices() {
   <div class="notices">
@@ -15,9 +14,7 @@ pub view Notices() {
         <p>
           "The marking that was saved here can’t be read, so the example is shown in its place."
         </p>
-        <button on.click={sharing.download(store.saved_text(), "damaged-calf-marking.json")}>
-          "Download what was saved"
-        </button>
+        <button on.click={marking_menu.download_damaged()}>"Download what was saved"</button>
       </div>
     } else if store.current.is_example {
       <div id="example" class="intro">
