@@ -103,18 +103,27 @@ test "when the browser's storage is full, the page says so and a backup has the 
   expect tab.downloads()[0].text().contains(`"mothers":[[1,{"cow":"S1","turn":0}]]`)
 }
 
-// Whether some warning that a save failed is wholly inside a phone's window.
-fn is_warning_in_sight(tab: BrowserTab) -> Bool {
-  tab.bounding_boxes(css("p, span, div", showing: "This browser couldn’t save"))
-    .any(box => box.y >= 0.0 and box.y + box.height <= 740.0)
-}
+test "on a phone, a save that fails is reported where the herder is looking, until one works" {
+  set_time_limit(120s)
+  (address, button) = each(
+    ("/?calf=12", "Confirm U2 as mother"),
+    ("/?calf=12", "Ask for another look"),
+    ("/?screen=herd", "Remove U6"),
+  )
 
-test "on a phone, a save that fails is reported where the herder is looking" {
-  tab = open_tab("/?calf=12")
+  warning = css("p, span, div", showing: "This browser couldn’t save")
+  tab = open_tab(address)
   tab.resize(360, 740)
   tab.set_storage_full(true)
-  tab.click("Confirm U2 as mother")
-  expect is_warning_in_sight(tab)
+  tab.click(button)
+  wait(1m)
+  expect tab.bounding_boxes(warning).any(box => box.y >= 0.0 and box.y + box.height <= 740.0)
+
+  tab.set_storage_full(false)
+  tab.click("Herd")
+  tab.type("Family of G1", "Utsi")
+  wait(1s)
+  expect tab.count(warning) == 0
 }
 
 test "what's typed in the notes or about the herd is kept, or else the page asks before it goes" {
