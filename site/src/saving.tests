@@ -101,6 +101,8 @@ test "when the browser's storage is full, the page says so and a backup has the 
   expect tab.has_text(css(".notices"), "This browser couldn’t save the last change.")
   pick(tab, "Download a backup")
   expect tab.downloads()[0].text().contains(`"mothers":[[1,{"cow":"S1","turn":0}]]`)
+  tab.click("Back up")
+  expect tab.downloads()[1] == tab.downloads()[0]
 }
 
 test "on a phone, a save that fails is reported where the herder is looking, until one works" {
@@ -111,7 +113,7 @@ test "on a phone, a save that fails is reported where the herder is looking, unt
     ("/?screen=herd", "Remove U6"),
   )
 
-  warning = css("p, span, div", showing: "This browser couldn’t save")
+  warning = css("p, .toast", showing: "This browser couldn’t save")
   tab = open_tab(address)
   tab.resize(360, 740)
   tab.set_storage_full(true)

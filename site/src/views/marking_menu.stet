@@ -34,6 +34,8 @@ fn start_with_same_herd() {
   ask_to_replace(next, "Start again with the same families and cows?", "Start", :herd)
 }
 
+pub fn download_backup() { sharing.download(json.encode(store.current), "calf-marking.json") }
+
 pub fn download_damaged() { sharing.download(store.damaged_text(), "damaged-calf-marking.json") }
 
 action open_backup(file: File) {
@@ -54,9 +56,7 @@ pub view MarkingMenu() {
     view label() {
       <Icon name={icons.folder_open}/> <span class="wide-only">"Marking"</span>
     }
-    <MenuItem on.click={sharing.download(json.encode(store.current), "calf-marking.json")}>
-      "Download a backup"
-    </MenuItem>
+    <MenuItem on.click={download_backup()}>"Download a backup"</MenuItem>
     if store.has_damaged_text {
       <MenuItem on.click={download_damaged()}>"Download the marking that couldn’t be read"</MenuItem>
     }

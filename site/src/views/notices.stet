@@ -1,8 +1,23 @@
 // What someone has to know about the marking, whichever screen they're on.
+import widgets/toasts
 import ../store
 import ./marking_menu
 
 pub view Notices() {
+  // The notice below may be scrolled out of sight.
+  task warn_of_failed_save {
+    run while store.has_save_failed
+
+    if await toasts.show_with_button(
+      "This browser couldn’t save that.",
+      "Back up",
+      kind: :error,
+      duration: 0s,
+    ) {
+      marking_menu.download_backup()
+    }
+  }
+
   <div class="notices">
     if store.has_save_failed {
       <p class="alert danger" role="alert">
