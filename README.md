@@ -73,6 +73,7 @@ proof about an undo rests on Stet's model of Maps.
 | An undo restores the candidates | Confirming and then undoing brings back the whole marking, with every calf's candidates. Whatever the order of undos, a cow is ruled out exactly while she's another calf's confirmed mother. | candidates.stet |
 | No calf is forgotten | Every number that was handed out, seen, confirmed or asked about is in the queue once, and no other is. Until it's settled, it's either ready to decide or on the watch list, once. | queue.stet |
 | Ready, and another look | An unsettled calf waits for a look that was asked for until a new sighting of it counts, or the request is withdrawn. Otherwise it's ready exactly when its weights meet the numbers above. No cow leads for two ready calves. | queue.stet, marking.stet |
+| Starting again | A new marking has no numbers, sightings, confirmations or requests, even if it keeps the herd. | marking.stet |
 | The family lists | Each family has one list. Every confirmed calf is on just one list, once, which is that of its mother's family or the one for none. Its row has that mother, and the herders' exception for as long as she has an earlier calf. Confirming a calf changes no other's row. | lists.stet |
 
 ### Proved of the page

@@ -40,6 +40,9 @@ pub fn Decisions.has_other_calf(self, cow: Str, calf: CalfNumber) -> Bool {
 }
 
 pub fn Decisions.calves_of(self, cow: Str) -> List<CalfNumber> {
+  // The dialog goes by this in asking for an exception.
+  claim every calf: CalfNumber { result.has(calf) == (@mothers.get(calf)?.cow == cow) }
+
   var calves = List<CalfNumber>()
   for calf, mother in @mothers {
     if mother.cow == cow { calves.push(calf) }

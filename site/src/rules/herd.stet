@@ -126,6 +126,7 @@ pub fn Herd.add_cows(edit self, tags: [CowTag], family: FamilyId) {
 }
 
 pub fn Herd.set_looks(edit self, cow: CowTag, looks: Str) {
+  claim @cows.get(cow)?.looks == looks
   claim every tag: CowTag { @owner_of(tag) == (old self).owner_of(tag) }
 
   @cows[cow] = Cow { family: @owner_of(cow), looks }

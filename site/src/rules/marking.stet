@@ -35,15 +35,24 @@ pub type Marking {
 
 pub Marking is Json
 
+// Numbers are used again for other calves, so a new marking mustn't know anything about one.
+spec fn Marking.is_fresh(self) -> Bool {
+  not @is_example
+    and @handed_out.is_empty()
+    and @logbook.entries.is_empty()
+    and @decisions.mothers.is_empty()
+    and @requests.is_empty()
+}
+
 pub fn Marking.new(title: Str) -> Marking {
-  claim result.decisions.mothers.is_empty() and result.herd.cows.is_empty()
+  claim result.is_fresh() and result.herd.families.is_empty() and result.herd.cows.is_empty()
 
   Marking { title, herd: Herd(), logbook: Logbook(), decisions: Decisions() }
 }
 
 // A new marking that begins with this one's families and cows.
 pub fn Marking.with_same_herd(self, title: Str) -> Marking {
-  claim result.decisions.mothers.is_empty() and identical(result.herd, @herd)
+  claim result.is_fresh() and identical(result.herd, @herd)
 
   Marking { ..Marking(title), herd: @herd }
 }
@@ -116,7 +125,14 @@ pub fn Marking.set_family(edit self, cow: CowTag, family: FamilyId?) {
   @herd.set_family(cow, family)
 }
 
-pub fn Marking.set_looks(edit self, cow: CowTag, looks: Str) { @herd.set_looks(cow, looks) }
+pub fn Marking.set_looks(edit self, cow: CowTag, looks: Str) {
+  claim @herd.cows.get(cow)?.looks == looks
+  claim every other: CowTag {
+    other == cow or @herd.cows.get(other) == (old @herd.cows).get(other)
+  }
+
+  @herd.set_looks(cow, looks)
+}
 
 // A cow stays while a sighting or a confirmation names her, as one from another tab may by now.
 pub fn Marking.remove_cow(edit self, cow: Str) {

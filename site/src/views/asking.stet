@@ -4,7 +4,8 @@ import widgets/dialog
 import widgets/toasts
 import ../store
 
-// A question is about the marking as it stood, so a yes doesn't count if another tab has changed it.
+// A question is about the marking as it stood, so a yes doesn't count if another tab has changed
+// it.
 pub fn is_agreed(question: Text, detail: Text, accept: Text) -> Bool {
   asked_about = copy store.current
   if not await dialog.confirm(question, detail: detail, accept: accept, is_destructive: true) {
@@ -12,7 +13,10 @@ pub fn is_agreed(question: Text, detail: Text, accept: Text) -> Bool {
   }
 
   if store.current == asked_about { return true }
-  toasts.show("Another tab has changed the marking, so nothing was done. Look again.", kind: :warning)
+  toasts.show(
+    "Another tab has changed the marking, so nothing was done. Look again.",
+    kind: :warning,
+  )
   false
 }
 

@@ -34,9 +34,13 @@ fn start_with_same_herd() {
   ask_to_replace(next, "Start again with the same families and cows?", "Start", :herd)
 }
 
-pub fn download_backup() { sharing.download(json.encode(store.current), "calf-marking.json") }
+pub fn download_backup() {
+  sharing.download(json.encode(store.current), "calf-marking.json")
+}
 
-pub fn download_damaged() { sharing.download(store.damaged_text(), "damaged-calf-marking.json") }
+pub fn download_damaged() {
+  sharing.download(store.damaged_text(), "damaged-calf-marking.json")
+}
 
 action open_backup(file: File) {
   skip if running
@@ -58,7 +62,9 @@ pub view MarkingMenu() {
     }
     <MenuItem on.click={download_backup()}>"Download a backup"</MenuItem>
     if store.has_damaged_text {
-      <MenuItem on.click={download_damaged()}>"Download the marking that couldn’t be read"</MenuItem>
+      <MenuItem on.click={download_damaged()}>
+        "Download the marking that couldn’t be read"
+      </MenuItem>
     }
     <MenuItem on.click={@is_choosing_file = true}>"Open a backup…"</MenuItem>
     <MenuItem on.click={start_with_same_herd()}>"Start again with the same herd…"</MenuItem>
