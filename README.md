@@ -10,6 +10,22 @@ hasn't been tried by herders.
     stet run --watch    # serves it at http://127.0.0.1:8080
     stet release        # writes the site to site/dist, for any static host
 
+## Open questions
+
+- **Whose is a fostered calf?** It goes on the list of the cow that it's confirmed to, and its birth
+  mother isn't recorded. If it should stay with her family, the exception has to name her.
+- **Are S4 and S04 one cow?** They're two, so each can have a calf without an exception. The page
+  only warns when a tag is new or isn't among the families' cows.
+- **Does a late note answer a request for another look?** Any sighting that comes in afterward does,
+  even one that was made earlier. Going by the time of the sighting would need dates.
+- **Should a settled calf come back to the watch list** when later notes favor another cow? That's
+  shown only in the notes' preview and on the calf's own page.
+- **Has anyone saved a watcher's name with a mark that can't be seen?** New names lose such marks,
+  and saved ones keep them. A fresh copy of those notes counts again, after a warning. Merging them
+  as the marking loads would change its weights without anyone's say.
+- **Do any tags look like dates?** A spreadsheet program may turn MAR12 into one. Preventing that
+  would show an apostrophe before the tags.
+
 ## Using it
 
 The first visit opens a made-up night. Confirm calf 1, and see what that does to 7 and then 12.
@@ -90,7 +106,8 @@ The claims in app.stet cover every handler and task, and rest on Stet's experime
 
 These say which views may do a thing. They don't say that a view waits for a press, or that it passes
 on the calf, cow, family or exception that it shows. Nor do they say that each short function in
-store.stet calls the right method and does nothing more.
+store.stet calls the right method and does nothing more, or that `is_agreed` looks at the marking
+again.
 
 ### Checked as it runs
 
@@ -103,12 +120,14 @@ can still be downloaded from the **Marking** menu.
 
 - The way from a press to the rules, where the page's proofs stop. Two tabs are compared with a
   plain model, buttons that are out of date are pressed, and looking around has to change nothing.
-- Reading notes, tags and ranges, and telling that two spellings are one name.
+- Reading notes, tags and ranges, telling that two spellings are one name, and keeping each note with
+  its watcher.
 - The order of the queue and the watch list, and the reason that's given for a case, such as
   "Sightings conflict".
 - All that's drawn, copied or downloaded, including a marking of 600 calves and 2,500 sightings.
-- Saving, and two tabs at once. If two tabs save within a few milliseconds of each other, the
-  browser may lose one of the changes.
+- Saving, keeping what's typed, and refusing a yes that's out of date.
+- Two tabs at once. If they save within a few milliseconds of each other, the browser may lose one
+  of the changes.
 
 Opening offline, printing and speed were checked by hand. With 600 calves and 2,500 sightings, a
 confirmation took about a tenth of a second on the machine that built this.

@@ -1,4 +1,4 @@
-// One calf marking, which is all that the page saves.
+// One calf marking, as the page saves it.
 import json { Json }
 import ./decisions { Decisions, Exception }
 import ./herd { FamilyId, Herd }

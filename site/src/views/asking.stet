@@ -4,8 +4,7 @@ import widgets/dialog
 import widgets/toasts
 import ../store
 
-// A question is about the marking as it stood, so a yes doesn't count if another tab has changed
-// it.
+// A yes is about the marking as it stood, so it doesn't count if another tab has changed that.
 pub fn is_agreed(question: Text, detail: Text, accept: Text) -> Bool {
   asked_about = copy store.current
   if not await dialog.confirm(question, detail: detail, accept: accept, is_destructive: true) {
