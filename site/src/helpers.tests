@@ -1,4 +1,38 @@
+import json
 import test_tabs { BrowserTab, open_tab }
+import ./rules/marking { Marking }
+import ./rules/names { Name }
+import ./rules/ranges
+
+pub fn open_saved(saved: Text) -> BrowserTab {
+  tab = open_tab("/?screen=lists")
+  tab.store(:unsent, "marking", saved)
+  tab
+}
+
+// Thirty numbers and three families, with nothing seen yet.
+pub fn open_fresh() -> BrowserTab {
+  var fresh = Marking("Test")
+  fresh.handed_out = ranges.read_calves("1-30")
+  for (name, cows) in [("Sara", "S01-S20"), ("Utsi", "U1-U9"), ("Labba", "L1-L9")] {
+    _ = fresh.save_family(none, Name(name), ranges.read_cows(cows))
+  }
+
+  open_saved(json.encode(fresh))
+}
+
+pub fn paste(tab: BrowserTab, notes: Str) {
+  tab.click("Notes")
+  tab.type("Notes to add", notes)
+  tab.click("Add these notes")
+}
+
+pub fn confirm_typed(tab: BrowserTab, calf: Int, cow: Str) {
+  tab.visit("/?calf={calf}")
+  tab.click("Confirm another cow…")
+  tab.type("Mother’s tag", cow)
+  tab.click("Confirm")
+}
 
 pub fn confirm(tab: BrowserTab, calf: Int, cow: Str) {
   tab.visit("/?calf={calf}")

@@ -1,6 +1,6 @@
 import json
 import test_tabs { BrowserTab, css, in_row, open_tab, wait }
-import ./helpers { confirm, open_midway }
+import ./helpers { confirm, confirm_typed, open_fresh, open_midway }
 import ./rules/example
 
 with test_tabs
@@ -149,6 +149,35 @@ test "what's typed in the notes or about the herd is kept, or else the page asks
 
   tab.click(screen)
   expect (tab.value(field) == "12") == tab.browser_messages().is_empty()
+}
+
+test "words in the notes box are kept, and do nothing to the marking" {
+  tab = open_fresh()
+  confirm_typed(tab, 1, "U1")
+  saved = tab.stored(:unsent, "marking")
+  tab.click("Notes")
+  tab.type("Notes to add", "Start again")
+  tab.reload()
+  expect tab.value("Notes to add") == "Start again" and tab.stored(:unsent, "marking") == saved
+  expect tab.texts(css("#progress")) == ["1 of 30 calves settled"]
+}
+
+test "notes that can't be saved stay in the box with a warning, until they can be" {
+  (tab, other) = (open_tab("/?screen=notes"), open_tab("/?screen=notes"))
+  tab.type("Notes to add", "Inga:")
+  tab.set_storage_full(true)
+  tab.type("Notes to add", "Inga: 1:00")
+  wait(1m)
+  expect tab.value("Notes to add") == "Inga: 1:00" and other.value("Notes to add") == "Inga:"
+  expect tab.screen().contains("be saved on this device.")
+
+  tab.set_storage_full(false)
+  other.type("Notes to add", "Nils:")
+  expect tab.value("Notes to add") == "Inga: 1:00"
+  tab.type("Notes to add", "Inga: 1:00 22")
+  wait(1s)
+  expect [tab, other].all(it => it.value("Notes to add") == "Inga: 1:00 22")
+  expect not tab.screen().contains("be saved on this device.")
 }
 
 // The claims in app.stet let a few views decide things, and can't say that they wait for a press.
