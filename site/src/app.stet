@@ -41,7 +41,8 @@ claim before marking.Marking.remove_sightings(_, _) { dialog.confirm returned tr
 // Every question goes through the one function that looks at the marking again after a yes.
 claim never uses dialog.confirm except [asking.is_agreed]
 
-// Nothing goes round those rules by writing to the browser's storage itself.
+// Nothing goes round those rules by writing to the browser's storage itself. `set_draft` has claims
+// of its own, which keep it away from the marking.
 claim never uses Storage.set except [store.replace_with, store.change, store.set_draft]
 
 view Page() {

@@ -26,7 +26,13 @@ live saved_draft = storage.slot("draft", Text(""), area: :unsent)
 
 pub live draft = @saved_draft.value
 
-pub fn set_draft(text: Text) { @saved_draft.set(text) }
+pub fn set_draft(text: Text) {
+  // Whatever is typed, only the box's own key is written, and by no other form of `Storage.set`.
+  claim before Storage.set(_, key, _) { key == "draft" }
+  claim never uses Storage.set except [Storage.set]
+
+  @saved_draft.set(text)
+}
 
 // A slot moves text that it can't read to this key, before it saves over that.
 live set_aside = storage.slot("marking.unread", Text(""), from_text: as_saved, area: :unsent)
