@@ -103,6 +103,7 @@ The claims in app.stet cover every handler and task, and rest on Stet's experime
 - Another marking is opened, and a family or a sighting is removed, only after someone has answered
   yes to a question. Every question is asked by `is_agreed` in asking.stet.
 - Nothing is written to the browser except by `change`, `replace_with` and `set_draft` in store.stet.
+  `set_draft` writes only to the notes box's own key, so it can't touch the marking.
 
 These say which views may do a thing. They don't say that a view waits for a press, or that it passes
 on the calf, cow, family or exception that it shows. Nor do they say that each short function in

@@ -180,6 +180,21 @@ test "notes that can't be saved stay in the box with a warning, until they can b
   expect not tab.screen().contains("be saved on this device.")
 }
 
+test "saving the notes in the box can be tried again" {
+  tab = open_tab("/?screen=notes")
+  tab.set_storage_full(true)
+  tab.type("Notes to add", "Inga:")
+  for is_full in [true, false] {
+    tab.set_storage_full(is_full)
+    tab.click("Try again")
+    wait(1s)
+    expect tab.is_visible("Try again") == is_full
+  }
+
+  tab.reload()
+  expect tab.value("Notes to add") == "Inga:"
+}
+
 // The claims in app.stet let a few views decide things, and can't say that they wait for a press.
 test "opening every case and dialog, and waiting, settles nothing and gives no cow a family" {
   set_time_limit(120s)

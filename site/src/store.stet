@@ -1,5 +1,6 @@
 // The marking that's kept in this browser. Other files can read it, and can change it only by
 // calling the functions here.
+import json
 import storage
 import ./rules/decisions { Exception }
 import ./rules/example
@@ -10,6 +11,7 @@ import ./rules/queue
 import ./rules/sightings { Sighting, SightingId }
 
 const storage_key = "marking"
+const draft_key = "draft"
 
 pub const untitled = "Calf marking"
 
@@ -22,16 +24,22 @@ pub live has_save_failed = @saved.has_failed
 pub live is_unreadable = @saved.is_unreadable
 
 // The notes that are in the box, and haven't been added.
-live saved_draft = storage.slot("draft", Text(""), area: :unsent)
+live saved_draft = storage.slot(draft_key, Text(""), area: :unsent)
 
-pub live draft = @saved_draft.value
+// What's in the box, while the browser refuses to save it.
+var unsaved_draft: Text? = none
+
+pub live draft = @unsaved_draft else @saved_draft.value
+pub live is_draft_unsaved = @unsaved_draft is not none
 
 pub fn set_draft(text: Text) {
   // Whatever is typed, only the box's own key is written, and by no other form of `Storage.set`.
   claim before Storage.set(_, key, _) { key == "draft" }
   claim never uses Storage.set except [Storage.set]
 
-  @saved_draft.set(text)
+  // A proof can't tell which key a slot writes to, so this one is only read. It hears of the write.
+  is_saved = Storage.set(:unsent, draft_key, json.encode(text))
+  @unsaved_draft = if is_saved { none } else { text }
 }
 
 // A slot moves text that it can't read to this key, before it saves over that.

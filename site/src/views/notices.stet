@@ -18,6 +18,15 @@ pub view Notices() {
     }
   }
 
+  task warn_of_unsaved_draft {
+    run while store.is_draft_unsaved
+
+    warning = "The notes in the box couldn’t be saved on this device."
+    while await toasts.show_with_button(warning, "Try again", kind: :error, duration: 0s) {
+      store.set_draft(store.draft)
+    }
+  }
+
   <div class="notices">
     if store.has_save_failed {
       <p class="alert danger" role="alert">
