@@ -32,8 +32,29 @@ pub type Marking {
     identical(@herd.families, old @herd.families)
       and every cow: CowTag { @herd.owner_of(cow) == (old @herd).owner_of(cow) }
   }
+  // No method gives a cow a second spelling, or changes the one that she has. Only a marking that
+  // was saved with two can have them.
+  claim every method {
+    every cow: CowTag {
+      if is_named(cow, @herd, @logbook, @decisions)
+          and not is_named(cow, old @herd, old @logbook, old @decisions) {
+        every other: CowTag {
+          if is_named(other, @herd, @logbook, @decisions)
+              or is_named(other, old @herd, old @logbook, old @decisions) {
+            other == cow or names.cow_key(other) != names.cow_key(cow)
+          }
+        }
+      }
+    }
+  }
 
 pub Marking is Json
+
+spec fn is_named(cow: CowTag, herd: Herd, logbook: Logbook, decisions: Decisions) -> Bool {
+  herd.cows.has(cow)
+    or (any _, sighting in logbook.entries { sighting.cow == cow })
+    or (any _, mother in decisions.mothers { mother.cow == cow })
+}
 
 // Numbers are used again for other calves, so a new marking mustn't know anything about one.
 spec fn Marking.is_fresh(self) -> Bool {

@@ -45,3 +45,55 @@ test "a family that's edited gains cows, unless one of them is another family's"
   marking.remove_family(sara)
   expect marking.save_family(sara, Name("Sara"), []) fails :family_is_gone
 }
+
+type Zeros = Int where 0 <= it <= 2
+type Which = Int where 0 <= it <= 4
+
+// One of five cows, and how many zeros someone puts in front of her numbers.
+data Typed { which: Which, zeros: Zeros }
+
+fn Typed.tag(self) -> CowTag {
+  front = "0".repeat(@zeros)
+  ["S{front}4", "S{front}40", "{front}7B", "S{front}0", "A{front}1B{front}2"][@which]
+}
+
+type Mention =
+  | see(Typed, Typed)
+  | list(Typed, Typed)
+  | confirm(Typed)
+  | describe(Typed)
+  | give(Typed)
+
+test "a cow keeps her first spelling and has one calf, however she's written" (
+  steps: List<Mention>,
+) {
+  var marking = Marking("Test"), first = Map<Int, CowTag>(), mothers = Set<Int>()
+  sara = marking.save_family(none, Name("Sara"), [])
+  for i, step in steps {
+    calf: CalfNumber = i + 1
+    mentioned: List<Typed> = match step {
+      :see(one, other) | :list(one, other) => [one, other]
+      :confirm(cow) | :describe(cow) | :give(cow) => [cow]
+    }
+
+    tags = mentioned.map(cow => cow.tag())
+    match step {
+      :see(one, other) => {
+        seen =
+          tags.map(cow => Sighting { watcher: Name("Nils"), minute: 0, calf, cow, sign: :near })
+        expect marking.add_sightings(seen) == if one.which == other.which { 1 } else { 2 }
+      }
+      :list(_, _) => _ = marking.save_family(sara, Name("Sara"), tags)
+      :confirm(cow) => {
+        marking.confirm(calf, tags[0], none) catch _ {}
+        expect marking.decisions.is_settled(calf) == not mothers.has(cow.which)
+        mothers.add(cow.which)
+      }
+      :describe(_) => marking.set_looks(tags[0], "lame")
+      :give(_) => marking.set_family(tags[0], sara)
+    }
+
+    for cow in mentioned { _ = first.get_or_insert(cow.which, cow.tag()) }
+    expect marking.cows().sorted() == first.values().sorted()
+  }
+}

@@ -34,6 +34,25 @@ pub fn read_cow(word: Str) -> CowTag? {
   tag
 }
 
+// A tag without the zeros at the front of its numbers. Tags that have the same key are one cow.
+pub fn cow_key(tag: Str) -> Text {
+  // A number that has nothing but zeros keeps one, so that S0 isn't S.
+  var key = "", lone_zero = "", is_past_front = false
+  for character in tag.chars {
+    if character == '0' and not is_past_front {
+      lone_zero = "0"
+      continue
+    }
+
+    is_past_front = character.is_digit()
+    if not is_past_front { key.add(lone_zero) }
+    key.push_char(character)
+    lone_zero = ""
+  }
+
+  key + lone_zero
+}
+
 // A watcher's or a family's name. Two spellings have the same key if they differ only in capitals,
 // spaces and marks that can't be seen.
 pub type Name { pub readonly text: Text, pub readonly key: Text }
@@ -59,5 +78,9 @@ expect read_calf("#017") == 17
 expect ["", "0", "-3", "10000", "1x"].all(word => read_calf(word) is none)
 expect read_cow(" čuoivvat2 ") == "ČUOIVVAT2"
 expect ["", "S 4", "S-4", "S4?"].all(word => read_cow(word) is none)
+
+expect ["S4", "S004", "S040", "S400", "007B", "Č01B002", "S000", "00A", "S"].map(cow_key)
+  == ["S4", "S4", "S40", "S400", "7B", "Č1B2", "S0", "0A", "S"]
+
 expect Name(" MÁRET  Sara").key == Name("Ma\u{301}ret sara").key
 expect split_words("a,b;\tc  d") == ["a", "b", "c", "d"]
