@@ -14,8 +14,6 @@ hasn't been tried by herders.
 
 - **Whose is a fostered calf?** It goes on the list of the cow that it's confirmed to, and its birth
   mother isn't recorded. If it should stay with her family, the exception has to name her.
-- **Are S4 and S04 one cow?** They're two, so each can have a calf without an exception. The page
-  only warns when a tag is new or isn't among the families' cows.
 - **Does a late note answer a request for another look?** Any sighting that comes in afterward does,
   even one that was made earlier. Going by the time of the sighting would need dates.
 - **Should a settled calf come back to the watch list** when later notes favor another cow? That's
@@ -53,6 +51,13 @@ carries sightings, apart from those that are struck out or made up, and never de
 - **Notes under an unclear heading,** such as `2. Máret` or a name with no colon, wait until it's
   mended. They aren't given to the watcher above.
 - **A cow's tag** has up to 16 letters and digits, and can't be a word that notes use, such as *near*.
+- **Zeros** at the front of a number make no difference, so S4, S04 and S004 are one cow, as are 7B
+  and 007B. S40 is another. A cow keeps her first spelling for as long as the herd, a sighting or a
+  confirmation names her.
+- **A marking that was saved with two such spellings** is the limit of that rule. It opens as it was,
+  with two cows, and each answers to her own spelling and can have a calf without an exception. A
+  third spelling means one of them, and one who's entered in the herd comes first. If both are
+  entered, starting again with the same herd keeps both.
 - **Weights.** Suckling weighs 3, following 2 and near 1. A calf is *ready to decide* when one free
   cow weighs at least 4, at least twice its other free cows together, and at least twice what any
   other unsettled calf has for her. These numbers are guesses that herders should check. They only

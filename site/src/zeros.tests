@@ -1,6 +1,6 @@
 // Tags that differ only in zeros at the front of a number are one cow.
 import test_tabs { css }
-import ./helpers { confirm, open_fresh, open_saved, paste }
+import ./helpers { confirm, confirm_typed, miss, open_fresh, open_saved, paste }
 
 with test_tabs
 
@@ -65,4 +65,31 @@ test "a marking that was saved with two spellings still has two cows" {
     tab.visit("/?calf={calf}")
     expect tab.texts(css(".candidate h2, .candidate .weight")) == [cow, "Weight 2"]
   }
+}
+
+test "the form for one sighting suggests a cow and reports her by her own spelling" {
+  tab = open_fresh()
+  paste(tab, "Inga: 22:00 1 007B")
+  tab.type("Cow’s tag", "7")
+  expect tab.texts(css("[role=option] .cow")) == ["007B"]
+  tab.type("Cow’s tag", "s4")
+  tab.type("Watcher’s name", "Máret")
+  tab.type("Time seen", "22:10")
+  tab.type("Calf’s number", "1")
+  tab.click("Add sighting")
+  expect tab.texts(css("#sighting-report p")) == ["Added 1 following S04 at 22:10."]
+}
+
+test "two tabs that spell a new cow differently can't give her two calves" {
+  tab = open_fresh()
+  confirm_typed(tab, 1, "007B")
+  with_calf = tab.stored(:unsent, "marking")
+  tab.click("Undo confirmation")
+  tab.visit("/?calf=2")
+  tab.click("Confirm another cow…")
+  tab.type("Mother’s tag", "7B")
+  miss(tab, with_calf)
+  tab.click("Confirm")
+  expect tab.is_visible("7B has just been confirmed for another calf.")
+  expect tab.texts(css("#queue-settled a")) == ["1"]
 }

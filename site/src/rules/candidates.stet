@@ -109,7 +109,7 @@ pub fn undo_restores_candidates(
   proof maps_go_by_entries()
   var after = copy before
   after.confirm(calf, cow, exception) catch _ { return true }
-  after.undo(calf, cow)
+  after.undo(calf, before.spell(cow))
   prove identical(after, before)
   after == before
     and candidates_for(any_calf, after.logbook, after.decisions)

@@ -113,12 +113,19 @@ pub fn new() -> Marking {
 pub fn real_sightings(marking: Marking) -> Logbook {
   var logbook = copy marking.logbook
   if marking.is_example {
-    for made_up in notes.sightings_in(notes.read("{nights_notes}\n{later_notes}")) {
-      logbook.remove(made_up.id())
-    }
+    made_up = notes.sightings_in(notes.read("{nights_notes}\n{later_notes}"))
+    for sighting in marking.respelled(made_up) { logbook.remove(sighting.id()) }
   }
 
   logbook
 }
 
 expect new().logbook.entries.size == 45 and new().decisions.mothers.is_empty()
+
+test "a made-up sighting is left out even if its cow has another spelling" {
+  var marking = new()
+  marking.remove_cow("U6")
+  marking.set_looks("U06", "lame")
+  expect marking.add_sightings(notes.sightings_in(notes.read(later_notes))) == 4
+  expect real_sightings(marking).entries.is_empty()
+}

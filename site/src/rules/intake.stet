@@ -1,7 +1,7 @@
 // What adding some notes would do, so that people can check them first.
 import ./marking { Marking }
 import ./notes { Line }
-import ./sightings { Sighting }
+import ./sightings { Logbook, Sighting }
 
 // A copy comes with the sighting that it repeats. Cautions don't stop a sighting from being added.
 pub type Outcome =
@@ -12,7 +12,8 @@ pub type Outcome =
 pub data Entry { line: Line, outcome: Outcome }
 
 // Reasons to look twice, such as a slip of the pen, or a copy under another spelling of a name.
-pub fn cautions(marking: Marking, sighting: Sighting) -> List<Text> {
+// `logbook` has the marking's sightings, and any that would be added before this one.
+pub fn cautions(marking: Marking, logbook: Logbook, sighting: Sighting) -> List<Text> {
   var found = List<Text>()
   if not marking.handed_out.is_empty() and not marking.handed_out.has(sighting.calf) {
     found.push("Number {sighting.calf} wasn’t handed out.")
@@ -26,7 +27,7 @@ pub fn cautions(marking: Marking, sighting: Sighting) -> List<Text> {
     found.push("Calf {sighting.calf} is already settled, with {mother.cow} as its mother.")
   }
 
-  for other in marking.logbook.of_calf(sighting.calf) {
+  for other in logbook.of_calf(sighting.calf) {
     if other.minute == sighting.minute
         and other.cow == sighting.cow
         and other.id() != sighting.id() {
@@ -38,14 +39,19 @@ pub fn cautions(marking: Marking, sighting: Sighting) -> List<Text> {
 }
 
 pub fn preview(marking: Marking, lines: [Line]) -> List<Entry> {
-  var trial = copy marking, entries = List<Entry>()
+  respelled = marking.respelled(notes.sightings_in(lines))
+  var trial = copy marking.logbook, entries = List<Entry>(), next = 0
   for line in lines {
     outcome: Outcome = match line.reading {
       :problem(problem) => :unreadable(problem)
-      :sighting(seen) => if trial.add_sightings([seen]) == 1 {
-        :fresh(seen, cautions(trial, seen))
-      } else {
-        :repeat(trial.logbook.entries[seen.id()])
+      :sighting(_) => {
+        seen = respelled[next]
+        next += 1
+        if trial.add(seen) {
+          :fresh(seen, cautions(marking, trial, seen))
+        } else {
+          :repeat(trial.entries[seen.id()])
+        }
       }
     }
 

@@ -5,6 +5,7 @@ import ./herd { FamilyId, Herd }
 import ./names { CalfNumber, CowTag, Name }
 import ./ranges
 import ./sightings { Logbook, Sighting, SightingId }
+import ./spelling
 
 // The herders' request for another look at a calf, and the sightings that they had when they asked.
 pub data Request { known: List<SightingId> }
@@ -83,7 +84,8 @@ pub fn Marking.save_family(edit self, id: FamilyId?, name: Name, cows: [CowTag])
   spec before = old @herd
   spec is_name_free = every other, taken in before.families { other == id or taken.key != name.key }
   spec is_gone = id is some(known) and not before.families.has(known)
-  spec are_cows_free = every cow in cows {
+  spec listed = (old self).spell_all(cows)
+  spec are_cows_free = every cow in listed {
     before.owner_of(cow) is none or before.owner_of(cow) == id
   }
 
@@ -97,7 +99,7 @@ pub fn Marking.save_family(edit self, id: FamilyId?, name: Name, cows: [CowTag])
   // The family gets the cows that were listed, and no others.
   claim if succeeds {
     every cow: CowTag {
-      @herd.owner_of(cow) == if cows.has(cow) { result } else { before.owner_of(cow) }
+      @herd.owner_of(cow) == if listed.has(cow) { result } else { before.owner_of(cow) }
     }
   }
 
@@ -112,7 +114,7 @@ pub fn Marking.save_family(edit self, id: FamilyId?, name: Name, cows: [CowTag])
   var changed = copy @herd
   family = id else changed.add_family(name)
   changed.rename_family(family, name)
-  changed.add_cows(cows, family)
+  changed.add_cows(@spell_all(cows), family)
   @herd = changed
   family
 }
@@ -134,7 +136,9 @@ pub fn Marking.remove_family(edit self, id: FamilyId) {
   @herd.remove_family(id)
 }
 
-pub fn Marking.set_family(edit self, cow: CowTag, family: FamilyId?) {
+pub fn Marking.set_family(edit self, tag: CowTag, family: FamilyId?) {
+  spec cow = (old self).spell(tag)
+
   claim fails == (family is some(id) and not (old @herd.families).has(id))
   claim if succeeds { @herd.owner_of(cow) == family } else { identical(self, old self) }
   claim every other: CowTag {
@@ -143,16 +147,18 @@ pub fn Marking.set_family(edit self, cow: CowTag, family: FamilyId?) {
 
   claim identical(self, Marking { ..old self, herd: @herd })
 
-  @herd.set_family(cow, family)
+  @herd.set_family(@spell(tag), family)
 }
 
-pub fn Marking.set_looks(edit self, cow: CowTag, looks: Str) {
+pub fn Marking.set_looks(edit self, tag: CowTag, looks: Str) {
+  spec cow = (old self).spell(tag)
+
   claim @herd.cows.get(cow)?.looks == looks
   claim every other: CowTag {
     other == cow or @herd.cows.get(other) == (old @herd.cows).get(other)
   }
 
-  @herd.set_looks(cow, looks)
+  @herd.set_looks(@spell(tag), looks)
 }
 
 // A cow stays while a sighting or a confirmation names her, as one from another tab may by now.
@@ -178,7 +184,9 @@ pub fn Marking.remove_cow(edit self, cow: Str) {
 }
 
 // Returns how many of the sightings were new.
-pub fn Marking.add_sightings(edit self, seen: [Sighting]) -> Int {
+pub fn Marking.add_sightings(edit self, noted: [Sighting]) -> Int {
+  spec seen = (old self).respelled(noted)
+
   // However well the sightings agree, they settle nothing.
   claim identical(self, Marking { ..old self, logbook: @logbook })
   claim every sighting in seen { @logbook.entries.has(sighting.id()) }
@@ -196,7 +204,7 @@ pub fn Marking.add_sightings(edit self, seen: [Sighting]) -> Int {
   }
 
   var added = 0
-  for sighting in seen {
+  for sighting in @respelled(noted) {
     if @logbook.add(sighting) { added += 1 }
   }
 
@@ -231,7 +239,8 @@ pub fn Marking.remove_sightings(edit self, ids: [SightingId]) {
   for id in ids { @logbook.remove(id) }
 }
 
-pub fn Marking.confirm(edit self, calf: CalfNumber, cow: CowTag, exception: Exception?) {
+pub fn Marking.confirm(edit self, calf: CalfNumber, tag: CowTag, exception: Exception?) {
+  spec cow = (old self).spell(tag)
   spec before = old @decisions.mothers
   spec has_calf = any _, mother in before { mother.cow == cow }
 
@@ -253,7 +262,7 @@ pub fn Marking.confirm(edit self, calf: CalfNumber, cow: CowTag, exception: Exce
 
   claim identical(self, Marking { ..old self, decisions: @decisions })
 
-  @decisions.confirm(calf, cow, exception)
+  @decisions.confirm(calf, @spell(tag), exception)
 }
 
 pub fn Marking.undo(edit self, calf: CalfNumber, cow: Str) {
@@ -357,9 +366,36 @@ pub fn Marking.calves(self) -> List<CalfNumber> {
 }
 
 // Every cow that's registered, or was seen or confirmed.
-pub fn Marking.cows(self) -> List<CowTag> {
+fn Marking.named_cows(self) -> Set<CowTag> {
+  claim every cow: CowTag {
+    result.has(cow) == is_named(cow, @herd, @logbook, @decisions)
+  }
+
   var cows = Set.of(@herd.cows.keys())
   for _, sighting in @logbook.entries { cows.add(sighting.cow) }
   for _, mother in @decisions.mothers { cows.add(mother.cow) }
-  cows.keys().sorted_by(cow => ranges.tag_order(cow))
+  cows
+}
+
+pub fn Marking.cows(self) -> List<CowTag> {
+  @named_cows().keys().sorted_by(cow => ranges.tag_order(cow))
+}
+
+// The tags as this marking spells their cows. This reads the whole marking, so ask for many at
+// once.
+pub fn Marking.spell_all(self, tags: [CowTag]) -> List<CowTag> {
+  spelling.respell(tags, @named_cows())
+}
+
+pub fn Marking.spell(self, tag: CowTag) -> CowTag { @spell_all([tag])[0] }
+
+// The sightings as this marking would file them.
+pub fn Marking.respelled(self, noted: [Sighting]) -> List<Sighting> {
+  claim result.size == noted.size
+  claim every i, sighting in noted {
+    result[i] == Sighting { ..sighting, cow: @spell_all(noted.map(it => it.cow))[i] }
+  }
+
+  cows = @spell_all(noted.map(it => it.cow))
+  List.filled_by(noted.size, i => Sighting { ..noted[i], cow: cows[i] })
 }

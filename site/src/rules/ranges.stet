@@ -33,7 +33,10 @@ fn cow_range(word: Str) -> List<CowTag>? {
   last_tag = try names.read_cow(to else return [first_tag])
   (letters, first) = split_tag(first_tag)
   (last_letters, last) = split_tag(last_tag)
-  if last_letters != letters and not last_letters.is_empty() { return none }
+  if names.cow_key(last_letters) != names.cow_key(letters) and not last_letters.is_empty() {
+    return none
+  }
+
   var tags = List<CowTag>()
   for number in try calf_range("{first}-{last}") {
     tags.push(try names.read_cow("{letters}{number.zero_pad(first.size)}"))
@@ -69,6 +72,7 @@ pub fn write_calves(calves: Set<CalfNumber>) -> Text {
 expect write_calves(read_calves("9, 1 - 3;4 2 11–12")) == "1–4, 9, 11–12"
 expect read_calves("1 40-2") fails Unreadable { word: "40-2" }
 expect read_cows("s8-S10, k08-10 Muzet") == ["S8", "S9", "S10", "K08", "K09", "K10", "MUZET"]
+expect read_cows("07B1-7B02") == ["07B1", "07B2"]
 expect read_cows("S1-G4") fails Unreadable { word: "S1-G4" }
 expect read_cows("S-4") fails Unreadable { word: "S-4" }
 expect read_cows("S1\n- S5") fails Unreadable { word: "-S5" }

@@ -70,7 +70,7 @@ pub view CowDialog(calf: CalfNumber, tag: Str, on.close) {
   var typed: Text = tag
   var exception: Exception? = none
 
-  live cow = names.read_cow(@typed)
+  live cow = names.read_cow(@typed).map(it => store.current.spell(it))
   live her_calves = store.current.decisions.calves_of(@cow else "")
   live can_confirm = @cow is not none and (@her_calves.is_empty() or @exception is not none)
 
@@ -114,12 +114,15 @@ pub view CowDialog(calf: CalfNumber, tag: Str, on.close) {
   </dialog.Dialog>
 }
 
+fn may_begin(tag: Str, start: Str) -> Bool {
+  tag.starts_with(start) or names.cow_key(tag).starts_with(names.cow_key(start))
+}
+
 // A field for a cow's tag, which suggests the known cows and says whose she is.
 pub view CowField(label: Str, text: Str, on.change: Text) {
   live known = store.current.cows()
-  live cow = names.read_cow(text)
-  live matches =
-    @known.filter(tag => @cow is some(start) and tag.starts_with(start) and tag != start)
+  live cow = names.read_cow(text).map(it => store.current.spell(it))
+  live matches = @known.filter(tag => @cow is some(start) and may_begin(tag, start))
   live is_known = @cow is some(tag) and @known.has(tag)
   live offered = if @is_known { [] } else { @matches[..min(@matches.size, most_suggestions)] }
 

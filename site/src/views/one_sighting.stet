@@ -39,7 +39,7 @@ pub view OneSighting() {
         notes.read_time(names.tidy(@time)) else fail Mistake.bad_time
       },
       calf: names.read_calf(@calf) else fail Mistake.no_calf,
-      cow: names.read_cow(@cow) else fail Mistake.no_cow,
+      cow: store.current.spell(names.read_cow(@cow) else fail Mistake.no_cow),
       sign: @sign,
     }
   }
@@ -56,7 +56,7 @@ pub view OneSighting() {
       "That’s a copy of a sighting that’s already here, so nothing was added."
     }
 
-    @warnings = intake.cautions(store.current, seen)
+    @warnings = intake.cautions(store.current, store.current.logbook, seen)
     (@calf, @cow, @time, @sign) = ("", "", "", :following)
     Window.focus("sighting-calf")
   }
