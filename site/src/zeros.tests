@@ -1,5 +1,5 @@
 // Tags that differ only in zeros at the front of a number are one cow.
-import test_tabs { css }
+import test_tabs { css, wait }
 import ./helpers { confirm, confirm_typed, miss, open_fresh, open_saved, paste }
 
 with test_tabs
@@ -92,4 +92,13 @@ test "two tabs that spell a new cow differently can't give her two calves" {
   tab.click("Confirm")
   expect tab.is_visible("7B has just been confirmed for another calf.")
   expect tab.texts(css("#queue-settled a")) == ["1"]
+}
+
+test "a search of either table finds a cow however her zeros are written" {
+  tab = open_fresh()
+  paste(tab, "Inga:\n22:00 1 S04\n22:00 2 S05")
+  tab.click(each("Notes", "Herd"))
+  tab.type("Search", each("S04", "s4", "S004"))
+  wait(1s)
+  expect tab.texts(css("tbody .cow")) == ["S04"]
 }

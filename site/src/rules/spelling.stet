@@ -25,6 +25,17 @@ pub fn respell(typed: [CowTag], known: Set<CowTag>) -> List<CowTag> {
   })
 }
 
+// The words of a search that spell a known cow in another way, filed under her own spelling.
+pub fn other_spellings(search: Str, known: Set<CowTag>) -> Map<CowTag, Text> {
+  typed = names.split_words(search).filter_map(word => names.read_cow(word))
+  var found = Map<CowTag, Text>()
+  for i, cow in respell(typed, known) {
+    if cow != typed[i] { found.get_or_insert(cow, "") += " {typed[i]}" }
+  }
+
+  found
+}
+
 fn first_spellings(tags: [CowTag]) -> Map<Text, CowTag> {
   claim every tag in tags { result.has(cow_key(tag)) }
   claim every key, tag in result { tags.has(tag) and cow_key(tag) == key }

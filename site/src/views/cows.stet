@@ -5,17 +5,20 @@ import extra/data_table { DataTable }
 import widgets/toasts
 import ../rules/herd { FamilyId }
 import ../rules/names
+import ../rules/spelling
 import ../store
 import ./asking
 import ./tags { CowTag }
 import ./wording
 
-data Row { tag: Text, family: Text, looks: Text, calves: Text }
+// `sought_as` lets a search for S4 find S04.
+data Row { tag: Text, sought_as: Text, family: Text, looks: Text, calves: Text }
 Row is fields.Fields
 
-fn row_for(cow: Str) -> Row {
+fn row_for(cow: Str, sought_as: Str) -> Row {
   Row {
     tag: cow,
+    sought_as,
     family: store.current.herd.family_of(cow)?.name.text else "Not entered",
     looks: store.current.herd.looks_of(cow),
     calves: store.current.decisions.calves_of(cow).map(calf => "{calf}").join(", "),
@@ -23,17 +26,20 @@ fn row_for(cow: Str) -> Row {
 }
 
 pub view CowTable() {
+  var query = data_table.Query {}
+
   live cows = store.current.cows()
-  live rows = @cows.map(cow => row_for(cow))
+  live sought = spelling.other_spellings(@query.search, Set.of(@cows))
+  live rows = @cows.map(cow => row_for(cow, @sought.get(cow) else ""))
   live seen = Set.of(store.current.logbook.entries.map((_, sighting) => sighting.cow))
   live columns = [
-    data_table.column("tag", "Cow"),
+    data_table.column("tag", "Cow", also_shows: ["sought_as"]),
     data_table.column("family", "Family", filter: true),
     data_table.column("looks", "How to know her"),
     data_table.column("calves", "Confirmed calf", sortable: false),
     data_table.actions_column("Remove"),
   ]
-  live table = data_table.table(@rows, row => row.tag, @columns)
+  live table = data_table.table(@rows, row => row.tag, @columns, @query, on.query: @query = value)
 
   <section class="panel stack">
     <h2>{@cows.size.with_noun("cow", "cows")}</h2>

@@ -6,20 +6,21 @@ import widgets/toasts
 import ../rules/example
 import ../rules/notes
 import ../rules/sightings { Sighting }
+import ../rules/spelling
 import ../store
 import ./asking
 import ./sharing
 import ./tags { CowTag }
 
-// `night` is what the times are sorted by.
-data Row { id: Text, night: Int, time: Text, watcher: Text, calf: Int, cow: Text, sign: Text }
+// `night` is what the times are sorted by, and `sought_as` lets a search for S4 find S04.
+data Row { id: Text, night: Int, time: Text, watcher: Text, calf: Int, cow: Text, sought_as: Text, sign: Text }
 Row is fields.Fields
 
 fn row_id(sighting: Sighting) -> Text {
   "{sighting.watcher.key} {sightings.clock_text(sighting.minute)} {sighting.calf} {sighting.cow}"
 }
 
-fn row_for(sighting: Sighting) -> Row {
+fn row_for(sighting: Sighting, sought_as: Str) -> Row {
   Row {
     id: row_id(sighting),
     night: sightings.since_noon(sighting.minute),
@@ -27,6 +28,7 @@ fn row_for(sighting: Sighting) -> Row {
     watcher: sighting.watcher.text,
     calf: sighting.calf,
     cow: sighting.cow,
+    sought_as,
     sign: if sighting.is_struck_out { "Struck out" } else { sighting.sign.label },
   }
 }
@@ -41,16 +43,20 @@ fn copy_notes() {
 }
 
 pub view LogbookTable() {
-  live rows = store.current.logbook.entries.map((_, sighting) => row_for(sighting))
+  var query = data_table.Query {}
+
+  live cows = Set.of(store.current.cows())
+  live sought = spelling.other_spellings(@query.search, @cows)
+  live rows = store.current.logbook.entries.map((_, it) => row_for(it, @sought.get(it.cow) else ""))
   live columns = [
     data_table.column("night", "Time", searchable: false, also_shows: ["time"]),
     data_table.column("watcher", "Watcher", filter: true),
     data_table.column("calf", "Calf"),
-    data_table.column("cow", "Cow"),
+    data_table.column("cow", "Cow", also_shows: ["sought_as"]),
     data_table.column("sign", "Seen", filter: true),
   ]
   live table =
-    data_table.table(@rows, row => row.id, @columns, default_sort: "-night", selectable: true)
+    data_table.table(@rows, row => row.id, @columns, @query, default_sort: "-night", selectable: true, on.query: @query = value)
 
   action remove_selected() {
     skip if running
