@@ -10,20 +10,6 @@ hasn't been tried by herders.
     stet run --watch    # serves it at http://127.0.0.1:8080
     stet release        # writes the site to site/dist, for any static host
 
-## Open questions
-
-- **Whose is a fostered calf?** It goes on the list of the cow that it's confirmed to, and its birth
-  mother isn't recorded. If it should stay with her family, the exception has to name her.
-- **Does a late note answer a request for another look?** Any sighting that comes in afterward does,
-  even one that was made earlier. Going by the time of the sighting would need dates.
-- **Should a settled calf come back to the watch list** when later notes favor another cow? That's
-  shown only in the notes' preview and on the calf's own page.
-- **Has anyone saved a watcher's name with a mark that can't be seen?** New names lose such marks,
-  and saved ones keep them. A fresh copy of those notes counts again, after a warning. Merging them
-  as the marking loads would change its weights without anyone's say.
-- **Do any tags look like dates?** A spreadsheet program may turn MAR12 into one. Preventing that
-  would show an apostrophe before the tags.
-
 ## Using it
 
 The first visit opens a made-up night. Confirm calf 1, and see what that does to 7 and then 12.
@@ -48,6 +34,8 @@ carries sightings, apart from those that are struck out or made up, and never de
 - **A copy** has the same watcher, minute, calf and cow, ignoring capitals and any marks in the name
   that can't be seen. The first one's wording stands. So every note needs a time. Two watchers who
   note the same minute count twice, as do two spellings of a name, and the preview warns of that.
+  Names that were saved with invisible marks aren't merged on loading, so a fresh copy of their notes
+  counts again, after that warning.
 - **Notes under an unclear heading,** such as `2. Máret` or a name with no colon, wait until it's
   mended. They aren't given to the watcher above.
 - **A cow's tag** has up to 16 letters and digits, and can't be a word that notes use, such as *near*.
@@ -63,9 +51,19 @@ carries sightings, apart from those that are struck out or made up, and never de
   other unsettled calf has for her. These numbers are guesses that herders should check. They only
   order the queue and choose the watch list, and any cow can be confirmed.
 - **An exception** is twins or a fostered calf. Each calf after a cow's first needs its own. It
-  lapses once her earlier calves have all been undone.
+  lapses once her earlier calves have all been undone. A fostered calf goes to the family of the cow
+  that it's confirmed to.
 - **Another look** keeps a calf on the watch list until a new sighting of it comes in, the request
-  is withdrawn, or the calf is settled.
+  is withdrawn, or the calf is settled. Any sighting that comes in afterward answers the request,
+  whatever its time.
+- **A settled calf is in doubt** while another cow, free or not, weighs more for it than its mother
+  does, and a sighting of it with that cow came in after the confirmation and isn't struck out. Its
+  time doesn't matter, and one that's removed and added again has come in anew. For a confirmation
+  that was saved before the page had this rule, every sighting counts as later.
+- **A calf in doubt stays settled,** with its mother and family. It comes first on the watch list,
+  and is marked "In doubt" on its family's list, which in the spreadsheet is under Remark. After
+  **Keep U1 as mother**, only sightings that come in from then on count as later.
+- **Tags get no apostrophe in the spreadsheet,** though a program may take MAR12 for a date.
 - **A calf's family is its mother's,** as people entered it, and changes if hers is corrected. A
   calf whose mother has no family yet is on a list of its own. A cow can't be removed while a
   sighting or a confirmation names her.
