@@ -134,7 +134,7 @@ test "later notes that go against a confirmation are pointed out, and don't over
   tab.click("Queue")
   tab.type("Go to number", "2")
   tab.press("enter")
-  expect tab.texts(css("#doubt")) == ["The sightings weigh 6 for L5, and 5 for G2."]
+  expect tab.texts(css("#doubt p")) == ["In doubt: L5 weighs 6, and its mother G2 weighs 5"]
   expect tab.texts(css("#verdict h2")) == ["Gaup family"]
 }
 

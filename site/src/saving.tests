@@ -100,7 +100,12 @@ test "when the browser's storage is full, the page says so and a backup has the 
   tab.click("Confirm S1 as mother")
   expect tab.has_text(css(".notices"), "This browser couldn’t save the last change.")
   pick(tab, "Download a backup")
-  expect tab.downloads()[0].text().contains(`"mothers":[[1,{"cow":"S1","turn":0}]]`)
+  expect tab.downloads()[0]
+    .text()
+    .contains(
+      `"mothers":[[1,{"cow":"S1","turn":0,`
+        + `"overruled":[{"watcher_key":"ánte","minute":1341,"calf":1,"cow":"G1"}]}]]`
+    )
   tab.click("Back up")
   expect tab.downloads()[1] == tab.downloads()[0]
 }

@@ -71,6 +71,8 @@ pub fn confirm(calf: CalfNumber, cow: CowTag, exception: Exception?) {
 
 pub fn undo(calf: CalfNumber, cow: CowTag) { change(it => it.undo(calf, cow)) }
 
+pub fn keep_mother(calf: CalfNumber, cow: CowTag) { change(it => it.keep_mother(calf, cow)) }
+
 pub fn ask_for_look(calf: CalfNumber) { change(it => it.ask_for_look(calf)) }
 
 pub fn withdraw_request(calf: CalfNumber) { change(it => it.withdraw_request(calf)) }

@@ -1,6 +1,7 @@
 // What the herders have decided. This is the only record of which cow is whose mother.
 import json { Json }
 import ./names { CalfNumber, CowTag }
+import ./sightings { SightingId }
 
 // The herders' reason for giving a cow one more calf.
 pub table Exception | label: Str {
@@ -9,7 +10,13 @@ pub table Exception | label: Str {
 }
 
 // Of a cow's calves, one that was confirmed later has a higher `turn`.
-pub data Confirmation { cow: CowTag, exception: Exception? = none, turn: Int = 0 }
+pub data Confirmation {
+  cow: CowTag,
+  exception: Exception? = none,
+  turn: Int = 0,
+  // The calf's sightings with other cows that had come in when this one was confirmed, or last kept.
+  overruled: List<SightingId> = [],
+}
 
 pub type Refusal = calf_is_settled | cow_needs_exception
 
@@ -31,6 +38,17 @@ pub type Decisions { pub readonly mothers: Map<CalfNumber, Confirmation> = Map()
 pub Decisions is Json
 
 pub fn Decisions.new() -> Decisions { Decisions {} }
+
+// Whether the same calves are settled, with the same mothers and exceptions.
+pub spec fn Decisions.settles_like(self, other: Decisions) -> Bool {
+  every calf: CalfNumber {
+    @mothers.has(calf) == other.mothers.has(calf) and if @mothers.has(calf) {
+      @mothers[calf].cow == other.mothers[calf].cow
+        and @mothers[calf].exception == other.mothers[calf].exception
+        and @mothers[calf].turn == other.mothers[calf].turn
+    }
+  }
+}
 
 pub fn Decisions.is_settled(self, calf: CalfNumber) -> Bool { @mothers.has(calf) }
 
@@ -114,4 +132,30 @@ pub fn Decisions.undo(edit self, calf: CalfNumber, cow: Str) {
   }
 
   if @mothers.get(calf)?.cow == cow { _ = @mothers.swap_remove(calf) }
+}
+
+// Like an undo, this does nothing unless the cow is the calf's mother.
+pub fn Decisions.overrule(edit self, calf: CalfNumber, cow: Str, ids: List<SightingId>) {
+  claim if (old @mothers).get(calf) is some(mother) and mother.cow == cow {
+    @mothers.get(calf) == Confirmation { ..mother, overruled: ids }
+  } else {
+    identical(self, old self)
+  }
+
+  claim every other: CalfNumber {
+    other == calf or @mothers.get(other) == (old @mothers).get(other)
+  }
+
+  if edit @mothers.get(calf) is some(mother) and mother.cow == cow { mother.overruled = ids }
+}
+
+pub fn Decisions.forget_sightings(edit self, ids: [SightingId]) {
+  claim @settles_like(old self)
+  claim every calf, mother in @mothers {
+    every id: SightingId {
+      mother.overruled.has(id) == ((old @mothers)[calf].overruled.has(id) and not ids.has(id))
+    }
+  }
+
+  for _, edit mother in @mothers { mother.overruled.retain(id => not ids.has(id)) }
 }

@@ -1,5 +1,6 @@
 // The lists as text to send, and as a spreadsheet.
 import csv
+import ./doubts { Doubt }
 import ./lists { FamilyList }
 import ./queue { Case }
 
@@ -13,8 +14,13 @@ pub fn family_text(title: Str, list: FamilyList) -> Text {
   text
 }
 
+pub fn doubt_reason(doubt: Doubt) -> Text {
+  "In doubt: {doubt.cow} weighs {doubt.weight}, and its mother {doubt.mother} weighs {doubt.mothers_weight}"
+}
+
 // Why a calf is still watched, and the cows that it may belong to.
 pub fn watch_reason(case: Case) -> Text {
+  if case.doubt is some(doubt) { return doubt_reason(doubt) }
   cows = case.open_candidates().map(candidate => candidate.cow)
   if cows.is_empty() { case.standing.label } else { "{case.standing.label}: {cows.join(" or ")}" }
 }

@@ -21,7 +21,11 @@ pub type Marking {
   pub readonly requests: Map<CalfNumber, Request> = Map(),
 }
   // No other method makes or unmakes a decision, including any that's added later.
-  claim every method except [confirm, undo] { identical(@decisions, old @decisions) }
+  claim every method except [confirm, undo] { @decisions.settles_like(old @decisions) }
+  // Only these change which sightings count as later than a decision.
+  claim every method except [confirm, undo, keep_mother, remove_sightings] {
+    identical(@decisions, old @decisions)
+  }
   // Nor does any other method touch what the watchers saw.
   claim every method except [add_sightings, set_struck_out, remove_sightings] {
     identical(@logbook, old @logbook)
@@ -234,9 +238,24 @@ pub fn Marking.remove_sightings(edit self, ids: [SightingId]) {
     @logbook.entries.get(id) == if ids.has(id) { none } else { (old @logbook.entries).get(id) }
   }
 
-  claim identical(self, Marking { ..old self, logbook: @logbook })
+  // A sighting that's added again has come in anew.
+  claim every calf, mother in @decisions.mothers {
+    every id: SightingId {
+      mother.overruled.has(id) == ((old @decisions.mothers)[calf].overruled.has(id) and not ids.has(id))
+    }
+  }
+
+  claim identical(self, Marking { ..old self, logbook: @logbook, decisions: @decisions })
 
   for id in ids { @logbook.remove(id) }
+  @decisions.forget_sightings(ids)
+}
+
+// No sighting that has come in counts as later than the calf's confirmation, and any other will.
+spec fn Marking.overrules_just_what_is_in(self, calf: CalfNumber) -> Bool {
+  @decisions.mothers.get(calf) is some(mother) and every id: SightingId {
+    mother.overruled.has(id) == (id.calf == calf and id.cow != mother.cow and @logbook.entries.has(id))
+  }
 }
 
 pub fn Marking.confirm(edit self, calf: CalfNumber, tag: CowTag, exception: Exception?) {
@@ -246,7 +265,7 @@ pub fn Marking.confirm(edit self, calf: CalfNumber, tag: CowTag, exception: Exce
 
   // Only a second mother is refused, or a second calf that has no exception.
   claim succeeds == (not before.has(calf) and (not has_calf or exception is not none))
-  claim if fails { identical(self, old self) }
+  claim if fails { identical(self, old self) } else { @overrules_just_what_is_in(calf) }
 
   // The only exception that's ever recorded is the one that the herders gave, where it's needed.
   claim if succeeds {
@@ -262,7 +281,28 @@ pub fn Marking.confirm(edit self, calf: CalfNumber, tag: CowTag, exception: Exce
 
   claim identical(self, Marking { ..old self, decisions: @decisions })
 
-  @decisions.confirm(calf, @spell(tag), exception)
+  chosen = @spell(tag)
+  @decisions.confirm(calf, chosen, exception)
+  @keep_mother(calf, chosen)
+}
+
+// The herders stand by a calf's mother, against the sightings that have come in so far.
+pub fn Marking.keep_mother(edit self, calf: CalfNumber, cow: Str) {
+  spec before = old @decisions.mothers
+
+  claim if before.get(calf)?.cow == cow {
+    @overrules_just_what_is_in(calf)
+  } else {
+    identical(self, old self)
+  }
+
+  claim every other: CalfNumber {
+    other == calf or @decisions.mothers.get(other) == before.get(other)
+  }
+
+  claim identical(self, Marking { ..old self, decisions: @decisions })
+
+  @decisions.overrule(calf, cow, @logbook.with_other_cows(calf, cow))
 }
 
 pub fn Marking.undo(edit self, calf: CalfNumber, cow: Str) {

@@ -1,6 +1,7 @@
 // How each calf's case stands, and the order in which the herders meet them. This is only advice,
 // since any cow can be confirmed for any calf.
 import ./candidates { Candidate }
+import ./doubts { Doubt }
 import ./marking { Marking }
 import ./names { CalfNumber }
 
@@ -31,7 +32,12 @@ pub table Standing | group: Group | label: Str {
   settled          | :settled     | "Settled"
 }
 
-pub data Case { key calf: CalfNumber, standing: Standing, candidates: List<Candidate> }
+pub data Case {
+  key calf: CalfNumber,
+  standing: Standing,
+  candidates: List<Candidate>,
+  doubt: Doubt?,
+}
 
 // An unsettled calf that was seen with some cow, and the weight of those sightings.
 pub data Follower { key calf: CalfNumber, weight: Int }
@@ -142,6 +148,7 @@ fn open_case(marking: Marking, calf: CalfNumber) -> Case {
     calf,
     standing,
     candidates: candidates.candidates_for(calf, marking.logbook, marking.decisions),
+    doubt: doubts.doubt_about(marking, calf),
   }
 }
 
@@ -159,6 +166,8 @@ pub fn cases_of(marking: Marking) -> List<Case> {
   claim every case in result {
     case.candidates == candidates.candidates_for(case.calf, marking.logbook, marking.decisions)
   }
+
+  claim every case in result { case.doubt == doubts.doubt_about(marking, case.calf) }
 
   // Only the herders' confirmation makes a calf settled.
   claim every case in result {
@@ -210,11 +219,15 @@ proof fn judging_keeps_leaders(opened: [Case], judged: [Case]) {
   }
 }
 
-// The numbers that the watchers should keep an eye on, with the ones that were asked for first.
+// The numbers that the watchers should keep an eye on. Those in doubt come first, and then those
+// that were asked for.
 pub fn still_to_watch(cases: [Case]) -> List<Case> {
   claim is_permutation(
     result,
-    cases.filter(case => case.standing.group != :ready and case.standing != :settled),
+    cases.filter(
+      case => case.doubt is not none
+        or (case.standing.group != :ready and case.standing != :settled)
+    ),
   )
 
   claim if cases.all_distinct(case => case.calf) { result.all_distinct(case => case.calf) }
@@ -222,8 +235,8 @@ pub fn still_to_watch(cases: [Case]) -> List<Case> {
     if case.standing == :asked { result.has(case) }
   }
 
-  var wanted = cases.filter(case => case.standing.group.needs_watching)
-  wanted.sort_by(case => (case.standing != :asked, case.calf))
+  var wanted = cases.filter(case => case.doubt is not none or case.standing.group.needs_watching)
+  wanted.sort_by(case => (case.doubt is none, case.standing != :asked, case.calf))
   wanted
 }
 
@@ -256,6 +269,16 @@ pub proof fn no_calf_is_forgotten(marking: Marking, calf: CalfNumber) {
 
   claim waiting(cases_of(marking)).all_distinct(case => case.calf)
   claim still_to_watch(cases_of(marking)).all_distinct(case => case.calf)
+}
+
+// A calf in doubt is on the watch list once, and no other settled calf is there.
+pub proof fn doubts_are_watched(marking: Marking, calf: CalfNumber) {
+  require marking.decisions.mothers.has(calf)
+
+  spec watched = still_to_watch(cases_of(marking))
+
+  claim (any case in watched { case.calf == calf }) == doubts.is_in_doubt(marking, calf)
+  claim watched.all_distinct(case => case.calf)
 }
 
 // The herders are never led to give one cow two calves, by taking both of the page's suggestions.

@@ -121,3 +121,12 @@ pub fn Logbook.of_calf(self, calf: CalfNumber) -> List<Sighting> {
   found.sort_by(sighting => since_noon(sighting.minute))
   found
 }
+
+// A calf's sightings with every cow but this one, including those that are struck out.
+pub fn Logbook.with_other_cows(self, calf: CalfNumber, cow: Str) -> List<SightingId> {
+  claim every id: SightingId {
+    result.has(id) == (id.calf == calf and id.cow != cow and @entries.has(id))
+  }
+
+  @entries.keys().filter(id => id.calf == calf and id.cow != cow)
+}

@@ -5,7 +5,7 @@ import ../rules/names
 import ../rules/queue { Case }
 import ../rules/sightings { Sign }
 import ../store
-import ./deciding { CowDialog, Verdict }
+import ./deciding { CowDialog, DoubtNotice, Verdict }
 import ./diagram { ThreadDiagram }
 import ./sighting_list { SightingList }
 import ./tags { CowTag }
@@ -41,8 +41,10 @@ pub view CalfCase(case: Case) {
     </header>
     if @mother is some(confirmed) {
       <Verdict key={confirmed.cow} calf={case.calf} cow={confirmed.cow}/>
-      if wording.doubt(case, confirmed.cow) is some(doubt) {
-        <p id="doubt" class="alert warning">{doubt}</p>
+      if case.doubt is some(doubt) {
+        <DoubtNotice calf={case.calf} doubt={doubt}/>
+      } else if wording.heavier_cow(case, confirmed.cow) is some(remark) {
+        <p id="heavier-cow" class="alert warning">{remark}</p>
       }
     }
     if @mother is none and @is_answered {

@@ -4,6 +4,8 @@ import widgets/combobox { Combobox }
 import widgets/dialog
 import widgets/toasts
 import ../rules/decisions { Exception }
+import ../rules/doubts { Doubt }
+import ../rules/handouts
 import ../rules/names { CalfNumber }
 import ../rules/queue
 import ../store
@@ -63,6 +65,18 @@ pub view Verdict(calf: CalfNumber, cow: names.CowTag) {
       </p>
     }
   </section>
+}
+
+pub view DoubtNotice(calf: CalfNumber, doubt: Doubt) {
+  fn keep() {
+    store.keep_mother(calf, doubt.mother)
+    Window.focus("verdict")
+  }
+
+  <div id="doubt" class="alert warning">
+    <p>{handouts.doubt_reason(doubt)}</p>
+    <button on.click={keep()}>"Keep {doubt.mother} as mother"</button>
+  </div>
 }
 
 // Confirms any cow, including one that no watcher saw with the calf, or one that has a calf.

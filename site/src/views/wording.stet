@@ -44,8 +44,8 @@ pub fn summary(case: Case, cases: [Case]) -> Text {
   }
 }
 
-// Notes may come in after a decision, so a settled calf says if they favor a cow that's still free.
-pub fn doubt(case: Case, mother: Str) -> Text? {
+// A settled calf that isn't in doubt still says if the sightings favor a cow that's free.
+pub fn heavier_cow(case: Case, mother: Str) -> Text? {
   hers = case.candidates.first_where(it => it.cow == mother)?.weight else 0
   heavier = try case.open_candidates().first_where(it => it.weight > hers)
   "The sightings weigh {heavier.weight} for {heavier.cow}, and {hers} for {mother}."

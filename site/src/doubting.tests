@@ -1,0 +1,100 @@
+import test_tabs { BrowserTab, css }
+import ./helpers { confirm, confirm_typed, miss, open_fresh, paste }
+
+with test_tabs
+
+// Each calf that the watch list has in doubt, with the reason.
+fn watched_doubts(tab: BrowserTab) -> List<Text> {
+  tab.click("Lists")
+  (calves, reasons) = (tab.texts(css("#watch li a")), tab.texts(css("#watch li span")))
+  List.filled_by(calves.size, i => "{calves[i]} {reasons[i]}").filter(it => it.contains("In doubt"))
+}
+
+const four_to_one = "1 In doubt: L1 weighs 4, and its mother U1 weighs 1"
+
+fn open_with_calf_1_in_doubt() -> BrowserTab {
+  tab = open_fresh()
+  paste(tab, "Máret: 22:10 1 U1 near")
+  confirm(tab, 1, "U1")
+  paste(tab, "Inga: 23:10 1 L1 near")
+  expect watched_doubts(tab) == []
+  paste(tab, "Inga: 23:30 1 L1 suckling")
+  tab
+}
+
+test "a calf is in doubt, and still settled, while later notes outweigh its mother" {
+  set_time_limit(120s)
+  tab = open_with_calf_1_in_doubt()
+  expect watched_doubts(tab) == [four_to_one]
+  expect tab.texts(css(".family:has(li) h2")) == ["Utsi"]
+  expect tab.texts(css("#progress")) == ["1 of 30 calves settled"]
+  tab.click("Copy the watch list")
+  expect (tab.copied() else "").lines()[2]
+    == "Calf 1. In doubt: L1 weighs 4, and its mother U1 weighs 1"
+
+  tab.click(css(".family a"))
+  tab.click("Strike out Inga’s sighting with L1 at 23:30")
+  expect watched_doubts(tab) == []
+  tab.click(css(".family a"))
+  tab.click("Count Inga’s sighting with L1 at 23:30")
+  expect watched_doubts(tab) == [four_to_one]
+}
+
+test "keeping the mother ends the doubt, until a new sighting comes in" {
+  set_time_limit(120s)
+  tab = open_with_calf_1_in_doubt()
+  tab.visit("/?calf=1")
+  tab.double_click("Keep U1 as mother")
+  tab.reload()
+  expect tab.count(css("#doubt")) == 0 and tab.texts(css("#verdict h2")) == ["Utsi family"]
+  expect watched_doubts(tab) == [] and not tab.texts(css("#watch a")).has("1")
+
+  saved = tab.stored(:unsent, "marking")
+  paste(tab, "Inga:\n23:10 1 L1 near\n23:30 1 L1 suckling")
+  expect tab.stored(:unsent, "marking") == saved
+  paste(tab, "Ánte: 23:40 1 L1 near")
+  expect watched_doubts(tab) == ["1 In doubt: L1 weighs 5, and its mother U1 weighs 1"]
+}
+
+test "a heavier cow that the herders passed over raises a doubt only with a new note of her" {
+  set_time_limit(120s)
+  tab = open_fresh()
+  paste(tab, "Máret:\n22:10 3 L2 suckling\n22:20 3 U2 following")
+  confirm(tab, 3, "U2")
+  expect tab.texts(css("#heavier-cow")) == ["The sightings weigh 3 for L2, and 2 for U2."]
+  expect tab.count(css("#doubt")) == 0 and watched_doubts(tab) == []
+  paste(tab, "Inga: 22:50 3 L3 near")
+  expect watched_doubts(tab) == []
+  paste(tab, "Inga: 21:00 3 L2 near")
+  expect watched_doubts(tab) == ["3 In doubt: L2 weighs 4, and its mother U2 weighs 2"]
+}
+
+test "calves in doubt are watched first, and their mothers stay ruled out for others" {
+  set_time_limit(120s)
+  tab = open_fresh()
+  confirm_typed(tab, 4, "U4")
+  confirm_typed(tab, 5, "L5")
+  tab.visit("/?calf=2")
+  tab.click("Ask for another look")
+  paste(tab, "Inga:\n23:00 4 L5 suckling\n23:05 5 U4 suckling")
+  expect watched_doubts(tab) == [
+    "4 In doubt: L5 weighs 3, and its mother U4 weighs 0",
+    "5 In doubt: U4 weighs 3, and its mother L5 weighs 0",
+  ]
+  expect tab.texts(css("#watch a"))[..6].join(" ") == "4 5 2 1 3 6"
+
+  tab.visit("/?calf=4")
+  tab.click("Undo confirmation")
+  expect tab.texts(css("#standing")) == ["No cow left"]
+  expect tab.texts(css("#queue-conflict a")) == ["4"]
+  expect tab.texts(css("#watch a"))[..6].join(" ") == "5 2 1 3 4 6"
+}
+
+test "a Keep button that's out of date doesn't keep another tab's choice of mother" {
+  set_time_limit(120s)
+  tab = open_with_calf_1_in_doubt()
+  tab.visit("/?calf=1")
+  miss(tab, tab.stored(:unsent, "marking")?.replace(`"U1","turn"`, `"U2","turn"`))
+  tab.click("Keep U1 as mother")
+  expect tab.texts(css("#doubt p")) == ["In doubt: L1 weighs 4, and its mother U2 weighs 0"]
+}

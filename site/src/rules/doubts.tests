@@ -1,0 +1,120 @@
+import json
+import ./helpers { add_notes, marking_with }
+import ./names { Name }
+import ./sightings { Sighting, Sign }
+
+test "the doubt names the heaviest cow that was seen later, and in a tie the first candidate" {
+  var marking = marking_with("1:00 1 B suckling")
+  marking.confirm(1, "A", none)
+  _ = add_notes(edit marking, "1:01 1 D\n1:02 1 C")
+  expect doubt_about(marking, 1) == Doubt { cow: "C", weight: 2, mother: "A", mothers_weight: 0 }
+}
+
+test "a sighting that's counted again isn't later, but one that's removed and added again is" {
+  var marking = marking_with("1:00 1 B")
+  id = marking.logbook.of_calf(1)[0].id()
+  marking.set_struck_out(id, true)
+  marking.confirm(1, "A", none)
+  marking.set_struck_out(id, false)
+  expect doubt_about(marking, 1) is none
+  marking.remove_sightings([id])
+  _ = add_notes(edit marking, "1:00 1 B")
+  expect doubt_about(marking, 1)?.cow == "B"
+}
+
+test "every sighting is later than a confirmation that was saved before there were doubts" {
+  var marking = json.decode<Marking>(
+    `{"title":"","herd":{},"decisions":{"mothers":[[1,{"cow":"A","turn":0}]]},"logbook":{"entries":`
+      + `[[{"watcher_key":"nils","minute":60,"calf":1,"cow":"B"},`
+      + `{"watcher":"Nils","minute":60,"calf":1,"cow":"B","sign":"near","is_struck_out":false}]]}}`
+  )
+  expect doubt_about(marking, 1)?.cow == "B"
+  marking.keep_mother(1, "A")
+  expect doubt_about(json.decode<Marking>(json.encode(marking)), 1) is none
+}
+
+type Pair = Int where 1 <= it <= 2
+type Few = Int where 1 <= it <= 3
+
+data Seen { minute: Pair, calf: Pair, cow: Few }
+
+// A note is struck out or removed by its place among those that have come in.
+type Step =
+  | see(Seen, Sign)
+  | strike(u8, Bool)
+  | remove(u8)
+  | confirm(Pair, Few)
+  | keep(Pair, Few)
+  | undo(Pair, Few)
+
+data Note { seen: Seen, sign: Sign, came_in: Int, is_struck_out: Bool = false }
+
+fn Note.sighting(self) -> Sighting {
+  Sighting {
+    watcher: Name("Nils"),
+    minute: @seen.minute,
+    calf: @seen.calf,
+    cow: "C{@seen.cow}",
+    sign: @sign,
+  }
+}
+
+// The same rule, going by the step at which each thing happened.
+fn expected_doubt(notes: [Note], calf: Pair, mother: Few, since: Int) -> Doubt? {
+  counted = notes.filter(it => it.seen.calf == calf and not it.is_struck_out)
+  mothers_weight = counted.filter(it => it.seen.cow == mother).sum(it => 3 - Int(it.sign))
+  var found: Doubt? = none
+  for cow in 1..=3 {
+    hers = counted.filter(it => it.seen.cow == cow)
+    weight = hers.sum(it => 3 - Int(it.sign))
+    if hers.any(it => it.came_in > since) and weight > (found?.weight else mothers_weight) {
+      found = Doubt { cow: "C{cow}", weight, mother: "C{mother}", mothers_weight }
+    }
+  }
+
+  found
+}
+
+test "the doubts match a plain model after any steps" (steps: List<Step>) {
+  var marking = Marking("Test"), notes = List<Note>(), mothers = Map<Pair, (Few, Int)>()
+
+  // The second time round, the same notes come in again.
+  for now, step in steps + steps {
+    match step {
+      :see(seen, sign) => {
+        note = Note { seen, sign, came_in: now }
+        _ = marking.add_sightings([note.sighting()])
+        if notes.all(it => it.seen != seen) { notes.push(note) }
+      }
+      :strike(_, _) | :remove(_) if notes.is_empty() => {}
+      :strike(place, is_struck_out) => {
+        edit note = notes[Int(place) % notes.size]
+        note.is_struck_out = is_struck_out
+        marking.set_struck_out(note.sighting().id(), is_struck_out)
+      }
+      :remove(place) =>
+        marking.remove_sightings([notes.remove(Int(place) % notes.size).sighting().id()])
+      :confirm(calf, cow) => if not mothers.has(calf) {
+        marking.confirm(calf, "C{cow}", :twins)
+        mothers[calf] = (cow, now)
+      }
+      :keep(calf, cow) => {
+        marking.keep_mother(calf, "C{cow}")
+        if mothers.get(calf)?.0 == cow { mothers[calf] = (cow, now) }
+      }
+      :undo(calf, cow) => {
+        marking.undo(calf, "C{cow}")
+        if mothers.get(calf)?.0 == cow { _ = mothers.swap_remove(calf) }
+      }
+    }
+
+    for calf in 1..=2 {
+      expect doubt_about(marking, calf)
+        == if mothers.get(calf) is some((mother, since)) {
+          expected_doubt(notes, calf, mother, since)
+        } else {
+          none
+        }
+    }
+  }
+}
