@@ -1,13 +1,16 @@
 import test_tabs { BrowserTab, css }
-import ./helpers { confirm, confirm_typed, miss, open_fresh, paste }
+import ./helpers { confirm, confirm_typed, miss, open_fresh, open_midway, paste }
 
 with test_tabs
 
-// Each calf that the watch list has in doubt, with the reason.
+// Each calf that the watch list has in doubt, with the reason. The families' lists have to mark
+// just those.
 fn watched_doubts(tab: BrowserTab) -> List<Text> {
   tab.click("Lists")
   (calves, reasons) = (tab.texts(css("#watch li a")), tab.texts(css("#watch li span")))
-  List.filled_by(calves.size, i => "{calves[i]} {reasons[i]}").filter(it => it.contains("In doubt"))
+  count = reasons.count(reason => reason.starts_with("In doubt"))
+  expect tab.texts(css(".family li:has(.badge.danger) a")).sorted() == calves[..count].sorted()
+  List.filled_by(count, i => "{calves[i]} {reasons[i]}")
 }
 
 const four_to_one = "1 In doubt: L1 weighs 4, and its mother U1 weighs 1"
@@ -38,6 +41,21 @@ test "a calf is in doubt, and still settled, while later notes outweigh its moth
   tab.click(css(".family a"))
   tab.click("Count Inga’s sighting with L1 at 23:30")
   expect watched_doubts(tab) == [four_to_one]
+}
+
+test "a row says that it's in doubt beside its exception, in every form of the list" {
+  set_time_limit(120s)
+  tab = open_midway()
+  paste(tab, "Inga:\n1:00 16 L5 suckling\n1:10 16 L5 suckling")
+  tab.click("Lists")
+  expect tab.texts(css(".family .badge")) == ["Twins", "In doubt"]
+  tab.click("Copy the list for Gaup")
+  expect (tab.copied() else "").lines()[2..]
+    == ["Calf 2, mother G2", "Calf 15, mother G4", "Calf 16, mother G4 (twins). In doubt"]
+  tab.click("Spreadsheet")
+  expect tab.downloads()[0].text().lines()[3..5] == ["Gaup,15,G4,,", "Gaup,16,G4,Twins,In doubt"]
+  tab.set_printing(true)
+  expect tab.is_visible("In doubt") and not tab.is_visible("Spreadsheet")
 }
 
 test "keeping the mother ends the doubt, until a new sighting comes in" {

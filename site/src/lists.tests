@@ -31,12 +31,12 @@ test "each family's list has its confirmed calves, on the screen, copied and in 
 
   tab.click("Spreadsheet")
   expect tab.downloads()[0].text().split_text("\r\n").list() == [
-    "\u{feff}Family,Calf,Mother,Exception",
-    "Sara,1,S1,",
-    "Gaup,2,G2,",
-    "Gaup,15,G4,",
-    "Gaup,16,G4,Twins",
-    "Family not entered,20,R9,",
+    "\u{feff}Family,Calf,Mother,Exception,Remark",
+    "Sara,1,S1,,",
+    "Gaup,2,G2,,",
+    "Gaup,15,G4,,",
+    "Gaup,16,G4,Twins,",
+    "Family not entered,20,R9,,",
     "",
   ]
 }

@@ -65,7 +65,7 @@ fn Model.spreadsheet(self) -> List<Text> {
     owner = @owners[Int(pair.cow)]
     family = if owner == :nobody { "Family not entered" } else { owner.label }
     is_first = @pairs.first_where(other => other.cow == pair.cow) == pair
-    "{family},{pair.calf},{pair.cow.tag},{if is_first { "" } else { pair.reason?.label else "" }}"
+    "{family},{pair.calf},{pair.cow.tag},{if is_first { "" } else { pair.reason?.label else "" }},"
   })
 }
 

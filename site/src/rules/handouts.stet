@@ -8,7 +8,8 @@ pub fn family_text(title: Str, list: FamilyList) -> Text {
   var text = "{title}\n{list.heading()}: {list.rows.size.with_noun("calf", "calves")}\n"
   for row in list.rows {
     remark = if row.exception is some(exception) { " ({exception.name})" } else { "" }
-    text.add("Calf {row.calf}, mother {row.cow}{remark}\n")
+    warning = if row.is_in_doubt { ". In doubt" } else { "" }
+    text.add("Calf {row.calf}, mother {row.cow}{remark}{warning}\n")
   }
 
   text
@@ -33,11 +34,12 @@ pub fn watch_text(title: Str, watched: [Case]) -> Text {
 
 pub fn spreadsheet(all: [FamilyList]) -> Text {
   // A tag such as 007 or 1E5 would otherwise be turned into a number.
-  var sheet = csv.Writer.for_people(',', [:words, :general, :words, :general])
-  sheet.write_row(["Family", "Calf", "Mother", "Exception"])
+  var sheet = csv.Writer.for_people(',', [:words, :general, :words, :general, :general])
+  sheet.write_row(["Family", "Calf", "Mother", "Exception", "Remark"])
   for list in all {
     for row in list.rows {
-      sheet.write_row([list.heading(), "{row.calf}", row.cow, row.exception?.label else ""])
+      remark = if row.is_in_doubt { "In doubt" } else { "" }
+      sheet.write_row([list.heading(), "{row.calf}", row.cow, row.exception?.label else "", remark])
     }
   }
 

@@ -1,10 +1,11 @@
 // Each family's list of calves. A calf is on one only through its confirmed mother.
 import ./decisions { Exception }
+import ./doubts
 import ./herd { Family, FamilyId }
 import ./marking { Marking }
 import ./names { CalfNumber, CowTag }
 
-pub data Row { key calf: CalfNumber, cow: CowTag, exception: Exception? }
+pub data Row { key calf: CalfNumber, cow: CowTag, exception: Exception?, is_in_doubt: Bool }
 
 // The list with no family has the calves whose mothers' owners haven't been entered.
 pub data FamilyList { family: Family?, rows: List<Row> }
@@ -40,12 +41,19 @@ pub fn rows_for(marking: Marking, family: FamilyId?) -> List<Row> {
     row.exception == if has_earlier { own.exception } else { none }
   }
 
+  claim every row in result { row.is_in_doubt == doubts.is_in_doubt(marking, row.calf) }
+
   var rows = List<Row>()
   for calf, mother in marking.decisions.mothers {
     invariant rows.all_distinct(row => row.calf)
 
     if marking.herd.owner_of(mother.cow) != family { continue }
-    rows.push(Row { calf, cow: mother.cow, exception: marking.decisions.exception_of(calf) })
+    rows.push(Row {
+      calf,
+      cow: mother.cow,
+      exception: marking.decisions.exception_of(calf),
+      is_in_doubt: doubts.doubt_about(marking, calf) is not none,
+    })
   }
 
   rows.sort_by(row => row.calf)

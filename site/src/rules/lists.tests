@@ -29,7 +29,7 @@ test "a calf is listed as a twin only while its mother has another" {
   marking.confirm(2, "A", :twins)
   expect rows_for(marking, none).map(row => row.exception) == [none, :twins]
   marking.undo(1, "A")
-  expect rows_for(marking, none) == [Row { calf: 2, cow: "A", exception: none }]
+  expect rows_for(marking, none) == [Row { calf: 2, cow: "A", exception: none, is_in_doubt: false }]
 }
 
 test "a calf whose twin was undone isn't called a twin again when its mother fosters another" {

@@ -55,6 +55,7 @@ view FamilyCard(list: FamilyList) {
           <p>
             <span>"Mother " <CowTag cow={row.cow}/></span>
             if row.exception is some(exception) { <span class="badge">{exception.label}</span> }
+            if row.is_in_doubt { <strong class="badge danger">"In doubt"</strong> }
             <small class="muted">{store.current.herd.looks_of(row.cow)}</small>
           </p>
         </li>
