@@ -26,8 +26,8 @@ claim never uses decisions.Decisions.confirm except [deciding.confirm]
 claim never uses deciding.confirm except [calf.ConfirmFooter, deciding.CowDialog]
 claim never uses decisions.Decisions.undo except [deciding.Verdict]
 
-// Sightings are overruled only by confirming a mother, or from the view that offers to keep her.
-claim never uses decisions.Decisions.overrule except [marking.Marking.confirm, deciding.DoubtNotice]
+// A mother is kept against later sightings only from the view that has the Keep button.
+claim never uses decisions.Decisions.overrule except [deciding.DoubtNotice]
 
 // A cow's family settles her calf's, so only the views where people choose it may set it. The
 // example brings its own herd.

@@ -14,7 +14,8 @@ pub data Confirmation {
   cow: CowTag,
   exception: Exception? = none,
   turn: Int = 0,
-  // The calf's sightings with other cows that had come in when this one was confirmed, or last kept.
+  // The calf's sightings with other cows that had come in when this one was confirmed, or last
+  // kept.
   overruled: List<SightingId> = [],
 }
 
@@ -42,11 +43,12 @@ pub fn Decisions.new() -> Decisions { Decisions {} }
 // Whether the same calves are settled, with the same mothers and exceptions.
 pub spec fn Decisions.settles_like(self, other: Decisions) -> Bool {
   every calf: CalfNumber {
-    @mothers.has(calf) == other.mothers.has(calf) and if @mothers.has(calf) {
-      @mothers[calf].cow == other.mothers[calf].cow
-        and @mothers[calf].exception == other.mothers[calf].exception
-        and @mothers[calf].turn == other.mothers[calf].turn
-    }
+    @mothers.has(calf) == other.mothers.has(calf)
+      and if @mothers.has(calf) {
+        @mothers[calf].cow == other.mothers[calf].cow
+          and @mothers[calf].exception == other.mothers[calf].exception
+          and @mothers[calf].turn == other.mothers[calf].turn
+      }
   }
 }
 
@@ -92,7 +94,13 @@ fn Decisions.next_turn(self, cow: Str) -> Int {
   turn
 }
 
-pub fn Decisions.confirm(edit self, calf: CalfNumber, cow: CowTag, exception: Exception?) {
+pub fn Decisions.confirm(
+  edit self,
+  calf: CalfNumber,
+  cow: CowTag,
+  exception: Exception?,
+  overruled: List<SightingId> = [],
+) {
   spec has_calf = any _, mother in old @mothers { mother.cow == cow }
 
   claim succeeds == (not (old @mothers).has(calf) and (not has_calf or exception is not none))
@@ -100,6 +108,7 @@ pub fn Decisions.confirm(edit self, calf: CalfNumber, cow: CowTag, exception: Ex
   claim if succeeds {
     @mothers.get(calf) is some(given)
       and given.cow == cow
+      and given.overruled == overruled
       and given.exception == (if has_calf { exception } else { none })
       and every _, mother in old @mothers { mother.cow != cow or mother.turn < given.turn }
   }
@@ -116,6 +125,7 @@ pub fn Decisions.confirm(edit self, calf: CalfNumber, cow: CowTag, exception: Ex
     cow,
     exception: if is_second_calf { exception } else { none },
     turn: @next_turn(cow),
+    overruled,
   }
 }
 

@@ -17,6 +17,8 @@ pub spec fn casts_doubt(marking: Marking, calf: CalfNumber, cow: CowTag) -> Bool
 }
 
 pub spec fn is_in_doubt(marking: Marking, calf: CalfNumber) -> Bool {
+  opaque
+
   any cow: CowTag { casts_doubt(marking, calf, cow) }
 }
 
@@ -61,4 +63,14 @@ pub fn doubt_about(marking: Marking, calf: CalfNumber) -> Doubt? {
   heaviest = try all.first_where(it => later.has(it.cow))
   if heaviest.weight <= mothers_weight { return none }
   Doubt { cow: heaviest.cow, weight: heaviest.weight, mother: mother.cow, mothers_weight }
+}
+
+// What's decided about other calves neither raises a doubt nor ends one.
+pub proof fn doubt_goes_by_own_mother(one: Marking, other: Marking, calf: CalfNumber) {
+  require identical(one.logbook, other.logbook)
+  require one.decisions.mothers.get(calf) == other.decisions.mothers.get(calf)
+
+  claim is_in_doubt(one, calf) == is_in_doubt(other, calf)
+
+  prove every cow: CowTag { casts_doubt(one, calf, cow) == casts_doubt(other, calf, cow) }
 }

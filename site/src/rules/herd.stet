@@ -116,6 +116,7 @@ pub fn Herd.add_cows(edit self, tags: [CowTag], family: FamilyId) {
     }
   }
 
+  claim every tag, _ in @cows { (old @cows).has(tag) or tags.has(tag) }
   claim identical(@families, old @families)
 
   for tag in tags {

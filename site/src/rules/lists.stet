@@ -46,6 +46,15 @@ pub fn rows_for(marking: Marking, family: FamilyId?) -> List<Row> {
   var rows = List<Row>()
   for calf, mother in marking.decisions.mothers {
     invariant rows.all_distinct(row => row.calf)
+    invariant every row in rows {
+      marking.decisions.mothers.has(row.calf) and not _rest.has(row.calf)
+    }
+
+    invariant every row in rows {
+      marking.decisions.mothers.get(row.calf)?.cow == row.cow
+        and marking.herd.owner_of(row.cow) == family
+        and row.exception == marking.decisions.exception_of(row.calf)
+    }
 
     if marking.herd.owner_of(mother.cow) != family { continue }
     rows.push(Row {
@@ -124,6 +133,28 @@ pub fn confirming_keeps_other_rows(
 
   var after = copy before
   after.confirm(calf, cow, exception) catch _ { return true }
+  prove every other, _ in before.decisions.mothers {
+    doubts.is_in_doubt(after, other) == doubts.is_in_doubt(before, other)
+  } by {
+    doubts.doubt_goes_by_own_mother(before, after, other)
+  }
+
   rows = rows_for(after, family)
+  prove every row in rows_for(before, family) {
+    any kept in rows { kept.calf == row.calf }
+  }
+
+  prove every row in rows_for(before, family) {
+    every kept in rows { kept.calf != row.calf or kept.is_in_doubt == row.is_in_doubt }
+  }
+
+  prove every row in rows_for(before, family) {
+    every kept in rows { kept.calf != row.calf or kept.exception == row.exception }
+  }
+
+  prove every row in rows_for(before, family) {
+    every kept in rows { kept.calf != row.calf or kept == row }
+  }
+
   rows_for(before, family).all(row => rows.has(row))
 }

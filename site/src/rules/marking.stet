@@ -241,7 +241,8 @@ pub fn Marking.remove_sightings(edit self, ids: [SightingId]) {
   // A sighting that's added again has come in anew.
   claim every calf, mother in @decisions.mothers {
     every id: SightingId {
-      mother.overruled.has(id) == ((old @decisions.mothers)[calf].overruled.has(id) and not ids.has(id))
+      mother.overruled.has(id)
+        == ((old @decisions.mothers)[calf].overruled.has(id) and not ids.has(id))
     }
   }
 
@@ -254,7 +255,8 @@ pub fn Marking.remove_sightings(edit self, ids: [SightingId]) {
 // No sighting that has come in counts as later than the calf's confirmation, and any other will.
 spec fn Marking.overrules_just_what_is_in(self, calf: CalfNumber) -> Bool {
   @decisions.mothers.get(calf) is some(mother) and every id: SightingId {
-    mother.overruled.has(id) == (id.calf == calf and id.cow != mother.cow and @logbook.entries.has(id))
+    mother.overruled.has(id)
+      == (id.calf == calf and id.cow != mother.cow and @logbook.entries.has(id))
   }
 }
 
@@ -266,6 +268,14 @@ pub fn Marking.confirm(edit self, calf: CalfNumber, tag: CowTag, exception: Exce
   // Only a second mother is refused, or a second calf that has no exception.
   claim succeeds == (not before.has(calf) and (not has_calf or exception is not none))
   claim if fails { identical(self, old self) } else { @overrules_just_what_is_in(calf) }
+
+  // No way of writing her zeros gets round that, unless the marking already had two spellings.
+  claim if succeeds and exception is none {
+    every _, mother in before {
+      names.cow_key(mother.cow) != names.cow_key(tag)
+        or (mother.cow != cow and is_named(cow, old @herd, old @logbook, old @decisions))
+    }
+  }
 
   // The only exception that's ever recorded is the one that the herders gave, where it's needed.
   claim if succeeds {
@@ -282,8 +292,7 @@ pub fn Marking.confirm(edit self, calf: CalfNumber, tag: CowTag, exception: Exce
   claim identical(self, Marking { ..old self, decisions: @decisions })
 
   chosen = @spell(tag)
-  @decisions.confirm(calf, chosen, exception)
-  @keep_mother(calf, chosen)
+  @decisions.confirm(calf, chosen, exception, overruled: @logbook.with_other_cows(calf, chosen))
 }
 
 // The herders stand by a calf's mother, against the sightings that have come in so far.

@@ -13,7 +13,17 @@ import ./sharing
 import ./tags { CowTag }
 
 // `night` is what the times are sorted by, and `sought_as` lets a search for S4 find S04.
-data Row { id: Text, night: Int, time: Text, watcher: Text, calf: Int, cow: Text, sought_as: Text, sign: Text }
+data Row {
+  id: Text,
+  night: Int,
+  time: Text,
+  watcher: Text,
+  calf: Int,
+  cow: Text,
+  sought_as: Text,
+  sign: Text,
+}
+
 Row is fields.Fields
 
 fn row_id(sighting: Sighting) -> Text {
@@ -55,8 +65,15 @@ pub view LogbookTable() {
     data_table.column("cow", "Cow", also_shows: ["sought_as"]),
     data_table.column("sign", "Seen", filter: true),
   ]
-  live table =
-    data_table.table(@rows, row => row.id, @columns, @query, default_sort: "-night", selectable: true, on.query: @query = value)
+  live table = data_table.table(
+    @rows,
+    row => row.id,
+    @columns,
+    @query,
+    default_sort: "-night",
+    selectable: true,
+    on.query: @query = value,
+  )
 
   action remove_selected() {
     skip if running
