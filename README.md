@@ -24,6 +24,7 @@ The first visit opens a made-up night. Confirm calf 1, and see what that does to
 3. **Queue.** Each calf is shown with its cows, the sightings for each, and the other calves that
    follow those cows. Confirm a mother, ask for another look, or strike out a doubtful sighting.
 4. **Lists.** Copy, print or download each family's calves, and send out the numbers still to watch.
+   A settled calf that later notes contradict is marked **In doubt**, and is watched again.
 
 Watchers can use their own phones, and send their notes with **Copy for another device**. That
 carries sightings, apart from those that are struck out or made up, and never decisions. The
@@ -86,12 +87,14 @@ proof about an undo rests on Stet's model of Maps.
 |-|-|-|
 | A calf has at most one confirmed mother | A second is always refused, and a confirmation or an undo changes no other calf's mother. | marking.stet |
 | A cow gets a second calf only by an exception | It's refused without one, and nothing else is refused for an unsettled calf. The only exception that's recorded is the one that was given. No two calves ever share a cow unless one has an exception. | marking.stet, decisions.stet |
+| One cow whatever her zeros | No change gives a cow a second spelling, or alters the one that she has. A typed tag can change only in its zeros, and not at all if the marking has it. No way of writing them gets a cow a second calf without an exception, unless the marking already had two spellings. Which zeros are at the front of a number is only tested. | marking.stet, spelling.stet |
 | Copies count once | The logbook can't hold two copies of a sighting, adding a copy changes nothing, and any other sighting is kept. Striking out or removing one changes no other. | marking.stet, sightings.stet |
 | Weights | A calf's candidates are the cows that it was seen with, once each, and each weighs 3, 2 or 1 for each such sighting. Those that are struck out don't count. | candidates.stet |
 | The page never assigns ownership | Only confirming and undoing change a mother. A cow gets a family only when it's chosen for her, or she's listed as that family is saved, which never takes her from another. Removing a family passes its cows to nobody, and removing a cow changes no confirmed calf's family. | marking.stet |
 | An undo restores the candidates | Confirming and then undoing brings back the whole marking, with every calf's candidates. Whatever the order of undos, a cow is ruled out exactly while she's another calf's confirmed mother. | candidates.stet |
 | No calf is forgotten | Every number that was handed out, seen, confirmed or asked about is in the queue once, and no other is. Until it's settled, it's either ready to decide or on the watch list, once. | queue.stet |
 | Ready, and another look | An unsettled calf waits for a look that was asked for until a new sighting of it counts, or the request is withdrawn. Otherwise it's ready exactly when its weights meet the numbers above. No cow leads for two ready calves. | queue.stet, marking.stet |
+| In doubt | A settled calf is on the watch list, once, and its row is marked, exactly while the rule above has it in doubt. The cow that's named is the heaviest that raises the doubt, with her weight and the mother's. Confirming or keeping a mother sets aside just the calf's sightings with other cows that have come in by then. Keeping changes no calf's mother, exception or family. | doubts.stet, marking.stet, queue.stet, lists.stet |
 | Starting again | A new marking has no numbers, sightings, confirmations or requests, even if it keeps the herd. | marking.stet |
 | The family lists | Each family has one list. Every confirmed calf is on just one list, once, which is that of its mother's family or the one for none. Its row has that mother, and the herders' exception for as long as she has an earlier calf. Confirming a calf changes no other's row. | lists.stet |
 
@@ -100,7 +103,7 @@ proof about an undo rests on Stet's model of Maps.
 The claims in app.stet cover every handler and task, and rest on Stet's experimental model of a page.
 
 - A mother is confirmed only from a cow's Confirm footer or the dialog, and undone only from the
-  calf's verdict.
+  calf's verdict. She's kept against later sightings only from the notice of a doubt.
 - A cow is given a family only from her family menu or the family's dialog, or in making the
   example. She's removed only from the table of cows.
 - Another marking is opened, and a family or a sighting is removed, only after someone has answered
@@ -126,6 +129,9 @@ can still be downloaded from the **Marking** menu.
   plain model, buttons that are out of date are pressed, and looking around has to change nothing.
 - Reading notes, tags and ranges, telling that two spellings are one name, and keeping each note with
   its watcher.
+- Telling that two tags differ only in front zeros, choosing the first of several spellings, and
+  finding a cow by another spelling in a preview, a field or a search.
+- Which cow a doubt names in a tie, and the doubts about a confirmation that was saved earlier.
 - The order of the queue and the watch list, and the reason that's given for a case, such as
   "Sightings conflict".
 - All that's drawn, copied or downloaded, including a marking of 600 calves and 2,500 sightings.
@@ -134,7 +140,7 @@ can still be downloaded from the **Marking** menu.
   of the changes.
 
 Opening offline, printing and speed were checked by hand. With 600 calves and 2,500 sightings, a
-confirmation took about a tenth of a second on the machine that built this.
+confirmation took one or two tenths of a second on the machine that built this.
 
     stet prove --thorough
     stet test --thorough --scripts    # needs Chromium
