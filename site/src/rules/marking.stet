@@ -430,13 +430,33 @@ pub fn Marking.cows(self) -> List<CowTag> {
   @named_cows().keys().sorted_by(cow => ranges.tag_order(cow))
 }
 
+// A tag's zeros are all that may change, and not even those if the marking has it as it's typed.
+spec fn Marking.is_same_cow(self, typed: CowTag, spelled: CowTag) -> Bool {
+  names.cow_key(spelled) == names.cow_key(typed)
+    and if is_named(typed, @herd, @logbook, @decisions) { spelled == typed }
+}
+
 // The tags as this marking spells their cows. This reads the whole marking, so ask for many at
 // once.
 pub fn Marking.spell_all(self, tags: [CowTag]) -> List<CowTag> {
+  claim result.size == tags.size
+  claim every i, tag in tags { @is_same_cow(tag, result[i]) }
+
   spelling.respell(tags, @named_cows())
 }
 
-pub fn Marking.spell(self, tag: CowTag) -> CowTag { @spell_all([tag])[0] }
+pub fn Marking.spell(self, tag: CowTag) -> CowTag {
+  claim @is_same_cow(tag, result)
+
+  // A cow that the marking has is never taken for a new one.
+  claim every cow: CowTag {
+    if is_named(cow, @herd, @logbook, @decisions) and names.cow_key(cow) == names.cow_key(tag) {
+      is_named(result, @herd, @logbook, @decisions)
+    }
+  }
+
+  @spell_all([tag])[0]
+}
 
 // The sightings as this marking would file them.
 pub fn Marking.respelled(self, noted: [Sighting]) -> List<Sighting> {
