@@ -71,6 +71,4 @@ pub proof fn doubt_goes_by_own_mother(one: Marking, other: Marking, calf: CalfNu
   require one.decisions.mothers.get(calf) == other.decisions.mothers.get(calf)
 
   claim is_in_doubt(one, calf) == is_in_doubt(other, calf)
-
-  prove every cow: CowTag { casts_doubt(one, calf, cow) == casts_doubt(other, calf, cow) }
 }
