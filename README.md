@@ -25,10 +25,13 @@ The first visit opens a made-up night. Confirm calf 1, and see what that does to
    follow those cows. Confirm a mother, ask for another look, or strike out a doubtful sighting.
 4. **Lists.** Copy, print or download each family's calves, and send out the numbers still to watch.
    A settled calf that later notes contradict is marked **In doubt**, and is watched again.
+   **Marks to check** has the earmarked calves that are in doubt, or are no longer their mark's family's.
+5. **Earmarking.** At the second catch, type a calf's number to see whose mark to cut, or why not to.
+   Then record it as earmarked, or as let go unmarked. The screen lists those still numbered.
 
 Watchers can use their own phones, and send their notes with **Copy for another device**. That
-carries sightings, apart from those that are struck out or made up, and never decisions. The
-**Marking** menu keeps a whole marking in a file.
+carries sightings, apart from those that are struck out or made up, and never decisions or
+records of earmarking. The **Marking** menu keeps a whole marking in a file.
 
 ## What was decided where the brief is silent
 
@@ -56,14 +59,29 @@ carries sightings, apart from those that are struck out or made up, and never de
   that it's confirmed to.
 - **Another look** keeps a calf on the watch list until a new sighting of it comes in, the request
   is withdrawn, or the calf is settled. Any sighting that comes in afterward answers the request,
-  whatever its time.
+  whatever its time. One that the herders had when they asked doesn't answer it by being removed and
+  added again, so long as its cow's spelling in the marking is still the same.
 - **A settled calf is in doubt** while another cow, free or not, weighs more for it than its mother
   does, and a sighting of it with that cow came in after the confirmation and isn't struck out. Its
   time doesn't matter, and one that's removed and added again has come in anew. For a confirmation
   that was saved before the page had this rule, every sighting counts as later.
-- **A calf in doubt stays settled,** with its mother and family. It comes first on the watch list,
-  and is marked "In doubt" on its family's list, which in the spreadsheet is under Remark. After
-  **Keep U1 as mother**, only sightings that come in from then on count as later.
+- **A calf in doubt stays settled,** with its mother and family. While it's numbered, it comes first on
+  the watch list. It's marked "In doubt" on its family's list, which in the spreadsheet is under
+  Remark, and its number has a question mark. After **Keep U1 as mother**, only sightings that come
+  in from then on count as later.
+- **A calf can be earmarked** only while it's settled, has a family and isn't in doubt. Any known calf
+  can be let go unmarked. Only **Take back** changes either record, and it asks first.
+- **A press is out of date** if looking the calf up again would give another answer, even just
+  another mother or a new name for the family. It records nothing, and the page says so.
+- **A calf with either record has its number off.** It's never watched, and another look can't be
+  asked for, though an earlier request is kept. While it's unsettled it's under "Number off", which
+  **Next calf** skips. Its sightings weigh as before, and its mother can be confirmed, kept or undone.
+  It stays known even if nothing else names it. Like any calf, it's on a family's list and in the
+  spreadsheet only while it's settled.
+- **An earmark is for life.** It stays with the family that it was cut for, under any new name, and
+  that family can't be removed. The page asks first, and names the mark, before it undoes the calf's
+  confirmation or changes its mother's family. That includes adding her in a family's dialog,
+  removing her family, and giving her back to the mark's family.
 - **Tags get no apostrophe in the spreadsheet,** though a program may take MAR12 for a date.
 - **A calf's family is its mother's,** as people entered it, and changes if hers is corrected. A
   calf whose mother has no family yet is on a list of its own. A cow can't be removed while a
