@@ -1,5 +1,8 @@
+import ./earmarking
 import ./marking { Marking }
+import ./names { CalfNumber, Name }
 import ./notes
+import ./ranges
 
 // Adds notes that were all taken by one watcher.
 pub fn add_notes(edit marking: Marking, text: Str) -> Int {
@@ -10,4 +13,27 @@ pub fn marking_with(text: Str) -> Marking {
   var marking = Marking("Test")
   expect add_notes(edit marking, text) == text.lines().size
   marking
+}
+
+// Calf 1 is Utsi's, 2 is Sara's, 3 has no family, 4 is ready to decide, and 5 to 8 are unseen.
+pub fn before_second_catch() -> Marking {
+  var marking = Marking("Test")
+  marking.handed_out = ranges.read_calves("1-8")
+  for (name, cows) in [("Sara", "S1-S9"), ("Utsi", "U1-U9"), ("Labba", "L1-L9")] {
+    _ = marking.save_family(none, Name(name), ranges.read_cows(cows))
+  }
+
+  seen = notes.read("Máret:\n22:10 1 U1 near\n22:20 4 L4 suckling\n22:30 4 L4 suckling")
+  expect marking.add_sightings(notes.sightings_in(seen)) == 3
+  for (calf, cow) in [(1, "U1"), (2, "S2"), (3, "X9")] { marking.confirm(calf, cow, none) }
+  marking
+}
+
+pub fn earmark(edit marking: Marking, calf: CalfNumber) {
+  :mark(family, mother) = earmarking.look_up(marking, calf) else panic("it can't be marked")
+  marking.earmark(calf, family, mother)
+}
+
+pub fn let_go(edit marking: Marking, calf: CalfNumber) {
+  marking.let_go(calf, earmarking.look_up(marking, calf))
 }

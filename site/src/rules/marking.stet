@@ -1,7 +1,9 @@
 // One calf marking, as the page saves it.
 import json { Json }
 import ./decisions { Decisions, Exception }
-import ./herd { FamilyId, Herd }
+import ./doubts
+import ./earmarking { Answer, Record }
+import ./herd { Family, FamilyId, Herd }
 import ./names { CalfNumber, CowTag, Name }
 import ./ranges
 import ./sightings { Logbook, Sighting, SightingId }
@@ -9,6 +11,14 @@ import ./spelling
 
 // The herders' request for another look at a calf, and the sightings that they had when they asked.
 pub data Request { known: List<SightingId> }
+
+// A record as it's saved. A mark has just its family's id, so it follows a change of name.
+pub type SavedRecord = earmarked(FamilyId) | let_go
+
+// The page showed something that's no longer so, as when another tab has changed the marking.
+pub data OutOfDate {}
+
+pub data FamilyHasMarks {}
 
 pub type Marking {
   pub title: Text,
@@ -19,7 +29,18 @@ pub type Marking {
   pub readonly logbook: Logbook,
   pub readonly decisions: Decisions,
   pub readonly requests: Map<CalfNumber, Request> = Map(),
+  // The calves whose numbers are off. Each is a key, so it can't be both earmarked and let go.
+  pub readonly records: Map<CalfNumber, SavedRecord> = Map(),
 }
+  // A mark's family is always one that's listed.
+  claim every _, record in @records {
+    if record is :earmarked(id) { @herd.families.has(id) }
+  }
+  // No other method makes a record, and one that's made stays as it is until it's taken back.
+  claim every method except [earmark, let_go, take_back] { identical(@records, old @records) }
+  claim every method except [take_back] {
+    every calf, record in old @records { @records.get(calf) == record }
+  }
   // No other method makes or unmakes a decision, including any that's added later.
   claim every method except [confirm, undo] { @decisions.settles_like(old @decisions) }
   // Only these change which sightings count as later than a decision.
@@ -68,6 +89,7 @@ spec fn Marking.is_fresh(self) -> Bool {
     and @logbook.entries.is_empty()
     and @decisions.mothers.is_empty()
     and @requests.is_empty()
+    and @records.is_empty()
 }
 
 pub fn Marking.new(title: Str) -> Marking {
@@ -123,20 +145,31 @@ pub fn Marking.save_family(edit self, id: FamilyId?, name: Name, cows: [CowTag])
   family
 }
 
+pub fn Marking.has_marks_for(self, family: FamilyId) -> Bool {
+  @records.any((_, record) => record == :earmarked(family))
+}
+
 pub fn Marking.remove_family(edit self, id: FamilyId) {
   spec before = old @herd
 
-  claim every other: FamilyId {
-    @herd.families.get(other) == if other == id { none } else { before.families.get(other) }
+  claim fails == any _, record in old @records { record == :earmarked(id) }
+  claim if fails { identical(self, old self) }
+  claim if succeeds {
+    every other: FamilyId {
+      @herd.families.get(other) == if other == id { none } else { before.families.get(other) }
+    }
   }
 
   // Its cows pass to nobody, and every other family keeps its own.
-  claim every cow: CowTag {
-    @herd.owner_of(cow) == if before.owner_of(cow) == id { none } else { before.owner_of(cow) }
+  claim if succeeds {
+    every cow: CowTag {
+      @herd.owner_of(cow) == if before.owner_of(cow) == id { none } else { before.owner_of(cow) }
+    }
   }
 
   claim identical(self, Marking { ..old self, herd: @herd })
 
+  if @has_marks_for(id) { fail FamilyHasMarks {} }
   @herd.remove_family(id)
 }
 
@@ -375,16 +408,85 @@ pub fn Marking.awaits_look(self, calf: CalfNumber) -> Bool {
   @requests.has(calf) and not @logbook.of_calf(calf).any(sighting => @answers_request(sighting))
 }
 
-// Whether a number was handed out, seen, decided on or asked about. A sighting that's struck out
-// still shows that there's such a calf.
+// The family of a calf's confirmed mother.
+pub fn Marking.family_of(self, calf: CalfNumber) -> Family? {
+  claim result?.id
+    == if @decisions.mothers.get(calf) is some(mother) { @herd.owner_of(mother.cow) } else { none }
+  claim if result is some(family) { @herd.families.get(family.id) == family.name }
+
+  @herd.family_of((try @decisions.mothers.get(calf)).cow)
+}
+
+pub fn Marking.record_of(self, calf: CalfNumber) -> Record? {
+  claim match result {
+    some(:earmarked(family)) => @records.get(calf) == SavedRecord.earmarked(family.id)
+      and @herd.families.get(family.id) == family.name
+    some(:let_go) => @records.get(calf) == SavedRecord.let_go
+    none => not @records.has(calf)
+  }
+
+  match try @records.get(calf) {
+    :earmarked(id) => Record.earmarked(Family { id, name: @herd.families[id] })
+    :let_go => Record.let_go
+  }
+}
+
+// Only this calf's record has changed, and so no mother, exception, family or weight has.
+spec fn Marking.differs_just_in_record(self, before: Marking, calf: CalfNumber) -> Bool {
+  identical(self, Marking { ..before, records: @records }) and every other: CalfNumber {
+    other == calf or @records.get(other) == before.records.get(other)
+  }
+}
+
+// The family and the mother are those that the herders were shown.
+pub fn Marking.earmark(edit self, calf: CalfNumber, family: Family, mother: CowTag) {
+  claim succeeds
+    == (not (old @records).has(calf)
+      and (old @decisions.mothers).get(calf)?.cow == mother
+      and (old @herd).owner_of(mother) == family.id
+      and (old @herd.families).get(family.id) == family.name
+      and not doubts.is_in_doubt(old self, calf))
+  claim if fails { identical(self, old self) }
+  claim if succeeds { @records.get(calf) == SavedRecord.earmarked(family.id) }
+  claim @differs_just_in_record(old self, calf)
+
+  if earmarking.look_up(self, calf) != :mark(family, mother) { fail OutOfDate {} }
+  @records[calf] = :earmarked(family.id)
+}
+
+pub fn Marking.let_go(edit self, calf: CalfNumber, shown: Answer) {
+  claim succeeds
+    == ((old self).knows_of(calf)
+      and not (old @records).has(calf)
+      and earmarking.look_up(old self, calf) == shown)
+  claim if fails { identical(self, old self) } else { @records.get(calf) == SavedRecord.let_go }
+  claim @differs_just_in_record(old self, calf)
+
+  answer = earmarking.look_up(self, calf)
+  if answer != shown or answer is :recorded(_) | :unknown { fail OutOfDate {} }
+  @records[calf] = :let_go
+}
+
+pub fn Marking.take_back(edit self, calf: CalfNumber, shown: Record) {
+  claim succeeds == ((old self).record_of(calf) == shown)
+  claim if fails { identical(self, old self) } else { not @records.has(calf) }
+  claim @differs_just_in_record(old self, calf)
+
+  if @record_of(calf) != shown { fail OutOfDate {} }
+  _ = @records.swap_remove(calf)
+}
+
+// Whether a number was handed out, seen, decided on, asked about or recorded. A sighting that's
+// struck out still shows that there's such a calf.
 pub spec fn Marking.knows_of(self, calf: CalfNumber) -> Bool {
   @handed_out.has(calf)
     or (any _, sighting in @logbook.entries { sighting.calf == calf })
     or @decisions.mothers.has(calf)
     or @requests.has(calf)
+    or @records.has(calf)
 }
 
-// Every number that was handed out, seen or decided on, in order.
+// Every number that the marking knows of, in order.
 pub fn Marking.calves(self) -> List<CalfNumber> {
   claim every calf: CalfNumber { result.has(calf) == @knows_of(calf) }
   claim every later in 0..result.size {
@@ -408,6 +510,12 @@ pub fn Marking.calves(self) -> List<CalfNumber> {
   for calf, _ in @requests { calves.add(calf) }
   prove every calf: CalfNumber {
     calves.has(calf) == (decided.has(calf) or @requests.has(calf))
+  }
+
+  spec asked_about = calves
+  for calf, _ in @records { calves.add(calf) }
+  prove every calf: CalfNumber {
+    calves.has(calf) == (asked_about.has(calf) or @records.has(calf))
   }
 
   prove every calf: CalfNumber { calves.has(calf) == @knows_of(calf) }

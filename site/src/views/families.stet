@@ -1,6 +1,7 @@
 // The families, and the dialog that adds one or changes it.
 import icons { Icon }
 import widgets/dialog
+import widgets/toasts
 import ../rules/herd { Family }
 import ../rules/names { Name }
 import ../rules/ranges
@@ -20,12 +21,20 @@ fn explain(refusal: herd.Refusal) -> Text {
   }
 }
 
+fn refuse_removal(family: Family) {
+  toasts.show(
+    "The {family.name.text} family can’t be removed, since a calf has its earmark.",
+    kind: :warning,
+  )
+}
+
 action ask_to_remove(family: Family) {
   skip if running
 
+  if store.current.has_marks_for(family.id) { return refuse_removal(family) }
   detail = "Its cows and their confirmed calves stay, with no family until you enter one."
   if await asking.is_agreed("Remove the {family.name.text} family?", detail, "Remove") {
-    store.remove_family(family.id)
+    store.remove_family(family.id) catch _ { refuse_removal(family) }
   }
 }
 

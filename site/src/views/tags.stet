@@ -1,6 +1,5 @@
 // How calves, cows and families are shown wherever they're mentioned.
 import ../rules/herd { Family }
-import ../rules/names { CalfNumber }
 import ../rules/queue { Case }
 import ../store
 
@@ -11,14 +10,9 @@ pub fn family_class(family: Family?) -> HtmlName {
   if family is some(known) { "family-{known.id % family_colors}" } else { "family-none" }
 }
 
-// The family of a calf's confirmed mother.
-fn family_of_calf(calf: CalfNumber) -> Family? {
-  store.current.herd.family_of((try store.current.decisions.mothers.get(calf)).cow)
-}
-
 // A calf has the color of its place in the queue, and then its family's once it's settled.
 pub fn calf_colors(case: Case) -> HtmlName {
-  "group-{case.standing.group.name} {family_class(family_of_calf(case.calf))}"
+  "group-{case.standing.group.name} {family_class(store.current.family_of(case.calf))}"
 }
 
 pub view CalfPlate(case: Case, is_current: Bool = false) {
