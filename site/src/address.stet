@@ -10,6 +10,7 @@ pub table Screen | label: Str {
   notes          | "Notes"
   lists          | "Lists"
   herd           | "Herd"
+  earmarking     | "Earmarking"
 }
 
 pub live screen = Screen.from_name(router.query("screen") else "") else :queue

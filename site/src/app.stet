@@ -11,6 +11,7 @@ import ./views/asking
 import ./views/calf
 import ./views/cows
 import ./views/deciding
+import ./views/earmarking_screen { EarmarkingScreen }
 import ./views/families
 import ./views/frame { Frame }
 import ./views/herd_screen { HerdScreen }
@@ -36,10 +37,15 @@ claim never uses marking.Marking.save_family except [families.FamilyDialog, exam
 claim never uses herd.Herd.set_family except [cows.FamilyChoice, families.FamilyDialog, example.new]
 claim never uses marking.Marking.remove_cow except [cows.CowTable]
 
-// A marking is never replaced without asking, and nor is a family or a sighting removed.
+// A record is made only from the view that has its button.
+claim never uses marking.Marking.earmark except [earmarking_screen.EarmarkButton]
+claim never uses marking.Marking.let_go except [earmarking_screen.LetGoButton]
+
+// A marking is never replaced without asking, and nor is a family, a sighting or a record removed.
 claim before store.replace_with(_) { dialog.confirm returned true }
 claim before marking.Marking.remove_family(_, _) { dialog.confirm returned true }
 claim before marking.Marking.remove_sightings(_, _) { dialog.confirm returned true }
+claim before marking.Marking.take_back(_, _, _) { dialog.confirm returned true }
 
 // Every question goes through the one function that looks at the marking again after a yes.
 claim never uses dialog.confirm except [asking.is_agreed]
@@ -55,6 +61,7 @@ view Page() {
       :notes => <NotesScreen/>
       :lists => <ListsScreen/>
       :herd => <HerdScreen/>
+      :earmarking => <EarmarkingScreen/>
     }
   </Frame>
   <dialog.ConfirmDialog/>

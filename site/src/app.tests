@@ -55,7 +55,7 @@ test "an address may name a calf that isn't there" {
 test "every screen fits a phone" {
   tab = open_tab("/?calf=7")
   tab.resize(360, 740)
-  for screen in ["Queue", "Notes", "Lists", "Herd"] {
+  for screen in ["Queue", "Notes", "Lists", "Herd", "Earmarking"] {
     tab.click(screen)
     expect not tab.overflows_horizontally(css("html"))
   }
@@ -70,5 +70,5 @@ test "on a phone, choosing a calf from the queue brings its case into view" {
 
 test "clicking and typing at random breaks nothing" {
   set_time_limit(120s)
-  open_tab("/?screen={each("queue", "notes", "herd")}").run_random_steps(40)
+  open_tab("/?screen={each("queue", "notes", "herd", "earmarking")}").run_random_steps(40)
 }

@@ -1,5 +1,6 @@
 import json
-import test_tabs { BrowserTab, open_tab }
+import test_tabs { BrowserTab, css, open_tab }
+import ./rules/helpers { before_second_catch }
 import ./rules/marking { Marking }
 import ./rules/names { Name }
 import ./rules/ranges
@@ -52,3 +53,27 @@ pub fn open_midway() -> BrowserTab {
 
 // Has a tab miss what another has saved, so that its buttons are out of date.
 pub fn miss(tab: BrowserTab, saved: Text?) { tab.store(:unsent, "marking", saved, is_heard: false) }
+
+// Calf 1 is Utsi's, 2 is Sara's, 3 has no family, 4 is ready to decide, and 5 to 8 are unseen.
+pub fn open_second_catch() -> BrowserTab { open_saved(json.encode(before_second_catch())) }
+
+pub fn look_up(tab: BrowserTab, calf: Int) {
+  tab.click("Earmarking")
+  tab.type("Number on the collar", "{calf}")
+  tab.press("enter")
+}
+
+pub fn record(tab: BrowserTab, calf: Int, button: Str) {
+  look_up(tab, calf)
+  tab.click(button)
+}
+
+pub fn take_back(tab: BrowserTab, calf: Int) {
+  record(tab, calf, "Take back")
+  tab.click(css("dialog .danger"))
+}
+
+pub fn count(tab: BrowserTab) -> Text {
+  tab.click("Earmarking")
+  tab.texts(css("#count"))[0]
+}

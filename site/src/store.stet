@@ -3,8 +3,9 @@
 import json
 import storage
 import ./rules/decisions { Exception }
+import ./rules/earmarking { Answer, Record }
 import ./rules/example
-import ./rules/herd { FamilyId }
+import ./rules/herd { Family, FamilyId }
 import ./rules/marking { Marking }
 import ./rules/names { CalfNumber, CowTag, Name }
 import ./rules/queue
@@ -102,3 +103,11 @@ pub fn set_family(cow: CowTag, id: FamilyId?) { change(it => it.set_family(cow, 
 pub fn set_looks(cow: CowTag, looks: Text) { change(it => it.set_looks(cow, looks)) }
 
 pub fn remove_cow(cow: CowTag) { change(it => it.remove_cow(cow)) }
+
+pub fn earmark(calf: CalfNumber, family: Family, mother: CowTag) {
+  change(it => it.earmark(calf, family, mother))
+}
+
+pub fn let_go(calf: CalfNumber, shown: Answer) { change(it => it.let_go(calf, shown)) }
+
+pub fn take_back(calf: CalfNumber, shown: Record) { change(it => it.take_back(calf, shown)) }

@@ -1,6 +1,6 @@
 // The second catch, where each calf is earmarked or let go, and its number comes off.
 import ./doubts
-import ./herd { Family }
+import ./herd { Family, FamilyId }
 import ./marking { Marking }
 import ./names { CalfNumber, CowTag }
 
@@ -45,4 +45,44 @@ pub fn look_up(marking: Marking, calf: CalfNumber) -> Answer {
   if doubts.doubt_about(marking, calf) is not none { return :dont_mark(:in_doubt) }
   family = marking.family_of(calf) else return :dont_mark(:no_family)
   :mark(family, mother.cow)
+}
+
+pub data Count { earmarked: Int, let_go: Int, numbered: Int }
+
+pub fn count(marking: Marking) -> Count {
+  spec all = marking.calves()
+
+  // Every calf is counted once, as just one of the three.
+  claim result.earmarked + result.let_go + result.numbered == all.size
+  claim result.earmarked == all.count(calf => marking.records.get(calf) is some(:earmarked(_)))
+  claim result.let_go == all.count(calf => marking.records.get(calf) is some(:let_go))
+  claim result.numbered == all.count(calf => not marking.records.has(calf))
+
+  var counted = Count { earmarked: 0, let_go: 0, numbered: 0 }
+  for calf in marking.calves() {
+    match marking.records.get(calf) {
+      some(:earmarked(_)) => counted.earmarked += 1
+      some(:let_go) => counted.let_go += 1
+      none => counted.numbered += 1
+    }
+  }
+
+  counted
+}
+
+// A family's calves that are still numbered, in order. With no family, it gives the rest.
+pub fn still_numbered(marking: Marking, family: FamilyId?) -> List<CalfNumber> {
+  claim every calf: CalfNumber {
+    result.has(calf)
+      == (marking.knows_of(calf)
+        and not marking.records.has(calf)
+        and marking.family_of(calf)?.id == family)
+  }
+
+  claim every later in 0..result.size {
+    every earlier in 0..later { result[earlier] < result[later] }
+  }
+
+  marking.calves()
+    .filter(calf => not marking.records.has(calf) and marking.family_of(calf)?.id == family)
 }

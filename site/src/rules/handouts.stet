@@ -1,8 +1,16 @@
 // The lists as text to send, and as a spreadsheet.
 import csv
 import ./doubts { Doubt }
+import ./earmarking { Record }
 import ./lists { FamilyList }
 import ./queue { Case }
+
+pub fn record_text(record: Record) -> Text {
+  match record {
+    :earmarked(family) => "Earmarked for {family.name.text}"
+    :let_go => "Let go unmarked"
+  }
+}
 
 pub fn family_text(title: Str, list: FamilyList) -> Text {
   var text = "{title}\n{list.heading()}: {list.rows.size.with_noun("calf", "calves")}\n"

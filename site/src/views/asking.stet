@@ -12,11 +12,15 @@ pub fn is_agreed(question: Text, detail: Text, accept: Text) -> Bool {
   }
 
   if store.current == asked_about { return true }
+  warn_of_other_tab()
+  false
+}
+
+pub fn warn_of_other_tab() {
   toasts.show(
     "Another tab has changed the marking, so nothing was done. Look again.",
     kind: :warning,
   )
-  false
 }
 
 // For a task that runs while there's typing to lose. It never returns.

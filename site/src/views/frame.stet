@@ -6,10 +6,11 @@ import ./marking_menu { MarkingMenu }
 import ./notices { Notices }
 
 table icon_of(screen: Screen) -> icons.Drawing {
-  :queue => icons.tags
-  :notes => icons.notebook_pen
-  :lists => icons.clipboard_list
-  :herd  => icons.fence
+  :queue      => icons.tags
+  :notes      => icons.notebook_pen
+  :lists      => icons.clipboard_list
+  :herd       => icons.fence
+  :earmarking => icons.scissors
 }
 
 pub view Frame(children: view()) {
