@@ -52,6 +52,7 @@ dialog > h2 { margin-bottom: 0.75rem }
 .group-conflict { --fill: light-dark(#f5b9a5, #e59a82); --ink: #3d1205 }
 .group-too_little { --fill: light-dark(#e6e1d4, #46433c); --ink: light-dark(#3c382e, #eceae4) }
 .group-asked { --fill: light-dark(#bcd8f0, #8fb8dd); --ink: #0d2a44 }
+.group-number_off { --fill: light-dark(#ddd0ea, #b7a5cb); --ink: #2b1b3d }
 .group-settled { --fill: var(--family); --ink: #fff }
 
 /* Each family's color is dark enough to carry white text. */

@@ -20,6 +20,8 @@ pub data OutOfDate {}
 
 pub data FamilyHasMarks {}
 
+pub data NumberIsOff {}
+
 pub type Marking {
   pub title: Text,
   pub is_example: Bool = false,
@@ -367,10 +369,15 @@ pub fn Marking.undo(edit self, calf: CalfNumber, cow: Str) {
 }
 
 pub fn Marking.ask_for_look(edit self, calf: CalfNumber) {
+  claim fails == (old @records).has(calf)
+  claim if fails { identical(self, old self) }
+
   // The sightings that the herders already have are no answer.
-  claim @awaits_look(calf)
-  claim every id: SightingId {
-    @requests[calf].known.has(id) == (id.calf == calf and @logbook.entries.has(id))
+  claim if succeeds { @awaits_look(calf) }
+  claim if succeeds {
+    every id: SightingId {
+      @requests[calf].known.has(id) == (id.calf == calf and @logbook.entries.has(id))
+    }
   }
 
   claim every other: CalfNumber {
@@ -379,6 +386,7 @@ pub fn Marking.ask_for_look(edit self, calf: CalfNumber) {
 
   claim identical(self, Marking { ..old self, requests: @requests })
 
+  if @records.has(calf) { fail NumberIsOff {} }
   @requests[calf] = Request { known: @logbook.of_calf(calf).map(sighting => sighting.id()) }
 }
 

@@ -16,6 +16,7 @@ pub table Group | label: Str           | needs_watching: Bool {
   conflict      | "In conflict"        | true
   too_little    | "Too little seen"    | true
   asked         | "Another look asked" | true
+  number_off    | "Number off"         | false
   settled       | "Settled"            | false
 }
 
@@ -29,6 +30,7 @@ pub table Standing | group: Group | label: Str {
   thin             | :too_little  | "Needs another sighting"
   unseen           | :too_little  | "Not seen yet"
   asked            | :asked       | "Another look asked"
+  number_off       | :number_off  | "Number off"
   settled          | :settled     | "Settled"
 }
 
@@ -37,6 +39,7 @@ pub data Case {
   standing: Standing,
   candidates: List<Candidate>,
   doubt: Doubt?,
+  is_number_off: Bool,
 }
 
 // An unsettled calf that was seen with some cow, and the weight of those sightings.
@@ -108,7 +111,8 @@ pub fn rivals(cases: [Case], calf: CalfNumber, cow: Str) -> List<Follower> {
   found.sorted_by(follower => (-follower.weight, follower.calf))
 }
 
-// What the sightings say of a calf that's neither settled nor waiting for another look.
+// What the sightings say of a calf that's still numbered, and neither settled nor waiting for
+// another look.
 fn judge(case: Case, cases: [Case]) -> Standing {
   proved require every other in cases { other.candidates.all_distinct(it => it.cow) }
   proved require every it in case.candidates { it.weight > 0 }
@@ -119,7 +123,7 @@ fn judge(case: Case, cases: [Case]) -> Standing {
   }
 
   claim is_fair_standing(result, case, cases)
-  claim result != :settled and result != :asked
+  claim result != :settled and result != :number_off and result != :asked
   claim (result == :unseen) == case.candidates.is_empty()
 
   if case.candidates.is_empty() { return :unseen }
@@ -136,8 +140,11 @@ fn judge(case: Case, cases: [Case]) -> Standing {
 
 // A calf's case before its sightings are judged, since that takes the other calves' cases too.
 fn open_case(marking: Marking, calf: CalfNumber) -> Case {
+  is_number_off = marking.records.has(calf)
   standing: Standing = if marking.decisions.is_settled(calf) {
     :settled
+  } else if is_number_off {
+    :number_off
   } else if marking.awaits_look(calf) {
     :asked
   } else {
@@ -149,6 +156,7 @@ fn open_case(marking: Marking, calf: CalfNumber) -> Case {
     standing,
     candidates: candidates.candidates_for(calf, marking.logbook, marking.decisions),
     doubt: doubts.doubt_about(marking, calf),
+    is_number_off,
   }
 }
 
@@ -174,14 +182,22 @@ pub fn cases_of(marking: Marking) -> List<Case> {
     (case.standing == :settled) == marking.decisions.mothers.has(case.calf)
   }
 
-  // However clear its sightings are, a calf waits for the look that the herders asked for.
+  // Only a record takes a calf's number off, and then it has its own group until it's settled.
   claim every case in result {
-    (case.standing == :asked) == (case.standing != :settled and marking.awaits_look(case.calf))
+    case.is_number_off == marking.records.has(case.calf)
+      and (case.standing == :number_off) == (case.is_number_off and case.standing != :settled)
+  }
+
+  // However clear its sightings are, a numbered calf waits for the look that the herders asked for.
+  claim every case in result {
+    (case.standing == :asked)
+      == (case.standing != :settled and not case.is_number_off and marking.awaits_look(case.calf))
   }
 
   // A calf leaves the watch list as ready only if one cow clearly leads, and always does then.
   claim every case in result {
     case.standing == :settled
+      or case.standing == :number_off
       or case.standing == :asked
       or is_fair_standing(case.standing, case, result)
   }
@@ -208,12 +224,14 @@ proof fn judging_keeps_leaders(opened: [Case], judged: [Case]) {
 
   require every i, case in opened {
     judged[i].standing == :settled
+      or judged[i].standing == :number_off
       or judged[i].standing == :asked
       or is_fair_standing(judged[i].standing, case, opened)
   }
 
   claim every case in judged {
     case.standing == :settled
+      or case.standing == :number_off
       or case.standing == :asked
       or is_fair_standing(case.standing, case, judged)
   }
@@ -225,42 +243,54 @@ pub fn still_to_watch(cases: [Case]) -> List<Case> {
   claim is_permutation(
     result,
     cases.filter(
-      case => case.doubt is not none
-        or (case.standing.group != :ready and case.standing != :settled)
+      case => not case.is_number_off
+        and (case.doubt is not none
+          or (case.standing.group != :ready and case.standing is not :settled | :number_off))
     ),
   )
 
   claim if cases.all_distinct(case => case.calf) { result.all_distinct(case => case.calf) }
   claim every case in cases {
-    if case.standing == :asked { result.has(case) }
+    if case.standing == :asked and not case.is_number_off { result.has(case) }
   }
 
-  var wanted = cases.filter(case => case.doubt is not none or case.standing.group.needs_watching)
+  var wanted = cases.filter(
+    case => not case.is_number_off
+      and (case.doubt is not none or case.standing.group.needs_watching)
+  )
   wanted.sort_by(case => (case.doubt is none, case.standing != :asked, case.calf))
   wanted
 }
 
-// The unsettled calves, with the easiest first, since each confirmation narrows the harder ones.
+// The unsettled calves that are still numbered. The easiest come first, since each confirmation
+// narrows the harder ones.
 pub fn waiting(cases: [Case]) -> List<Case> {
-  claim is_permutation(result, cases.filter(case => case.standing != :settled))
+  claim is_permutation(result, cases.filter(case => case.standing is not :settled | :number_off))
 
   cases
-    .filter(case => case.standing != :settled)
+    .filter(case => case.standing is not :settled | :number_off)
     .sorted_by(case => (Int(case.standing.group), case.calf))
 }
 
 // Where the herders go from a calf. Once they've dealt with it, that's the head of the queue.
 pub fn next_after(cases: [Case], calf: CalfNumber) -> CalfNumber? {
+  claim if result is some(next) {
+    any case in cases {
+      case.calf == next and case.standing is not :settled | :number_off
+    }
+  }
+
   line = waiting(cases)
   place = line.find_where(case => case.calf == calf) else return line.first()?.calf
   if line[place].standing == :asked and line[0].standing != :asked { return line[0].calf }
   if line.size == 1 { none } else { line[(place + 1) % line.size].calf }
 }
 
-// Nobody's calf is forgotten. Until a number is settled it waits in the queue, and unless it's
-// ready to decide, it's on the watch list too.
+// Nobody's calf is forgotten. Until a calf is settled or its number is off, it waits in the queue,
+// and unless it's ready to decide, it's on the watch list too.
 pub proof fn no_calf_is_forgotten(marking: Marking, calf: CalfNumber) {
   require marking.knows_of(calf), not marking.decisions.mothers.has(calf)
+  require not marking.records.has(calf)
 
   claim any case in waiting(cases_of(marking)) {
     case.calf == calf
@@ -271,14 +301,21 @@ pub proof fn no_calf_is_forgotten(marking: Marking, calf: CalfNumber) {
   claim still_to_watch(cases_of(marking)).all_distinct(case => case.calf)
 }
 
-// A calf in doubt is on the watch list once, and no other settled calf is there.
+// A numbered calf in doubt is on the watch list once, and no other settled calf is there.
 pub proof fn doubts_are_watched(marking: Marking, calf: CalfNumber) {
   require marking.decisions.mothers.has(calf)
 
   spec watched = still_to_watch(cases_of(marking))
 
-  claim (any case in watched { case.calf == calf }) == doubts.is_in_doubt(marking, calf)
+  claim (any case in watched { case.calf == calf })
+    == (doubts.is_in_doubt(marking, calf) and not marking.records.has(calf))
   claim watched.all_distinct(case => case.calf)
+}
+
+// No watcher is sent to look for a number that's off, and "Next calf" never leads to one.
+pub proof fn numbers_off_are_left_out(marking: Marking, from: CalfNumber) {
+  claim every case in still_to_watch(cases_of(marking)) { not marking.records.has(case.calf) }
+  claim if next_after(cases_of(marking), from) is some(next) { not marking.records.has(next) }
 }
 
 // The herders are never led to give one cow two calves, by taking both of the page's suggestions.

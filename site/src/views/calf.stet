@@ -1,6 +1,8 @@
 // One calf's case: the cows that it was seen with, and the sightings for each.
 import icons { Icon }
+import widgets/toasts
 import ../rules/candidates { Candidate }
+import ../rules/handouts
 import ../rules/names
 import ../rules/queue { Case }
 import ../rules/sightings { Sign }
@@ -39,6 +41,9 @@ pub view CalfCase(case: Case) {
       </div>
       <NextLink case={case}/>
     </header>
+    if store.current.record_of(case.calf) is some(record) {
+      <p id="record" class="alert"><strong>{handouts.record_text(record)}</strong></p>
+    }
     if @mother is some(confirmed) {
       <Verdict key={confirmed.cow} calf={case.calf} cow={confirmed.cow}/>
       if case.doubt is some(doubt) {
@@ -62,7 +67,7 @@ pub view CalfCase(case: Case) {
     }
     if @mother is none {
       <footer class="row">
-        <LookButton case={case}/>
+        if not case.is_number_off { <LookButton case={case}/> }
         <button on.click={@proposed = ""}>"Confirm another cow…"</button>
       </footer>
       if @proposed is some(tag) {
@@ -81,17 +86,29 @@ view NextLink(case: Case) {
       "Next calf" <Icon name={icons.arrow_right}/>
     </a>
   } else if case.standing == :settled {
-    <a id="next" class="button primary" href="?screen=lists">"All settled: see the lists"</a>
+    <a id="next" class="button primary" href="?screen=lists">
+      if store.cases.all(it => it.standing == :settled) {
+        "All settled: see the lists"
+      } else {
+        "See the lists"
+      }
+    </a>
   }
 }
 
 view LookButton(case: Case) {
+  fn ask() {
+    store.ask_for_look(case.calf) catch _ {
+      toasts.show("Calf {case.calf} has just had its number taken off.", kind: :warning)
+    }
+  }
+
   if case.standing == :asked {
     <button on.click={store.withdraw_request(case.calf)}>
       <Icon name={icons.eye_off}/>"Withdraw the request"
     </button>
   } else {
-    <button on.click={store.ask_for_look(case.calf)}>
+    <button on.click={ask()}>
       <Icon name={icons.binoculars}/>"Ask for another look"
     </button>
   }

@@ -40,6 +40,7 @@ pub fn summary(case: Case, cases: [Case]) -> Text {
     :thin => "There’s too little to go on for {leader}."
     :unseen => "No sighting of this calf counts so far."
     :asked => "It stays on the watch list until a new sighting comes in."
+    :number_off => "It can no longer be watched, but its mother can still be confirmed."
     :settled => "The herders have confirmed its mother."
   }
 }
