@@ -53,7 +53,7 @@ test "a row says that it's in doubt beside its exception, in every form of the l
   expect (tab.copied() else "").lines()[2..]
     == ["Calf 2, mother G2", "Calf 15, mother G4", "Calf 16, mother G4 (twins). In doubt"]
   tab.click("Spreadsheet")
-  expect tab.downloads()[0].text().lines()[3..5] == ["Gaup,15,G4,,", "Gaup,16,G4,Twins,In doubt"]
+  expect tab.downloads()[0].text().lines()[3..5] == ["Gaup,15,G4,,,", "Gaup,16,G4,Twins,In doubt,"]
   tab.set_printing(true)
   expect tab.is_visible("In doubt") and not tab.is_visible("Spreadsheet")
 }

@@ -77,3 +77,10 @@ pub fn count(tab: BrowserTab) -> Text {
   tab.click("Earmarking")
   tab.texts(css("#count"))[0]
 }
+
+// Its rows, without the headings.
+pub fn spreadsheet(tab: BrowserTab) -> List<Text> {
+  tab.click("Lists")
+  tab.click("Spreadsheet")
+  (tab.downloads().last()?.text() else "").lines()[1..].map(line => "{line}")
+}

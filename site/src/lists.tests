@@ -1,5 +1,5 @@
 import test_tabs { css, open_tab }
-import ./helpers { open_midway }
+import ./helpers { confirm_typed, open_midway, open_second_catch, paste, record, spreadsheet }
 
 with test_tabs
 
@@ -31,12 +31,12 @@ test "each family's list has its confirmed calves, on the screen, copied and in 
 
   tab.click("Spreadsheet")
   expect tab.downloads()[0].text().split_text("\r\n").list() == [
-    "\u{feff}Family,Calf,Mother,Exception,Remark",
-    "Sara,1,S1,,",
-    "Gaup,2,G2,,",
-    "Gaup,15,G4,,",
-    "Gaup,16,G4,Twins,",
-    "Family not entered,20,R9,,",
+    "\u{feff}Family,Calf,Mother,Exception,Remark,Earmark",
+    "Sara,1,S1,,,",
+    "Gaup,2,G2,,,",
+    "Gaup,15,G4,,,",
+    "Gaup,16,G4,Twins,,",
+    "Family not entered,20,R9,,,",
     "",
   ]
 }
@@ -54,4 +54,23 @@ test "the watch list shrinks with each confirmation, and begins with what was as
   copied = (tab.copied() else "").lines().map(line => "{line}")
   expect copied[1] == "Still to watch: 14, 12, 13, 17, 18, 19, 21, 22"
   expect copied[9] == "Calf 22. Not seen yet"
+}
+
+test "a row shows its calf's record on the screen, in print, copied and in the spreadsheet" {
+  set_time_limit(120s)
+  tab = open_second_catch()
+  record(tab, 1, "Earmarked for Utsi")
+  expect spreadsheet(tab) == ["Sara,2,S2,,,", "Utsi,1,U1,,,Utsi", "Family not entered,3,X9,,,"]
+
+  record(tab, 5, "Let go unmarked")
+  confirm_typed(tab, 5, "L5")
+  paste(tab, "Inga: 23:30 1 L1 suckling")
+  expect spreadsheet(tab)[1..3] == ["Utsi,1,U1,,In doubt,Utsi", "Labba,5,L5,,,Let go unmarked"]
+  expect tab.texts(css(".family .badge")) == ["Earmarked", "In doubt", "Let go unmarked"]
+  tab.click("Copy the list for Utsi")
+  expect (tab.copied() else "").lines()[2] == "Calf 1, mother U1. Earmarked. In doubt"
+  tab.click("Copy the list for Labba")
+  expect (tab.copied() else "").lines()[2] == "Calf 5, mother L5. Let go unmarked"
+  tab.set_printing(true)
+  expect tab.is_visible("Earmarked") and tab.is_visible("Let go unmarked")
 }

@@ -2,6 +2,7 @@
 import json
 import random
 import test_tabs { BrowserTab, css, open_tab }
+import ./helpers { spreadsheet }
 import ./rules/marking { Marking }
 import ./rules/names { Name }
 import ./rules/sightings { Sighting }
@@ -65,7 +66,7 @@ fn Model.spreadsheet(self) -> List<Text> {
     owner = @owners[Int(pair.cow)]
     family = if owner == :nobody { "Family not entered" } else { owner.label }
     is_first = @pairs.first_where(other => other.cow == pair.cow) == pair
-    "{family},{pair.calf},{pair.cow.tag},{if is_first { "" } else { pair.reason?.label else "" }},"
+    "{family},{pair.calf},{pair.cow.tag},{if is_first { "" } else { pair.reason?.label else "" }},,"
   })
 }
 
@@ -80,10 +81,7 @@ fn expect_lists_to_match(steps: [(Bool, Step)]) {
 }
 
 fn expect_lists(tab: BrowserTab, rows: List<Text>) {
-  tab.click("Lists")
-  tab.click("Spreadsheet")
-  sheet = tab.downloads().last()?.text() else ""
-  expect sheet.lines()[1..].map(line => "{line}") == rows
+  expect spreadsheet(tab) == rows
   expect tab.texts(css(".family li a")) == rows.map(row => "{row.split(',').list()[1]}")
 }
 

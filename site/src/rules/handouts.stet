@@ -12,12 +12,19 @@ pub fn record_text(record: Record) -> Text {
   }
 }
 
+// On its own family's list, a mark needs no name.
+pub fn record_on_list(record: Record, list: FamilyList) -> Text {
+  if record is :earmarked(family) and family.id == list.family?.id { return "Earmarked" }
+  record_text(record)
+}
+
 pub fn family_text(title: Str, list: FamilyList) -> Text {
   var text = "{title}\n{list.heading()}: {list.rows.size.with_noun("calf", "calves")}\n"
   for row in list.rows {
     remark = if row.exception is some(exception) { " ({exception.name})" } else { "" }
     warning = if row.is_in_doubt { ". In doubt" } else { "" }
-    text.add("Calf {row.calf}, mother {row.cow}{remark}{warning}\n")
+    done = if row.record is some(record) { ". {record_on_list(record, list)}" } else { "" }
+    text.add("Calf {row.calf}, mother {row.cow}{remark}{done}{warning}\n")
   }
 
   text
@@ -42,12 +49,19 @@ pub fn watch_text(title: Str, watched: [Case]) -> Text {
 
 pub fn spreadsheet(all: [FamilyList]) -> Text {
   // A tag such as 007 or 1E5 would otherwise be turned into a number.
-  var sheet = csv.Writer.for_people(',', [:words, :general, :words, :general, :general])
-  sheet.write_row(["Family", "Calf", "Mother", "Exception", "Remark"])
+  var sheet = csv.Writer.for_people(',', [:words, :general, :words, :general, :general, :words])
+  sheet.write_row(["Family", "Calf", "Mother", "Exception", "Remark", "Earmark"])
   for list in all {
     for row in list.rows {
       remark = if row.is_in_doubt { "In doubt" } else { "" }
-      sheet.write_row([list.heading(), "{row.calf}", row.cow, row.exception?.label else "", remark])
+      earmark = match row.record {
+        some(:earmarked(family)) => family.name.text
+        some(:let_go) => record_text(:let_go)
+        none => ""
+      }
+
+      exception = row.exception?.label else ""
+      sheet.write_row([list.heading(), "{row.calf}", row.cow, exception, remark, earmark])
     }
   }
 

@@ -1,11 +1,18 @@
 // Each family's list of calves. A calf is on one only through its confirmed mother.
 import ./decisions { Exception }
 import ./doubts
+import ./earmarking { Record }
 import ./herd { Family, FamilyId }
 import ./marking { Marking }
 import ./names { CalfNumber, CowTag }
 
-pub data Row { key calf: CalfNumber, cow: CowTag, exception: Exception?, is_in_doubt: Bool }
+pub data Row {
+  key calf: CalfNumber,
+  cow: CowTag,
+  exception: Exception?,
+  is_in_doubt: Bool,
+  record: Record?,
+}
 
 // The list with no family has the calves whose mothers' owners haven't been entered.
 pub data FamilyList { family: Family?, rows: List<Row> }
@@ -42,6 +49,7 @@ pub fn rows_for(marking: Marking, family: FamilyId?) -> List<Row> {
   }
 
   claim every row in result { row.is_in_doubt == doubts.is_in_doubt(marking, row.calf) }
+  claim every row in result { row.record == marking.record_of(row.calf) }
 
   var rows = List<Row>()
   for calf, mother in marking.decisions.mothers {
@@ -62,6 +70,7 @@ pub fn rows_for(marking: Marking, family: FamilyId?) -> List<Row> {
       cow: mother.cow,
       exception: marking.decisions.exception_of(calf),
       is_in_doubt: doubts.doubt_about(marking, calf) is not none,
+      record: marking.record_of(calf),
     })
   }
 

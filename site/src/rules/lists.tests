@@ -1,5 +1,6 @@
 import json
-import ./helpers { marking_with }
+import ./handouts
+import ./helpers { before_second_catch, earmark, marking_with }
 import ./names { Name }
 
 fn summary(marking: Marking) -> List<Text> {
@@ -29,7 +30,8 @@ test "a calf is listed as a twin only while its mother has another" {
   marking.confirm(2, "A", :twins)
   expect rows_for(marking, none).map(row => row.exception) == [none, :twins]
   marking.undo(1, "A")
-  expect rows_for(marking, none) == [Row { calf: 2, cow: "A", exception: none, is_in_doubt: false }]
+  expect rows_for(marking, none)
+    == [Row { calf: 2, cow: "A", exception: none, is_in_doubt: false, record: none }]
 }
 
 test "a calf whose twin was undone isn't called a twin again when its mother fosters another" {
@@ -44,4 +46,14 @@ test "a calf whose twin was undone isn't called a twin again when its mother fos
 test "twins that were saved without turns are still listed as twins" {
   saved = `{"title":"","herd":{},"logbook":{},"decisions":{"mothers":[[2,{"cow":"A","exception":"twins"}],[1,{"cow":"A"}]]}}`
   expect rows_for(json.decode<Marking>(saved), none).map(row => row.exception) == [none, :twins]
+}
+
+test "a mark is named on any list but its own family's" {
+  var marking = before_second_catch()
+  earmark(edit marking, 2)
+  (family, said) =
+    each((some(0), "Earmarked"), (some(2), "Earmarked for Sara"), (none, "Earmarked for Sara"))
+  marking.set_family("S2", family)
+  list = family_lists(marking).first_where(it => it.family?.id == family) else panic("no list")
+  expect handouts.family_text("", list).lines()[2] == "Calf 2, mother S2. {said}"
 }

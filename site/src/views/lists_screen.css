@@ -8,6 +8,7 @@
 ul { display: grid; gap: 0.4rem; margin: 0; padding: 0; list-style: none }
 li { display: flex; align-items: center; gap: 0.7rem; margin: 0; break-inside: avoid }
 li p { display: flex; flex: 1; flex-wrap: wrap; align-items: baseline; column-gap: 0.5rem }
+.record { height: auto; white-space: normal; overflow-wrap: anywhere }
 
 @media (max-width: 50rem), print {
   .lists { grid-template-columns: minmax(0, 1fr) }

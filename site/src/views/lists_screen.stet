@@ -55,6 +55,9 @@ view FamilyCard(list: FamilyList) {
           <p>
             <span>"Mother " <CowTag cow={row.cow}/></span>
             if row.exception is some(exception) { <span class="badge">{exception.label}</span> }
+            if row.record is some(record) {
+              <span class="badge record">{handouts.record_on_list(record, list)}</span>
+            }
             if row.is_in_doubt { <strong class="badge danger">"In doubt"</strong> }
             <small class="muted">{store.current.herd.looks_of(row.cow)}</small>
           </p>
