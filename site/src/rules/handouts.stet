@@ -3,6 +3,7 @@ import csv
 import ./doubts { Doubt }
 import ./earmarking { Record }
 import ./lists { FamilyList }
+import ./marks { ToCheck }
 import ./queue { Case }
 
 pub fn record_text(record: Record) -> Text {
@@ -44,6 +45,21 @@ pub fn watch_reason(case: Case) -> Text {
 pub fn watch_text(title: Str, watched: [Case]) -> Text {
   var text = "{title}\nStill to watch: {watched.map(case => "{case.calf}").join(", ")}\n"
   for case in watched { text.add("Calf {case.calf}. {watch_reason(case)}\n") }
+  text
+}
+
+pub fn check_reason(check: ToCheck) -> Text {
+  earmarked = record_text(:earmarked(check.mark.family))
+  match check.concern {
+    :no_family => "{earmarked}, now has no family"
+    :other_family(family) => "{earmarked}, now belongs to {family.name.text}"
+    :in_doubt(doubt) => doubt_reason(doubt)
+  }
+}
+
+pub fn check_text(title: Str, checks: [ToCheck]) -> Text {
+  var text = "{title}\nMarks to check: {checks.map(it => "{it.mark.calf}").join(", ")}\n"
+  for check in checks { text.add("Calf {check.mark.calf}. {check_reason(check)}\n") }
   text
 }
 

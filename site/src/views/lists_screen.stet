@@ -1,7 +1,9 @@
-// What comes out of the marking: the numbers still to watch, and each family's calves.
+// What comes out of the marking: the numbers still to watch, the marks to check, and each family's
+// calves.
 import icons { Icon }
 import ../rules/handouts
 import ../rules/lists { FamilyList }
+import ../rules/marks
 import ../store
 import ./sharing
 import ./tags { CalfPlate, CowTag }
@@ -19,7 +21,7 @@ pub view ListsScreen() {
       </button>
     </header>
     <div class="lists">
-      <WatchList/>
+      <div class="stack"><WatchList/><MarksToCheck/></div>
       <div class="families">
         for list in @all key list.family?.id { <FamilyCard list={list}/> }
         if @all.is_empty() {
@@ -30,6 +32,31 @@ pub view ListsScreen() {
       </div>
     </div>
   </div>
+}
+
+view MarksToCheck() {
+  live checks = marks.to_check(store.current)
+
+  <section id="marks" class="panel">
+    <header>
+      <h2>"Marks to check"</h2>
+      <button
+        class="ghost icon"
+        aria-label="Copy the marks to check"
+        disabled={@checks.is_empty()}
+        on.click={sharing.copy_text(handouts.check_text(store.current.title, @checks))}
+      >
+        <Icon name={icons.copy_icon}/>
+      </button>
+    </header>
+    if @checks.is_empty() { <p class="muted">"No earmark needs checking."</p> }
+    <ul>
+      for check in @checks key check.mark.calf {
+        case = store.cases.first_where(it => it.calf == check.mark.calf) else continue
+        <li><CalfPlate case={case}/><p>{handouts.check_reason(check)}</p></li>
+      }
+    </ul>
+  </section>
 }
 
 view FamilyCard(list: FamilyList) {

@@ -1,0 +1,76 @@
+// An earmark is for life, so these find the calves that may be parted from their marks' families.
+import ./doubts { Doubt }
+import ./herd { Family }
+import ./marking { Marking, SavedRecord }
+import ./names { CalfNumber }
+
+pub data Mark { key calf: CalfNumber, family: Family }
+
+// Every earmarked calf, by number.
+pub fn marks_of(marking: Marking) -> List<Mark> {
+  claim every mark in result {
+    marking.records.get(mark.calf) == SavedRecord.earmarked(mark.family.id)
+      and marking.herd.families.get(mark.family.id) == mark.family.name
+  }
+
+  claim every calf, record in marking.records {
+    record is :let_go or any mark in result { mark.calf == calf }
+  }
+
+  claim every later in 0..result.size {
+    every earlier in 0..later { result[earlier].calf < result[later].calf }
+  }
+
+  var marks = List<Mark>()
+  for calf, _ in marking.records {
+    if marking.record_of(calf) is some(:earmarked(family)) { marks.push(Mark { calf, family }) }
+  }
+
+  marks.sort_by(mark => mark.calf)
+  marks
+}
+
+pub type Concern = no_family | other_family(Family) | in_doubt(Doubt)
+
+pub data ToCheck { mark: Mark, concern: Concern }
+
+fn concern_about(marking: Marking, mark: Mark) -> Concern? {
+  family = marking.family_of(mark.calf) else return :no_family
+  if family.id != mark.family.id { return :other_family(family) }
+  :in_doubt(try doubts.doubt_about(marking, mark.calf))
+}
+
+pub fn to_check(marking: Marking) -> List<ToCheck> {
+  claim every calf: CalfNumber {
+    (any it in result { it.mark.calf == calf })
+      == (marking.records.get(calf) is some(:earmarked(id))
+        and (marking.family_of(calf)?.id != id or doubts.is_in_doubt(marking, calf)))
+  }
+
+  // They're in order, so no calf is here twice.
+  claim every later in 0..result.size {
+    every earlier in 0..later { result[earlier].mark.calf < result[later].mark.calf }
+  }
+
+  // Each has its own mark, and the first reason that applies.
+  claim every it in result {
+    marking.record_of(it.mark.calf) == some(:earmarked(it.mark.family))
+  }
+
+  claim every it in result {
+    now = marking.family_of(it.mark.calf)
+    match it.concern {
+      :no_family => now is none
+      :other_family(family) => now == family and family.id != it.mark.family.id
+      :in_doubt(doubt) =>
+        now?.id == it.mark.family.id and doubts.doubt_about(marking, it.mark.calf) == doubt
+    }
+  }
+
+  var found = List<ToCheck>()
+  for mark in marks_of(marking) {
+    if concern_about(marking, mark) is some(concern) { found.push(ToCheck { mark, concern }) }
+  }
+
+  found
+}
