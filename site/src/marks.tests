@@ -1,5 +1,7 @@
 import test_tabs { BrowserTab, css }
-import ./helpers { open_second_catch, paste, record }
+import ./helpers {
+  confirm, confirm_typed, look_up, miss, open_second_catch, paste, record, spreadsheet, take_back,
+}
 
 with test_tabs
 
@@ -31,4 +33,119 @@ test "an earmarked calf is to be checked while it's in doubt, on a list to copy 
   expect tab.copied() == "Test\nMarks to check: 1\nCalf 1. {reason}\n"
   tab.set_printing(true)
   expect tab.is_visible("Marks to check") and tab.is_visible(reason)
+}
+
+// Answers the question that's open, which has to name the mark.
+fn answer(tab: BrowserTab, mark: Str, is_yes: Bool) {
+  expect tab.has_text(css("dialog.confirm"), mark)
+  tab.click(
+    css(if is_yes { "dialog.confirm .danger" } else { "dialog.confirm button:not(.danger)" })
+  )
+}
+
+fn undo_calf_1(tab: BrowserTab, is_yes: Bool) {
+  tab.visit("/?calf=1")
+  tab.click("Undo confirmation")
+  answer(tab, "Utsi’s earmark is on calf 1.", is_yes)
+}
+
+test "undoing an earmarked calf asks first, and the mark stays with its family" {
+  set_time_limit(120s)
+  tab = open_with_marked_calf_in_doubt()
+  saved = tab.stored(:unsent, "marking")
+  undo_calf_1(tab, false)
+  expect tab.stored(:unsent, "marking") == saved
+  undo_calf_1(tab, true)
+  expect tab.texts(css("#queue-number_off a")) == ["1"]
+  expect to_check(tab) == ["1", "Earmarked for Utsi, now has no family"]
+  expect tab.texts(css(".family li a")) == ["2", "3"]
+  confirm_typed(tab, 5, "U1")
+  tab.click("Undo confirmation")
+
+  confirm(tab, 1, "L1")
+  expect to_check(tab) == ["1", "Earmarked for Utsi, now belongs to Labba"]
+  expect tab.texts(css(".family:has(.badge) h2, .badge")) == ["Labba", "Earmarked for Utsi"]
+  expect spreadsheet(tab)[1] == "Labba,1,L1,,,Utsi"
+
+  undo_calf_1(tab, true)
+  confirm_typed(tab, 1, "U2")
+  expect to_check(tab) == []
+  expect tab.texts(css(".family:has(.badge) h2, .badge")) == ["Utsi", "Earmarked"]
+}
+
+test "changing the mother's family asks first, and the mark's family can be renamed but not removed" {
+  set_time_limit(120s)
+  tab = open_second_catch()
+  record(tab, 2, "Earmarked for Sara")
+  tab.click("Herd")
+  for (is_yes, shown) in [(false, "0"), (true, "2")] {
+    tab.type("Family of S2", "Labba")
+    answer(tab, "Sara’s earmark is on calf 2.", is_yes)
+    expect tab.value("Family of S2") == shown
+    expect tab.is_visible("S2 takes calf 2 with her.") == is_yes
+  }
+
+  tab.click("Remove Sara")
+  expect tab.is_visible("The Sara family can’t be removed, since a calf has its earmark.")
+  expect tab.count(css("dialog")) == 0
+  tab.click("Edit Sara")
+  tab.type("Family’s name", "Sárá")
+  tab.click("Save family")
+  expect to_check(tab) == ["2", "Earmarked for Sárá, now belongs to Labba"]
+
+  take_back(tab, 2)
+  look_up(tab, 2)
+  expect tab.is_visible("Earmarked for Labba") and to_check(tab) == []
+  tab.click("Herd")
+  tab.click("Remove Sárá")
+  tab.click(css("dialog .danger"))
+  expect tab.texts(css("#families li strong")) == ["Utsi", "Labba"]
+}
+
+test "removing the mother's family, or adding her in a family's dialog, names the mark too" {
+  set_time_limit(120s)
+  tab = open_second_catch()
+  record(tab, 1, "Earmarked for Utsi")
+  undo_calf_1(tab, true)
+  confirm_typed(tab, 1, "L1")
+  tab.click("Herd")
+  tab.click("Remove Labba")
+  answer(tab, "Utsi’s earmark is on calf 1.", true)
+
+  saved = tab.stored(:unsent, "marking")
+  tab.click(each("Edit Sara", "Add a family"))
+  tab.type("Family’s name", "Eira")
+  tab.type("Cows to add", "L01")
+  tab.click("Save family")
+  answer(tab, "Utsi’s earmark is on calf 1.", false)
+  expect tab.stored(:unsent, "marking") == saved and tab.value("Cows to add") == "L01"
+  tab.click("Save family")
+  answer(tab, "Utsi’s earmark is on calf 1.", true)
+  expect to_check(tab) == ["1", "Earmarked for Utsi, now belongs to Eira"]
+}
+
+test "a tab that hasn't heard of a mark still asks, and doesn't remove its family" {
+  set_time_limit(120s)
+  tab = open_second_catch()
+  before = tab.stored(:unsent, "marking")
+  record(tab, 2, "Earmarked for Sara")
+  newer = tab.stored(:unsent, "marking")
+  tab.store(:unsent, "marking", before)
+  step = each("undo", "move", "remove")
+  tab.visit(if step == "undo" { "/?calf=2" } else { "/?screen=herd" })
+  miss(tab, newer)
+  match step {
+    "undo" => tab.click("Undo confirmation")
+    "move" => tab.type("Family of S2", "Labba")
+    else => {
+      tab.click("Remove Sara")
+      tab.click(css("dialog .danger"))
+      expect tab.is_visible("The Sara family can’t be removed, since a calf has its earmark.")
+    }
+  }
+
+  expect tab.stored(:unsent, "marking") == newer
+  if step == "remove" { return }
+  answer(tab, "Sara’s earmark is on calf 2.", true)
+  expect to_check(tab)[0] == "2"
 }

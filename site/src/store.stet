@@ -7,6 +7,7 @@ import ./rules/earmarking { Answer, Record }
 import ./rules/example
 import ./rules/herd { Family, FamilyId }
 import ./rules/marking { Marking }
+import ./rules/marks { Mark, Unasked }
 import ./rules/names { CalfNumber, CowTag, Name }
 import ./rules/queue
 import ./rules/sightings { Sighting, SightingId }
@@ -66,11 +67,25 @@ fn change<R: Owned, E>(make_change: pure fn(edit Marking) -> R fails E) -> R fai
   @saved.change(make_change)
 }
 
+// For a change that may move an earmarked calf. This goes by the newest marking, so it also finds a
+// mark that this tab hasn't heard of.
+fn change_minding_marks<E>(agreed: List<Mark>, make_change: pure fn(edit Marking) fails E)
+    fails E | Unasked {
+  change(it => {
+    var changed = copy it
+    make_change(edit changed)
+    marks.check_moves(it, changed, agreed)
+    it = changed
+  })
+}
+
 pub fn confirm(calf: CalfNumber, cow: CowTag, exception: Exception?) {
   change(it => it.confirm(calf, cow, exception))
 }
 
-pub fn undo(calf: CalfNumber, cow: CowTag) { change(it => it.undo(calf, cow)) }
+pub fn undo(calf: CalfNumber, cow: CowTag, agreed: List<Mark>) {
+  change_minding_marks(agreed, it => it.undo(calf, cow))
+}
 
 pub fn keep_mother(calf: CalfNumber, cow: CowTag) { change(it => it.keep_mother(calf, cow)) }
 
@@ -92,13 +107,17 @@ pub fn set_details(title: Text, handed_out: Set<CalfNumber>) {
 }
 
 // With no id, it adds the family. If any of it is refused, none of it is saved.
-pub fn save_family(id: FamilyId?, name: Name, cows: List<CowTag>) {
-  _ = change(it => it.save_family(id, name, cows))
+pub fn save_family(id: FamilyId?, name: Name, cows: List<CowTag>, agreed: List<Mark>) {
+  change_minding_marks(agreed, it => { _ = it.save_family(id, name, cows) })
 }
 
-pub fn remove_family(id: FamilyId) { change(it => it.remove_family(id)) }
+pub fn remove_family(id: FamilyId, agreed: List<Mark>) {
+  change_minding_marks(agreed, it => it.remove_family(id))
+}
 
-pub fn set_family(cow: CowTag, id: FamilyId?) { change(it => it.set_family(cow, id)) }
+pub fn set_family(cow: CowTag, id: FamilyId?, agreed: List<Mark>) {
+  change_minding_marks(agreed, it => it.set_family(cow, id))
+}
 
 pub fn set_looks(cow: CowTag, looks: Text) { change(it => it.set_looks(cow, looks)) }
 

@@ -30,6 +30,28 @@ pub fn marks_of(marking: Marking) -> List<Mark> {
   marks
 }
 
+// A change would move these earmarked calves, and the herders haven't been told of them all.
+pub data Unasked { marks: List<Mark> }
+
+fn is_moved(before: Marking, after: Marking, calf: CalfNumber) -> Bool {
+  before.decisions.mothers.get(calf)?.cow != after.decisions.mothers.get(calf)?.cow
+    or before.family_of(calf)?.id != after.family_of(calf)?.id
+}
+
+// Passes a change only if every earmarked calf keeps its mother and its family, or is among those
+// that the herders have agreed to.
+pub fn check_moves(before: Marking, after: Marking, agreed: [Mark]) {
+  claim succeeds == every mark in marks_of(before) {
+    agreed.has(mark)
+      or (after.decisions.mothers.get(mark.calf)?.cow
+          == before.decisions.mothers.get(mark.calf)?.cow
+        and after.family_of(mark.calf)?.id == before.family_of(mark.calf)?.id)
+  }
+
+  marks = marks_of(before).filter(mark => is_moved(before, after, mark.calf))
+  if not marks.all(mark => agreed.has(mark)) { fail Unasked { marks } }
+}
+
 pub type Concern = no_family | other_family(Family) | in_doubt(Doubt)
 
 pub data ToCheck { mark: Mark, concern: Concern }

@@ -2,7 +2,9 @@
 import router
 import widgets/dialog
 import widgets/toasts
+import ../rules/marks { Mark, Unasked }
 import ../store
+import ./wording
 
 // A yes is about the marking as it stood, so it doesn't count if another tab has changed that.
 pub fn is_agreed(question: Text, detail: Text, accept: Text) -> Bool {
@@ -21,6 +23,24 @@ pub fn warn_of_other_tab() {
     "Another tab has changed the marking, so nothing was done. Look again.",
     kind: :warning,
   )
+}
+
+// Tries a change, and asks first if it would move an earmarked calf. Returns whether it was made.
+pub fn minding_marks<E>(
+  question: Text,
+  accept: Text,
+  attempt: fn(List<Mark>) fails E | Unasked,
+) -> Bool fails E {
+  var agreed = List<Mark>()
+  loop {
+    attempt(agreed) catch Unasked(unasked) {
+      if not await is_agreed(question, wording.about_marks(unasked.marks), accept) { return false }
+      agreed = unasked.marks
+      continue
+    }
+
+    return true
+  }
 }
 
 // For a task that runs while there's typing to lose. It never returns.

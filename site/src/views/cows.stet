@@ -93,13 +93,19 @@ view LooksField(cow: names.CowTag, looks: Text) {
 }
 
 pub view FamilyChoice(cow: names.CowTag) {
-  fn choose(family: FamilyId?) {
-    store.set_family(cow, family) catch _ {
+  action choose(family: FamilyId?) {
+    skip if running
+
+    is_moved = await asking.minding_marks(
+      "Change the family of {cow}?",
+      "Change",
+      agreed => store.set_family(cow, family, agreed),
+    ) catch _ {
       return toasts.show("That family has been removed in another tab.", kind: :warning)
     }
 
     calves = store.current.decisions.calves_of(cow)
-    if not calves.is_empty() {
+    if is_moved and not calves.is_empty() {
       toasts.show("{cow} takes {wording.calves(calves)} with her.")
     }
   }

@@ -9,6 +9,7 @@ import ../rules/handouts
 import ../rules/names { CalfNumber }
 import ../rules/queue
 import ../store
+import ./asking
 import ./cows { FamilyChoice }
 import ./tags { CalfPlate, CowTag }
 import ./wording
@@ -38,13 +39,20 @@ pub view Verdict(calf: CalfNumber, cow: names.CowTag) {
   live siblings = store.current.decisions.calves_of(cow).filter(other => other != calf)
   live narrowed = queue.rivals(store.cases, calf, cow).map(rival => rival.calf)
 
+  action undo() {
+    skip if running
+
+    question = "Undo the confirmation of calf {calf}?"
+    _ = await asking.minding_marks(question, "Undo", agreed => store.undo(calf, cow, agreed))
+  }
+
   <section id="verdict" class={tags.family_class(@family)} tabindex="-1" aria-label="Decision">
     <header>
       <div>
         <h2>{wording.family_text(@family)}</h2>
         <p>"The mother of calf {calf} is " <CowTag cow={cow}/></p>
       </div>
-      <button on.click={store.undo(calf, cow)}>
+      <button on.click={undo()}>
         <Icon name={icons.undo_2}/>"Undo confirmation"
       </button>
     </header>

@@ -3,11 +3,14 @@ import icons { Icon }
 import widgets/dialog
 import widgets/toasts
 import ../rules/herd { Family }
+import ../rules/marking { FamilyHasMarks }
+import ../rules/marks { Unasked }
 import ../rules/names { Name }
 import ../rules/ranges
 import ../store
 import ./asking
 import ./tags
+import ./wording
 
 type Editing = nobody | new_family | existing(Family)
 
@@ -32,9 +35,16 @@ action ask_to_remove(family: Family) {
   skip if running
 
   if store.current.has_marks_for(family.id) { return refuse_removal(family) }
-  detail = "Its cows and their confirmed calves stay, with no family until you enter one."
+  moved = marks.marks_of(store.current).filter(it => store.current.family_of(it.calf) == family)
+  var detail = "Its cows and their confirmed calves stay, with no family until you enter one."
+  if not moved.is_empty() { detail.add(" {wording.about_marks(moved)}") }
   if await asking.is_agreed("Remove the {family.name.text} family?", detail, "Remove") {
-    store.remove_family(family.id) catch _ { refuse_removal(family) }
+    store.remove_family(family.id, moved) catch refusal {
+      match refusal {
+        FamilyHasMarks(_) => refuse_removal(family)
+        Unasked(_) => asking.warn_of_other_tab()
+      }
+    }
   }
 }
 
@@ -93,7 +103,9 @@ view FamilyDialog(family: Family?, on.close) {
   var cows = ""
   var problem = ""
 
-  fn save() {
+  action save() {
+    skip if running
+
     added = ranges.read_cows(@cows) catch unreadable {
       @problem = "“{unreadable.word}” isn’t a tag such as S4, or a range such as S1-S12."
       return
@@ -105,12 +117,17 @@ view FamilyDialog(family: Family?, on.close) {
       return
     }
 
-    store.save_family(family?.id, Name(@name), added) catch refusal {
+    typed = Name(@name)
+    is_saved = await asking.minding_marks(
+      "Give these cows to {typed.text}?",
+      "Give",
+      agreed => store.save_family(family?.id, typed, added, agreed),
+    ) catch refusal {
       @problem = explain(refusal)
       return
     }
 
-    on.close()
+    if is_saved { await on.close() }
   }
 
   <dialog.Dialog aria-labelledby="family-dialog" on.close={on.close()}>

@@ -1,6 +1,7 @@
 // Calves, cows and cases, put into words.
 import ../rules/herd { Family }
 import ../rules/marking { Marking }
+import ../rules/marks { Mark }
 import ../rules/names { CalfNumber }
 import ../rules/queue { Case }
 
@@ -24,6 +25,16 @@ pub fn family_text(family: Family?) -> Text {
 pub fn about_cow(marking: Marking, cow: Str) -> Text {
   (family, looks) = (family_text(marking.herd.family_of(cow)), marking.herd.looks_of(cow))
   if looks.is_empty() { family } else { "{family}, {looks}" }
+}
+
+pub fn about_marks(marks: [Mark]) -> Text {
+  var by_family = Map<Text, List<CalfNumber>>()
+  for mark in marks {
+    by_family.get_or_insert(mark.family.name.text, []).push(mark.calf)
+  }
+
+  cut = by_family.map((family, numbers) => "{family}’s earmark is on {calves(numbers)}.")
+  "{cut.join(" ")} An earmark is for life, and stays with the family that it was cut for."
 }
 
 pub fn summary(case: Case, cases: [Case]) -> Text {
