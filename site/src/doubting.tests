@@ -116,3 +116,14 @@ test "a Keep button that's out of date doesn't keep another tab's choice of moth
   tab.click("Keep U1 as mother")
   expect tab.texts(css("#doubt p")) == ["In doubt: L1 weighs 4, and its mother U2 weighs 0"]
 }
+
+test "in the queue, a calf's number stands out for as long as it's in doubt" {
+  set_time_limit(120s)
+  tab = open_with_calf_1_in_doubt()
+  confirm_typed(tab, 2, "U2")
+  expect tab.texts(css("#queue-settled a")) == ["1", "2"]
+  expect tab.texts(css(".board .in-doubt")) == ["1"]
+  tab.click(css(".board [aria-label='Calf 1, in doubt']"))
+  tab.click("Keep U1 as mother")
+  expect tab.count(css(".in-doubt")) == 0
+}

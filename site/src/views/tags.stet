@@ -18,8 +18,9 @@ pub fn calf_colors(case: Case) -> HtmlName {
 pub view CalfPlate(case: Case, is_current: Bool = false) {
   <a
     class="plate {calf_colors(case)}"
+    class.in-doubt={case.doubt is not none}
     href="?calf={case.calf}"
-    aria-label="Calf {case.calf}"
+    aria-label="Calf {case.calf}{if case.doubt is none { "" } else { ", in doubt" }}"
     aria-current={if is_current { "true" }}
   >
     "{case.calf}"
