@@ -102,3 +102,16 @@ test "a yes that's out of date doesn't take back another tab's record" {
   expect tab.stored(:unsent, "marking") == newer
   expect tab.is_visible("Another tab has changed the marking, so nothing was done. Look again.")
 }
+
+test "two tabs that hold the same calf record it once, and each keeps the other's records" {
+  (first, second) = (open_second_catch(), open_tab("/"))
+  for tab in [first, second] { look_up(tab, 1) }
+  first.click("Earmarked for Utsi")
+  expect offered(second) == ["Take back"]
+
+  look_up(first, 2)
+  look_up(second, 5)
+  second.click("Let go unmarked")
+  first.click("Earmarked for Sara")
+  expect [first, second].all(tab => count(tab) == "2 earmarked, 1 let go, 5 still numbered")
+}

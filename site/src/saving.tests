@@ -1,6 +1,8 @@
 import json
 import test_tabs { BrowserTab, css, in_row, open_tab, wait }
-import ./helpers { confirm, confirm_typed, open_fresh, open_midway }
+import ./helpers {
+  confirm, confirm_typed, count, open_fresh, open_midway, open_second_catch, record,
+}
 import ./rules/example
 
 with test_tabs
@@ -62,6 +64,52 @@ test "a backup opens on another device, unless it breaks the rules" {
   open_backup(phone, backup)
   phone.click("Open")
   expect phone.texts(css("#queue-settled a")) == ["1", "2", "15", "16", "20"]
+}
+
+fn hand_out(tab: BrowserTab, numbers: Str) {
+  tab.click("Herd")
+  tab.type("Numbers handed out", numbers)
+  tab.click("Save")
+}
+
+test "records go in a backup, and not to a new marking or with the notes" {
+  set_time_limit(120s)
+  tab = open_second_catch()
+  record(tab, 1, "Earmarked for Utsi")
+  record(tab, 8, "Let go unmarked")
+  hand_out(tab, "1-7")
+  expect count(tab) == "1 earmarked, 1 let go, 6 still numbered"
+  tab.click("Notes")
+  tab.click("Copy for another device")
+  expect (tab.copied() else "").trim()
+    == "Máret:\n22:10 1 U1 near\n22:20 4 L4 suckling\n22:30 4 L4 suckling"
+
+  pick(tab, "Download a backup")
+  backup = tab.downloads()[0].text()
+  pick(tab, "Start again with the same herd…")
+  tab.click("Start")
+  hand_out(tab, "1-8")
+  expect count(tab) == "0 earmarked, 0 let go, 8 still numbered"
+
+  open_backup(tab, backup.replace(`"earmarked":1`, `"earmarked":3`))
+  expect tab.is_visible("That file isn’t a backup that this page can read. Nothing was changed.")
+  open_backup(tab, backup)
+  tab.click("Open")
+  expect count(tab) == "1 earmarked, 1 let go, 6 still numbered"
+}
+
+test "a backup from before there were records opens with every calf still numbered" {
+  tab = open_second_catch()
+  record(tab, 1, "Earmarked for Utsi")
+  open_backup(
+    tab,
+    `{"title":"Old","is_example":false,"handed_out":[1,2],"herd":{"families":[[0,"Utsi"]],`
+      + `"cows":{"U1":{"family":0,"looks":""}},"next_id":1},"logbook":{"entries":[]},`
+      + `"decisions":{"mothers":[[1,{"cow":"U1","turn":0,"overruled":[]}]]},"requests":[]}`,
+  )
+  tab.click("Open")
+  expect count(tab) == "0 earmarked, 0 let go, 2 still numbered"
+  expect tab.texts(css("#numbered h3, #numbered a")) == ["Utsi", "1", "No family yet", "2"]
 }
 
 test "a saved marking that can't be read is reported, and can be rescued" {

@@ -14,6 +14,13 @@ test "only a new sighting of the calf answers a request for another look" {
   expect not marking.awaits_look(7)
 }
 
+test "a sighting that the herders had doesn't answer their request by being added again" {
+  var marking = marking_with("1:00 7 A")
+  marking.ask_for_look(7)
+  marking.remove_sightings([marking.logbook.of_calf(7)[0].id()])
+  expect add_notes(edit marking, "1:00 7 A") == 1 and marking.awaits_look(7)
+}
+
 test "a calf or a cow is listed wherever it was first mentioned" {
   var marking = marking_with("1:00 7 A10")
   marking.handed_out = Set.of([9, 7])
