@@ -1,6 +1,7 @@
 // The second catch, where each calf is earmarked or let go, and its number comes off.
 import ./doubts
 import ./herd { Family, FamilyId }
+import ./lists
 import ./marking { Marking }
 import ./names { CalfNumber, CowTag }
 
@@ -45,6 +46,16 @@ pub fn look_up(marking: Marking, calf: CalfNumber) -> Answer {
   if doubts.doubt_about(marking, calf) is not none { return :dont_mark(:in_doubt) }
   family = marking.family_of(calf) else return :dont_mark(:no_family)
   :mark(family, mother.cow)
+}
+
+// A cut can't be undone, so the herders are never told to make one that the lists disagree with, or
+// to make a second.
+pub proof fn no_cut_goes_against_the_lists(marking: Marking, calf: CalfNumber) {
+  claim if look_up(marking, calf) is :mark(family, _) {
+    any row in lists.rows_for(marking, family.id) {
+      row.calf == calf and not row.is_in_doubt and row.record is none
+    }
+  }
 }
 
 pub data Count { earmarked: Int, let_go: Int, numbered: Int }

@@ -1,6 +1,7 @@
 // An earmark is for life, so these find the calves that may be parted from their marks' families.
 import ./doubts { Doubt }
-import ./herd { Family }
+import ./herd { Family, FamilyId }
+import ./lists
 import ./marking { Marking, SavedRecord }
 import ./names { CalfNumber }
 
@@ -23,6 +24,9 @@ pub fn marks_of(marking: Marking) -> List<Mark> {
 
   var marks = List<Mark>()
   for calf, _ in marking.records {
+    invariant marks.all_distinct(mark => mark.calf)
+    invariant every mark in marks { marking.records.has(mark.calf) and not _rest.has(mark.calf) }
+
     if marking.record_of(calf) is some(:earmarked(family)) { marks.push(Mark { calf, family }) }
   }
 
@@ -62,11 +66,15 @@ fn concern_about(marking: Marking, mark: Mark) -> Concern? {
   :in_doubt(try doubts.doubt_about(marking, mark.calf))
 }
 
+// The calf is earmarked, and it's in doubt or no longer belongs to its mark's family.
+spec fn needs_checking(marking: Marking, calf: CalfNumber) -> Bool {
+  marking.records.get(calf) is some(:earmarked(id))
+    and (marking.family_of(calf)?.id != id or doubts.is_in_doubt(marking, calf))
+}
+
 pub fn to_check(marking: Marking) -> List<ToCheck> {
   claim every calf: CalfNumber {
-    (any it in result { it.mark.calf == calf })
-      == (marking.records.get(calf) is some(:earmarked(id))
-        and (marking.family_of(calf)?.id != id or doubts.is_in_doubt(marking, calf)))
+    (any it in result { it.mark.calf == calf }) == needs_checking(marking, calf)
   }
 
   // They're in order, so no calf is here twice.
@@ -89,10 +97,32 @@ pub fn to_check(marking: Marking) -> List<ToCheck> {
     }
   }
 
+  marks = marks_of(marking)
   var found = List<ToCheck>()
-  for mark in marks_of(marking) {
+  for at, mark in marks {
+    invariant every it in found {
+      any i in 0..at { marks[i] == it.mark }
+    }
+
+    invariant every i in 0..at {
+      (any it in found { it.mark.calf == marks[i].calf }) == needs_checking(marking, marks[i].calf)
+    }
+
+    invariant every later in 0..found.size {
+      every earlier in 0..later { found[earlier].mark.calf < found[later].mark.calf }
+    }
+
     if concern_about(marking, mark) is some(concern) { found.push(ToCheck { mark, concern }) }
   }
 
   found
+}
+
+// No family's list has a calf with another family's mark in its ear, unless the herders are told.
+pub proof fn no_stray_mark_goes_unnoticed(marking: Marking, family: FamilyId?) {
+  claim every row in lists.rows_for(marking, family) {
+    if row.record is some(:earmarked(owner)) and owner.id != family {
+      any it in to_check(marking) { it.mark.calf == row.calf }
+    }
+  }
 }
