@@ -25,7 +25,7 @@ The first visit opens a made-up night. Confirm calf 1, and see what that does to
    follow those cows. Confirm a mother, ask for another look, or strike out a doubtful sighting.
 4. **Lists.** Copy, print or download each family's calves, and send out the numbers still to watch.
    A settled calf that later notes contradict is marked **In doubt**, and is watched again.
-   **Marks to check** has the earmarked calves that are in doubt, or are no longer their mark's family's.
+   **Marks to check** has each earmarked calf that's in doubt, or has left its mark's family.
 5. **Earmarking.** At the second catch, type a calf's number to see whose mark to cut, or why not to.
    Then record it as earmarked, or as let go unmarked. The screen lists those still numbered.
 
@@ -71,6 +71,8 @@ records of earmarking. The **Marking** menu keeps a whole marking in a file.
   in from then on count as later.
 - **A calf can be earmarked** only while it's settled, has a family and isn't in doubt. Any known calf
   can be let go unmarked. Only **Take back** changes either record, and it asks first.
+- **Looking a calf up** empties the field, so that the next number isn't typed on to the last. The
+  answer names its calf, and goes when typing begins again.
 - **A press is out of date** if looking the calf up again would give another answer, even just
   another mother or a new name for the family. It records nothing, and the page says so.
 - **A calf with either record has its number off.** It's never watched, and another look can't be
@@ -88,8 +90,7 @@ records of earmarking. The **Marking** menu keeps a whole marking in a file.
   sighting or a confirmation names her.
 - **Notes in the box** are kept until they're added. The Herd screen asks before it's left with
   typing that isn't saved. A half-filled dialog or single sighting isn't kept.
-- **A yes** to removing or replacing something does nothing if another tab has changed the marking
-  since the question was asked.
+- **A yes** to any question does nothing if another tab has changed the marking since it was asked.
 - **Times have no date,** and are ordered from noon to noon. A browser holds one marking.
 
 ## The rules, and how they're checked
@@ -97,9 +98,9 @@ records of earmarking. The **Marking** menu keeps a whole marking in a file.
 ### Proved of a marking
 
 These hold for every call that returns, of the functions in site/src/rules that the page calls.
-Other files can change a `Marking`'s mothers, herd, sightings and requests only through its methods.
-Its claims name the methods that may change each, so one that's added later is covered too. The
-proof about an undo rests on Stet's model of Maps.
+Other files can change a `Marking`'s mothers, herd, sightings, requests and records only through its
+methods. Its claims name the methods that may change each, so one that's added later is covered too.
+The proof about an undo rests on Stet's model of Maps.
 
 | Rule | What's proved | Where |
 |-|-|-|
@@ -110,11 +111,16 @@ proof about an undo rests on Stet's model of Maps.
 | Weights | A calf's candidates are the cows that it was seen with, once each, and each weighs 3, 2 or 1 for each such sighting. Those that are struck out don't count. | candidates.stet |
 | The page never assigns ownership | Only confirming and undoing change a mother. A cow gets a family only when it's chosen for her, or she's listed as that family is saved, which never takes her from another. Removing a family passes its cows to nobody, and removing a cow changes no confirmed calf's family. | marking.stet |
 | An undo restores the candidates | Confirming and then undoing brings back the whole marking, with every calf's candidates. Whatever the order of undos, a cow is ruled out exactly while she's another calf's confirmed mother. | candidates.stet |
-| No calf is forgotten | Every number that was handed out, seen, confirmed or asked about is in the queue once, and no other is. Until it's settled, it's either ready to decide or on the watch list, once. | queue.stet |
-| Ready, and another look | An unsettled calf waits for a look that was asked for until a new sighting of it counts, or the request is withdrawn. Otherwise it's ready exactly when its weights meet the numbers above. No cow leads for two ready calves. | queue.stet, marking.stet |
-| In doubt | A settled calf is on the watch list, once, and its row is marked, exactly while the rule above has it in doubt. The cow that's named is the heaviest that raises the doubt, with her weight and the mother's. Confirming or keeping a mother sets aside just the calf's sightings with other cows that have come in by then. Keeping changes no calf's mother, exception or family. | doubts.stet, marking.stet, queue.stet, lists.stet |
-| Starting again | A new marking has no numbers, sightings, confirmations or requests, even if it keeps the herd. | marking.stet |
-| The family lists | Each family has one list. Every confirmed calf is on just one list, once, which is that of its mother's family or the one for none. Its row has that mother, and the herders' exception for as long as she has an earlier calf. Confirming a calf changes no other's row. | lists.stet |
+| No calf is forgotten | Every number that was handed out, seen, confirmed, asked about or recorded is in the queue once, and no other is. Until it's settled or its number is off, it's either ready to decide or on the watch list, once. | queue.stet |
+| Ready, and another look | An unsettled calf that's still numbered waits for a look that was asked for until a new sighting of it counts, or the request is withdrawn. Otherwise it's ready exactly when its weights meet the numbers above. No cow leads for two ready calves. | queue.stet, marking.stet |
+| In doubt | A settled calf's row is marked exactly while the rule above has it in doubt. Unless its number is off, it's on the watch list, once, for just as long. The cow that's named is the heaviest that raises the doubt, with her weight and the mother's. Confirming or keeping a mother sets aside just the calf's sightings with other cows that have come in by then. Keeping changes no calf's mother, exception or family. | doubts.stet, marking.stet, queue.stet, lists.stet |
+| Starting again | A new marking has no numbers, sightings, confirmations, requests or records, even if it keeps the herd. | marking.stet |
+| The family lists | Each family has one list. Every confirmed calf is on just one list, once, which is that of its mother's family or the one for none. Its row has that mother, and the herders' exception for as long as she has an earlier calf. It has the calf's record too. Confirming a calf changes no other's row. | lists.stet |
+| Earmarking | An earmark is recorded exactly when the calf has no record, is settled with the mother that's given, belongs to the family that's given and isn't in doubt. A look-up names a family on just those terms, and the calf is then on that family's list. Otherwise it gives the record, says that the number is unknown, or gives the first reason that applies. | marking.stet, earmarking.stet |
+| A record lasts | Only taking back changes or removes one. Recording and taking back change nothing else in the marking, so no mother, exception, family or weight. Removing a family is refused exactly while a calf has its mark. | marking.stet |
+| Every calf is counted once | It's earmarked, let go or still numbered. Those still numbered are listed once each, in order, under their family or with the rest. | earmarking.stet |
+| Number off | A calf with a record is never on the watch list or the next calf, and asking for another look is refused. It's under "Number off" exactly while it's unsettled. | queue.stet, marking.stet |
+| Marks to check | It has exactly the earmarked calves that are in doubt or don't belong to their mark's family, once each, by number, with the first reason that applies. Any calf on a list that isn't its mark's family's is there. | marks.stet |
 
 ### Proved of the page
 
@@ -124,8 +130,9 @@ The claims in app.stet cover every handler and task, and rest on Stet's experime
   calf's verdict. She's kept against later sightings only from the notice of a doubt.
 - A cow is given a family only from her family menu or the family's dialog, or in making the
   example. She's removed only from the table of cows.
-- Another marking is opened, and a family or a sighting is removed, only after someone has answered
-  yes to a question. Every question is asked by `is_agreed` in asking.stet.
+- A calf is recorded as earmarked, or as let go, only from the view of that one button.
+- Another marking is opened, a family or a sighting is removed, and a record is taken back, only after
+  someone has answered yes to a question. Every question is asked by `is_agreed` in asking.stet.
 - Nothing is written to the browser except by `change`, `replace_with` and `set_draft` in store.stet.
   `set_draft` writes only to the notes box's own key, so it can't touch the marking.
 
@@ -138,8 +145,12 @@ again.
 
 A backup brings the confirmations and the families that were saved in it. Like the browser's own
 copy, it's refused if it gives a calf two mothers or a cow two calves with no exception, holds a copy
-of a sighting, or gives a cow to a family that isn't listed. If the browser's own copy is refused, it
-can still be downloaded from the **Marking** menu.
+of a sighting, or gives a cow or an earmark to a family that isn't listed. If the browser's own copy is
+refused, it can still be downloaded from the **Marking** menu.
+
+An undo, and each change to the families, is tried on the newest marking first. It isn't saved if it
+would change the mother or the family of an earmarked calf that the herders haven't agreed to. That
+check is proved. Putting each such change through it, and asking the question, are only tested.
 
 ### Only tested
 
@@ -150,6 +161,7 @@ can still be downloaded from the **Marking** menu.
 - Telling that two tags differ only in front zeros, choosing the first of several spellings, and
   finding a cow by another spelling in a preview, a field or a search.
 - Which cow a doubt names in a tie, and the doubts about a confirmation that was saved earlier.
+- That a sighting doesn't answer a request by being removed and added again.
 - The order of the queue and the watch list, and the reason that's given for a case, such as
   "Sightings conflict".
 - All that's drawn, copied or downloaded, including a marking of 600 calves and 2,500 sightings.
@@ -158,7 +170,8 @@ can still be downloaded from the **Marking** menu.
   of the changes.
 
 Opening offline, printing and speed were checked by hand. With 600 calves and 2,500 sightings, a
-confirmation took one or two tenths of a second on the machine that built this.
+confirmation or an earmark took under a tenth of a second on the machine that built this. With all
+9,999 numbers, a confirmation took nearly a second, and an earmark a fifth of one.
 
     stet prove --thorough
     stet test --thorough --scripts    # needs Chromium
@@ -174,4 +187,5 @@ It uses Stet's look, icons, dialogs, toasts, menus, combobox, uploads and data t
 - **Tabs,** since the screens are links with addresses, so that Back works.
 - **MultiSelect** for a family's cows, since they come in ranges such as S1-S200.
 - **Shortcuts,** so that a stray key can't confirm a mother.
-- **Data tables** for the family lists and the watch list, which are plain lists to print whole.
+- **Data tables** for the family lists, the watch list and the marks to check, which are plain lists
+  to print whole.
