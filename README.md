@@ -90,7 +90,8 @@ records of earmarking. The **Marking** menu keeps a whole marking in a file.
   sighting or a confirmation names her.
 - **Notes in the box** are kept until they're added. The Herd screen asks before it's left with
   typing that isn't saved. A half-filled dialog or single sighting isn't kept.
-- **A yes** to any question does nothing if another tab has changed the marking since it was asked.
+- **A yes** to changing, removing or replacing something does nothing if another tab has changed the
+  marking since the question was asked.
 - **Times have no date,** and are ordered from noon to noon. A browser holds one marking.
 
 ## The rules, and how they're checked
