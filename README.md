@@ -22,10 +22,12 @@ The first visit opens a made-up night. Confirm calf 1, and see what that does to
        22:20 8 G2
 
 3. **Queue.** Each calf is shown with its cows, the sightings for each, and the other calves that
-   follow those cows. Confirm a mother, ask for another look, or strike out a doubtful sighting.
+   follow those cows. Confirm a mother, ask for another look, strike out a doubtful sighting, or
+   **Correct** one that was misread.
 4. **Lists.** Copy, print or download each family's calves, and send out the numbers still to watch.
    A settled calf that later notes contradict is marked **In doubt**, and is watched again.
-   **Marks to check** has each earmarked calf that's in doubt, or has left its mark's family.
+   **Marks to check** has each earmarked calf that's in doubt, or has left its mark's family. It
+   comes before the watch list while it has a calf.
 5. **Earmarking.** At the second catch, type a calf's number to see whose mark to cut, or why not to.
    Then record it as earmarked, or as let go unmarked. The screen lists those still numbered.
 
@@ -40,6 +42,17 @@ records of earmarking. The **Marking** menu keeps a whole marking in a file.
   note the same minute count twice, as do two spellings of a name, and the preview warns of that.
   Names that were saved with invisible marks aren't merged on loading, so a fresh copy of their notes
   counts again, after that warning.
+- **A correction** changes a sighting's calf, cow or sign, and never its watcher or time. It changes no
+  mother, exception, family or record. Only a press of **Save correction** makes one, and Enter in a
+  field doesn't. For doubts and requests for another look, it's as if the sighting had been removed
+  and added again. The row says "Corrected" from then on, even if it's corrected back. Nothing is
+  saved if another tab has corrected, struck out or removed that sighting since the dialog opened.
+- **A corrected sighting still counts once.** A note of it as it was before any correction is a copy,
+  until the sighting is removed, so a watcher can send the same notes again. A correction that would
+  make it a copy of another sighting, even a struck-out one, is refused, and the page says why.
+- **Copy for another device** sends a sighting as corrected, and not what it was before. A device that
+  already has the misread note takes the corrected one for another sighting, so correct it there
+  first. A made-up sighting stays behind even once it's corrected.
 - **Notes under an unclear heading,** such as `2. Máret` or a name with no colon, wait until it's
   mended. They aren't given to the watcher above.
 - **A cow's tag** has up to 16 letters and digits, and can't be a word that notes use, such as *near*.
