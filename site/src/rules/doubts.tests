@@ -38,11 +38,12 @@ type Few = Int where 1 <= it <= 3
 
 data Seen { minute: Pair, calf: Pair, cow: Few }
 
-// A note is struck out or removed by its place among those that have come in.
+// A note is struck out, removed or corrected by its place among those that have come in.
 type Step =
   | see(Seen, Sign)
   | strike(u8, Bool)
   | remove(u8)
+  | correct(u8, Pair, Few, Sign)
   | confirm(Pair, Few)
   | keep(Pair, Few)
   | undo(Pair, Few)
@@ -86,7 +87,7 @@ test "the doubts match a plain model after any steps" (steps: List<Step>) {
         _ = marking.add_sightings([note.sighting()])
         if notes.all(it => it.seen != seen) { notes.push(note) }
       }
-      :strike(_, _) | :remove(_) if notes.is_empty() => {}
+      :strike(_, _) | :remove(_) | :correct(_, _, _, _) if notes.is_empty() => {}
       :strike(place, is_struck_out) => {
         edit note = notes[Int(place) % notes.size]
         note.is_struck_out = is_struck_out
@@ -94,6 +95,18 @@ test "the doubts match a plain model after any steps" (steps: List<Step>) {
       }
       :remove(place) =>
         marking.remove_sightings([notes.remove(Int(place) % notes.size).sighting().id()])
+      :correct(place, calf, cow, sign) => {
+        at = Int(place) % notes.size
+        (was, seen) = (copy notes[at], Seen { ..notes[at].seen, calf, cow })
+        marking.correct_sighting(was.sighting(), calf, "C{cow}", sign) catch _ {}
+        is_change = if seen == was.seen {
+          sign != was.sign
+        } else {
+          notes.all(it => it.seen != seen)
+        }
+
+        if is_change and not was.is_struck_out { notes[at] = Note { seen, sign, came_in: now } }
+      }
       :confirm(calf, cow) => if not mothers.has(calf) {
         marking.confirm(calf, "C{cow}", :twins)
         mothers[calf] = (cow, now)

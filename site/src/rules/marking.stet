@@ -6,7 +6,7 @@ import ./earmarking { Answer, Record }
 import ./herd { Family, FamilyId, Herd }
 import ./names { CalfNumber, CowTag, Name }
 import ./ranges
-import ./sightings { Logbook, Sighting, SightingId }
+import ./sightings { Logbook, Sighting, SightingId, Sign }
 import ./spelling
 
 // The herders' request for another look at a calf, and the sightings that they had when they asked.
@@ -46,11 +46,11 @@ pub type Marking {
   // No other method makes or unmakes a decision, including any that's added later.
   claim every method except [confirm, undo] { @decisions.settles_like(old @decisions) }
   // Only these change which sightings count as later than a decision.
-  claim every method except [confirm, undo, keep_mother, remove_sightings] {
+  claim every method except [confirm, undo, keep_mother, remove_sightings, correct_sighting] {
     identical(@decisions, old @decisions)
   }
   // Nor does any other method touch what the watchers saw.
-  claim every method except [add_sightings, set_struck_out, remove_sightings] {
+  claim every method except [add_sightings, set_struck_out, remove_sightings, correct_sighting] {
     identical(@logbook, old @logbook)
   }
   // A request for another look stands until the herders withdraw it.
@@ -285,6 +285,65 @@ pub fn Marking.remove_sightings(edit self, ids: [SightingId]) {
 
   for id in ids { @logbook.remove(id) }
   @decisions.forget_sightings(ids)
+}
+
+// For doubts and requests, this is like removing the sighting and adding it again.
+pub fn Marking.correct_sighting(
+  edit self,
+  shown: Sighting,
+  calf: CalfNumber,
+  tag: CowTag,
+  sign: Sign,
+) {
+  spec before = old @logbook.entries
+  spec corrected = Sighting { ..shown, calf, cow: (old self).spell(tag), sign }
+  spec from = shown.id()
+  spec to = corrected.id()
+  spec is_made = succeeds and corrected != shown
+
+  claim succeeds
+    == (before.get(from) == shown
+      and not shown.is_struck_out
+      and (to == from or not before.has(to)))
+  claim if not is_made { identical(self, old self) }
+
+  // It takes the place of the sighting that was shown, and no other changes.
+  claim if is_made {
+    every id: SightingId {
+      @logbook.entries.get(id)
+        == if id == to { corrected } else if id == from { none } else { before.get(id) }
+    }
+  }
+
+  claim if is_made {
+    every id: SightingId {
+      @logbook.is_corrected(id) == (id == to or (id != from and (old @logbook).is_corrected(id)))
+    }
+  }
+
+  // It has come in anew.
+  claim if is_made {
+    every settled, mother in @decisions.mothers {
+      every id: SightingId {
+        mother.overruled.has(id)
+          == ((old @decisions.mothers)[settled].overruled.has(id) and id != from)
+      }
+    }
+  }
+
+  // No watcher gains or loses a sighting, and none moves to another time.
+  claim @logbook.entries.size == before.size
+  claim every _, now in @logbook.entries {
+    any _, then in before { then.watcher == now.watcher and then.minute == now.minute }
+  }
+
+  claim identical(self, Marking { ..old self, logbook: @logbook, decisions: @decisions })
+
+  cow = @spell(tag)
+  @logbook.correct(shown, calf, cow, sign)
+  if (calf, cow, sign) != (shown.calf, shown.cow, shown.sign) {
+    @decisions.forget_sightings([shown.id()])
+  }
 }
 
 // No sighting that has come in counts as later than the calf's confirmation, and any other will.

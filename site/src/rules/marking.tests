@@ -21,6 +21,26 @@ test "a sighting that the herders had doesn't answer their request by being adde
   expect add_notes(edit marking, "1:00 7 A") == 1 and marking.awaits_look(7)
 }
 
+test "a correction answers a request only if it makes a sighting that the herders didn't have" {
+  var marking = marking_with("1:00 7 A")
+  marking.ask_for_look(7)
+  marking.correct_sighting(marking.logbook.of_calf(7)[0], 7, "A", :near)
+  expect marking.awaits_look(7)
+  marking.correct_sighting(marking.logbook.of_calf(7)[0], 7, "B", :near)
+  expect not marking.awaits_look(7)
+  marking.correct_sighting(marking.logbook.of_calf(7)[0], 8, "B", :near)
+  expect marking.awaits_look(7) and marking.calves() == [7, 8]
+}
+
+test "a cow's zeros are no correction, even if nothing else names her" {
+  var marking = marking_with("1:00 7 A04")
+  before = copy marking
+  marking.correct_sighting(marking.logbook.of_calf(7)[0], 7, "A4", :following)
+  expect marking == before
+  marking.correct_sighting(marking.logbook.of_calf(7)[0], 8, "A4", :following)
+  expect marking.cows() == ["A04"] and marking.calves() == [8]
+}
+
 test "a calf or a cow is listed wherever it was first mentioned" {
   var marking = marking_with("1:00 7 A10")
   marking.handed_out = Set.of([9, 7])
@@ -36,6 +56,7 @@ test "a marking reads back from its file" {
   marking.confirm(7, "A", none)
   marking.confirm(8, "A", :twins)
   marking.ask_for_look(9)
+  marking.correct_sighting(marking.logbook.of_calf(8)[0], 8, "B", :near)
   expect json.try_decode<Marking>(json.encode(marking)) == marking
   expect json.try_decode<Marking>(`{"title":"Some other file"}`) is none
 }

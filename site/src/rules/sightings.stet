@@ -50,10 +50,19 @@ pub fn Sighting.id(self) -> SightingId {
   SightingId { watcher_key: @watcher.key, minute: @minute, calf: @calf, cow: @cow }
 }
 
+// Why a correction isn't made.
+pub type Uncorrected = out_of_date | would_be_copy
+
 // A sighting that's struck out stays in the logbook, so that a copy of it can't count again.
-pub type Logbook { pub readonly entries: Map<SightingId, Sighting> = Map() }
+pub type Logbook {
+  pub readonly entries: Map<SightingId, Sighting> = Map(),
+  // For each sighting that has been corrected, the id that it had before each correction.
+  pub readonly corrections: Map<SightingId, List<SightingId>> = Map(),
+}
   // A sighting can only be filed under its own id, so there's no room for a copy beside it.
   claim every id, sighting in @entries { sighting.id() == id }
+  // Its corrections go when it does.
+  claim every id, _ in @corrections { @entries.has(id) }
 
 pub Logbook is Json
 
@@ -104,6 +113,24 @@ pub fn Logbook.remove(edit self, id: SightingId) {
   }
 
   _ = @entries.swap_remove(id)
+  _ = @corrections.swap_remove(id)
+}
+
+pub fn Logbook.is_corrected(self, id: SightingId) -> Bool { @corrections.has(id) }
+
+// `shown` is the sighting as the herders saw it, which another tab may have changed since.
+pub fn Logbook.correct(edit self, shown: Sighting, calf: CalfNumber, cow: CowTag, sign: Sign) {
+  (from, corrected) = (shown.id(), Sighting { ..shown, calf, cow, sign })
+  if shown.is_struck_out or @entries.get(from) != shown { fail Uncorrected.out_of_date }
+  if corrected == shown { return }
+  to = corrected.id()
+  if to != from and @entries.has(to) { fail Uncorrected.would_be_copy }
+
+  var earlier: List<SightingId> = @corrections.get(from) else []
+  earlier.push(from)
+  @remove(from)
+  @entries[to] = corrected
+  @corrections[to] = earlier
 }
 
 // Every sighting of a calf, the earliest first, including those that are struck out.

@@ -33,6 +33,36 @@ test "a copy doesn't bring back a sighting that's struck out, unless that was re
   expect logbook.add(first)
 }
 
+test "a corrected sighting is marked as that until it's removed" {
+  var logbook = Logbook()
+  _ = logbook.add(first)
+  logbook.correct(first, 8, "S5", :suckling)
+  second = Sighting { ..first, calf: 8, cow: "S5", sign: :suckling }
+  expect logbook.entries.values() == [second] and logbook.is_corrected(second.id())
+  logbook.correct(second, 7, "S4", :near)
+  expect logbook.entries.values() == [first] and logbook.is_corrected(first.id())
+  logbook.remove(first.id())
+  expect logbook == Logbook()
+}
+
+test "a correction is refused if it's out of date, or would make a copy" {
+  var logbook = Logbook()
+  struck_out = Sighting { ..first, calf: 8, is_struck_out: true }
+  expect logbook.add(first) and logbook.add(struck_out)
+  before = copy logbook
+  expect logbook.correct(first, 8, "S4", :suckling) fails :would_be_copy
+  for shown in [
+    struck_out,
+    Sighting { ..struck_out, is_struck_out: false },
+    Sighting { ..first, sign: :following },
+    Sighting { ..first, calf: 9 },
+  ] {
+    expect logbook.correct(shown, 1, "S4", :near) fails :out_of_date
+  }
+
+  expect logbook == before
+}
+
 test "a sighting after midnight comes after one before it" {
   var logbook = Logbook()
   _ = logbook.add(Sighting { ..first, minute: 5 })
