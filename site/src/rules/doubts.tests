@@ -48,7 +48,13 @@ type Step =
   | keep(Pair, Few)
   | undo(Pair, Few)
 
-data Note { seen: Seen, sign: Sign, came_in: Int, is_struck_out: Bool = false }
+data Note {
+  seen: Seen,
+  sign: Sign,
+  came_in: Int,
+  is_struck_out: Bool = false,
+  earlier: List<Seen> = [],
+}
 
 fn Note.sighting(self) -> Sighting {
   Sighting {
@@ -85,7 +91,7 @@ test "the doubts match a plain model after any steps" (steps: List<Step>) {
       :see(seen, sign) => {
         note = Note { seen, sign, came_in: now }
         _ = marking.add_sightings([note.sighting()])
-        if notes.all(it => it.seen != seen) { notes.push(note) }
+        if notes.all(it => it.seen != seen and not it.earlier.has(seen)) { notes.push(note) }
       }
       :strike(_, _) | :remove(_) | :correct(_, _, _, _) if notes.is_empty() => {}
       :strike(place, is_struck_out) => {
@@ -105,7 +111,9 @@ test "the doubts match a plain model after any steps" (steps: List<Step>) {
           notes.all(it => it.seen != seen)
         }
 
-        if is_change and not was.is_struck_out { notes[at] = Note { seen, sign, came_in: now } }
+        if is_change and not was.is_struck_out {
+          notes[at] = Note { seen, sign, came_in: now, earlier: was.earlier + [was.seen] }
+        }
       }
       :confirm(calf, cow) => if not mothers.has(calf) {
         marking.confirm(calf, "C{cow}", :twins)
@@ -121,6 +129,7 @@ test "the doubts match a plain model after any steps" (steps: List<Step>) {
       }
     }
 
+    expect marking.logbook.entries.size == notes.size
     for calf in 1..=2 {
       expect doubt_about(marking, calf)
         == if mothers.get(calf) is some((mother, since)) {

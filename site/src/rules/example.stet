@@ -109,18 +109,31 @@ pub fn new() -> Marking {
   marking
 }
 
-// The logbook without the made-up sightings, which mustn't reach a real marking.
+// The logbook without the made-up sightings, which mustn't reach a real marking even as corrected.
 pub fn real_sightings(marking: Marking) -> Logbook {
   var logbook = copy marking.logbook
   if marking.is_example {
     made_up = notes.sightings_in(notes.read("{nights_notes}\n{later_notes}"))
-    for sighting in marking.respelled(made_up) { logbook.remove(sighting.id()) }
+    for sighting in marking.respelled(made_up) {
+      while logbook.original_of(sighting.id()) is some(original) { logbook.remove(original) }
+    }
   }
 
   logbook
 }
 
 expect new().logbook.entries.size == 45 and new().decisions.mothers.is_empty()
+
+test "a made-up sighting is left out even if it's corrected, and another is put in its place" {
+  var marking = new()
+  made_up = copy marking.logbook.of_calf(19)[0]
+  marking.correct_sighting(made_up, 21, "X1", :near)
+  expect real_sightings(marking).entries.is_empty()
+  expect marking.add_sightings(notes.sightings_in(notes.read("Niillas: 01:03 22 X2"))) == 1
+  expect real_sightings(marking).entries.size == 1
+  marking.correct_sighting(copy marking.logbook.of_calf(22)[0], 19, "S7", :near)
+  expect real_sightings(marking).entries.is_empty()
+}
 
 test "a made-up sighting is left out even if its cow has another spelling" {
   var marking = new()

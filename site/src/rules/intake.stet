@@ -6,7 +6,7 @@ import ./sightings { Logbook, Sighting }
 // A copy comes with the sighting that it repeats. Cautions don't stop a sighting from being added.
 pub type Outcome =
   | fresh(Sighting, cautions: List<Text>)
-  | repeat(first: Sighting)
+  | repeat(first: Sighting, is_corrected: Bool)
   | unreadable(notes.Problem)
 
 pub data Entry { line: Line, outcome: Outcome }
@@ -47,10 +47,11 @@ pub fn preview(marking: Marking, lines: [Line]) -> List<Entry> {
       :sighting(_) => {
         seen = respelled[next]
         next += 1
-        if trial.add(seen) {
-          :fresh(seen, cautions(marking, trial, seen))
+        if trial.original_of(seen.id()) is some(original) {
+          :repeat(trial.entries[original], trial.is_corrected(original))
         } else {
-          :repeat(trial.entries[seen.id()])
+          _ = trial.add(seen)
+          :fresh(seen, cautions(marking, trial, seen))
         }
       }
     }

@@ -228,7 +228,10 @@ pub fn Marking.add_sightings(edit self, noted: [Sighting]) -> Int {
 
   // However well the sightings agree, they settle nothing.
   claim identical(self, Marking { ..old self, logbook: @logbook })
-  claim every sighting in seen { @logbook.entries.has(sighting.id()) }
+  claim every sighting in seen {
+    @logbook.entries.has(sighting.id()) or @logbook.was_corrected_from(sighting.id())
+  }
+
   claim @logbook.entries.size == old @logbook.entries.size + result
 
   // A copy never rewords a sighting or lifts its strike, and nothing is added that wasn't seen.
@@ -237,8 +240,16 @@ pub fn Marking.add_sightings(edit self, noted: [Sighting]) -> Int {
     (old @logbook.entries).has(id) or seen.has(sighting)
   }
 
+  // Nor does a misread note come back once it has been corrected.
+  claim identical(@logbook.corrections, old @logbook.corrections)
+  claim every id, _ in @logbook.entries {
+    (old @logbook.entries).has(id) or not (old @logbook).was_corrected_from(id)
+  }
+
   // Notes that are sent again change nothing.
-  claim if every sighting in seen { (old @logbook.entries).has(sighting.id()) } {
+  claim if every sighting in seen {
+    (old @logbook.entries).has(sighting.id()) or (old @logbook).was_corrected_from(sighting.id())
+  } {
     identical(self, old self)
   }
 
@@ -328,6 +339,13 @@ pub fn Marking.correct_sighting(
         mother.overruled.has(id)
           == ((old @decisions.mothers)[settled].overruled.has(id) and id != from)
       }
+    }
+  }
+
+  // A note that was a copy still is, so sending the same notes again can't undo a correction.
+  claim every id: SightingId {
+    if before.has(id) or (old @logbook).was_corrected_from(id) {
+      @logbook.entries.has(id) or @logbook.was_corrected_from(id)
     }
   }
 

@@ -41,6 +41,25 @@ test "a cow's zeros are no correction, even if nothing else names her" {
   expect marking.cows() == ["A04"] and marking.calves() == [8]
 }
 
+test "a note of a sighting as it was before any correction is a copy, until that's removed" {
+  var marking = marking_with("1:00 44 A04")
+  marking.correct_sighting(marking.logbook.of_calf(44)[0], 14, "B", :near)
+  marking.correct_sighting(marking.logbook.of_calf(14)[0], 4, "B", :near)
+  expect add_notes(edit marking, "2:00 9 A4") == 1 and marking.cows() == ["A4", "B"]
+  again = "1:00 44 A04\n1:00 14 B\n1:00 4 B"
+  expect add_notes(edit marking, again) == 0
+  expect add_notes(edit marking, "1:01 44 A4\n1:00 44 B\n1:00 14 A4\nInga: 1:00 44 A4") == 4
+  marking.remove_sightings([marking.logbook.of_calf(4)[0].id()])
+  expect add_notes(edit marking, again) == 3
+}
+
+test "two numbers that a watcher mixed up can each be corrected" {
+  var marking = marking_with("1:00 4 A\n1:00 44 A")
+  marking.correct_sighting(marking.logbook.of_calf(4)[0], 5, "A", :following)
+  marking.correct_sighting(marking.logbook.of_calf(44)[0], 4, "A", :following)
+  expect add_notes(edit marking, "1:00 4 A\n1:00 44 A") == 0 and marking.calves() == [4, 5]
+}
+
 test "a calf or a cow is listed wherever it was first mentioned" {
   var marking = marking_with("1:00 7 A10")
   marking.handed_out = Set.of([9, 7])

@@ -68,6 +68,39 @@ pub Logbook is Json
 
 pub fn Logbook.new() -> Logbook { Logbook {} }
 
+// Whether some sighting here was noted that way before a correction.
+pub spec fn Logbook.was_corrected_from(self, id: SightingId) -> Bool {
+  any _, earlier in @corrections {
+    any it in earlier {
+      it.watcher_key == id.watcher_key
+        and it.minute == id.minute
+        and it.calf == id.calf
+        and names.cow_key(it.cow) == names.cow_key(id.cow)
+    }
+  }
+}
+
+// A misread cow may be named nowhere else, so her spelling in the marking can change.
+fn is_same_note(one: SightingId, other: SightingId) -> Bool {
+  one.minute == other.minute
+    and one.calf == other.calf
+    and one.watcher_key == other.watcher_key
+    and names.cow_key(one.cow) == names.cow_key(other.cow)
+}
+
+// The sighting that a note with this id is a copy of, as it stands or before it was corrected.
+pub fn Logbook.original_of(self, id: SightingId) -> SightingId? {
+  claim (result is not none) == (@entries.has(id) or @was_corrected_from(id))
+  claim if result is some(original) { @entries.has(original) }
+
+  if @entries.has(id) { return id }
+  for corrected, earlier in @corrections {
+    if earlier.any(it => is_same_note(it, id)) { return corrected }
+  }
+
+  none
+}
+
 // Returns false for a copy of a sighting that's already here.
 pub fn Logbook.add(edit self, sighting: Sighting) -> Bool {
   spec is_copy = any _, other in old @entries {
@@ -77,16 +110,17 @@ pub fn Logbook.add(edit self, sighting: Sighting) -> Bool {
       and other.cow == sighting.cow
   }
 
-  claim result == not is_copy
-  claim if is_copy { identical(self, old self) }
+  claim result == not (is_copy or (old self).was_corrected_from(sighting.id()))
+  claim if not result { identical(self, old self) }
   claim if result {
     @entries.get(sighting.id()) == sighting and @entries.size == old @entries.size + 1
   }
 
   claim every id, other in old @entries { @entries.get(id) == other }
+  claim identical(@corrections, old @corrections)
 
   id = sighting.id()
-  if @entries.has(id) { return false }
+  if @original_of(id) is not none { return false }
   @entries[id] = sighting
   true
 }
@@ -103,6 +137,8 @@ pub fn Logbook.set_struck_out(edit self, id: SightingId, is_struck_out: Bool) {
     other == id or @entries.get(other) == (old @entries).get(other)
   }
 
+  claim identical(@corrections, old @corrections)
+
   if edit @entries.get(id) is some(sighting) { sighting.is_struck_out = is_struck_out }
 }
 
@@ -110,6 +146,10 @@ pub fn Logbook.remove(edit self, id: SightingId) {
   claim not @entries.has(id)
   claim every other: SightingId {
     other == id or @entries.get(other) == (old @entries).get(other)
+  }
+
+  claim every other: SightingId {
+    @corrections.get(other) == if other == id { none } else { (old @corrections).get(other) }
   }
 
   _ = @entries.swap_remove(id)

@@ -52,6 +52,8 @@ pub view OneSighting() {
 
     @report = if store.add_sightings([seen]) == 1 {
       "Added {seen.calf} {seen.sign.name} {seen.cow} at {sightings.clock_text(seen.minute)}."
+    } else if not store.current.logbook.entries.has(seen.id()) {
+      "That’s a copy of a sighting that has since been corrected, so nothing was added."
     } else {
       "That’s a copy of a sighting that’s already here, so nothing was added."
     }

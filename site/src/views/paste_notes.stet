@@ -70,13 +70,15 @@ view PreviewRow(entry: Entry) {
           for i, caution in cautions key i { <small class="warning">{caution}</small> }
         </p>
       }
-      :repeat(first) => {
+      :repeat(first, is_corrected) => {
         <span class="badge">"Copy"</span>
         <p>
           {entry.line.text}
           <small class="muted">
             if first.is_struck_out {
               "It was struck out, and stays so."
+            } else if is_corrected {
+              "It counts once, as corrected to {first.calf} {first.sign.name} {first.cow}."
             } else {
               "It counts once, as {first.watcher.text}’s “{first.sign.name}”."
             }
