@@ -6,9 +6,11 @@ import ./rules/decisions
 import ./rules/example
 import ./rules/herd
 import ./rules/marking
+import ./rules/sightings
 import ./store
 import ./views/asking
 import ./views/calf
+import ./views/correcting
 import ./views/cows
 import ./views/deciding
 import ./views/earmarking_screen { EarmarkingScreen }
@@ -40,6 +42,9 @@ claim never uses marking.Marking.remove_cow except [cows.CowTable]
 // A record is made only from the view that has its button.
 claim never uses marking.Marking.earmark except [earmarking_screen.EarmarkButton]
 claim never uses marking.Marking.let_go except [earmarking_screen.LetGoButton]
+
+// A sighting is corrected only from the dialog that has the Save correction button.
+claim never uses sightings.Logbook.correct except [correcting.CorrectionDialog]
 
 // A marking is never replaced without asking, and nor is a family, a sighting or a record removed.
 claim before store.replace_with(_) { dialog.confirm returned true }

@@ -1,6 +1,6 @@
 import json
 import test_tabs { BrowserTab, css, open_tab }
-import ./rules/helpers { before_second_catch }
+import ./rules/helpers { before_second_catch, with_misread_number }
 import ./rules/marking { Marking }
 import ./rules/names { Name }
 import ./rules/ranges
@@ -56,6 +56,21 @@ pub fn miss(tab: BrowserTab, saved: Text?) { tab.store(:unsent, "marking", saved
 
 // Calf 1 is Utsi's, 2 is Sara's, 3 has no family, 4 is ready to decide, and 5 to 8 are unseen.
 pub fn open_second_catch() -> BrowserTab { open_saved(json.encode(before_second_catch())) }
+
+// Calf 1 is Utsi's, 2 was seen with two cows, and the 44 that was seen with L4 was really 4.
+pub fn open_misread() -> BrowserTab { open_saved(json.encode(with_misread_number())) }
+
+// Opens the dialog for the calf's sighting at that time.
+pub fn begin_correction(tab: BrowserTab, calf: Int, time: Str) {
+  tab.visit("/?calf={calf}")
+  tab.click(css("[aria-label^='Correct'][aria-label$='{time}']"))
+}
+
+pub fn correct(tab: BrowserTab, calf: Int, time: Str, field: Str, text: Str) {
+  begin_correction(tab, calf, time)
+  tab.type(field, text)
+  tab.click("Save correction")
+}
 
 pub fn look_up(tab: BrowserTab, calf: Int) {
   tab.click("Earmarking")

@@ -10,7 +10,7 @@ import ./rules/marking { Marking }
 import ./rules/marks { Mark, Unasked }
 import ./rules/names { CalfNumber, CowTag, Name }
 import ./rules/queue
-import ./rules/sightings { Sighting, SightingId }
+import ./rules/sightings { Sighting, SightingId, Sign }
 
 const storage_key = "marking"
 const draft_key = "draft"
@@ -100,6 +100,10 @@ pub fn remove_sightings(ids: List<SightingId>) { change(it => it.remove_sighting
 
 pub fn set_struck_out(id: SightingId, is_struck_out: Bool) {
   change(it => it.set_struck_out(id, is_struck_out))
+}
+
+pub fn correct_sighting(shown: Sighting, calf: CalfNumber, cow: CowTag, sign: Sign) {
+  change(it => it.correct_sighting(shown, calf, cow, sign))
 }
 
 pub fn set_details(title: Text, handed_out: Set<CalfNumber>) {

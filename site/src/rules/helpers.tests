@@ -15,17 +15,38 @@ pub fn marking_with(text: Str) -> Marking {
   marking
 }
 
-// Calf 1 is Utsi's, 2 is Sara's, 3 has no family, 4 is ready to decide, and 5 to 8 are unseen.
-pub fn before_second_catch() -> Marking {
+fn three_families(numbers: Str) -> Marking {
   var marking = Marking("Test")
-  marking.handed_out = ranges.read_calves("1-8")
+  marking.handed_out = ranges.read_calves(numbers)
   for (name, cows) in [("Sara", "S1-S9"), ("Utsi", "U1-U9"), ("Labba", "L1-L9")] {
     _ = marking.save_family(none, Name(name), ranges.read_cows(cows))
   }
 
+  marking
+}
+
+// Calf 1 is Utsi's, 2 is Sara's, 3 has no family, 4 is ready to decide, and 5 to 8 are unseen.
+pub fn before_second_catch() -> Marking {
+  var marking = three_families("1-8")
   seen = notes.read("Máret:\n22:10 1 U1 near\n22:20 4 L4 suckling\n22:30 4 L4 suckling")
   expect marking.add_sightings(notes.sightings_in(seen)) == 3
   for (calf, cow) in [(1, "U1"), (2, "S2"), (3, "X9")] { marking.confirm(calf, cow, none) }
+  marking
+}
+
+pub const misread_notes = """
+  Máret:
+  22:10 1 U1 following
+  22:20 4 L4 suckling
+  22:30 44 L4 suckling
+  22:40 2 S3 near
+  22:50 2 S2 following
+  """
+
+pub fn with_misread_number() -> Marking {
+  var marking = three_families("1-6")
+  expect marking.add_sightings(notes.sightings_in(notes.read(misread_notes))) == 5
+  marking.confirm(1, "U1", none)
   marking
 }
 

@@ -1,4 +1,4 @@
-article { display: grid; grid-template-columns: minmax(0, 1fr); gap: 0.9rem }
+article { display: grid; grid-template-columns: minmax(0, 1fr); gap: 0.9rem; outline: none }
 article > header { display: flex; align-items: center; gap: 1rem }
 article > header > div { flex: 1 }
 h1 .plate { min-width: 4.6rem; height: 4.2rem; border-radius: 10px 10px 22px 22px; font-size: 2.3rem }

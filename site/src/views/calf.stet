@@ -5,7 +5,7 @@ import ../rules/candidates { Candidate }
 import ../rules/handouts
 import ../rules/names
 import ../rules/queue { Case }
-import ../rules/sightings { Sign }
+import ../rules/sightings { Sighting, Sign }
 import ../store
 import ./deciding { CowDialog, DoubtNotice, Verdict }
 import ./diagram { ThreadDiagram }
@@ -13,7 +13,7 @@ import ./sighting_list { SightingList }
 import ./tags { CowTag }
 import ./wording
 
-pub view CalfCase(case: Case) {
+pub view CalfCase(case: Case, on.correct: Sighting) {
   // The tag that the dialog opens with, while it's open.
   var proposed: Text? = none
 
@@ -29,7 +29,7 @@ pub view CalfCase(case: Case) {
     @proposed = none
   }
 
-  <article class="panel">
+  <article id="case" class="panel" tabindex="-1">
     <header>
       <h1>
         <span class="sr-only">"Calf "</span>
@@ -57,7 +57,12 @@ pub view CalfCase(case: Case) {
     }
     <ThreadDiagram case={case}/>
     for candidate in case.candidates {
-      <CandidateCard case={case} candidate={candidate} on.exception={@proposed = candidate.cow}/>
+      <CandidateCard
+        case={case}
+        candidate={candidate}
+        on.exception={@proposed = candidate.cow}
+        on.correct={on.correct(value)}
+      />
     }
     if not @struck_out.is_empty() {
       <section id="struck-out" class="family-none">
@@ -114,7 +119,7 @@ view LookButton(case: Case) {
   }
 }
 
-view CandidateCard(case: Case, candidate: Candidate, on.exception) {
+view CandidateCard(case: Case, candidate: Candidate, on.exception, on.correct: Sighting) {
   live cow = candidate.cow
   live family = store.current.herd.family_of(@cow)
   live is_mother = store.current.decisions.mothers.get(case.calf)?.cow == @cow
@@ -131,7 +136,7 @@ view CandidateCard(case: Case, candidate: Candidate, on.exception) {
       </p>
       <p class="weight">"Weight " <strong>"{candidate.weight}"</strong></p>
     </header>
-    <SightingList seen={@seen}/>
+    <SightingList seen={@seen} on.correct={on.correct(value)}/>
     if @is_ruled_out {
       <footer>
         <p>

@@ -9,9 +9,9 @@ import ./deciding { CowField }
 // The same person usually adds many, so the name outlasts a look at another screen.
 var watcher = ""
 
-type Mistake = no_watcher | no_calf | no_cow | bad_time
+pub type Mistake = no_watcher | no_calf | no_cow | bad_time
 
-table advice(mistake: Mistake) -> Str {
+pub table advice(mistake: Mistake) -> Str {
   :no_watcher => "Enter the watcher’s name, beginning with a letter and with no colon."
   :no_calf    => "Enter the calf’s number, from 1 to 9999."
   :no_cow     => "Enter the cow’s tag, in letters and digits."
@@ -74,15 +74,7 @@ pub view OneSighting() {
       </label>
       <CowField label="Cow’s tag" text={@cow} on.change={@cow = value}/>
     </div>
-    <fieldset>
-      <legend>"What was the calf doing?"</legend>
-      for choice in Sign.all {
-        <label>
-          <input type="radio" name="sign" checked={@sign == choice} on.change={@sign = choice}/>
-          "{choice.label} (weight {choice.weight})"
-        </label>
-      }
-    </fieldset>
+    <SignChoice sign={edit @sign}/>
     <div class="row">
       // The second half of a double click would find the form cleared, and complain of that.
       <button on.click={if event.click_count > 1 { event.prevent_default() }}>
@@ -94,4 +86,16 @@ pub view OneSighting() {
       for i, warning in @warnings key i { <p class="warning">{warning}</p> }
     </div>
   </form>
+}
+
+pub view SignChoice(edit sign: Sign) {
+  <fieldset>
+    <legend>"What was the calf doing?"</legend>
+    for choice in Sign.all {
+      <label>
+        <input type="radio" name="sign" checked={@sign == choice} on.change={@sign = choice}/>
+        "{choice.label} (weight {choice.weight})"
+      </label>
+    }
+  </fieldset>
 }

@@ -3,13 +3,18 @@ import router
 import ../address
 import ../rules/names { CalfNumber }
 import ../rules/queue { Group }
+import ../rules/sightings { Sighting }
 import ../store
 import ./calf { CalfCase }
 import ./corral_map { CorralMap }
+import ./correcting { CorrectionDialog }
 import ./tags { CalfPlate }
 import ./watch_list { WatchList }
 
 pub view QueueScreen() {
+  // It's kept here, since another tab may take away the sighting's row, or its calf.
+  var being_corrected: Sighting? = none
+
   live head = queue.waiting(store.cases).first()?.calf else store.cases.first()?.calf
   live shown = address.calf else @head
 
@@ -22,7 +27,7 @@ pub view QueueScreen() {
 
   <div class="screen queue">
     if store.cases.first_where(case => case.calf == @shown) is some(case) {
-      <CalfCase key={case.calf} case={case}/>
+      <CalfCase key={case.calf} case={case} on.correct={@being_corrected = value}/>
     } else {
       <NoCalf calf={@shown}/>
     }
@@ -31,6 +36,9 @@ pub view QueueScreen() {
       <CorralMap shown={@shown}/>
       <WatchList is_brief={true}/>
     </aside>
+    if @being_corrected is some(sighting) {
+      <CorrectionDialog shown={sighting} on.close={@being_corrected = none}/>
+    }
   </div>
 }
 
