@@ -1,5 +1,7 @@
-import test_tabs { BrowserTab, css, wait }
-import ./helpers { begin_correction, confirm, correct, open_misread }
+import test_tabs { BrowserTab, css, in_row, open_tab, wait }
+import ./helpers {
+  begin_correction, confirm, correct, miss, open_backup, open_misread, paste, pick,
+}
 
 with test_tabs
 
@@ -130,4 +132,138 @@ test "a bad number or tag gets advice, and only a press of Save correction saves
 
   tab.click("Correct Máret’s sighting with L4 at 22:30")
   expect tab.value("Calf’s number") == "44" and tab.stored(:unsent, "marking") == saved
+}
+
+test "a correction goes in a backup, and the notes for another device are as corrected" {
+  set_time_limit(120s)
+  tab = open_misread()
+  correct(tab, 44, "22:30", "Calf’s number", "4")
+  pick(tab, "Download a backup")
+  phone = open_tab("/", browser: "phone")
+  open_backup(phone, tab.downloads()[0].text())
+  phone.click("Open")
+  phone.visit("/?calf=4")
+  expect_44_to_be_4(phone)
+  paste(phone, "Máret: 22:30 44 L4 suckling")
+  expect phone.is_visible("5 sightings so far")
+
+  tab.click("Notes")
+  tab.click("Copy for another device")
+  sent = tab.copied() else ""
+  pick(phone, "Start an empty marking…")
+  phone.click("Start")
+  paste(phone, sent)
+  expect phone.is_visible("5 sightings so far")
+  phone.visit("/?calf=4")
+  expect weights(phone) == "L4 6" and phone.texts(css(".board a")).sorted() == ["1", "2", "4"]
+}
+
+test "a backup from before there were corrections opens, and can be corrected" {
+  tab = open_misread()
+  open_backup(
+    tab,
+    `{"title":"Old","herd":{},"decisions":{},"logbook":{"entries":`
+      + `[[{"watcher_key":"nils","minute":60,"calf":44,"cow":"B"},`
+      + `{"watcher":"Nils","minute":60,"calf":44,"cow":"B","sign":"near","is_struck_out":false}]]}}`,
+  )
+  tab.click("Open")
+  expect weights(tab) == "B 1" and corrected_times(tab) == []
+  correct(tab, 44, "01:00", "Calf’s number", "4")
+  expect tab.texts(css(".board a")) == ["4"] and corrected_times(tab) == ["01:00"]
+}
+
+test "a misread note that's sent again is a copy, and the page says that it was corrected" {
+  set_time_limit(120s)
+  tab = open_misread()
+  correct(tab, 44, "22:30", "Calf’s number", "4")
+  tab.click("Notes")
+  tab.type("Notes to add", "Máret:\n22:20 4 L4 suckling\n22:30 44 L4 suckling")
+  expect tab.texts(css("form li .badge, form li small")) == [
+    "Copy",
+    "It counts once, as Máret’s “suckling”.",
+    "Copy",
+    "It counts once, as corrected to 4 suckling L4.",
+  ]
+  tab.click("Add these notes")
+  expect tab.texts(css("#report")) == ["Added 0 sightings. Left out 2 copies."]
+
+  for (field, text) in [
+    ("Watcher’s name", "máret"),
+    ("Time seen", "22:30"),
+    ("Calf’s number", "44"),
+    ("Cow’s tag", "L4"),
+  ] {
+    tab.type(field, text)
+  }
+
+  tab.click("Add sighting")
+  expect tab.has_text(css("#sighting-report"), "a sighting that has since been corrected")
+  tab.visit("/?calf=4")
+  expect_44_to_be_4(tab)
+}
+
+test "a correction that would make a copy of another sighting is refused" {
+  set_time_limit(120s)
+  tab = open_misread()
+  paste(tab, "Máret: 22:30 4 L4 near")
+  saved = tab.stored(:unsent, "marking")
+  correct(tab, 44, "22:30", "Calf’s number", "4")
+  expect tab.has_text(css("dialog [role=alert]"), "already noted that calf and cow at this minute")
+  expect tab.stored(:unsent, "marking") == saved
+}
+
+fn remove_sighting(tab: BrowserTab, time: Str) {
+  tab.click("Notes")
+  tab.click(in_row(time, css("input")))
+  tab.click("Remove selected")
+  tab.click(css("dialog .danger"))
+}
+
+const out_of_date = "Another tab has changed or removed this sighting, so nothing was saved."
+
+test "nothing is saved if another tab has removed the sighting, and its calf with it" {
+  set_time_limit(120s)
+  (first, second) = (open_misread(), open_tab("/"))
+  begin_correction(first, 44, "22:30")
+  first.type("Calf’s number", "4")
+  remove_sighting(second, "22:30")
+  first.click("Save correction")
+  expect first.has_text(css("dialog [role=alert]"), out_of_date)
+  first.click("Cancel")
+  first.visit("/?calf=4")
+  expect weights(first) == "L4 3" and second.is_visible("4 sightings so far")
+}
+
+test "nothing is saved if another tab has changed the sighting, whether or not this one has heard" {
+  set_time_limit(120s)
+  tab = open_misread()
+  before = tab.stored(:unsent, "marking")
+  tab.visit("/?calf=44")
+  match each("strike", "sign", "number") {
+    "strike" => tab.click("Strike out Máret’s sighting with L4 at 22:30")
+    "sign" => correct_sign(tab, 44, "22:30", "Near")
+    else => correct(tab, 44, "22:30", "Calf’s number", "5")
+  }
+
+  newer = tab.stored(:unsent, "marking")
+  tab.store(:unsent, "marking", before)
+  begin_correction(tab, 44, "22:30")
+  tab.type("Calf’s number", "4")
+  if each(false, true) { miss(tab, newer) } else { tab.store(:unsent, "marking", newer) }
+  tab.click("Save correction")
+  expect tab.has_text(css("dialog [role=alert]"), out_of_date)
+  expect tab.stored(:unsent, "marking") == newer
+}
+
+test "two tabs can correct two sightings at once, and a corrected one can be removed" {
+  set_time_limit(120s)
+  (first, second) = (open_misread(), open_tab("/"))
+  begin_correction(first, 44, "22:30")
+  first.type("Calf’s number", "4")
+  correct(second, 2, "22:40", "Cow’s tag", "S2")
+  first.click("Save correction")
+  expect_44_to_be_4(first)
+  expect weights(second) == "S2 3"
+  remove_sighting(second, "22:30")
+  expect weights(first) == "L4 3" and corrected_times(first) == []
 }

@@ -51,6 +51,17 @@ pub fn open_midway() -> BrowserTab {
   tab
 }
 
+pub fn pick(tab: BrowserTab, item: Str) {
+  tab.click("Marking")
+  tab.click(item)
+}
+
+pub fn open_backup(tab: BrowserTab, contents: Str) {
+  pick(tab, "Open a backup…")
+  tab.add_file("backup.json", "application/json", contents.bytes)
+  tab.drop_files(css(".drop-zone"), ["backup.json"])
+}
+
 // Has a tab miss what another has saved, so that its buttons are out of date.
 pub fn miss(tab: BrowserTab, saved: Text?) { tab.store(:unsent, "marking", saved, is_heard: false) }
 

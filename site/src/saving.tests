@@ -1,22 +1,12 @@
 import json
 import test_tabs { BrowserTab, css, in_row, open_tab, wait }
 import ./helpers {
-  confirm, confirm_typed, count, open_fresh, open_midway, open_second_catch, record,
+  confirm, confirm_typed, count, open_backup, open_fresh, open_midway, open_second_catch, pick,
+  record,
 }
 import ./rules/example
 
 with test_tabs
-
-fn pick(tab: BrowserTab, item: Str) {
-  tab.click("Marking")
-  tab.click(item)
-}
-
-fn open_backup(tab: BrowserTab, contents: Str) {
-  pick(tab, "Open a backup…")
-  tab.add_file("backup.json", "application/json", contents.bytes)
-  tab.drop_files(css(".drop-zone"), ["backup.json"])
-}
 
 test "a marking of one's own goes from nothing to a family's list" {
   tab = open_tab("/")
