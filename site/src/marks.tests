@@ -1,6 +1,7 @@
 import test_tabs { BrowserTab, css }
 import ./helpers {
-  confirm, confirm_typed, look_up, miss, open_second_catch, paste, record, spreadsheet, take_back,
+  confirm, confirm_typed, correct, look_up, miss, open_misread, open_second_catch, paste, record,
+  spreadsheet, take_back,
 }
 
 with test_tabs
@@ -33,6 +34,20 @@ test "an earmarked calf is to be checked while it's in doubt, on a list to copy 
   expect tab.copied() == "Test\nMarks to check: 1\nCalf 1. {reason}\n"
   tab.set_printing(true)
   expect tab.is_visible("Marks to check") and tab.is_visible(reason)
+}
+
+test "a correction leaves an earmark alone, and the marks to check come first once they have a calf" {
+  set_time_limit(120s)
+  tab = open_misread()
+  record(tab, 1, "Earmarked for Utsi")
+  expect to_check(tab) == []
+  expect tab.texts(css("#marks h2, #watch h2")) == ["Still to watch", "Marks to check"]
+
+  correct(tab, 1, "22:10", "Cow’s tag", "L1")
+  expect tab.texts(css("#record, #verdict h2, #verdict .cow"))
+    == ["Earmarked for Utsi", "Utsi family", "U1"]
+  expect to_check(tab) == ["1", "In doubt: L1 weighs 2, and its mother U1 weighs 0"]
+  expect tab.texts(css("#marks h2, #watch h2")) == ["Marks to check", "Still to watch"]
 }
 
 // Answers the question that's open, which has to name the mark.

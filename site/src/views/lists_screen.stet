@@ -3,7 +3,7 @@
 import icons { Icon }
 import ../rules/handouts
 import ../rules/lists { FamilyList }
-import ../rules/marks
+import ../rules/marks { ToCheck }
 import ../store
 import ./sharing
 import ./tags { CalfPlate, CowTag }
@@ -11,6 +11,7 @@ import ./watch_list { WatchList }
 
 pub view ListsScreen() {
   live all = lists.family_lists(store.current)
+  live checks = marks.to_check(store.current)
 
   <div class="screen stack">
     <header class="row">
@@ -21,7 +22,11 @@ pub view ListsScreen() {
       </button>
     </header>
     <div class="lists">
-      <div class="stack"><WatchList/><MarksToCheck/></div>
+      <div class="stack">
+        if not @checks.is_empty() { <MarksToCheck checks={@checks}/> }
+        <WatchList/>
+        if @checks.is_empty() { <MarksToCheck checks={@checks}/> }
+      </div>
       <div class="families">
         for list in @all key list.family?.id { <FamilyCard list={list}/> }
         if @all.is_empty() {
@@ -34,24 +39,22 @@ pub view ListsScreen() {
   </div>
 }
 
-view MarksToCheck() {
-  live checks = marks.to_check(store.current)
-
+view MarksToCheck(checks: [ToCheck]) {
   <section id="marks" class="panel">
     <header>
       <h2>"Marks to check"</h2>
       <button
         class="ghost icon"
         aria-label="Copy the marks to check"
-        disabled={@checks.is_empty()}
-        on.click={sharing.copy_text(handouts.check_text(store.current.title, @checks))}
+        disabled={checks.is_empty()}
+        on.click={sharing.copy_text(handouts.check_text(store.current.title, checks))}
       >
         <Icon name={icons.copy_icon}/>
       </button>
     </header>
-    if @checks.is_empty() { <p class="muted">"No earmark needs checking."</p> }
+    if checks.is_empty() { <p class="muted">"No earmark needs checking."</p> }
     <ul>
-      for check in @checks key check.mark.calf {
+      for check in checks key check.mark.calf {
         case = store.cases.first_where(it => it.calf == check.mark.calf) else continue
         <li><CalfPlate case={case}/><p>{handouts.check_reason(check)}</p></li>
       }
