@@ -1,8 +1,8 @@
 import json
 import test_tabs { BrowserTab, css, in_row, open_tab, wait }
 import ./helpers {
-  confirm, confirm_typed, count, open_backup, open_fresh, open_midway, open_second_catch, pick,
-  record,
+  confirm, confirm_typed, count, open_backup, open_fresh, open_midway, open_misread,
+  open_second_catch, pick, record,
 }
 import ./rules/example
 
@@ -41,6 +41,17 @@ test "starting again asks first, and can keep the herd" {
   pick(tab, "Start again with the same herd…")
   tab.click("Start")
   expect tab.texts(css("#progress")) == ["0 of 0 calves settled"] and tab.is_visible("24 cows")
+}
+
+test "the question before replacing a marking counts its records too" {
+  tab = open_misread()
+  record(tab, 1, "Earmarked for Utsi")
+  pick(tab, "Start an empty marking…")
+  expect tab.has_text(css("dialog"), "its 5 sightings, 1 confirmation and 1 record of earmarking.")
+  tab.click("Cancel")
+  record(tab, 2, "Let go unmarked")
+  pick(tab, "Open the example…")
+  expect tab.has_text(css("dialog"), "its 5 sightings, 1 confirmation and 2 records of earmarking.")
 }
 
 test "a backup opens on another device, unless it breaks the rules" {

@@ -11,14 +11,19 @@ import ../rules/marking { Marking }
 import ../store
 import ./asking
 import ./sharing
+import ./wording
 
 // A browser holds one marking, so this asks before it puts another in its place.
 action ask_to_replace(next: Marking, question: Text, accept: Text, then_show: Screen) {
   skip if running
 
-  (seen, settled) = (store.current.logbook.entries.size, store.current.decisions.mothers.size)
-  lost = "{seen.with_noun("sighting", "sightings")} and {settled.with_noun("confirmation", "confirmations")}"
-  detail = "This replaces “{store.current.title}”, with its {lost}. To keep those, download a backup first."
+  var lost: List<Text> = [
+    store.current.logbook.entries.size.with_noun("sighting", "sightings"),
+    store.current.decisions.mothers.size.with_noun("confirmation", "confirmations"),
+  ]
+  records = store.current.records.size
+  if records > 0 { lost.push("{records.with_noun("record", "records")} of earmarking") }
+  detail = "This replaces “{store.current.title}”, with its {wording.listed(lost)}. To keep those, download a backup first."
   if await asking.is_agreed(question, detail, accept) {
     store.replace_with(next)
     address.go_to(then_show)
