@@ -21,8 +21,19 @@ button { height: auto; min-height: 3.5rem; font-size: 1.15rem; white-space: norm
 }
 
 #answer h2 { font-size: 2.8rem; font-weight: 700; line-height: 1.1 }
-#answer.stop { border-style: dashed; --family: light-dark(#b3261e, #f2a59f) }
-#answer.stop h2 { color: var(--family) }
+
+/* Any color may be a family's, so this has none. It's solid where theirs are tinted, and striped. */
+#answer.stop {
+  padding-block: 1.9rem;
+  background: var(--stripes) top, var(--stripes) bottom, var(--foreground);
+  background-size: 100% 1rem;
+  background-repeat: no-repeat;
+  color: var(--sheet);
+  --family: var(--foreground);
+  --stripes: repeating-linear-gradient(-45deg, var(--sheet) 0 0.7rem, var(--foreground) 0.7rem 1.4rem);
+}
+
+#answer.stop a { color: inherit; outline-color: currentColor }
 
 #count { font-size: 1.1rem }
 h3 { margin: 0 0 0.5rem; font: 600 0.9rem var(--font-sans); overflow-wrap: anywhere }
