@@ -127,3 +127,13 @@ test "in the queue, a calf's number stands out for as long as it's in doubt" {
   tab.click("Keep U1 as mother")
   expect tab.count(css(".in-doubt")) == 0
 }
+
+test "the queue's watch list has room for a question mark on its top row" {
+  set_time_limit(120s)
+  tab = open_with_calf_1_in_doubt()
+  tab.click("Queue")
+  (list, plate) = (tab.bounding_box(css("#watch ul")), tab.bounding_box(css("#watch .in-doubt")))
+
+  // The mark sticks out of its plate by 4 pixels.
+  expect plate.y - list.y >= 4.0
+}
