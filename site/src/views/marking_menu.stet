@@ -22,7 +22,10 @@ action ask_to_replace(next: Marking, question: Text, accept: Text, then_show: Sc
     store.current.decisions.mothers.size.with_noun("confirmation", "confirmations"),
   ]
   records = store.current.records.size
-  if records > 0 { lost.push("{records.with_noun("record", "records")} of earmarking") }
+  if records > 0 {
+    lost.push("{records.with_noun("record", "records")} of earmarking")
+  }
+
   detail = "This replaces “{store.current.title}”, with its {wording.listed(lost)}. To keep those, download a backup first."
   if await asking.is_agreed(question, detail, accept) {
     store.replace_with(next)
