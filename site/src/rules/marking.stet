@@ -349,6 +349,14 @@ pub fn Marking.correct_sighting(
     }
   }
 
+  // No other note becomes one.
+  claim every id: SightingId {
+    if @logbook.was_corrected_from(id) and not (old @logbook).was_corrected_from(id) {
+      (id.watcher_key, id.minute, id.calf) == (shown.watcher.key, shown.minute, shown.calf)
+        and names.cow_key(id.cow) == names.cow_key(shown.cow)
+    }
+  }
+
   // No watcher gains or loses a sighting, and none moves to another time.
   claim @logbook.entries.size == before.size
   claim every _, now in @logbook.entries {
