@@ -84,6 +84,7 @@ records of earmarking. The **Marking** menu keeps a whole marking in a file.
   in from then on count as later.
 - **A calf can be earmarked** only while it's settled, has a family and isn't in doubt. Any known calf
   can be let go unmarked. Only **Take back** changes either record, and it asks first.
+- **"Don't mark"** is a solid card with stripes, in black and white, since any color may be a family's.
 - **Looking a calf up** empties the field, so that the next number isn't typed on to the last. The
   answer names its calf, and goes when typing begins again.
 - **A press is out of date** if looking the calf up again would give another answer, even just
@@ -121,7 +122,8 @@ The proof about an undo rests on Stet's model of Maps.
 | A calf has at most one confirmed mother | A second is always refused, and a confirmation or an undo changes no other calf's mother. | marking.stet |
 | A cow gets a second calf only by an exception | It's refused without one, and nothing else is refused for an unsettled calf. The only exception that's recorded is the one that was given. No two calves ever share a cow unless one has an exception. | marking.stet, decisions.stet |
 | One cow whatever her zeros | No change gives a cow a second spelling, or alters the one that she has. A typed tag can change only in its zeros, and not at all if the marking has it. No way of writing them gets a cow a second calf without an exception, unless the marking already had two spellings. Which zeros are at the front of a number is only tested. | marking.stet, spelling.stet |
-| Copies count once | The logbook can't hold two copies of a sighting, adding a copy changes nothing, and any other sighting is kept. Striking out or removing one changes no other. | marking.stet, sightings.stet |
+| Copies count once | The logbook can't hold two copies of a sighting, adding a copy changes nothing, and any other sighting is kept. A note of a sighting as it was before a correction is a copy too. Striking out or removing one changes no other. | marking.stet, sightings.stet |
+| A correction | It's refused exactly when the sighting isn't as it was shown, is struck out, or would have another's watcher, minute, calf and cow. If it's refused or alters nothing, the marking stays as it was. Otherwise the corrected sighting takes its place, with the same watcher and time, is marked as corrected, and no confirmation sets the old one aside any longer. No other sighting changes, and no mother, exception, family, request or record. Every note that was a copy still is, and no other note becomes one but the sighting as corrected. | marking.stet |
 | Weights | A calf's candidates are the cows that it was seen with, once each, and each weighs 3, 2 or 1 for each such sighting. Those that are struck out don't count. | candidates.stet |
 | The page never assigns ownership | Only confirming and undoing change a mother. A cow gets a family only when it's chosen for her, or she's listed as that family is saved, which never takes her from another. Removing a family passes its cows to nobody, and removing a cow changes no confirmed calf's family. | marking.stet |
 | An undo restores the candidates | Confirming and then undoing brings back the whole marking, with every calf's candidates. Whatever the order of undos, a cow is ruled out exactly while she's another calf's confirmed mother. | candidates.stet |
@@ -145,6 +147,7 @@ The claims in app.stet cover every handler and task, and rest on Stet's experime
 - A cow is given a family only from her family menu or the family's dialog, or in making the
   example. She's removed only from the table of cows.
 - A calf is recorded as earmarked, or as let go, only from the view of that one button.
+- A sighting is corrected only from the dialog that has **Save correction**.
 - Another marking is opened, a family or a sighting is removed, and a record is taken back, only after
   someone has answered yes to a question. Every question is asked by `is_agreed` in asking.stet.
 - Nothing is written to the browser except by `change`, `replace_with` and `set_draft` in store.stet.
@@ -157,10 +160,10 @@ again.
 
 ### Checked as it runs
 
-A backup brings the confirmations and the families that were saved in it. Like the browser's own
-copy, it's refused if it gives a calf two mothers or a cow two calves with no exception, holds a copy
-of a sighting, or gives a cow or an earmark to a family that isn't listed. If the browser's own copy is
-refused, it can still be downloaded from the **Marking** menu.
+A backup brings the confirmations and the families that were saved in it. Like the browser's own copy,
+it's refused if it gives a calf two mothers or a cow two calves with no exception, holds a copy of a
+sighting or corrections for one that isn't there, or gives a cow or an earmark to a family that isn't
+listed. If the browser's own copy is refused, it can still be downloaded from the **Marking** menu.
 
 An undo, and each change to the families, is tried on the newest marking first. It isn't saved if it
 would change the mother or the family of an earmarked calf that the herders haven't agreed to. That
@@ -176,6 +179,8 @@ check is proved. Putting each such change through it, and asking the question, a
   finding a cow by another spelling in a preview, a field or a search.
 - Which cow a doubt names in a tie, and the doubts about a confirmation that was saved earlier.
 - That a sighting doesn't answer a request by being removed and added again.
+- The doubts and requests that follow a correction, and that it waits for a press of its button.
+- Keeping made-up sightings, corrected or not, out of the notes for another device.
 - The order of the queue and the watch list, and the reason that's given for a case, such as
   "Sightings conflict".
 - All that's drawn, copied or downloaded, including a marking of 600 calves and 2,500 sightings.
@@ -185,7 +190,8 @@ check is proved. Putting each such change through it, and asking the question, a
 
 Opening offline, printing and speed were checked by hand. With 600 calves and 2,500 sightings, a
 confirmation or an earmark took under a tenth of a second on the machine that built this. With all
-9,999 numbers, a confirmation took nearly a second, and an earmark a fifth of one.
+9,999 numbers, a confirmation took nearly a second, and an earmark a fifth of one. At either size, a
+correction takes about as long as a confirmation.
 
     stet prove --thorough
     stet test --thorough --scripts    # needs Chromium
