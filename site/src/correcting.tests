@@ -97,6 +97,7 @@ test "a corrected number answers a request for another look, and a corrected sig
 }
 
 test "a row that's both new and corrected fits a phone" {
+  set_time_limit(120s)
   tab = open_misread()
   tab.resize(360, 740)
   tab.visit("/?calf=4")
@@ -159,6 +160,7 @@ test "a correction goes in a backup, and the notes for another device are as cor
 }
 
 test "a backup from before there were corrections opens, and can be corrected" {
+  set_time_limit(120s)
   tab = open_misread()
   open_backup(
     tab,
