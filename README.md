@@ -117,22 +117,26 @@ Other files can change a `Marking`'s mothers, herd, sightings, requests and reco
 methods. Its claims name the methods that may change each, so one that's added later is covered too.
 The proof about an undo rests on Stet's model of Maps.
 
+The proofs take it on trust that the page can tell when two tags are one cow, and two names one
+watcher. That's only tested, so a slip there could merge two cows, or count a sighting twice.
+
 | Rule | What's proved | Where |
 |-|-|-|
 | A calf has at most one confirmed mother | A second is always refused, and a confirmation or an undo changes no other calf's mother. | marking.stet |
 | A cow gets a second calf only by an exception | It's refused without one, and nothing else is refused for an unsettled calf. The only exception that's recorded is the one that was given. No two calves ever share a cow unless one has an exception. | marking.stet, decisions.stet |
-| One cow whatever her zeros | No change gives a cow a second spelling, or alters the one that she has. A typed tag can change only in its zeros, and not at all if the marking has it. No way of writing them gets a cow a second calf without an exception, unless the marking already had two spellings. Which zeros are at the front of a number is only tested. | marking.stet, spelling.stet |
-| Copies count once | The logbook can't hold two copies of a sighting, adding a copy changes nothing, and any other sighting is kept. A note of a sighting as it was before a correction is a copy too. Striking out or removing one changes no other. | marking.stet, sightings.stet |
-| A correction | It's refused exactly when the sighting isn't as it was shown, is struck out, or would have another's watcher, minute, calf and cow. If it's refused or alters nothing, the marking stays as it was. Otherwise the corrected sighting takes its place, with the same watcher and time, is marked as corrected, and no confirmation sets the old one aside any longer. No other sighting changes, and no mother, exception, family, request or record. Every note that was a copy still is, and no other note becomes one but the sighting as corrected. | marking.stet |
+| One cow whatever her zeros | No change gives a cow a second spelling, or alters the one that she has. A typed tag changes only to another spelling of the same cow, and not at all if the marking has it. No spelling gets a cow a second calf without an exception, unless the marking already had two. That her spellings differ only in their zeros is only tested. | marking.stet, spelling.stet |
+| Copies count once | No two sightings have the same watcher, minute, calf and cow. Adding a copy changes nothing, and nor does adding a sighting as it was before a correction. Any other is kept. Striking out or removing one changes no other. | marking.stet, sightings.stet |
+| A correction | The corrected sighting replaces the old one, keeps its watcher and time, and is marked as corrected. No other sighting changes, and no mother, exception, family or record. Notes that were copies still are, and no unrelated note becomes one. Whether it raises a doubt or answers a request is only tested. | marking.stet |
+| A refused correction | It's refused exactly when the sighting is gone, is struck out, differs from what the dialog opened with, or would have the watcher, minute, calf and cow that another has now. If it's refused or alters nothing, the marking stays as it was. | marking.stet |
 | Weights | A calf's candidates are the cows that it was seen with, once each, and each weighs 3, 2 or 1 for each such sighting. Those that are struck out don't count. | candidates.stet |
 | The page never assigns ownership | Only confirming and undoing change a mother. A cow gets a family only when it's chosen for her, or she's listed as that family is saved, which never takes her from another. Removing a family passes its cows to nobody, and removing a cow changes no confirmed calf's family. | marking.stet |
 | An undo restores the candidates | Confirming and then undoing brings back the whole marking, with every calf's candidates. Whatever the order of undos, a cow is ruled out exactly while she's another calf's confirmed mother. | candidates.stet |
 | No calf is forgotten | Every number that was handed out, seen, confirmed, asked about or recorded is in the queue once, and no other is. Until it's settled or its number is off, it's either ready to decide or on the watch list, once. | queue.stet |
 | Ready, and another look | An unsettled calf that's still numbered waits for a look that was asked for until a new sighting of it counts, or the request is withdrawn. Otherwise it's ready exactly when its weights meet the numbers above. No cow leads for two ready calves. | queue.stet, marking.stet |
-| In doubt | A settled calf's row is marked exactly while the rule above has it in doubt. Unless its number is off, it's on the watch list, once, for just as long. The cow that's named is the heaviest that raises the doubt, with her weight and the mother's. Confirming or keeping a mother sets aside just the calf's sightings with other cows that have come in by then. Keeping changes no calf's mother, exception or family. | doubts.stet, marking.stet, queue.stet, lists.stet |
+| In doubt | A settled calf's row is marked exactly while the rule above has it in doubt. Unless its number is off, it's on the watch list, once, for just as long. The cow that's named is the heaviest that raises the doubt, with her weight and the mother's. Once a mother is confirmed or kept, the sightings that are already in don't count as later, and new ones do. Keeping changes no calf's mother, exception or family. | doubts.stet, marking.stet, queue.stet, lists.stet |
 | Starting again | A new marking has no numbers, sightings, confirmations, requests or records, even if it keeps the herd. | marking.stet |
 | The family lists | Each family has one list. Every confirmed calf is on just one list, once, which is that of its mother's family or the one for none. Its row has that mother, and the herders' exception for as long as she has an earlier calf. It has the calf's record too. Confirming a calf changes no other's row. | lists.stet |
-| Earmarking | An earmark is recorded exactly when the calf has no record, is settled with the mother that's given, belongs to the family that's given and isn't in doubt. A look-up names a family on just those terms, and the calf is then on that family's list. Otherwise it gives the record, says that the number is unknown, or gives the first reason that applies. | marking.stet, earmarking.stet |
+| Earmarking | A look-up names a family exactly when the calf is settled, has a family, isn't in doubt and has no record. It's the family whose list the calf is on. Otherwise it gives the record, says that the number is unknown, or gives the first reason that applies: not settled, in doubt, or no family. An earmark is recorded on just the same terms, and only for the calf's present mother and family. | marking.stet, earmarking.stet |
 | A record lasts | Only taking back changes or removes one. Recording and taking back change nothing else in the marking, so no mother, exception, family or weight. Removing a family is refused exactly while a calf has its mark. | marking.stet |
 | Every calf is counted once | It's earmarked, let go or still numbered. Those still numbered are listed once each, in order, under their family or with the rest. | earmarking.stet |
 | Number off | A calf with a record is never on the watch list or the next calf, and asking for another look is refused. It's under "Number off" exactly while it's unsettled. | queue.stet, marking.stet |
@@ -153,10 +157,10 @@ The claims in app.stet cover every handler and task, and rest on Stet's experime
 - Nothing is written to the browser except by `change`, `replace_with` and `set_draft` in store.stet.
   `set_draft` writes only to the notes box's own key, so it can't touch the marking.
 
-These say which views may do a thing. They don't say that a view waits for a press, or that it passes
-on the calf, cow, family or exception that it shows. Nor do they say that each short function in
-store.stet calls the right method and does nothing more, or that `is_agreed` looks at the marking
-again.
+These say which parts of the page may do a thing. They don't say that a part waits for a press, that
+it passes on just what was shown or typed, or that a yes was to the right question. Nor do they say
+that each short function in store.stet calls the right method and does nothing more, or that
+`is_agreed` looks at the marking again.
 
 ### Checked as it runs
 
