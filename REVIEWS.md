@@ -64,3 +64,68 @@ These follow README.md, but could hurt someone. The worst is first.
    doesn't, and calf 44 comes back. It's the same for a name that was saved with an invisible mark.
 7. **Should an old marking with both S4 and S04 point that out?** Each cow takes a calf without an
    exception, even for two families, as README.md says.
+
+## 2027-01-09, a second look, where the first didn't go
+
+**One small bug was found,** in the spreadsheet. Each example starts from the marking in TICKET.md's
+cases, and was seen in Chromium, on the released site.
+
+### The bug
+
+**Some tags get an apostrophe in the spreadsheet.**
+
+- **Input.** For calf 2, press **Confirm another cow…** and confirm `007`. On Lists, press
+  **Spreadsheet**.
+- **Right answer.** The Mother cell is `007`. README.md says "Tags get no apostrophe in the
+  spreadsheet", and those are the owner's words, from the ticket "One cow whatever her zeros".
+- **What it did.** The row is `"Family not entered","2","'007","","",""`. The tags `0412`, `1E5` and
+  `412345678901` get one too. `12`, `007B` and `MAR12` don't.
+
+No calf changes family. The owner was asked only about tags that look like dates, and without the
+apostrophe a spreadsheet program may show 007 as 7. So the owner may prefer to change the rule.
+
+### What was tried
+
+- Printing 300 calves to PDF, also from a phone's width in dark mode. The pages that were looked at
+  were whole and readable. The copied lists and the spreadsheet had the right doubts, exceptions and
+  records.
+- Opening offline, at a site's top and in a folder, after a reload and a restart, and with a failing
+  or silent server. It opened, apart from the two addresses in question 7.
+- Markings and backups made by three earlier versions, which all opened as they were. An old tab left
+  open across an upgrade can't save over the records or the corrections.
+- Double clicks on striking out, asking, confirming, undoing, earmarking and removing a cow. Going
+  Back with a dialog open or typing unsaved, and waking a frozen tab.
+- Fast typing and composed letters in the notes box, three time zones, odd ranges, and names and tags
+  in Skolt Sámi and other letters, sent on by **Copy for another device**.
+- 10,000 cows with 2,500 notes in the box, on a processor slowed four times. A key took 0.4 seconds,
+  and adding the notes 0.9.
+- Two tabs confirming in the same millisecond, by a script. One confirmation is lost with no warning,
+  as README.md says. A person couldn't do it.
+
+No spreadsheet program, paper or other browser was at hand.
+
+### For the owner to decide
+
+None of these goes against README.md, but each could hurt someone. The worst is first.
+
+1. **Should a new marking keep the old one's notes in the box?** Leave `Inga: 23:00 1 L1 suckling` in
+   the box, and start again with the same herd. The question doesn't mention it, and it's still there
+   to add, though number 1 is now another calf. Nor does a backup carry the box.
+2. **Should adding notes keep the last watcher's name in the box?** Add the four lines `Inga:`,
+   `23:00 3 near`, `Ánte:` and `23:10 5 S5`. Only Inga's bad line stays, so what Ánte types next is
+   read as hers, as the preview shows. The example's made-up `Ánte:` and `01:35 22 suckling` stay in
+   the same way, even after **Start your own marking**.
+3. **Should striking out travel between devices?** Both have the notes. On one, strike out the 22:30
+   sighting, and send its notes to the other. That says "Left out 4 copies", and still counts it.
+4. **Should Enter confirm a tag that's half typed?** In **Confirm another cow…**, type `s` and press
+   Enter. The calf is settled with a new cow, S, who has no family. It can be undone.
+5. **Should a family's dialog show the cows that it read?** `G1 to G12` saves G1, TO and G12, and
+   `B 1-12` saves B and the cows 1 to 12. The only signs are the count and the table of cows.
+6. **Should a long printed list repeat its family's name?** With 80 calves or more each, two families
+   run side by side for several sheets, and only the first sheet says whose they are.
+7. **Should README.md say which address to keep for the corral?** Served in a folder, `calves/` opens
+   offline, but `calves` with no slash doesn't. An address that ends in `index.html` opens offline,
+   but shows a failing server's error, and waited 40 seconds for a silent one where `/` waited three.
+8. **Should a tab that's out of date say to reload?** After an upgrade, the old tab says that it
+   couldn't save, and offers **Back up**. That backup lacks what only the new version knows. From a
+   tab older than earmarking, it had none of the records.
