@@ -1,23 +1,13 @@
-import test_tabs { BrowserTab, css, in_row, open_tab, wait }
+import test_tabs { BrowserTab, css, open_tab, wait }
 import ./helpers {
-  begin_correction, confirm, correct, miss, open_backup, open_misread, paste, pick,
+  begin_correction, confirm, correct, correct_sign, miss, open_backup, open_misread, paste, pick,
+  remove_sighting, watched, weights,
 }
 
 with test_tabs
 
-// The cows on the calf's screen, each with her weight.
-fn weights(tab: BrowserTab) -> Text { tab.texts(css(".candidate h2, .weight strong")).join(" ") }
-
 fn corrected_times(tab: BrowserTab) -> List<Text> {
   tab.texts(css("article li:has(.badge:not(.primary)) .time"))
-}
-
-fn watched(tab: BrowserTab) -> Text { tab.texts(css("#watch a")).join(" ") }
-
-fn correct_sign(tab: BrowserTab, calf: Int, time: Str, sign: Str) {
-  begin_correction(tab, calf, time)
-  tab.click(css("dialog label", showing: sign))
-  tab.click("Save correction")
 }
 
 fn expect_44_to_be_4(tab: BrowserTab) {
@@ -212,13 +202,6 @@ test "a correction that would make a copy of another sighting is refused" {
   correct(tab, 44, "22:30", "Calf’s number", "4")
   expect tab.has_text(css("dialog [role=alert]"), "already noted that calf and cow at this minute")
   expect tab.stored(:unsent, "marking") == saved
-}
-
-fn remove_sighting(tab: BrowserTab, time: Str) {
-  tab.click("Notes")
-  tab.click(in_row(time, css("input")))
-  tab.click("Remove selected")
-  tab.click(css("dialog .danger"))
 }
 
 const out_of_date = "Another tab has changed or removed this sighting, so nothing was saved."

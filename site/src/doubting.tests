@@ -1,5 +1,8 @@
-import test_tabs { BrowserTab, css }
-import ./helpers { confirm, confirm_typed, miss, open_fresh, open_midway, paste }
+import test_tabs { BrowserTab, css, open_tab }
+import ./helpers {
+  confirm, confirm_typed, correct, correct_sign, look_up, miss, open_backup, open_fresh,
+  open_midway, open_misread, open_saved, paste, pick, record, remove_sighting, watched,
+}
 
 with test_tabs
 
@@ -136,4 +139,91 @@ test "the queue's watch list has room for a question mark on its top row" {
 
   // The mark sticks out of its plate by 4 pixels.
   expect plate.y - list.y >= 4.0
+}
+
+fn expect_3_to_be_in_doubt(tab: BrowserTab) {
+  expect watched_doubts(tab) == ["3 In doubt: L3 weighs 3, and its mother U3 weighs 0"]
+  expect watched(tab) == "3 2 4 5 6 44"
+  look_up(tab, 3)
+  expect tab.texts(css("#answer h2")) == ["Don't mark"]
+}
+
+test "a calf isn't offered for earmarking once its mother's sighting is gone, until she's kept" {
+  set_time_limit(120s)
+  tab = open_misread()
+  paste(tab, "Inga:\n23:00 3 L3 suckling\n23:05 3 U3 suckling")
+  confirm(tab, 3, "U3")
+  expect watched_doubts(tab) == []
+  tab.visit("/?calf=3")
+  tab.click("Strike out Inga’s sighting with U3 at 23:05")
+  expect_3_to_be_in_doubt(tab)
+  tab.reload()
+  expect_3_to_be_in_doubt(tab)
+
+  pick(tab, "Download a backup")
+  phone = open_tab("/", browser: "phone")
+  open_backup(phone, tab.downloads()[0].text())
+  phone.click("Open")
+  expect_3_to_be_in_doubt(phone)
+
+  tab.visit("/?calf=3")
+  tab.click("Count Inga’s sighting with U3 at 23:05")
+  expect watched_doubts(tab) == []
+  remove_sighting(tab, "23:05")
+  expect_3_to_be_in_doubt(tab)
+  tab.visit("/?calf=3")
+  tab.click("Keep U3 as mother")
+  look_up(tab, 3)
+  expect tab.is_visible("Earmarked for Utsi")
+}
+
+test "a calf that never was is in doubt, but not one that was confirmed without a sighting" {
+  set_time_limit(120s)
+  tab = open_misread()
+  confirm(tab, 44, "L4")
+  correct(tab, 44, "22:30", "Calf’s number", "4")
+  expect watched_doubts(tab) == ["44 In doubt: no sighting puts it with its mother L4"]
+  expect watched(tab) == "44 2 3 4 5 6"
+  expect tab.texts(css(".family:has(.badge) :is(h2, .badge)")) == ["Labba", "In doubt"]
+
+  tab.visit("/?calf=44")
+  tab.click("Undo confirmation")
+  expect tab.texts(css("#queue-ready a")) == ["4"] and watched(tab) == "2 3 5 6"
+  confirm_typed(tab, 6, "S6")
+  expect watched_doubts(tab) == []
+}
+
+test "an earmark is to be checked once its calf's mother is outweighed, and not in a tie" {
+  set_time_limit(120s)
+  tab = open_misread()
+  confirm(tab, 2, "S2")
+  record(tab, 2, "Earmarked for Sara")
+  correct_sign(tab, 2, "22:50", "Near")
+  tab.click("Lists")
+  expect tab.is_visible("No earmark needs checking.")
+  correct(tab, 2, "22:50", "Calf’s number", "5")
+  tab.click("Lists")
+  expect tab.texts(css("#marks li > *"))
+    == ["2", "In doubt: S3 weighs 1, and its mother S2 weighs 0"]
+  expect watched(tab) == "3 4 5 6 44"
+}
+
+// Calf 2 after the steps of the test above, from a page that didn't save what a mother weighed.
+const saved_without_weights =
+  `{"title":"Old","herd":{"families":[[0,"Sara"]],"cows":{"S2":{"family":0,"looks":""}},`
+    + `"next_id":1},"logbook":{"entries":[[{"watcher_key":"máret","minute":1360,"calf":2,"cow":"S3"},`
+    + `{"watcher":"Máret","minute":1360,"calf":2,"cow":"S3","sign":"near","is_struck_out":false}],`
+    + `[{"watcher_key":"máret","minute":1370,"calf":5,"cow":"S2"},`
+    + `{"watcher":"Máret","minute":1370,"calf":5,"cow":"S2","sign":"near","is_struck_out":false}]],`
+    + `"corrections":[[{"watcher_key":"máret","minute":1370,"calf":5,"cow":"S2"},`
+    + `[{"watcher_key":"máret","minute":1370,"calf":2,"cow":"S2"},`
+    + `{"watcher_key":"máret","minute":1370,"calf":2,"cow":"S2"}]]]},`
+    + `"decisions":{"mothers":[[2,{"cow":"S2","turn":0,`
+    + `"overruled":[{"watcher_key":"máret","minute":1360,"calf":2,"cow":"S3"}]}]]},`
+    + `"requests":[],"records":[[2,{"earmarked":0}]]}`
+
+test "a confirmation that was saved without its weight opens with no doubt" {
+  tab = open_saved(saved_without_weights)
+  expect tab.texts(css(".family li a")) == ["2"] and watched_doubts(tab) == []
+  expect tab.is_visible("No earmark needs checking.")
 }

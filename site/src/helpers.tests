@@ -1,5 +1,5 @@
 import json
-import test_tabs { BrowserTab, css, open_tab }
+import test_tabs { BrowserTab, css, in_row, open_tab }
 import ./rules/helpers { before_second_catch, with_misread_number }
 import ./rules/marking { Marking }
 import ./rules/names { Name }
@@ -82,6 +82,24 @@ pub fn correct(tab: BrowserTab, calf: Int, time: Str, field: Str, text: Str) {
   tab.type(field, text)
   tab.click("Save correction")
 }
+
+pub fn correct_sign(tab: BrowserTab, calf: Int, time: Str, sign: Str) {
+  begin_correction(tab, calf, time)
+  tab.click(css("dialog label", showing: sign))
+  tab.click("Save correction")
+}
+
+pub fn remove_sighting(tab: BrowserTab, time: Str) {
+  tab.click("Notes")
+  tab.click(in_row(time, css("input")))
+  tab.click("Remove selected")
+  tab.click(css("dialog .danger"))
+}
+
+// The cows on the calf's screen, each with her weight.
+pub fn weights(tab: BrowserTab) -> Text { tab.texts(css(".candidate h2, .weight strong")).join(" ") }
+
+pub fn watched(tab: BrowserTab) -> Text { tab.texts(css("#watch a")).join(" ") }
 
 pub fn look_up(tab: BrowserTab, calf: Int) {
   tab.click("Earmarking")
