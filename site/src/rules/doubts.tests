@@ -1,4 +1,6 @@
 import json
+import ./earmarking
+import ./handouts
 import ./helpers { add_notes, marking_with }
 import ./names { Name }
 import ./sightings { Sighting, Sign }
@@ -66,24 +68,41 @@ fn Note.sighting(self) -> Sighting {
   }
 }
 
-// The same rule, going by the step at which each thing happened.
-fn expected_doubt(notes: [Note], calf: Pair, mother: Few, since: Int) -> Doubt? {
-  counted = notes.filter(it => it.seen.calf == calf and not it.is_struck_out)
-  mothers_weight = counted.filter(it => it.seen.cow == mother).sum(it => 3 - Int(it.sign))
-  var found: Doubt? = none
-  for cow in 1..=3 {
-    hers = counted.filter(it => it.seen.cow == cow)
-    weight = hers.sum(it => 3 - Int(it.sign))
-    if hers.any(it => it.came_in > since) and weight > (found?.weight else mothers_weight) {
-      found = Doubt { cow: "C{cow}", weight, mother: "C{mother}", mothers_weight }
+// A mother, the step at which she was confirmed or last kept, and the notes as they stood then.
+data Decided { cow: Few, step: Int, notes: List<Note> }
+
+fn counted(notes: [Note], calf: Pair, cow: Few) -> List<Note> {
+  notes.filter(it => it.seen.calf == calf and it.seen.cow == cow and not it.is_struck_out)
+}
+
+fn weight_of(notes: [Note], calf: Pair, cow: Few) -> Int {
+  counted(notes, calf, cow).sum(it => 3 - Int(it.sign))
+}
+
+// The same two rules, going by the step at which each thing happened.
+fn expected_reason(notes: [Note], calf: Pair, mother: Decided) -> Text? {
+  hers = weight_of(notes, calf, mother.cow)
+  has_fallen = hers < weight_of(mother.notes, calf, mother.cow)
+  for must_be_later in [true, false] {
+    var most = hers, reason: Text? = none
+    for cow in 1..=3 {
+      is_later = counted(notes, calf, cow).any(it => it.came_in > mother.step)
+      if weight_of(notes, calf, cow) > most
+          and (if must_be_later { is_later } else { has_fallen }) {
+        most = weight_of(notes, calf, cow)
+        reason = "In doubt: C{cow} weighs {most}, and its mother C{mother.cow} weighs {hers}"
+      }
     }
+
+    if reason is not none { return reason }
   }
 
-  found
+  if not has_fallen or hers > 0 { return none }
+  "In doubt: no sighting puts it with its mother C{mother.cow}"
 }
 
 test "the doubts match a plain model after any steps" (steps: List<Step>) {
-  var marking = Marking("Test"), notes = List<Note>(), mothers = Map<Pair, (Few, Int)>()
+  var marking = Marking("Test"), notes = List<Note>(), mothers = Map<Pair, Decided>()
 
   // The second time round, the same notes come in again.
   for now, step in steps + steps {
@@ -117,26 +136,43 @@ test "the doubts match a plain model after any steps" (steps: List<Step>) {
       }
       :confirm(calf, cow) => if not mothers.has(calf) {
         marking.confirm(calf, "C{cow}", :twins)
-        mothers[calf] = (cow, now)
+        mothers[calf] = Decided { cow, step: now, notes }
       }
       :keep(calf, cow) => {
         marking.keep_mother(calf, "C{cow}")
-        if mothers.get(calf)?.0 == cow { mothers[calf] = (cow, now) }
+        if mothers.get(calf)?.cow == cow { mothers[calf] = Decided { cow, step: now, notes } }
       }
       :undo(calf, cow) => {
         marking.undo(calf, "C{cow}")
-        if mothers.get(calf)?.0 == cow { _ = mothers.swap_remove(calf) }
+        if mothers.get(calf)?.cow == cow { _ = mothers.swap_remove(calf) }
       }
     }
 
     expect marking.logbook.entries.size == notes.size
     for calf in 1..=2 {
-      expect doubt_about(marking, calf)
-        == if mothers.get(calf) is some((mother, since)) {
-          expected_doubt(notes, calf, mother, since)
+      expect doubt_about(marking, calf).map(handouts.doubt_reason)
+        == if mothers.get(calf) is some(mother) {
+          expected_reason(notes, calf, mother)
         } else {
           none
         }
     }
   }
+}
+
+test "no mark is offered for a mother whose sightings have all gone, however they went" {
+  var marking = marking_with("1:00 1 A near\n1:01 1 A suckling{each("", "\n1:02 1 B near")}")
+  _ = marking.save_family(none, Name("Sara"), ["A"])
+  marking.confirm(1, "A", none)
+  if each(false, true) { marking.keep_mother(1, "A") }
+  for sighting in copy marking.logbook.of_calf(1)[..2] {
+    match each("strike", "remove", "calf", "cow") {
+      "strike" => marking.set_struck_out(sighting.id(), true)
+      "remove" => marking.remove_sightings([sighting.id()])
+      "calf" => marking.correct_sighting(sighting, 2, "A", sighting.sign)
+      else => marking.correct_sighting(sighting, 1, "C", sighting.sign)
+    }
+  }
+
+  expect earmarking.look_up(marking, 1) == :dont_mark(:in_doubt)
 }
