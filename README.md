@@ -25,7 +25,8 @@ The first visit opens a made-up night. Confirm calf 1, and see what that does to
    follow those cows. Confirm a mother, ask for another look, strike out a doubtful sighting, or
    **Correct** one that was misread.
 4. **Lists.** Copy, print or download each family's calves, and send out the numbers still to watch.
-   A settled calf that later notes contradict is marked **In doubt**, and is watched again.
+   A settled calf that later notes contradict, or whose mother has lost her sightings, is marked
+   **In doubt**, and is watched again.
    **Marks to check** has each earmarked calf that's in doubt, or has left its mark's family. It
    comes before the watch list while it has a calf.
 5. **Earmarking.** At the second catch, type a calf's number to see whose mark to cut, or why not to.
@@ -78,10 +79,14 @@ records of earmarking. The **Marking** menu keeps a whole marking in a file.
   does, and a sighting of it with that cow came in after the confirmation and isn't struck out. Its
   time doesn't matter, and one that's removed and added again has come in anew. For a confirmation
   that was saved before the page had this rule, every sighting counts as later.
+- **It's also in doubt** while its mother weighs less for it than when she was confirmed or last kept,
+  and either weighs 0 or is outweighed by another cow. Unless the first rule names a cow, the reason
+  names the heaviest other one, or else says that no sighting puts it with its mother. A confirmation
+  that was saved before the page had this rule goes by the first alone, until its mother is kept.
 - **A calf in doubt stays settled,** with its mother and family. While it's numbered, it comes first on
   the watch list. It's marked "In doubt" on its family's list, which in the spreadsheet is under
   Remark, and its number has a question mark. After **Keep U1 as mother**, only sightings that come
-  in from then on count as later.
+  in from then on count as later, and her weight is compared with what it was then.
 - **A calf can be earmarked** only while it's settled, has a family and isn't in doubt. Any known calf
   can be let go unmarked. Only **Take back** changes either record, and it asks first.
 - **"Don't mark"** is a solid card with stripes, in black and white, since any color may be a family's.

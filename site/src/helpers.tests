@@ -97,7 +97,9 @@ pub fn remove_sighting(tab: BrowserTab, time: Str) {
 }
 
 // The cows on the calf's screen, each with her weight.
-pub fn weights(tab: BrowserTab) -> Text { tab.texts(css(".candidate h2, .weight strong")).join(" ") }
+pub fn weights(tab: BrowserTab) -> Text {
+  tab.texts(css(".candidate h2, .weight strong")).join(" ")
+}
 
 pub fn watched(tab: BrowserTab) -> Text { tab.texts(css("#watch a")).join(" ") }
 

@@ -153,7 +153,7 @@ test "when the browser's storage is full, the page says so and a backup has the 
     .text()
     .contains(
       `"mothers":[[1,{"cow":"S1","turn":0,`
-        + `"overruled":[{"watcher_key":"ánte","minute":1341,"calf":1,"cow":"G1"}]}]]`
+        + `"overruled":[{"watcher_key":"ánte","minute":1341,"calf":1,"cow":"G1"}],"weight":8}]]`
     )
   tab.click("Back up")
   expect tab.downloads()[1] == tab.downloads()[0]

@@ -25,6 +25,8 @@ fn supports(sighting: Sighting, calf: CalfNumber, cow: Str) -> Bool {
 
 pub fn weigh(logbook: Logbook, calf: CalfNumber, cow: Str) -> Int {
   claim result == logbook.entries.values().sum(it => worth(it, calf, cow))
+  claim result >= 0
+  claim (result > 0) == any _, sighting in logbook.entries { worth(sighting, calf, cow) > 0 }
 
   var weight = 0
   for _, sighting in logbook.entries {

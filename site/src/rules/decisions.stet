@@ -17,6 +17,8 @@ pub data Confirmation {
   // The calf's sightings with other cows that had come in when this one was confirmed, or last
   // kept.
   overruled: List<SightingId> = [],
+  // What she weighed for the calf then. If that wasn't saved it's 0, which no weight is less than.
+  weight: Int = 0,
 }
 
 pub type Refusal = calf_is_settled | cow_needs_exception
@@ -100,6 +102,7 @@ pub fn Decisions.confirm(
   cow: CowTag,
   exception: Exception?,
   overruled: List<SightingId> = [],
+  weight: Int = 0,
 ) {
   spec has_calf = any _, mother in old @mothers { mother.cow == cow }
 
@@ -109,6 +112,7 @@ pub fn Decisions.confirm(
     @mothers.get(calf) is some(given)
       and given.cow == cow
       and given.overruled == overruled
+      and given.weight == weight
       and given.exception == (if has_calf { exception } else { none })
       and every _, mother in old @mothers { mother.cow != cow or mother.turn < given.turn }
   }
@@ -126,6 +130,7 @@ pub fn Decisions.confirm(
     exception: if is_second_calf { exception } else { none },
     turn: @next_turn(cow),
     overruled,
+    weight,
   }
 }
 
@@ -145,9 +150,15 @@ pub fn Decisions.undo(edit self, calf: CalfNumber, cow: Str) {
 }
 
 // Like an undo, this does nothing unless the cow is the calf's mother.
-pub fn Decisions.overrule(edit self, calf: CalfNumber, cow: Str, ids: List<SightingId>) {
+pub fn Decisions.overrule(
+  edit self,
+  calf: CalfNumber,
+  cow: Str,
+  ids: List<SightingId>,
+  weight: Int,
+) {
   claim if (old @mothers).get(calf) is some(mother) and mother.cow == cow {
-    @mothers.get(calf) == Confirmation { ..mother, overruled: ids }
+    @mothers.get(calf) == Confirmation { ..mother, overruled: ids, weight }
   } else {
     identical(self, old self)
   }
@@ -156,11 +167,14 @@ pub fn Decisions.overrule(edit self, calf: CalfNumber, cow: Str, ids: List<Sight
     other == calf or @mothers.get(other) == (old @mothers).get(other)
   }
 
-  if edit @mothers.get(calf) is some(mother) and mother.cow == cow { mother.overruled = ids }
+  if edit @mothers.get(calf) is some(mother) and mother.cow == cow {
+    (mother.overruled, mother.weight) = (ids, weight)
+  }
 }
 
 pub fn Decisions.forget_sightings(edit self, ids: [SightingId]) {
   claim @settles_like(old self)
+  claim every calf, mother in @mothers { mother.weight == (old @mothers)[calf].weight }
   claim every calf, mother in @mothers {
     every id: SightingId {
       mother.overruled.has(id) == ((old @mothers)[calf].overruled.has(id) and not ids.has(id))

@@ -1,13 +1,17 @@
-// Settled calves that later notes contradict. A doubt is worked out afresh, and changes nothing.
+// Settled calves that later notes contradict, or whose mothers have lost their sightings. A doubt
+// is worked out afresh, and changes nothing.
 import ./candidates { weigh }
 import ./decisions { Confirmation }
 import ./marking { Marking }
 import ./names { CalfNumber, CowTag }
 import ./sightings { Logbook }
 
-pub data Doubt { cow: CowTag, weight: Int, mother: CowTag, mothers_weight: Int }
+pub data OtherCow { cow: CowTag, weight: Int }
 
-// The rule for "in doubt", as README.md has it.
+// With no other cow, no sighting of the calf counts at all.
+pub data Doubt { other: OtherCow?, mother: CowTag, mothers_weight: Int }
+
+// The first rule for "in doubt", as README.md has it.
 pub spec fn casts_doubt(marking: Marking, calf: CalfNumber, cow: CowTag) -> Bool {
   marking.decisions.mothers.get(calf) is some(mother)
     and weigh(marking.logbook, calf, cow) > weigh(marking.logbook, calf, mother.cow)
@@ -16,10 +20,18 @@ pub spec fn casts_doubt(marking: Marking, calf: CalfNumber, cow: CowTag) -> Bool
     }
 }
 
+// The second rule.
+pub spec fn has_lost_support(marking: Marking, calf: CalfNumber) -> Bool {
+  mother = marking.decisions.mothers.get(calf) else return false
+  hers = weigh(marking.logbook, calf, mother.cow)
+  hers < mother.weight
+    and (hers == 0 or any cow: CowTag { weigh(marking.logbook, calf, cow) > hers })
+}
+
 pub spec fn is_in_doubt(marking: Marking, calf: CalfNumber) -> Bool {
   opaque
 
-  any cow: CowTag { casts_doubt(marking, calf, cow) }
+  has_lost_support(marking, calf) or any cow: CowTag { casts_doubt(marking, calf, cow) }
 }
 
 fn others_seen_since(logbook: Logbook, calf: CalfNumber, mother: Confirmation) -> List<CowTag> {
@@ -40,29 +52,75 @@ fn others_seen_since(logbook: Logbook, calf: CalfNumber, mother: Confirmation) -
 }
 
 // Of the cows that cast doubt, it gives the first among the calf's candidates.
-pub fn doubt_about(marking: Marking, calf: CalfNumber) -> Doubt? {
-  claim (result is not none) == is_in_doubt(marking, calf)
-  claim if result is some(doubt) {
-    casts_doubt(marking, calf, doubt.cow)
-      and marking.decisions.mothers.get(calf)?.cow == doubt.mother
-      and doubt.weight == weigh(marking.logbook, calf, doubt.cow)
-      and doubt.mothers_weight == weigh(marking.logbook, calf, doubt.mother)
+fn heaviest_to_cast_doubt(marking: Marking, calf: CalfNumber) -> OtherCow? {
+  claim (result is not none) == any cow: CowTag { casts_doubt(marking, calf, cow) }
+  claim if result is some(other) {
+    casts_doubt(marking, calf, other.cow)
+      and other.weight == weigh(marking.logbook, calf, other.cow)
   }
 
-  claim if result is some(doubt) {
+  claim if result is some(other) {
     every cow: CowTag {
-      if casts_doubt(marking, calf, cow) { weigh(marking.logbook, calf, cow) <= doubt.weight }
+      if casts_doubt(marking, calf, cow) { weigh(marking.logbook, calf, cow) <= other.weight }
     }
   }
 
   mother = try marking.decisions.mothers.get(calf)
   later = others_seen_since(marking.logbook, calf, mother)
   if later.is_empty() { return none }
-  mothers_weight = weigh(marking.logbook, calf, mother.cow)
   all = candidates.candidates_for(calf, marking.logbook, marking.decisions)
   heaviest = try all.first_where(it => later.has(it.cow))
-  if heaviest.weight <= mothers_weight { return none }
-  Doubt { cow: heaviest.cow, weight: heaviest.weight, mother: mother.cow, mothers_weight }
+  if heaviest.weight <= weigh(marking.logbook, calf, mother.cow) { return none }
+  OtherCow { cow: heaviest.cow, weight: heaviest.weight }
+}
+
+fn heaviest_of_all(marking: Marking, calf: CalfNumber) -> OtherCow? {
+  claim every cow: CowTag { weigh(marking.logbook, calf, cow) <= (result?.weight else 0) }
+  claim if result is some(it) {
+    it.weight == weigh(marking.logbook, calf, it.cow) and it.weight > 0
+  }
+
+  heaviest = try candidates.candidates_for(calf, marking.logbook, marking.decisions).first()
+  OtherCow { cow: heaviest.cow, weight: heaviest.weight }
+}
+
+pub fn doubt_about(marking: Marking, calf: CalfNumber) -> Doubt? {
+  spec is_contradicted = any cow: CowTag { casts_doubt(marking, calf, cow) }
+
+  claim (result is not none) == is_in_doubt(marking, calf)
+  claim if result is some(doubt) {
+    marking.decisions.mothers.get(calf)?.cow == doubt.mother
+      and doubt.mothers_weight == weigh(marking.logbook, calf, doubt.mother)
+  }
+
+  // It names the heaviest cow that casts doubt, or else the heaviest of all.
+  claim if result is some(doubt) and doubt.other is some(other) {
+    other.weight == weigh(marking.logbook, calf, other.cow)
+      and other.weight > doubt.mothers_weight
+      and casts_doubt(marking, calf, other.cow) == is_contradicted
+      and every cow: CowTag {
+        if casts_doubt(marking, calf, cow) or not is_contradicted {
+          weigh(marking.logbook, calf, cow) <= other.weight
+        }
+      }
+  }
+
+  claim if result is some(doubt) and doubt.other is none {
+    every cow: CowTag { weigh(marking.logbook, calf, cow) == 0 }
+  }
+
+  mother = try marking.decisions.mothers.get(calf)
+  mothers_weight = weigh(marking.logbook, calf, mother.cow)
+  if heaviest_to_cast_doubt(marking, calf) is some(other) {
+    return Doubt { other, mother: mother.cow, mothers_weight }
+  }
+
+  if mothers_weight >= mother.weight { return none }
+
+  // She has lost weight, which is no doubt while she's still among the heaviest.
+  heaviest = heaviest_of_all(marking, calf)
+  if heaviest?.weight == mothers_weight { return none }
+  Doubt { other: heaviest, mother: mother.cow, mothers_weight }
 }
 
 // What's decided about other calves neither raises a doubt nor ends one.

@@ -9,7 +9,8 @@ test "the doubt names the heaviest cow that was seen later, and in a tie the fir
   var marking = marking_with("1:00 1 B suckling")
   marking.confirm(1, "A", none)
   _ = add_notes(edit marking, "1:01 1 D\n1:02 1 C")
-  expect doubt_about(marking, 1) == Doubt { cow: "C", weight: 2, mother: "A", mothers_weight: 0 }
+  expect doubt_about(marking, 1)
+    == Doubt { other: OtherCow { cow: "C", weight: 2 }, mother: "A", mothers_weight: 0 }
 }
 
 test "a sighting that's counted again isn't later, but one that's removed and added again is" {
@@ -21,7 +22,7 @@ test "a sighting that's counted again isn't later, but one that's removed and ad
   expect doubt_about(marking, 1) is none
   marking.remove_sightings([id])
   _ = add_notes(edit marking, "1:00 1 B")
-  expect doubt_about(marking, 1)?.cow == "B"
+  expect doubt_about(marking, 1)?.other?.cow == "B"
 }
 
 test "every sighting is later than a confirmation that was saved before there were doubts" {
@@ -30,9 +31,31 @@ test "every sighting is later than a confirmation that was saved before there we
       + `[[{"watcher_key":"nils","minute":60,"calf":1,"cow":"B"},`
       + `{"watcher":"Nils","minute":60,"calf":1,"cow":"B","sign":"near","is_struck_out":false}]]}}`
   )
-  expect doubt_about(marking, 1)?.cow == "B"
+  expect doubt_about(marking, 1)?.other?.cow == "B"
   marking.keep_mother(1, "A")
   expect doubt_about(json.decode<Marking>(json.encode(marking)), 1) is none
+}
+
+test "a cow that was seen later is named before a heavier one that wasn't" {
+  var marking = marking_with("1:00 1 A near\n1:01 1 B suckling")
+  marking.confirm(1, "A", none)
+  marking.remove_sightings([marking.logbook.of_calf(1)[0].id()])
+  expect doubt_about(marking, 1)?.other == OtherCow { cow: "B", weight: 3 }
+  _ = add_notes(edit marking, "1:02 1 C near")
+  expect doubt_about(marking, 1)?.other == OtherCow { cow: "C", weight: 1 }
+}
+
+test "a confirmation that was saved without its weight goes by that only once its mother is kept" {
+  var marking = marking_with("1:00 1 A")
+  marking.confirm(1, "A", none)
+  marking = json.decode<Marking>(json.encode(marking).replace(`,"weight":2`, ""))
+  id = marking.logbook.of_calf(1)[0].id()
+  marking.set_struck_out(id, true)
+  expect doubt_about(marking, 1) is none
+  marking.set_struck_out(id, false)
+  marking.keep_mother(1, "A")
+  marking.set_struck_out(id, true)
+  expect doubt_about(marking, 1) == Doubt { other: none, mother: "A", mothers_weight: 0 }
 }
 
 type Pair = Int where 1 <= it <= 2

@@ -32,7 +32,8 @@ pub fn family_text(title: Str, list: FamilyList) -> Text {
 }
 
 pub fn doubt_reason(doubt: Doubt) -> Text {
-  "In doubt: {doubt.cow} weighs {doubt.weight}, and its mother {doubt.mother} weighs {doubt.mothers_weight}"
+  other = doubt.other else return "In doubt: no sighting puts it with its mother {doubt.mother}"
+  "In doubt: {other.cow} weighs {other.weight}, and its mother {doubt.mother} weighs {doubt.mothers_weight}"
 }
 
 // Why a calf is still watched, and the cows that it may belong to.

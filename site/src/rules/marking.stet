@@ -1,5 +1,6 @@
 // One calf marking, as the page saves it.
 import json { Json }
+import ./candidates { weigh }
 import ./decisions { Decisions, Exception }
 import ./doubts
 import ./earmarking { Answer, Record }
@@ -49,7 +50,13 @@ pub type Marking {
   claim every method except [confirm, undo, keep_mother, remove_sightings, correct_sighting] {
     identical(@decisions, old @decisions)
   }
-  // Nor does any other method touch what the watchers saw.
+  // What a mother weighed at the decision stays on record, whatever becomes of her sightings.
+  claim every method except [confirm, undo, keep_mother] {
+    every calf, mother in @decisions.mothers {
+      mother.weight == (old @decisions.mothers)[calf].weight
+    }
+  }
+  // No other method touches what the watchers saw.
   claim every method except [add_sightings, set_struck_out, remove_sightings, correct_sighting] {
     identical(@logbook, old @logbook)
   }
@@ -373,11 +380,14 @@ pub fn Marking.correct_sighting(
 }
 
 // No sighting that has come in counts as later than the calf's confirmation, and any other will.
-spec fn Marking.overrules_just_what_is_in(self, calf: CalfNumber) -> Bool {
-  @decisions.mothers.get(calf) is some(mother) and every id: SightingId {
-    mother.overruled.has(id)
-      == (id.calf == calf and id.cow != mother.cow and @logbook.entries.has(id))
-  }
+// From now on, its mother's weight is compared with what it is now.
+spec fn Marking.is_decided_on_what_is_in(self, calf: CalfNumber) -> Bool {
+  @decisions.mothers.get(calf) is some(mother)
+    and mother.weight == weigh(@logbook, calf, mother.cow)
+    and every id: SightingId {
+      mother.overruled.has(id)
+        == (id.calf == calf and id.cow != mother.cow and @logbook.entries.has(id))
+    }
 }
 
 pub fn Marking.confirm(edit self, calf: CalfNumber, tag: CowTag, exception: Exception?) {
@@ -387,7 +397,7 @@ pub fn Marking.confirm(edit self, calf: CalfNumber, tag: CowTag, exception: Exce
 
   // Only a second mother is refused, or a second calf that has no exception.
   claim succeeds == (not before.has(calf) and (not has_calf or exception is not none))
-  claim if fails { identical(self, old self) } else { @overrules_just_what_is_in(calf) }
+  claim if fails { identical(self, old self) } else { @is_decided_on_what_is_in(calf) }
 
   // No way of writing her zeros gets round that, unless the marking already had two spellings.
   claim if succeeds and exception is none {
@@ -412,7 +422,13 @@ pub fn Marking.confirm(edit self, calf: CalfNumber, tag: CowTag, exception: Exce
   claim identical(self, Marking { ..old self, decisions: @decisions })
 
   chosen = @spell(tag)
-  @decisions.confirm(calf, chosen, exception, overruled: @logbook.with_other_cows(calf, chosen))
+  @decisions.confirm(
+    calf,
+    chosen,
+    exception,
+    overruled: @logbook.with_other_cows(calf, chosen),
+    weight: weigh(@logbook, calf, chosen),
+  )
 }
 
 // The herders stand by a calf's mother, against the sightings that have come in so far.
@@ -420,7 +436,7 @@ pub fn Marking.keep_mother(edit self, calf: CalfNumber, cow: Str) {
   spec before = old @decisions.mothers
 
   claim if before.get(calf)?.cow == cow {
-    @overrules_just_what_is_in(calf)
+    @is_decided_on_what_is_in(calf)
   } else {
     identical(self, old self)
   }
@@ -431,7 +447,7 @@ pub fn Marking.keep_mother(edit self, calf: CalfNumber, cow: Str) {
 
   claim identical(self, Marking { ..old self, decisions: @decisions })
 
-  @decisions.overrule(calf, cow, @logbook.with_other_cows(calf, cow))
+  @decisions.overrule(calf, cow, @logbook.with_other_cows(calf, cow), weigh(@logbook, calf, cow))
 }
 
 pub fn Marking.undo(edit self, calf: CalfNumber, cow: Str) {
@@ -542,6 +558,11 @@ pub fn Marking.earmark(edit self, calf: CalfNumber, family: Family, mother: CowT
   claim if fails { identical(self, old self) }
   claim if succeeds { @records.get(calf) == SavedRecord.earmarked(family.id) }
   claim @differs_just_in_record(old self, calf)
+
+  // No mark is cut on the strength of sightings that have all gone.
+  claim if succeeds and (old @decisions.mothers)[calf].weight > 0 {
+    weigh(old @logbook, calf, mother) > 0
+  }
 
   if earmarking.look_up(self, calf) != :mark(family, mother) { fail OutOfDate {} }
   @records[calf] = :earmarked(family.id)
