@@ -1,0 +1,101 @@
+// Corrected sightings, in the notes for another device.
+import json
+import test_tabs { BrowserTab, css, open_tab }
+import ./helpers { correct, correct_sign, open_misread, paste, pick, watched, weights }
+import ./rules/helpers as markings { misread_notes, with_misread_number }
+
+with test_tabs
+
+fn open_phone() -> BrowserTab {
+  phone = open_tab("/", browser: "phone")
+  phone.store(:unsent, "marking", json.encode(with_misread_number()))
+  phone
+}
+
+fn copy_of(tab: BrowserTab) -> Text {
+  tab.click("Notes")
+  tab.click("Copy for another device")
+  tab.copied() else ""
+}
+
+fn preview(tab: BrowserTab, notes: Str) -> List<Text> {
+  tab.click("Notes")
+  tab.type("Notes to add", notes)
+  tab.texts(css("form li .badge"))
+}
+
+fn weights_for(tab: BrowserTab, calf: Int) -> Text {
+  tab.visit("/?calf={calf}")
+  weights(tab)
+}
+
+fn correct_calf_and_cow(tab: BrowserTab) {
+  correct(tab, 44, "22:30", "Calf’s number", "4")
+  correct(tab, 2, "22:40", "Cow’s tag", "S2")
+}
+
+test "a sighting that was corrected on another device waits in the box until it's corrected here" {
+  set_time_limit(120s)
+  (tab, phone) = (open_misread(), open_phone())
+  correct_calf_and_cow(phone)
+  saved = tab.stored(:unsent, "marking")
+  expect preview(tab, copy_of(phone)) == ["Copy", "Copy", "Differs", "Differs", "Copy"]
+  expect tab.count(css("form li strong", text: "Corrected on the other device")) == 2
+  expect tab.texts(css("form li:has(strong) small")) == [
+    "Máret’s sighting at 22:30 is 4 suckling L4 there, and 44 suckling L4 here.",
+    "Máret’s sighting at 22:40 is 2 near S2 there, and 2 near S3 here.",
+  ]
+
+  tab.click("Add these notes")
+  expect tab.texts(css("#report")) == [
+    "Added 0 sightings. Left out 3 copies. What was corrected on the other device is still in the box.",
+  ]
+  expect tab.value("Notes to add")
+    == "Máret:\n22:30 4 L4 suckling (was 44 L4 suckling)\n22:40 2 S2 near (was 2 S3 near)\n"
+  expect tab.stored(:unsent, "marking") == saved
+  tab.click("Go to calf 44")
+  expect tab.texts(css("h1")) == ["Calf 44"] and weights(tab) == "L4 3"
+  expect weights_for(tab, 4) == "L4 3" and weights_for(tab, 2) == "S2 2 S3 1"
+
+  correct_calf_and_cow(tab)
+  expect watched(tab) == "2 3 5 6"
+  tab.click("Notes")
+  expect tab.texts(css("form li .badge")) == ["Copy", "Copy"]
+  tab.click("Add these notes")
+  expect tab.texts(css("#report")) == ["Added 0 sightings. Left out 2 copies."]
+  expect tab.value("Notes to add") == ""
+}
+
+test "a corrected sign is pointed out, and a sighting that's struck out here stays as it is" {
+  set_time_limit(120s)
+  (tab, phone) = (open_misread(), open_phone())
+  correct_sign(phone, 2, "22:40", "Suckling")
+  correct(phone, 44, "22:30", "Calf’s number", "5")
+  correct(phone, 5, "22:30", "Calf’s number", "4")
+  tab.visit("/?calf=44")
+  tab.click("Strike out Máret’s sighting with L4 at 22:30")
+  sent = copy_of(phone)
+  expect sent.lines()[3..5] == [
+    "22:30 4 L4 suckling (was 44 L4 suckling, then 5 L4 suckling)",
+    "22:40 2 S3 suckling (was 2 S3 near)",
+  ]
+  expect preview(tab, sent) == ["Copy", "Copy", "Copy", "Differs", "Copy"]
+  tab.click("Add these notes")
+  expect tab.is_visible("5 sightings so far") and weights_for(tab, 2) == "S2 2 S3 1"
+  expect weights_for(tab, 44) == "" and tab.texts(css("#struck-out .time")) == ["22:30"]
+}
+
+test "an empty marking gets every corrected sighting, and then takes the first notes for copies" {
+  set_time_limit(120s)
+  (tab, phone) = (open_misread(), open_phone())
+  paste(phone, "Máret: 22:30 45 L4 suckling")
+  correct(phone, 44, "22:30", "Calf’s number", "4")
+  correct(phone, 45, "22:30", "Calf’s number", "44")
+  pick(tab, "Start an empty marking…")
+  tab.click("Start")
+  paste(tab, copy_of(phone))
+  expect tab.texts(css("#report")) == ["Added 6 sightings."]
+  expect weights_for(tab, 4) == "L4 6" and weights_for(tab, 44) == "L4 3"
+  paste(tab, "{misread_notes}\n22:30 45 L4 suckling")
+  expect tab.texts(css("#report")) == ["Added 0 sightings. Left out 6 copies."]
+}
