@@ -1,0 +1,103 @@
+import ./names { Name }
+import ./sightings { SightingId, Sign }
+
+type Few = Int where 1 <= it <= 4
+type Pair = Int where 1 <= it <= 2
+
+// Every note has the same watcher and minute, so that their wordings often meet. A sighting is
+// chosen by its place, and a Bool chooses the device.
+type Step =
+  | see(Bool, Few, Pair)
+  | correct(Bool, u8, Few, Pair, Sign)
+  | strike(Bool, u8)
+  | send(Bool)
+
+// Beside its marking, a device has each sighting's ids from first to last, as the test saw them.
+data Device {
+  marking: Marking = Marking("Test"),
+  stories: Map<SightingId, List<SightingId>> = Map(),
+}
+
+fn Device.chosen(self, place: u8) -> Sighting? {
+  all = @marking.logbook.entries.values()
+  if all.is_empty() { none } else { all[Int(place) % all.size] }
+}
+
+fn Device.paste(edit self, text: Str) -> Int {
+  @marking.add_sightings(notes.sightings_in(notes.read(text)))
+}
+
+fn Device.see(edit self, calf: Int, cow: Str) -> Bool {
+  id = SightingId { watcher_key: Name("Nils").key, minute: 60, calf, cow }
+  is_new = @paste("Nils: 1:00 {calf} {cow}") == 1
+  if is_new { @stories[id] = [id] }
+  is_new
+}
+
+fn Device.receive(edit self, sender: Device) {
+  before = copy self
+  _ = @paste(notes.write(sender.marking.logbook))
+  for id, sighting in before.marking.logbook.entries {
+    expect @marking.logbook.entries.get(id) == sighting
+  }
+
+  for id, sighting in @marking.logbook.entries {
+    if before.stories.has(id) { continue }
+    expect sender.marking.logbook.entries.get(id) == sighting and not sighting.is_struck_out
+    @stories[id] = sender.stories[id]
+  }
+
+  // Whatever is unlike anything that the device had is added.
+  known = before.stories.values().flat_map(story => story)
+  for id, story in sender.stories {
+    is_sent = not sender.marking.logbook.entries[id].is_struck_out
+    if is_sent and not story.any(it => known.has(it)) { expect @stories.get(id) == story }
+  }
+}
+
+fn take_steps(steps: [Step]) -> List<Device> {
+  var devices: List<Device> = [Device {}, Device {}]
+  for edit device in devices { expect device.see(1, "C1") and device.see(2, "C1") }
+  for step in steps {
+    match step {
+      :see(which, calf, cow) => _ = devices[Int(which)].see(calf, "C{cow}")
+      :correct(which, place, calf, cow, sign) => {
+        edit device = devices[Int(which)]
+        was = device.chosen(place) else continue
+        now = Sighting { ..was, calf, cow: "C{cow}", sign }
+        device.marking.correct_sighting(was, calf, now.cow, sign) catch _ { continue }
+        story = device.stories.swap_remove(was.id()) else panic("it has no story")
+        device.stories[now.id()] = story + [now.id()]
+      }
+      :strike(which, place) => {
+        edit device = devices[Int(which)]
+        sighting = device.chosen(place) else continue
+        device.marking.set_struck_out(sighting.id(), not sighting.is_struck_out)
+      }
+      :send(which) => devices[Int(not which)].receive(copy devices[Int(which)])
+    }
+  }
+
+  devices
+}
+
+test "no note counts twice, whatever two devices correct and send" (steps: List<Step>) {
+  for device in take_steps(steps + [:send(false), :send(true)]) {
+    expect Set.of(device.stories.values().map(story => story[0])).size == device.stories.size
+  }
+}
+
+test "an empty marking gets all that's sent, and no wording of it comes in again" (
+  steps: List<Step>,
+) {
+  for sender in take_steps(steps) {
+    var device = Device {}
+    device.receive(sender)
+    expect device.stories.size
+      == sender.marking.logbook.entries.count((_, it) => not it.is_struck_out)
+    expect device.paste(notes.write(sender.marking.logbook)) == 0
+    for id in device.stories.values().flat_map(story => story) {
+      expect not device.see(id.calf, id.cow)
+    }
+  }
+}
