@@ -50,14 +50,27 @@ pub fn Sighting.id(self) -> SightingId {
   SightingId { watcher_key: @watcher.key, minute: @minute, calf: @calf, cow: @cow }
 }
 
+// A sighting as it was before a correction. The page didn't always save its sign.
+pub data Wording {
+  watcher_key: Text,
+  minute: Minute,
+  calf: CalfNumber,
+  cow: CowTag,
+  sign: Sign? = none,
+}
+
+pub fn Sighting.wording(self) -> Wording {
+  Wording { watcher_key: @watcher.key, minute: @minute, calf: @calf, cow: @cow, sign: @sign }
+}
+
 // Why a correction isn't made.
 pub type Uncorrected = out_of_date | would_be_copy
 
 // A sighting that's struck out stays in the logbook, so that a copy of it can't count again.
 pub type Logbook {
   pub readonly entries: Map<SightingId, Sighting> = Map(),
-  // For each sighting that has been corrected, the id that it had before each correction.
-  pub readonly corrections: Map<SightingId, List<SightingId>> = Map(),
+  // For each sighting that has been corrected, what it was before each correction.
+  pub readonly corrections: Map<SightingId, List<Wording>> = Map(),
 }
   // A sighting can only be filed under its own id, so there's no room for a copy beside it.
   claim every id, sighting in @entries { sighting.id() == id }
@@ -81,7 +94,7 @@ pub spec fn Logbook.was_corrected_from(self, id: SightingId) -> Bool {
 }
 
 // A misread cow may be named nowhere else, so her spelling in the marking can change.
-fn is_same_note(one: SightingId, other: SightingId) -> Bool {
+fn is_same_note(one: Wording, other: SightingId) -> Bool {
   one.minute == other.minute
     and one.calf == other.calf
     and one.watcher_key == other.watcher_key
@@ -166,8 +179,8 @@ pub fn Logbook.correct(edit self, shown: Sighting, calf: CalfNumber, cow: CowTag
   to = corrected.id()
   if to != from and @entries.has(to) { fail Uncorrected.would_be_copy }
 
-  var earlier: List<SightingId> = @corrections.get(from) else []
-  earlier.push(from)
+  var earlier: List<Wording> = @corrections.get(from) else []
+  earlier.push(shown.wording())
   @remove(from)
   @entries[to] = corrected
   @corrections[to] = earlier

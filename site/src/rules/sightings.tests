@@ -41,6 +41,8 @@ test "a corrected sighting is marked as that until it's removed" {
   expect logbook.entries.values() == [second] and logbook.is_corrected(second.id())
   logbook.correct(second, 7, "S4", :near)
   expect logbook.entries.values() == [first] and logbook.is_corrected(first.id())
+  expect logbook.corrections[first.id()].map(it => (it.calf, it.cow, it.sign))
+    == [(7, "S4", some(:near)), (8, "S5", some(:suckling))]
   logbook.remove(first.id())
   expect logbook == Logbook()
 }
