@@ -11,6 +11,7 @@ import ./rules/marks { Mark, Unasked }
 import ./rules/names { CalfNumber, CowTag, Name }
 import ./rules/queue
 import ./rules/sightings { Sighting, SightingId, Sign }
+import ./rules/wordings { Noted }
 
 const storage_key = "marking"
 const draft_key = "draft"
@@ -94,7 +95,7 @@ pub fn ask_for_look(calf: CalfNumber) { change(it => it.ask_for_look(calf)) }
 pub fn withdraw_request(calf: CalfNumber) { change(it => it.withdraw_request(calf)) }
 
 // Returns how many of them were new.
-pub fn add_sightings(seen: List<Sighting>) -> Int { change(it => it.add_sightings(seen)) }
+pub fn add_sightings(seen: List<Noted>) -> Int { change(it => it.add_sightings(seen)) }
 
 pub fn remove_sightings(ids: List<SightingId>) { change(it => it.remove_sightings(ids)) }
 

@@ -4,6 +4,7 @@ import ./handouts
 import ./helpers { add_notes, marking_with }
 import ./names { Name }
 import ./sightings { Sighting, Sign }
+import ./wordings { Noted }
 
 test "the doubt names the heaviest cow that was seen later, and in a tie the first candidate" {
   var marking = marking_with("1:00 1 B suckling")
@@ -132,7 +133,7 @@ test "the doubts match a plain model after any steps" (steps: List<Step>) {
     match step {
       :see(seen, sign) => {
         note = Note { seen, sign, came_in: now }
-        _ = marking.add_sightings([note.sighting()])
+        _ = marking.add_sightings([Noted { sighting: note.sighting() }])
         if notes.all(it => it.seen != seen and not it.earlier.has(seen)) { notes.push(note) }
       }
       :strike(_, _) | :remove(_) | :correct(_, _, _, _) if notes.is_empty() => {}

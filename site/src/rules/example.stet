@@ -114,8 +114,8 @@ pub fn real_sightings(marking: Marking) -> Logbook {
   var logbook = copy marking.logbook
   if marking.is_example {
     made_up = notes.sightings_in(notes.read("{nights_notes}\n{later_notes}"))
-    for sighting in marking.respelled(made_up) {
-      while logbook.original_of(sighting.id()) is some(original) { logbook.remove(original) }
+    for noted in marking.respelled(made_up) {
+      while logbook.original_of(noted.sighting.id()) is some(original) { logbook.remove(original) }
     }
   }
 

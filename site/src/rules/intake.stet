@@ -45,13 +45,13 @@ pub fn preview(marking: Marking, lines: [Line]) -> List<Entry> {
     outcome: Outcome = match line.reading {
       :problem(problem) => :unreadable(problem)
       :sighting(_) => {
-        seen = respelled[next]
+        noted = respelled[next]
         next += 1
-        if trial.original_of(seen.id()) is some(original) {
+        if trial.find(noted, respelled) is some(original) {
           :repeat(trial.entries[original], trial.is_corrected(original))
         } else {
-          _ = trial.add(seen)
-          :fresh(seen, cautions(marking, trial, seen))
+          _ = trial.add(noted, respelled)
+          :fresh(noted.sighting, cautions(marking, trial, noted.sighting))
         }
       }
     }

@@ -9,6 +9,7 @@ import ./names { CalfNumber, CowTag, Name }
 import ./ranges
 import ./sightings { Logbook, Sighting, SightingId, Sign }
 import ./spelling
+import ./wordings { Noted }
 
 // The herders' request for another look at a calf, and the sightings that they had when they asked.
 pub data Request { known: List<SightingId> }
@@ -230,39 +231,34 @@ pub fn Marking.remove_cow(edit self, cow: Str) {
 }
 
 // Returns how many of the sightings were new.
-pub fn Marking.add_sightings(edit self, noted: [Sighting]) -> Int {
-  spec seen = (old self).respelled(noted)
+pub fn Marking.add_sightings(edit self, notes: [Noted]) -> Int {
+  spec sent = (old self).respelled(notes)
+  spec before = old @logbook
 
   // However well the sightings agree, they settle nothing.
   claim identical(self, Marking { ..old self, logbook: @logbook })
-  claim every sighting in seen {
-    @logbook.entries.has(sighting.id()) or @logbook.was_corrected_from(sighting.id())
+  claim every noted in sent { @logbook.has(noted, sent) }
+  claim @logbook.entries.size == before.entries.size + result
+
+  // A copy never rewords a sighting or lifts its strike, even if it was corrected elsewhere.
+  claim every id, sighting in before.entries {
+    @logbook.entries.get(id) == sighting
+      and @logbook.corrections.get(id) == before.corrections.get(id)
   }
 
-  claim @logbook.entries.size == old @logbook.entries.size + result
-
-  // A copy never rewords a sighting or lifts its strike, and nothing is added that wasn't seen.
-  claim every id, sighting in old @logbook.entries { @logbook.entries.get(id) == sighting }
-  claim every id, sighting in @logbook.entries {
-    (old @logbook.entries).has(id) or seen.has(sighting)
-  }
-
-  // Nor does a misread note come back once it has been corrected.
-  claim identical(@logbook.corrections, old @logbook.corrections)
+  // What's added is just as it was sent, and wasn't here in any wording.
   claim every id, _ in @logbook.entries {
-    (old @logbook.entries).has(id) or not (old @logbook).was_corrected_from(id)
+    before.entries.has(id)
+      or any noted in sent { @logbook.noted(id) == noted and not before.has(noted, sent) }
   }
 
   // Notes that are sent again change nothing.
-  claim if every sighting in seen {
-    (old @logbook.entries).has(sighting.id()) or (old @logbook).was_corrected_from(sighting.id())
-  } {
-    identical(self, old self)
-  }
+  claim if every noted in sent { before.has(noted, sent) } { identical(self, old self) }
 
   var added = 0
-  for sighting in @respelled(noted) {
-    if @logbook.add(sighting) { added += 1 }
+  respelled = @respelled(notes)
+  for noted in respelled {
+    if @logbook.add(noted, respelled) { added += 1 }
   }
 
   added
@@ -680,13 +676,17 @@ pub fn Marking.spell(self, tag: CowTag) -> CowTag {
   @spell_all([tag])[0]
 }
 
-// The sightings as this marking would file them.
-pub fn Marking.respelled(self, noted: [Sighting]) -> List<Sighting> {
-  claim result.size == noted.size
-  claim every i, sighting in noted {
-    result[i] == Sighting { ..sighting, cow: @spell_all(noted.map(it => it.cow))[i] }
+// The sightings as this marking would file them. An earlier wording names no cow in it.
+pub fn Marking.respelled(self, notes: [Noted]) -> List<Noted> {
+  claim result.size == notes.size
+  claim every i, noted in notes {
+    cow = @spell_all(notes.map(it => it.sighting.cow))[i]
+    result[i] == Noted { ..noted, sighting: Sighting { ..noted.sighting, cow } }
   }
 
-  cows = @spell_all(noted.map(it => it.cow))
-  List.filled_by(noted.size, i => Sighting { ..noted[i], cow: cows[i] })
+  cows = @spell_all(notes.map(it => it.sighting.cow))
+  List.filled_by(notes.size, i => Noted {
+    ..notes[i],
+    sighting: Sighting { ..notes[i].sighting, cow: cows[i] },
+  })
 }

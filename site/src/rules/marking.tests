@@ -60,6 +60,35 @@ test "two numbers that a watcher mixed up can each be corrected" {
   expect add_notes(edit marking, "1:00 4 A\n1:00 44 A") == 0 and marking.calves() == [4, 5]
 }
 
+test "a corrected note isn't added beside any wording of it, however its cow is spelled" {
+  var marking = marking_with("1:00 {each("44 A04", "5 B", "4 B")}")
+  if each(false, true) {
+    marking.correct_sighting(marking.logbook.entries.values()[0], 9, "C", :near)
+  }
+
+  before = copy marking
+  expect add_notes(edit marking, "1:00 4 B near (was 44 A4 near, then 5 B)") == 0
+  expect marking == before
+}
+
+test "an earlier wording doesn't name a cow, or choose her spelling" {
+  var marking = marking_with("1:00 4 B (was 44 A04)\n1:01 5 A4")
+  expect marking.cows() == ["A4", "B"] and marking.calves() == [4, 5]
+}
+
+test "a sighting that was corrected into what another used to be is added, in either order" {
+  (one, other) = ("1:00 4 A (was 44 A)", "1:00 44 A (was 45 A)")
+  var marking = marking_with(each(one, other))
+  expect add_notes(edit marking, each("{one}\n{other}", "{other}\n{one}")) == 1
+  expect marking.calves() == [4, 44]
+}
+
+test "a note that's pasted twice in different wordings counts once" {
+  stages = ["1:00 44 A", "1:00 5 A (was 44 A)", "1:00 4 A (was 44 A, then 5 A)"]
+  var marking = Marking("Test")
+  expect add_notes(edit marking, "{stages[each(0..3)]}\n{stages[each(0..3)]}") == 1
+}
+
 test "a calf or a cow is listed wherever it was first mentioned" {
   var marking = marking_with("1:00 7 A10")
   marking.handed_out = Set.of([9, 7])
@@ -128,7 +157,8 @@ test "a cow keeps her first spelling and has one calf, however she's written" (
       :see(one, other) => {
         seen =
           tags.map(cow => Sighting { watcher: Name("Nils"), minute: 0, calf, cow, sign: :near })
-        expect marking.add_sightings(seen) == if one.which == other.which { 1 } else { 2 }
+        expect marking.add_sightings(seen.map(sighting => Noted { sighting }))
+          == if one.which == other.which { 1 } else { 2 }
       }
       :list(_, _) => _ = marking.save_family(sara, Name("Sara"), tags)
       :confirm(cow) => {

@@ -2,9 +2,11 @@
 //
 //     Máret:
 //     22:14 17 S4 suckling
+//     22:30 4 L4 suckling (was 44 L4 suckling, then 5 L4 near)
 import unicode
 import ./names { Name }
 import ./sightings { Logbook, Minute, Sighting }
+import ./wordings { Noted, Wording }
 
 pub table Problem | advice: Str {
   no_watcher      | "Whose note is this? Put a name and a colon above it, as in “Máret:”."
@@ -12,9 +14,10 @@ pub table Problem | advice: Str {
   no_calf         | "After the time comes the calf’s number, from 1 to 9999."
   no_cow          | "After the calf comes the cow’s tag, in letters and digits, such as S4."
   unknown_sign    | "After the cow, write suckling, following or near, or nothing."
+  bad_wording     | "Write what a sighting was before its corrections as in (was 44 L4 near, then 5 L4 near)."
 }
 
-pub type Reading = sighting(Sighting) | problem(Problem)
+pub type Reading = sighting(Noted) | problem(Problem)
 
 // A watcher's name, and the number of the line that it's on.
 pub data Heading { number: Int, name: Name }
@@ -42,7 +45,7 @@ pub fn read_watcher(typed: Str) -> Name? {
   none
 }
 
-fn read_note(text: Str, watcher: Name?) -> Sighting fails Problem {
+fn read_sighting(text: Str, watcher: Name?) -> Sighting fails Problem {
   words = names.split_words(text)
   minute = read_time(words.get(0) else "") else fail Problem.no_time
   calf = names.read_calf(words.get(1) else "") else fail Problem.no_calf
@@ -50,6 +53,30 @@ fn read_note(text: Str, watcher: Name?) -> Sighting fails Problem {
   sign = sightings.read_sign(words.get(3) else "following") else fail Problem.unknown_sign
   if words.size > 4 { fail Problem.unknown_sign }
   Sighting { watcher: watcher else fail Problem.no_watcher, minute, calf, cow, sign }
+}
+
+// Here, a sign that's left out isn't known.
+fn read_wording(text: Str, now: Sighting) -> Wording? {
+  words = names.split_words(text)
+  if not (2 <= words.size <= 3) { return none }
+  Wording {
+    ..wordings.of(now),
+    calf: try names.read_calf(words[0]),
+    cow: try names.read_cow(words[1]),
+    sign: if words.size == 3 { try sightings.read_sign(words[2]) } else { none },
+  }
+}
+
+fn read_note(text: Str, watcher: Name?) -> Noted fails Problem {
+  (now, rest) = text.cut_text(" (was ")
+  sighting = read_sighting(now, watcher)
+  bracketed = rest else return Noted { sighting }
+  var earlier = List<Wording>()
+  for part in (bracketed.strip_suffix(")") else fail Problem.bad_wording).split_text(", then ") {
+    earlier.push(read_wording(part, sighting) else fail Problem.bad_wording)
+  }
+
+  Noted { sighting, earlier }
 }
 
 // Splits "Máret: 22:14 17 S4" into the watcher and the rest, which may be empty. A remark such as
@@ -99,8 +126,8 @@ pub fn read(notes: Str) -> List<Line> {
   lines
 }
 
-pub fn sightings_in(lines: [Line]) -> List<Sighting> {
-  lines.filter_map(line => if line.reading is :sighting(sighting) { sighting } else { none })
+pub fn sightings_in(lines: [Line]) -> List<Noted> {
+  lines.filter_map(line => if line.reading is :sighting(noted) { noted } else { none })
 }
 
 // The lines that couldn't be read, under their watchers' names, to be mended and added later.
@@ -116,6 +143,10 @@ pub fn left_over(lines: [Line]) -> Text {
   text
 }
 
+fn write_wording(it: Wording) -> Text {
+  if it.sign is some(sign) { "{it.calf} {it.cow} {sign.name}" } else { "{it.calf} {it.cow}" }
+}
+
 // The sightings that aren't struck out, as notes that another device can read.
 pub fn write(logbook: Logbook) -> Text {
   var counted = logbook.entries.values().filter(sighting => not sighting.is_struck_out)
@@ -125,7 +156,13 @@ pub fn write(logbook: Logbook) -> Text {
   for it in counted {
     if it.watcher.key != heading { text.add("{it.watcher.text}:\n") }
     heading = it.watcher.key
-    text.add("{sightings.clock_text(it.minute)} {it.calf} {it.cow} {it.sign.name}\n")
+    text.add("{sightings.clock_text(it.minute)} {write_wording(wordings.of(it))}")
+    earlier = logbook.noted(it.id()).earlier
+    if not earlier.is_empty() {
+      text.add(" (was {earlier.map(write_wording).join(", then ")})")
+    }
+
+    text.add("\n")
   }
 
   text

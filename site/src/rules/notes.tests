@@ -4,7 +4,8 @@ import ./sightings { Sign }
 
 fn describe(notes: Str) -> List<Text> {
   read(notes).map(line => match line.reading {
-    :sighting(it) => "{it.watcher.text} {it.minute} {it.calf} {it.cow} {it.sign.name}"
+    :sighting(Noted { sighting: it, .. }) =>
+      "{it.watcher.text} {it.minute} {it.calf} {it.cow} {it.sign.name}"
     :problem(problem) => problem.name
   })
 }
@@ -29,6 +30,13 @@ test "nothing is guessed from a line that's unclear" {
     ("22:14 17 S 4", :unknown_sign),
     ("22:14 17 S4 not following", :unknown_sign),
     ("22:14 17 S4 following S5", :unknown_sign),
+    ("22:14 17 S4 (I think)", :unknown_sign),
+    ("22:14 17 (was 71 S4 near)", :no_cow),
+    ("22:14 17 S4 (was 71 S4 near", :bad_wording),
+    ("22:14 17 S4 (was 71 near)", :bad_wording),
+    ("22:14 17 S4 (was 71 S4 far)", :bad_wording),
+    ("22:14 17 S4 (was 71 S4 near, 7 S4)", :bad_wording),
+    ("22:14 17 S4 (was 71 S4, then )", :bad_wording),
   ] {
     expect describe("Nils:\n{line}\n1:00 1 A") == [problem.name, "Nils 60 1 A following"]
   }
@@ -57,7 +65,7 @@ test "a mark that can't be seen doesn't make another watcher, so her copies stil
   name =
     each("Má\u{200b}ret", "Máret\u{200e}", "\u{2068}Máret\u{2069}", "Má\u{ad}ret", "Máret \u{200e}")
   seen = sightings_in(read("Máret: 22:14 17 S4\n{name}: 22:14 17 S4"))
-  expect seen.size == 2 and seen[0].id() == seen[1].id()
+  expect seen.size == 2 and seen[0].sighting.id() == seen[1].sighting.id()
 }
 
 test "what's left over keeps its watcher" {
@@ -98,7 +106,8 @@ test "mending what's left over gives the same sightings as mending the notes fir
   lines = read(notes)
   in_two_goes = sightings_in(lines) + sightings_in(read(mend(left_over(lines))))
   at_once = sightings_in(read(mend(notes)))
-  expect Set.of(in_two_goes.map(it => it.id())) == Set.of(at_once.map(it => it.id()))
+  expect Set.of(in_two_goes.map(it => it.sighting.id()))
+    == Set.of(at_once.map(it => it.sighting.id()))
 }
 
 test "any text can be read" (text: Text) { _ = left_over(read(text)) }
@@ -109,21 +118,32 @@ test "notes that are written out come back as copies" (
   var logbook = Logbook()
   for (typed, minute, calf, cow, sign) in seen {
     watcher = read_watcher(typed) else Name("Máret")
-    _ = logbook.add(Sighting { watcher, minute, calf, cow: "S{cow}", sign })
+    _ = logbook.add(Noted { sighting: Sighting { watcher, minute, calf, cow: "S{cow}", sign } })
   }
 
   read_back = sightings_in(read(write(logbook)))
   expect read_back.size == logbook.entries.size
-  for sighting in read_back {
+  for sighting in read_back.map(it => it.sighting) {
     expect logbook.entries.get(sighting.id())?.sign == sighting.sign
   }
+}
+
+test "a sighting's earlier wordings read back as they were written, with or without their signs" (
+  wordings_before: List<(CalfNumber, Sign?)>,
+) {
+  cow = each("S04", "WAS", "THEN", "7")
+  sighting = Sighting { watcher: Name("Máret"), minute: 0, calf: 1, cow, sign: :near }
+  earlier = wordings_before.map(((calf, sign)) => Wording { ..wordings.of(sighting), calf, sign })
+  var logbook = Logbook()
+  expect logbook.add(Noted { sighting, earlier })
+  expect sightings_in(read(write(logbook))) == [Noted { sighting, earlier }]
 }
 
 test "a sighting that's struck out isn't passed on" {
   var logbook = Logbook()
   seen = sightings_in(read("Nils:\n1:00 1 A\n1:05 2 B near"))
-  for sighting in seen { _ = logbook.add(sighting) }
-  logbook.set_struck_out(seen[0].id(), true)
+  for noted in seen { _ = logbook.add(noted) }
+  logbook.set_struck_out(seen[0].sighting.id(), true)
   expect write(logbook) == "Nils:\n01:05 2 B near\n"
 }
 

@@ -1,6 +1,7 @@
 import ./helpers { marking_with }
 import ./names { Name }
 import ./sightings { Sighting, Sign }
+import ./wordings { Noted }
 
 fn standings(marking: Marking) -> List<Standing> { cases_of(marking).map(case => case.standing) }
 
@@ -58,9 +59,8 @@ type Few = Int where 1 <= it <= 3
 test "no cow is the ready answer for two calves" (seen: List<(Few, Few, Sign)>) {
   var marking = Marking("Test")
   for i, (calf, cow, sign) in seen {
-    _ = marking.add_sightings([
-      Sighting { watcher: Name("W{i}"), minute: 0, calf, cow: "C{cow}", sign },
-    ])
+    sighting = Sighting { watcher: Name("W{i}"), minute: 0, calf, cow: "C{cow}", sign }
+    _ = marking.add_sightings([Noted { sighting }])
   }
 
   ready = cases_of(marking).filter(case => case.standing.group == :ready)

@@ -1,6 +1,7 @@
 // What the watchers saw. Nothing here says whose calf is whose.
 import json { Json }
 import ./names { CalfNumber, CowTag, Name }
+import ./wordings { Noted, Wording, is_same_note }
 
 // What a calf was doing with a cow, and how much that says about her being its mother.
 pub table Sign | weight: Int | label: Str {
@@ -50,19 +51,6 @@ pub fn Sighting.id(self) -> SightingId {
   SightingId { watcher_key: @watcher.key, minute: @minute, calf: @calf, cow: @cow }
 }
 
-// A sighting as it was before a correction. The page didn't always save its sign.
-pub data Wording {
-  watcher_key: Text,
-  minute: Minute,
-  calf: CalfNumber,
-  cow: CowTag,
-  sign: Sign? = none,
-}
-
-pub fn Sighting.wording(self) -> Wording {
-  Wording { watcher_key: @watcher.key, minute: @minute, calf: @calf, cow: @cow, sign: @sign }
-}
-
 // Why a correction isn't made.
 pub type Uncorrected = out_of_date | would_be_copy
 
@@ -93,14 +81,6 @@ pub spec fn Logbook.was_corrected_from(self, id: SightingId) -> Bool {
   }
 }
 
-// A misread cow may be named nowhere else, so her spelling in the marking can change.
-fn is_same_note(one: Wording, other: SightingId) -> Bool {
-  one.minute == other.minute
-    and one.calf == other.calf
-    and one.watcher_key == other.watcher_key
-    and names.cow_key(one.cow) == names.cow_key(other.cow)
-}
-
 // The sighting that a note with this id is a copy of, as it stands or before it was corrected.
 pub fn Logbook.original_of(self, id: SightingId) -> SightingId? {
   claim (result is not none) == (@entries.has(id) or @was_corrected_from(id))
@@ -114,8 +94,48 @@ pub fn Logbook.original_of(self, id: SightingId) -> SightingId? {
   none
 }
 
-// Returns false for a copy of a sighting that's already here.
-pub fn Logbook.add(edit self, sighting: Sighting) -> Bool {
+// The sighting that's filed under this id, with its earlier wordings.
+pub fn Logbook.noted(self, id: SightingId) -> Noted {
+  require @entries.has(id)
+
+  Noted { sighting: @entries[id], earlier: @corrections.get(id) else [] }
+}
+
+// Whether a sighting is already here, in any wording. `sent` is all the notes that it came with.
+pub spec fn Logbook.has(self, noted: Noted, sent: [Noted]) -> Bool {
+  id = noted.sighting.id()
+  if not noted.is_corrected() { return @entries.has(id) or @was_corrected_from(id) }
+  @entries.has(id) or any other, _ in @entries {
+    other.watcher_key == id.watcher_key
+      and other.minute == id.minute
+      and @noted(other).shares_wording(noted)
+      and not wordings.are_told_apart(@noted(other), noted, sent)
+  }
+}
+
+// The sighting here that a note is of. One that began as the note did comes before any other.
+pub fn Logbook.find(self, noted: Noted, sent: [Noted]) -> SightingId? {
+  claim (result is not none) == @has(noted, sent)
+  claim if result is some(found) { @entries.has(found) }
+
+  id = noted.sighting.id()
+  if not noted.is_corrected() { return @original_of(id) }
+
+  var alike: List<SightingId> = if @entries.has(id) { [id] } else { [] }
+  for other, _ in @entries {
+    if other.minute != id.minute or other.watcher_key != id.watcher_key { continue }
+    here = @noted(other)
+    if here.shares_wording(noted) and not wordings.are_told_apart(here, noted, sent) {
+      alike.push(other)
+    }
+  }
+
+  alike.first_where(it => @noted(it).begins_like(noted)) else try alike.first()
+}
+
+// Returns false for a sighting that's already here.
+pub fn Logbook.add(edit self, noted: Noted, sent: [Noted] = []) -> Bool {
+  spec sighting = noted.sighting
   spec is_copy = any _, other in old @entries {
     other.watcher.key == sighting.watcher.key
       and other.minute == sighting.minute
@@ -123,18 +143,22 @@ pub fn Logbook.add(edit self, sighting: Sighting) -> Bool {
       and other.cow == sighting.cow
   }
 
-  claim result == not (is_copy or (old self).was_corrected_from(sighting.id()))
+  claim result == not (is_copy or (old self).has(noted, sent))
   claim if not result { identical(self, old self) }
   claim if result {
-    @entries.get(sighting.id()) == sighting and @entries.size == old @entries.size + 1
+    @entries.has(sighting.id())
+      and @noted(sighting.id()) == noted
+      and @entries.size == old @entries.size + 1
   }
 
-  claim every id, other in old @entries { @entries.get(id) == other }
-  claim identical(@corrections, old @corrections)
+  claim every id, other in old @entries {
+    @entries.get(id) == other and @corrections.get(id) == (old @corrections).get(id)
+  }
 
-  id = sighting.id()
-  if @original_of(id) is not none { return false }
-  @entries[id] = sighting
+  if @find(noted, sent) is not none { return false }
+  id = noted.sighting.id()
+  @entries[id] = noted.sighting
+  if noted.is_corrected() { @corrections[id] = noted.earlier }
   true
 }
 
@@ -180,7 +204,7 @@ pub fn Logbook.correct(edit self, shown: Sighting, calf: CalfNumber, cow: CowTag
   if to != from and @entries.has(to) { fail Uncorrected.would_be_copy }
 
   var earlier: List<Wording> = @corrections.get(from) else []
-  earlier.push(shown.wording())
+  earlier.push(wordings.of(shown))
   @remove(from)
   @entries[to] = corrected
   @corrections[to] = earlier
