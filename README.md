@@ -51,9 +51,17 @@ records of earmarking. The **Marking** menu keeps a whole marking in a file.
 - **A corrected sighting still counts once.** A note of it as it was before any correction is a copy,
   until the sighting is removed, so a watcher can send the same notes again. A correction that would
   make it a copy of another sighting, even a struck-out one, is refused, and the page says why.
-- **Copy for another device** sends a sighting as corrected, and not what it was before. A device that
-  already has the misread note takes the corrected one for another sighting, so correct it there
-  first. A made-up sighting stays behind even once it's corrected.
+- **Copy for another device** sends a sighting as corrected, with what it was before each correction,
+  as in `22:30 4 L4 suckling (was 44 L4 suckling, then 5 L4 near)`. A correction that was saved before
+  the page did this has no earlier sign. A made-up sighting stays behind even once it's corrected.
+- **Pasting never corrects a sighting.** A device that has it in any of those wordings, now or before
+  its own corrections, doesn't add it. If its calf, cow or sign differs there, and it isn't struck out,
+  the preview says "Corrected on the other device", whichever correction is the newer. That line stays
+  in the box until someone deletes it, or corrects or strikes out the sighting and adds it as a copy.
+  A device that lacks the sighting adds it as corrected, and its earlier wordings are copies there too.
+- **Two corrected sightings can share a wording,** as when 44 became 4, and then 45 became 44. They're
+  taken for two when one paste has both, so an empty marking gets both. But a device that has just an
+  uncorrected 44 takes both lines for that one. It gets the second from a paste after 44 is corrected.
 - **Notes under an unclear heading,** such as `2. Máret` or a name with no colon, wait until it's
   mended. They aren't given to the watcher above.
 - **A cow's tag** has up to 16 letters and digits, and can't be a word that notes use, such as *near*.

@@ -1,7 +1,7 @@
 import test_tabs { BrowserTab, css, open_tab }
 import ./helpers {
-  confirm, confirm_typed, correct, correct_sign, look_up, miss, open_backup, open_fresh,
-  open_midway, open_misread, open_saved, paste, pick, record, remove_sighting, watched,
+  confirm, confirm_typed, correct, correct_sign, look_up, miss, older_marking, open_backup,
+  open_fresh, open_midway, open_misread, open_saved, paste, pick, record, remove_sighting, watched,
 }
 
 with test_tabs
@@ -208,22 +208,8 @@ test "an earmark is to be checked once its calf's mother is outweighed, and not 
   expect watched(tab) == "3 4 5 6 44"
 }
 
-// Calf 2 after the steps of the test above, from a page that didn't save what a mother weighed.
-const saved_without_weights =
-  `{"title":"Old","herd":{"families":[[0,"Sara"]],"cows":{"S2":{"family":0,"looks":""}},`
-    + `"next_id":1},"logbook":{"entries":[[{"watcher_key":"máret","minute":1360,"calf":2,"cow":"S3"},`
-    + `{"watcher":"Máret","minute":1360,"calf":2,"cow":"S3","sign":"near","is_struck_out":false}],`
-    + `[{"watcher_key":"máret","minute":1370,"calf":5,"cow":"S2"},`
-    + `{"watcher":"Máret","minute":1370,"calf":5,"cow":"S2","sign":"near","is_struck_out":false}]],`
-    + `"corrections":[[{"watcher_key":"máret","minute":1370,"calf":5,"cow":"S2"},`
-    + `[{"watcher_key":"máret","minute":1370,"calf":2,"cow":"S2"},`
-    + `{"watcher_key":"máret","minute":1370,"calf":2,"cow":"S2"}]]]},`
-    + `"decisions":{"mothers":[[2,{"cow":"S2","turn":0,`
-    + `"overruled":[{"watcher_key":"máret","minute":1360,"calf":2,"cow":"S3"}]}]]},`
-    + `"requests":[],"records":[[2,{"earmarked":0}]]}`
-
 test "a confirmation that was saved without its weight opens with no doubt" {
-  tab = open_saved(saved_without_weights)
+  tab = open_saved(older_marking)
   expect tab.texts(css(".family li a")) == ["2"] and watched_doubts(tab) == []
   expect tab.is_visible("No earmark needs checking.")
 }

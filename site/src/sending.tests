@@ -1,7 +1,10 @@
 // Corrected sightings, in the notes for another device.
 import json
 import test_tabs { BrowserTab, css, open_tab }
-import ./helpers { correct, correct_sign, open_misread, paste, pick, watched, weights }
+import ./helpers {
+  correct, correct_sign, miss, older_marking, open_misread, open_saved, paste, pick, watched,
+  weights,
+}
 import ./rules/helpers as markings { misread_notes, with_misread_number }
 
 with test_tabs
@@ -98,4 +101,25 @@ test "an empty marking gets every corrected sighting, and then takes the first n
   expect weights_for(tab, 4) == "L4 6" and weights_for(tab, 44) == "L4 3"
   paste(tab, "{misread_notes}\n22:30 45 L4 suckling")
   expect tab.texts(css("#report")) == ["Added 0 sightings. Left out 6 copies."]
+}
+
+test "a correction that was saved without the earlier sign is sent, and counts once" {
+  set_time_limit(120s)
+  sent = copy_of(open_saved(older_marking))
+  expect sent == "Máret:\n22:40 2 S3 near\n22:50 5 S2 near (was 2 S2, then 2 S2)\n"
+  expect preview(open_phone(), sent) == ["Copy", "Differs"]
+}
+
+test "a correction stays in the box if another tab has just added the misread note" {
+  set_time_limit(120s)
+  tab = open_misread()
+  before = tab.stored(:unsent, "marking")
+  paste(tab, "Inga: 23:00 66 S6")
+  newer = tab.stored(:unsent, "marking")
+  tab.store(:unsent, "marking", before)
+  sent = "Inga:\n23:00 6 S6 following (was 66 S6 following)\n"
+  expect preview(tab, sent) == ["New"]
+  miss(tab, newer)
+  tab.click("Add these notes")
+  expect tab.value("Notes to add") == sent and tab.stored(:unsent, "marking") == newer
 }

@@ -6,9 +6,11 @@ import ./rules/decisions { Exception }
 import ./rules/earmarking { Answer, Record }
 import ./rules/example
 import ./rules/herd { Family, FamilyId }
+import ./rules/intake { Receipt }
 import ./rules/marking { Marking }
 import ./rules/marks { Mark, Unasked }
 import ./rules/names { CalfNumber, CowTag, Name }
+import ./rules/notes { Line }
 import ./rules/queue
 import ./rules/sightings { Sighting, SightingId, Sign }
 import ./rules/wordings { Noted }
@@ -94,8 +96,13 @@ pub fn ask_for_look(calf: CalfNumber) { change(it => it.ask_for_look(calf)) }
 
 pub fn withdraw_request(calf: CalfNumber) { change(it => it.withdraw_request(calf)) }
 
-// Returns how many of them were new.
-pub fn add_sightings(seen: List<Noted>) -> Int { change(it => it.add_sightings(seen)) }
+// Returns false for a copy.
+pub fn add_sighting(sighting: Sighting) -> Bool {
+  change(it => it.add_sightings([Noted { sighting }])) == 1
+}
+
+// The receipt goes by the newest marking, which a preview may not have heard of.
+pub fn add_notes(lines: List<Line>) -> Receipt { change(it => intake.add(edit it, lines)) }
 
 pub fn remove_sightings(ids: List<SightingId>) { change(it => it.remove_sightings(ids)) }
 

@@ -2,11 +2,13 @@
 import ./marking { Marking }
 import ./notes { Line }
 import ./sightings { Logbook, Sighting }
+import ./wordings { Noted }
 
 // A copy comes with the sighting that it repeats. Cautions don't stop a sighting from being added.
 pub type Outcome =
   | fresh(Sighting, cautions: List<Text>)
   | repeat(first: Sighting, is_corrected: Bool)
+  | corrected_elsewhere(here: Sighting, there: Sighting)
   | unreadable(notes.Problem)
 
 pub data Entry { line: Line, outcome: Outcome }
@@ -38,6 +40,17 @@ pub fn cautions(marking: Marking, logbook: Logbook, sighting: Sighting) -> List<
   found
 }
 
+// Only a person may correct a sighting, so a correction from another device is just pointed out.
+fn compare(here: Noted, there: Noted) -> Outcome {
+  (own, sent) = (here.sighting, there.sighting)
+  differs = (own.calf, own.cow, own.sign) != (sent.calf, sent.cow, sent.sign)
+  if there.is_corrected() and differs and not own.is_struck_out {
+    :corrected_elsewhere(own, sent)
+  } else {
+    :repeat(own, here.is_corrected())
+  }
+}
+
 pub fn preview(marking: Marking, lines: [Line]) -> List<Entry> {
   respelled = marking.respelled(notes.sightings_in(lines))
   var trial = copy marking.logbook, entries = List<Entry>(), next = 0
@@ -48,7 +61,7 @@ pub fn preview(marking: Marking, lines: [Line]) -> List<Entry> {
         noted = respelled[next]
         next += 1
         if trial.find(noted, respelled) is some(original) {
-          :repeat(trial.entries[original], trial.is_corrected(original))
+          compare(trial.noted(original), noted)
         } else {
           _ = trial.add(noted, respelled)
           :fresh(noted.sighting, cautions(marking, trial, noted.sighting))
@@ -60,4 +73,19 @@ pub fn preview(marking: Marking, lines: [Line]) -> List<Entry> {
   }
 
   entries
+}
+
+// What became of the lines. `left_over` has those that were neither added nor copies.
+pub data Receipt { added: Int, copies: Int, corrected: Int, unreadable: Int, left_over: Text }
+
+pub fn add(edit marking: Marking, lines: [Line]) -> Receipt {
+  entries = preview(marking, lines)
+  held = entries.filter(it => it.outcome is :corrected_elsewhere(_, _)).map(it => it.line.number)
+  Receipt {
+    added: marking.add_sightings(notes.sightings_in(lines)),
+    copies: entries.count(it => it.outcome is :repeat(_, _)),
+    corrected: held.size,
+    unreadable: entries.count(it => it.outcome is :unreadable(_)),
+    left_over: notes.left_over(lines, held: Set.of(held)),
+  }
 }

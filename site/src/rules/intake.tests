@@ -1,3 +1,4 @@
+import ./helpers { marking_with }
 import ./names { Name }
 import ./sightings { SightingId, Sign }
 
@@ -36,7 +37,10 @@ fn Device.see(edit self, calf: Int, cow: Str) -> Bool {
 
 fn Device.receive(edit self, sender: Device) {
   before = copy self
-  _ = @paste(notes.write(sender.marking.logbook))
+  lines = notes.read(notes.write(sender.marking.logbook))
+  receipt = add(edit @marking, lines)
+  expect receipt.added + receipt.copies + receipt.corrected == lines.size
+  expect notes.sightings_in(notes.read(receipt.left_over)).size == receipt.corrected
   for id, sighting in before.marking.logbook.entries {
     expect @marking.logbook.entries.get(id) == sighting
   }
@@ -45,6 +49,19 @@ fn Device.receive(edit self, sender: Device) {
     if before.stories.has(id) { continue }
     expect sender.marking.logbook.entries.get(id) == sighting and not sighting.is_struck_out
     @stories[id] = sender.stories[id]
+  }
+
+  // A correction leaves the box only if the sighting agrees with it here, or is struck out.
+  held = notes.sightings_in(notes.read(receipt.left_over)).map(it => it.sighting)
+  for id, story in sender.stories {
+    there = sender.marking.logbook.entries[id]
+    if there.is_struck_out or not sender.marking.logbook.is_corrected(id) { continue }
+    for own_id, own_story in @stories {
+      here = @marking.logbook.entries[own_id]
+      if own_story[0] == story[0] {
+        expect held.has(there) == (here != there and not here.is_struck_out)
+      }
+    }
   }
 
   // Whatever is unlike anything that the device had is added.
@@ -99,5 +116,27 @@ test "an empty marking gets all that's sent, and no wording of it comes in again
     for id in device.stories.values().flat_map(story => story) {
       expect not device.see(id.calf, id.cow)
     }
+  }
+}
+
+test "each of two numbers that were mixed up is compared with the sighting that it began as" {
+  marking = marking_with("1:00 44 A\n1:00 45 A")
+  lines = notes.read("Nils:\n1:00 4 A (was 44 A)\n1:00 44 A (was 45 A)")
+  expect preview(marking, lines).map(entry => match entry.outcome {
+    :corrected_elsewhere(here, there) => (here.calf, there.calf)
+    else => panic("it isn't pointed out")
+  }) == [(44, 4), (45, 44)]
+}
+
+test "a sighting that was corrected in two ways is pointed out, under its own watcher" {
+  var marking = marking_with("1:00 44 A")
+  marking.correct_sighting(marking.logbook.of_calf(44)[0], 5, "A", :following)
+  pasted = "Inga:\n1:00 1\n1:01 1 B\nNils: 1:00 4 A (was 44 A)\n1:00 44 A"
+  expect add(edit marking, notes.read(pasted)) == Receipt {
+    added: 1,
+    copies: 1,
+    corrected: 1,
+    unreadable: 1,
+    left_over: "Inga:\n1:00 1\nNils:\n1:00 4 A (was 44 A)\n",
   }
 }

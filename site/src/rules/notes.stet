@@ -130,11 +130,11 @@ pub fn sightings_in(lines: [Line]) -> List<Noted> {
   lines.filter_map(line => if line.reading is :sighting(noted) { noted } else { none })
 }
 
-// The lines that couldn't be read, under their watchers' names, to be mended and added later.
-pub fn left_over(lines: [Line]) -> Text {
+// The lines that couldn't be read, and those whose numbers are `held`, under their watchers' names.
+pub fn left_over(lines: [Line], held: Set<Int> = Set()) -> Text {
   var text = "", last: Heading? = none
   for line in lines {
-    if line.reading is :sighting(_) { continue }
+    if line.reading is :sighting(_) and not held.has(line.number) { continue }
     if line.heading is some(heading) and heading != last { text.add("{heading.name.text}:\n") }
     last = line.heading
     text.add("{line.text}\n")

@@ -3,7 +3,6 @@ import ../rules/intake
 import ../rules/names
 import ../rules/notes
 import ../rules/sightings { Minute, Sighting, Sign }
-import ../rules/wordings { Noted }
 import ../store
 import ./deciding { CowField }
 
@@ -51,7 +50,7 @@ pub view OneSighting() {
       return
     }
 
-    @report = if store.add_sightings([Noted { sighting: seen }]) == 1 {
+    @report = if store.add_sighting(seen) {
       "Added {seen.calf} {seen.sign.name} {seen.cow} at {sightings.clock_text(seen.minute)}."
     } else if not store.current.logbook.entries.has(seen.id()) {
       "That’s a copy of a sighting that has since been corrected, so nothing was added."

@@ -18,15 +18,15 @@ pub view PasteNotes() {
   }
 
   fn add() {
-    (offered, left_over) = (@readable.size, notes.left_over(@lines))
-    added = store.add_sightings(@readable)
-    @report = "Added {added.with_noun("sighting", "sightings")}."
-    if added < offered {
-      @report += " Left out {(offered - added).with_noun("copy", "copies")}."
+    receipt = store.add_notes(@lines)
+    @report = "Added {receipt.added.with_noun("sighting", "sightings")}."
+    if receipt.copies > 0 { @report += " Left out {receipt.copies.with_noun("copy", "copies")}." }
+    if receipt.corrected > 0 {
+      @report += " What was corrected on the other device is still in the box."
     }
 
-    if not left_over.is_empty() { @report += " What couldn’t be read is still in the box." }
-    store.set_draft(left_over)
+    if receipt.unreadable > 0 { @report += " What couldn’t be read is still in the box." }
+    store.set_draft(receipt.left_over)
   }
 
   <form class="panel stack wide" on.submit={add()}>
@@ -83,6 +83,17 @@ view PreviewRow(entry: Entry) {
               "It counts once, as {first.watcher.text}’s “{first.sign.name}”."
             }
           </small>
+        </p>
+      }
+      :corrected_elsewhere(here, there) => {
+        <span class="badge warning">"Differs"</span>
+        <p>
+          <strong>"Corrected on the other device"</strong>
+          <small>
+            "{here.watcher.text}’s sighting at {sightings.clock_text(here.minute)} is "
+            "{there.calf} {there.sign.name} {there.cow} there, and {here.calf} {here.sign.name} {here.cow} here."
+          </small>
+          <a href="?calf={here.calf}">"Go to calf {here.calf}"</a>
         </p>
       }
       :unreadable(problem) => {
