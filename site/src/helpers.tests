@@ -71,8 +71,8 @@ pub fn open_second_catch() -> BrowserTab { open_saved(json.encode(before_second_
 // Calf 1 is Utsi's, 2 was seen with two cows, and the 44 that was seen with L4 was really 4.
 pub fn open_misread() -> BrowserTab { open_saved(json.encode(with_misread_number())) }
 
-// Calf 2 was confirmed to S2 and earmarked, and its 22:50 sighting was corrected to Near and then to
-// calf 5. That page saved neither a mother's weight nor an earlier wording's sign.
+// Calf 2 was confirmed to S2 and earmarked, and its 22:50 sighting was corrected to Near and then
+// to calf 5. That page saved neither a mother's weight nor an earlier wording's sign.
 pub const older_marking =
   `{"title":"Old","herd":{"families":[[0,"Sara"]],"cows":{"S2":{"family":0,"looks":""}},`
     + `"next_id":1},"logbook":{"entries":[[{"watcher_key":"máret","minute":1360,"calf":2,"cow":"S3"},`

@@ -119,13 +119,15 @@ test "a marking of 600 calves has each in the queue once, and on the watch list 
   big.handed_out = Set.of(List.filled_by(600, i => i + 1))
 
   // The first 500 calves are each seen five times with a cow of their own.
-  _ = big.add_sightings(List.filled_by(2500, i => Noted { sighting: Sighting {
-    watcher: Name("Inga"),
-    minute: i / 500,
-    calf: i % 500 + 1,
-    cow: "S{i % 500 + 1}",
-    sign: :near,
-  } }))
+  _ = big.add_sightings(List.filled_by(2500, i => Noted {
+    sighting: Sighting {
+      watcher: Name("Inga"),
+      minute: i / 500,
+      calf: i % 500 + 1,
+      cow: "S{i % 500 + 1}",
+      sign: :near,
+    },
+  }))
 
   tab = open_tab("/?calf=600")
   tab.store(:unsent, "marking", json.encode(big))

@@ -241,10 +241,7 @@ pub fn Marking.add_sightings(edit self, notes: [Noted]) -> Int {
   claim @logbook.entries.size == before.entries.size + result
 
   // A copy never rewords a sighting or lifts its strike, even if it was corrected elsewhere.
-  claim every id, sighting in before.entries {
-    @logbook.entries.get(id) == sighting
-      and @logbook.corrections.get(id) == before.corrections.get(id)
-  }
+  claim @logbook.keeps(before)
 
   // What's added is just as it was sent, and wasn't here in any wording.
   claim every id, _ in @logbook.entries {
@@ -257,8 +254,23 @@ pub fn Marking.add_sightings(edit self, notes: [Noted]) -> Int {
 
   var added = 0
   respelled = @respelled(notes)
-  for noted in respelled {
+  for at, noted in respelled {
+    invariant @logbook.keeps(before)
+    invariant every i in 0..at { @logbook.has(sent[i], sent) }
+    invariant every id, _ in @logbook.entries {
+      before.entries.has(id)
+        or any it in sent { @logbook.noted(id) == it and not before.has(it, sent) }
+    }
+
+    invariant added == 0 or any it in sent { not before.has(it, sent) }
+    invariant added > 0 or identical(@logbook, before)
+
+    spec so_far = @logbook
+    proof sightings.copies_stay_copies(before, so_far, noted, sent)
     if @logbook.add(noted, respelled) { added += 1 }
+    prove every i in 0..at { @logbook.has(sent[i], sent) } by {
+      sightings.copies_stay_copies(so_far, @logbook, sent[i], sent)
+    }
   }
 
   added

@@ -103,14 +103,30 @@ pub fn Logbook.noted(self, id: SightingId) -> Noted {
 
 // Whether a sighting is already here, in any wording. `sent` is all the notes that it came with.
 pub spec fn Logbook.has(self, noted: Noted, sent: [Noted]) -> Bool {
+  opaque
+
   id = noted.sighting.id()
   if not noted.is_corrected() { return @entries.has(id) or @was_corrected_from(id) }
   @entries.has(id) or any other, _ in @entries {
     other.watcher_key == id.watcher_key
       and other.minute == id.minute
-      and @noted(other).shares_wording(noted)
-      and not wordings.are_told_apart(@noted(other), noted, sent)
+      and wordings.is_note_of(@noted(other), noted, sent)
   }
+}
+
+// Every sighting of the earlier logbook is here, just as it was.
+pub spec fn Logbook.keeps(self, before: Logbook) -> Bool {
+  every id, sighting in before.entries {
+    @entries.get(id) == sighting and @corrections.get(id) == before.corrections.get(id)
+  }
+}
+
+pub proof fn copies_stay_copies(before: Logbook, after: Logbook, noted: Noted, sent: [Noted]) {
+  require after.keeps(before)
+
+  claim if before.has(noted, sent) { after.has(noted, sent) }
+
+  prove every id, _ in before.entries { identical(after.noted(id), before.noted(id)) }
 }
 
 // The sighting here that a note is of. One that began as the note did comes before any other.
@@ -123,11 +139,18 @@ pub fn Logbook.find(self, noted: Noted, sent: [Noted]) -> SightingId? {
 
   var alike: List<SightingId> = if @entries.has(id) { [id] } else { [] }
   for other, _ in @entries {
-    if other.minute != id.minute or other.watcher_key != id.watcher_key { continue }
-    here = @noted(other)
-    if here.shares_wording(noted) and not wordings.are_told_apart(here, noted, sent) {
-      alike.push(other)
+    invariant alike.is_empty() or @has(noted, sent)
+    invariant if alike.is_empty() {
+      not @entries.has(id) and every done, _ in @entries {
+        _rest.has(done)
+          or done.watcher_key != id.watcher_key
+          or done.minute != id.minute
+          or not wordings.is_note_of(@noted(done), noted, sent)
+      }
     }
+
+    if other.minute != id.minute or other.watcher_key != id.watcher_key { continue }
+    if wordings.is_note_of(@noted(other), noted, sent) { alike.push(other) }
   }
 
   alike.first_where(it => @noted(it).begins_like(noted)) else try alike.first()
@@ -151,9 +174,7 @@ pub fn Logbook.add(edit self, noted: Noted, sent: [Noted] = []) -> Bool {
       and @entries.size == old @entries.size + 1
   }
 
-  claim every id, other in old @entries {
-    @entries.get(id) == other and @corrections.get(id) == (old @corrections).get(id)
-  }
+  claim @keeps(old self) and @has(noted, sent)
 
   if @find(noted, sent) is not none { return false }
   id = noted.sighting.id()

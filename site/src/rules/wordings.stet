@@ -12,7 +12,13 @@ pub data Wording {
 }
 
 pub fn of(it: Sighting) -> Wording {
-  Wording { watcher_key: it.watcher.key, minute: it.minute, calf: it.calf, cow: it.cow, sign: it.sign }
+  Wording {
+    watcher_key: it.watcher.key,
+    minute: it.minute,
+    calf: it.calf,
+    cow: it.cow,
+    sign: it.sign,
+  }
 }
 
 fn Wording.id(self) -> SightingId {
@@ -34,22 +40,33 @@ pub fn Noted.is_corrected(self) -> Bool { not @earlier.is_empty() }
 
 fn Noted.first(self) -> Wording { @earlier.first() else of(@sighting) }
 
-pub fn Noted.begins_like(self, other: Noted) -> Bool {
-  is_same_note(@first(), other.first().id())
-}
+pub fn Noted.begins_like(self, other: Noted) -> Bool { is_same_note(@first(), other.first().id()) }
 
 fn Noted.has_wording(self, id: SightingId) -> Bool {
   is_same_note(of(@sighting), id) or @earlier.any(it => is_same_note(it, id))
 }
 
-pub fn Noted.shares_wording(self, other: Noted) -> Bool {
+fn Noted.shares_wording(self, other: Noted) -> Bool {
   @has_wording(other.sighting.id()) or other.earlier.any(it => @has_wording(it.id()))
 }
 
 // A sighting can be corrected into what another one used to be, so two that were both corrected may
 // share a wording. They're known to be two if they began differently, and were sent together.
-pub fn are_told_apart(here: Noted, noted: Noted, sent: [Noted]) -> Bool {
+fn are_told_apart(here: Noted, noted: Noted, sent: [Noted]) -> Bool {
   here.is_corrected()
     and not here.begins_like(noted)
     and sent.any(it => it.is_corrected() and it.begins_like(here))
+}
+
+// Whether a corrected note is of a sighting that's here. `sent` is all the notes that it came with.
+pub fn is_note_of(here: Noted, noted: Noted, sent: [Noted]) -> Bool {
+  // It can't count beside the sighting that began as it did, however that has been corrected.
+  claim if here.is_corrected() and noted.earlier.first()?.id() == here.earlier[0].id() { result }
+
+  // Nor beside one that hasn't been corrected, and is in any of its earlier wordings.
+  claim if not here.is_corrected() and (any it in noted.earlier { it.id() == here.sighting.id() }) {
+    result
+  }
+
+  here.shares_wording(noted) and not are_told_apart(here, noted, sent)
 }

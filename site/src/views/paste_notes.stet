@@ -20,7 +20,10 @@ pub view PasteNotes() {
   fn add() {
     receipt = store.add_notes(@lines)
     @report = "Added {receipt.added.with_noun("sighting", "sightings")}."
-    if receipt.copies > 0 { @report += " Left out {receipt.copies.with_noun("copy", "copies")}." }
+    if receipt.copies > 0 {
+      @report += " Left out {receipt.copies.with_noun("copy", "copies")}."
+    }
+
     if receipt.corrected > 0 {
       @report += " What was corrected on the other device is still in the box."
     }
