@@ -1,5 +1,11 @@
+import json
 import test_tabs { css, open_tab }
-import ./helpers { confirm_typed, open_midway, open_second_catch, paste, record, spreadsheet }
+import ./helpers {
+  confirm_typed, open_midway, open_saved, open_second_catch, paste, record, spreadsheet,
+}
+import ./rules/marking { Marking }
+import ./rules/names { Name }
+import ./rules/ranges
 
 with test_tabs
 
@@ -73,4 +79,21 @@ test "a row shows its calf's record on the screen, in print, copied and in the s
   expect (tab.copied() else "").lines()[2] == "Calf 5, mother L5. Let go unmarked"
   tab.set_printing(true)
   expect tab.is_visible("Earmarked") and tab.is_visible("Let go unmarked")
+}
+
+// A sheet can end after any row, and a browser doesn't say where, so each row has to tell.
+test "two long lists name their families all the way down in print" {
+  set_time_limit(120s)
+  var marking = Marking("Test")
+  for (name, cows) in [("Sara", "S1-S160"), ("Utsi", "U1-U160")] {
+    _ = marking.save_family(none, Name(name), ranges.read_cows(cows))
+  }
+
+  for calf in 1..=160 { marking.confirm(calf, "{["S", "U"][calf % 2]}{calf}", none) }
+  tab = open_saved(json.encode(marking))
+  expect tab.count(css(".family li")) == 160 and tab.count(css("li"), showing: "Sara") == 0
+  tab.set_printing(true)
+  expect tab.texts(css("li a")).size == 160
+  expect tab.count(css(".family:first-child li"), showing: "Sara") == 80
+  expect tab.count(css(".family:last-child li"), showing: "Utsi") == 80
 }
