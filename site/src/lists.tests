@@ -97,3 +97,16 @@ test "two long lists name their families all the way down in print" {
   expect tab.count(css(".family:first-child li"), showing: "Sara") == 80
   expect tab.count(css(".family:last-child li"), showing: "Utsi") == 80
 }
+
+test "in print, every row of a settled calf names its family, whichever list it's on" {
+  set_time_limit(120s)
+  tab = open_second_catch()
+  if each(false, true) { record(tab, 1, "Earmarked for Utsi") }
+  if each(false, true) { paste(tab, "Inga:\n23:30 1 L1\n23:31 2 L2\n23:32 3 L3") }
+  tab.click("Lists")
+  tab.set_printing(true)
+  for (calf, family) in [(1, "Utsi"), (2, "Sara"), (3, "Family not entered")] {
+    rows = css("li:has(a[href='?calf={calf}'])")
+    expect tab.count(rows, showing: family) == tab.count(rows) > 0
+  }
+}
