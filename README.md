@@ -111,6 +111,7 @@ records of earmarking. The **Marking** menu keeps a whole marking in a file.
   that family can't be removed. The page asks first, and names the mark, before it undoes the calf's
   confirmation or changes its mother's family. That includes adding her in a family's dialog,
   removing her family, and giving her back to the mark's family.
+- **In print,** every row of a settled calf names its family, so each sheet can be read alone.
 - **Tags get no apostrophe in the spreadsheet,** though a program may take MAR12 for a date.
 - **A calf's family is its mother's,** as people entered it, and changes if hers is corrected. A
   calf whose mother has no family yet is on a list of its own. A cow can't be removed while a

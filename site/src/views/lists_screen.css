@@ -20,4 +20,7 @@ li p { display: flex; flex: 1; flex-wrap: wrap; align-items: baseline; column-ga
   button, .screen > header { display: none }
   .families { grid-template-columns: 1fr 1fr }
   .family { break-inside: avoid }
+
+  /* A cow's tag sticks out of its line, and would leave its edge on the sheet before. */
+  .family li p { padding-block: 0.15rem }
 }

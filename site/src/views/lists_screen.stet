@@ -6,7 +6,7 @@ import ../rules/lists { FamilyList }
 import ../rules/marks { ToCheck }
 import ../store
 import ./sharing
-import ./tags { CalfPlate, CowTag }
+import ./tags { CalfPlate, CowTag, PrintedFamily }
 import ./watch_list { WatchList }
 
 pub view ListsScreen() {
@@ -56,7 +56,11 @@ view MarksToCheck(checks: [ToCheck]) {
     <ul>
       for check in checks key check.mark.calf {
         case = store.cases.first_where(it => it.calf == check.mark.calf) else continue
-        <li><CalfPlate case={case}/><p>{handouts.check_reason(check)}</p></li>
+        <li>
+          <CalfPlate case={case}/>
+          <PrintedFamily calf={case.calf}/>
+          <p>{handouts.check_reason(check)}</p>
+        </li>
       }
     </ul>
   </section>
@@ -82,6 +86,7 @@ view FamilyCard(list: FamilyList) {
         case = store.cases.first_where(it => it.calf == row.calf) else continue
         <li>
           <CalfPlate case={case}/>
+          <PrintedFamily calf={row.calf}/>
           <p>
             <span>"Mother " <CowTag cow={row.cow}/></span>
             if row.exception is some(exception) { <span class="badge">{exception.label}</span> }

@@ -32,3 +32,9 @@ a.plate:hover { border-color: var(--foreground) }
 @media print {
   .cow, .plate { border: 1px solid; background: none; color: inherit }
 }
+
+.printed-family { display: none }
+
+@media print {
+  .printed-family { display: block; flex: none; max-width: 40%; overflow-wrap: anywhere }
+}

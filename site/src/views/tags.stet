@@ -1,5 +1,6 @@
 // How calves, cows and families are shown wherever they're mentioned.
 import ../rules/herd { Family }
+import ../rules/names { CalfNumber }
 import ../rules/queue { Case }
 import ../store
 
@@ -25,6 +26,15 @@ pub view CalfPlate(case: Case, is_current: Bool = false) {
   >
     "{case.calf}"
   </a>
+}
+
+// A sheet of paper can begin at any row, so each says whose its calf is, once that's settled.
+pub view PrintedFamily(calf: CalfNumber) {
+  if store.current.decisions.is_settled(calf) {
+    <b class="printed-family">
+      {store.current.family_of(calf)?.name.text else "Family not entered"}
+    </b>
+  }
 }
 
 pub view CowTag(cow: Str) {

@@ -4,7 +4,7 @@ import ../rules/handouts
 import ../rules/queue
 import ../store
 import ./sharing
-import ./tags { CalfPlate }
+import ./tags { CalfPlate, PrintedFamily }
 
 // A brief list has just the numbers, and a full one says why each is there.
 pub view WatchList(is_brief: Bool = false) {
@@ -27,7 +27,9 @@ pub view WatchList(is_brief: Bool = false) {
       for case in @watched {
         <li>
           <CalfPlate case={case}/>
-          if not is_brief { <span>{handouts.watch_reason(case)}</span> }
+          if not is_brief {
+            <PrintedFamily calf={case.calf}/><span>{handouts.watch_reason(case)}</span>
+          }
         </li>
       }
     </ul>
