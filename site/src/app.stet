@@ -19,6 +19,8 @@ import ./views/frame { Frame }
 import ./views/herd_screen { HerdScreen }
 import ./views/lists_screen { ListsScreen }
 import ./views/notes_screen { NotesScreen }
+import ./views/notices
+import ./views/paste_notes
 import ./views/queue_screen { QueueScreen }
 
 // A corral seldom has a signal, so the page keeps a copy of itself.
@@ -54,6 +56,9 @@ claim before marking.Marking.take_back(_, _, _) { dialog.confirm returned true }
 
 // Every question goes through the one function that looks at the marking again after a yes.
 claim never uses dialog.confirm except [asking.is_agreed]
+
+// Only the box itself, another try at saving it and a new marking can change what's in the box.
+claim never uses store.set_draft except [paste_notes.PasteNotes, notices.Notices, store.replace_with]
 
 // Nothing goes round those rules by writing to the browser's storage itself. `set_draft` has claims
 // of its own, which keep it away from the marking.

@@ -1,6 +1,6 @@
 // What becomes of the notes in the box when a marking is replaced.
-import test_tabs { BrowserTab, open_tab }
-import ./helpers { open_misread, pick }
+import test_tabs { BrowserTab, css, open_tab }
+import ./helpers { older_marking, open_backup, open_misread, pick }
 
 with test_tabs
 
@@ -25,6 +25,58 @@ test "the example's unreadable note doesn't pass into a marking of one's own" {
   tab.click("Try some example notes")
   tab.click("Add these notes")
   tab.click("Start your own marking")
+  tab.click("Start")
+  expect box(tab) == ""
+}
+
+fn ask_to_replace(tab: BrowserTab, way: Str) {
+  if way == "backup" { open_backup(tab, older_marking) } else { pick(tab, way) }
+}
+
+test "however a marking is replaced, the question names the notes, and only a yes deletes them" {
+  set_time_limit(120s)
+  way = each(
+    "Start again with the same herd…",
+    "Start an empty marking…",
+    "Open the example…",
+    "backup",
+  )
+  (tab, other) = (open_misread(), open_tab("/?screen=notes"))
+  ask_to_replace(tab, way)
+  expect tab.has_text(css("dialog"), "This replaces") and not tab.has_text(css("dialog"), "box")
+  tab.click("Cancel")
+
+  other.type("Notes to add", waiting)
+  ask_to_replace(tab, way)
+  expect tab.has_text(css("dialog"), "It also deletes the notes in the box")
+  tab.click("Cancel")
+  expect box(tab) == waiting
+
+  ask_to_replace(tab, way)
+  tab.click(css("dialog .danger"))
+  expect box(tab) == "" and box(other) == ""
+  tab.reload()
+  expect box(tab) == ""
+}
+
+test "a yes doesn't delete notes that another tab has typed since the question" {
+  (tab, other) = (open_misread(), open_tab("/?screen=notes"))
+  saved = tab.stored(:unsent, "marking")
+  pick(tab, "Start an empty marking…")
+  other.type("Notes to add", waiting)
+  tab.click("Start")
+  expect tab.has_text(css("body"), "Another tab has changed the notes in the box")
+  expect box(tab) == waiting and tab.stored(:unsent, "marking") == saved
+}
+
+test "notes that couldn't be saved are named and deleted too" {
+  tab = open_misread()
+  tab.click("Notes")
+  tab.set_storage_full(true)
+  tab.type("Notes to add", waiting)
+  tab.set_storage_full(false)
+  pick(tab, "Start an empty marking…")
+  expect tab.has_text(css("dialog"), "It also deletes the notes in the box")
   tab.click("Start")
   expect box(tab) == ""
 }

@@ -59,6 +59,9 @@ pub fn damaged_text() -> Text {
 }
 
 pub fn replace_with(next: Marking) {
+  // Numbers are used again for other calves, so no note may wait in the box for the next marking.
+  claim set_draft(text: "") called
+
   @saved.set(next)
 
   // Made-up notes mustn't be waiting in a real marking's box.
