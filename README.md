@@ -116,10 +116,12 @@ records of earmarking. The **Marking** menu keeps a whole marking in a file.
 - **A calf's family is its mother's,** as people entered it, and changes if hers is corrected. A
   calf whose mother has no family yet is on a list of its own. A cow can't be removed while a
   sighting or a confirmation names her.
-- **Notes in the box** are kept until they're added. The Herd screen asks before it's left with
-  typing that isn't saved. A half-filled dialog or single sighting isn't kept.
+- **Notes in the box** are kept until they're added, left out as copies or deleted, or the marking is
+  replaced in any way. The question before that mentions them, and a no keeps them. They aren't in a
+  backup. The Herd screen asks before it's left with typing that isn't saved. A half-filled dialog or
+  single sighting isn't kept.
 - **A yes** to changing, removing or replacing something does nothing if another tab has changed the
-  marking since the question was asked.
+  marking since the question was asked. Nor does a yes to replacing it, if the box has changed.
 - **Times have no date,** and are ordered from noon to noon. A browser holds one marking.
 
 ## The rules, and how they're checked

@@ -80,3 +80,13 @@ test "notes that couldn't be saved are named and deleted too" {
   tab.click("Start")
   expect box(tab) == ""
 }
+
+test "the box is emptied for good even if the storage is full" {
+  tab = open_misread()
+  tab.click("Notes")
+  tab.type("Notes to add", waiting)
+  tab.set_storage_full(true)
+  pick(tab, "Start an empty marking…")
+  tab.click("Start")
+  expect box(tab) == "" and tab.stored(:unsent, "draft") is none
+}

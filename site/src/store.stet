@@ -43,7 +43,8 @@ pub fn set_draft(text: Text) {
   claim never uses Storage.set except [Storage.set]
 
   // A proof can't tell which key a slot writes to, so this one is only read. It hears of the write.
-  is_saved = Storage.set(:unsent, draft_key, json.encode(text))
+  // Emptying the box removes its key, which works even if the storage is full.
+  is_saved = Storage.set(:unsent, draft_key, if text.is_empty() { none } else { json.encode(text) })
   @unsaved_draft = if is_saved { none } else { text }
 }
 
@@ -63,9 +64,7 @@ pub fn replace_with(next: Marking) {
   claim set_draft(text: "") called
 
   @saved.set(next)
-
-  // Made-up notes mustn't be waiting in a real marking's box.
-  if @draft == example.later_notes { set_draft("") }
+  set_draft("")
 }
 
 // Every other change is saved through here, so that app.stet can rule out other ways.

@@ -26,11 +26,22 @@ action ask_to_replace(next: Marking, question: Text, accept: Text, then_show: Sc
     lost.push("{records.with_noun("record", "records")} of earmarking")
   }
 
-  detail = "This replaces “{store.current.title}”, with its {wording.listed(lost)}. To keep those, download a backup first."
-  if await asking.is_agreed(question, detail, accept) {
-    store.replace_with(next)
-    address.go_to(then_show)
+  var detail = "This replaces “{store.current.title}”, with its {wording.listed(lost)}. To keep those, download a backup first."
+  in_box = copy store.draft
+  if not in_box.is_blank() {
+    detail += " It also deletes the notes in the box, which haven’t been added and aren’t in a backup."
   }
+
+  if not await asking.is_agreed(question, detail, accept) { return }
+  if store.draft != in_box {
+    return toasts.show(
+      "Another tab has changed the notes in the box, so nothing was done. Look again.",
+      kind: :warning,
+    )
+  }
+
+  store.replace_with(next)
+  address.go_to(then_show)
 }
 
 pub fn start_empty() {
