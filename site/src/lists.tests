@@ -1,7 +1,8 @@
 import json
 import test_tabs { css, open_tab }
 import ./helpers {
-  confirm_typed, open_midway, open_saved, open_second_catch, paste, record, spreadsheet,
+  confirm_typed, open_midway, open_misread, open_saved, open_second_catch, paste, record,
+  spreadsheet,
 }
 import ./rules/marking { Marking }
 import ./rules/names { Name }
@@ -109,4 +110,11 @@ test "in print, every row of a settled calf names its family, whichever list it'
     rows = css("li:has(a[href='?calf={calf}'])")
     expect tab.count(rows, showing: family) == tab.count(rows) > 0
   }
+}
+
+test "a tag that looks like a number gets no apostrophe in the spreadsheet" {
+  set_time_limit(120s)
+  tab = open_misread()
+  for (calf, cow) in [(2, "007"), (3, "0412"), (4, "1E5")] { confirm_typed(tab, calf, cow) }
+  expect spreadsheet(tab).map(row => "{row.split(',').list()[2]}") == ["U1", "007", "0412", "1E5"]
 }
