@@ -1,3 +1,4 @@
+import csv
 import json
 import ./handouts
 import ./helpers { before_second_catch, earmark, marking_with }
@@ -56,4 +57,12 @@ test "a mark is named on any list but its own family's" {
   marking.set_family("S2", family)
   list = family_lists(marking).first_where(it => it.family?.id == family) else panic("no list")
   expect handouts.family_text("", list).lines()[2] == "Calf 2, mother S2. {said}"
+}
+
+test "any tag is in the spreadsheet just as it's spelled" (typed: Text, number: u64) {
+  cow = names.read_cow(each(typed, "{number}", "0{number}", "{number}E5", "MAR{number}"))
+    else return
+  var marking = Marking("Test")
+  marking.confirm(1, cow, none)
+  expect csv.rows(handouts.spreadsheet(family_lists(marking)), ',')[1][2] == cow
 }
