@@ -112,7 +112,8 @@ records of earmarking. The **Marking** menu keeps a whole marking in a file.
   confirmation or changes its mother's family. That includes adding her in a family's dialog,
   removing her family, and giving her back to the mark's family.
 - **In print,** every row of a settled calf names its family, so each sheet can be read alone.
-- **Tags get no apostrophe in the spreadsheet,** though a program may take MAR12 for a date.
+- **Tags get no apostrophe in the spreadsheet,** though a program may take MAR12 for a date, or 007
+  for 7.
 - **A calf's family is its mother's,** as people entered it, and changes if hers is corrected. A
   calf whose mother has no family yet is on a list of its own. A cow can't be removed while a
   sighting or a confirmation names her.

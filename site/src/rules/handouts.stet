@@ -65,8 +65,8 @@ pub fn check_text(title: Str, checks: [ToCheck]) -> Text {
 }
 
 pub fn spreadsheet(all: [FamilyList]) -> Text {
-  // A tag such as 007 or 1E5 would otherwise be turned into a number.
-  var sheet = csv.Writer.for_people(',', [:words, :general, :words, :general, :general, :words])
+  // A :general cell gets an apostrophe only if it could run as a formula, which no tag can.
+  var sheet = csv.Writer.for_people(',', [:words, :general, :general, :general, :general, :words])
   sheet.write_row(["Family", "Calf", "Mother", "Exception", "Remark", "Earmark"])
   for list in all {
     for row in list.rows {
