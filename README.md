@@ -10,6 +10,10 @@ hasn't been tried by herders.
     stet run --watch    # serves it at http://127.0.0.1:8080
     stet release        # writes the site to site/dist, for any static host
 
+Keep the address that ends in a slash, such as `/` or `/calves/`, with or without a `?…` after it.
+That's the one that opens offline. `/calves` with no slash doesn't. An address that ends in
+`index.html` opens with no signal at all, but waits for a silent server and shows a failing one's error.
+
 ## Using it
 
 The first visit opens a made-up night. Confirm calf 1, and see what that does to 7 and then 12.
@@ -34,23 +38,28 @@ The first visit opens a made-up night. Confirm calf 1, and see what that does to
 
 Watchers can use their own phones, and send their notes with **Copy for another device**. That
 carries sightings, apart from those that are struck out or made up, and never decisions or
-records of earmarking. The **Marking** menu keeps a whole marking in a file.
+records of earmarking. Striking out doesn't travel, and nor does removing, so a device that already
+has the sighting goes on counting it until it's struck out there too. The **Marking** menu keeps a
+whole marking in a file.
 
 ## What was decided where the brief is silent
 
 - **A copy** has the same watcher, minute, calf and cow, ignoring capitals and any marks in the name
   that can't be seen. The first one's wording stands. So every note needs a time. Two watchers who
-  note the same minute count twice, as do two spellings of a name, and the preview warns of that.
+  note the same minute count twice, as do two spellings of a name. The preview warns of that, unless
+  the two now differ in their calf or cow, as after a correction.
   Names that were saved with invisible marks aren't merged on loading, so a fresh copy of their notes
   counts again, after that warning.
 - **A correction** changes a sighting's calf, cow or sign, and never its watcher or time. It changes no
   mother, exception, family or record. Only a press of **Save correction** makes one, and Enter in a
   field doesn't. For doubts and requests for another look, it's as if the sighting had been removed
   and added again. The row says "Corrected" from then on, even if it's corrected back. Nothing is
-  saved if another tab has corrected, struck out or removed that sighting since the dialog opened.
+  saved if another tab has corrected, struck out or removed that sighting since the dialog opened,
+  unless it has put it back just as it was.
 - **A corrected sighting still counts once.** A note of it as it was before any correction is a copy,
   until the sighting is removed, so a watcher can send the same notes again. A correction that would
-  make it a copy of another sighting, even a struck-out one, is refused, and the page says why.
+  make it a copy of another sighting as that is now, even a struck-out one, is refused, and the page
+  says why. It can be corrected into what another one used to be, and then both count.
 - **Copy for another device** sends a sighting as corrected, with what it was before each correction,
   as in `22:30 4 L4 suckling (was 44 L4 suckling, then 5 L4 near)`. A correction that was saved before
   the page did this has no earlier sign. A made-up sighting stays behind even once it's corrected.
@@ -122,7 +131,8 @@ records of earmarking. The **Marking** menu keeps a whole marking in a file.
   backup. The Herd screen asks before it's left with typing that isn't saved. A half-filled dialog or
   single sighting isn't kept.
 - **A yes** to changing, removing or replacing something does nothing if another tab has changed the
-  marking since the question was asked. Nor does a yes to replacing it, if the box has changed.
+  marking since the question was asked, and hasn't changed it back. Nor does a yes to replacing it, if
+  the notes in the box have changed.
 - **Times have no date,** and are ordered from noon to noon. A browser holds one marking.
 
 ## The rules, and how they're checked
@@ -142,7 +152,8 @@ watcher. That's only tested, so a slip there could merge two cows, or count a si
 | A calf has at most one confirmed mother | A second is always refused, and a confirmation or an undo changes no other calf's mother. | marking.stet |
 | A cow gets a second calf only by an exception | It's refused without one, and nothing else is refused for an unsettled calf. The only exception that's recorded is the one that was given. No two calves ever share a cow unless one has an exception. | marking.stet, decisions.stet |
 | One cow whatever her zeros | No change gives a cow a second spelling, or alters the one that she has. A typed tag changes only to another spelling of the same cow, and not at all if the marking has it. No spelling gets a cow a second calf without an exception, unless the marking already had two. That her spellings differ only in their zeros is only tested. | marking.stet, spelling.stet |
-| Copies count once | No two sightings have the same watcher, minute, calf and cow. Adding a copy changes nothing, and nor does adding a sighting as it was before a correction. Any other is kept. Striking out or removing one changes no other. | marking.stet, sightings.stet |
+| Copies count once | No two sightings have the same watcher, minute, calf and cow. Adding a copy changes nothing, and nor does adding a sighting as it was before a correction. Any other note that has no earlier wordings is kept. Striking out or removing one changes no other. | marking.stet, sightings.stet |
+| A corrected note from another device | Adding notes changes no sighting that's there, or its earlier wordings, and what's added has the wordings that were sent. A corrected note isn't added if a sighting has its watcher, minute, calf and cow, if an uncorrected one is in any of its earlier wordings, or if a corrected one began as it did. The other ways of sharing a wording are only tested, and so is that every other note is added. | marking.stet, sightings.stet, wordings.stet |
 | A correction | The corrected sighting replaces the old one, keeps its watcher and time, and is marked as corrected. No other sighting changes, and no mother, exception, family or record. Notes that were copies still are, and no unrelated note becomes one. Whether it raises a doubt or answers a request is only tested. | marking.stet |
 | A refused correction | It's refused exactly when the sighting is gone, is struck out, differs from what the dialog opened with, or would have the watcher, minute, calf and cow that another has now. If it's refused or alters nothing, the marking stays as it was. | marking.stet |
 | Weights | A calf's candidates are the cows that it was seen with, once each, and each weighs 3, 2 or 1 for each such sighting. Those that are struck out don't count. | candidates.stet |
@@ -150,10 +161,10 @@ watcher. That's only tested, so a slip there could merge two cows, or count a si
 | An undo restores the candidates | Confirming and then undoing brings back the whole marking, with every calf's candidates. Whatever the order of undos, a cow is ruled out exactly while she's another calf's confirmed mother. | candidates.stet |
 | No calf is forgotten | Every number that was handed out, seen, confirmed, asked about or recorded is in the queue once, and no other is. Until it's settled or its number is off, it's either ready to decide or on the watch list, once. | queue.stet |
 | Ready, and another look | An unsettled calf that's still numbered waits for a look that was asked for until a new sighting of it counts, or the request is withdrawn. Otherwise it's ready exactly when its weights meet the numbers above. No cow leads for two ready calves. | queue.stet, marking.stet |
-| In doubt | A settled calf's row is marked exactly while the rule above has it in doubt. Unless its number is off, it's on the watch list, once, for just as long. The cow that's named is the heaviest that raises the doubt, with her weight and the mother's. Once a mother is confirmed or kept, the sightings that are already in don't count as later, and new ones do. Keeping changes no calf's mother, exception or family. | doubts.stet, marking.stet, queue.stet, lists.stet |
+| In doubt | A settled calf's row is marked exactly while either rule above has it in doubt. Unless its number is off, it's on the watch list, once, for just as long. The cow that's named is the heaviest that raises a doubt by the first rule, or else the heaviest of all, with her weight and the mother's. None is named only if no sighting of the calf counts. Once a mother is confirmed or kept, the sightings that are already in don't count as later, and new ones do. Her weight at that time is saved, and no change to the sightings alters it. Keeping changes no calf's mother, exception or family. | doubts.stet, marking.stet, queue.stet, lists.stet |
 | Starting again | A new marking has no numbers, sightings, confirmations, requests or records, even if it keeps the herd. | marking.stet |
 | The family lists | Each family has one list. Every confirmed calf is on just one list, once, which is that of its mother's family or the one for none. Its row has that mother, and the herders' exception for as long as she has an earlier calf. It has the calf's record too. Confirming a calf changes no other's row. | lists.stet |
-| Earmarking | A look-up names a family exactly when the calf is settled, has a family, isn't in doubt and has no record. It's the family whose list the calf is on. Otherwise it gives the record, says that the number is unknown, or gives the first reason that applies: not settled, in doubt, or no family. An earmark is recorded on just the same terms, and only for the calf's present mother and family. | marking.stet, earmarking.stet |
+| Earmarking | A look-up names a family exactly when the calf is settled, has a family, isn't in doubt and has no record. It's the family whose list the calf is on. Otherwise it gives the record, says that the number is unknown, or gives the first reason that applies: not settled, in doubt, or no family. An earmark is recorded on just the same terms, and only for the calf's present mother and family. If she weighed anything when she was confirmed or last kept, she still does. | marking.stet, earmarking.stet |
 | A record lasts | Only taking back changes or removes one. Recording and taking back change nothing else in the marking, so no mother, exception, family or weight. Removing a family is refused exactly while a calf has its mark. | marking.stet |
 | Every calf is counted once | It's earmarked, let go or still numbered. Those still numbered are listed once each, in order, under their family or with the rest. | earmarking.stet |
 | Number off | A calf with a record is never on the watch list or the next calf, and asking for another look is refused. It's under "Number off" exactly while it's unsettled. | queue.stet, marking.stet |
@@ -171,6 +182,8 @@ The claims in app.stet cover every handler and task, and rest on Stet's experime
 - A sighting is corrected only from the dialog that has **Save correction**.
 - Another marking is opened, a family or a sighting is removed, and a record is taken back, only after
   someone has answered yes to a question. Every question is asked by `is_agreed` in asking.stet.
+- Replacing a marking always asks for the notes box to be emptied. Otherwise only the box's own form,
+  and trying again to save it, can write to it.
 - Nothing is written to the browser except by `change`, `replace_with` and `set_draft` in store.stet.
   `set_draft` writes only to the notes box's own key, so it can't touch the marking.
 
@@ -201,10 +214,14 @@ check is proved. Putting each such change through it, and asking the question, a
 - Which cow a doubt names in a tie, and the doubts about a confirmation that was saved earlier.
 - That a sighting doesn't answer a request by being removed and added again.
 - The doubts and requests that follow a correction, and that it waits for a press of its button.
+- Writing and reading earlier wordings, that an empty marking gets every sighting that's sent, which
+  lines say "Corrected on the other device", and which stay in the box. Two devices correct and send at
+  random, and no note may count twice.
+- That the question before replacing a marking mentions the notes in the box.
 - Keeping made-up sightings, corrected or not, out of the notes for another device.
 - The order of the queue and the watch list, and the reason that's given for a case, such as
   "Sightings conflict".
-- All that's drawn, copied or downloaded, including a marking of 600 calves and 2,500 sightings.
+- All that's drawn, printed, copied or downloaded, including a marking of 600 calves and 2,500 sightings.
 - Saving, keeping what's typed, and refusing a yes that's out of date.
 - Two tabs at once. If they save within a few milliseconds of each other, the browser may lose one
   of the changes.
@@ -212,7 +229,8 @@ check is proved. Putting each such change through it, and asking the question, a
 Opening offline, printing and speed were checked by hand. With 600 calves and 2,500 sightings, a
 confirmation or an earmark took under a tenth of a second on the machine that built this. With all
 9,999 numbers, a confirmation took nearly a second, and an earmark a fifth of one. At either size, a
-correction takes about as long as a confirmation.
+correction takes about as long as a confirmation, and pasting or adding 2,500 corrected notes takes
+half a second at most.
 
     stet prove --thorough
     stet test --thorough --scripts    # needs Chromium
