@@ -80,7 +80,8 @@ whole marking in a file.
 - **A marking that was saved with two such spellings** is the limit of that rule. It opens as it was,
   with two cows, and each answers to her own spelling and can have a calf without an exception. A
   third spelling means one of them, and one who's entered in the herd comes first. If both are
-  entered, starting again with the same herd keeps both.
+  entered, starting again with the same herd keeps both. A device that has just one of them takes two
+  of that marking's notes for one sighting, if their wordings differ only in those spellings.
 - **Weights.** Suckling weighs 3, following 2 and near 1. A calf is *ready to decide* when one free
   cow weighs at least 4, at least twice its other free cows together, and at least twice what any
   other unsettled calf has for her. These numbers are guesses that herders should check. They only
