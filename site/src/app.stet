@@ -58,7 +58,11 @@ claim before marking.Marking.take_back(_, _, _) { dialog.confirm returned true }
 claim never uses dialog.confirm except [asking.is_agreed]
 
 // Only the box itself, another try at saving it and a new marking can change what's in the box.
-claim never uses store.set_draft except [paste_notes.PasteNotes, notices.Notices, store.replace_with]
+claim never uses store.set_draft except [
+  paste_notes.PasteNotes,
+  notices.Notices,
+  store.replace_with,
+]
 
 // Nothing goes round those rules by writing to the browser's storage itself. `set_draft` has claims
 // of its own, which keep it away from the marking.
