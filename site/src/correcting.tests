@@ -1,7 +1,7 @@
 import test_tabs { BrowserTab, css, open_tab, wait }
 import ./helpers {
-  begin_correction, confirm, correct, correct_sign, miss, open_backup, open_misread, paste, pick,
-  remove_sighting, watched, weights,
+  add_one, begin_correction, confirm, correct, correct_sign, miss, open_backup, open_misread, paste,
+  pick, remove_sighting, watched, weights,
 }
 
 with test_tabs
@@ -251,4 +251,18 @@ test "two tabs can correct two sightings at once, and a corrected one can be rem
   expect weights(second) == "S2 3"
   remove_sighting(second, "22:30")
   expect weights(first) == "L4 3" and corrected_times(first) == []
+}
+
+test "a note with the sign that a sighting used to have is a copy, in the box and in the form" {
+  set_time_limit(120s)
+  tab = open_misread()
+  correct_sign(tab, 2, "22:40", "Suckling")
+  tab.click("Notes")
+  tab.type("Notes to add", "Máret: 22:40 2 S3 near")
+  expect tab.texts(css("form li .badge, form li small"))
+    == ["Copy", "It counts once, as corrected to 2 suckling S3."]
+  expect add_one(tab, "Máret", "22:40", "2", "S3")
+    == ["That’s a copy of a sighting that’s already here, so nothing was added."]
+  tab.visit("/?calf=2")
+  expect weights(tab) == "S3 3 S2 2"
 }

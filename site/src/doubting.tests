@@ -1,7 +1,8 @@
 import test_tabs { BrowserTab, css, open_tab }
 import ./helpers {
   confirm, confirm_typed, correct, correct_sign, look_up, miss, older_marking, open_backup,
-  open_fresh, open_midway, open_misread, open_saved, paste, pick, record, remove_sighting, watched,
+  open_fresh, open_midway, open_misread, open_saved, paste, pick, record, remove_sighting,
+  spreadsheet, watched,
 }
 
 with test_tabs
@@ -212,4 +213,28 @@ test "a confirmation that was saved without its weight opens with no doubt" {
   tab = open_saved(older_marking)
   expect tab.texts(css(".family li a")) == ["2"] and watched_doubts(tab) == []
   expect tab.is_visible("No earmark needs checking.")
+}
+
+test "a twin whose sighting is struck out is in doubt alone, and no longer once its mother is kept" {
+  set_time_limit(120s)
+  tab = open_misread()
+  confirm(tab, 4, "L4")
+  tab.visit("/?calf=44")
+  tab.click("Make an exception for L4")
+  tab.click("Twins")
+  tab.click("Confirm")
+  tab.click("Strike out Máret’s sighting with L4 at 22:30")
+  expect tab.texts(css("#doubt p")) == ["In doubt: no sighting puts it with its mother L4"]
+  expect watched(tab) == "44 2 3 5 6"
+  look_up(tab, 4)
+  expect tab.is_visible("Earmarked for Labba")
+  look_up(tab, 44)
+  expect tab.texts(css("#answer h2")) == ["Don't mark"]
+  expect spreadsheet(tab) == ["Utsi,1,U1,,,", "Labba,4,L4,,,", "Labba,44,L4,Twins,In doubt,"]
+
+  tab.visit("/?calf=44")
+  tab.click("Keep L4 as mother")
+  tab.click("Count Máret’s sighting with L4 at 22:30")
+  tab.click("Strike out Máret’s sighting with L4 at 22:30")
+  expect tab.texts(css("#struck-out .time")) == ["22:30"] and watched_doubts(tab) == []
 }

@@ -28,6 +28,17 @@ pub fn paste(tab: BrowserTab, notes: Str) {
   tab.click("Add these notes")
 }
 
+// Fills in "Add one sighting", and returns what the form then says.
+pub fn add_one(tab: BrowserTab, watcher: Str, time: Str, calf: Str, cow: Str) -> List<Text> {
+  tab.click("Notes")
+  tab.type("Watcher’s name", watcher)
+  tab.type("Time seen", time)
+  tab.type("Calf’s number", calf)
+  tab.type("Cow’s tag", cow)
+  tab.click("Add sighting")
+  tab.texts(css("#sighting-report p"))
+}
+
 pub fn confirm_typed(tab: BrowserTab, calf: Int, cow: Str) {
   tab.visit("/?calf={calf}")
   tab.click("Confirm another cow…")

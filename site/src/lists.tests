@@ -118,3 +118,14 @@ test "a tag that looks like a number gets no apostrophe in the spreadsheet" {
   for (calf, cow) in [(2, "007"), (3, "0412"), (4, "1E5")] { confirm_typed(tab, calf, cow) }
   expect spreadsheet(tab).map(row => "{row.split(',').list()[2]}") == ["U1", "007", "0412", "1E5"]
 }
+
+test "a family's name that could run as a formula gets an apostrophe in the spreadsheet" {
+  set_time_limit(120s)
+  tab = open_misread()
+  tab.click("Herd")
+  tab.click("Edit Utsi")
+  tab.type("Family’s name", "=1+1")
+  tab.click("Save family")
+  record(tab, 1, "Earmarked for =1+1")
+  expect spreadsheet(tab) == [`"'=1+1","1","U1","","","'=1+1"`]
+}

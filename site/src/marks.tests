@@ -11,6 +11,14 @@ fn to_check(tab: BrowserTab) -> List<Text> {
   tab.texts(css("#marks li > *"))
 }
 
+fn printed_to_check(tab: BrowserTab) -> List<Text> {
+  tab.click("Lists")
+  tab.set_printing(true)
+  printed = tab.texts(css("#marks li > *"))
+  tab.set_printing(false)
+  printed
+}
+
 fn open_with_marked_calf_in_doubt() -> BrowserTab {
   tab = open_second_catch()
   record(tab, 1, "Earmarked for Utsi")
@@ -163,4 +171,16 @@ test "a tab that hasn't heard of a mark still asks, and doesn't remove its famil
   if step == "remove" { return }
   answer(tab, "Sara’s earmark is on calf 2.", true)
   expect to_check(tab)[0] == "2"
+}
+
+test "in print, a mark to check names the family that its calf has now, if it has one" {
+  set_time_limit(120s)
+  tab = open_misread()
+  record(tab, 1, "Earmarked for Utsi")
+  tab.click("Herd")
+  tab.type("Family of U1", "Sara")
+  answer(tab, "Utsi’s earmark is on calf 1.", true)
+  expect printed_to_check(tab) == ["1", "Sara", "Earmarked for Utsi, now belongs to Sara"]
+  undo_calf_1(tab, true)
+  expect printed_to_check(tab) == ["1", "Earmarked for Utsi, now has no family"]
 }

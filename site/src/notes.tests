@@ -1,4 +1,5 @@
 import test_tabs { css, in_row, open_blank_tab, open_tab }
+import ./helpers { add_one, open_misread }
 
 with test_tabs
 
@@ -182,4 +183,26 @@ test "removing sightings takes just the selected ones, though others differ from
   expect tab.texts(css(".candidate .time")) == ["02:00", "02:01", "02:00"]
   expect tab.texts(css(".candidate .seen"))
     == ["Nils saw it following L5", "Inga saw it following L5", "Inga saw it following L4"]
+}
+
+test "a correction that's cut short gets advice and stays in the box, and the next line is added" {
+  tab = open_misread()
+  tab.click("Notes")
+  tab.type("Notes to add", "Inga:\n23:00 5 S5 near (was 55\n23:03 6 S6")
+  expect tab.texts(css("form li .danger")) == [
+    "Line 2",
+    "Write what a sighting was before its corrections as in (was 44 L4 near, then 5 L4 near).",
+  ]
+  tab.click("Add these notes")
+  expect tab.has_text(css("#report"), "Added 1 sighting.")
+  expect tab.value("Notes to add") == "Inga:\n23:00 5 S5 near (was 55\n"
+}
+
+test "a bad time or name in the form for one sighting gets advice, and what was typed stays" {
+  tab = open_misread()
+  expect add_one(tab, "Máret", "25:00", "05", "S5")
+    == ["Write the time as 22:14, or leave it blank for now."]
+  expect add_one(tab, "2 Máret", "23:00", "05", "S5")
+    == ["Enter the watcher’s name, beginning with a letter and with no colon."]
+  expect tab.value("Calf’s number") == "05" and tab.is_visible("5 sightings so far")
 }

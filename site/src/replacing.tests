@@ -90,3 +90,13 @@ test "the box is emptied for good even if the storage is full" {
   tab.click("Start")
   expect box(tab) == "" and tab.stored(:unsent, "draft") is none
 }
+
+test "a box with only spaces in it isn't mentioned, and is emptied all the same" {
+  tab = open_misread()
+  tab.click("Notes")
+  tab.type("Notes to add", "  \n ")
+  pick(tab, "Start an empty marking…")
+  expect tab.has_text(css("dialog"), "This replaces") and not tab.has_text(css("dialog"), "box")
+  tab.click("Start")
+  expect box(tab) == ""
+}

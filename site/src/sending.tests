@@ -123,3 +123,37 @@ test "a correction stays in the box if another tab has just added the misread no
   tab.click("Add these notes")
   expect tab.value("Notes to add") == sent and tab.stored(:unsent, "marking") == newer
 }
+
+test "a note that comes in corrected answers a request, and is sent on with its cow's own spelling" {
+  set_time_limit(120s)
+  tab = open_misread()
+  tab.visit("/?calf=5")
+  tab.click("Ask for another look")
+  paste(tab, "Inga: 23:00 5 S05 suckling (was 55 S5 near)")
+  expect weights_for(tab, 5) == "S5 3" and tab.texts(css("#standing")) == ["Needs another sighting"]
+  expect tab.texts(css("article li .badge")) == ["New", "Corrected"]
+  expect preview(tab, "Inga: 23:00 55 S005") == ["Copy"]
+  expect tab.texts(css("form li small")) == ["It counts once, as corrected to 5 suckling S5."]
+  expect copy_of(tab).lines()[..2] == ["Inga:", "23:00 5 S5 suckling (was 55 S5 near)"]
+}
+
+test "a sighting that two devices corrected differently waits in the box until it's struck out" {
+  set_time_limit(120s)
+  (tab, phone) = (open_misread(), open_phone())
+  correct(phone, 44, "22:30", "Calf’s number", "5")
+  correct(tab, 44, "22:30", "Calf’s number", "4")
+  expect preview(tab, copy_of(phone)) == ["Copy", "Copy", "Differs", "Copy", "Copy"]
+  expect tab.texts(css("form li:has(strong) :is(small, a)"))
+    == ["Máret’s sighting at 22:30 is 5 suckling L4 there, and 4 suckling L4 here.", "Go to calf 4"]
+  tab.click("Add these notes")
+  expect tab.has_text(css("#report"), "Added 0 sightings. Left out 4 copies.")
+  expect tab.value("Notes to add") == "Máret:\n22:30 5 L4 suckling (was 44 L4 suckling)\n"
+
+  tab.click("Go to calf 4")
+  tab.click("Strike out Máret’s sighting with L4 at 22:30")
+  tab.click("Notes")
+  expect tab.texts(css("form li .badge, form li small"))
+    == ["Copy", "It was struck out, and stays so."]
+  tab.click("Add these notes")
+  expect tab.value("Notes to add") == ""
+}
