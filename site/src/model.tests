@@ -5,8 +5,7 @@ import test_tabs { BrowserTab, css, open_tab }
 import ./helpers { spreadsheet }
 import ./rules/marking { Marking }
 import ./rules/names { Name }
-import ./rules/sightings { Sighting }
-import ./rules/wordings { Noted }
+import ./rules/sightings { Note, Sighting }
 
 with test_tabs
 
@@ -119,7 +118,7 @@ test "a marking of 600 calves has each in the queue once, and on the watch list 
   big.handed_out = Set.of(List.filled_by(600, i => i + 1))
 
   // The first 500 calves are each seen five times with a cow of their own.
-  _ = big.add_sightings(List.filled_by(2500, i => Noted {
+  _ = big.add_sightings(List.filled_by(2500, i => Note {
     sighting: Sighting {
       watcher: Name("Inga"),
       minute: i / 500,

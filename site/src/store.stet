@@ -12,8 +12,7 @@ import ./rules/marks { Mark, Unasked }
 import ./rules/names { CalfNumber, CowTag, Name }
 import ./rules/notes { Line }
 import ./rules/queue
-import ./rules/sightings { Sighting, SightingId, Sign }
-import ./rules/wordings { Noted }
+import ./rules/sightings { Note, Sighting, SightingId, Sign }
 
 const storage_key = "marking"
 const draft_key = "draft"
@@ -100,7 +99,7 @@ pub fn withdraw_request(calf: CalfNumber) { change(it => it.withdraw_request(cal
 
 // Returns false for a copy.
 pub fn add_sighting(sighting: Sighting) -> Bool {
-  change(it => it.add_sightings([Noted { sighting }])) == 1
+  change(it => it.add_sightings([Note { sighting }])) == 1
 }
 
 // The receipt goes by the newest marking, which a preview may not have heard of.

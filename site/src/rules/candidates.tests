@@ -1,6 +1,5 @@
 import ./names { Name }
-import ./sightings { Sign }
-import ./wordings { Noted }
+import ./sightings { Note, Sign }
 
 type Few = Int where 1 <= it <= 3
 
@@ -54,7 +53,7 @@ test "the candidates match a plain model after any steps, undone in any order" (
   for step in steps {
     model.apply(step)
     match step {
-      :see(seen) => _ = logbook.add(Noted { sighting: seen.sighting() })
+      :see(seen) => _ = logbook.add(Note { sighting: seen.sighting() })
       :strike_out(seen) => logbook.set_struck_out(seen.sighting().id(), true)
       :confirm(calf, cow, exception) => decisions.confirm(calf, "C{cow}", exception) catch _ {}
       :undo(calf, cow) => decisions.undo(calf, "C{cow}")
@@ -68,7 +67,7 @@ test "the candidates match a plain model after any steps, undone in any order" (
 
 test "a cow with twins stays ruled out until both confirmations are undone" {
   var logbook = Logbook(), decisions = Decisions()
-  _ = logbook.add(Noted {
+  _ = logbook.add(Note {
     sighting: Seen { watcher: 1, minute: 1, calf: 3, cow: 1, sign: :following }.sighting(),
   })
 

@@ -3,8 +3,7 @@ import ./earmarking
 import ./handouts
 import ./helpers { add_notes, marking_with }
 import ./names { Name }
-import ./sightings { Sighting, Sign }
-import ./wordings { Noted }
+import ./sightings { Note, Sighting, Sign }
 
 test "the doubt names the heaviest cow that was seen later, and in a tie the first candidate" {
   var marking = marking_with("1:00 1 B suckling")
@@ -74,7 +73,7 @@ type Step =
   | keep(Pair, Few)
   | undo(Pair, Few)
 
-data Note {
+data Logged {
   seen: Seen,
   sign: Sign,
   came_in: Int,
@@ -82,7 +81,7 @@ data Note {
   earlier: List<Seen> = [],
 }
 
-fn Note.sighting(self) -> Sighting {
+fn Logged.sighting(self) -> Sighting {
   Sighting {
     watcher: Name("Nils"),
     minute: @seen.minute,
@@ -93,18 +92,18 @@ fn Note.sighting(self) -> Sighting {
 }
 
 // A mother, the step at which she was confirmed or last kept, and the notes as they stood then.
-data Decided { cow: Few, step: Int, notes: List<Note> }
+data Decided { cow: Few, step: Int, notes: List<Logged> }
 
-fn counted(notes: [Note], calf: Pair, cow: Few) -> List<Note> {
+fn counted(notes: [Logged], calf: Pair, cow: Few) -> List<Logged> {
   notes.filter(it => it.seen.calf == calf and it.seen.cow == cow and not it.is_struck_out)
 }
 
-fn weight_of(notes: [Note], calf: Pair, cow: Few) -> Int {
+fn weight_of(notes: [Logged], calf: Pair, cow: Few) -> Int {
   counted(notes, calf, cow).sum(it => 3 - Int(it.sign))
 }
 
 // The same two rules, going by the step at which each thing happened.
-fn expected_reason(notes: [Note], calf: Pair, mother: Decided) -> Text? {
+fn expected_reason(notes: [Logged], calf: Pair, mother: Decided) -> Text? {
   hers = weight_of(notes, calf, mother.cow)
   has_fallen = hers < weight_of(mother.notes, calf, mother.cow)
   for must_be_later in [true, false] {
@@ -126,14 +125,14 @@ fn expected_reason(notes: [Note], calf: Pair, mother: Decided) -> Text? {
 }
 
 test "the doubts match a plain model after any steps" (steps: List<Step>) {
-  var marking = Marking("Test"), notes = List<Note>(), mothers = Map<Pair, Decided>()
+  var marking = Marking("Test"), notes = List<Logged>(), mothers = Map<Pair, Decided>()
 
   // The second time round, the same notes come in again.
   for now, step in steps + steps {
     match step {
       :see(seen, sign) => {
-        note = Note { seen, sign, came_in: now }
-        _ = marking.add_sightings([Noted { sighting: note.sighting() }])
+        note = Logged { seen, sign, came_in: now }
+        _ = marking.add_sightings([Note { sighting: note.sighting() }])
         if notes.all(it => it.seen != seen and not it.earlier.has(seen)) { notes.push(note) }
       }
       :strike(_, _) | :remove(_) | :correct(_, _, _, _) if notes.is_empty() => {}
@@ -155,7 +154,7 @@ test "the doubts match a plain model after any steps" (steps: List<Step>) {
         }
 
         if is_change and not was.is_struck_out {
-          notes[at] = Note { seen, sign, came_in: now, earlier: was.earlier + [was.seen] }
+          notes[at] = Logged { seen, sign, came_in: now, earlier: was.earlier + [was.seen] }
         }
       }
       :confirm(calf, cow) => if not mothers.has(calf) {

@@ -99,7 +99,7 @@ fn fill(edit marking: Marking) {
   }
 
   for (cow, description) in looks { marking.set_looks(cow, description) }
-  _ = marking.add_sightings(notes.sightings_in(notes.read(nights_notes)))
+  _ = marking.add_sightings(notes.readable(notes.read(nights_notes)))
 }
 
 pub fn new() -> Marking {
@@ -113,9 +113,9 @@ pub fn new() -> Marking {
 pub fn real_sightings(marking: Marking) -> Logbook {
   var logbook = copy marking.logbook
   if marking.is_example {
-    made_up = notes.sightings_in(notes.read("{nights_notes}\n{later_notes}"))
-    for noted in marking.respelled(made_up) {
-      while logbook.original_of(noted.sighting.id()) is some(original) { logbook.remove(original) }
+    made_up = notes.readable(notes.read("{nights_notes}\n{later_notes}"))
+    for note in marking.respelled(made_up) {
+      while logbook.original_of(note.sighting.id()) is some(original) { logbook.remove(original) }
     }
   }
 
@@ -129,7 +129,7 @@ test "a made-up sighting is left out even if it's corrected, and another is put 
   made_up = copy marking.logbook.of_calf(19)[0]
   marking.correct_sighting(made_up, 21, "X1", :near)
   expect real_sightings(marking).entries.is_empty()
-  expect marking.add_sightings(notes.sightings_in(notes.read("Niillas: 01:03 22 X2"))) == 1
+  expect marking.add_sightings(notes.readable(notes.read("Niillas: 01:03 22 X2"))) == 1
   expect real_sightings(marking).entries.size == 1
   marking.correct_sighting(copy marking.logbook.of_calf(22)[0], 19, "S7", :near)
   expect real_sightings(marking).entries.is_empty()
@@ -139,6 +139,6 @@ test "a made-up sighting is left out even if its cow has another spelling" {
   var marking = new()
   marking.remove_cow("U6")
   marking.set_looks("U06", "lame")
-  expect marking.add_sightings(notes.sightings_in(notes.read(later_notes))) == 4
+  expect marking.add_sightings(notes.readable(notes.read(later_notes))) == 4
   expect real_sightings(marking).entries.is_empty()
 }

@@ -6,7 +6,7 @@ import ./ranges
 
 // Adds notes that were all taken by one watcher.
 pub fn add_notes(edit marking: Marking, text: Str) -> Int {
-  marking.add_sightings(notes.sightings_in(notes.read("Nils:\n{text}")))
+  marking.add_sightings(notes.readable(notes.read("Nils:\n{text}")))
 }
 
 pub fn marking_with(text: Str) -> Marking {
@@ -29,7 +29,7 @@ fn three_families(numbers: Str) -> Marking {
 pub fn before_second_catch() -> Marking {
   var marking = three_families("1-8")
   seen = notes.read("Máret:\n22:10 1 U1 near\n22:20 4 L4 suckling\n22:30 4 L4 suckling")
-  expect marking.add_sightings(notes.sightings_in(seen)) == 3
+  expect marking.add_sightings(notes.readable(seen)) == 3
   for (calf, cow) in [(1, "U1"), (2, "S2"), (3, "X9")] { marking.confirm(calf, cow, none) }
   marking
 }
@@ -45,7 +45,7 @@ pub const misread_notes = """
 
 pub fn with_misread_number() -> Marking {
   var marking = three_families("1-6")
-  expect marking.add_sightings(notes.sightings_in(notes.read(misread_notes))) == 5
+  expect marking.add_sightings(notes.readable(notes.read(misread_notes))) == 5
   marking.confirm(1, "U1", none)
   marking
 }

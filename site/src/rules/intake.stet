@@ -1,8 +1,7 @@
 // What adding some notes would do, so that people can check them first.
 import ./marking { Marking }
 import ./notes { Line }
-import ./sightings { Logbook, Sighting }
-import ./wordings { Noted }
+import ./sightings { Logbook, Note, Sighting }
 
 // A copy comes with the sighting that it repeats. Cautions don't stop a sighting from being added.
 pub type Outcome =
@@ -41,7 +40,7 @@ pub fn cautions(marking: Marking, logbook: Logbook, sighting: Sighting) -> List<
 }
 
 // Only a person may correct a sighting, so a correction from another device is just pointed out.
-fn compare(here: Noted, there: Noted) -> Outcome {
+fn compare(here: Note, there: Note) -> Outcome {
   (own, sent) = (here.sighting, there.sighting)
   differs = (own.calf, own.cow, own.sign) != (sent.calf, sent.cow, sent.sign)
   if there.is_corrected() and differs and not own.is_struck_out {
@@ -52,19 +51,19 @@ fn compare(here: Noted, there: Noted) -> Outcome {
 }
 
 pub fn preview(marking: Marking, lines: [Line]) -> List<Entry> {
-  respelled = marking.respelled(notes.sightings_in(lines))
+  respelled = marking.respelled(notes.readable(lines))
   var trial = copy marking.logbook, entries = List<Entry>(), next = 0
   for line in lines {
     outcome: Outcome = match line.reading {
       :problem(problem) => :unreadable(problem)
-      :sighting(_) => {
-        noted = respelled[next]
+      :note(_) => {
+        note = respelled[next]
         next += 1
-        if trial.find(noted, respelled) is some(original) {
-          compare(trial.noted(original), noted)
+        if trial.find(note, respelled) is some(original) {
+          compare(trial.note_for(original), note)
         } else {
-          _ = trial.add(noted, respelled)
-          :fresh(noted.sighting, cautions(marking, trial, noted.sighting))
+          _ = trial.add(note, respelled)
+          :fresh(note.sighting, cautions(marking, trial, note.sighting))
         }
       }
     }
@@ -82,7 +81,7 @@ pub fn add(edit marking: Marking, lines: [Line]) -> Receipt {
   entries = preview(marking, lines)
   held = entries.filter(it => it.outcome is :corrected_elsewhere(_, _)).map(it => it.line.number)
   Receipt {
-    added: marking.add_sightings(notes.sightings_in(lines)),
+    added: marking.add_sightings(notes.readable(lines)),
     copies: entries.count(it => it.outcome is :repeat(_, _)),
     corrected: held.size,
     unreadable: entries.count(it => it.outcome is :unreadable(_)),

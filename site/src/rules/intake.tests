@@ -25,7 +25,7 @@ fn Device.chosen(self, place: u8) -> Sighting? {
 }
 
 fn Device.paste(edit self, text: Str) -> Int {
-  @marking.add_sightings(notes.sightings_in(notes.read(text)))
+  @marking.add_sightings(notes.readable(notes.read(text)))
 }
 
 fn Device.see(edit self, calf: Int, cow: Str) -> Bool {
@@ -40,7 +40,7 @@ fn Device.receive(edit self, sender: Device) {
   lines = notes.read(notes.write(sender.marking.logbook))
   receipt = add(edit @marking, lines)
   expect receipt.added + receipt.copies + receipt.corrected == lines.size
-  expect notes.sightings_in(notes.read(receipt.left_over)).size == receipt.corrected
+  expect notes.readable(notes.read(receipt.left_over)).size == receipt.corrected
   for id, sighting in before.marking.logbook.entries {
     expect @marking.logbook.entries.get(id) == sighting
   }
@@ -52,7 +52,7 @@ fn Device.receive(edit self, sender: Device) {
   }
 
   // A correction leaves the box only if the sighting agrees with it here, or is struck out.
-  held = notes.sightings_in(notes.read(receipt.left_over)).map(it => it.sighting)
+  held = notes.readable(notes.read(receipt.left_over)).map(it => it.sighting)
   for id, story in sender.stories {
     there = sender.marking.logbook.entries[id]
     if there.is_struck_out or not sender.marking.logbook.is_corrected(id) { continue }

@@ -7,9 +7,8 @@ import ./earmarking { Answer, Record }
 import ./herd { Family, FamilyId, Herd }
 import ./names { CalfNumber, CowTag, Name }
 import ./ranges
-import ./sightings { Logbook, Sighting, SightingId, Sign }
+import ./sightings { Logbook, Note, Sighting, SightingId, Sign }
 import ./spelling
-import ./wordings { Noted }
 
 // The herders' request for another look at a calf, and the sightings that they had when they asked.
 pub data Request { known: List<SightingId> }
@@ -231,43 +230,43 @@ pub fn Marking.remove_cow(edit self, cow: Str) {
 }
 
 // Returns how many of the sightings were new.
-pub fn Marking.add_sightings(edit self, notes: [Noted]) -> Int {
+pub fn Marking.add_sightings(edit self, notes: [Note]) -> Int {
   spec sent = (old self).respelled(notes)
   spec before = old @logbook
 
   // However well the sightings agree, they settle nothing.
   claim identical(self, Marking { ..old self, logbook: @logbook })
-  claim every noted in sent { @logbook.has(noted, sent) }
+  claim every note in sent { @logbook.has(note, sent) }
   claim @logbook.entries.size == before.entries.size + result
 
   // A copy never rewords a sighting or lifts its strike, even if it was corrected elsewhere.
-  claim @logbook.keeps(before)
+  claim @logbook.has_all_of(before)
 
   // What's added is just as it was sent, and wasn't here in any wording.
   claim every id, _ in @logbook.entries {
     before.entries.has(id)
-      or any noted in sent { @logbook.noted(id) == noted and not before.has(noted, sent) }
+      or any note in sent { @logbook.note_for(id) == note and not before.has(note, sent) }
   }
 
   // Notes that are sent again change nothing.
-  claim if every noted in sent { before.has(noted, sent) } { identical(self, old self) }
+  claim if every note in sent { before.has(note, sent) } { identical(self, old self) }
 
   var added = 0
   respelled = @respelled(notes)
-  for at, noted in respelled {
-    invariant @logbook.keeps(before)
+  for at, note in respelled {
+    invariant @logbook.has_all_of(before)
     invariant every i in 0..at { @logbook.has(sent[i], sent) }
     invariant every id, _ in @logbook.entries {
       before.entries.has(id)
-        or any it in sent { @logbook.noted(id) == it and not before.has(it, sent) }
+        or any it in sent { @logbook.note_for(id) == it and not before.has(it, sent) }
     }
 
     invariant added == 0 or any it in sent { not before.has(it, sent) }
     invariant added > 0 or identical(@logbook, before)
 
     spec so_far = @logbook
-    proof sightings.copies_stay_copies(before, so_far, noted, sent)
-    if @logbook.add(noted, respelled) { added += 1 }
+    proof sightings.copies_stay_copies(before, so_far, note, sent)
+    if @logbook.add(note, respelled) { added += 1 }
     prove every i in 0..at { @logbook.has(sent[i], sent) } by {
       sightings.copies_stay_copies(so_far, @logbook, sent[i], sent)
     }
@@ -688,16 +687,16 @@ pub fn Marking.spell(self, tag: CowTag) -> CowTag {
   @spell_all([tag])[0]
 }
 
-// The sightings as this marking would file them. An earlier wording names no cow in it.
-pub fn Marking.respelled(self, notes: [Noted]) -> List<Noted> {
+// The notes as this marking would file them. An earlier wording names no cow in it.
+pub fn Marking.respelled(self, notes: [Note]) -> List<Note> {
   claim result.size == notes.size
-  claim every i, noted in notes {
+  claim every i, note in notes {
     cow = @spell_all(notes.map(it => it.sighting.cow))[i]
-    result[i] == Noted { ..noted, sighting: Sighting { ..noted.sighting, cow } }
+    result[i] == Note { ..note, sighting: Sighting { ..note.sighting, cow } }
   }
 
   cows = @spell_all(notes.map(it => it.sighting.cow))
-  List.filled_by(notes.size, i => Noted {
+  List.filled_by(notes.size, i => Note {
     ..notes[i],
     sighting: Sighting { ..notes[i].sighting, cow: cows[i] },
   })

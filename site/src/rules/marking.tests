@@ -157,7 +157,7 @@ test "a cow keeps her first spelling and has one calf, however she's written" (
       :see(one, other) => {
         seen =
           tags.map(cow => Sighting { watcher: Name("Nils"), minute: 0, calf, cow, sign: :near })
-        expect marking.add_sightings(seen.map(sighting => Noted { sighting }))
+        expect marking.add_sightings(seen.map(sighting => Note { sighting }))
           == if one.which == other.which { 1 } else { 2 }
       }
       :list(_, _) => _ = marking.save_family(sara, Name("Sara"), tags)

@@ -5,8 +5,7 @@
 //     22:30 4 L4 suckling (was 44 L4 suckling, then 5 L4 near)
 import unicode
 import ./names { Name }
-import ./sightings { Logbook, Minute, Sighting }
-import ./wordings { Noted, Wording }
+import ./sightings { Logbook, Minute, Note, Sighting, Wording }
 
 pub table Problem | advice: Str {
   no_watcher      | "Whose note is this? Put a name and a colon above it, as in “Máret:”."
@@ -17,7 +16,7 @@ pub table Problem | advice: Str {
   bad_wording     | "Write what a sighting was before its corrections as in (was 44 L4 near, then 5 L4 near)."
 }
 
-pub type Reading = sighting(Noted) | problem(Problem)
+pub type Reading = note(Note) | problem(Problem)
 
 // A watcher's name, and the number of the line that it's on.
 pub data Heading { number: Int, name: Name }
@@ -60,23 +59,23 @@ fn read_wording(text: Str, now: Sighting) -> Wording? {
   words = names.split_words(text)
   if not (2 <= words.size <= 3) { return none }
   Wording {
-    ..wordings.of(now),
+    ..now.wording(),
     calf: try names.read_calf(words[0]),
     cow: try names.read_cow(words[1]),
     sign: if words.size == 3 { try sightings.read_sign(words[2]) } else { none },
   }
 }
 
-fn read_note(text: Str, watcher: Name?) -> Noted fails Problem {
+fn read_note(text: Str, watcher: Name?) -> Note fails Problem {
   (now, rest) = text.cut_text(" (was ")
   sighting = read_sighting(now, watcher)
-  bracketed = rest else return Noted { sighting }
+  bracketed = rest else return Note { sighting }
   var earlier = List<Wording>()
   for part in (bracketed.strip_suffix(")") else fail Problem.bad_wording).split_text(", then ") {
     earlier.push(read_wording(part, sighting) else fail Problem.bad_wording)
   }
 
-  Noted { sighting, earlier }
+  Note { sighting, earlier }
 }
 
 // Splits "Máret: 22:14 17 S4" into the watcher and the rest, which may be empty. A remark such as
@@ -119,22 +118,23 @@ pub fn read(notes: Str) -> List<Line> {
 
     if may_be_heading(text) { watcher = none }
 
-    reading = Reading.sighting(read_note(text, watcher)) catch problem { Reading.problem(problem) }
+    reading = Reading.note(read_note(text, watcher)) catch problem { Reading.problem(problem) }
     lines.push(Line { number: index + 1, text, heading, reading })
   }
 
   lines
 }
 
-pub fn sightings_in(lines: [Line]) -> List<Noted> {
-  lines.filter_map(line => if line.reading is :sighting(noted) { noted } else { none })
+// The notes on the lines that could be read.
+pub fn readable(lines: [Line]) -> List<Note> {
+  lines.filter_map(line => if line.reading is :note(note) { note } else { none })
 }
 
 // The lines that couldn't be read, and those whose numbers are `held`, under their watchers' names.
 pub fn left_over(lines: [Line], held: Set<Int> = Set()) -> Text {
   var text = "", last: Heading? = none
   for line in lines {
-    if line.reading is :sighting(_) and not held.has(line.number) { continue }
+    if line.reading is :note(_) and not held.has(line.number) { continue }
     if line.heading is some(heading) and heading != last { text.add("{heading.name.text}:\n") }
     last = line.heading
     text.add("{line.text}\n")
@@ -156,8 +156,8 @@ pub fn write(logbook: Logbook) -> Text {
   for it in counted {
     if it.watcher.key != heading { text.add("{it.watcher.text}:\n") }
     heading = it.watcher.key
-    text.add("{sightings.clock_text(it.minute)} {write_wording(wordings.of(it))}")
-    earlier = logbook.noted(it.id()).earlier
+    text.add("{sightings.clock_text(it.minute)} {write_wording(it.wording())}")
+    earlier = logbook.note_for(it.id()).earlier
     if not earlier.is_empty() {
       text.add(" (was {earlier.map(write_wording).join(", then ")})")
     }

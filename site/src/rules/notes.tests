@@ -4,7 +4,7 @@ import ./sightings { Sign }
 
 fn describe(notes: Str) -> List<Text> {
   read(notes).map(line => match line.reading {
-    :sighting(Noted { sighting: it, .. }) =>
+    :note(Note { sighting: it, .. }) =>
       "{it.watcher.text} {it.minute} {it.calf} {it.cow} {it.sign.name}"
     :problem(problem) => problem.name
   })
@@ -64,7 +64,7 @@ test "however a heading is written, the notes under it are its watcher's, or els
 test "a mark that can't be seen doesn't make another watcher, so her copies still count once" {
   name =
     each("Má\u{200b}ret", "Máret\u{200e}", "\u{2068}Máret\u{2069}", "Má\u{ad}ret", "Máret \u{200e}")
-  seen = sightings_in(read("Máret: 22:14 17 S4\n{name}: 22:14 17 S4"))
+  seen = readable(read("Máret: 22:14 17 S4\n{name}: 22:14 17 S4"))
   expect seen.size == 2 and seen[0].sighting.id() == seen[1].sighting.id()
 }
 
@@ -104,8 +104,8 @@ test "mending what's left over gives the same sightings as mending the notes fir
 ) {
   notes = pasted.map(line => line.text).join("\n")
   lines = read(notes)
-  in_two_goes = sightings_in(lines) + sightings_in(read(mend(left_over(lines))))
-  at_once = sightings_in(read(mend(notes)))
+  in_two_goes = readable(lines) + readable(read(mend(left_over(lines))))
+  at_once = readable(read(mend(notes)))
   expect Set.of(in_two_goes.map(it => it.sighting.id()))
     == Set.of(at_once.map(it => it.sighting.id()))
 }
@@ -118,10 +118,10 @@ test "notes that are written out come back as copies" (
   var logbook = Logbook()
   for (typed, minute, calf, cow, sign) in seen {
     watcher = read_watcher(typed) else Name("Máret")
-    _ = logbook.add(Noted { sighting: Sighting { watcher, minute, calf, cow: "S{cow}", sign } })
+    _ = logbook.add(Note { sighting: Sighting { watcher, minute, calf, cow: "S{cow}", sign } })
   }
 
-  read_back = sightings_in(read(write(logbook)))
+  read_back = readable(read(write(logbook)))
   expect read_back.size == logbook.entries.size
   for sighting in read_back.map(it => it.sighting) {
     expect logbook.entries.get(sighting.id())?.sign == sighting.sign
@@ -133,16 +133,16 @@ test "a sighting's earlier wordings read back as they were written, with or with
 ) {
   cow = each("S04", "WAS", "THEN", "7")
   sighting = Sighting { watcher: Name("Máret"), minute: 0, calf: 1, cow, sign: :near }
-  earlier = wordings_before.map(((calf, sign)) => Wording { ..wordings.of(sighting), calf, sign })
+  earlier = wordings_before.map(((calf, sign)) => Wording { ..sighting.wording(), calf, sign })
   var logbook = Logbook()
-  expect logbook.add(Noted { sighting, earlier })
-  expect sightings_in(read(write(logbook))) == [Noted { sighting, earlier }]
+  expect logbook.add(Note { sighting, earlier })
+  expect readable(read(write(logbook))) == [Note { sighting, earlier }]
 }
 
 test "a sighting that's struck out isn't passed on" {
   var logbook = Logbook()
-  seen = sightings_in(read("Nils:\n1:00 1 A\n1:05 2 B near"))
-  for noted in seen { _ = logbook.add(noted) }
+  seen = readable(read("Nils:\n1:00 1 A\n1:05 2 B near"))
+  for note in seen { _ = logbook.add(note) }
   logbook.set_struck_out(seen[0].sighting.id(), true)
   expect write(logbook) == "Nils:\n01:05 2 B near\n"
 }

@@ -1,7 +1,6 @@
 import ./helpers { marking_with }
 import ./names { Name }
-import ./sightings { Sighting, Sign }
-import ./wordings { Noted }
+import ./sightings { Note, Sighting, Sign }
 
 fn standings(marking: Marking) -> List<Standing> { cases_of(marking).map(case => case.standing) }
 
@@ -60,7 +59,7 @@ test "no cow is the ready answer for two calves" (seen: List<(Few, Few, Sign)>) 
   var marking = Marking("Test")
   for i, (calf, cow, sign) in seen {
     sighting = Sighting { watcher: Name("W{i}"), minute: 0, calf, cow: "C{cow}", sign }
-    _ = marking.add_sightings([Noted { sighting }])
+    _ = marking.add_sightings([Note { sighting }])
   }
 
   ready = cases_of(marking).filter(case => case.standing.group == :ready)

@@ -1,7 +1,9 @@
 // What the watchers saw. Nothing here says whose calf is whose.
 import json { Json }
 import ./names { CalfNumber, CowTag, Name }
-import ./wordings { Noted, Wording, is_same_note }
+
+// Adding a note to the logbook, unless it's already here.
+part copies
 
 // What a calf was doing with a cow, and how much that says about her being its mother.
 pub table Sign | weight: Int | label: Str {
@@ -35,9 +37,13 @@ pub fn since_noon(minute: Minute) -> Int {
   (minute + minutes_a_day / 2) % minutes_a_day
 }
 
-// Notes with the same id are copies of one sighting.
-pub data SightingId { watcher_key: Text, minute: Minute, calf: CalfNumber, cow: CowTag }
-
+// Four types describe what a watcher saw. This is each one's share of Máret's note
+// `22:30 4 L4 suckling (was 44 L4 near)`:
+//
+//     Sighting     Máret, 22:30, 4, L4, suckling    what it says now, which is what's weighed
+//     SightingId   máret, 22:30, 4, L4              what it's filed under, and so what a copy shares
+//     Wording      máret, 22:30, 44, L4, near       what it said before a correction
+//     Note         the sighting and that wording    what's typed, pasted or sent
 pub data Sighting {
   watcher: Name,
   minute: Minute,
@@ -47,9 +53,29 @@ pub data Sighting {
   is_struck_out: Bool = false,
 }
 
+pub data SightingId { watcher_key: Text, minute: Minute, calf: CalfNumber, cow: CowTag }
+
+pub data Wording {
+  watcher_key: Text,
+  minute: Minute,
+  calf: CalfNumber,
+  cow: CowTag,
+  // The page didn't always save the sign.
+  sign: Sign? = none,
+}
+
+// `earlier` has a wording for each correction, from the first on.
+pub data Note { sighting: Sighting, earlier: List<Wording> = [] }
+
 pub fn Sighting.id(self) -> SightingId {
   SightingId { watcher_key: @watcher.key, minute: @minute, calf: @calf, cow: @cow }
 }
+
+pub fn Sighting.wording(self) -> Wording {
+  Wording { watcher_key: @watcher.key, minute: @minute, calf: @calf, cow: @cow, sign: @sign }
+}
+
+pub fn Note.is_corrected(self) -> Bool { not @earlier.is_empty() }
 
 // Why a correction isn't made.
 pub type Uncorrected = out_of_date | would_be_copy
@@ -69,118 +95,11 @@ pub Logbook is Json
 
 pub fn Logbook.new() -> Logbook { Logbook {} }
 
-// Whether some sighting here was noted that way before a correction.
-pub spec fn Logbook.was_corrected_from(self, id: SightingId) -> Bool {
-  any _, earlier in @corrections {
-    any it in earlier {
-      it.watcher_key == id.watcher_key
-        and it.minute == id.minute
-        and it.calf == id.calf
-        and names.cow_key(it.cow) == names.cow_key(id.cow)
-    }
-  }
-}
-
-// The sighting that a note with this id is a copy of, as it stands or before it was corrected.
-pub fn Logbook.original_of(self, id: SightingId) -> SightingId? {
-  claim (result is not none) == (@entries.has(id) or @was_corrected_from(id))
-  claim if result is some(original) { @entries.has(original) }
-
-  if @entries.has(id) { return id }
-  for corrected, earlier in @corrections {
-    if earlier.any(it => is_same_note(it, id)) { return corrected }
-  }
-
-  none
-}
-
 // The sighting that's filed under this id, with its earlier wordings.
-pub fn Logbook.noted(self, id: SightingId) -> Noted {
+pub fn Logbook.note_for(self, id: SightingId) -> Note {
   require @entries.has(id)
 
-  Noted { sighting: @entries[id], earlier: @corrections.get(id) else [] }
-}
-
-// Whether a sighting is already here, in any wording. `sent` is all the notes that it came with.
-pub spec fn Logbook.has(self, noted: Noted, sent: [Noted]) -> Bool {
-  opaque
-
-  id = noted.sighting.id()
-  if not noted.is_corrected() { return @entries.has(id) or @was_corrected_from(id) }
-  @entries.has(id) or any other, _ in @entries {
-    other.watcher_key == id.watcher_key
-      and other.minute == id.minute
-      and wordings.is_note_of(@noted(other), noted, sent)
-  }
-}
-
-// Every sighting of the earlier logbook is here, just as it was.
-pub spec fn Logbook.keeps(self, before: Logbook) -> Bool {
-  every id, sighting in before.entries {
-    @entries.get(id) == sighting and @corrections.get(id) == before.corrections.get(id)
-  }
-}
-
-pub proof fn copies_stay_copies(before: Logbook, after: Logbook, noted: Noted, sent: [Noted]) {
-  require after.keeps(before)
-
-  claim if before.has(noted, sent) { after.has(noted, sent) }
-
-  prove every id, _ in before.entries { identical(after.noted(id), before.noted(id)) }
-}
-
-// The sighting here that a note is of. One that began as the note did comes before any other.
-pub fn Logbook.find(self, noted: Noted, sent: [Noted]) -> SightingId? {
-  claim (result is not none) == @has(noted, sent)
-  claim if result is some(found) { @entries.has(found) }
-
-  id = noted.sighting.id()
-  if not noted.is_corrected() { return @original_of(id) }
-
-  var alike: List<SightingId> = if @entries.has(id) { [id] } else { [] }
-  for other, _ in @entries {
-    invariant alike.is_empty() or @has(noted, sent)
-    invariant if alike.is_empty() {
-      not @entries.has(id) and every done, _ in @entries {
-        _rest.has(done)
-          or done.watcher_key != id.watcher_key
-          or done.minute != id.minute
-          or not wordings.is_note_of(@noted(done), noted, sent)
-      }
-    }
-
-    if other.minute != id.minute or other.watcher_key != id.watcher_key { continue }
-    if wordings.is_note_of(@noted(other), noted, sent) { alike.push(other) }
-  }
-
-  alike.first_where(it => @noted(it).begins_like(noted)) else try alike.first()
-}
-
-// Returns false for a sighting that's already here.
-pub fn Logbook.add(edit self, noted: Noted, sent: [Noted] = []) -> Bool {
-  spec sighting = noted.sighting
-  spec is_copy = any _, other in old @entries {
-    other.watcher.key == sighting.watcher.key
-      and other.minute == sighting.minute
-      and other.calf == sighting.calf
-      and other.cow == sighting.cow
-  }
-
-  claim result == not (is_copy or (old self).has(noted, sent))
-  claim if not result { identical(self, old self) }
-  claim if result {
-    @entries.has(sighting.id())
-      and @noted(sighting.id()) == noted
-      and @entries.size == old @entries.size + 1
-  }
-
-  claim @keeps(old self) and @has(noted, sent)
-
-  if @find(noted, sent) is not none { return false }
-  id = noted.sighting.id()
-  @entries[id] = noted.sighting
-  if noted.is_corrected() { @corrections[id] = noted.earlier }
-  true
+  Note { sighting: @entries[id], earlier: @corrections.get(id) else [] }
 }
 
 pub fn Logbook.set_struck_out(edit self, id: SightingId, is_struck_out: Bool) {
@@ -225,7 +144,7 @@ pub fn Logbook.correct(edit self, shown: Sighting, calf: CalfNumber, cow: CowTag
   if to != from and @entries.has(to) { fail Uncorrected.would_be_copy }
 
   var earlier: List<Wording> = @corrections.get(from) else []
-  earlier.push(wordings.of(shown))
+  earlier.push(shown.wording())
   @remove(from)
   @entries[to] = corrected
   @corrections[to] = earlier

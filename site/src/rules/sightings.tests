@@ -8,9 +8,9 @@ const first = Sighting {
 
 test "a copy counts once, however its watcher or its sign is written" {
   var logbook = Logbook()
-  expect logbook.add(Noted { sighting: first })
-  expect not logbook.add(Noted { sighting: first })
-  expect not logbook.add(Noted {
+  expect logbook.add(Note { sighting: first })
+  expect not logbook.add(Note { sighting: first })
+  expect not logbook.add(Note {
     sighting: Sighting { ..first, watcher: Name(" MÁRET "), sign: :suckling },
   })
 
@@ -19,26 +19,26 @@ test "a copy counts once, however its watcher or its sign is written" {
 
 test "another watcher, minute, calf or cow makes another sighting" {
   var logbook = Logbook()
-  expect logbook.add(Noted { sighting: first })
-  expect logbook.add(Noted { sighting: Sighting { ..first, watcher: Name("Ánte") } })
-  expect logbook.add(Noted { sighting: Sighting { ..first, minute: first.minute + 1 } })
-  expect logbook.add(Noted { sighting: Sighting { ..first, calf: 8 } })
-  expect logbook.add(Noted { sighting: Sighting { ..first, cow: "S5" } })
+  expect logbook.add(Note { sighting: first })
+  expect logbook.add(Note { sighting: Sighting { ..first, watcher: Name("Ánte") } })
+  expect logbook.add(Note { sighting: Sighting { ..first, minute: first.minute + 1 } })
+  expect logbook.add(Note { sighting: Sighting { ..first, calf: 8 } })
+  expect logbook.add(Note { sighting: Sighting { ..first, cow: "S5" } })
 }
 
 test "a copy doesn't bring back a sighting that's struck out, unless that was removed" {
   var logbook = Logbook()
-  _ = logbook.add(Noted { sighting: first })
+  _ = logbook.add(Note { sighting: first })
   logbook.set_struck_out(first.id(), true)
-  expect not logbook.add(Noted { sighting: first })
+  expect not logbook.add(Note { sighting: first })
   expect logbook.of_calf(7)[0].is_struck_out
   logbook.remove(first.id())
-  expect logbook.add(Noted { sighting: first })
+  expect logbook.add(Note { sighting: first })
 }
 
 test "a corrected sighting is marked as that until it's removed" {
   var logbook = Logbook()
-  _ = logbook.add(Noted { sighting: first })
+  _ = logbook.add(Note { sighting: first })
   logbook.correct(first, 8, "S5", :suckling)
   second = Sighting { ..first, calf: 8, cow: "S5", sign: :suckling }
   expect logbook.entries.values() == [second] and logbook.is_corrected(second.id())
@@ -53,7 +53,7 @@ test "a corrected sighting is marked as that until it's removed" {
 test "a correction is refused if it's out of date, or would make a copy" {
   var logbook = Logbook()
   struck_out = Sighting { ..first, calf: 8, is_struck_out: true }
-  expect logbook.add(Noted { sighting: first }) and logbook.add(Noted { sighting: struck_out })
+  expect logbook.add(Note { sighting: first }) and logbook.add(Note { sighting: struck_out })
   before = copy logbook
   expect logbook.correct(first, 8, "S4", :suckling) fails :would_be_copy
   for shown in [
@@ -70,15 +70,15 @@ test "a correction is refused if it's out of date, or would make a copy" {
 
 test "a sighting after midnight comes after one before it" {
   var logbook = Logbook()
-  _ = logbook.add(Noted { sighting: Sighting { ..first, minute: 5 } })
-  _ = logbook.add(Noted { sighting: first })
+  _ = logbook.add(Note { sighting: Sighting { ..first, minute: 5 } })
+  _ = logbook.add(Note { sighting: first })
   expect logbook.of_calf(7).map(it => clock_text(it.minute)) == ["23:50", "00:05"]
 }
 
 test "a saved logbook that hides a copy under another id isn't loaded" {
   var logbook = Logbook()
-  _ = logbook.add(Noted { sighting: first })
-  _ = logbook.add(Noted { sighting: Sighting { ..first, watcher: Name("Nils") } })
+  _ = logbook.add(Note { sighting: first })
+  _ = logbook.add(Note { sighting: Sighting { ..first, watcher: Name("Nils") } })
   saved = json.encode(logbook)
   expect json.try_decode<Logbook>(saved) == logbook
   expect json.try_decode<Logbook>(saved.replace("Nils", "Máret")) is none
@@ -86,7 +86,7 @@ test "a saved logbook that hides a copy under another id isn't loaded" {
 
 test "a logbook that was saved with a mark in a watcher's name still loads" {
   var logbook = Logbook()
-  _ = logbook.add(Noted { sighting: first })
+  _ = logbook.add(Note { sighting: first })
   saved = json.encode(logbook).replace("ret", "ret\u{200e}")
   expect json.encode(json.decode<Logbook>(saved)) == saved
 }

@@ -10,7 +10,7 @@ pub view PasteNotes() {
 
   live lines = notes.read(store.draft)
   live entries = intake.preview(store.current, @lines)
-  live readable = notes.sightings_in(@lines)
+  live readable = notes.readable(@lines)
 
   fn write(text: Text) {
     store.set_draft(text)
