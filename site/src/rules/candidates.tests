@@ -1,5 +1,6 @@
+import ./helpers { add_alone }
 import ./names { Name }
-import ./sightings { Note, Sign }
+import ./sightings { Sign }
 
 type Few = Int where 1 <= it <= 3
 
@@ -53,7 +54,7 @@ test "the candidates match a plain model after any steps, undone in any order" (
   for step in steps {
     model.apply(step)
     match step {
-      :see(seen) => _ = logbook.add(Note { sighting: seen.sighting() })
+      :see(seen) => _ = add_alone(edit logbook, seen.sighting())
       :strike_out(seen) => logbook.set_struck_out(seen.sighting().id(), true)
       :confirm(calf, cow, exception) => decisions.confirm(calf, "C{cow}", exception) catch _ {}
       :undo(calf, cow) => decisions.undo(calf, "C{cow}")
@@ -67,9 +68,10 @@ test "the candidates match a plain model after any steps, undone in any order" (
 
 test "a cow with twins stays ruled out until both confirmations are undone" {
   var logbook = Logbook(), decisions = Decisions()
-  _ = logbook.add(Note {
-    sighting: Seen { watcher: 1, minute: 1, calf: 3, cow: 1, sign: :following }.sighting(),
-  })
+  _ = add_alone(
+    edit logbook,
+    Seen { watcher: 1, minute: 1, calf: 3, cow: 1, sign: :following }.sighting(),
+  )
 
   decisions.confirm(1, "C1", none)
   decisions.confirm(2, "C1", :twins)

@@ -115,7 +115,7 @@ pub fn real_sightings(marking: Marking) -> Logbook {
   if marking.is_example {
     made_up = notes.readable(notes.read("{nights_notes}\n{later_notes}"))
     for note in marking.respelled(made_up) {
-      while logbook.original_of(note.sighting.id()) is some(original) { logbook.remove(original) }
+      while logbook.find(note, made_up) is some(original) { logbook.remove(original) }
     }
   }
 

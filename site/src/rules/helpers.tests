@@ -3,6 +3,13 @@ import ./marking { Marking }
 import ./names { CalfNumber, Name }
 import ./notes
 import ./ranges
+import ./sightings { Logbook, Note, Sighting }
+
+// Adds a sighting in a batch of its own, and returns false for a copy.
+pub fn add_alone(edit logbook: Logbook, sighting: Sighting) -> Bool {
+  note = Note { sighting }
+  logbook.add(note, [note])
+}
 
 // Adds notes that were all taken by one watcher.
 pub fn add_notes(edit marking: Marking, text: Str) -> Int {

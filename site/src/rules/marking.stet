@@ -231,12 +231,12 @@ pub fn Marking.remove_cow(edit self, cow: Str) {
 
 // Returns how many of the sightings were new.
 pub fn Marking.add_sightings(edit self, notes: [Note]) -> Int {
-  spec sent = (old self).respelled(notes)
+  spec batch = (old self).respelled(notes)
   spec before = old @logbook
 
   // However well the sightings agree, they settle nothing.
   claim identical(self, Marking { ..old self, logbook: @logbook })
-  claim every note in sent { @logbook.has(note, sent) }
+  claim every note in batch { @logbook.has(note, batch) }
   claim @logbook.entries.size == before.entries.size + result
 
   // A copy never rewords a sighting or lifts its strike, even if it was corrected elsewhere.
@@ -244,31 +244,32 @@ pub fn Marking.add_sightings(edit self, notes: [Note]) -> Int {
 
   // What's added is just as it was sent, and wasn't here in any wording.
   claim every id, _ in @logbook.entries {
-    before.entries.has(id)
-      or any note in sent { @logbook.note_for(id) == note and not before.has(note, sent) }
+    before.entries.has(id) or any note in batch {
+      @logbook.note_for(id) == note and not before.has(note, batch)
+    }
   }
 
   // Notes that are sent again change nothing.
-  claim if every note in sent { before.has(note, sent) } { identical(self, old self) }
+  claim if every note in batch { before.has(note, batch) } { identical(self, old self) }
 
   var added = 0
   respelled = @respelled(notes)
   for at, note in respelled {
     invariant @logbook.has_all_of(before)
-    invariant every i in 0..at { @logbook.has(sent[i], sent) }
+    invariant every i in 0..at { @logbook.has(batch[i], batch) }
     invariant every id, _ in @logbook.entries {
       before.entries.has(id)
-        or any it in sent { @logbook.note_for(id) == it and not before.has(it, sent) }
+        or any it in batch { @logbook.note_for(id) == it and not before.has(it, batch) }
     }
 
-    invariant added == 0 or any it in sent { not before.has(it, sent) }
+    invariant added == 0 or any it in batch { not before.has(it, batch) }
     invariant added > 0 or identical(@logbook, before)
 
     spec so_far = @logbook
-    proof sightings.copies_stay_copies(before, so_far, note, sent)
+    proof sightings.copies_stay_copies(before, so_far, note, batch)
     if @logbook.add(note, respelled) { added += 1 }
-    prove every i in 0..at { @logbook.has(sent[i], sent) } by {
-      sightings.copies_stay_copies(so_far, @logbook, sent[i], sent)
+    prove every i in 0..at { @logbook.has(batch[i], batch) } by {
+      sightings.copies_stay_copies(so_far, @logbook, batch[i], batch)
     }
   }
 

@@ -1,3 +1,4 @@
+import ./helpers { add_alone }
 import ./names { CalfNumber }
 import ./ranges
 import ./sightings { Sign }
@@ -118,7 +119,7 @@ test "notes that are written out come back as copies" (
   var logbook = Logbook()
   for (typed, minute, calf, cow, sign) in seen {
     watcher = read_watcher(typed) else Name("Máret")
-    _ = logbook.add(Note { sighting: Sighting { watcher, minute, calf, cow: "S{cow}", sign } })
+    _ = add_alone(edit logbook, Sighting { watcher, minute, calf, cow: "S{cow}", sign })
   }
 
   read_back = readable(read(write(logbook)))
@@ -134,15 +135,16 @@ test "a sighting's earlier wordings read back as they were written, with or with
   cow = each("S04", "WAS", "THEN", "7")
   sighting = Sighting { watcher: Name("Máret"), minute: 0, calf: 1, cow, sign: :near }
   earlier = wordings_before.map(((calf, sign)) => Wording { ..sighting.wording(), calf, sign })
+  note = Note { sighting, earlier }
   var logbook = Logbook()
-  expect logbook.add(Note { sighting, earlier })
-  expect readable(read(write(logbook))) == [Note { sighting, earlier }]
+  expect logbook.add(note, [note])
+  expect readable(read(write(logbook))) == [note]
 }
 
 test "a sighting that's struck out isn't passed on" {
   var logbook = Logbook()
   seen = readable(read("Nils:\n1:00 1 A\n1:05 2 B near"))
-  for note in seen { _ = logbook.add(note) }
+  for note in seen { _ = logbook.add(note, seen) }
   logbook.set_struck_out(seen[0].sighting.id(), true)
   expect write(logbook) == "Nils:\n01:05 2 B near\n"
 }

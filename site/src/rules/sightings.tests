@@ -1,3 +1,5 @@
+import ./helpers { add_alone }
+
 const first = Sighting {
   watcher: Name("Máret"),
   minute: 23 * 60 + 50,
@@ -8,10 +10,12 @@ const first = Sighting {
 
 test "a copy counts once, however its watcher or its sign is written" {
   var logbook = Logbook()
-  expect logbook.add(Note { sighting: first })
-  expect not logbook.add(Note { sighting: first })
-  expect not logbook.add(Note {
-    sighting: Sighting { ..first, watcher: Name(" MÁRET "), sign: :suckling },
+  expect add_alone(edit logbook, first)
+  expect not add_alone(edit logbook, first)
+  expect not add_alone(edit logbook, Sighting {
+    ..first,
+    watcher: Name(" MÁRET "),
+    sign: :suckling,
   })
 
   expect logbook.of_calf(7) == [first]
@@ -19,26 +23,26 @@ test "a copy counts once, however its watcher or its sign is written" {
 
 test "another watcher, minute, calf or cow makes another sighting" {
   var logbook = Logbook()
-  expect logbook.add(Note { sighting: first })
-  expect logbook.add(Note { sighting: Sighting { ..first, watcher: Name("Ánte") } })
-  expect logbook.add(Note { sighting: Sighting { ..first, minute: first.minute + 1 } })
-  expect logbook.add(Note { sighting: Sighting { ..first, calf: 8 } })
-  expect logbook.add(Note { sighting: Sighting { ..first, cow: "S5" } })
+  expect add_alone(edit logbook, first)
+  expect add_alone(edit logbook, Sighting { ..first, watcher: Name("Ánte") })
+  expect add_alone(edit logbook, Sighting { ..first, minute: first.minute + 1 })
+  expect add_alone(edit logbook, Sighting { ..first, calf: 8 })
+  expect add_alone(edit logbook, Sighting { ..first, cow: "S5" })
 }
 
 test "a copy doesn't bring back a sighting that's struck out, unless that was removed" {
   var logbook = Logbook()
-  _ = logbook.add(Note { sighting: first })
+  _ = add_alone(edit logbook, first)
   logbook.set_struck_out(first.id(), true)
-  expect not logbook.add(Note { sighting: first })
+  expect not add_alone(edit logbook, first)
   expect logbook.of_calf(7)[0].is_struck_out
   logbook.remove(first.id())
-  expect logbook.add(Note { sighting: first })
+  expect add_alone(edit logbook, first)
 }
 
 test "a corrected sighting is marked as that until it's removed" {
   var logbook = Logbook()
-  _ = logbook.add(Note { sighting: first })
+  _ = add_alone(edit logbook, first)
   logbook.correct(first, 8, "S5", :suckling)
   second = Sighting { ..first, calf: 8, cow: "S5", sign: :suckling }
   expect logbook.entries.values() == [second] and logbook.is_corrected(second.id())
@@ -53,7 +57,7 @@ test "a corrected sighting is marked as that until it's removed" {
 test "a correction is refused if it's out of date, or would make a copy" {
   var logbook = Logbook()
   struck_out = Sighting { ..first, calf: 8, is_struck_out: true }
-  expect logbook.add(Note { sighting: first }) and logbook.add(Note { sighting: struck_out })
+  expect add_alone(edit logbook, first) and add_alone(edit logbook, struck_out)
   before = copy logbook
   expect logbook.correct(first, 8, "S4", :suckling) fails :would_be_copy
   for shown in [
@@ -70,15 +74,15 @@ test "a correction is refused if it's out of date, or would make a copy" {
 
 test "a sighting after midnight comes after one before it" {
   var logbook = Logbook()
-  _ = logbook.add(Note { sighting: Sighting { ..first, minute: 5 } })
-  _ = logbook.add(Note { sighting: first })
+  _ = add_alone(edit logbook, Sighting { ..first, minute: 5 })
+  _ = add_alone(edit logbook, first)
   expect logbook.of_calf(7).map(it => clock_text(it.minute)) == ["23:50", "00:05"]
 }
 
 test "a saved logbook that hides a copy under another id isn't loaded" {
   var logbook = Logbook()
-  _ = logbook.add(Note { sighting: first })
-  _ = logbook.add(Note { sighting: Sighting { ..first, watcher: Name("Nils") } })
+  _ = add_alone(edit logbook, first)
+  _ = add_alone(edit logbook, Sighting { ..first, watcher: Name("Nils") })
   saved = json.encode(logbook)
   expect json.try_decode<Logbook>(saved) == logbook
   expect json.try_decode<Logbook>(saved.replace("Nils", "Máret")) is none
@@ -86,7 +90,7 @@ test "a saved logbook that hides a copy under another id isn't loaded" {
 
 test "a logbook that was saved with a mark in a watcher's name still loads" {
   var logbook = Logbook()
-  _ = logbook.add(Note { sighting: first })
+  _ = add_alone(edit logbook, first)
   saved = json.encode(logbook).replace("ret", "ret\u{200e}")
   expect json.encode(json.decode<Logbook>(saved)) == saved
 }
