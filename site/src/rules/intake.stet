@@ -50,22 +50,22 @@ fn compare(here: Note, there: Note) -> Outcome {
   }
 }
 
+// `trial` has the marking's sightings, and those of the batch that come before this note.
+fn try_adding(marking: Marking, edit trial: Logbook, note: Note, batch: [Note]) -> Outcome {
+  if trial.find(note, batch) is some(here) { return compare(trial.note_for(here), note) }
+  _ = trial.add(note, batch)
+  :fresh(note.sighting, cautions(marking, trial, note.sighting))
+}
+
 pub fn preview(marking: Marking, lines: [Line]) -> List<Entry> {
-  respelled = marking.respelled(notes.readable(lines))
-  var trial = copy marking.logbook, entries = List<Entry>(), next = 0
+  batch = notes.readable(lines)
+  spellings = marking.spellings(batch.map(it => it.sighting.cow))
+  var trial = copy marking.logbook, entries = List<Entry>()
   for line in lines {
     outcome: Outcome = match line.reading {
       :problem(problem) => :unreadable(problem)
-      :note(_) => {
-        note = respelled[next]
-        next += 1
-        if trial.find(note, respelled) is some(original) {
-          compare(trial.note_for(original), note)
-        } else {
-          _ = trial.add(note, respelled)
-          :fresh(note.sighting, cautions(marking, trial, note.sighting))
-        }
-      }
+      :note(typed) =>
+        try_adding(marking, edit trial, typed.with_cow(spellings[typed.sighting.cow]), batch)
     }
 
     entries.push(Entry { line, outcome })
@@ -77,6 +77,9 @@ pub fn preview(marking: Marking, lines: [Line]) -> List<Entry> {
 // What became of the lines. `left_over` has those that were neither added nor copies.
 pub data Receipt { added: Int, copies: Int, corrected: Int, unreadable: Int, left_over: Text }
 
+// The notes are gone through twice. Only `add_sightings` may add to a marking's logbook, so that
+// its claims cover all that comes in, but it knows nothing of lines. The preview says what becomes
+// of each line, and has to come first, or it would take every note for a copy.
 pub fn add(edit marking: Marking, lines: [Line]) -> Receipt {
   entries = preview(marking, lines)
   held = entries.filter(it => it.outcome is :corrected_elsewhere(_, _)).map(it => it.line.number)

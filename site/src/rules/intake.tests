@@ -140,3 +140,12 @@ test "a sighting that was corrected in two ways is pointed out, under its own wa
     left_over: "Inga:\n1:00 1\nNils:\n1:00 4 A (was 44 A)\n",
   }
 }
+
+test "a preview spells each cow as adding will, whatever unreadable lines come between" {
+  var marking = marking_with("1:00 1 A04")
+  lines = notes.read("Inga:\n1:00 2\n1:00 2 07B\n1:00 3\n1:00 3 A4\n1:00 4 7B")
+  fresh = preview(marking, lines)
+    .filter_map(entry => if entry.outcome is :fresh(seen, _) { seen } else { none })
+  expect fresh.map(it => "{it.calf} {it.cow}") == ["2 07B", "3 A04", "4 07B"]
+  expect add(edit marking, lines).added == 3 and marking.logbook.entries.values()[1..] == fresh
+}

@@ -675,6 +675,13 @@ pub fn Marking.spell_all(self, tags: [CowTag]) -> List<CowTag> {
   spelling.respell(tags, @named_cows())
 }
 
+// The same spellings, each filed under the tag that was typed.
+pub fn Marking.spellings(self, tags: [CowTag]) -> Map<CowTag, CowTag> {
+  var spellings = Map<CowTag, CowTag>()
+  for i, cow in @spell_all(tags) { spellings[tags[i]] = cow }
+  spellings
+}
+
 pub fn Marking.spell(self, tag: CowTag) -> CowTag {
   claim @is_same_cow(tag, result)
 
@@ -697,8 +704,5 @@ pub fn Marking.respelled(self, notes: [Note]) -> List<Note> {
   }
 
   cows = @spell_all(notes.map(it => it.sighting.cow))
-  List.filled_by(notes.size, i => Note {
-    ..notes[i],
-    sighting: Sighting { ..notes[i].sighting, cow: cows[i] },
-  })
+  List.filled_by(notes.size, i => notes[i].with_cow(cows[i]))
 }

@@ -77,6 +77,10 @@ pub fn Sighting.wording(self) -> Wording {
 
 pub fn Note.is_corrected(self) -> Bool { not @earlier.is_empty() }
 
+pub fn Note.with_cow(self, cow: CowTag) -> Note {
+  Note { ..self, sighting: Sighting { ..@sighting, cow } }
+}
+
 // Why a correction isn't made.
 pub type Uncorrected = out_of_date | would_be_copy
 
