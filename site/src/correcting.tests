@@ -1,7 +1,7 @@
 import test_tabs { BrowserTab, css, open_tab, wait }
 import ./helpers {
-  add_one, begin_correction, confirm, correct, correct_sign, miss, open_backup, open_misread, paste,
-  pick, remove_sighting, watched, weights,
+  add_one, begin_correction, confirm, correct, correct_sign, hear, miss, open_backup, open_misread,
+  paste, pick, remove_sighting, saved_elsewhere, saved_marking, watched, weights,
 }
 
 with test_tabs
@@ -63,10 +63,10 @@ test "saving with nothing changed does nothing, but a new sign comes in anew" {
   set_time_limit(120s)
   tab = open_misread()
   confirm(tab, 2, "S2")
-  saved = tab.stored(:unsent, "marking")
+  saved = saved_marking(tab)
   correct(tab, 2, "22:40", "Cow’s tag", each("S3", "s03"))
   expect tab.count(css("dialog")) == 0 and corrected_times(tab) == []
-  expect tab.stored(:unsent, "marking") == saved
+  expect saved_marking(tab) == saved
   correct_sign(tab, 2, "22:40", "Suckling")
   expect tab.texts(css("#doubt p")) == ["In doubt: S3 weighs 3, and its mother S2 weighs 2"]
 }
@@ -101,7 +101,7 @@ test "a row that's both new and corrected fits a phone" {
 test "a bad number or tag gets advice, and only a press of Save correction saves anything" {
   set_time_limit(120s)
   tab = open_misread()
-  saved = tab.stored(:unsent, "marking")
+  saved = saved_marking(tab)
   for (field, text, advice) in [
     ("Calf’s number", "0", "Enter the calf’s number, from 1 to 9999."),
     ("Calf’s number", "10000", "Enter the calf’s number, from 1 to 9999."),
@@ -122,7 +122,7 @@ test "a bad number or tag gets advice, and only a press of Save correction saves
   }
 
   tab.click("Correct Máret’s sighting with L4 at 22:30")
-  expect tab.value("Calf’s number") == "44" and tab.stored(:unsent, "marking") == saved
+  expect tab.value("Calf’s number") == "44" and saved_marking(tab) == saved
 }
 
 test "a correction goes in a backup, and the notes for another device are as corrected" {
@@ -198,10 +198,10 @@ test "a correction that would make a copy of another sighting is refused" {
   set_time_limit(120s)
   tab = open_misread()
   paste(tab, "Máret: 22:30 4 L4 near")
-  saved = tab.stored(:unsent, "marking")
+  saved = saved_marking(tab)
   correct(tab, 44, "22:30", "Calf’s number", "4")
   expect tab.has_text(css("dialog [role=alert]"), "already noted that calf and cow at this minute")
-  expect tab.stored(:unsent, "marking") == saved
+  expect saved_marking(tab) == saved
 }
 
 const out_of_date = "Another tab has changed or removed this sighting, so nothing was saved."
@@ -222,22 +222,19 @@ test "nothing is saved if another tab has removed the sighting, and its calf wit
 test "nothing is saved if another tab has changed the sighting, whether or not this one has heard" {
   set_time_limit(120s)
   tab = open_misread()
-  before = tab.stored(:unsent, "marking")
   tab.visit("/?calf=44")
-  match each("strike", "sign", "number") {
+  newer = saved_elsewhere(tab, () => match each("strike", "sign", "number") {
     "strike" => tab.click("Strike out Máret’s sighting with L4 at 22:30")
     "sign" => correct_sign(tab, 44, "22:30", "Near")
     else => correct(tab, 44, "22:30", "Calf’s number", "5")
-  }
+  })
 
-  newer = tab.stored(:unsent, "marking")
-  tab.store(:unsent, "marking", before)
   begin_correction(tab, 44, "22:30")
   tab.type("Calf’s number", "4")
-  if each(false, true) { miss(tab, newer) } else { tab.store(:unsent, "marking", newer) }
+  if each(false, true) { miss(tab, newer) } else { hear(tab, newer) }
   tab.click("Save correction")
   expect tab.has_text(css("dialog [role=alert]"), out_of_date)
-  expect tab.stored(:unsent, "marking") == newer
+  expect saved_marking(tab) == newer
 }
 
 test "two tabs can correct two sightings at once, and a corrected one can be removed" {

@@ -1,5 +1,5 @@
 import test_tabs { css, open_tab }
-import ./helpers { miss, open_midway }
+import ./helpers { miss, open_midway, saved_elsewhere }
 
 with test_tabs
 
@@ -84,12 +84,9 @@ test "a double click makes one decision, wherever its second click lands" {
 
 test "two tabs can't give one cow two calves, even before they hear from each other" {
   first = open_tab("/?calf=15")
-  first.click("Confirm G4 as mother")
-  with_calf_15 = first.stored(:unsent, "marking")
-  first.click("Undo confirmation")
-
+  with_calf_15 = saved_elsewhere(first, () => first.click("Confirm G4 as mother"))
   second = open_tab("/?calf=16")
-  second.store(:unsent, "marking", with_calf_15, is_heard: false)
+  miss(second, with_calf_15)
   second.click("Confirm G4 as mother")
   expect second.is_visible("G4 has just been confirmed for another calf.")
   expect second.texts(css("#queue-settled a")) == ["15"]
@@ -140,9 +137,7 @@ test "later notes that go against a confirmation are pointed out, and don't over
 
 test "a button that's out of date neither gives a calf a second mother nor undoes the new one" {
   tab = open_tab("/")
-  tab.click("Confirm G1 as mother")
-  with_g1 = tab.stored(:unsent, "marking")
-  tab.click("Undo confirmation")
+  with_g1 = saved_elsewhere(tab, () => tab.click("Confirm G1 as mother"))
   tab.click("Confirm S1 as mother")
   miss(tab, with_g1)
   tab.click("Undo confirmation")

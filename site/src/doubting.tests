@@ -2,7 +2,7 @@ import test_tabs { BrowserTab, css, open_tab }
 import ./helpers {
   confirm, confirm_typed, correct, correct_sign, look_up, miss, older_marking, open_backup,
   open_fresh, open_midway, open_misread, open_saved, paste, pick, record, remove_sighting,
-  spreadsheet, watched,
+  saved_marking, spreadsheet, watched,
 }
 
 with test_tabs
@@ -71,9 +71,9 @@ test "keeping the mother ends the doubt, until a new sighting comes in" {
   expect tab.count(css("#doubt")) == 0 and tab.texts(css("#verdict h2")) == ["Utsi family"]
   expect watched_doubts(tab) == [] and not tab.texts(css("#watch a")).has("1")
 
-  saved = tab.stored(:unsent, "marking")
+  saved = saved_marking(tab)
   paste(tab, "Inga:\n23:10 1 L1 near\n23:30 1 L1 suckling")
-  expect tab.stored(:unsent, "marking") == saved
+  expect saved_marking(tab) == saved
   paste(tab, "Ánte: 23:40 1 L1 near")
   expect watched_doubts(tab) == ["1 In doubt: L1 weighs 5, and its mother U1 weighs 1"]
 }
@@ -116,7 +116,7 @@ test "a Keep button that's out of date doesn't keep another tab's choice of moth
   set_time_limit(120s)
   tab = open_with_calf_1_in_doubt()
   tab.visit("/?calf=1")
-  miss(tab, tab.stored(:unsent, "marking")?.replace(`"U1","turn"`, `"U2","turn"`))
+  miss(tab, saved_marking(tab)?.replace(`"U1","turn"`, `"U2","turn"`))
   tab.click("Keep U1 as mother")
   expect tab.texts(css("#doubt p")) == ["In doubt: L1 weighs 4, and its mother U2 weighs 0"]
 }

@@ -1,5 +1,7 @@
 import test_tabs { BrowserTab, css, open_tab, wait }
-import ./helpers { confirm_typed, count, look_up, miss, open_second_catch, paste, record }
+import ./helpers {
+  confirm_typed, count, hear, look_up, miss, open_second_catch, paste, record, saved_marking,
+}
 
 with test_tabs
 
@@ -11,11 +13,11 @@ fn offered(tab: BrowserTab) -> List<Text> { tab.texts(css("#outcome button")) }
 
 test "looking a calf up records nothing, and a press records its earmark" {
   tab = open_second_catch()
-  saved = tab.stored(:unsent, "marking")
+  saved = saved_marking(tab)
   look_up(tab, 1)
   tab.press("enter")
   wait(1m)
-  expect answer(tab) == ["Calf 1", "Utsi", "Mother U1"] and tab.stored(:unsent, "marking") == saved
+  expect answer(tab) == ["Calf 1", "Utsi", "Mother U1"] and saved_marking(tab) == saved
   expect offered(tab) == ["Earmarked for Utsi", "Let go unmarked"]
 
   tab.click("Earmarked for Utsi")
@@ -78,15 +80,15 @@ test "taking a record back asks first" {
 test "a press that's out of date records nothing, even if it's a double one, and says so" {
   set_time_limit(120s)
   (tab, other) = (open_second_catch(), open_tab("/?calf=1", browser: "other"))
-  other.store(:unsent, "marking", tab.stored(:unsent, "marking"))
+  hear(other, saved_marking(tab))
   other.click("Undo confirmation")
   confirm_typed(other, 1, "L1")
-  newer = other.stored(:unsent, "marking")
+  newer = saved_marking(other)
 
   look_up(tab, 1)
   miss(tab, newer)
   tab.double_click(each("Earmarked for Utsi", "Let go unmarked"))
-  expect tab.stored(:unsent, "marking") == newer
+  expect saved_marking(tab) == newer
   expect tab.has_text(css("#refusal"), "nothing was recorded")
   expect answer(tab) == ["Calf 1", "Labba", "Mother L1"]
 }
@@ -94,12 +96,12 @@ test "a press that's out of date records nothing, even if it's a double one, and
 test "a yes that's out of date doesn't take back another tab's record" {
   tab = open_second_catch()
   record(tab, 1, "Earmarked for Utsi")
-  newer = tab.stored(:unsent, "marking")
-  tab.store(:unsent, "marking", newer?.replace(`{"earmarked":1}`, `"let_go"`))
+  newer = saved_marking(tab)
+  hear(tab, newer?.replace(`{"earmarked":1}`, `"let_go"`))
   record(tab, 1, "Take back")
   miss(tab, newer)
   tab.click(css("dialog .danger"))
-  expect tab.stored(:unsent, "marking") == newer
+  expect saved_marking(tab) == newer
   expect tab.is_visible("Another tab has changed the marking, so nothing was done. Look again.")
 }
 

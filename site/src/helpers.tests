@@ -5,9 +5,28 @@ import ./rules/marking { Marking }
 import ./rules/names { Name }
 import ./rules/ranges
 
+pub fn saved_marking(tab: BrowserTab) -> Text? { tab.stored(:unsent, "marking") }
+
+// Has a tab hear of what another has saved.
+pub fn hear(tab: BrowserTab, saved: Text?) { tab.store(:unsent, "marking", saved) }
+
+// Has a tab miss what another has saved, so that its buttons are out of date.
+pub fn miss(tab: BrowserTab, saved: Text?) { tab.store(:unsent, "marking", saved, is_heard: false) }
+
+// What another tab would save by these steps, for this one to hear or miss. They're taken here, and
+// then the marking is put back.
+pub fn saved_elsewhere(tab: BrowserTab, steps: fn()) -> Text? {
+  before = saved_marking(tab)
+  steps()
+  newer = saved_marking(tab)
+  expect newer != before
+  hear(tab, before)
+  newer
+}
+
 pub fn open_saved(saved: Text) -> BrowserTab {
   tab = open_tab("/?screen=lists")
-  tab.store(:unsent, "marking", saved)
+  hear(tab, saved)
   tab
 }
 
@@ -72,9 +91,6 @@ pub fn open_backup(tab: BrowserTab, contents: Str) {
   tab.add_file("backup.json", "application/json", contents.bytes)
   tab.drop_files(css(".drop-zone"), ["backup.json"])
 }
-
-// Has a tab miss what another has saved, so that its buttons are out of date.
-pub fn miss(tab: BrowserTab, saved: Text?) { tab.store(:unsent, "marking", saved, is_heard: false) }
 
 // Calf 1 is Utsi's, 2 is Sara's, 3 has no family, 4 is ready to decide, and 5 to 8 are unseen.
 pub fn open_second_catch() -> BrowserTab { open_saved(json.encode(before_second_catch())) }

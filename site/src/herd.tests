@@ -1,5 +1,5 @@
 import test_tabs { css, open_tab }
-import ./helpers { confirm, miss, open_midway }
+import ./helpers { confirm, confirm_typed, miss, open_midway, saved_elsewhere, saved_marking }
 
 with test_tabs
 
@@ -101,25 +101,20 @@ test "choosing a cow's family moves her calves and no others, and a tag is never
 test "a family that another tab has just removed gets no cows" {
   tab = open_tab("/?screen=herd")
   tab.type("Family of G1", "Utsi")
-  with_sara = tab.stored(:unsent, "marking")
-  tab.click("Remove Sara")
-  tab.click(css("dialog .danger"))
-  without_sara = tab.stored(:unsent, "marking")
+  without_sara = saved_elsewhere(tab, () => {
+    tab.click("Remove Sara")
+    tab.click(css("dialog .danger"))
+  })
 
-  tab.store(:unsent, "marking", with_sara)
   miss(tab, without_sara)
   tab.type("Family of G2", "Sara")
   expect tab.is_visible("That family has been removed in another tab.")
-  expect tab.value("Family of G2") == "1" and tab.stored(:unsent, "marking") == without_sara
+  expect tab.value("Family of G2") == "1" and saved_marking(tab) == without_sara
 }
 
 test "a button that's out of date doesn't remove a cow who has just been given a calf" {
-  tab = open_tab("/?calf=22")
-  tab.click("Confirm another cow…")
-  tab.type("Mother’s tag", "L5")
-  tab.click("Confirm")
-  with_calf = tab.stored(:unsent, "marking")
-  tab.click("Undo confirmation")
+  tab = open_tab("/")
+  with_calf = saved_elsewhere(tab, () => confirm_typed(tab, 22, "L5"))
   tab.click("Herd")
   miss(tab, with_calf)
   tab.click("Remove L5")

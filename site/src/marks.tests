@@ -1,7 +1,7 @@
 import test_tabs { BrowserTab, css }
 import ./helpers {
   confirm, confirm_typed, correct, look_up, miss, open_misread, open_second_catch, paste, record,
-  spreadsheet, take_back,
+  saved_elsewhere, saved_marking, spreadsheet, take_back,
 }
 
 with test_tabs
@@ -75,9 +75,9 @@ fn undo_calf_1(tab: BrowserTab, is_yes: Bool) {
 test "undoing an earmarked calf asks first, and the mark stays with its family" {
   set_time_limit(120s)
   tab = open_with_marked_calf_in_doubt()
-  saved = tab.stored(:unsent, "marking")
+  saved = saved_marking(tab)
   undo_calf_1(tab, false)
-  expect tab.stored(:unsent, "marking") == saved
+  expect saved_marking(tab) == saved
   undo_calf_1(tab, true)
   expect tab.texts(css("#queue-number_off a")) == ["1"]
   expect to_check(tab) == ["1", "Earmarked for Utsi, now has no family"]
@@ -135,13 +135,13 @@ test "removing the mother's family, or adding her in a family's dialog, names th
   tab.click("Remove Labba")
   answer(tab, "Utsi’s earmark is on calf 1.", true)
 
-  saved = tab.stored(:unsent, "marking")
+  saved = saved_marking(tab)
   tab.click(each("Edit Sara", "Add a family"))
   tab.type("Family’s name", "Eira")
   tab.type("Cows to add", "L01")
   tab.click("Save family")
   answer(tab, "Utsi’s earmark is on calf 1.", false)
-  expect tab.stored(:unsent, "marking") == saved and tab.value("Cows to add") == "L01"
+  expect saved_marking(tab) == saved and tab.value("Cows to add") == "L01"
   tab.click("Save family")
   answer(tab, "Utsi’s earmark is on calf 1.", true)
   expect to_check(tab) == ["1", "Earmarked for Utsi, now belongs to Eira"]
@@ -150,10 +150,7 @@ test "removing the mother's family, or adding her in a family's dialog, names th
 test "a tab that hasn't heard of a mark still asks, and doesn't remove its family" {
   set_time_limit(120s)
   tab = open_second_catch()
-  before = tab.stored(:unsent, "marking")
-  record(tab, 2, "Earmarked for Sara")
-  newer = tab.stored(:unsent, "marking")
-  tab.store(:unsent, "marking", before)
+  newer = saved_elsewhere(tab, () => record(tab, 2, "Earmarked for Sara"))
   step = each("undo", "move", "remove")
   tab.visit(if step == "undo" { "/?calf=2" } else { "/?screen=herd" })
   miss(tab, newer)
@@ -167,7 +164,7 @@ test "a tab that hasn't heard of a mark still asks, and doesn't remove its famil
     }
   }
 
-  expect tab.stored(:unsent, "marking") == newer
+  expect saved_marking(tab) == newer
   if step == "remove" { return }
   answer(tab, "Sara’s earmark is on calf 2.", true)
   expect to_check(tab)[0] == "2"

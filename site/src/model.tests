@@ -2,7 +2,7 @@
 import json
 import random
 import test_tabs { BrowserTab, css, open_tab }
-import ./helpers { spreadsheet }
+import ./helpers { hear, spreadsheet }
 import ./rules/marking { Marking }
 import ./rules/names { Name }
 import ./rules/sightings { Note, Sighting }
@@ -129,7 +129,7 @@ test "a marking of 600 calves has each in the queue once, and on the watch list 
   }))
 
   tab = open_tab("/?calf=600")
-  tab.store(:unsent, "marking", json.encode(big))
+  hear(tab, json.encode(big))
   tab.click("Confirm another cow…")
   tab.type("Mother’s tag", "S1")
   tab.click("Confirm")

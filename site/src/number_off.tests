@@ -1,6 +1,7 @@
 import test_tabs { BrowserTab, css }
 import ./helpers {
-  confirm, confirm_typed, count, miss, open_second_catch, paste, record, take_back,
+  confirm, confirm_typed, count, miss, open_second_catch, paste, record, saved_elsewhere,
+  saved_marking, take_back,
 }
 
 with test_tabs
@@ -36,18 +37,17 @@ test "a calf that's let go is neither watched nor next, and its sightings weigh 
 
 test "another look can't be asked for once the number is off, even from a tab that's out of date" {
   tab = open_second_catch()
-  before = tab.stored(:unsent, "marking")
-  record(tab, 5, "Let go unmarked")
-  newer = tab.stored(:unsent, "marking")
-  tab.visit("/?calf=5")
-  expect tab.texts(css("#standing, #record")) == ["Number off", "Let go unmarked"]
-  expect tab.texts(css("article > footer button")) == ["Confirm another cow…"]
+  newer = saved_elsewhere(tab, () => {
+    record(tab, 5, "Let go unmarked")
+    tab.visit("/?calf=5")
+    expect tab.texts(css("#standing, #record")) == ["Number off", "Let go unmarked"]
+    expect tab.texts(css("article > footer button")) == ["Confirm another cow…"]
+  })
 
-  tab.store(:unsent, "marking", before)
   miss(tab, newer)
   tab.click("Ask for another look")
   expect tab.is_visible("Calf 5 has just had its number taken off.")
-  expect tab.stored(:unsent, "marking") == newer
+  expect saved_marking(tab) == newer
 }
 
 test "an earmarked calf in doubt isn't watched, and its mother can be kept" {

@@ -1,6 +1,6 @@
 // What becomes of the notes in the box when a marking is replaced.
 import test_tabs { BrowserTab, css, open_tab }
-import ./helpers { older_marking, open_backup, open_misread, pick }
+import ./helpers { older_marking, open_backup, open_misread, pick, saved_marking }
 
 with test_tabs
 
@@ -61,12 +61,12 @@ test "however a marking is replaced, the question names the notes, and only a ye
 
 test "a yes doesn't delete notes that another tab has typed since the question" {
   (tab, other) = (open_misread(), open_tab("/?screen=notes"))
-  saved = tab.stored(:unsent, "marking")
+  saved = saved_marking(tab)
   pick(tab, "Start an empty marking…")
   other.type("Notes to add", waiting)
   tab.click("Start")
   expect tab.has_text(css("body"), "Another tab has changed the notes in the box")
-  expect box(tab) == waiting and tab.stored(:unsent, "marking") == saved
+  expect box(tab) == waiting and saved_marking(tab) == saved
 }
 
 test "notes that couldn't be saved are named and deleted too" {

@@ -1,8 +1,8 @@
 import json
 import test_tabs { BrowserTab, css, in_row, open_tab, wait }
 import ./helpers {
-  confirm, confirm_typed, count, open_backup, open_fresh, open_midway, open_misread,
-  open_second_catch, pick, record,
+  confirm, confirm_typed, count, hear, open_backup, open_fresh, open_midway, open_misread,
+  open_second_catch, paste, pick, record, saved_elsewhere, saved_marking,
 }
 import ./rules/example
 
@@ -115,7 +115,7 @@ test "a backup from before there were records opens with every calf still number
 
 test "a saved marking that can't be read is reported, and can be rescued" {
   tab = open_tab("/")
-  tab.store(:unsent, "marking", "half a marking")
+  hear(tab, "half a marking")
   tab.reload()
   tab.click("Download what was saved")
   expect tab.downloads()[0].text() == "half a marking"
@@ -126,7 +126,7 @@ test "a marking that can't be read can still be rescued, whatever is done next" 
   tab = open_tab("/")
   tab.click("Marking")
   expect not tab.is_visible("Download the marking that couldn’t be read")
-  tab.store(:unsent, "marking", "half a marking")
+  hear(tab, "half a marking")
   tab.reload()
   match each("confirm", "start again", "another tab", "nothing") {
     "confirm" => tab.click("Confirm S1 as mother")
@@ -208,11 +208,11 @@ test "what's typed in the notes or about the herd is kept, or else the page asks
 test "words in the notes box are kept, and do nothing to the marking" {
   tab = open_fresh()
   confirm_typed(tab, 1, "U1")
-  saved = tab.stored(:unsent, "marking")
+  saved = saved_marking(tab)
   tab.click("Notes")
   tab.type("Notes to add", "Start again")
   tab.reload()
-  expect tab.value("Notes to add") == "Start again" and tab.stored(:unsent, "marking") == saved
+  expect tab.value("Notes to add") == "Start again" and saved_marking(tab) == saved
   expect tab.texts(css("#progress")) == ["1 of 30 calves settled"]
 }
 
@@ -253,7 +253,7 @@ test "saving the notes in the box can be tried again" {
 test "opening every case and dialog, and waiting, settles nothing and gives no cow a family" {
   set_time_limit(120s)
   tab = open_midway()
-  saved = tab.stored(:unsent, "marking")
+  saved = saved_marking(tab)
   expect saved is not none
   for calf in 1..=22 {
     tab.visit("/?calf={calf}")
@@ -275,7 +275,7 @@ test "opening every case and dialog, and waiting, settles nothing and gives no c
   tab.click("Cancel")
   tab.click("Remove Sara")
   tab.click("Cancel")
-  expect tab.stored(:unsent, "marking") == saved
+  expect saved_marking(tab) == saved
 }
 
 // Puts a marking with one family, Eira, in place of the example.
@@ -299,11 +299,8 @@ test "a question that was left open does nothing to a marking that another tab h
 test "no yes changes a marking that's no longer the one that was asked about" {
   set_time_limit(120s)
   tab = open_tab("/?screen=notes")
-  tab.type("Notes to add", "Risten: 1:10 22 L5")
-  tab.click("Add these notes")
-  newer = tab.stored(:unsent, "marking")
-  tab.store(:unsent, "marking", json.encode(example.new()))
-
+  hear(tab, json.encode(example.new()))
+  newer = saved_elsewhere(tab, () => paste(tab, "Risten: 1:10 22 L5"))
   match each("same herd", "empty", "example", "backup", "family", "sightings") {
     "same herd" => pick(tab, "Start again with the same herd…")
     "empty" => pick(tab, "Start an empty marking…")
@@ -319,9 +316,9 @@ test "no yes changes a marking that's no longer the one that was asked about" {
     }
   }
 
-  tab.store(:unsent, "marking", newer)
+  hear(tab, newer)
   tab.click(css("dialog .danger"))
-  expect tab.stored(:unsent, "marking") == newer
+  expect saved_marking(tab) == newer
 }
 
 test "a family's dialog that was left open doesn't change a family in another marking" {

@@ -2,8 +2,8 @@
 import json
 import test_tabs { BrowserTab, css, open_tab }
 import ./helpers {
-  correct, correct_sign, miss, older_marking, open_misread, open_saved, paste, pick, watched,
-  weights,
+  correct, correct_sign, hear, miss, older_marking, open_misread, open_saved, paste, pick,
+  saved_elsewhere, saved_marking, watched, weights,
 }
 import ./rules/helpers as markings { misread_notes, with_misread_number }
 
@@ -11,7 +11,7 @@ with test_tabs
 
 fn open_phone() -> BrowserTab {
   phone = open_tab("/", browser: "phone")
-  phone.store(:unsent, "marking", json.encode(with_misread_number()))
+  hear(phone, json.encode(with_misread_number()))
   phone
 }
 
@@ -41,7 +41,7 @@ test "a sighting that was corrected on another device waits in the box until it'
   set_time_limit(120s)
   (tab, phone) = (open_misread(), open_phone())
   correct_calf_and_cow(phone)
-  saved = tab.stored(:unsent, "marking")
+  saved = saved_marking(tab)
   expect preview(tab, copy_of(phone)) == ["Copy", "Copy", "Differs", "Differs", "Copy"]
   expect tab.count(css("form li strong", text: "Corrected on the other device")) == 2
   expect tab.texts(css("form li:has(strong) small")) == [
@@ -55,7 +55,7 @@ test "a sighting that was corrected on another device waits in the box until it'
   ]
   expect tab.value("Notes to add")
     == "Máret:\n22:30 4 L4 suckling (was 44 L4 suckling)\n22:40 2 S2 near (was 2 S3 near)\n"
-  expect tab.stored(:unsent, "marking") == saved
+  expect saved_marking(tab) == saved
   tab.click("Go to calf 44")
   expect tab.texts(css("h1")) == ["Calf 44"] and weights(tab) == "L4 3"
   expect weights_for(tab, 4) == "L4 3" and weights_for(tab, 2) == "S2 2 S3 1"
@@ -113,15 +113,12 @@ test "a correction that was saved without the earlier sign is sent, and counts o
 test "a correction stays in the box if another tab has just added the misread note" {
   set_time_limit(120s)
   tab = open_misread()
-  before = tab.stored(:unsent, "marking")
-  paste(tab, "Inga: 23:00 66 S6")
-  newer = tab.stored(:unsent, "marking")
-  tab.store(:unsent, "marking", before)
+  newer = saved_elsewhere(tab, () => paste(tab, "Inga: 23:00 66 S6"))
   sent = "Inga:\n23:00 6 S6 following (was 66 S6 following)\n"
   expect preview(tab, sent) == ["New"]
   miss(tab, newer)
   tab.click("Add these notes")
-  expect tab.value("Notes to add") == sent and tab.stored(:unsent, "marking") == newer
+  expect tab.value("Notes to add") == sent and saved_marking(tab) == newer
 }
 
 test "a note that comes in corrected answers a request, and is sent on with its cow's own spelling" {

@@ -1,6 +1,6 @@
 // Tags that differ only in zeros at the front of a number are one cow.
 import test_tabs { css, wait }
-import ./helpers { confirm, confirm_typed, miss, open_fresh, open_saved, paste }
+import ./helpers { confirm, confirm_typed, miss, open_fresh, open_saved, paste, saved_elsewhere }
 
 with test_tabs
 
@@ -82,9 +82,7 @@ test "the form for one sighting suggests a cow and reports her by her own spelli
 
 test "two tabs that spell a new cow differently can't give her two calves" {
   tab = open_fresh()
-  confirm_typed(tab, 1, "007B")
-  with_calf = tab.stored(:unsent, "marking")
-  tab.click("Undo confirmation")
+  with_calf = saved_elsewhere(tab, () => confirm_typed(tab, 1, "007B"))
   tab.visit("/?calf=2")
   tab.click("Confirm another cow…")
   tab.type("Mother’s tag", "7B")
