@@ -179,17 +179,10 @@ test "a misread note that's sent again is a copy, and the page says that it was 
   tab.click("Add these notes")
   expect tab.texts(css("#report")) == ["Added 0 sightings. Left out 2 copies."]
 
-  for (field, text) in [
-    ("Watcher’s name", "máret"),
-    ("Time seen", "22:30"),
-    ("Calf’s number", "44"),
-    ("Cow’s tag", "L4"),
-  ] {
-    tab.type(field, text)
-  }
-
-  tab.click("Add sighting")
-  expect tab.has_text(css("#sighting-report"), "a sighting that has since been corrected")
+  expect add_one(tab, "máret", "22:30", "44", "L4") == [
+    "That’s a copy of a sighting that has since been corrected, so nothing was added.",
+    "Number 44 wasn’t handed out.",
+  ]
   tab.visit("/?calf=4")
   expect_44_to_be_4(tab)
 }

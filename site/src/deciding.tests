@@ -1,5 +1,5 @@
 import test_tabs { css, open_tab }
-import ./helpers { miss, open_midway, saved_elsewhere }
+import ./helpers { miss, open_midway, saved_elsewhere, type_mother }
 
 with test_tabs
 
@@ -59,9 +59,7 @@ test "an exception for one cow doesn't carry over to another" {
   tab.click("Confirm S1 as mother")
   tab.click("Next calf")
   tab.click("Confirm G2 as mother")
-  tab.visit("/?calf=22")
-  tab.click("Confirm another cow…")
-  tab.type("Mother’s tag", "s1")
+  type_mother(tab, 22, "s1")
   tab.click("Fostered")
   tab.type("Mother’s tag", "g2")
   expect tab.is_disabled("Confirm")

@@ -7,7 +7,7 @@ with test_tabs
 
 const field = "Number on the collar"
 
-fn answer(tab: BrowserTab) -> List<Text> { tab.texts(css("#answer > *")) }
+fn card(tab: BrowserTab) -> List<Text> { tab.texts(css("#answer > *")) }
 
 fn offered(tab: BrowserTab) -> List<Text> { tab.texts(css("#outcome button")) }
 
@@ -17,37 +17,37 @@ test "looking a calf up records nothing, and a press records its earmark" {
   look_up(tab, 1)
   tab.press("enter")
   wait(1m)
-  expect answer(tab) == ["Calf 1", "Utsi", "Mother U1"] and saved_marking(tab) == saved
+  expect card(tab) == ["Calf 1", "Utsi", "Mother U1"] and saved_marking(tab) == saved
   expect offered(tab) == ["Earmarked for Utsi", "Let go unmarked"]
 
   tab.click("Earmarked for Utsi")
-  expect tab.value(field) == "" and tab.is_focused(field) and answer(tab) == []
+  expect tab.value(field) == "" and tab.is_focused(field) and card(tab) == []
   expect tab.texts(css("#report")) == ["Calf 1 was earmarked for Utsi."]
   expect count(tab) == "1 earmarked, 0 let go, 7 still numbered"
   tab.reload()
   expect count(tab) == "1 earmarked, 0 let go, 7 still numbered"
   expect tab.texts(css("#numbered h3, #numbered a")).join(" ") == "Sara 2 No family yet 3 4 5 6 7 8"
   look_up(tab, 1)
-  expect answer(tab) == ["Calf 1", "Earmarked for Utsi"] and offered(tab) == ["Take back"]
+  expect card(tab) == ["Calf 1", "Earmarked for Utsi"] and offered(tab) == ["Take back"]
 }
 
 test "a calf that mustn't be marked can only be let go, and an unknown number can't" {
   set_time_limit(120s)
   tab = open_second_catch()
   look_up(tab, 3)
-  expect answer(tab) == ["Calf 3", "Don't mark", "No family"]
+  expect card(tab) == ["Calf 3", "Don't mark", "No family"]
   look_up(tab, 4)
-  expect answer(tab) == ["Calf 4", "Don't mark", "Not settled"]
+  expect card(tab) == ["Calf 4", "Don't mark", "Not settled"]
   expect offered(tab) == ["Let go unmarked"]
   for unknown in [99, 10000] {
     look_up(tab, unknown)
-    expect answer(tab) == ["Unknown number", "This marking has no calf {unknown}."]
+    expect card(tab) == ["Unknown number", "This marking has no calf {unknown}."]
     expect offered(tab) == []
   }
 
   paste(tab, "Inga: 23:00 2 L2 near")
   look_up(tab, 2)
-  expect answer(tab) == ["Calf 2", "Don't mark", "In doubt"] and offered(tab) == ["Let go unmarked"]
+  expect card(tab) == ["Calf 2", "Don't mark", "In doubt"] and offered(tab) == ["Let go unmarked"]
   tab.click(css("#answer a"))
   tab.click("Keep S2 as mother")
   look_up(tab, 2)
@@ -59,9 +59,9 @@ test "an answer goes as soon as another number is begun" {
   look_up(tab, 1)
   expect tab.value(field) == "" and tab.is_focused(field)
   tab.press("2")
-  expect answer(tab) == [] and offered(tab) == []
+  expect card(tab) == [] and offered(tab) == []
   tab.click("Look up")
-  expect answer(tab) == ["Calf 2", "Sara", "Mother S2"]
+  expect card(tab) == ["Calf 2", "Sara", "Mother S2"]
 }
 
 test "taking a record back asks first" {
@@ -70,10 +70,10 @@ test "taking a record back asks first" {
   expect tab.is_focused(field) and count(tab) == "0 earmarked, 1 let go, 7 still numbered"
   record(tab, 1, "Take back")
   tab.click("Cancel")
-  expect answer(tab) == ["Calf 1", "Let go unmarked"] and offered(tab) == ["Take back"]
+  expect card(tab) == ["Calf 1", "Let go unmarked"] and offered(tab) == ["Take back"]
   tab.click("Take back")
   tab.click(css("dialog .danger"))
-  expect answer(tab) == ["Calf 1", "Utsi", "Mother U1"] and tab.is_focused(field)
+  expect card(tab) == ["Calf 1", "Utsi", "Mother U1"] and tab.is_focused(field)
   expect count(tab) == "0 earmarked, 0 let go, 8 still numbered"
 }
 
@@ -90,7 +90,7 @@ test "a press that's out of date records nothing, even if it's a double one, and
   tab.double_click(each("Earmarked for Utsi", "Let go unmarked"))
   expect saved_marking(tab) == newer
   expect tab.has_text(css("#refusal"), "nothing was recorded")
-  expect answer(tab) == ["Calf 1", "Labba", "Mother L1"]
+  expect card(tab) == ["Calf 1", "Labba", "Mother L1"]
 }
 
 test "a yes that's out of date doesn't take back another tab's record" {

@@ -1,9 +1,6 @@
 import json
 import test_tabs { BrowserTab, css, in_row, open_tab }
-import ./rules/helpers { before_second_catch, with_misread_number }
-import ./rules/marking { Marking }
-import ./rules/names { Name }
-import ./rules/ranges
+import ./rules/helpers { before_second_catch, three_families, with_misread_number }
 
 pub fn saved_marking(tab: BrowserTab) -> Text? { tab.stored(:unsent, "marking") }
 
@@ -30,15 +27,26 @@ pub fn open_saved(saved: Text) -> BrowserTab {
   tab
 }
 
-// Thirty numbers and three families, with nothing seen yet.
+// Thirty numbers and three families, with nothing seen yet. Sara's first nine tags have a zero.
 pub fn open_fresh() -> BrowserTab {
-  var fresh = Marking("Test")
-  fresh.handed_out = ranges.read_calves("1-30")
-  for (name, cows) in [("Sara", "S01-S20"), ("Utsi", "U1-U9"), ("Labba", "L1-L9")] {
-    _ = fresh.save_family(none, Name(name), ranges.read_cows(cows))
-  }
+  open_saved(json.encode(three_families("1-30", saras_cows: "S01-S20")))
+}
 
-  open_saved(json.encode(fresh))
+// Calf 1 is Utsi's, 2 is Sara's, 3 has no family, 4 is ready to decide, and 5 to 8 are unseen.
+pub fn open_second_catch() -> BrowserTab { open_saved(json.encode(before_second_catch())) }
+
+// Calf 1 is Utsi's, 2 was seen with two cows, and the 44 that was seen with L4 was really 4.
+pub fn open_misread() -> BrowserTab { open_saved(json.encode(with_misread_number())) }
+
+// The example, with a calf for Sara, twins and one more for Gaup, and one whose cow has no family.
+pub fn open_midway() -> BrowserTab {
+  tab = open_tab("/")
+  for (calf, cow) in [(1, "S1"), (15, "G4"), (20, "R9"), (2, "G2")] { confirm(tab, calf, cow) }
+  tab.visit("/?calf=16")
+  tab.click("Make an exception for G4")
+  tab.click("Twins")
+  tab.click("Confirm")
+  tab
 }
 
 pub fn paste(tab: BrowserTab, notes: Str) {
@@ -58,27 +66,21 @@ pub fn add_one(tab: BrowserTab, watcher: Str, time: Str, calf: Str, cow: Str) ->
   tab.texts(css("#sighting-report p"))
 }
 
-pub fn confirm_typed(tab: BrowserTab, calf: Int, cow: Str) {
+// Types a mother's tag in the dialog, and leaves that open.
+pub fn type_mother(tab: BrowserTab, calf: Int, cow: Str) {
   tab.visit("/?calf={calf}")
   tab.click("Confirm another cow…")
   tab.type("Mother’s tag", cow)
+}
+
+pub fn confirm_typed(tab: BrowserTab, calf: Int, cow: Str) {
+  type_mother(tab, calf, cow)
   tab.click("Confirm")
 }
 
 pub fn confirm(tab: BrowserTab, calf: Int, cow: Str) {
   tab.visit("/?calf={calf}")
   tab.click("Confirm {cow} as mother")
-}
-
-// The example, with a calf for Sara, twins and one more for Gaup, and one whose cow has no family.
-pub fn open_midway() -> BrowserTab {
-  tab = open_tab("/")
-  for (calf, cow) in [(1, "S1"), (15, "G4"), (20, "R9"), (2, "G2")] { confirm(tab, calf, cow) }
-  tab.visit("/?calf=16")
-  tab.click("Make an exception for G4")
-  tab.click("Twins")
-  tab.click("Confirm")
-  tab
 }
 
 pub fn pick(tab: BrowserTab, item: Str) {
@@ -91,12 +93,6 @@ pub fn open_backup(tab: BrowserTab, contents: Str) {
   tab.add_file("backup.json", "application/json", contents.bytes)
   tab.drop_files(css(".drop-zone"), ["backup.json"])
 }
-
-// Calf 1 is Utsi's, 2 is Sara's, 3 has no family, 4 is ready to decide, and 5 to 8 are unseen.
-pub fn open_second_catch() -> BrowserTab { open_saved(json.encode(before_second_catch())) }
-
-// Calf 1 is Utsi's, 2 was seen with two cows, and the 44 that was seen with L4 was really 4.
-pub fn open_misread() -> BrowserTab { open_saved(json.encode(with_misread_number())) }
 
 // Calf 2 was confirmed to S2 and earmarked, and its 22:50 sighting was corrected to Near and then
 // to calf 5. That page saved neither a mother's weight nor an earlier wording's sign.

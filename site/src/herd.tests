@@ -1,5 +1,7 @@
 import test_tabs { css, open_tab }
-import ./helpers { confirm, confirm_typed, miss, open_midway, saved_elsewhere, saved_marking }
+import ./helpers {
+  confirm, confirm_typed, miss, open_midway, paste, saved_elsewhere, saved_marking,
+}
 
 with test_tabs
 
@@ -85,9 +87,7 @@ test "the table of cows has each one's family and confirmed calves" {
 
 test "choosing a cow's family moves her calves and no others, and a tag is never taken as a hint" {
   tab = open_midway()
-  tab.click("Notes")
-  tab.type("Notes to add", "Inga: 1:00 22 S8 suckling")
-  tab.click("Add these notes")
+  paste(tab, "Inga: 1:00 22 S8 suckling")
   confirm(tab, 22, "S8")
   tab.click("Herd")
   tab.type("Family of G4", "Labba")

@@ -59,7 +59,7 @@ test "a correction leaves an earmark alone, and the marks to check come first on
 }
 
 // Answers the question that's open, which has to name the mark.
-fn answer(tab: BrowserTab, mark: Str, is_yes: Bool) {
+fn reply(tab: BrowserTab, mark: Str, is_yes: Bool) {
   expect tab.has_text(css("dialog.confirm"), mark)
   tab.click(
     css(if is_yes { "dialog.confirm .danger" } else { "dialog.confirm button:not(.danger)" })
@@ -69,7 +69,7 @@ fn answer(tab: BrowserTab, mark: Str, is_yes: Bool) {
 fn undo_calf_1(tab: BrowserTab, is_yes: Bool) {
   tab.visit("/?calf=1")
   tab.click("Undo confirmation")
-  answer(tab, "Utsi’s earmark is on calf 1.", is_yes)
+  reply(tab, "Utsi’s earmark is on calf 1.", is_yes)
 }
 
 test "undoing an earmarked calf asks first, and the mark stays with its family" {
@@ -103,7 +103,7 @@ test "changing the mother's family asks first, and the mark's family can be rena
   tab.click("Herd")
   for (is_yes, shown) in [(false, "0"), (true, "2")] {
     tab.type("Family of S2", "Labba")
-    answer(tab, "Sara’s earmark is on calf 2.", is_yes)
+    reply(tab, "Sara’s earmark is on calf 2.", is_yes)
     expect tab.value("Family of S2") == shown
     expect tab.is_visible("S2 takes calf 2 with her.") == is_yes
   }
@@ -133,17 +133,17 @@ test "removing the mother's family, or adding her in a family's dialog, names th
   confirm_typed(tab, 1, "L1")
   tab.click("Herd")
   tab.click("Remove Labba")
-  answer(tab, "Utsi’s earmark is on calf 1.", true)
+  reply(tab, "Utsi’s earmark is on calf 1.", true)
 
   saved = saved_marking(tab)
   tab.click(each("Edit Sara", "Add a family"))
   tab.type("Family’s name", "Eira")
   tab.type("Cows to add", "L01")
   tab.click("Save family")
-  answer(tab, "Utsi’s earmark is on calf 1.", false)
+  reply(tab, "Utsi’s earmark is on calf 1.", false)
   expect saved_marking(tab) == saved and tab.value("Cows to add") == "L01"
   tab.click("Save family")
-  answer(tab, "Utsi’s earmark is on calf 1.", true)
+  reply(tab, "Utsi’s earmark is on calf 1.", true)
   expect to_check(tab) == ["1", "Earmarked for Utsi, now belongs to Eira"]
 }
 
@@ -166,7 +166,7 @@ test "a tab that hasn't heard of a mark still asks, and doesn't remove its famil
 
   expect saved_marking(tab) == newer
   if step == "remove" { return }
-  answer(tab, "Sara’s earmark is on calf 2.", true)
+  reply(tab, "Sara’s earmark is on calf 2.", true)
   expect to_check(tab)[0] == "2"
 }
 
@@ -176,7 +176,7 @@ test "in print, a mark to check names the family that its calf has now, if it ha
   record(tab, 1, "Earmarked for Utsi")
   tab.click("Herd")
   tab.type("Family of U1", "Sara")
-  answer(tab, "Utsi’s earmark is on calf 1.", true)
+  reply(tab, "Utsi’s earmark is on calf 1.", true)
   expect printed_to_check(tab) == ["1", "Sara", "Earmarked for Utsi, now belongs to Sara"]
   undo_calf_1(tab, true)
   expect printed_to_check(tab) == ["1", "Earmarked for Utsi, now has no family"]

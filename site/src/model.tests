@@ -2,7 +2,7 @@
 import json
 import random
 import test_tabs { BrowserTab, css, open_tab }
-import ./helpers { hear, spreadsheet }
+import ./helpers { confirm_typed, open_saved, spreadsheet, type_mother }
 import ./rules/marking { Marking }
 import ./rules/names { Name }
 import ./rules/sightings { Note, Sighting }
@@ -45,9 +45,7 @@ fn Model.take_step(edit self, tab: BrowserTab, step: Step) {
     }
     :decide(calf, cow, reason) => {
       has_calf = @pairs.any(pair => pair.cow == cow)
-      tab.visit("/?calf={calf}")
-      tab.click("Confirm another cow…")
-      tab.type("Mother’s tag", cow.tag)
+      type_mother(tab, calf, cow.tag)
       expect tab.is_disabled("Confirm") == has_calf
       if has_calf { tab.click(reason.label) }
       tab.click("Confirm")
@@ -128,11 +126,8 @@ test "a marking of 600 calves has each in the queue once, and on the watch list 
     },
   }))
 
-  tab = open_tab("/?calf=600")
-  hear(tab, json.encode(big))
-  tab.click("Confirm another cow…")
-  tab.type("Mother’s tag", "S1")
-  tab.click("Confirm")
+  tab = open_saved(json.encode(big))
+  confirm_typed(tab, 600, "S1")
   expect tab.texts(css(".board a")).sorted_by(it => it.to_int() else 0)
     == List.filled_by(600, i => "{i + 1}")
   expect tab.texts(css("#watch a")) == ["1"] + List.filled_by(99, i => "{i + 501}")

@@ -1,5 +1,5 @@
 import test_tabs { css, in_row, open_blank_tab, open_tab }
-import ./helpers { add_one, open_misread }
+import ./helpers { add_one, open_misread, paste }
 
 with test_tabs
 
@@ -24,8 +24,7 @@ test "the same note pasted three times weighs as one" {
   tab.type("Notes to add", "Risten:\n1:10 22 L5 suckling\n01.10 #22 l5")
   expect tab.texts(css("li .badge")) == ["New", "Copy"]
   tab.click("Add these notes")
-  tab.type("Notes to add", "RISTEN: 01:10, 22, L5, suckling")
-  tab.click("Add these notes")
+  paste(tab, "RISTEN: 01:10, 22, L5, suckling")
   expect tab.texts(css("#report")) == ["Added 0 sightings. Left out 1 copy."]
   tab.visit("/?calf=22")
   expect tab.texts(css(".candidate .weight")) == ["Weight 3"]
@@ -71,9 +70,7 @@ test "the example's notes don't wait in the box of a real marking" {
 test "a new sighting answers a request for another look, and is marked as new" {
   tab = open_tab("/?calf=13")
   tab.click("Ask for another look")
-  tab.click("Notes")
-  tab.type("Notes to add", "Inga: 1:30 13 U5 suckling")
-  tab.click("Add these notes")
+  paste(tab, "Inga: 1:30 13 U5 suckling")
   tab.visit("/?calf=13")
   expect tab.is_visible("A new sighting has come in since you asked for another look.")
   expect tab.texts(css("li:has(.badge) .time")) == ["01:30"]
@@ -121,15 +118,12 @@ test "the table begins with the latest sighting, and selected ones can be remove
 test "notes that are copied to another device add only what it lacks" {
   set_time_limit(120s)
   phone = open_tab("/?screen=notes", browser: "phone")
-  phone.type("Notes to add", "Risten: 1:10 22 L5\n1:20 22 L5")
-  phone.click("Add these notes")
+  paste(phone, "Risten: 1:10 22 L5\n1:20 22 L5")
   phone.click("Copy for another device")
 
   laptop = open_tab("/?screen=notes")
-  laptop.type("Notes to add", "Risten: 1:10 22 L5")
-  laptop.click("Add these notes")
-  laptop.type("Notes to add", phone.copied() else "")
-  laptop.click("Add these notes")
+  paste(laptop, "Risten: 1:10 22 L5")
+  paste(laptop, phone.copied() else "")
   expect laptop.texts(css("#report")) == ["Added 1 sighting. Left out 1 copy."]
 }
 
@@ -137,8 +131,7 @@ test "a watcher who uses the page as it first opens sends none of the made-up ni
   phone = open_tab("/?screen=notes", browser: "phone")
   phone.click("Copy for another device")
   expect phone.copied() is none and phone.has_text(css("body"), "There’s nothing to send.")
-  phone.type("Notes to add", "Risten: 1:10 22 L5")
-  phone.click("Add these notes")
+  paste(phone, "Risten: 1:10 22 L5")
   phone.click("Copy for another device")
   expect phone.copied() == "Risten:\n01:10 22 L5 following\n"
 }
@@ -160,19 +153,14 @@ test "what's sent to another device is just what people entered" {
 
   // In a real marking, a note counts even if the example has one like it.
   entered = "Inga:\n{if starts_own { "22:14" } else { "22:15" }} 2 G2 suckling\n"
-  phone.type("Notes to add", entered)
-  phone.click("Add these notes")
+  paste(phone, entered)
   phone.click("Copy for another device")
   expect phone.copied() == entered
 }
 
 test "removing sightings takes just the selected ones, though others differ from them in one thing" {
   tab = open_tab("/?screen=notes")
-  tab.type(
-    "Notes to add",
-    "Inga:\n2:00 22 L5\n2:01 22 L5\n2:00 21 L5\n2:00 22 L4\nNils: 2:00 22 L5",
-  )
-  tab.click("Add these notes")
+  paste(tab, "Inga:\n2:00 22 L5\n2:01 22 L5\n2:00 21 L5\n2:00 22 L4\nNils: 2:00 22 L5")
   expect tab.texts(css("tbody tr:nth-child(2) td"))[1..5] == ["02:00", "Inga", "22", "L5"]
   tab.click(css("tbody tr:nth-child(2) input"))
   tab.click(in_row("01:03", css("input")))

@@ -21,9 +21,7 @@ test "a marking of one's own goes from nothing to a family's list" {
   tab.type("Family’s name", "Eira")
   tab.type("Cows to add", "E1")
   tab.click("Save family")
-  tab.click("Notes")
-  tab.type("Notes to add", "Risten:\n1:00 5 E1\n1:20 5 E1")
-  tab.click("Add these notes")
+  paste(tab, "Risten:\n1:00 5 E1\n1:20 5 E1")
   tab.click("Queue")
   tab.click("Confirm E1 as mother")
   tab.click("All settled: see the lists")

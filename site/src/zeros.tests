@@ -1,6 +1,8 @@
 // Tags that differ only in zeros at the front of a number are one cow.
 import test_tabs { css, wait }
-import ./helpers { confirm, confirm_typed, miss, open_fresh, open_saved, paste, saved_elsewhere }
+import ./helpers {
+  confirm, confirm_typed, miss, open_fresh, open_saved, paste, saved_elsewhere, type_mother,
+}
 
 with test_tabs
 
@@ -21,9 +23,7 @@ test "two calves that follow S04 and S4 are in conflict, and the second takes an
   expect tab.texts(css("#queue-conflict a")) == ["1", "2"]
 
   confirm(tab, 1, "S04")
-  tab.visit("/?calf=2")
-  tab.click("Confirm another cow…")
-  tab.type("Mother’s tag", "S4")
+  type_mother(tab, 2, "S4")
   expect tab.is_disabled("Confirm") and tab.texts(css(".cow-field small")) == ["Sara family"]
   tab.click("Twins")
   tab.click("Confirm")
@@ -83,9 +83,7 @@ test "the form for one sighting suggests a cow and reports her by her own spelli
 test "two tabs that spell a new cow differently can't give her two calves" {
   tab = open_fresh()
   with_calf = saved_elsewhere(tab, () => confirm_typed(tab, 1, "007B"))
-  tab.visit("/?calf=2")
-  tab.click("Confirm another cow…")
-  tab.type("Mother’s tag", "7B")
+  type_mother(tab, 2, "7B")
   miss(tab, with_calf)
   tab.click("Confirm")
   expect tab.is_visible("7B has just been confirmed for another calf.")

@@ -22,10 +22,10 @@ pub fn marking_with(text: Str) -> Marking {
   marking
 }
 
-fn three_families(numbers: Str) -> Marking {
+pub fn three_families(numbers: Str, saras_cows: Str = "S1-S9") -> Marking {
   var marking = Marking("Test")
   marking.handed_out = ranges.read_calves(numbers)
-  for (name, cows) in [("Sara", "S1-S9"), ("Utsi", "U1-U9"), ("Labba", "L1-L9")] {
+  for (name, cows) in [("Sara", saras_cows), ("Utsi", "U1-U9"), ("Labba", "L1-L9")] {
     _ = marking.save_family(none, Name(name), ranges.read_cows(cows))
   }
 
