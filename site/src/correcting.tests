@@ -3,6 +3,7 @@ import ./helpers {
   add_one, begin_correction, confirm, correct, correct_sign, hear, miss, open_backup, open_misread,
   paste, pick, remove_sighting, saved_elsewhere, saved_marking, watched, weights,
 }
+import ./rules/older
 
 with test_tabs
 
@@ -152,12 +153,7 @@ test "a correction goes in a backup, and the notes for another device are as cor
 test "a backup from before there were corrections opens, and can be corrected" {
   set_time_limit(120s)
   tab = open_misread()
-  open_backup(
-    tab,
-    `{"title":"Old","herd":{},"decisions":{},"logbook":{"entries":`
-      + `[[{"watcher_key":"nils","minute":60,"calf":44,"cow":"B"},`
-      + `{"watcher":"Nils","minute":60,"calf":44,"cow":"B","sign":"near","is_struck_out":false}]]}}`,
-  )
+  open_backup(tab, older.before_corrections)
   tab.click("Open")
   expect weights(tab) == "B 1" and corrected_times(tab) == []
   correct(tab, 44, "01:00", "Calf’s number", "4")

@@ -1,9 +1,10 @@
 import test_tabs { BrowserTab, css, open_tab }
 import ./helpers {
-  confirm, confirm_typed, correct, correct_sign, look_up, miss, older_marking, open_backup,
-  open_fresh, open_midway, open_misread, open_saved, paste, pick, record, remove_sighting,
-  saved_marking, spreadsheet, watched,
+  confirm, confirm_typed, correct, correct_sign, look_up, miss, open_backup, open_fresh,
+  open_midway, open_misread, open_saved, paste, pick, record, remove_sighting, saved_marking,
+  spreadsheet, watched,
 }
+import ./rules/older
 
 with test_tabs
 
@@ -210,7 +211,7 @@ test "an earmark is to be checked once its calf's mother is outweighed, and not 
 }
 
 test "a confirmation that was saved without its weight opens with no doubt" {
-  tab = open_saved(older_marking)
+  tab = open_saved(older.before_weights_and_signs)
   expect tab.texts(css(".family li a")) == ["2"] and watched_doubts(tab) == []
   expect tab.is_visible("No earmark needs checking.")
 }

@@ -94,21 +94,6 @@ pub fn open_backup(tab: BrowserTab, contents: Str) {
   tab.drop_files(css(".drop-zone"), ["backup.json"])
 }
 
-// Calf 2 was confirmed to S2 and earmarked, and its 22:50 sighting was corrected to Near and then
-// to calf 5. That page saved neither a mother's weight nor an earlier wording's sign.
-pub const older_marking =
-  `{"title":"Old","herd":{"families":[[0,"Sara"]],"cows":{"S2":{"family":0,"looks":""}},`
-    + `"next_id":1},"logbook":{"entries":[[{"watcher_key":"máret","minute":1360,"calf":2,"cow":"S3"},`
-    + `{"watcher":"Máret","minute":1360,"calf":2,"cow":"S3","sign":"near","is_struck_out":false}],`
-    + `[{"watcher_key":"máret","minute":1370,"calf":5,"cow":"S2"},`
-    + `{"watcher":"Máret","minute":1370,"calf":5,"cow":"S2","sign":"near","is_struck_out":false}]],`
-    + `"corrections":[[{"watcher_key":"máret","minute":1370,"calf":5,"cow":"S2"},`
-    + `[{"watcher_key":"máret","minute":1370,"calf":2,"cow":"S2"},`
-    + `{"watcher_key":"máret","minute":1370,"calf":2,"cow":"S2"}]]]},`
-    + `"decisions":{"mothers":[[2,{"cow":"S2","turn":0,`
-    + `"overruled":[{"watcher_key":"máret","minute":1360,"calf":2,"cow":"S3"}]}]]},`
-    + `"requests":[],"records":[[2,{"earmarked":0}]]}`
-
 // Opens the dialog for the calf's sighting at that time.
 pub fn begin_correction(tab: BrowserTab, calf: Int, time: Str) {
   tab.visit("/?calf={calf}")

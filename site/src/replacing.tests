@@ -1,6 +1,7 @@
 // What becomes of the notes in the box when a marking is replaced.
 import test_tabs { BrowserTab, css, open_tab }
-import ./helpers { older_marking, open_backup, open_misread, pick, saved_marking }
+import ./helpers { open_backup, open_misread, pick, saved_marking }
+import ./rules/older
 
 with test_tabs
 
@@ -30,7 +31,7 @@ test "the example's unreadable note doesn't pass into a marking of one's own" {
 }
 
 fn ask_to_replace(tab: BrowserTab, way: Str) {
-  if way == "backup" { open_backup(tab, older_marking) } else { pick(tab, way) }
+  if way == "backup" { open_backup(tab, older.before_weights_and_signs) } else { pick(tab, way) }
 }
 
 test "however a marking is replaced, the question names the notes, and only a yes deletes them" {

@@ -5,6 +5,7 @@ import ./helpers {
   open_second_catch, paste, pick, record, saved_elsewhere, saved_marking,
 }
 import ./rules/example
+import ./rules/older
 
 with test_tabs
 
@@ -100,12 +101,7 @@ test "records go in a backup, and not to a new marking or with the notes" {
 test "a backup from before there were records opens with every calf still numbered" {
   tab = open_second_catch()
   record(tab, 1, "Earmarked for Utsi")
-  open_backup(
-    tab,
-    `{"title":"Old","is_example":false,"handed_out":[1,2],"herd":{"families":[[0,"Utsi"]],`
-      + `"cows":{"U1":{"family":0,"looks":""}},"next_id":1},"logbook":{"entries":[]},`
-      + `"decisions":{"mothers":[[1,{"cow":"U1","turn":0,"overruled":[]}]]},"requests":[]}`,
-  )
+  open_backup(tab, older.before_records)
   tab.click("Open")
   expect count(tab) == "0 earmarked, 0 let go, 2 still numbered"
   expect tab.texts(css("#numbered h3, #numbered a")) == ["Utsi", "1", "No family yet", "2"]

@@ -2,10 +2,11 @@
 import json
 import test_tabs { BrowserTab, css, open_tab }
 import ./helpers {
-  correct, correct_sign, hear, miss, older_marking, open_misread, open_saved, paste, pick,
-  saved_elsewhere, saved_marking, watched, weights,
+  correct, correct_sign, hear, miss, open_misread, open_saved, paste, pick, saved_elsewhere,
+  saved_marking, watched, weights,
 }
 import ./rules/helpers as markings { misread_notes, with_misread_number }
+import ./rules/older
 
 with test_tabs
 
@@ -105,7 +106,7 @@ test "an empty marking gets every corrected sighting, and then takes the first n
 
 test "a correction that was saved without the earlier sign is sent, and counts once" {
   set_time_limit(120s)
-  sent = copy_of(open_saved(older_marking))
+  sent = copy_of(open_saved(older.before_weights_and_signs))
   expect sent == "Máret:\n22:40 2 S3 near\n22:50 5 S2 near (was 2 S2, then 2 S2)\n"
   expect preview(open_phone(), sent) == ["Copy", "Differs"]
 }

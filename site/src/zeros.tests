@@ -3,6 +3,7 @@ import test_tabs { css, wait }
 import ./helpers {
   confirm, confirm_typed, miss, open_fresh, open_saved, paste, saved_elsewhere, type_mother,
 }
+import ./rules/older
 
 with test_tabs
 
@@ -55,10 +56,7 @@ test "a family can't take another's cow by writing her zeros differently" {
 }
 
 test "a marking that was saved with two spellings still has two cows" {
-  tab = open_saved(
-    `{"title":"Old","herd":{"families":[[0,"Sara"]],"cows":{"S04":{"family":0}},"next_id":1},`
-      + `"logbook":{},"decisions":{"mothers":[[1,{"cow":"S04","turn":0}],[2,{"cow":"S4","turn":0}]]}}`
-  )
+  tab = open_saved(older.with_two_spellings)
   expect tab.texts(css(".family h2, .family li a")) == ["Sara", "1", "Family not entered", "2"]
   paste(tab, "Máret:\n22:50 2 S4\n22:50 1 S04")
   for (calf, cow) in [(1, "S04"), (2, "S4")] {

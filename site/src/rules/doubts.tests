@@ -3,6 +3,7 @@ import ./earmarking
 import ./handouts
 import ./helpers { add_notes, marking_with }
 import ./names { Name }
+import ./older
 import ./sightings { Note, Sighting, Sign }
 
 test "the doubt names the heaviest cow that was seen later, and in a tie the first candidate" {
@@ -26,11 +27,7 @@ test "a sighting that's counted again isn't later, but one that's removed and ad
 }
 
 test "every sighting is later than a confirmation that was saved before there were doubts" {
-  var marking = json.decode<Marking>(
-    `{"title":"","herd":{},"decisions":{"mothers":[[1,{"cow":"A","turn":0}]]},"logbook":{"entries":`
-      + `[[{"watcher_key":"nils","minute":60,"calf":1,"cow":"B"},`
-      + `{"watcher":"Nils","minute":60,"calf":1,"cow":"B","sign":"near","is_struck_out":false}]]}}`
-  )
+  var marking = json.decode<Marking>(older.before_doubts)
   expect doubt_about(marking, 1)?.other?.cow == "B"
   marking.keep_mother(1, "A")
   expect doubt_about(json.decode<Marking>(json.encode(marking)), 1) is none

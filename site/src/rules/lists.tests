@@ -3,6 +3,7 @@ import json
 import ./handouts
 import ./helpers { before_second_catch, earmark, marking_with }
 import ./names { Name }
+import ./older
 
 fn summary(marking: Marking) -> List<Text> {
   family_lists(marking)
@@ -45,8 +46,8 @@ test "a calf whose twin was undone isn't called a twin again when its mother fos
 }
 
 test "twins that were saved without turns are still listed as twins" {
-  saved = `{"title":"","herd":{},"logbook":{},"decisions":{"mothers":[[2,{"cow":"A","exception":"twins"}],[1,{"cow":"A"}]]}}`
-  expect rows_for(json.decode<Marking>(saved), none).map(row => row.exception) == [none, :twins]
+  marking = json.decode<Marking>(older.before_turns)
+  expect rows_for(marking, none).map(row => row.exception) == [none, :twins]
 }
 
 test "a mark is named on any list but its own family's" {
