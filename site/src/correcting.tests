@@ -126,7 +126,7 @@ test "a bad number or tag gets advice, and only a press of Save correction saves
   expect tab.value("Calf’s number") == "44" and saved_marking(tab) == saved
 }
 
-test "a correction goes in a backup, and the notes for another device are as corrected" {
+test "a correction goes in a backup, and the misread note is still a copy there" {
   set_time_limit(120s)
   tab = open_misread()
   correct(tab, 44, "22:30", "Calf’s number", "4")
@@ -138,16 +138,6 @@ test "a correction goes in a backup, and the notes for another device are as cor
   expect_44_to_be_4(phone)
   paste(phone, "Máret: 22:30 44 L4 suckling")
   expect phone.is_visible("5 sightings so far")
-
-  tab.click("Notes")
-  tab.click("Copy for another device")
-  sent = tab.copied() else ""
-  pick(phone, "Start an empty marking…")
-  phone.click("Start")
-  paste(phone, sent)
-  expect phone.is_visible("5 sightings so far")
-  phone.visit("/?calf=4")
-  expect weights(phone) == "L4 6" and phone.texts(css(".board a")).sorted() == ["1", "2", "4"]
 }
 
 test "a backup from before there were corrections opens, and can be corrected" {

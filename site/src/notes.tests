@@ -58,15 +58,6 @@ test "notes that haven't been added outlast a reload" {
   expect tab.value("Notes to add") == "Inga:\n1:05 22\n"
 }
 
-test "the example's notes don't wait in the box of a real marking" {
-  tab = open_tab("/?screen=notes")
-  tab.click("Try some example notes")
-  tab.click("Start your own marking")
-  tab.click("Start")
-  tab.click("Notes")
-  expect tab.value("Notes to add") == ""
-}
-
 test "a new sighting answers a request for another look, and is marked as new" {
   tab = open_tab("/?calf=13")
   tab.click("Ask for another look")
@@ -113,49 +104,6 @@ test "the table begins with the latest sighting, and selected ones can be remove
   expect tab.is_visible("44 sightings so far")
   tab.visit("/?calf=19")
   expect tab.texts(css("#standing")) == ["Not seen yet"]
-}
-
-test "notes that are copied to another device add only what it lacks" {
-  set_time_limit(120s)
-  phone = open_tab("/?screen=notes", browser: "phone")
-  paste(phone, "Risten: 1:10 22 L5\n1:20 22 L5")
-  phone.click("Copy for another device")
-
-  laptop = open_tab("/?screen=notes")
-  paste(laptop, "Risten: 1:10 22 L5")
-  paste(laptop, phone.copied() else "")
-  expect laptop.texts(css("#report")) == ["Added 1 sighting. Left out 1 copy."]
-}
-
-test "a watcher who uses the page as it first opens sends none of the made-up night" {
-  phone = open_tab("/?screen=notes", browser: "phone")
-  phone.click("Copy for another device")
-  expect phone.copied() is none and phone.has_text(css("body"), "There’s nothing to send.")
-  paste(phone, "Risten: 1:10 22 L5")
-  phone.click("Copy for another device")
-  expect phone.copied() == "Risten:\n01:10 22 L5 following\n"
-}
-
-test "what's sent to another device is just what people entered" {
-  set_time_limit(120s)
-  (tries_example_notes, starts_own) = (each(false, true), each(false, true))
-  phone = open_tab("/?screen=notes", browser: "phone")
-  if tries_example_notes {
-    phone.click("Try some example notes")
-    phone.click("Add these notes")
-  }
-
-  if starts_own {
-    phone.click("Start your own marking")
-    phone.click("Start")
-    phone.click("Notes")
-  }
-
-  // In a real marking, a note counts even if the example has one like it.
-  entered = "Inga:\n{if starts_own { "22:14" } else { "22:15" }} 2 G2 suckling\n"
-  paste(phone, entered)
-  phone.click("Copy for another device")
-  expect phone.copied() == entered
 }
 
 test "removing sightings takes just the selected ones, though others differ from them in one thing" {

@@ -1,6 +1,6 @@
-// What becomes of the notes in the box when a marking is replaced.
+// Putting another marking in place of this one, and what becomes of the notes in the box.
 import test_tabs { BrowserTab, css, open_tab }
-import ./helpers { open_backup, open_misread, pick, saved_marking }
+import ./helpers { confirm, open_backup, open_misread, pick, record, saved_marking }
 import ./rules/older
 
 with test_tabs
@@ -12,6 +12,30 @@ fn box(tab: BrowserTab) -> Text {
   tab.value("Notes to add")
 }
 
+test "starting again asks first, and can keep the herd" {
+  tab = open_tab("/")
+  confirm(tab, 1, "S1")
+  pick(tab, "Start again with the same herd…")
+  expect tab.has_text(css("dialog"), "with its 45 sightings and 1 confirmation.")
+  tab.click("Cancel")
+  expect tab.texts(css("#progress")) == ["1 of 22 calves settled"]
+
+  pick(tab, "Start again with the same herd…")
+  tab.click("Start")
+  expect tab.texts(css("#progress")) == ["0 of 0 calves settled"] and tab.is_visible("24 cows")
+}
+
+test "the question before replacing a marking counts its records too" {
+  tab = open_misread()
+  record(tab, 1, "Earmarked for Utsi")
+  pick(tab, "Start an empty marking…")
+  expect tab.has_text(css("dialog"), "its 5 sightings, 1 confirmation and 1 record of earmarking.")
+  tab.click("Cancel")
+  record(tab, 2, "Let go unmarked")
+  pick(tab, "Open the example…")
+  expect tab.has_text(css("dialog"), "its 5 sightings, 1 confirmation and 2 records of earmarking.")
+}
+
 test "notes that weren't added don't pass into a marking with the same herd" {
   tab = open_misread()
   tab.click("Notes")
@@ -19,6 +43,15 @@ test "notes that weren't added don't pass into a marking with the same herd" {
   pick(tab, "Start again with the same herd…")
   tab.click("Start")
   expect box(tab) == ""
+}
+
+test "the example's notes don't wait in the box of a real marking" {
+  tab = open_tab("/?screen=notes")
+  tab.click("Try some example notes")
+  tab.click("Start your own marking")
+  tab.click("Start")
+  tab.click("Notes")
+  expect tab.value("Notes to add") == ""
 }
 
 test "the example's unreadable note doesn't pass into a marking of one's own" {

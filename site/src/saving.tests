@@ -1,8 +1,8 @@
 import json
 import test_tabs { BrowserTab, css, in_row, open_tab, wait }
 import ./helpers {
-  confirm, confirm_typed, count, hear, open_backup, open_fresh, open_midway, open_misread,
-  open_second_catch, paste, pick, record, saved_elsewhere, saved_marking,
+  confirm_typed, count, hear, open_backup, open_fresh, open_midway, open_second_catch, paste, pick,
+  record, saved_elsewhere, saved_marking,
 }
 import ./rules/example
 import ./rules/older
@@ -29,30 +29,6 @@ test "a marking of one's own goes from nothing to a family's list" {
   expect tab.texts(css(".family li a")) == ["5"] and tab.is_visible("No number needs watching.")
 }
 
-test "starting again asks first, and can keep the herd" {
-  tab = open_tab("/")
-  confirm(tab, 1, "S1")
-  pick(tab, "Start again with the same herd…")
-  expect tab.has_text(css("dialog"), "with its 45 sightings and 1 confirmation.")
-  tab.click("Cancel")
-  expect tab.texts(css("#progress")) == ["1 of 22 calves settled"]
-
-  pick(tab, "Start again with the same herd…")
-  tab.click("Start")
-  expect tab.texts(css("#progress")) == ["0 of 0 calves settled"] and tab.is_visible("24 cows")
-}
-
-test "the question before replacing a marking counts its records too" {
-  tab = open_misread()
-  record(tab, 1, "Earmarked for Utsi")
-  pick(tab, "Start an empty marking…")
-  expect tab.has_text(css("dialog"), "its 5 sightings, 1 confirmation and 1 record of earmarking.")
-  tab.click("Cancel")
-  record(tab, 2, "Let go unmarked")
-  pick(tab, "Open the example…")
-  expect tab.has_text(css("dialog"), "its 5 sightings, 1 confirmation and 2 records of earmarking.")
-}
-
 test "a backup opens on another device, unless it breaks the rules" {
   tab = open_midway()
   pick(tab, "Download a backup")
@@ -72,17 +48,13 @@ fn hand_out(tab: BrowserTab, numbers: Str) {
   tab.click("Save")
 }
 
-test "records go in a backup, and not to a new marking or with the notes" {
+test "records go in a backup, and not to a new marking" {
   set_time_limit(120s)
   tab = open_second_catch()
   record(tab, 1, "Earmarked for Utsi")
   record(tab, 8, "Let go unmarked")
   hand_out(tab, "1-7")
   expect count(tab) == "1 earmarked, 1 let go, 6 still numbered"
-  tab.click("Notes")
-  tab.click("Copy for another device")
-  expect (tab.copied() else "").trim()
-    == "Máret:\n22:10 1 U1 near\n22:20 4 L4 suckling\n22:30 4 L4 suckling"
 
   pick(tab, "Download a backup")
   backup = tab.downloads()[0].text()

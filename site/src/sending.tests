@@ -1,9 +1,9 @@
-// Corrected sightings, in the notes for another device.
+// Copying notes for another device, and pasting them there.
 import json
 import test_tabs { BrowserTab, css, open_tab }
 import ./helpers {
-  correct, correct_sign, hear, miss, open_misread, open_saved, paste, pick, saved_elsewhere,
-  saved_marking, watched, weights,
+  correct, correct_sign, hear, miss, open_misread, open_saved, open_second_catch, paste, pick,
+  record, saved_elsewhere, saved_marking, watched, weights,
 }
 import ./rules/helpers as markings { misread_notes, with_misread_number }
 import ./rules/older
@@ -36,6 +36,65 @@ fn weights_for(tab: BrowserTab, calf: Int) -> Text {
 fn correct_calf_and_cow(tab: BrowserTab) {
   correct(tab, 44, "22:30", "Calf’s number", "4")
   correct(tab, 2, "22:40", "Cow’s tag", "S2")
+}
+
+test "notes that are copied to another device add only what it lacks" {
+  set_time_limit(120s)
+  phone = open_tab("/?screen=notes", browser: "phone")
+  paste(phone, "Risten: 1:10 22 L5\n1:20 22 L5")
+
+  laptop = open_tab("/?screen=notes")
+  paste(laptop, "Risten: 1:10 22 L5")
+  paste(laptop, copy_of(phone))
+  expect laptop.texts(css("#report")) == ["Added 1 sighting. Left out 1 copy."]
+}
+
+test "a watcher who uses the page as it first opens sends none of the made-up night" {
+  phone = open_tab("/?screen=notes", browser: "phone")
+  phone.click("Copy for another device")
+  expect phone.copied() is none and phone.has_text(css("body"), "There’s nothing to send.")
+  paste(phone, "Risten: 1:10 22 L5")
+  expect copy_of(phone) == "Risten:\n01:10 22 L5 following\n"
+}
+
+test "what's sent to another device is just what people entered" {
+  set_time_limit(120s)
+  (tries_example_notes, starts_own) = (each(false, true), each(false, true))
+  phone = open_tab("/?screen=notes", browser: "phone")
+  if tries_example_notes {
+    phone.click("Try some example notes")
+    phone.click("Add these notes")
+  }
+
+  if starts_own {
+    phone.click("Start your own marking")
+    phone.click("Start")
+  }
+
+  // In a real marking, a note counts even if the example has one like it.
+  entered = "Inga:\n{if starts_own { "22:14" } else { "22:15" }} 2 G2 suckling\n"
+  paste(phone, entered)
+  expect copy_of(phone) == entered
+}
+
+test "decisions and records aren't sent with the notes" {
+  set_time_limit(120s)
+  tab = open_second_catch()
+  record(tab, 1, "Earmarked for Utsi")
+  record(tab, 8, "Let go unmarked")
+  expect copy_of(tab) == "Máret:\n22:10 1 U1 near\n22:20 4 L4 suckling\n22:30 4 L4 suckling\n"
+}
+
+test "the notes for another device are as corrected" {
+  set_time_limit(120s)
+  (tab, phone) = (open_misread(), open_phone())
+  correct(tab, 44, "22:30", "Calf’s number", "4")
+  pick(phone, "Start an empty marking…")
+  phone.click("Start")
+  paste(phone, copy_of(tab))
+  expect phone.is_visible("5 sightings so far")
+  expect weights_for(phone, 4) == "L4 6"
+  expect phone.texts(css(".board a")).sorted() == ["1", "2", "4"]
 }
 
 test "a sighting that was corrected on another device waits in the box until it's corrected here" {
