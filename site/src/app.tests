@@ -1,4 +1,6 @@
+// The page as a whole: what it opens on, the way to a family's list, and a phone's screen.
 import test_tabs { css, open_tab }
+import ./helpers { paste }
 
 with test_tabs
 
@@ -45,6 +47,26 @@ test "each case is summed up, and a cow stands out only if the sightings are cle
     expect tab.texts(css("#summary")) == [summary]
     expect tab.texts(css(".candidate .primary")) == favored
   }
+}
+
+test "a marking of one's own goes from nothing to a family's list" {
+  tab = open_tab("/")
+  tab.click("Start your own marking")
+  tab.click("Start")
+  expect not tab.is_visible("Start your own marking")
+  tab.click("Queue")
+  expect tab.is_visible("No calves yet")
+
+  tab.click("Enter the numbers, the families and their cows.")
+  tab.click("Add a family")
+  tab.type("Family’s name", "Eira")
+  tab.type("Cows to add", "E1")
+  tab.click("Save family")
+  paste(tab, "Risten:\n1:00 5 E1\n1:20 5 E1")
+  tab.click("Queue")
+  tab.click("Confirm E1 as mother")
+  tab.click("All settled: see the lists")
+  expect tab.texts(css(".family li a")) == ["5"] and tab.is_visible("No number needs watching.")
 }
 
 test "an address may name a calf that isn't there" {

@@ -1,3 +1,4 @@
+// Correcting a sighting that was misread.
 import test_tabs { BrowserTab, css, open_tab, wait }
 import ./helpers {
   add_one, begin_correction, confirm, correct, correct_sign, hear, miss, open_backup, open_misread,

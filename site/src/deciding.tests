@@ -1,3 +1,4 @@
+// Confirming a mother, undoing that, asking for another look and striking a sighting out.
 import test_tabs { css, open_tab }
 import ./helpers { miss, open_midway, saved_elsewhere, type_mother }
 
@@ -116,21 +117,6 @@ test "a sighting that's struck out stops counting, and can be counted again" {
   expect tab.texts(css("#struck-out .seen")) == ["Ánte saw it following U2"]
   tab.click("Count Ánte’s sighting with U2 at 23:27")
   expect tab.texts(css(".candidate .weight")) == ["Weight 4", "Weight 3"]
-}
-
-test "later notes that go against a confirmation are pointed out, and don't overturn it" {
-  tab = open_tab("/?calf=2")
-  tab.click("Confirm G2 as mother")
-  expect tab.count(css("#doubt")) == 0
-  tab.click("Notes")
-  tab.type("Notes to add", "Inga:\n1:00 2 L5 suckling\n1:30 2 L5 suckling")
-  expect tab.texts(css("li .warning"))[0] == "Calf 2 is already settled, with G2 as its mother."
-  tab.click("Add these notes")
-  tab.click("Queue")
-  tab.type("Go to number", "2")
-  tab.press("enter")
-  expect tab.texts(css("#doubt p")) == ["In doubt: L5 weighs 6, and its mother G2 weighs 5"]
-  expect tab.texts(css("#verdict h2")) == ["Gaup family"]
 }
 
 test "a button that's out of date neither gives a calf a second mother nor undoes the new one" {

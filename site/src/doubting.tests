@@ -1,3 +1,4 @@
+// Settled calves that come into doubt, and keeping their mothers.
 import test_tabs { BrowserTab, css, open_tab }
 import ./helpers {
   confirm, confirm_typed, correct, correct_sign, look_up, miss, open_backup, open_fresh,
@@ -28,6 +29,21 @@ fn open_with_calf_1_in_doubt() -> BrowserTab {
   expect watched_doubts(tab) == []
   paste(tab, "Inga: 23:30 1 L1 suckling")
   tab
+}
+
+test "later notes that go against a confirmation are pointed out, and don't overturn it" {
+  tab = open_tab("/?calf=2")
+  tab.click("Confirm G2 as mother")
+  expect tab.count(css("#doubt")) == 0
+  tab.click("Notes")
+  tab.type("Notes to add", "Inga:\n1:00 2 L5 suckling\n1:30 2 L5 suckling")
+  expect tab.texts(css("li .warning"))[0] == "Calf 2 is already settled, with G2 as its mother."
+  tab.click("Add these notes")
+  tab.click("Queue")
+  tab.type("Go to number", "2")
+  tab.press("enter")
+  expect tab.texts(css("#doubt p")) == ["In doubt: L5 weighs 6, and its mother G2 weighs 5"]
+  expect tab.texts(css("#verdict h2")) == ["Gaup family"]
 }
 
 test "a calf is in doubt, and still settled, while later notes outweigh its mother" {

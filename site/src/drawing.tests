@@ -1,3 +1,4 @@
+// The diagram of a calf's cows, and the map of the corral.
 import test_tabs { BrowserTab, css, open_tab }
 import ./helpers { open_midway }
 

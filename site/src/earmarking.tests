@@ -1,3 +1,4 @@
+// Looking a calf up at the second catch, and recording what's done with it.
 import test_tabs { BrowserTab, css, open_tab, wait }
 import ./helpers {
   confirm_typed, count, hear, look_up, miss, open_second_catch, paste, record, saved_marking,

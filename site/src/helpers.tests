@@ -1,3 +1,4 @@
+// The steps that the page tests share.
 import json
 import test_tabs { BrowserTab, css, in_row, open_tab }
 import ./rules/helpers { before_second_catch, three_families, with_misread_number }

@@ -1,3 +1,4 @@
+// The numbers, the families and their cows.
 import test_tabs { css, open_tab }
 import ./helpers {
   confirm, confirm_typed, miss, open_midway, paste, saved_elsewhere, saved_marking,

@@ -1,3 +1,4 @@
+// The families' lists and the watch list, on the screen, in print, copied and downloaded.
 import json
 import test_tabs { css, open_tab }
 import ./helpers {

@@ -1,3 +1,4 @@
+// Earmarked calves that may be parted from their marks' families.
 import test_tabs { BrowserTab, css }
 import ./helpers {
   confirm, confirm_typed, correct, look_up, miss, open_misread, open_second_catch, paste, record,

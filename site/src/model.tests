@@ -1,8 +1,8 @@
 // The proofs stop at store.stet. These tests cover the rest of the way, from a press to the lists.
 import json
 import random
-import test_tabs { BrowserTab, css, open_tab }
-import ./helpers { confirm_typed, open_saved, spreadsheet, type_mother }
+import test_tabs { BrowserTab, css, open_tab, wait }
+import ./helpers { confirm_typed, open_midway, open_saved, saved_marking, spreadsheet, type_mother }
 import ./rules/marking { Marking }
 import ./rules/names { Name }
 import ./rules/sightings { Note, Sighting }
@@ -131,4 +131,33 @@ test "a marking of 600 calves has each in the queue once, and on the watch list 
   expect tab.texts(css(".board a")).sorted_by(it => it.to_int() else 0)
     == List.filled_by(600, i => "{i + 1}")
   expect tab.texts(css("#watch a")) == ["1"] + List.filled_by(99, i => "{i + 501}")
+}
+
+// The claims in app.stet let a few views decide things, and can't say that they wait for a press.
+test "opening every case and dialog, and waiting, settles nothing and gives no cow a family" {
+  set_time_limit(120s)
+  tab = open_midway()
+  saved = saved_marking(tab)
+  expect saved is not none
+  for calf in 1..=22 {
+    tab.visit("/?calf={calf}")
+    wait(1m)
+  }
+
+  tab.click("Confirm another cow…")
+  tab.type("Mother’s tag", "L5")
+  wait(1m)
+  tab.click("Cancel")
+  for screen in ["Notes", "Lists", "Herd"] {
+    tab.click(screen)
+    wait(1m)
+  }
+
+  tab.click("Edit Sara")
+  tab.type("Cows to add", "R9")
+  wait(1m)
+  tab.click("Cancel")
+  tab.click("Remove Sara")
+  tab.click("Cancel")
+  expect saved_marking(tab) == saved
 }

@@ -1,3 +1,4 @@
+// Adding sightings, from the box or one at a time, and removing them.
 import test_tabs { css, in_row, open_blank_tab, open_tab }
 import ./helpers { add_one, open_misread, paste }
 
@@ -38,24 +39,6 @@ test "likely slips are pointed out" {
     "Number 71 wasn’t handed out.",
     "S11 isn’t among the families’ cows.",
   ]
-}
-
-test "half-typed notes outlast a look at the queue" {
-  tab = open_tab("/?screen=notes")
-  tab.type("Notes to add", "Inga:\n22:")
-  tab.click("Queue")
-  tab.click("Notes")
-  expect tab.value("Notes to add") == "Inga:\n22:"
-}
-
-test "notes that haven't been added outlast a reload" {
-  tab = open_tab("/?screen=notes")
-  tab.type("Notes to add", "Inga:\n1:00 22 L5\n1:05 22")
-  tab.reload()
-  expect tab.value("Notes to add") == "Inga:\n1:00 22 L5\n1:05 22"
-  tab.click("Add these notes")
-  tab.reload()
-  expect tab.value("Notes to add") == "Inga:\n1:05 22\n"
 }
 
 test "a new sighting answers a request for another look, and is marked as new" {

@@ -1,3 +1,4 @@
+// What becomes of a calf in the queue once its number is off.
 import test_tabs { BrowserTab, css }
 import ./helpers {
   confirm, confirm_typed, count, miss, open_second_catch, paste, record, saved_elsewhere,
