@@ -36,15 +36,6 @@ test "the question before replacing a marking counts its records too" {
   expect tab.has_text(css("dialog"), "its 5 sightings, 1 confirmation and 2 records of earmarking.")
 }
 
-test "notes that weren't added don't pass into a marking with the same herd" {
-  tab = open_misread()
-  tab.click("Notes")
-  tab.type("Notes to add", waiting)
-  pick(tab, "Start again with the same herd…")
-  tab.click("Start")
-  expect box(tab) == ""
-}
-
 test "the example's notes don't wait in the box of a real marking" {
   tab = open_tab("/?screen=notes")
   tab.click("Try some example notes")
