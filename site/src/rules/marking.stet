@@ -126,31 +126,7 @@ pub fn Marking.calves(self) -> List<CalfNumber> {
     every earlier in 0..later { result[earlier] < result[later] }
   }
 
-  var calves = copy @handed_out
-  for _, sighting in @logbook.entries { calves.add(sighting.calf) }
-  prove every calf: CalfNumber {
-    calves.has(calf)
-      == (@handed_out.has(calf) or any _, sighting in @logbook.entries { sighting.calf == calf })
-  }
-
-  spec seen = calves
-  for calf, _ in @decisions.mothers { calves.add(calf) }
-  prove every calf: CalfNumber {
-    calves.has(calf) == (seen.has(calf) or @decisions.mothers.has(calf))
-  }
-
-  spec decided = calves
-  for calf, _ in @requests { calves.add(calf) }
-  prove every calf: CalfNumber {
-    calves.has(calf) == (decided.has(calf) or @requests.has(calf))
-  }
-
-  spec asked_about = calves
-  for calf, _ in @records { calves.add(calf) }
-  prove every calf: CalfNumber {
-    calves.has(calf) == (asked_about.has(calf) or @records.has(calf))
-  }
-
-  prove every calf: CalfNumber { calves.has(calf) == @knows_of(calf) }
-  calves.keys().sorted()
+  seen = @logbook.entries.map((_, sighting) => sighting.calf)
+  named = @handed_out.keys() + seen + @decisions.mothers.keys() + @requests.keys() + @records.keys()
+  Set.of(named).keys().sorted()
 }
