@@ -32,7 +32,7 @@ claim never uses deciding.confirm except [calf.ConfirmFooter, deciding.CowDialog
 claim never uses decisions.Decisions.undo except [deciding.Verdict]
 
 // A mother is kept against later sightings only from the view that has the Keep button.
-claim never uses decisions.Decisions.overrule except [deciding.DoubtNotice]
+claim never uses decisions.Decisions.keep_mother except [deciding.DoubtNotice]
 
 // A cow's family settles her calf's, so only the views where people choose it may set it. The
 // example brings its own herd.

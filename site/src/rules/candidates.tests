@@ -1,4 +1,4 @@
-import ./helpers { add_alone }
+import ./helpers { add_alone, no_evidence }
 import ./names { Name }
 import ./sightings { Sign }
 
@@ -56,7 +56,12 @@ test "the candidates match a plain model after any steps, undone in any order" (
     match step {
       :see(seen) => _ = add_alone(edit logbook, seen.sighting())
       :strike_out(seen) => logbook.set_struck_out(seen.sighting().id(), true)
-      :confirm(calf, cow, exception) => decisions.confirm(calf, "C{cow}", exception) catch _ {}
+      :confirm(calf, cow, exception) => decisions.confirm(
+        calf,
+        "C{cow}",
+        exception,
+        no_evidence,
+      ) catch _ {}
       :undo(calf, cow) => decisions.undo(calf, "C{cow}")
     }
 
@@ -73,8 +78,8 @@ test "a cow with twins stays ruled out until both confirmations are undone" {
     Seen { watcher: 1, minute: 1, calf: 3, cow: 1, sign: :following }.sighting(),
   )
 
-  decisions.confirm(1, "C1", none)
-  decisions.confirm(2, "C1", :twins)
+  decisions.confirm(1, "C1", none, no_evidence)
+  decisions.confirm(2, "C1", :twins, no_evidence)
   decisions.undo(1, "C1")
   expect candidates_for(3, logbook, decisions)
     == [Candidate { cow: "C1", weight: 2, is_ruled_out: true }]

@@ -9,15 +9,23 @@ pub table Exception | label: Str {
   fostered          | "Fostered"
 }
 
+// What the herders knew when they confirmed a calf's mother, or last kept her. A doubt comes of
+// what has changed since.
+pub data Evidence {
+  // The calf's sightings with other cows.
+  overruled: List<SightingId>,
+  // What the mother weighed for the calf.
+  weight: Int,
+}
+
 // Of a cow's calves, one that was confirmed later has a higher `turn`.
 pub data Confirmation {
   cow: CowTag,
   exception: Exception? = none,
   turn: Int = 0,
-  // The calf's sightings with other cows that had come in when this one was confirmed, or last
-  // kept.
+  // These two are its `Evidence`, laid out as markings and backups save it. If they weren't saved,
+  // every sighting counts as later, and no weight is less than hers was.
   overruled: List<SightingId> = [],
-  // What she weighed for the calf then. If that wasn't saved it's 0, which no weight is less than.
   weight: Int = 0,
 }
 
@@ -101,8 +109,7 @@ pub fn Decisions.confirm(
   calf: CalfNumber,
   cow: CowTag,
   exception: Exception?,
-  overruled: List<SightingId> = [],
-  weight: Int = 0,
+  evidence: Evidence,
 ) {
   spec has_calf = any _, mother in old @mothers { mother.cow == cow }
 
@@ -111,8 +118,8 @@ pub fn Decisions.confirm(
   claim if succeeds {
     @mothers.get(calf) is some(given)
       and given.cow == cow
-      and given.overruled == overruled
-      and given.weight == weight
+      and given.overruled == evidence.overruled
+      and given.weight == evidence.weight
       and given.exception == (if has_calf { exception } else { none })
       and every _, mother in old @mothers { mother.cow != cow or mother.turn < given.turn }
   }
@@ -129,8 +136,8 @@ pub fn Decisions.confirm(
     cow,
     exception: if is_second_calf { exception } else { none },
     turn: @next_turn(cow),
-    overruled,
-    weight,
+    overruled: evidence.overruled,
+    weight: evidence.weight,
   }
 }
 
@@ -150,15 +157,10 @@ pub fn Decisions.undo(edit self, calf: CalfNumber, cow: Str) {
 }
 
 // Like an undo, this does nothing unless the cow is the calf's mother.
-pub fn Decisions.overrule(
-  edit self,
-  calf: CalfNumber,
-  cow: Str,
-  ids: List<SightingId>,
-  weight: Int,
-) {
+pub fn Decisions.keep_mother(edit self, calf: CalfNumber, cow: Str, evidence: Evidence) {
   claim if (old @mothers).get(calf) is some(mother) and mother.cow == cow {
-    @mothers.get(calf) == Confirmation { ..mother, overruled: ids, weight }
+    @mothers.get(calf)
+      == Confirmation { ..mother, overruled: evidence.overruled, weight: evidence.weight }
   } else {
     identical(self, old self)
   }
@@ -168,7 +170,7 @@ pub fn Decisions.overrule(
   }
 
   if edit @mothers.get(calf) is some(mother) and mother.cow == cow {
-    (mother.overruled, mother.weight) = (ids, weight)
+    (mother.overruled, mother.weight) = (evidence.overruled, evidence.weight)
   }
 }
 

@@ -1,9 +1,12 @@
+import ./decisions { Evidence }
 import ./earmarking
 import ./marking { Marking }
 import ./names { CalfNumber, Name }
 import ./notes
 import ./ranges
 import ./sightings { Logbook, Note, Sighting }
+
+pub const no_evidence = Evidence { overruled: [], weight: 0 }
 
 // Adds a sighting in a batch of its own, and returns false for a copy.
 pub fn add_alone(edit logbook: Logbook, sighting: Sighting) -> Bool {

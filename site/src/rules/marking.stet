@@ -1,7 +1,7 @@
 // One calf marking, as the page saves it.
 import json { Json }
 import ./candidates { weigh }
-import ./decisions { Decisions, Exception }
+import ./decisions { Decisions, Evidence, Exception }
 import ./doubts
 import ./earmarking { Answer, Record }
 import ./herd { Family, FamilyId, Herd }

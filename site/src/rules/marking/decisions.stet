@@ -1,6 +1,10 @@
 // Confirming a calf's mother, keeping her, and undoing that.
 part of marking
 
+fn Marking.evidence_for(self, calf: CalfNumber, cow: Str) -> Evidence {
+  Evidence { overruled: @logbook.with_other_cows(calf, cow), weight: weigh(@logbook, calf, cow) }
+}
+
 // No sighting that has come in counts as later than the calf's confirmation, and any other will.
 // From now on, its mother's weight is compared with what it is now.
 spec fn Marking.is_decided_on_what_is_in(self, calf: CalfNumber) -> Bool {
@@ -44,13 +48,7 @@ pub fn Marking.confirm(edit self, calf: CalfNumber, tag: CowTag, exception: Exce
   claim identical(self, Marking { ..old self, decisions: @decisions })
 
   chosen = @spell(tag)
-  @decisions.confirm(
-    calf,
-    chosen,
-    exception,
-    overruled: @logbook.with_other_cows(calf, chosen),
-    weight: weigh(@logbook, calf, chosen),
-  )
+  @decisions.confirm(calf, chosen, exception, @evidence_for(calf, chosen))
 }
 
 // The herders stand by a calf's mother, against the sightings that have come in so far.
@@ -69,7 +67,7 @@ pub fn Marking.keep_mother(edit self, calf: CalfNumber, cow: Str) {
 
   claim identical(self, Marking { ..old self, decisions: @decisions })
 
-  @decisions.overrule(calf, cow, @logbook.with_other_cows(calf, cow), weigh(@logbook, calf, cow))
+  @decisions.keep_mother(calf, cow, @evidence_for(calf, cow))
 }
 
 pub fn Marking.undo(edit self, calf: CalfNumber, cow: Str) {
