@@ -11,7 +11,8 @@ pub data OtherCow { cow: CowTag, weight: Int }
 // With no other cow, no sighting of the calf counts at all.
 pub data Doubt { other: OtherCow?, mother: CowTag, mothers_weight: Int }
 
-// The first rule for "in doubt", as README.md has it.
+// The cow outweighs the calf's mother, and has a sighting with it that the herders haven't
+// overruled.
 pub spec fn casts_doubt(marking: Marking, calf: CalfNumber, cow: CowTag) -> Bool {
   marking.decisions.mothers.get(calf) is some(mother)
     and weigh(marking.logbook, calf, cow) > weigh(marking.logbook, calf, mother.cow)
@@ -20,7 +21,11 @@ pub spec fn casts_doubt(marking: Marking, calf: CalfNumber, cow: CowTag) -> Bool
     }
 }
 
-// The second rule.
+spec fn is_contradicted(marking: Marking, calf: CalfNumber) -> Bool {
+  any cow: CowTag { casts_doubt(marking, calf, cow) }
+}
+
+// The mother weighs less than when the herders decided, and now weighs nothing or is outweighed.
 pub spec fn has_lost_support(marking: Marking, calf: CalfNumber) -> Bool {
   mother = marking.decisions.mothers.get(calf) else return false
   hers = weigh(marking.logbook, calf, mother.cow)
@@ -31,7 +36,7 @@ pub spec fn has_lost_support(marking: Marking, calf: CalfNumber) -> Bool {
 pub spec fn is_in_doubt(marking: Marking, calf: CalfNumber) -> Bool {
   opaque
 
-  has_lost_support(marking, calf) or any cow: CowTag { casts_doubt(marking, calf, cow) }
+  has_lost_support(marking, calf) or is_contradicted(marking, calf)
 }
 
 fn others_seen_since(logbook: Logbook, calf: CalfNumber, mother: Confirmation) -> List<CowTag> {
@@ -85,8 +90,6 @@ fn heaviest_of_all(marking: Marking, calf: CalfNumber) -> OtherCow? {
 }
 
 pub fn doubt_about(marking: Marking, calf: CalfNumber) -> Doubt? {
-  spec is_contradicted = any cow: CowTag { casts_doubt(marking, calf, cow) }
-
   claim (result is not none) == is_in_doubt(marking, calf)
   claim if result is some(doubt) {
     marking.decisions.mothers.get(calf)?.cow == doubt.mother
@@ -97,9 +100,9 @@ pub fn doubt_about(marking: Marking, calf: CalfNumber) -> Doubt? {
   claim if result is some(doubt) and doubt.other is some(other) {
     other.weight == weigh(marking.logbook, calf, other.cow)
       and other.weight > doubt.mothers_weight
-      and casts_doubt(marking, calf, other.cow) == is_contradicted
+      and casts_doubt(marking, calf, other.cow) == is_contradicted(marking, calf)
       and every cow: CowTag {
-        if casts_doubt(marking, calf, cow) or not is_contradicted {
+        if casts_doubt(marking, calf, cow) or not is_contradicted(marking, calf) {
           weigh(marking.logbook, calf, cow) <= other.weight
         }
       }
@@ -117,9 +120,10 @@ pub fn doubt_about(marking: Marking, calf: CalfNumber) -> Doubt? {
 
   if mothers_weight >= mother.weight { return none }
 
-  // She has lost weight, which is no doubt while she's still among the heaviest.
+  // She has lost weight. With no sighting left, that's a doubt even if no other cow was seen.
   heaviest = heaviest_of_all(marking, calf)
-  if heaviest?.weight == mothers_weight { return none }
+  is_outweighed = heaviest is some(it) and it.weight > mothers_weight
+  if mothers_weight > 0 and not is_outweighed { return none }
   Doubt { other: heaviest, mother: mother.cow, mothers_weight }
 }
 

@@ -99,7 +99,7 @@ fn weight_of(notes: [Logged], calf: Pair, cow: Few) -> Int {
   counted(notes, calf, cow).sum(it => 3 - Int(it.sign))
 }
 
-// The same two rules, going by the step at which each thing happened.
+// Being contradicted, and then losing support, going by the step at which each thing happened.
 fn expected_reason(notes: [Logged], calf: Pair, mother: Decided) -> Text? {
   hers = weight_of(notes, calf, mother.cow)
   has_fallen = hers < weight_of(mother.notes, calf, mother.cow)
