@@ -5,8 +5,7 @@ import ../address
 import ../rules/names { CalfNumber }
 import ../rules/sightings { Sighting, Sign, Uncorrected }
 import ../store
-import ./deciding { CowField }
-import ./one_sighting { SignChoice, advice }
+import ./sighting_fields { CowField, SignChoice, advice }
 
 table explain(refusal: Uncorrected) -> Str {
   :out_of_date   => "Another tab has changed or removed this sighting, so nothing was saved. Cancel, and look again."

@@ -12,4 +12,3 @@
 #verdict header, #doubt { display: flex; flex-wrap: wrap; align-items: center; justify-content: space-between; gap: 0.7rem }
 #verdict h2 { margin-bottom: 0.3rem; font-size: 1.45rem; overflow-wrap: anywhere }
 .narrowed { display: flex; align-items: center; gap: 0.7rem }
-.cow-field { display: grid; align-content: start; gap: 0.25rem }

@@ -1,6 +1,5 @@
 // The herders' decisions: confirming a mother, making an exception, and undoing either.
 import icons { Icon }
-import widgets/combobox { Combobox }
 import widgets/dialog
 import widgets/toasts
 import ../rules/decisions { Exception }
@@ -11,10 +10,9 @@ import ../rules/queue
 import ../store
 import ./asking
 import ./cows { FamilyChoice }
+import ./sighting_fields { CowField }
 import ./tags { CalfPlate, CowTag }
 import ./wording
-
-const most_suggestions = 8
 
 // The page only offers what's allowed, so a refusal means that another tab got there first.
 pub fn confirm(calf: CalfNumber, cow: names.CowTag, exception: Exception?) {
@@ -134,48 +132,4 @@ pub view CowDialog(calf: CalfNumber, tag: Str, on.close) {
       </footer>
     </form>
   </dialog.Dialog>
-}
-
-fn may_begin(tag: Str, start: Str) -> Bool {
-  tag.starts_with(start) or names.cow_key(tag).starts_with(names.cow_key(start))
-}
-
-// A field for a cow's tag, which suggests the known cows and says whose she is.
-pub view CowField(label: Str, text: Str, on.change: Text) {
-  live known = store.current.cows()
-  live cow = names.read_cow(text).map(it => store.current.spell(it))
-  live matches = @known.filter(tag => @cow is some(start) and may_begin(tag, start))
-  live is_known = @cow is some(tag) and @known.has(tag)
-  live offered = if @is_known { [] } else { @matches[..min(@matches.size, most_suggestions)] }
-
-  <div class="cow-field">
-    <label>
-      {label}
-      <Combobox
-        text={text}
-        options={@offered}
-        no_options=""
-        autocapitalize="characters"
-        on.input={on.change(value)}
-        on.pick={on.change(value)}
-      >
-        view row(tag) {
-          <CowTag cow={tag}/> " {wording.about_cow(store.current, tag)}"
-        }
-      </Combobox>
-    </label>
-    <small class="muted">
-      if @cow is some(tag) {
-        if @is_known {
-          {wording.about_cow(store.current, tag)}
-        } else {
-          "A cow that’s new to this marking"
-        }
-      } else if text.is_blank() {
-        "Letters and digits, such as S4"
-      } else {
-        "A tag has up to {names.longest_tag} letters and digits, and isn’t a word such as “near”."
-      }
-    </small>
-  </div>
 }

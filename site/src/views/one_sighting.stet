@@ -4,19 +4,10 @@ import ../rules/names
 import ../rules/notes
 import ../rules/sightings { Minute, Sighting, Sign }
 import ../store
-import ./deciding { CowField }
+import ./sighting_fields { CowField, Mistake, SignChoice, advice }
 
 // The same person usually adds many, so the name outlasts a look at another screen.
 var watcher = ""
-
-pub type Mistake = no_watcher | no_calf | no_cow | bad_time
-
-pub table advice(mistake: Mistake) -> Str {
-  :no_watcher => "Enter the watcher’s name, beginning with a letter and with no colon."
-  :no_calf    => "Enter the calf’s number, from 1 to 9999."
-  :no_cow     => "Enter the cow’s tag, in letters and digits."
-  :bad_time   => "Write the time as 22:14, or leave it blank for now."
-}
 
 fn minute_now() -> Minute {
   (Clock.now().ms() / 60_000 + Window.utc_offset_minutes()).floor_mod(sightings.minutes_a_day)
@@ -86,16 +77,4 @@ pub view OneSighting() {
       for i, warning in @warnings key i { <p class="warning">{warning}</p> }
     </div>
   </form>
-}
-
-pub view SignChoice(edit sign: Sign) {
-  <fieldset>
-    <legend>"What was the calf doing?"</legend>
-    for choice in Sign.all {
-      <label>
-        <input type="radio" name="sign" checked={@sign == choice} on.change={@sign = choice}/>
-        "{choice.label} (weight {choice.weight})"
-      </label>
-    }
-  </fieldset>
 }
