@@ -1,9 +1,9 @@
 import json
 import ./earmarking
-import ./handouts
 import ./helpers { add_notes, marking_with }
 import ./names { Name }
 import ./older
+import ./phrases
 import ./sightings { Note, Sighting, Sign }
 
 test "the doubt names the heaviest cow that was seen later, and in a tie the first candidate" {
@@ -170,7 +170,7 @@ test "the doubts match a plain model after any steps" (steps: List<Step>) {
 
     expect marking.logbook.entries.size == notes.size
     for calf in 1..=2 {
-      expect doubt_about(marking, calf).map(handouts.doubt_reason)
+      expect doubt_about(marking, calf).map(phrases.doubt_reason)
         == if mothers.get(calf) is some(mother) {
           expected_reason(notes, calf, mother)
         } else {

@@ -17,8 +17,6 @@ pub data Row {
 // The list with no family has the calves whose mothers' owners haven't been entered.
 pub data FamilyList { family: Family?, rows: List<Row> }
 
-pub fn FamilyList.heading(self) -> Text { @family?.name.text else "Family not entered" }
-
 pub fn rows_for(marking: Marking, family: FamilyId?) -> List<Row> {
   // Nobody is given a calf that the herders haven't confirmed to one of their cows.
   claim every row in result {

@@ -4,10 +4,12 @@ import ./handouts
 import ./helpers { before_second_catch, earmark, marking_with }
 import ./names { Name }
 import ./older
+import ./phrases
 
 fn summary(marking: Marking) -> List<Text> {
-  family_lists(marking)
-    .map(list => "{list.heading()}: {list.rows.map(row => "{row.calf}").join(" ")}")
+  family_lists(marking).map(
+    list => "{phrases.family_name(list.family)}: {list.rows.map(row => "{row.calf}").join(" ")}"
+  )
 }
 
 test "a calf is listed only once it's confirmed, under its mother's family" {

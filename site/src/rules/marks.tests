@@ -1,8 +1,8 @@
-import ./handouts
 import ./helpers { add_notes, before_second_catch, earmark, let_go }
+import ./phrases
 
 fn reasons(marking: Marking) -> List<Text> {
-  to_check(marking).map(it => "{it.mark.calf} {handouts.check_reason(it)}")
+  to_check(marking).map(it => "{it.mark.calf} {phrases.check_reason(it)}")
 }
 
 test "marks are checked by number, for the first reason that applies" {

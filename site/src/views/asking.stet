@@ -3,8 +3,8 @@ import router
 import widgets/dialog
 import widgets/toasts
 import ../rules/marks { Mark, Unasked }
+import ../rules/phrases
 import ../store
-import ./wording
 
 // A yes is about the marking as it stood, so it doesn't count if another tab has changed that.
 pub fn is_agreed(question: Text, detail: Text, accept: Text) -> Bool {
@@ -34,7 +34,7 @@ pub fn minding_marks<E>(
   var agreed = List<Mark>()
   loop {
     attempt(agreed) catch Unasked(unasked) {
-      if not await is_agreed(question, wording.about_marks(unasked.marks), accept) { return false }
+      if not await is_agreed(question, phrases.about_marks(unasked.marks), accept) { return false }
       agreed = unasked.marks
       continue
     }

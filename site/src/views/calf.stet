@@ -2,8 +2,8 @@
 import icons { Icon }
 import widgets/toasts
 import ../rules/candidates { Candidate }
-import ../rules/handouts
 import ../rules/names
+import ../rules/phrases
 import ../rules/queue { Case }
 import ../rules/sightings { Sighting, Sign }
 import ../store
@@ -11,7 +11,6 @@ import ./deciding { CowDialog, DoubtNotice, Verdict }
 import ./diagram { ThreadDiagram }
 import ./sighting_list { SightingList }
 import ./tags { CowTag }
-import ./wording
 
 pub view CalfCase(case: Case, on.correct: Sighting) {
   // The tag that the dialog opens with, while it's open.
@@ -37,18 +36,18 @@ pub view CalfCase(case: Case, on.correct: Sighting) {
       </h1>
       <div>
         <p id="standing">{case.standing.label}</p>
-        <p id="summary" class="muted">{wording.summary(case, store.cases)}</p>
+        <p id="summary" class="muted">{phrases.summary(case, store.cases)}</p>
       </div>
       <NextLink case={case}/>
     </header>
     if store.current.record_of(case.calf) is some(record) {
-      <p id="record" class="alert"><strong>{handouts.record_text(record)}</strong></p>
+      <p id="record" class="alert"><strong>{phrases.record_text(record)}</strong></p>
     }
     if @mother is some(confirmed) {
       <Verdict key={confirmed.cow} calf={case.calf} cow={confirmed.cow}/>
       if case.doubt is some(doubt) {
         <DoubtNotice calf={case.calf} doubt={doubt}/>
-      } else if wording.heavier_cow(case, confirmed.cow) is some(remark) {
+      } else if phrases.heavier_cow(case, confirmed.cow) is some(remark) {
         <p id="heavier-cow" class="alert warning">{remark}</p>
       }
     }
@@ -131,7 +130,7 @@ view CandidateCard(case: Case, candidate: Candidate, on.exception, on.correct: S
     <header>
       <h2><CowTag cow={@cow}/></h2>
       <p class="owner">
-        <strong>{wording.family_text(@family)}</strong>
+        <strong>{phrases.family_text(@family)}</strong>
         <span class="muted">{store.current.herd.looks_of(@cow)}</span>
       </p>
       <p class="weight">"Weight " <strong>"{candidate.weight}"</strong></p>
@@ -140,7 +139,7 @@ view CandidateCard(case: Case, candidate: Candidate, on.exception, on.correct: S
     if @is_ruled_out {
       <footer>
         <p>
-          "Ruled out, as the mother of {wording.calves(store.current.decisions.calves_of(@cow))}."
+          "Ruled out, as the mother of {phrases.calves(store.current.decisions.calves_of(@cow))}."
         </p>
         if case.standing != :settled {
           <button aria-label="Make an exception for {@cow}" on.click={on.exception()}>
@@ -160,7 +159,7 @@ view ConfirmFooter(case: Case, cow: names.CowTag) {
 
   <footer>
     <p>
-      if not @rivals.is_empty() { "Confirming rules her out for {wording.calves(@rivals)}." }
+      if not @rivals.is_empty() { "Confirming rules her out for {phrases.calves(@rivals)}." }
     </p>
     <button class.primary={@is_favored} on.click={deciding.confirm(case.calf, cow, none)}>
       <Icon name={icons.check}/>"Confirm {cow} as mother"

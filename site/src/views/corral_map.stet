@@ -3,6 +3,7 @@ import unicode
 import ../drawing/corral { Circle, Spot }
 import ../rules/lists { FamilyList }
 import ../rules/names { CalfNumber }
+import ../rules/phrases
 import ../store
 import ./tags
 
@@ -17,7 +18,7 @@ pub view CorralMap(shown: CalfNumber?) {
   live drawn = corral.lay_out(@unsettled, @all.map(list => list.rows.map(row => row.calf)))
   live half = @drawn.reach() + room_for_names
   live colors = Map.of(store.cases, case => (case.calf, tags.calf_colors(case)))
-  live counts = @all.map(list => "{list.heading()} {list.rows.size}").join(", ")
+  live counts = @all.map(list => "{phrases.family_name(list.family)} {list.rows.size}").join(", ")
 
   <section id="corral" class="panel">
     <h2>"The corral"</h2>

@@ -5,11 +5,11 @@ import extra/data_table { DataTable }
 import widgets/toasts
 import ../rules/herd { FamilyId }
 import ../rules/names
+import ../rules/phrases
 import ../rules/spelling
 import ../store
 import ./asking
 import ./tags { CowTag }
-import ./wording
 
 // `sought_as` lets a search for S4 find S04.
 data Row { tag: Text, sought_as: Text, family: Text, looks: Text, calves: Text }
@@ -106,7 +106,7 @@ pub view FamilyChoice(cow: names.CowTag) {
 
     calves = store.current.decisions.calves_of(cow)
     if is_moved and not calves.is_empty() {
-      toasts.show("{cow} takes {wording.calves(calves)} with her.")
+      toasts.show("{cow} takes {phrases.calves(calves)} with her.")
     }
   }
 

@@ -4,15 +4,14 @@ import widgets/dialog
 import widgets/toasts
 import ../rules/decisions { Exception }
 import ../rules/doubts { Doubt }
-import ../rules/handouts
 import ../rules/names { CalfNumber }
+import ../rules/phrases
 import ../rules/queue
 import ../store
 import ./asking
 import ./cows { FamilyChoice }
 import ./sighting_fields { CowField }
 import ./tags { CalfPlate, CowTag }
-import ./wording
 
 // The page only offers what's allowed, so a refusal means that another tab got there first.
 pub fn confirm(calf: CalfNumber, cow: names.CowTag, exception: Exception?) {
@@ -47,7 +46,7 @@ pub view Verdict(calf: CalfNumber, cow: names.CowTag) {
   <section id="verdict" class={tags.family_class(@family)} tabindex="-1" aria-label="Decision">
     <header>
       <div>
-        <h2>{wording.family_text(@family)}</h2>
+        <h2>{phrases.family_text(@family)}</h2>
         <p>"The mother of calf {calf} is " <CowTag cow={cow}/></p>
       </div>
       <button on.click={undo()}>
@@ -60,7 +59,7 @@ pub view Verdict(calf: CalfNumber, cow: names.CowTag) {
       </div>
     }
     if not @siblings.is_empty() {
-      <p id="siblings">"By an exception, she’s also the mother of {wording.calves(@siblings)}."</p>
+      <p id="siblings">"By an exception, she’s also the mother of {phrases.calves(@siblings)}."</p>
     }
     for case in store.cases if @narrowed.has(case.calf) {
       <p class="narrowed">
@@ -80,7 +79,7 @@ pub view DoubtNotice(calf: CalfNumber, doubt: Doubt) {
   }
 
   <div id="doubt" class="alert warning">
-    <p>{handouts.doubt_reason(doubt)}</p>
+    <p>{phrases.doubt_reason(doubt)}</p>
     <button on.click={keep()}>"Keep {doubt.mother} as mother"</button>
   </div>
 }
@@ -111,7 +110,7 @@ pub view CowDialog(calf: CalfNumber, tag: Str, on.close) {
       if not @her_calves.is_empty() {
         <fieldset>
           <legend>
-            "She’s already the mother of {wording.calves(@her_calves)}. What’s the exception?"
+            "She’s already the mother of {phrases.calves(@her_calves)}. What’s the exception?"
           </legend>
           for choice in Exception.all {
             <label>

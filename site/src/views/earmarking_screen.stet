@@ -1,8 +1,8 @@
 // The second catch: whose mark to cut on the calf in hand, and which calves are left.
 import ../rules/earmarking { Answer, Record }
-import ../rules/handouts
 import ../rules/herd { Family }
 import ../rules/names { CalfNumber }
+import ../rules/phrases
 import ../store
 import ./asking
 import ./tags { CalfPlate, CowTag }
@@ -129,7 +129,7 @@ view AnswerCard(calf: CalfNumber, answer: Answer, on.done: Text, on.refused) {
     :recorded(record) => {
       <div id="answer" class="family-none">
         <p>"Calf {calf}"</p>
-        <h2>{handouts.record_text(record)}</h2>
+        <h2>{phrases.record_text(record)}</h2>
       </div>
       <button on.click={take_back(calf, record)}>"Take back"</button>
     }
@@ -143,8 +143,7 @@ view AnswerCard(calf: CalfNumber, answer: Answer, on.done: Text, on.refused) {
 action take_back(calf: CalfNumber, record: Record) {
   skip if running
 
-  detail =
-    "It says “{handouts.record_text(record)}”. Without it, the calf counts as still numbered."
+  detail = "It says “{phrases.record_text(record)}”. Without it, the calf counts as still numbered."
   if not await asking.is_agreed("Take back the record of calf {calf}?", detail, "Take back") {
     return
   }

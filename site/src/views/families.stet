@@ -6,11 +6,11 @@ import ../rules/herd { Family }
 import ../rules/marking { FamilyHasMarks }
 import ../rules/marks { Unasked }
 import ../rules/names { Name }
+import ../rules/phrases
 import ../rules/ranges
 import ../store
 import ./asking
 import ./tags
-import ./wording
 
 type Editing = nobody | new_family | existing(Family)
 
@@ -37,7 +37,7 @@ action ask_to_remove(family: Family) {
   if store.current.has_marks_for(family.id) { return refuse_removal(family) }
   moved = marks.marks_of(store.current).filter(it => store.current.family_of(it.calf) == family)
   var detail = "Its cows and their confirmed calves stay, with no family until you enter one."
-  if not moved.is_empty() { detail.add(" {wording.about_marks(moved)}") }
+  if not moved.is_empty() { detail.add(" {phrases.about_marks(moved)}") }
   if await asking.is_agreed("Remove the {family.name.text} family?", detail, "Remove") {
     store.remove_family(family.id, moved) catch refusal {
       match refusal {

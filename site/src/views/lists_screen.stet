@@ -4,6 +4,7 @@ import icons { Icon }
 import ../rules/handouts
 import ../rules/lists { FamilyList }
 import ../rules/marks { ToCheck }
+import ../rules/phrases
 import ../store
 import ./sharing
 import ./tags { CalfPlate, CowTag, PrintedFamily }
@@ -59,7 +60,7 @@ view MarksToCheck(checks: [ToCheck]) {
         <li>
           <CalfPlate case={case}/>
           <PrintedFamily calf={case.calf}/>
-          <p>{handouts.check_reason(check)}</p>
+          <p>{phrases.check_reason(check)}</p>
         </li>
       }
     </ul>
@@ -69,11 +70,11 @@ view MarksToCheck(checks: [ToCheck]) {
 view FamilyCard(list: FamilyList) {
   <section class="panel family {tags.family_class(list.family)}">
     <header>
-      <h2>{list.heading()}</h2>
+      <h2>{phrases.family_name(list.family)}</h2>
       <span class="count">{list.rows.size.with_noun("calf", "calves")}</span>
       <button
         class="ghost icon"
-        aria-label="Copy the list for {list.heading()}"
+        aria-label="Copy the list for {phrases.family_name(list.family)}"
         disabled={list.rows.is_empty()}
         on.click={sharing.copy_text(handouts.family_text(store.current.title, list))}
       >
@@ -91,7 +92,7 @@ view FamilyCard(list: FamilyList) {
             <span>"Mother " <CowTag cow={row.cow}/></span>
             if row.exception is some(exception) { <span class="badge">{exception.label}</span> }
             if row.record is some(record) {
-              <span class="badge record">{handouts.record_on_list(record, list)}</span>
+              <span class="badge record">{phrases.record_on_list(record, list)}</span>
             }
             if row.is_in_doubt { <strong class="badge danger">"In doubt"</strong> }
             <small class="muted">{store.current.herd.looks_of(row.cow)}</small>

@@ -8,10 +8,10 @@ import widgets/toasts
 import ../address { Screen }
 import ../rules/example
 import ../rules/marking { Marking }
+import ../rules/phrases
 import ../store
 import ./asking
 import ./sharing
-import ./wording
 
 // A browser holds one marking, so this asks before it puts another in its place.
 action ask_to_replace(next: Marking, question: Text, accept: Text, then_show: Screen) {
@@ -26,7 +26,7 @@ action ask_to_replace(next: Marking, question: Text, accept: Text, then_show: Sc
     lost.push("{records.with_noun("record", "records")} of earmarking")
   }
 
-  var detail = "This replaces “{store.current.title}”, with its {wording.listed(lost)}. To keep those, download a backup first."
+  var detail = "This replaces “{store.current.title}”, with its {phrases.listed(lost)}. To keep those, download a backup first."
   in_box = copy store.draft
   if not in_box.is_blank() {
     detail += " It also deletes the notes in the box, which haven’t been added and aren’t in a backup."

@@ -2,6 +2,7 @@
 import ../rules/intake
 import ../rules/names
 import ../rules/notes
+import ../rules/phrases
 import ../rules/sightings { Minute, Sighting, Sign }
 import ../store
 import ./sighting_fields { CowField, Mistake, SignChoice, advice }
@@ -42,7 +43,7 @@ pub view OneSighting() {
     }
 
     @report = if store.add_sighting(seen) {
-      "Added {seen.calf} {seen.sign.name} {seen.cow} at {sightings.clock_text(seen.minute)}."
+      "Added {phrases.sighting_text(seen)} at {sightings.clock_text(seen.minute)}."
     } else if not store.current.logbook.entries.has(seen.id()) {
       "That’s a copy of a sighting that has since been corrected, so nothing was added."
     } else {

@@ -2,6 +2,7 @@
 import ../rules/example
 import ../rules/intake { Entry }
 import ../rules/notes
+import ../rules/phrases
 import ../rules/sightings
 import ../store
 
@@ -69,7 +70,7 @@ view PreviewRow(entry: Entry) {
       :fresh(seen, cautions) => {
         <span class="badge success">"New"</span>
         <p>
-          "{seen.watcher.text} saw {seen.calf} {seen.sign.name} {seen.cow} at {sightings.clock_text(seen.minute)}"
+          "{seen.watcher.text} saw {phrases.sighting_text(seen)} at {sightings.clock_text(seen.minute)}"
           for i, caution in cautions key i { <small class="warning">{caution}</small> }
         </p>
       }
@@ -81,7 +82,7 @@ view PreviewRow(entry: Entry) {
             if first.is_struck_out {
               "It was struck out, and stays so."
             } else if is_corrected {
-              "It counts once, as corrected to {first.calf} {first.sign.name} {first.cow}."
+              "It counts once, as corrected to {phrases.sighting_text(first)}."
             } else {
               "It counts once, as {first.watcher.text}’s “{first.sign.name}”."
             }
@@ -94,7 +95,7 @@ view PreviewRow(entry: Entry) {
           <strong>"Corrected on the other device"</strong>
           <small>
             "{here.watcher.text}’s sighting at {sightings.clock_text(here.minute)} is "
-            "{there.calf} {there.sign.name} {there.cow} there, and {here.calf} {here.sign.name} {here.cow} here."
+            "{phrases.sighting_text(there)} there, and {phrases.sighting_text(here)} here."
           </small>
           <a href="?calf={here.calf}">"Go to calf {here.calf}"</a>
         </p>

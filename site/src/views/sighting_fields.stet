@@ -1,10 +1,10 @@
 // The fields that several forms share, and the advice for a sighting that's filled in wrongly.
 import widgets/combobox { Combobox }
 import ../rules/names
+import ../rules/phrases
 import ../rules/sightings { Sign }
 import ../store
 import ./tags { CowTag }
-import ./wording
 
 const most_suggestions = 8
 
@@ -41,14 +41,14 @@ pub view CowField(label: Str, text: Str, on.change: Text) {
         on.pick={on.change(value)}
       >
         view row(tag) {
-          <CowTag cow={tag}/> " {wording.about_cow(store.current, tag)}"
+          <CowTag cow={tag}/> " {phrases.about_cow(store.current, tag)}"
         }
       </Combobox>
     </label>
     <small class="muted">
       if @cow is some(tag) {
         if @is_known {
-          {wording.about_cow(store.current, tag)}
+          {phrases.about_cow(store.current, tag)}
         } else {
           "A cow that’s new to this marking"
         }

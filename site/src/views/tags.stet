@@ -1,6 +1,7 @@
 // How calves, cows and families are shown wherever they're mentioned.
 import ../rules/herd { Family }
 import ../rules/names { CalfNumber }
+import ../rules/phrases
 import ../rules/queue { Case }
 import ../store
 
@@ -31,9 +32,7 @@ pub view CalfPlate(case: Case, is_current: Bool = false) {
 // A sheet of paper can begin at any row, so each says whose its calf is, once that's settled.
 pub view PrintedFamily(calf: CalfNumber) {
   if store.current.decisions.is_settled(calf) {
-    <b class="printed-family">
-      {store.current.family_of(calf)?.name.text else "Family not entered"}
-    </b>
+    <b class="printed-family">{phrases.family_name(store.current.family_of(calf))}</b>
   }
 }
 

@@ -1,6 +1,7 @@
 // The short list that goes back out to the watchers.
 import icons { Icon }
 import ../rules/handouts
+import ../rules/phrases
 import ../rules/queue
 import ../store
 import ./sharing
@@ -28,7 +29,7 @@ pub view WatchList(is_brief: Bool = false) {
         <li>
           <CalfPlate case={case}/>
           if not is_brief {
-            <PrintedFamily calf={case.calf}/><span>{handouts.watch_reason(case)}</span>
+            <PrintedFamily calf={case.calf}/><span>{phrases.watch_reason(case)}</span>
           }
         </li>
       }

@@ -1,9 +1,15 @@
-// Calves, cows and cases, put into words.
-import ../rules/herd { Family }
-import ../rules/marking { Marking }
-import ../rules/marks { Mark }
-import ../rules/names { CalfNumber }
-import ../rules/queue { Case }
+// Calves, cows, sightings and cases, put into words for the screens and the handouts alike.
+import ./doubts { Doubt }
+import ./earmarking { Record }
+import ./herd { Family }
+import ./lists { FamilyList }
+import ./marking { Marking }
+import ./marks { Mark, ToCheck }
+import ./names { CalfNumber }
+import ./queue { Case }
+import ./sightings { Sighting }
+
+const no_family = "Family not entered"
 
 pub fn listed(items: [Text]) -> Text {
   match items {
@@ -18,8 +24,13 @@ pub fn calves(numbers: [CalfNumber]) -> Text {
   "{if numbers.size == 1 { "calf" } else { "calves" }} {listed(numbers.map(calf => "{calf}"))}"
 }
 
+// Gives "4 suckling L4".
+pub fn sighting_text(it: Sighting) -> Text { "{it.calf} {it.sign.name} {it.cow}" }
+
+pub fn family_name(family: Family?) -> Text { family?.name.text else no_family }
+
 pub fn family_text(family: Family?) -> Text {
-  if family is some(known) { "{known.name.text} family" } else { "Family not entered" }
+  if family is some(known) { "{known.name.text} family" } else { no_family }
 }
 
 pub fn about_cow(marking: Marking, cow: Str) -> Text {
@@ -61,4 +72,38 @@ pub fn heavier_cow(case: Case, mother: Str) -> Text? {
   hers = case.candidates.first_where(it => it.cow == mother)?.weight else 0
   heavier = try case.open_candidates().first_where(it => it.weight > hers)
   "The sightings weigh {heavier.weight} for {heavier.cow}, and {hers} for {mother}."
+}
+
+pub fn doubt_reason(doubt: Doubt) -> Text {
+  other = doubt.other else return "In doubt: no sighting puts it with its mother {doubt.mother}"
+  "In doubt: {other.cow} weighs {other.weight}, and its mother {doubt.mother} weighs {doubt.mothers_weight}"
+}
+
+// Why a calf is still watched, and the cows that it may belong to.
+pub fn watch_reason(case: Case) -> Text {
+  if case.doubt is some(doubt) { return doubt_reason(doubt) }
+  cows = case.open_candidates().map(candidate => candidate.cow)
+  if cows.is_empty() { case.standing.label } else { "{case.standing.label}: {cows.join(" or ")}" }
+}
+
+pub fn check_reason(check: ToCheck) -> Text {
+  earmarked = record_text(:earmarked(check.mark.family))
+  match check.concern {
+    :no_family => "{earmarked}, now has no family"
+    :other_family(family) => "{earmarked}, now belongs to {family.name.text}"
+    :in_doubt(doubt) => doubt_reason(doubt)
+  }
+}
+
+pub fn record_text(record: Record) -> Text {
+  match record {
+    :earmarked(family) => "Earmarked for {family.name.text}"
+    :let_go => "Let go unmarked"
+  }
+}
+
+// On its own family's list, a mark needs no name.
+pub fn record_on_list(record: Record, list: FamilyList) -> Text {
+  if record is :earmarked(family) and family.id == list.family?.id { return "Earmarked" }
+  record_text(record)
 }
