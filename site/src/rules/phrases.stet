@@ -48,6 +48,25 @@ pub fn about_marks(marks: [Mark]) -> Text {
   "{cut.join(" ")} An earmark is for life, and stays with the family that it was cut for."
 }
 
+// What would be lost with this marking.
+pub fn about_replacing(marking: Marking, in_box: Str) -> Text {
+  var lost: List<Text> = [
+    marking.logbook.entries.size.with_noun("sighting", "sightings"),
+    marking.decisions.mothers.size.with_noun("confirmation", "confirmations"),
+  ]
+  records = marking.records.size
+  if records > 0 {
+    lost.push("{records.with_noun("record", "records")} of earmarking")
+  }
+
+  var text = "This replaces “{marking.title}”, with its {listed(lost)}. To keep those, download a backup first."
+  if not in_box.is_blank() {
+    text += " It also deletes the notes in the box, which haven’t been added and aren’t in a backup."
+  }
+
+  text
+}
+
 pub fn summary(case: Case, cases: [Case]) -> Text {
   open = case.open_candidates()
   leader = open.first()?.cow else ""

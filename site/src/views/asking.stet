@@ -18,11 +18,18 @@ pub fn is_agreed(question: Text, detail: Text, accept: Text) -> Bool {
   false
 }
 
-pub fn warn_of_other_tab() {
-  toasts.show(
-    "Another tab has changed the marking, so nothing was done. Look again.",
-    kind: :warning,
-  )
+// Replacing a marking empties the notes box, so this yes is about the box as it stood too.
+pub fn is_replacing_agreed(question: Text, accept: Text) -> Bool {
+  in_box = copy store.draft
+  detail = phrases.about_replacing(store.current, in_box)
+  if not await is_agreed(question, detail, accept) { return false }
+  if store.draft == in_box { return true }
+  warn_of_other_tab(changed: "the notes in the box")
+  false
+}
+
+pub fn warn_of_other_tab(changed: Str = "the marking") {
+  toasts.show("Another tab has changed {changed}, so nothing was done. Look again.", kind: :warning)
 }
 
 // Tries a change, and asks first if it would move an earmarked calf. Returns whether it was made.

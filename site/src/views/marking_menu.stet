@@ -8,7 +8,6 @@ import widgets/toasts
 import ../address { Screen }
 import ../rules/example
 import ../rules/marking { Marking }
-import ../rules/phrases
 import ../store
 import ./asking
 import ./sharing
@@ -17,29 +16,7 @@ import ./sharing
 action ask_to_replace(next: Marking, question: Text, accept: Text, then_show: Screen) {
   skip if running
 
-  var lost: List<Text> = [
-    store.current.logbook.entries.size.with_noun("sighting", "sightings"),
-    store.current.decisions.mothers.size.with_noun("confirmation", "confirmations"),
-  ]
-  records = store.current.records.size
-  if records > 0 {
-    lost.push("{records.with_noun("record", "records")} of earmarking")
-  }
-
-  var detail = "This replaces “{store.current.title}”, with its {phrases.listed(lost)}. To keep those, download a backup first."
-  in_box = copy store.draft
-  if not in_box.is_blank() {
-    detail += " It also deletes the notes in the box, which haven’t been added and aren’t in a backup."
-  }
-
-  if not await asking.is_agreed(question, detail, accept) { return }
-  if store.draft != in_box {
-    return toasts.show(
-      "Another tab has changed the notes in the box, so nothing was done. Look again.",
-      kind: :warning,
-    )
-  }
-
+  if not await asking.is_replacing_agreed(question, accept) { return }
   store.replace_with(next)
   address.go_to(then_show)
 }
