@@ -36,6 +36,9 @@ pub fn Logbook.find(self, note: Note, batch: [Note]) -> SightingId? {
   claim (result is not none) == @has(note, batch)
   claim if result is some(found) { @entries.has(found) }
 
+  // Watchers send the same notes again and again, so the usual copy is found without a search.
+  if not note.is_corrected() and @entries.has(note.sighting.id()) { return note.sighting.id() }
+
   same = @lookalikes(note).filter(id => not are_told_apart(@note_for(id), note, batch))
   same.first_where(id => note.is_correction_of(@note_for(id))) else try same.first()
 }
