@@ -1,6 +1,6 @@
 // The page as a whole: what it opens on, the way to a family's list, and a phone's screen.
 import test_tabs { css, open_tab }
-import ./helpers { paste }
+import ./helpers { paste, weights }
 
 with test_tabs
 
@@ -67,6 +67,31 @@ test "a marking of one's own goes from nothing to a family's list" {
   tab.click("Confirm E1 as mother")
   tab.click("All settled: see the lists")
   expect tab.texts(css(".family li a")) == ["5"] and tab.is_visible("No number needs watching.")
+}
+
+test "the example in README.md runs as it's shown there" {
+  set_time_limit(120s)
+  tab = open_tab("/")
+  tab.click("Start your own marking")
+  tab.click("Start")
+  tab.type("Numbers handed out", "1-2")
+  tab.click("Save")
+  tab.click("Add a family")
+  tab.type("Family’s name", "Sara")
+  tab.type("Cows to add", "S1-S9")
+  tab.click("Save family")
+  paste(tab, "Máret:\n22:10 1 S4 suckling\n22:25 1 S4 following\n22:30 2 S7 near")
+  expect tab.texts(css("#report")) == ["Added 3 sightings."]
+
+  tab.click("Queue")
+  expect tab.texts(css("h1, #standing")) == ["Calf 1", "Sightings agree"] and weights(tab) == "S4 5"
+  tab.click("Confirm S4 as mother")
+  expect tab.texts(css("#verdict h2")) == ["Sara family"]
+
+  tab.click("Lists")
+  expect tab.texts(css("#watch li > *")) == ["2", "Needs another sighting: S7"]
+  tab.click("Copy the list for Sara")
+  expect tab.copied() == "Calf marking\nSara: 1 calf\nCalf 1, mother S4\n"
 }
 
 test "an address may name a calf that isn't there" {
