@@ -52,7 +52,7 @@ fn Logbook.lookalikes(self, note: Note) -> List<SightingId> {
   if note.is_corrected() {
     for other, _ in @entries {
       if other.minute != id.minute or other.watcher_key != id.watcher_key { continue }
-      if @note_for(other).shares_wording(note) { found.push(other) }
+      if other != id and @note_for(other).shares_wording(note) { found.push(other) }
     }
   } else {
     // Its only wording is its id, so just the earlier wordings here are left to search.
