@@ -231,8 +231,8 @@ markings have 2,500 corrected sightings. The machine's speed varied, so each ran
 
 | | 600 calves, 300 settled | All 9,999 numbers, 2,000 settled |
 |-|-|-|
-| Confirming a mother, or correcting a sighting | 0.1 to 0.2 | 0.5 to 0.7 |
-| Recording an earmark | 0.05 to 0.15 | 0.1 to 0.2 |
+| Confirming a mother, or correcting a sighting | 0.07 to 0.2 | 0.5 to 0.7 |
+| Recording an earmark | 0.04 to 0.15 | 0.1 to 0.2 |
 
 Pasting 2,500 notes took from 0.25 to 0.75 seconds, and adding them from 0.2 to 0.5.
 
